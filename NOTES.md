@@ -1,0 +1,40 @@
+# Notes
+
+## Open questions about the spec
+
+Each has the answer that the app goes by today.
+
+- **What is "the biggest jump"?** A visit's jump is how much the delay grows there: the days by which it now ends later, less the days of delay that reached it. Visits that hold up the finish come before those that don't, and a tie goes to the job that's higher in the list.
+- **Does a job of several days need them in a row?** No. It takes its contractor's earliest free days, with any gaps between them.
+- **Who goes first if two moved jobs want the same day?** The one that's higher in the list of jobs.
+- **May a moved job take a day that's reserved for another of its contractor's jobs, if that one is moving too?** No, since old dates stay reserved. It may reuse its own.
+- **What if a contractor has too few free days?** That job has no dates, and the finish is unknown until they offer more. The jobs after it keep their reservations and wait.
+
+## Rules that must always hold
+
+Who may see and do what:
+
+- Anyone can join and start a build, and is then its homeowner.
+- Only its homeowner and the contractors who have joined it can see a build. That goes for the site's staff too. Someone who is invited sees only its name, its homeowner's name and their trade.
+- Only the homeowner changes the build's jobs, crew and delays, releases dates and marks jobs done.
+- Only the person whose address was invited can join as that contractor.
+- Only a contractor offers or withdraws their own days, and only they accept their own dates.
+- A contractor sees every job and its dates, but not the others' addresses, phone numbers or unused free days, nor the build's history.
+
+Dates:
+
+- A delay never moves a booking that still fits.
+- A moved job takes its contractor's earliest free days after everything it depends on, waits included.
+- Old dates stay reserved until that contractor accepts new ones or the homeowner releases them.
+- A contractor is only ever booked for the dates that were proposed to them, on days that they offered.
+- No contractor has two jobs on one day, even on different builds.
+- No job is given a new day that has already passed.
+- No job waits for itself, directly or through others.
+
+## Other rules that a user would notice
+
+- A wait counts whole calendar days. With no wait, a job can start the day after the one before it ends.
+- "Today" is the date in the build's time zone.
+- A job's first dates are proposed and accepted just as a move is.
+- A proposal reserves nothing. It follows the calendar, so it changes if its first day passes or an earlier day is offered.
+- A booked day that has passed counts as worked, unless a delay rules it out.
