@@ -1,0 +1,30 @@
+@import "stet/look";
+
+/* Garden green on warm grays. Orange is kept for the visit that makes the biggest jump. */
+@palette { color: #2f6b4a; gray: warm }
+
+:root {
+  --font-heading: "Iowan Old Style", Charter, Georgia, serif;
+  --jump: light-dark(#b93a06, #ff9a62);
+}
+
+/* Each contractor keeps one color on every screen. */
+.trade-0 { --trade: light-dark(#56687c, #9fb3c8) }
+.trade-1 { --trade: light-dark(#946014, #e2b45e) }
+.trade-2 { --trade: light-dark(#1f66b8, #7db4f5) }
+.trade-3 { --trade: light-dark(#8347ad, #c79ae8) }
+.trade-4 { --trade: light-dark(#0d7a78, #5fcfc9) }
+.trade-5 { --trade: light-dark(#b23a6c, #f08db6) }
+.trade-6 { --trade: light-dark(#5a7518, #acc965) }
+.trade-7 { --trade: light-dark(#4a4fb5, #a3a7f5) }
+
+.account { display: flex; gap: .5rem; align-items: center; color: inherit; text-decoration: none }
+.cards { display: grid; grid-template-columns: repeat(auto-fill, minmax(min(19rem, 100%), 1fr)); gap: 1rem }
+
+.sign-in { width: 100%; max-width: 24rem; margin-inline: auto }
+.signed-out { visibility: hidden }
+.sign-in-again { width: 26rem; border: 0; background: none; box-shadow: none }
+.sign-in-again[open] { display: grid; gap: 1rem }
+.sign-in-again > .row { order: -1 }
+.sign-in-again::backdrop { background: var(--background) }
+fieldset[name=code] { display: contents }

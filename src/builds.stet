@@ -1,0 +1,50 @@
+// Starting a build, and listing someone's builds.
+import calls
+import tzdata
+import server/backend { Tx, User }
+import server/private_rows { Private }
+import ./access
+import ./account
+import ./build { Build }
+import ./state { State }
+
+pub type BuildName = build.BuildName
+
+const max_builds = 20
+
+pub data BuildCard { key id: Text, name: Text, homeowner: Text, is_mine: Bool }
+
+export query list(user: User, db: State) -> List<BuildCard> {
+  access.builds_of(db, user).map(build => BuildCard {
+    id: build.id,
+    name: build.name,
+    homeowner: account.name_of(db, build.homeowner_id),
+    is_mine: access.is_homeowner(user, build),
+  })
+}
+
+// Returns the new build's id.
+export mutation create(
+  user: User,
+  edit db: State,
+  edit tx: Tx,
+  zone: Text,
+  name: BuildName,
+) -> Text {
+  check_has_room(db, user)
+  id = tx.new_id()
+  build = Build { id, homeowner_id: user.id, name, zone: known_zone(zone) }
+  db.builds.insert(id, Private(id, build))
+  id
+}
+
+fn check_has_room(db: State, user: User) {
+  if access.builds_of(db, user).count(build => access.is_homeowner(user, build)) >= max_builds {
+    fail calls.invalid("You can have up to {max_builds} builds. Delete one to start another.")
+  }
+}
+
+// A browser may name a zone that's newer than this server, which shouldn't stop anyone starting.
+fn known_zone(zone: Str) -> Text {
+  if tzdata.load(zone) is none { "UTC" } else { zone }
+}
