@@ -1,0 +1,99 @@
+// Works out when each job will happen. This is where a delay spreads: each job in turn keeps its
+// booking if that still fits, and otherwise is offered its contractor's earliest free days.
+import ../share/days { Day, Days }
+import ./plan { Job, Plan }
+
+pub type Status =
+  | done
+  | booked
+  | proposed       // Its contractor has yet to accept its days.
+  | short_of_days  // Its contractor hasn't offered enough days.
+  | waiting        // Something that it depends on has no dates.
+
+// `ready` is the first day that the jobs before it allow. A visit that's short of days or waiting
+// has no days, though its job may still have some reserved.
+pub data Visit { job_id: Text, contractor_id: Text, status: Status, ready: Int?, days: Days }
+
+// A job that depends on nothing has been ready for as long as there have been dates.
+pub const always = -719_528
+
+// Gives a visit for each job, in the same order.
+pub fn forecast(plan: Plan, today: Day) -> List<Visit> {
+  var visits = List<Visit>()
+  for job in plan.jobs { visits.push(place(plan, job, visits, today)) }
+
+  visits
+}
+
+// The last day of work. It's none if there are no jobs, or while any has no dates.
+pub fn finish(visits: [Visit]) -> Day? {
+  if visits.any(visit => visit.days.is_empty()) { return none }
+  visits.filter_map(visit => visit.days.last()).max()
+}
+
+pub fn visit_for(visits: [Visit], job_id: Str) -> read Visit? {
+  visits.first_where(visit => visit.job_id == job_id)
+}
+
+fn place(plan: Plan, job: Job, earlier: [Visit], today: Day) -> Visit {
+  ready = ready_day(job, earlier)
+  visit = Visit {
+    job_id: job.id,
+    contractor_id: job.contractor_id,
+    status: :waiting,
+    ready,
+    days: [],
+  }
+
+  if job.is_done { return Visit { ..visit, status: :done, days: job.reserved } }
+  start = ready else return visit
+  if still_fits(job, start) {
+    return Visit { ..visit, status: :booked, days: job.reserved }
+  }
+
+  days = earliest_days(plan, job, earlier, start, today)
+  if days.size < job.days_needed() { return Visit { ..visit, status: :short_of_days } }
+  Visit { ..visit, status: :proposed, days }
+}
+
+// This is none if a job that it depends on has no dates.
+fn ready_day(job: Job, earlier: [Visit]) -> Int? {
+  var ready: Int = job.not_before else always
+  for link in job.links {
+    last = try visit_for(earlier, link.job_id)?.days.last()
+    ready = max(ready, Int(last) + link.wait + 1)
+  }
+
+  ready
+}
+
+fn still_fits(job: Job, ready: Int) -> Bool {
+  job.reserved.size >= job.days_needed() and job.reserved.all(day => suits(job, ready, day))
+}
+
+// Whether the job could be worked on that day, if its contractor were free.
+pub fn suits(job: Job, ready: Int, day: Day) -> Bool {
+  day >= ready and not job.delays.any(delay => delay.setback.rules_out(day))
+}
+
+// Gives as many as the job needs, or all that there are.
+fn earliest_days(plan: Plan, job: Job, earlier: [Visit], ready: Int, today: Day) -> Days {
+  needed = job.days_needed()
+  var found = List<Day>()
+  for day in plan.offered_by(job.contractor_id) {
+    if found.size == needed { break }
+    if suits(job, ready, day) and is_free(plan, job, earlier, today, day) { found.push(day) }
+  }
+
+  found
+}
+
+// A day in the past only counts if it's the job's own, and so has been worked.
+fn is_free(plan: Plan, job: Job, earlier: [Visit], today: Day, day: Day) -> Bool {
+  is_reserved = plan.jobs.any(other => {
+    other.contractor_id == job.contractor_id and other.id != job.id and other.reserved.has(day)
+  })
+
+  is_taken = earlier.any(visit => visit.contractor_id == job.contractor_id and visit.days.has(day))
+  (day >= today or job.reserved.has(day)) and not is_reserved and not is_taken
+}

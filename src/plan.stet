@@ -1,0 +1,73 @@
+// A build's jobs and its crew. Only what people have said is saved: the jobs, the delays, the days
+// offered and the days accepted. forecast.stet works out the proposals from that.
+import ../share/days { Day, Days }
+
+pub type Label = Text
+  where not it.is_blank() and it.char_count() <= 60, "Enter up to 60 characters."
+
+pub type Note = Text where it.char_count() <= 500, "Keep this to 500 characters."
+pub type Phone = Text where it.char_count() <= 30, "Enter a phone number of up to 30 characters."
+pub type WorkDays = Int where 1 <= it <= 30, "Enter from 1 to 30 days."
+pub type WaitDays = Int where 0 <= it <= 120, "Enter from 0 to 120 days."
+
+pub type Standing = invited | declined | joined(user_id: Text) | removed
+
+pub data Contractor {
+  id: Text,
+  name: Label,
+  trade: Label,
+  email: Text,
+  phone: Phone = "",
+  standing: Standing = :invited,
+  offered: Days = [],  // This includes the days that are reserved.
+}
+
+// A job that has to end first, and the whole days to leave after it, as for concrete to harden.
+pub data Link { key job_id: Text, wait: WaitDays = 0 }
+
+pub type Setback =
+  | late_start(earliest: Day)
+  | lost_days(first: Day, last: Day)
+  | overrun(extra: WorkDays)
+
+pub data Delay { id: Text, setback: Setback, reason: Note = "" }
+
+pub data Job {
+  id: Text,
+  title: Label,
+  contractor_id: Text,
+  length: WorkDays = 1,
+  links: List<Link> = [],
+  not_before: Day? = none,
+  note: Note = "",
+  delays: List<Delay> = [],
+  reserved: Days = [],  // The days that its contractor last accepted, even if they no longer fit.
+  is_done: Bool = false,
+}
+
+// Each job comes after all those that it's linked to.
+pub data Plan { jobs: List<Job> = [], crew: List<Contractor> = [] }
+
+pub fn Plan.job(self, id: Str) -> read Job? { @jobs.first_where(job => job.id == id) }
+
+pub fn Plan.contractor(self, id: Str) -> read Contractor? {
+  @crew.first_where(contractor => contractor.id == id)
+}
+
+pub fn Plan.offered_by(self, contractor_id: Str) -> Days {
+  @contractor(contractor_id)?.offered else []
+}
+
+pub fn Setback.rules_out(self, day: Day) -> Bool {
+  match self {
+    :late_start(earliest) => day < earliest
+    :lost_days(first, last) => first <= day <= last
+    :overrun(_) => false
+  }
+}
+
+pub fn Job.days_needed(self) -> Int {
+  claim result >= @length
+
+  @length + @delays.sum(delay => if delay.setback is :overrun(extra) { extra } else { 0 })
+}
