@@ -1,6 +1,10 @@
 // Works out when each job will happen. This is where a delay spreads: each job in turn keeps its
 // booking if that still fits, and otherwise is offered its contractor's earliest free days.
 import ../share/days { Day, Days }
+import ./forecast_spec {
+  could_take, is_available, is_ready_day, has_dates_if_it_can, has_no_clash, keeps_what_fits,
+  takes_earliest,
+}
 import ./plan { Job, Plan }
 
 pub type Status =
@@ -19,6 +23,28 @@ pub const always = -719_528
 
 // Gives a visit for each job, in the same order.
 pub fn forecast(plan: Plan, today: Day) -> List<Visit> {
+  claim result.size == plan.jobs.size
+  claim every i, job in plan.jobs {
+    result[i].job_id == job.id and result[i].contractor_id == job.contractor_id
+  }
+
+  claim every i, job in plan.jobs { keeps_what_fits(job, result[..i], result[i]) }
+  claim every i, job in plan.jobs { takes_earliest(plan, job, result[..i], today, result[i]) }
+  claim every i, job in plan.jobs {
+    has_dates_if_it_can(plan, job, result[..i], today, result[i])
+  }
+
+  // Nobody is expected at two jobs on one day.
+  claim if has_no_clash(plan) {
+    every i, a in result {
+      every b in result[..i] {
+        if a.contractor_id == b.contractor_id {
+          every day in a.days { not b.days.has(day) }
+        }
+      }
+    }
+  }
+
   var visits = List<Visit>()
   for job in plan.jobs { visits.push(place(plan, job, visits, today)) }
 
@@ -27,6 +53,13 @@ pub fn forecast(plan: Plan, today: Day) -> List<Visit> {
 
 // The last day of work. It's none if there are no jobs, or while any has no dates.
 pub fn finish(visits: [Visit]) -> Day? {
+  claim (result is none) == (visits.is_empty() or visits.any(visit => visit.days.is_empty()))
+  claim if result is some(last) {
+    visits.any(visit => visit.days.has(last)) and every visit in visits {
+      every day in visit.days { day <= last }
+    }
+  }
+
   if visits.any(visit => visit.days.is_empty()) { return none }
   visits.filter_map(visit => visit.days.last()).max()
 }
@@ -36,6 +69,11 @@ pub fn visit_for(visits: [Visit], job_id: Str) -> read Visit? {
 }
 
 fn place(plan: Plan, job: Job, earlier: [Visit], today: Day) -> Visit {
+  claim result.job_id == job.id and result.contractor_id == job.contractor_id
+  claim keeps_what_fits(job, earlier, result)
+  claim takes_earliest(plan, job, earlier, today, result)
+  claim has_dates_if_it_can(plan, job, earlier, today, result)
+
   ready = ready_day(job, earlier)
   visit = Visit {
     job_id: job.id,
@@ -58,6 +96,11 @@ fn place(plan: Plan, job: Job, earlier: [Visit], today: Day) -> Visit {
 
 // This is none if a job that it depends on has no dates.
 fn ready_day(job: Job, earlier: [Visit]) -> Int? {
+  claim (result is none)
+    == any link in job.links { (visit_for(earlier, link.job_id)?.days.size else 0) == 0 }
+
+  claim if result is some(ready) { is_ready_day(job, earlier, ready) }
+
   var ready: Int = job.not_before else always
   for link in job.links {
     last = try visit_for(earlier, link.job_id)?.days.last()
@@ -78,18 +121,31 @@ pub fn suits(job: Job, ready: Int, day: Day) -> Bool {
 
 // Gives as many as the job needs, or all that there are.
 fn earliest_days(plan: Plan, job: Job, earlier: [Visit], ready: Int, today: Day) -> Days {
-  needed = job.days_needed()
-  var found = List<Day>()
-  for day in plan.offered_by(job.contractor_id) {
-    if found.size == needed { break }
-    if suits(job, ready, day) and is_free(plan, job, earlier, today, day) { found.push(day) }
+  proved require is_ready_day(job, earlier, ready)
+  spec offered = plan.offered_by(job.contractor_id)
+  claim result.size
+    == min(job.days_needed(), offered.count(day => could_take(plan, job, earlier, today, day)))
+  claim every day in result { could_take(plan, job, earlier, today, day) }
+  claim every day: Day {
+    if could_take(plan, job, earlier, today, day) and not result.has(day) {
+      every taken in result { taken < day }
+    }
   }
 
+  var found = plan.offered_by(job.contractor_id).filter(day => {
+    suits(job, ready, day) and is_free(plan, job, earlier, today, day)
+  })
+
+  found.truncate(job.days_needed())
   found
 }
 
 // A day in the past only counts if it's the job's own, and so has been worked.
 fn is_free(plan: Plan, job: Job, earlier: [Visit], today: Day, day: Day) -> Bool {
+  claim if plan.offered_by(job.contractor_id).has(day) {
+    result == is_available(plan, job, earlier, today, day)
+  }
+
   is_reserved = plan.jobs.any(other => {
     other.contractor_id == job.contractor_id and other.id != job.id and other.reserved.has(day)
   })
