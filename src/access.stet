@@ -1,8 +1,11 @@
 // Who may see and do what. Queries and mutations get their builds from these functions, and don't
 // test the user themselves.
+import calls
+import email { Email }
 import server/backend { User }
 import server/private_rows
 import ./build { Build }
+import ./plan { Contractor }
 import ./state { State }
 
 // Returns none if there's no such build, or if the user has no part in it.
@@ -21,3 +24,38 @@ pub fn builds_of(db: State, user: User) -> List<Build> {
 }
 
 pub fn is_homeowner(user: User, build: Build) -> Bool { build.homeowner_id == user.id }
+
+// A stranger gets the same answer as for a build that doesn't exist.
+pub fn joined_build(db: State, user: User, id: Str) -> Build {
+  visible_build(db, user, id) else fail calls.not_found("That build isn't one of yours.")
+}
+
+// For the changes that only a homeowner may make.
+pub fn own_build(db: State, user: User, id: Str) -> Build {
+  claim if succeeds { result.homeowner_id == user.id }
+
+  build = joined_build(db, user, id)
+  if not is_homeowner(user, build) { fail calls.forbidden("Only the homeowner can do that.") }
+  build
+}
+
+pub fn contractor(build: Build, id: Str) -> Contractor {
+  if build.plan.contractor(id) is some(found) and found.standing is not :removed { return found }
+  fail calls.not_found("That contractor is no longer in the crew.")
+}
+
+// `address` has to be the caller's own. Returns none unless it has an open invitation.
+pub fn invitation(db: State, address: Email, build_id: Str) -> (Build, Contractor)? {
+  claim if result is some((_, invited)) {
+    invited.standing is :invited and invited.email == address
+  }
+
+  stored = try db.builds.get(build_id)
+  build = try stored.read(private_rows.read_as(build_id))
+  (build, try build.invitation_for(address))
+}
+
+pub fn invitations_to(db: State, address: Email) -> List<(Build, Contractor)> {
+  ids = db.builds.all_with_key(it => it.invited, "{address}").keys()
+  ids.filter_map(id => invitation(db, address, id))
+}

@@ -1,13 +1,30 @@
 // A building project, as it's saved.
-
-pub type BuildName = Text
-  where not it.is_blank() and it.char_count() <= 60, "Enter a name of up to 60 characters."
+import email { Email }
+import time
+import tzdata
+import ../share/days { Day }
+import ./plan { Contractor, Label, Plan }
 
 pub data Build {
   id: Text,
   homeowner_id: Text,
-  name: BuildName,
+  name: Label,
   zone: Text,  // The site's time zone, which decides what day it is.
+  plan: Plan = Plan {},
 }
 
-pub fn Build.has_member(self, user_id: Str) -> Bool { @homeowner_id == user_id }
+pub fn Build.has_member(self, user_id: Str) -> Bool {
+  @homeowner_id == user_id or @plan.crew.any(contractor => contractor.is_user(user_id))
+}
+
+pub fn Build.today(self, now: Moment) -> Day {
+  local = tzdata.load(@zone)?.to_local(now).date else time.date(now)
+  local.day_number()
+}
+
+// The place in the crew that's waiting for whoever has this address.
+pub fn Build.invitation_for(self, address: Email) -> read Contractor? {
+  @plan.crew.first_where(
+    contractor => contractor.standing is :invited and contractor.email == address
+  )
+}

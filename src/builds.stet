@@ -2,13 +2,11 @@
 import calls
 import tzdata
 import server/backend { Tx, User }
-import server/private_rows { Private }
 import ./access
 import ./account
 import ./build { Build }
+import ./plan { Label }
 import ./state { State }
-
-pub type BuildName = build.BuildName
 
 const max_builds = 20
 
@@ -24,17 +22,11 @@ export query list(user: User, db: State) -> List<BuildCard> {
 }
 
 // Returns the new build's id.
-export mutation create(
-  user: User,
-  edit db: State,
-  edit tx: Tx,
-  zone: Text,
-  name: BuildName,
-) -> Text {
+export mutation create(user: User, edit db: State, edit tx: Tx, zone: Text, name: Label) -> Text {
   check_has_room(db, user)
   id = tx.new_id()
   build = Build { id, homeowner_id: user.id, name, zone: known_zone(zone) }
-  db.builds.insert(id, Private(id, build))
+  db.put_build(build)
   id
 }
 

@@ -1,5 +1,6 @@
 // A build's jobs and its crew. Only what people have said is saved: the jobs, the delays, the days
 // offered and the days accepted. forecast.stet works out the proposals from that.
+import email { Email }
 import ../share/days { Day, Days }
 
 pub type Label = Text
@@ -16,7 +17,7 @@ pub data Contractor {
   id: Text,
   name: Label,
   trade: Label,
-  email: Text,
+  email: Email,
   phone: Phone = "",
   standing: Standing = :invited,
   offered: Days = [],  // This includes the days that are reserved.
@@ -53,6 +54,14 @@ pub fn Plan.job(self, id: Str) -> read Job? { @jobs.first_where(job => job.id ==
 pub fn Plan.contractor(self, id: Str) -> read Contractor? {
   @crew.first_where(contractor => contractor.id == id)
 }
+
+pub fn Plan.put_contractor(edit self, contractor: Contractor) {
+  for edit saved in @crew {
+    if saved.id == contractor.id { saved = contractor }
+  }
+}
+
+pub fn Contractor.is_user(self, user_id: Str) -> Bool { @standing is :joined(id) and id == user_id }
 
 pub fn Plan.offered_by(self, contractor_id: Str) -> Days {
   @contractor(contractor_id)?.offered else []

@@ -1,12 +1,14 @@
 // Plans for the tests of the rules. A job's id is its title, and a contractor's is their name.
 import ../share/days { in_march }
 
+pub fn address(text: Str) -> Email { Email.read(text) else panic("that isn't an address") }
+
 pub fn free_on(name: Label, days: [Int]) -> Contractor {
   Contractor {
     id: name,
     name,
     trade: "Builder",
-    email: "{name}@example.com",
+    email: address("{name}@example.com"),
     standing: :joined(name),
     offered: in_march(days),
   }

@@ -1,11 +1,13 @@
 // What the server saves, and the rules that it follows. Rows are held in memory, and each change is
 // synced to a log on disk before the reply is sent.
 import server/members
-import server/private_rows { Private }
+import server/private_rows { Private, Reader }
 import server/saved_state
 import server/store
 import ./build { Build }
+import ./plan { Plan }
 import ./roles { Role }
+import ./rules
 
 // A form shows the message that follows each `where`.
 pub type UserName = Text
@@ -21,12 +23,21 @@ pub type State {
 
 pub State is store.Tables
 
-pub data BuildIndexes { member: store.Index<Text> }
+pub fn State.put_build(edit self, build: Build) { @builds.put(build.id, Private(build.id, build)) }
+
+pub data BuildIndexes { member: store.Index<Text>, invited: store.Index<Text> }
 
 pub BuildIndexes is store.Indexes<Text, Private<Build>> {
   fn add_keys(edit self, _id: Text, stored: Private<Build>) {
     build = stored.read_for_index(@member)
     @member.add(build.homeowner_id)
+    for contractor in build.plan.crew {
+      match contractor.standing {
+        :joined(user_id) if user_id != build.homeowner_id => @member.add(user_id)
+        :invited => @invited.add("{contractor.email}")
+        else => {}
+      }
+    }
   }
 }
 
@@ -60,11 +71,38 @@ pub State is saved_state.Stored {
       only_own_name or tx.role >= Role.staff.rank(),
     )
 
+    user_id = copy tx.user_id
     by_homeowner = builds.all_changes(before.builds, (id, old_row, new_row) => {
       reader = private_rows.read_as(id)
-      [old_row, new_row].all(row => row is none or row?.read(reader)?.homeowner_id == tx.user_id)
+      match (old_row?.read(reader), new_row?.read(reader)) {
+        (some(was), some(now)) => rules.only_homeowner_plans(was, now, user_id)
+        (some(build), none) | (none, some(build)) => build.homeowner_id == user_id
+        (none, none) => false
+      }
     })
 
-    tx.guard_rule("only its homeowner changes a build", by_homeowner)
+    tx.guard_rule("only its homeowner starts, plans or deletes a build", by_homeowner)
+
+    joins_self = all_edits(
+      before,
+      after,
+      id => private_rows.read_as(id),
+      (was, now) => rules.people_join_for_themselves(was, now, user_id),
+    )
+    tx.guard_rule("people join a crew for themselves, and only if invited", joins_self)
   }
+}
+
+// Tests each build that a change saves, as it was and as it is now. A new one was empty.
+fn all_edits(
+  before: State,
+  after: State,
+  reader_for: fn(Str) -> Reader,
+  is_allowed: fn(Build, Build) -> Bool,
+) -> Bool {
+  after.builds.all_changes(before.builds, (id, old_row, new_row) => {
+    reader = reader_for(id)
+    now = new_row?.read(reader) else return new_row is none
+    is_allowed(old_row?.read(reader) else Build { ..now, plan: Plan {} }, now)
+  })
 }

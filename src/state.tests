@@ -1,15 +1,29 @@
 // These tests break each rule in `State.rules` on purpose. The mutations never do, so nothing else
 // would notice if a rule were weakened or removed. The same works for a rule that you add.
 
-// Returns whether the rules let `user_id` make this edit, starting from a State in which Ann has
-// one build.
+import ./plan { Standing, address, cottage }
+
+fn anns_build() -> Build {
+  var plan = cottage()
+  plan.crew[2].standing = :invited
+  Build { id: "1", homeowner_id: "ann", name: "Cottage", zone: "UTC", plan }
+}
+
+// Returns whether the rules let `user_id` make this edit, starting from a State that has Ann's
+// build.
 fn is_allowed(user_id: Str, role: Int = 0, make_edit: fn(edit State)) -> Bool {
   var before = State {}
-  before.builds.insert("1", cottage("ann"))
+  before.put_build(anns_build())
   var after = copy before, tx = saved_state.fake_tx(user_id, Moment.epoch(), role)
   make_edit(edit after)
   saved_state.run_rules(before, after, edit tx)
-  tx.broken_rule is none  // It's an Error, whose text() is the rule's message, or else its name.
+  tx.broken_rule is none
+}
+
+fn may_edit(user_id: Str, make_edit: fn(edit Build)) -> Bool {
+  var build = anns_build()
+  make_edit(edit build)
+  is_allowed(user_id, current => current.put_build(build))
 }
 
 test "only staff can set someone else's name" {
@@ -18,12 +32,24 @@ test "only staff can set someone else's name" {
   expect is_allowed("bo", Role.staff.rank(), current => current.names.put("ann", "Ann"))
 }
 
-fn cottage(homeowner_id: Str) -> Private<Build> {
-  Private("1", Build { id: "1", homeowner_id, name: "Cottage", zone: "UTC" })
+test "only its homeowner starts, plans or deletes a build" {
+  user = each("ann", "cal", "mal")
+  another = Build { id: "2", homeowner_id: "ann", name: "Shed", zone: "UTC" }
+  expect is_allowed(user, current => current.put_build(another)) == (user == "ann")
+  expect is_allowed(user, current => current.builds.remove("1")) == (user == "ann")
+  expect may_edit(user, build => { build.plan.jobs[1].links = [] }) == (user == "ann")
+  expect may_edit(user, build => { build.plan.crew[0].email = address("mal@example.com") })
+    == (user == "ann")
+  expect not may_edit(user, build => { build.homeowner_id = "mal" })
 }
 
-test "only its homeowner changes a build" {
-  expect is_allowed("ann", current => current.builds.remove("1"))
-  expect not is_allowed("bo", current => current.builds.remove("1"))
-  expect not is_allowed(each("ann", "bo"), current => current.builds.put("1", cottage("bo")))
+fn may_set(user_id: Str, position: Int, standing: Standing) -> Bool {
+  may_edit(user_id, build => { build.plan.crew[position].standing = standing })
+}
+
+test "people join a crew for themselves, and only if invited" {
+  expect may_set("eli", 2, :joined("eli")) and may_set("eli", 2, :declined)
+  expect not may_set("ann", 2, :joined("eli"))
+  expect not may_set("mal", 0, :joined("mal")) and not may_set("ann", 0, :joined("ann"))
+  expect not may_set("fay", 0, each(Standing.removed, :invited, :declined))
 }

@@ -1,0 +1,124 @@
+// A build's contractors. The homeowner invites each by their address, and they join or decline.
+import calls { Edit }
+import email { Email }
+import server/backend { Tx, User }
+import server/http { Request }
+import server/members { Member }
+import ./access
+import ./account
+import ./build { Build }
+import ./plan { Contractor, Label, Phone }
+import ./state { database, State }
+
+const max_crew = 30
+
+pub data ContractorDetails { name: Label, trade: Label, email: Email, phone: Phone = "" }
+
+pub data Invitation { key build_id: Text, build: Text, homeowner: Text, trade: Text }
+
+pub fn details_of(contractor: Contractor) -> ContractorDetails {
+  Contractor { name, trade, email, phone, .. } = contractor
+  ContractorDetails { name, trade, email, phone }
+}
+
+// Returns the new contractor's id.
+export mutation invite(
+  user: User,
+  edit db: State,
+  edit tx: Tx,
+  build_id: Text,
+  details: ContractorDetails,
+) -> Text {
+  var build = access.own_build(db, user, build_id)
+  if build.plan.crew.size >= max_crew {
+    fail calls.invalid("A build can have up to {max_crew} contractors.")
+  }
+
+  ContractorDetails { name, trade, email, phone } = details
+  var contractor = Contractor { id: tx.new_id(), name, trade, email, phone }
+  send_invitation(tx, build, edit contractor)
+  build.plan.crew.push(contractor)
+  db.put_build(build)
+  contractor.id
+}
+
+// Giving someone who hasn't joined another address invites them there instead.
+export mutation update(
+  user: User,
+  edit db: State,
+  edit tx: Tx,
+  build_id: Text,
+  id: Text,
+  change: Edit<ContractorDetails>,
+) -> ContractorDetails {
+  var build = access.own_build(db, user, build_id)
+  var contractor = access.contractor(build, id)
+  details = change.over(details_of(contractor))
+  (contractor.name, contractor.trade, contractor.phone) =
+    (details.name, details.trade, details.phone)
+  if details.email != contractor.email {
+    if contractor.standing is :joined(_) {
+      fail calls.invalid("They've joined with their address, so it can't change.", field: "email")
+    }
+
+    contractor.email = details.email
+    send_invitation(tx, build, edit contractor)
+  }
+
+  build.plan.put_contractor(contractor)
+  db.put_build(build)
+  details_of(contractor)
+}
+
+// Someone who has finished jobs keeps their name on them, but can no longer see the build.
+export mutation remove(user: User, edit db: State, build_id: Text, id: Text) {
+  var build = access.own_build(db, user, build_id)
+  var contractor = access.contractor(build, id)
+  jobs = build.plan.jobs.filter(job => job.contractor_id == id)
+  if jobs.first_where(job => not job.is_done) is some(job) {
+    fail calls.invalid("Give “{job.title}” to someone else first, or delete it.")
+  }
+
+  contractor.standing = :removed
+  build.plan.put_contractor(contractor)
+  if jobs.is_empty() { build.plan.crew.retain(other => other.id != id) }
+  db.put_build(build)
+}
+
+export query invitations(user: User, request: Request) -> List<Invitation> {
+  address = address_of(database.members().get(user.id)) else return []
+  database.read(request, db => {
+    access.invitations_to(db, address).map(((build, contractor)) => Invitation {
+      build_id: build.id,
+      build: build.name,
+      homeowner: account.name_of(db, build.homeowner_id),
+      trade: contractor.trade,
+    })
+  })
+}
+
+export mutation answer(user: User, edit db: State, edit tx: Tx, build_id: Text, joins: Bool) {
+  address = address_of(tx.members.get(user.id)) else fail calls.not_found()
+  var (build, contractor) = access.invitation(db, address, build_id)
+    else fail calls.not_found("That invitation is no longer open.")
+  contractor.standing = if joins { :joined(user.id) } else { :declined }
+  build.plan.put_contractor(contractor)
+  db.put_build(build)
+}
+
+// A homeowner who does some of the work herself has no invitation to answer.
+fn send_invitation(tx: Tx, build: Build, edit contractor: Contractor) {
+  twin = build.plan.crew.first_where(other => {
+    other.email == contractor.email and other.id != contractor.id and other.standing is not :removed
+  })
+
+  if twin is some(other) {
+    fail calls.invalid("{other.name} is already in the crew with that address.", field: "email")
+  }
+
+  is_herself = address_of(tx.members.get(tx.user_id)) == contractor.email
+  contractor.standing = if is_herself { :joined(tx.user_id) } else { :invited }
+}
+
+// An account's name is the address that its owner has shown is theirs.
+fn address_of(member: Member?) -> Email? { Email.read(try member?.name) }

@@ -1,0 +1,73 @@
+import server/scenarios { TestClient }
+import ./account { joined }
+import ./builds
+import ./helpers { contact, hire }
+import ./main { play }
+
+with scenarios
+
+fn new_build(homeowner: TestClient) -> Text {
+  homeowner.send(Server.builds.create("UTC", "Cottage"))
+}
+
+fn build_count(person: TestClient) -> Int { person.send(Server.builds.list()).size }
+
+test "only the person whose address was invited can join, however it was capitalized" {
+  play(() => {
+    (ann, cal, mal) = (joined("ann"), joined("cal"), joined("mal"))
+    id = new_build(ann)
+    _ = ann.send(Server.crew.invite(id, contact("Cal", "Concrete", email: "Cal@Example.com")))
+    expect mal.send(Server.crew.invitations()).is_empty()
+    expect mal.send(Server.crew.answer(id, true)) fails e and e.kind is :not_found
+
+    expect cal.send(Server.crew.invitations())
+      == [Invitation { build_id: id, build: "Cottage", homeowner: "ann", trade: "Concrete" }]
+    expect build_count(cal) == 0
+    cal.send(Server.crew.answer(id, true))
+    expect build_count(cal) == 1 and cal.send(Server.crew.invitations()).is_empty()
+  })
+}
+
+test "an invitation ends when it's declined, withdrawn or sent to another address" {
+  play(() => {
+    (ann, cal) = (joined("ann"), joined("cal"))
+    (id, details) = (new_build(ann), contact("cal", "Concrete"))
+    cal_id = ann.send(Server.crew.invite(id, details))
+    match each("declined", "withdrawn", "moved") {
+      "declined" => cal.send(Server.crew.answer(id, false))
+      "withdrawn" => ann.send(Server.crew.remove(id, cal_id))
+      else =>
+        _ = ann.send(Server.crew.update(id, cal_id, Edit.of(details, contact("cy", "Concrete"))))
+    }
+
+    expect cal.send(Server.crew.answer(id, true)) fails e and e.message.contains("no longer open")
+  })
+}
+
+test "nobody is in a crew twice, and a joined contractor's address is fixed" {
+  play(() => {
+    ann = joined("ann")
+    id = new_build(ann)
+    cal = hire(ann, id, "cal", "Concrete")
+    expect ann.send(Server.crew.invite(id, contact("cal", "Paving"))) fails e
+      and e.message == "cal is already in the crew with that address."
+    change = Edit.of(contact("cal", "Concrete"), contact("cy", "Concrete"))
+    expect ann.send(Server.crew.update(id, cal.id, change)) fails e
+      and e.message.contains("can't change")
+  })
+}
+
+test "a contractor can't change the crew, and loses the build when they're removed" {
+  play(() => {
+    ann = joined("ann")
+    id = new_build(ann)
+    (cal, details) = (hire(ann, id, "cal", "Concrete"), contact("cal", "Concrete"))
+    expect cal.client.send(Server.crew.invite(id, contact("cy", "Roofer"))) fails e
+      and e.kind is :forbidden
+    expect cal.client.send(Server.crew.update(id, cal.id, Edit.of(details, details))) fails e
+      and e.kind is :forbidden
+    expect cal.client.send(Server.crew.remove(id, cal.id)) fails e and e.kind is :forbidden
+    ann.send(Server.crew.remove(id, cal.id))
+    expect build_count(cal.client) == 0
+  })
+}

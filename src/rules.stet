@@ -1,0 +1,38 @@
+// What one change may do to a build. `State.rules` asks these after every change, whichever
+// mutation made it, so they don't rely on the mutations' own checks.
+import ./build { Build }
+import ./plan { Contractor }
+
+// All that others can change is what contractors answer for.
+pub fn only_homeowner_plans(was: Build, now: Build, user_id: Str) -> Bool {
+  now.homeowner_id == was.homeowner_id
+    and (user_id == was.homeowner_id or homeowners_part(now) == homeowners_part(was))
+}
+
+fn homeowners_part(build: Build) -> Build {
+  var part = copy build
+  for edit job in part.plan.jobs { job.reserved = [] }
+  for edit contractor in part.plan.crew {
+    (contractor.standing, contractor.offered) = (:invited, [])
+  }
+
+  part
+}
+
+// People join for themselves, and only when they're invited. The homeowner invites and removes.
+pub fn people_join_for_themselves(was: Build, now: Build, user_id: Str) -> Bool {
+  is_homeowner = user_id == was.homeowner_id
+  now.plan.crew.all(contractor => {
+    standing = was.plan.contractor(contractor.id)?.standing
+    standing == contractor.standing or match contractor.standing {
+      :invited | :removed => is_homeowner
+      :declined => standing == some(:invited)
+      :joined(id) => id == user_id
+        and (standing == some(:invited) or is_homeowner and not has_joined(was, contractor))
+    }
+  })
+}
+
+fn has_joined(build: Build, contractor: Contractor) -> Bool {
+  build.plan.contractor(contractor.id)?.standing is some(:joined(_))
+}
