@@ -25,6 +25,13 @@ pub fn builds_of(db: State, user: User) -> List<Build> {
 
 pub fn is_homeowner(user: User, build: Build) -> Bool { build.homeowner_id == user.id }
 
+pub fn is_contractor(user: User, contractor: Contractor) -> Bool { contractor.is_user(user.id) }
+
+// Whether the user may see how to reach this contractor, and when they're free.
+pub fn may_see_details(user: User, build: Build, contractor: Contractor) -> Bool {
+  is_homeowner(user, build) or is_contractor(user, contractor)
+}
+
 // A stranger gets the same answer as for a build that doesn't exist.
 pub fn joined_build(db: State, user: User, id: Str) -> Build {
   visible_build(db, user, id) else fail calls.not_found("That build isn't one of yours.")

@@ -1,4 +1,5 @@
-import server/scenarios { TestClient }
+import test_tabs { css }
+import server/scenarios { TestClient, becomes_true }
 import ./account { joined }
 import ./builds
 import ./helpers { contact, hire }
@@ -69,5 +70,47 @@ test "a contractor can't change the crew, and loses the build when they're remov
     expect cal.client.send(Server.crew.remove(id, cal.id)) fails e and e.kind is :forbidden
     ann.send(Server.crew.remove(id, cal.id))
     expect build_count(cal.client) == 0
+  })
+}
+
+// ## Through the page
+
+test "a homeowner invites a contractor, and sees them join" with test_tabs {
+  play(() => {
+    ann = joined("ann")
+    tab = ann.open_tab("/builds/{new_build(ann)}/crew")
+    tab.click("Invite a contractor")
+    tab.type("Name", "Cal")
+    tab.type("Trade", "Concrete")
+    tab.type("Email", "cal@example.com")
+    tab.click("Send invitation")
+    expect tab.is_visible("Not joined yet")
+
+    phone = joined("cal").open_tab("/")
+    expect phone.is_visible("ann invited you to Cottage")
+    phone.click("Join Cottage")
+    expect phone.is_visible("For ann")
+    expect becomes_true(5s, () => not tab.is_visible("Not joined yet"))
+  })
+}
+
+test "a homeowner edits and removes a contractor, whose details others can't see" with test_tabs {
+  play(() => {
+    ann = joined("ann")
+    id = new_build(ann)
+    (_, fay) = (hire(ann, id, "cal", "Concrete"), hire(ann, id, "fay", "Framing"))
+    tab = ann.open_tab("/builds/{id}/crew")
+    tab.click("Edit cal")
+    tab.type("Phone (optional)", "555 0101")
+    tab.click("Save")
+    expect tab.texts(css(".contact")) == ["cal@example.com", "555 0101", "fay@example.com"]
+
+    phone = fay.client.open_tab("/builds/{id}/crew")
+    expect phone.texts(css(".contact")) == ["fay@example.com"]
+    expect not phone.is_visible("Invite a contractor") and not phone.is_visible("Remove cal")
+
+    tab.click("Remove cal")
+    tab.click("Remove")
+    expect tab.texts(css(".member h3")) == ["fay"]
   })
 }

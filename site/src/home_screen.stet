@@ -1,36 +1,68 @@
 // The first screen: the builds that someone has a part in.
 import locale
+import router
 import ../../src/builds { BuildCard }
+import ../../src/crew { Invitation }
 import ./layout { Field, Shell }
 
 view HomeScreen() at "/" in Shell {
   live cards = await Server.builds.list()
+  live invitations = await Server.crew.invitations()
 
   <title>"Your builds"</title>
   <h1>"Your builds"</h1>
+  for invitation in @invitations { <InvitationCard invitation={invitation}/> }
   <div class="cards">
     for card in @cards { <BuildLink card={card}/> }
     <NewBuildForm/>
   </div>
 }
 
+view InvitationCard(invitation: Invitation) {
+  <div class="card row invitation">
+    <hgroup>
+      <h3>"{invitation.homeowner} invited you to {invitation.build}"</h3>
+      <p>"Your trade: {invitation.trade}"</p>
+    </hgroup>
+    <button
+      class="end"
+      aria-label="Decline {invitation.build}"
+      on.click={await Server.crew.answer(invitation.build_id, false)}
+    >
+      "Decline"
+    </button>
+    <button
+      class="primary"
+      aria-label="Join {invitation.build}"
+      on.click={
+        id = copy invitation.build_id
+        await Server.crew.answer(id, true)
+        router.push("/builds/{id}/crew")
+      }
+    >
+      "Join"
+    </button>
+  </div>
+}
+
 view BuildLink(card: BuildCard) {
-  <div class="card stack build-card">
+  <a class="card stack build-card" href="/builds/{card.id}/crew" aria-label={card.name}>
     <hgroup>
       <h3>{card.name}</h3>
       <p>
         if card.is_mine { "Your build" } else { "For {card.homeowner}" }
       </p>
     </hgroup>
-  </div>
+  </a>
 }
 
 view NewBuildForm() {
   <form
     class="card"
     on.submit={
-      _ = await Server.builds.create(locale.zone_name() else "UTC", form)
+      id = await Server.builds.create(locale.zone_name() else "UTC", form)
       form.reset()
+      router.push("/builds/{id}/crew")
     }
   >
     <Field label="Name your build" name="name" placeholder="Backyard cottage" required/>

@@ -1,0 +1,23 @@
+// The heading and the tabs that go around each of a build's screens.
+import router
+import ../../src/schedule
+import ./layout { Shell }
+
+pub view BuildFrame(build_id: Text, children: view()) at "/builds/{build_id}" in Shell {
+  live build = await Server.schedule.get(build_id)
+  live section = router.segments().get(2) else ""
+
+  <title>{@build.name}</title>
+  <header>
+    <hgroup>
+      <h1>{@build.name}</h1>
+      if not @build.is_mine { <p>"For {@build.homeowner}"</p> }
+    </hgroup>
+  </header>
+  <nav aria-label="This build">
+    <a href="/builds/{build_id}/crew" aria-current={if @section == "crew" { "page" }}>
+      "Crew"
+    </a>
+  </nav>
+  children()
+}

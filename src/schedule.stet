@@ -1,0 +1,70 @@
+// A build as one person may see it. Each of a build's screens draws from this.
+import server/backend { Now, User }
+import ../share/days { Day }
+import ./access
+import ./account
+import ./build { Build }
+import ./crew { ContractorDetails }
+import ./plan { Contractor }
+import ./state { State }
+
+pub type Presence = invited | declined | joined | removed
+
+pub data CrewMember {
+  key id: Text,
+  name: Text,
+  trade: Text,
+  color: Int,
+  presence: Presence,
+  is_me: Bool,
+  details: ContractorDetails?,  // Only they and the homeowner get this.
+}
+
+pub data Schedule {
+  id: Text,
+  name: Text,
+  homeowner: Text,
+  is_mine: Bool,
+  today: Day,
+  crew: List<CrewMember>,
+}
+
+const color_count = 8
+
+export query get(user: User, db: State, now: Now, build_id: Text) -> Schedule {
+  describe(db, user, access.joined_build(db, user, build_id), now)
+}
+
+pub fn describe(db: State, user: User, build: Build, now: Moment) -> Schedule {
+  Schedule {
+    id: build.id,
+    name: build.name,
+    homeowner: account.name_of(db, build.homeowner_id),
+    is_mine: access.is_homeowner(user, build),
+    today: build.today(now),
+    crew: build.plan.crew.map(contractor => crew_member(user, build, contractor)),
+  }
+}
+
+fn crew_member(user: User, build: Build, contractor: Contractor) -> CrewMember {
+  claim if user.id != build.homeowner_id and contractor.standing != :joined(user.id) {
+    result.details is none
+  }
+
+  is_open = access.may_see_details(user, build, contractor)
+  position = build.plan.crew.find_where(other => other.id == contractor.id) else 0
+  CrewMember {
+    id: contractor.id,
+    name: contractor.name,
+    trade: contractor.trade,
+    color: position % color_count,
+    presence: match contractor.standing {
+      :invited => :invited
+      :declined => :declined
+      :joined(_) => :joined
+      :removed => :removed
+    },
+    is_me: access.is_contractor(user, contractor),
+    details: if is_open { crew.details_of(contractor) } else { none },
+  }
+}
