@@ -7,6 +7,9 @@ pub type Day = time.DayNumber
 // Some days, earliest first, with none twice.
 pub type Days = List<Day> where is_ascending(it), "List each day once, earliest first."
 
+// How many days ahead anyone can plan.
+pub const horizon = 365
+
 pub fn is_ascending(days: [Day]) -> Bool {
   claim result == every i in 0..days.size {
     every j in i + 1..days.size { days[i] < days[j] }

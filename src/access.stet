@@ -5,7 +5,7 @@ import email { Email }
 import server/backend { User }
 import server/private_rows
 import ./build { Build }
-import ./plan { Contractor }
+import ./plan { Contractor, Job }
 import ./state { State }
 
 // Returns none if there's no such build, or if the user has no part in it.
@@ -49,6 +49,19 @@ pub fn own_build(db: State, user: User, id: Str) -> Build {
 pub fn contractor(build: Build, id: Str) -> Contractor {
   if build.plan.contractor(id) is some(found) and found.standing is not :removed { return found }
   fail calls.not_found("That contractor is no longer in the crew.")
+}
+
+pub fn job(build: Build, id: Str) -> Job {
+  build.plan.job(id) else fail calls.not_found("That job has been deleted.")
+}
+
+pub fn open_job(build: Build, id: Str) -> Job {
+  found = job(build, id)
+  if found.is_done {
+    fail calls.invalid("“{found.title}” has been marked as done.")
+  }
+
+  found
 }
 
 // `address` has to be the caller's own. Returns none unless it has an open invitation.

@@ -55,6 +55,12 @@ pub fn Plan.contractor(self, id: Str) -> read Contractor? {
   @crew.first_where(contractor => contractor.id == id)
 }
 
+pub fn Plan.put_job(edit self, job: Job) {
+  for edit saved in @jobs {
+    if saved.id == job.id { saved = job }
+  }
+}
+
 pub fn Plan.put_contractor(edit self, contractor: Contractor) {
   for edit saved in @crew {
     if saved.id == contractor.id { saved = contractor }

@@ -1,7 +1,8 @@
 // What one change may do to a build. `State.rules` asks these after every change, whichever
 // mutation made it, so they don't rely on the mutations' own checks.
 import ./build { Build }
-import ./plan { Contractor }
+import ./ordering
+import ./plan { Contractor, Plan }
 
 // All that others can change is what contractors answer for.
 pub fn only_homeowner_plans(was: Build, now: Build, user_id: Str) -> Bool {
@@ -35,4 +36,10 @@ pub fn people_join_for_themselves(was: Build, now: Build, user_id: Str) -> Bool 
 
 fn has_joined(build: Build, contractor: Contractor) -> Bool {
   build.plan.contractor(contractor.id)?.standing is some(:joined(_))
+}
+
+pub fn jobs_can_be_done(plan: Plan) -> Bool {
+  ordering.is_ordered(plan.jobs)
+    and Set.of(plan.jobs.map(job => job.id)).size == plan.jobs.size
+    and plan.jobs.all(job => plan.contractor(job.contractor_id) is not none)
 }

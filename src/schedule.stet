@@ -5,7 +5,9 @@ import ./access
 import ./account
 import ./build { Build }
 import ./crew { ContractorDetails }
-import ./plan { Contractor }
+import ./forecast { Status, Visit }
+import ./jobs { JobDates, JobDetails }
+import ./plan { Contractor, Job }
 import ./state { State }
 
 pub type Presence = invited | declined | joined | removed
@@ -20,13 +22,26 @@ pub data CrewMember {
   details: ContractorDetails?,  // Only they and the homeowner get this.
 }
 
+pub data JobRow {
+  key id: Text,
+  details: JobDetails,
+  dates: JobDates,
+  contractor: CrewMember,
+  status: Status,
+  ready: Day?,  // The first day that the jobs before it allow, if they set one.
+  days: List<Day>,
+  days_needed: Int,
+}
+
 pub data Schedule {
   id: Text,
   name: Text,
   homeowner: Text,
   is_mine: Bool,
   today: Day,
+  finish: Day?,
   crew: List<CrewMember>,
+  jobs: List<JobRow>,
 }
 
 const color_count = 8
@@ -36,13 +51,32 @@ export query get(user: User, db: State, now: Now, build_id: Text) -> Schedule {
 }
 
 pub fn describe(db: State, user: User, build: Build, now: Moment) -> Schedule {
+  today = build.today(now)
+  visits = forecast.forecast(build.plan, today)
+  members = build.plan.crew.map(contractor => crew_member(user, build, contractor))
   Schedule {
     id: build.id,
     name: build.name,
     homeowner: account.name_of(db, build.homeowner_id),
     is_mine: access.is_homeowner(user, build),
-    today: build.today(now),
-    crew: build.plan.crew.map(contractor => crew_member(user, build, contractor)),
+    today,
+    finish: forecast.finish(visits),
+    crew: members,
+    jobs: List.filled_by(visits.size, i => job_row(build.plan.jobs[i], visits[i], members)),
+  }
+}
+
+fn job_row(job: Job, visit: Visit, members: [CrewMember]) -> JobRow {
+  JobRow {
+    id: job.id,
+    details: jobs.details_of(job),
+    dates: jobs.dates_of(job),
+    contractor: members.first_where(member => member.id == job.contractor_id)
+      else panic("a job's contractor stays in the crew"),
+    status: visit.status,
+    ready: if visit.ready is some(day) and day != forecast.always { Day.of(day) } else { none },
+    days: visit.days,
+    days_needed: job.days_needed(),
   }
 }
 

@@ -91,6 +91,17 @@ pub State is saved_state.Stored {
     )
     tx.guard_rule("people join a crew for themselves, and only if invited", joins_self)
   }
+
+  // These are true of every saved build, and a release tests them on the rows that it starts with.
+  fn invariants(before: State, after: State, edit checks: saved_state.Checks) {
+    in_order = all_edits(
+      before,
+      after,
+      id => private_rows.read_as(id),
+      (_, now) => rules.jobs_can_be_done(now.plan),
+    )
+    checks.guard_rule("each job has a contractor, and none waits for itself", in_order)
+  }
 }
 
 // Tests each build that a change saves, as it was and as it is now. A new one was empty.

@@ -1,7 +1,7 @@
 // These tests break each rule in `State.rules` on purpose. The mutations never do, so nothing else
 // would notice if a rule were weakened or removed. The same works for a rule that you add.
 
-import ./plan { Standing, address, cottage }
+import ./plan { Link, Standing, address, cottage }
 
 fn anns_build() -> Build {
   var plan = cottage()
@@ -52,4 +52,11 @@ test "people join a crew for themselves, and only if invited" {
   expect not may_set("ann", 2, :joined("eli"))
   expect not may_set("mal", 0, :joined("mal")) and not may_set("ann", 0, :joined("ann"))
   expect not may_set("fay", 0, each(Standing.removed, :invited, :declined))
+}
+
+test "each job has a contractor, and none waits for itself" {
+  expect may_edit("ann", build => build.plan.jobs[3].links.push(Link { job_id: "slab" }))
+  expect not may_edit("ann", build => build.plan.jobs[0].links.push(Link { job_id: "drywall" }))
+  expect not may_edit("ann", build => { _ = build.plan.crew.remove(0) })
+  expect not may_edit("ann", build => { build.plan.jobs[3].id = "slab" })
 }

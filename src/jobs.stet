@@ -1,0 +1,102 @@
+// The homeowner's list of jobs: who does each, how long it takes and what has to come first.
+import calls { Edit, Seen }
+import time
+import server/backend { Now, Tx, User }
+import ../share/days { Day, date_of }
+import ./access
+import ./build { Build }
+import ./ordering
+import ./plan { Job, Label, Link, Note, WorkDays }
+import ./state { State }
+
+const max_jobs = 60
+
+pub data JobDetails {
+  title: Label,
+  contractor_id: Text,
+  length: WorkDays = 1,
+  not_before: time.Date? = none,
+  links: List<Link> = [],
+  note: Note = "",
+}
+
+// A job's dates as someone saw them when they decided something about it.
+pub data JobDates { job_id: Text, title: Text, reserved: List<Day> }
+
+pub fn details_of(job: Job) -> JobDetails {
+  Job { title, contractor_id, length, links, note, .. } = job
+  JobDetails { title, contractor_id, length, not_before: job.not_before.map(date_of), links, note }
+}
+
+pub fn dates_of(job: Job) -> JobDates {
+  JobDates { job_id: job.id, title: job.title, reserved: job.reserved }
+}
+
+// Returns the new job's id.
+export mutation add(
+  user: User,
+  edit db: State,
+  edit tx: Tx,
+  now: Now,
+  build_id: Text,
+  details: JobDetails,
+) -> Text {
+  var build = access.own_build(db, user, build_id)
+  if build.plan.jobs.size >= max_jobs {
+    fail calls.invalid("A build can have up to {max_jobs} jobs.")
+  }
+
+  check_details(build, details, build.today(now))
+  blank = Job { id: tx.new_id(), title: details.title, contractor_id: details.contractor_id }
+  build.plan.jobs.push(with_details(blank, details))
+  db.put_build(build)
+  blank.id
+}
+
+export mutation update(
+  user: User,
+  edit db: State,
+  now: Now,
+  build_id: Text,
+  id: Text,
+  change: Edit<JobDetails>,
+) -> JobDetails {
+  var build = access.own_build(db, user, build_id)
+  job = access.open_job(build, id)
+  details = change.over(details_of(job))
+  check_details(build, details, build.today(now))
+  build.plan.put_job(with_details(job, details))
+  build.plan.jobs = ordering.ordered(build.plan.jobs)
+    else fail calls.invalid("That would make “{details.title}” wait for itself.")
+  db.put_build(build)
+  details
+}
+
+export mutation delete(user: User, edit db: State, build_id: Text, seen: Seen<JobDates>) {
+  var build = access.own_build(db, user, build_id)
+  job = access.open_job(build, seen.value.job_id)
+  seen.check_unchanged(dates_of(job))
+  build.plan.jobs = ordering.without(build.plan.jobs, job)
+  db.put_build(build)
+}
+
+fn with_details(job: Job, details: JobDetails) -> Job {
+  JobDetails { title, contractor_id, length, links, note, .. } = details
+  not_before = details.not_before?.day_number()
+  Job { ..job, title, contractor_id, length, not_before, links, note }
+}
+
+fn check_details(build: Build, details: JobDetails, today: Day) {
+  _ = access.contractor(build, details.contractor_id)
+  if details.not_before is some(date) and date.day_number() > today + days.horizon {
+    fail calls.invalid("Choose a date within a year.", field: "not_before")
+  }
+
+  if details.links.any(link => build.plan.job(link.job_id) is none) {
+    fail calls.invalid("One of the jobs that it comes after has been deleted.")
+  }
+
+  if Set.of(details.links.map(link => link.job_id)).size < details.links.size {
+    fail calls.invalid("List each job that it comes after only once.")
+  }
+}

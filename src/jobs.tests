@@ -1,0 +1,69 @@
+import server/scenarios
+import ../share/days { march }
+import ./helpers { Project, job_for, staffed_project }
+import ./main { play }
+import ./crew
+
+with scenarios
+
+fn titles(project: Project) -> List<Text> { project.schedule().jobs.map(job => job.details.title) }
+
+test "a job can't wait for itself, for a deleted job, or twice for the same one" {
+  play(() => {
+    project = staffed_project()
+    slab = project.add_job(job_for(project.cal, "Slab"))
+    framing = project.add_job(job_for(project.fay, "Framing", after: [(slab, 4)]))
+    expect project.edit_job(slab, job => job.links.push(Link {
+      job_id: each(slab, framing),
+    })) fails e and e.message == "That would make “Slab” wait for itself."
+
+    expect project.add_job(job_for(project.eli, "Wiring", after: [("gone", 0)])) fails e
+      and e.message.contains("has been deleted")
+    expect project.add_job(job_for(project.eli, "Wiring", after: [(slab, 0), (slab, 1)])) fails e
+      and e.message.contains("only once")
+  })
+}
+
+test "a job needs someone in the crew, and a date within a year" {
+  play(() => {
+    project = staffed_project()
+    far_off = JobDetails { ..job_for(project.cal, "Slab"), not_before: date_of(march(367)) }
+    expect project.add_job(far_off) fails e and e.message == "Choose a date within a year."
+    project.ann.send(Server.crew.remove(project.id, project.eli.id))
+    expect project.add_job(job_for(project.eli, "Wiring")) fails e and e.kind is :not_found
+  })
+}
+
+test "a contractor isn't removed while they have a job to do" {
+  play(() => {
+    project = staffed_project()
+    slab = project.add_job(job_for(project.cal, "Slab"))
+    expect project.ann.send(Server.crew.remove(project.id, project.cal.id)) fails e
+      and e.message == "Give “Slab” to someone else first, or delete it."
+    project.ann.send(Server.jobs.delete(project.id, Seen.of(project.job(slab).dates)))
+    project.ann.send(Server.crew.remove(project.id, project.cal.id))
+  })
+}
+
+test "the list stays in an order in which the jobs can be done" {
+  play(() => {
+    project = staffed_project()
+    framing = project.add_job(job_for(project.fay, "Framing"))
+    slab = project.add_job(job_for(project.cal, "Slab"))
+    project.edit_job(framing, job => job.links.push(Link { job_id: slab }))
+    expect titles(project) == ["Slab", "Framing"]
+  })
+}
+
+test "a contractor can't add, edit or delete even their own job" {
+  play(() => {
+    project = staffed_project()
+    (cal, details) = (project.cal.client, job_for(project.cal, "Slab"))
+    slab = project.add_job(details)
+    expect cal.send(Server.jobs.add(project.id, details)) fails e and e.kind is :forbidden
+    expect cal.send(Server.jobs.update(project.id, slab, Edit.of(details, details))) fails e
+      and e.kind is :forbidden
+    expect cal.send(Server.jobs.delete(project.id, Seen.of(project.job(slab).dates))) fails e
+      and e.message == "Only the homeowner can do that."
+  })
+}
