@@ -1,3 +1,4 @@
+import test_tabs { css }
 import server/scenarios
 import ../share/days { march }
 import ./helpers { Project, job_for, staffed_project }
@@ -65,5 +66,39 @@ test "a contractor can't add, edit or delete even their own job" {
       and e.kind is :forbidden
     expect cal.send(Server.jobs.delete(project.id, Seen.of(project.job(slab).dates))) fails e
       and e.message == "Only the homeowner can do that."
+  })
+}
+
+// ## Through the page
+
+test "a homeowner adds a job that waits for another, edits it and deletes it" with test_tabs {
+  play(() => {
+    project = staffed_project()
+    _ = project.add_job(job_for(project.cal, "Slab"))
+    tab = project.ann.open_tab("/builds/{project.id}/jobs")
+    tab.click("Add a job")
+    tab.type("Job", "Framing")
+    tab.type("Contractor", project.fay.id)
+    tab.type("Days of work", "45")
+    tab.type("Comes after", "sla")
+    tab.click(css("[role=option]", text: "Slab"))
+    tab.type("Days to wait after Slab", "7")
+    tab.click("Add job")
+    expect tab.is_visible("Enter from 1 to 30 days.")
+    tab.type("Days of work", "3")
+    tab.click("Add job")
+    expect tab.texts(css("tbody td")) == [
+      "Slab", "cal", "1", "", "No dates yet", "Needs free days",
+      "Framing", "fay", "3", "Slab + 7 days", "No dates yet", "Waiting",
+    ]
+
+    tab.click("Framing")
+    tab.click("Edit")
+    tab.type("Days to wait after Slab", "1")
+    tab.click("Save")
+    expect tab.texts(css("dd")) == ["fay, Carpenter", "No dates yet", "3 days", "Slab + 1 day"]
+    tab.click("Delete job")
+    tab.click("Delete")
+    expect titles(project) == ["Slab"] and tab.address() == "/builds/{project.id}/jobs"
   })
 }

@@ -5,6 +5,8 @@ import site
 import ./account_screen
 import ./crew_screen
 import ./home_screen
+import ./job_screen
+import ./jobs_screen
 import ./layout { Layout }
 import ./people_screen
 import ./reset_screens

@@ -3,6 +3,8 @@ import router
 import ../../src/schedule
 import ./layout { Shell }
 
+const sections: [(Str, Str)] = [("jobs", "Jobs"), ("crew", "Crew")]
+
 pub view BuildFrame(build_id: Text, children: view()) at "/builds/{build_id}" in Shell {
   live build = await Server.schedule.get(build_id)
   live section = router.segments().get(2) else ""
@@ -15,9 +17,11 @@ pub view BuildFrame(build_id: Text, children: view()) at "/builds/{build_id}" in
     </hgroup>
   </header>
   <nav aria-label="This build">
-    <a href="/builds/{build_id}/crew" aria-current={if @section == "crew" { "page" }}>
-      "Crew"
-    </a>
+    for (path, label) in sections key path {
+      <a href="/builds/{build_id}/{path}" aria-current={if @section == path { "page" }}>
+        {label}
+      </a>
+    }
   </nav>
   children()
 }

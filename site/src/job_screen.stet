@@ -1,0 +1,86 @@
+// One job: its dates, what it waits for, and what the homeowner can do about it.
+import calls
+import router
+import widgets/dialog
+import ../../share/days { counted, listed, named }
+import ../../src/jobs
+import ../../src/schedule { JobRow, Schedule }
+import ./build_frame { BuildFrame }
+import ./job_form { EditJobDialog }
+import ./job_status { StageBadge, Who, dates_text, links_text }
+
+view JobScreen(build_id: Text, id: Text) at "/builds/{build_id}/jobs/{id}" in BuildFrame {
+  live build = await Server.schedule.get(build_id)
+
+  if @build.jobs.first_where(job => job.id == id) is some(job) {
+    <JobPanel build={@build} job={job}/>
+  } else {
+    <p class="empty">"That job has been deleted."</p>
+  }
+}
+
+view JobPanel(build: Schedule, job: JobRow) {
+  live title = job.details.title
+  live decision = calls.deciding_on(job.dates)
+  var is_editing = false
+
+  fn delete() {
+    detail = if job.dates.reserved.is_empty() {
+      ""
+    } else {
+      "This releases {listed(job.dates.reserved)}."
+    }
+
+    if await dialog.confirm(
+      "Delete “{@title}”?",
+      detail: detail,
+      accept: "Delete",
+      is_destructive: true,
+    ) {
+      await Server.jobs.delete(build.id, @decision.seen)
+      router.push("/builds/{build.id}/jobs")
+    }
+  }
+
+  <header>
+    <div class="row"><h2>{@title}</h2><StageBadge job={job} today={build.today}/></div>
+    if build.is_mine and job.status is not :done {
+      <button class="ghost" on.click={@is_editing = true}>"Edit"</button>
+      <button class="ghost" on.click={await delete()}>"Delete job"</button>
+    }
+  </header>
+  <Facts build={build} job={job}/>
+  if @is_editing {
+    <EditJobDialog build={build} job={job} on.close={@is_editing = false}/>
+  }
+}
+
+view Facts(build: Schedule, job: JobRow) {
+  live followers =
+    build.jobs.filter(other => other.details.links.any(link => link.job_id == job.id))
+
+  <dl class="card facts">
+    <dt>"Contractor"</dt>
+    <dd><Who job={job}/> ", {job.contractor.trade}"</dd>
+    <dt>"Dates"</dt>
+    <dd>{dates_text(job)}</dd>
+    <dt>"Takes"</dt>
+    <dd>{counted(job.days_needed)}</dd>
+    if not job.details.links.is_empty() {
+      <dt>"Comes after"</dt>
+      <dd>{links_text(build, job)}</dd>
+    }
+    if job.ready is some(day) {
+      <dt>"Site ready from"</dt>
+      <dd>{named(day)}</dd>
+    }
+    if not @followers.is_empty() {
+      <dt>"Holds up"</dt>
+      <dd>{@followers.map(other => other.details.title).join(", ")}</dd>
+    }
+    if not job.details.note.is_blank() {
+      <dt>"Note"</dt>
+      <dd class="note">{job.details.note}</dd>
+    }
+  </dl>
+}
