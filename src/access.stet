@@ -51,6 +51,17 @@ pub fn contractor(build: Build, id: Str) -> Contractor {
   fail calls.not_found("That contractor is no longer in the crew.")
 }
 
+// For what only a contractor may do for themselves.
+pub fn own_place(user: User, build: Build, contractor_id: Str) -> Contractor {
+  claim if succeeds {
+    result.id == contractor_id and result.standing == :joined(user.id)
+  }
+
+  found = contractor(build, contractor_id)
+  if not is_contractor(user, found) { fail calls.forbidden("Only {found.name} can do that.") }
+  found
+}
+
 pub fn job(build: Build, id: Str) -> Job {
   build.plan.job(id) else fail calls.not_found("That job has been deleted.")
 }

@@ -1,9 +1,11 @@
 // What the scenes share. A scene starts on Monday, March 1, 2027.
 import calls { Edit }
 import server/scenarios { TestClient }
+import ../share/days { in_march }
 import ./account { joined }
 import ./builds
 import ./crew { ContractorDetails }
+import ./free_days
 import ./jobs { JobDetails }
 import ./plan { Label, Link, WaitDays, WorkDays, address }
 import ./schedule { JobRow, Schedule }
@@ -25,9 +27,9 @@ pub fn hire(homeowner: TestClient, build_id: Str, name: Label, trade: Label) -> 
 // Ann's build, and its crew.
 pub data Project { id: Text, ann: TestClient, cal: Hired, fay: Hired, eli: Hired }
 
-pub fn staffed_project() -> Project {
+pub fn staffed_project(zone: Str = "UTC") -> Project {
   ann = joined("ann")
-  id = ann.send(Server.builds.create("UTC", "Cottage"))
+  id = ann.send(Server.builds.create(zone, "Cottage"))
   (cal, fay) = (hire(ann, id, "cal", "Concrete"), hire(ann, id, "fay", "Carpenter"))
   Project { id, ann, cal, fay, eli: hire(ann, id, "eli", "Electrician") }
 }
@@ -59,4 +61,8 @@ pub fn Project.edit_job(self, name: Str, change: fn(edit JobDetails)) {
   var details = copy job.details
   change(edit details)
   _ = @ann.send(Server.jobs.update(@id, job.id, Edit.of(job.details, details)))
+}
+
+pub fn Project.offer(self, contractor: Hired, days: [Int], is_free: Bool = true) {
+  contractor.client.send(Server.free_days.set(@id, contractor.id, in_march(days), is_free))
 }

@@ -55,6 +55,11 @@ pub fn Plan.contractor(self, id: Str) -> read Contractor? {
   @crew.first_where(contractor => contractor.id == id)
 }
 
+// The job that has this day of the contractor's reserved.
+pub fn Plan.job_on(self, contractor_id: Str, day: Day) -> read Job? {
+  @jobs.first_where(job => job.contractor_id == contractor_id and job.reserved.has(day))
+}
+
 pub fn Plan.put_job(edit self, job: Job) {
   for edit saved in @jobs {
     if saved.id == job.id { saved = job }

@@ -5,6 +5,7 @@ import ./account
 import ./account_mail
 import ./builds
 import ./crew
+import ./free_days
 import ./jobs
 import ./people
 import ./reset
@@ -23,6 +24,7 @@ pub fn add(edit router: backend.Router) {
   account.add_routes(edit router)
   builds.add_routes(edit router)
   crew.add_routes(edit router)
+  free_days.add_routes(edit router)
   jobs.add_routes(edit router)
   people.add_routes(edit router)
   reset.add_routes(edit router)

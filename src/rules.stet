@@ -43,3 +43,9 @@ pub fn jobs_can_be_done(plan: Plan) -> Bool {
     and Set.of(plan.jobs.map(job => job.id)).size == plan.jobs.size
     and plan.jobs.all(job => plan.contractor(job.contractor_id) is not none)
 }
+
+pub fn contractors_set_own_days(was: Build, now: Build, user_id: Str) -> Bool {
+  now.plan.crew.all(contractor => {
+    contractor.is_user(user_id) or contractor.offered == was.plan.offered_by(contractor.id)
+  })
+}

@@ -19,14 +19,19 @@ pub data CrewMember {
   color: Int,
   presence: Presence,
   is_me: Bool,
-  details: ContractorDetails?,  // Only they and the homeowner get this.
+
+  // Only they and the homeowner get these two.
+  details: ContractorDetails?,
+  offered: List<Day>,
 }
+
+pub data Worker { id: Text, name: Text, trade: Text, color: Int, is_me: Bool }
 
 pub data JobRow {
   key id: Text,
   details: JobDetails,
   dates: JobDates,
-  contractor: CrewMember,
+  contractor: Worker,
   status: Status,
   ready: Day?,  // The first day that the jobs before it allow, if they set one.
   days: List<Day>,
@@ -67,12 +72,15 @@ pub fn describe(db: State, user: User, build: Build, now: Moment) -> Schedule {
 }
 
 fn job_row(job: Job, visit: Visit, members: [CrewMember]) -> JobRow {
+  CrewMember { id, name, trade, color, is_me, .. } = members.first_where(
+    member => member.id == job.contractor_id
+  ) else panic("a job's contractor stays in the crew")
+
   JobRow {
     id: job.id,
     details: jobs.details_of(job),
     dates: jobs.dates_of(job),
-    contractor: members.first_where(member => member.id == job.contractor_id)
-      else panic("a job's contractor stays in the crew"),
+    contractor: Worker { id, name, trade, color, is_me },
     status: visit.status,
     ready: if visit.ready is some(day) and day != forecast.always { Day.of(day) } else { none },
     days: visit.days,
@@ -82,7 +90,7 @@ fn job_row(job: Job, visit: Visit, members: [CrewMember]) -> JobRow {
 
 fn crew_member(user: User, build: Build, contractor: Contractor) -> CrewMember {
   claim if user.id != build.homeowner_id and contractor.standing != :joined(user.id) {
-    result.details is none
+    result.details is none and result.offered.is_empty()
   }
 
   is_open = access.may_see_details(user, build, contractor)
@@ -100,5 +108,6 @@ fn crew_member(user: User, build: Build, contractor: Contractor) -> CrewMember {
     },
     is_me: access.is_contractor(user, contractor),
     details: if is_open { crew.details_of(contractor) } else { none },
+    offered: if is_open { contractor.offered } else { [] },
   }
 }

@@ -90,6 +90,14 @@ pub State is saved_state.Stored {
       (was, now) => rules.people_join_for_themselves(was, now, user_id),
     )
     tx.guard_rule("people join a crew for themselves, and only if invited", joins_self)
+
+    own_days = all_edits(
+      before,
+      after,
+      id => private_rows.read_as(id),
+      (was, now) => rules.contractors_set_own_days(was, now, user_id),
+    )
+    tx.guard_rule("only a contractor offers or withdraws their days", own_days)
   }
 
   // These are true of every saved build, and a release tests them on the rows that it starts with.

@@ -1,6 +1,7 @@
 // These tests break each rule in `State.rules` on purpose. The mutations never do, so nothing else
 // would notice if a rule were weakened or removed. The same works for a rule that you add.
 
+import ../share/days { march }
 import ./plan { Link, Standing, address, cottage }
 
 fn anns_build() -> Build {
@@ -59,4 +60,10 @@ test "each job has a contractor, and none waits for itself" {
   expect not may_edit("ann", build => build.plan.jobs[0].links.push(Link { job_id: "drywall" }))
   expect not may_edit("ann", build => { _ = build.plan.crew.remove(0) })
   expect not may_edit("ann", build => { build.plan.jobs[3].id = "slab" })
+}
+
+test "only a contractor offers or withdraws their days" {
+  user = each("cal", "fay", "ann")
+  expect may_edit(user, build => build.plan.crew[0].offered.push(march(20))) == (user == "cal")
+  expect may_edit(user, build => build.plan.crew[0].offered.truncate(1)) == (user == "cal")
 }

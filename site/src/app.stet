@@ -4,6 +4,7 @@ import calls { CallError }
 import site
 import ./account_screen
 import ./crew_screen
+import ./days_screen
 import ./home_screen
 import ./job_screen
 import ./jobs_screen

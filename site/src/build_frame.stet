@@ -7,7 +7,9 @@ const sections: [(Str, Str)] = [("jobs", "Jobs"), ("crew", "Crew")]
 
 pub view BuildFrame(build_id: Text, children: view()) at "/builds/{build_id}" in Shell {
   live build = await Server.schedule.get(build_id)
-  live section = router.segments().get(2) else ""
+  live my_places = @build.crew.filter(member => member.is_me)
+  live is_at_my_days = @my_places is [me] and router.segments().get(3) == me.id
+  live section = if @is_at_my_days { "my days" } else { router.segments().get(2) else "" }
 
   <title>{@build.name}</title>
   <header>
@@ -17,6 +19,11 @@ pub view BuildFrame(build_id: Text, children: view()) at "/builds/{build_id}" in
     </hgroup>
   </header>
   <nav aria-label="This build">
+    if @my_places is [me] {
+      <a href="/builds/{build_id}/crew/{me.id}" aria-current={if @is_at_my_days { "page" }}>
+        "My days"
+      </a>
+    }
     for (path, label) in sections key path {
       <a href="/builds/{build_id}/{path}" aria-current={if @section == path { "page" }}>
         {label}

@@ -2,6 +2,7 @@
 import editing { Draft }
 import icons { Icon }
 import widgets/dialog
+import ../../share/days { short }
 import ../../src/crew { ContractorDetails }
 import ../../src/schedule { CrewMember, Schedule }
 import ./build_frame { BuildFrame }
@@ -48,6 +49,12 @@ view MemberCard(build: Schedule, member: CrewMember) {
           <Icon name={icons.phone}/><a href="tel:{details.phone}">{details.phone}</a>
         </p>
       }
+      if member.presence is :joined {
+        <p class="contact-days">
+          <Icon name={icons.calendar_days}/>
+          <a href="/builds/{build.id}/crew/{member.id}">{days_summary(build, member)}</a>
+        </p>
+      }
       if @is_editing {
         <EditDialog
           build_id={build.id}
@@ -82,6 +89,16 @@ view MemberCard(build: Schedule, member: CrewMember) {
       </div>
     }
   </div>
+}
+
+fn days_summary(build: Schedule, member: CrewMember) -> Text {
+  jobs = build.jobs.filter(job => job.contractor.id == member.id)
+  unused = member.offered.filter(day => {
+    day >= build.today and not jobs.any(job => job.days.has(day) or job.dates.reserved.has(day))
+  })
+
+  next = unused.first() else return "No spare days"
+  "{unused.size.with_noun("spare day", "spare days")}, from {short(next)}"
 }
 
 view InviteDialog(build_id: Text, on.close) {

@@ -1,0 +1,49 @@
+// The days that a contractor offers to a build.
+import calls
+import server/backend { Now, User }
+import ../share/days { Day, Days, named }
+import ./access
+import ./build { Build }
+import ./plan { Contractor }
+import ./state { State }
+
+// Offers these days or withdraws them. Withdrawing a proposed day is how a contractor turns it
+// down.
+export mutation set(
+  user: User,
+  edit db: State,
+  now: Now,
+  build_id: Text,
+  contractor_id: Text,
+  chosen: Days,
+  is_free: Bool,
+) {
+  var build = access.joined_build(db, user, build_id)
+  var contractor = access.own_place(user, build, contractor_id)
+  today = build.today(now)
+  for day in chosen {
+    if is_free { check_can_offer(day, today) } else { check_can_withdraw(build, contractor, day) }
+  }
+
+  // Days that went by unused are dropped here, so that the list doesn't grow for ever.
+  kept = contractor.offered.filter(day => {
+    not chosen.has(day) and (day >= today or build.plan.job_on(contractor_id, day) is not none)
+  })
+
+  contractor.offered = if is_free { (kept + chosen).sorted() } else { kept }
+  build.plan.put_contractor(contractor)
+  db.put_build(build)
+}
+
+fn check_can_offer(day: Day, today: Day) {
+  if day < today { fail calls.invalid("{named(day)} has already passed.") }
+  if day > today + days.horizon { fail calls.invalid("You can offer days up to a year ahead.") }
+}
+
+fn check_can_withdraw(build: Build, contractor: Contractor, day: Day) {
+  if build.plan.job_on(contractor.id, day) is some(job) {
+    fail calls.invalid(
+      "{named(day)} is reserved for “{job.title}”. Ask the homeowner to release it or to record a delay."
+    )
+  }
+}
