@@ -27,6 +27,11 @@ pub fn is_homeowner(user: User, build: Build) -> Bool { build.homeowner_id == us
 
 pub fn is_contractor(user: User, contractor: Contractor) -> Bool { contractor.is_user(user.id) }
 
+// The jobs that the user is to do.
+pub fn jobs_of(user: User, build: Build) -> List<Job> {
+  build.plan.jobs.filter(job => build.plan.contractor(job.contractor_id)?.is_user(user.id) == true)
+}
+
 // Whether the user may see how to reach this contractor, and when they're free.
 pub fn may_see_details(user: User, build: Build, contractor: Contractor) -> Bool {
   is_homeowner(user, build) or is_contractor(user, contractor)

@@ -7,6 +7,20 @@ import ./build { Build }
 import ./plan { Contractor }
 import ./state { State }
 
+pub data OtherBooking { day: Day, build: Text }
+
+// The days that the user has reserved at their other builds, which they can't offer to this one.
+export query booked_elsewhere(user: User, db: State, build_id: Text) -> List<OtherBooking> {
+  bookings_outside(db, user, access.joined_build(db, user, build_id).id)
+}
+
+fn bookings_outside(db: State, user: User, build_id: Str) -> List<OtherBooking> {
+  access.builds_of(db, user).filter(build => build.id != build_id).flat_map(build => {
+    reserved = access.jobs_of(user, build).flat_map(job => job.reserved)
+    reserved.map(day => OtherBooking { day, build: build.name })
+  })
+}
+
 // Offers these days or withdraws them. Withdrawing a proposed day is how a contractor turns it
 // down.
 export mutation set(
@@ -21,8 +35,13 @@ export mutation set(
   var build = access.joined_build(db, user, build_id)
   var contractor = access.own_place(user, build, contractor_id)
   today = build.today(now)
+  elsewhere = bookings_outside(db, user, build_id)
   for day in chosen {
-    if is_free { check_can_offer(day, today) } else { check_can_withdraw(build, contractor, day) }
+    if is_free {
+      check_can_offer(day, today, elsewhere)
+    } else {
+      check_can_withdraw(build, contractor, day)
+    }
   }
 
   // Days that went by unused are dropped here, so that the list doesn't grow for ever.
@@ -35,9 +54,12 @@ export mutation set(
   db.put_build(build)
 }
 
-fn check_can_offer(day: Day, today: Day) {
+fn check_can_offer(day: Day, today: Day, elsewhere: [OtherBooking]) {
   if day < today { fail calls.invalid("{named(day)} has already passed.") }
   if day > today + days.horizon { fail calls.invalid("You can offer days up to a year ahead.") }
+  if elsewhere.first_where(booking => booking.day == day) is some(booking) {
+    fail calls.invalid("You're already booked at {booking.build} on {named(day)}.")
+  }
 }
 
 fn check_can_withdraw(build: Build, contractor: Contractor, day: Day) {

@@ -1,12 +1,13 @@
 // What the scenes share. A scene starts on Monday, March 1, 2027.
-import calls { Edit }
+import calls { Edit, ExportCall, Seen }
 import server/scenarios { TestClient }
-import ../share/days { in_march }
+import ../share/days { in_march, march }
 import ./account { joined }
+import ./bookings { Proposal }
 import ./builds
 import ./crew { ContractorDetails }
 import ./free_days
-import ./jobs { JobDetails }
+import ./jobs { JobDates, JobDetails }
 import ./plan { Label, Link, WaitDays, WorkDays, address }
 import ./schedule { JobRow, Schedule }
 
@@ -65,4 +66,45 @@ pub fn Project.edit_job(self, name: Str, change: fn(edit JobDetails)) {
 
 pub fn Project.offer(self, contractor: Hired, days: [Int], is_free: Bool = true) {
   contractor.client.send(Server.free_days.set(@id, contractor.id, in_march(days), is_free))
+}
+
+pub fn Project.seen(self, title: Str) -> Seen<JobDates> { Seen.of(@job(title).dates) }
+
+// The call that accepts what's proposed for this job now.
+pub fn Project.accepting(self, title: Str) -> ExportCall<()> {
+  job = @job(title)
+  Server.bookings.accept(@id, Seen.of(Proposal { job_id: job.id, title, days: job.days }))
+}
+
+// Gives each job's status, its days in March and any others that it has reserved, as in
+// "proposed 23 holding 11".
+pub fn Project.outline(self) -> List<Text> {
+  @schedule().jobs.map(job => {
+    held = job.dates.reserved
+    holding = if held.is_empty() or held == job.days { "" } else { " holding{numbers(held)}" }
+    "{job.status.name}{numbers(job.days)}{holding}"
+  })
+}
+
+fn numbers(days: [Int]) -> Text { days.map(day => " {day - march(0)}").join("") }
+
+// The same build as `plan.cottage`: the slab on March 2, the framing on the 8th and 9th, the wiring
+// on the 11th and the drywall on the 19th.
+pub fn booked_project() -> Project {
+  project = staffed_project()
+  Project { cal, fay, eli, .. } = project
+  project.offer(cal, [2, 3, 4, 10])
+  project.offer(fay, [8, 9, 10, 11, 19, 26, 29])
+  project.offer(eli, [11, 23, 30])
+  slab = project.book(cal, job_for(cal, "Slab"))
+  framing = project.book(fay, job_for(fay, "Framing", length: 2, after: [(slab, 4)]))
+  wiring = project.book(eli, job_for(eli, "Wiring", after: [(framing, 0)]))
+  _ = project.book(fay, job_for(fay, "Drywall", after: [(wiring, 0)]))
+  project
+}
+
+fn Project.book(self, contractor: Hired, details: JobDetails) -> Text {
+  id = @add_job(details)
+  contractor.client.send(@accepting(details.title))
+  id
 }

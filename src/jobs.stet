@@ -7,6 +7,7 @@ import ./access
 import ./build { Build }
 import ./ordering
 import ./plan { Job, Label, Link, Note, WorkDays }
+import ./reserving
 import ./state { State }
 
 const max_jobs = 60
@@ -62,12 +63,19 @@ export mutation update(
   change: Edit<JobDetails>,
 ) -> JobDetails {
   var build = access.own_build(db, user, build_id)
-  job = access.open_job(build, id)
+  var job = access.open_job(build, id)
   details = change.over(details_of(job))
-  check_details(build, details, build.today(now))
+  today = build.today(now)
+  check_details(build, details, today)
+  if details.contractor_id != job.contractor_id {
+    check_is_released(build, job, today)
+    job.reserved = []  // Whatever was worked is done again by the new contractor.
+  }
+
   build.plan.put_job(with_details(job, details))
   build.plan.jobs = ordering.ordered(build.plan.jobs)
     else fail calls.invalid("That would make “{details.title}” wait for itself.")
+  reserving.free_spare_days(edit build.plan, id, today)
   db.put_build(build)
   details
 }
@@ -99,4 +107,11 @@ fn check_details(build: Build, details: JobDetails, today: Day) {
   if Set.of(details.links.map(link => link.job_id)).size < details.links.size {
     fail calls.invalid("List each job that it comes after only once.")
   }
+}
+
+fn check_is_released(build: Build, job: Job, today: Day) {
+  visit = reserving.visit_of(build.plan, job, today)
+  if reserving.releasable_days(job, visit, today).is_empty() { return }
+  name = access.contractor(build, job.contractor_id).name
+  fail calls.invalid("Release {name}'s dates before you give this job to someone else.")
 }

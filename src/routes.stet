@@ -3,6 +3,7 @@ import server/backend
 import server/http
 import ./account
 import ./account_mail
+import ./bookings
 import ./builds
 import ./crew
 import ./free_days
@@ -22,6 +23,7 @@ pub fn config() -> http.Config {
 // A file's add_routes serves its queries and mutations.
 pub fn add(edit router: backend.Router) {
   account.add_routes(edit router)
+  bookings.add_routes(edit router)
   builds.add_routes(edit router)
   crew.add_routes(edit router)
   free_days.add_routes(edit router)

@@ -25,7 +25,13 @@ pub State is store.Tables
 
 pub fn State.put_build(edit self, build: Build) { @builds.put(build.id, Private(build.id, build)) }
 
-pub data BuildIndexes { member: store.Index<Text>, invited: store.Index<Text> }
+pub data BuildIndexes {
+  member: store.Index<Text>,
+  invited: store.Index<Text>,
+
+  // By user and day. It's unique, so nobody can be booked at two builds on one day.
+  booked: store.Index<(Text, Int)>,
+}
 
 pub BuildIndexes is store.Indexes<Text, Private<Build>> {
   fn add_keys(edit self, _id: Text, stored: Private<Build>) {
@@ -37,6 +43,11 @@ pub BuildIndexes is store.Indexes<Text, Private<Build>> {
         :invited => @invited.add("{contractor.email}")
         else => {}
       }
+    }
+
+    for job in build.plan.jobs {
+      some(:joined(user_id)) = build.plan.contractor(job.contractor_id)?.standing else continue
+      for day in job.reserved { @booked.add_unique((user_id, day)) }
     }
   }
 }
@@ -98,6 +109,15 @@ pub State is saved_state.Stored {
       (was, now) => rules.contractors_set_own_days(was, now, user_id),
     )
     tx.guard_rule("only a contractor offers or withdraws their days", own_days)
+
+    moment = tx.now
+    by_consent = all_edits(
+      before,
+      after,
+      id => private_rows.read_as(id),
+      (was, now) => rules.dates_change_by_consent(was, now, user_id, moment),
+    )
+    tx.guard_rule("dates stay reserved until new ones are accepted or they're released", by_consent)
   }
 
   // These are true of every saved build, and a release tests them on the rows that it starts with.
@@ -109,6 +129,14 @@ pub State is saved_state.Stored {
       (_, now) => rules.jobs_can_be_done(now.plan),
     )
     checks.guard_rule("each job has a contractor, and none waits for itself", in_order)
+
+    are_sound = all_edits(
+      before,
+      after,
+      id => private_rows.read_as(id),
+      (_, now) => rules.bookings_are_sound(now.plan),
+    )
+    checks.guard_rule("each reserved day was offered, and is for just one job", are_sound)
   }
 }
 

@@ -1,12 +1,13 @@
 // These tests break each rule in `State.rules` on purpose. The mutations never do, so nothing else
 // would notice if a rule were weakened or removed. The same works for a rule that you add.
 
-import ../share/days { march }
+import ../share/days { date_of, in_march, march }
 import ./plan { Link, Standing, address, cottage }
 
 fn anns_build() -> Build {
   var plan = cottage()
   plan.crew[2].standing = :invited
+  plan.jobs[3].not_before = march(20)  // So March 26 is proposed for the drywall.
   Build { id: "1", homeowner_id: "ann", name: "Cottage", zone: "UTC", plan }
 }
 
@@ -15,7 +16,7 @@ fn anns_build() -> Build {
 fn is_allowed(user_id: Str, role: Int = 0, make_edit: fn(edit State)) -> Bool {
   var before = State {}
   before.put_build(anns_build())
-  var after = copy before, tx = saved_state.fake_tx(user_id, Moment.epoch(), role)
+  var after = copy before, tx = saved_state.fake_tx(user_id, date_of(march(1)).start_of_day(), role)
   make_edit(edit after)
   saved_state.run_rules(before, after, edit tx)
   tx.broken_rule is none
@@ -66,4 +67,26 @@ test "only a contractor offers or withdraws their days" {
   user = each("cal", "fay", "ann")
   expect may_edit(user, build => build.plan.crew[0].offered.push(march(20))) == (user == "cal")
   expect may_edit(user, build => build.plan.crew[0].offered.truncate(1)) == (user == "cal")
+}
+
+fn may_reserve(user_id: Str, position: Int, days: [Int]) -> Bool {
+  may_edit(user_id, build => { build.plan.jobs[position].reserved = in_march(days) })
+}
+
+test "dates stay reserved until new ones are accepted or they're released" {
+  user = each("ann", "fay", "cal")
+  expect may_reserve(user, 3, [26]) == (user == "fay")
+  expect may_reserve(user, 3, []) == (user == "ann")
+  expect not may_reserve(user, 3, [29])     // It isn't the earliest.
+  expect not may_reserve(user, 1, [9, 10])  // The booking still fits.
+  expect not may_edit(user, build => { build.plan.jobs[0].contractor_id = "fay" })
+}
+
+test "each reserved day was offered, and is for just one job" {
+  expect not may_edit("cal", build => { build.plan.crew[0].offered = [] })
+
+  var plan = cottage()
+  expect rules.bookings_are_sound(plan)
+  plan.jobs[3].reserved = [march(9)]
+  expect not rules.bookings_are_sound(plan)
 }

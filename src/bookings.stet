@@ -1,0 +1,114 @@
+// Accepting a job's dates, releasing them, and marking the job as done.
+import calls { Seen }
+import server/backend { Tx, User }
+import ../share/days { Day }
+import ./access
+import ./jobs { JobDates, dates_of }
+import ./reserving { releasable_days, visit_of, worked_days }
+import ./state { State }
+
+pub data Proposal { job_id: Text, title: Text, days: List<Day> }
+
+// This reserves the new days and frees the old ones in one step.
+export mutation accept(
+  user: User,
+  edit db: State,
+  edit tx: Tx,
+  build_id: Text,
+  seen: Seen<Proposal>,
+) {
+  var build = access.joined_build(db, user, build_id)
+  var job = access.open_job(build, seen.value.job_id)
+  _ = access.own_place(user, build, job.contractor_id)
+  visit = visit_of(build.plan, job, build.today(tx.now))
+  if visit.status is :booked and visit.days == seen.value.days { return }
+  if visit.status is not :proposed { fail calls.invalid("Those dates are no longer proposed.") }
+  seen.check_unchanged(
+    Proposal { job_id: job.id, title: job.title, days: visit.days },
+    message: "The proposal has changed since you saw it. Have another look before you accept.",
+  )
+
+  job.reserved = visit.days
+  build.plan.put_job(job)
+  db.put_build(build)
+  withdraw_elsewhere(user, edit db, build_id, visit.days)
+}
+
+// A contractor may offer one day to several builds, and the first one to book it gets it.
+fn withdraw_elsewhere(user: User, edit db: State, booked_at: Str, taken: [Day]) {
+  for other in access.builds_of(db, user) {
+    var build = copy other
+    for edit contractor in build.plan.crew {
+      if access.is_contractor(user, contractor) {
+        contractor.offered.retain(day => not taken.has(day))
+      }
+    }
+
+    if build.id != booked_at and build != other { db.put_build(build) }
+  }
+}
+
+export mutation release(
+  user: User,
+  edit db: State,
+  edit tx: Tx,
+  build_id: Text,
+  seen: Seen<JobDates>,
+) {
+  var build = access.own_build(db, user, build_id)
+  var job = access.open_job(build, seen.value.job_id)
+  seen.check_unchanged(dates_of(job))
+  today = build.today(tx.now)
+  visit = visit_of(build.plan, job, today)
+  if releasable_days(job, visit, today).is_empty() {
+    fail calls.invalid("“{job.title}” has no dates to release.")
+  }
+
+  job.reserved = worked_days(job, visit, today)
+  build.plan.put_job(job)
+  db.put_build(build)
+}
+
+// A job that ends early frees the days that it didn't need.
+export mutation mark_done(
+  user: User,
+  edit db: State,
+  edit tx: Tx,
+  build_id: Text,
+  seen: Seen<JobDates>,
+) {
+  var build = access.own_build(db, user, build_id)
+  var job = access.open_job(build, seen.value.job_id)
+  seen.check_unchanged(dates_of(job))
+  today = build.today(tx.now)
+  for link in job.links {
+    before = access.job(build, link.job_id)
+    if not before.is_done { fail calls.invalid("Mark “{before.title}” as done first.") }
+  }
+
+  is_booked = visit_of(build.plan, job, today).status is :booked
+  job.reserved.retain(day => day <= today)
+  if not is_booked or job.reserved.is_empty() {
+    fail calls.invalid("A job can only be marked as done once its booking has begun.")
+  }
+
+  job.is_done = true
+  build.plan.put_job(job)
+  db.put_build(build)
+}
+
+export mutation reopen(user: User, edit db: State, build_id: Text, job_id: Text) {
+  var build = access.own_build(db, user, build_id)
+  var job = access.job(build, job_id)
+  if not job.is_done { return }
+  _ = access.contractor(build, job.contractor_id)
+  for later in build.plan.jobs {
+    if later.is_done and later.links.any(link => link.job_id == job_id) {
+      fail calls.invalid("Reopen “{later.title}” first.")
+    }
+  }
+
+  job.is_done = false
+  build.plan.put_job(job)
+  db.put_build(build)
+}

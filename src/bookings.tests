@@ -1,0 +1,171 @@
+import tasks
+import server/scenarios { kill, start, wait }
+import ../share/days { in_march, march }
+import ./account { joined }
+import ./helpers { Hired, Project, booked_project, contact, job_for, staffed_project }
+import ./main { play }
+import ./builds
+import ./crew
+
+with scenarios
+
+// Moves the wiring without recording a delay.
+fn put_off_wiring(project: Project) {
+  project.edit_job("Wiring", job => { job.not_before = days.date_of(march(12)) })
+}
+
+test "old dates stay reserved until their own contractor accepts the new ones" {
+  play(() => {
+    project = booked_project()
+    put_off_wiring(project)
+    expect project.outline()[2..] == ["proposed 23 holding 11", "proposed 26 holding 19"]
+    expect project.offer(project.eli, [11], is_free: false) fails e
+      and e.message.starts_with("Thu, Mar 11 is reserved for “Wiring”.")
+    for other in [copy project.ann, copy project.fay.client] {
+      expect other.send(project.accepting("Wiring")) fails e
+        and e.message == "Only eli can do that."
+    }
+
+    project.fay.client.send(project.accepting("Drywall"))
+    expect project.outline()[2..] == ["proposed 23 holding 11", "booked 26"]
+    project.eli.client.send(project.accepting("Wiring"))
+    expect project.outline()[2] == "booked 23"
+    project.offer(project.eli, [11], is_free: false)
+  })
+}
+
+test "only the homeowner releases dates, and that leaves the proposal open" {
+  play(() => {
+    project = booked_project()
+    put_off_wiring(project)
+    releasing = Server.bookings.release(project.id, project.seen("Wiring"))
+    expect project.eli.client.send(releasing) fails e and e.kind is :forbidden
+    project.ann.send(releasing)
+    expect project.outline()[2] == "proposed 23"
+    expect project.ann.send(Server.bookings.release(project.id, project.seen("Wiring"))) fails e
+      and e.message == "“Wiring” has no dates to release."
+  })
+}
+
+test "a release keeps the days that have been worked" {
+  play(() => {
+    project = booked_project()
+    wait(24h * 8)
+    project.ann.send(Server.bookings.release(project.id, project.seen("Framing")))
+    expect project.outline()[1] == "proposed 8 9 holding 8"
+  })
+}
+
+test "a proposal that has changed, or whose day has passed, isn't accepted" {
+  play(() => {
+    project = booked_project()
+    put_off_wiring(project)
+    as_seen = project.accepting("Wiring")
+    if each(true, false) { project.offer(project.eli, [15]) } else { wait(24h * 23) }
+    expect project.eli.client.send(as_seen) fails e and e.message.contains("proposal has changed")
+    expect project.job("Wiring").dates.reserved == [march(11)]
+  })
+}
+
+test "if an acceptance and a release cross, the accepted dates are never lost" {
+  play(() => {
+    project = booked_project()
+    put_off_wiring(project)
+    (accepting, releasing) =
+      (project.accepting("Wiring"), Server.bookings.release(project.id, project.seen("Wiring")))
+    simulate(only: [], () => {
+      _ = tasks.map_index(2, i => {
+        if i == 0 {
+          project.eli.client.post_call(accepting)
+        } else {
+          project.ann.post_call(releasing)
+        }
+      })
+    })
+
+    expect project.outline()[2] == "booked 23"
+  })
+}
+
+test "an acceptance that's sent again after a crash does no harm" {
+  play(() => {
+    project = booked_project()
+    put_off_wiring(project)
+    accepting = project.accepting("Wiring")
+    _ = simulate(() => project.eli.client.post_call(accepting))
+    kill()
+    start([])
+    project.eli.client.send(accepting)
+    expect project.outline()[2] == "booked 23"
+  })
+}
+
+// Bo's build, which Cal has also joined. He stands where Ann does in the helpers.
+fn second_project(first: Project) -> Project {
+  bo = joined("bo")
+  id = bo.send(Server.builds.create("UTC", "Sauna"))
+  cal = Hired { ..first.cal, id: bo.send(Server.crew.invite(id, contact("cal", "Concrete"))) }
+  cal.client.send(Server.crew.answer(id, true))
+  Project { ..first, id, ann: bo, cal }
+}
+
+test "of two builds that want the same day at once, just one gets it" {
+  play(() => {
+    cottage = staffed_project()
+    projects = [second_project(cottage), cottage]
+    for project in projects {
+      _ = project.add_job(job_for(project.cal, "Slab"))
+      project.offer(project.cal, [2, 9])
+    }
+
+    both = projects.map(project => project.accepting("Slab"))
+    simulate(only: [], () => {
+      _ = tasks.map_index(2, i => projects[i].cal.client.post_call(both[i]))
+    })
+
+    expect projects.map(project => copy project.outline()[0]).sorted() == ["booked 2", "proposed 9"]
+
+    loser = projects.first_where(project => project.job("Slab").status is :proposed) else never
+    expect loser.offer(loser.cal, [2]) fails e and e.message.contains("already booked")
+  })
+}
+
+test "a booked job isn't given away until it's released, and a shorter one frees its last days" {
+  play(() => {
+    project = booked_project()
+    expect project.edit_job("Framing", job => { job.contractor_id = project.cal.id }) fails e
+      and e.message == "Release fay's dates before you give this job to someone else."
+    project.edit_job("Framing", job => { job.length = 1 })
+    expect project.job("Framing").dates.reserved == in_march([8])
+    project.ann.send(Server.bookings.release(project.id, project.seen("Framing")))
+    project.edit_job("Framing", job => { job.contractor_id = project.cal.id })
+    expect project.outline()[1] == "proposed 10"
+  })
+}
+
+fn mark_as_done(project: Project, title: Str) {
+  project.ann.send(Server.bookings.mark_done(project.id, project.seen(title)))
+}
+
+test "jobs are marked as done in order, once they've begun, and reopened in reverse" {
+  play(() => {
+    project = booked_project()
+    expect mark_as_done(project, "Slab") fails e
+      and e.message.contains("once its booking has begun")
+    wait(24h * 7)
+    expect project.cal.client.send(
+      Server.bookings.mark_done(project.id, project.seen("Slab"))
+    ) fails e and e.kind is :forbidden
+    expect mark_as_done(project, "Framing") fails e and e.message == "Mark “Slab” as done first."
+    for title in ["Slab", "Framing"] { mark_as_done(project, title) }
+    expect project.outline() == ["done 2", "done 8", "booked 11", "booked 19"]
+    expect project.edit_job("Slab", job => { job.length = 2 }) fails e
+      and e.message.contains("as done")
+
+    reopening = Server.bookings.reopen(project.id, project.job("Slab").id)
+    expect project.cal.client.send(reopening) fails e and e.kind is :forbidden
+    expect project.ann.send(reopening) fails e and e.message == "Reopen “Framing” first."
+    project.ann.send(Server.bookings.reopen(project.id, project.job("Framing").id))
+    expect project.outline()[1] == "proposed 8 9 holding 8"
+  })
+}

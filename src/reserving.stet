@@ -1,0 +1,31 @@
+// How a job's reserved days change: its contractor accepts new ones, or the homeowner lets some go.
+import ../share/days { Day, Days }
+import ./forecast { Visit, visit_for }
+import ./plan { Job, Plan }
+
+pub fn visit_of(plan: Plan, job: Job, today: Day) -> Visit {
+  visits = forecast.forecast(plan, today)
+  visit_for(visits, job.id) else panic("each job has a visit")
+}
+
+// The reserved days that have passed, apart from any that were lost to a delay.
+pub fn worked_days(job: Job, visit: Visit, today: Day) -> Days {
+  claim every day in result { day < today and job.reserved.has(day) }
+
+  ready = visit.ready else forecast.always
+  job.reserved.filter(day => day < today and forecast.suits(job, ready, day))
+}
+
+// The reserved days that a release would free.
+pub fn releasable_days(job: Job, visit: Visit, today: Day) -> Days {
+  worked = worked_days(job, visit, today)
+  job.reserved.filter(day => not job.is_done and not worked.has(day))
+}
+
+// When the homeowner makes a booked job shorter, it keeps its first days and frees the rest.
+pub fn free_spare_days(edit plan: Plan, job_id: Str, today: Day) {
+  var job = copy (plan.job(job_id) else return)
+  if visit_of(plan, job, today).status is not :booked { return }
+  job.reserved.truncate(job.days_needed())
+  plan.put_job(job)
+}
