@@ -1,11 +1,13 @@
 import tasks
-import server/scenarios { kill, start, wait }
+import test_tabs { css }
+import server/scenarios { becomes_true, kill, start, wait }
 import ../share/days { in_march, march }
 import ./account { joined }
 import ./helpers { Hired, Project, booked_project, contact, job_for, staffed_project }
 import ./main { play }
 import ./builds
 import ./crew
+import ./free_days
 
 with scenarios
 
@@ -127,6 +129,8 @@ test "of two builds that want the same day at once, just one gets it" {
 
     loser = projects.first_where(project => project.job("Slab").status is :proposed) else never
     expect loser.offer(loser.cal, [2]) fails e and e.message.contains("already booked")
+    expect loser.cal.client.send(Server.free_days.booked_elsewhere(loser.id)).map(it => it.day)
+      == [march(2)]
   })
 }
 
@@ -167,5 +171,72 @@ test "jobs are marked as done in order, once they've begun, and reopened in reve
     expect project.ann.send(reopening) fails e and e.message == "Reopen “Framing” first."
     project.ann.send(Server.bookings.reopen(project.id, project.job("Framing").id))
     expect project.outline()[1] == "proposed 8 9 holding 8"
+  })
+}
+
+// ## Through the page
+
+test "each contractor sees the whole picture, and answers only for their own move" with test_tabs {
+  play(() => {
+    project = booked_project()
+    put_off_wiring(project)
+    (laptop, phone) = (project.open(project.ann), project.open(project.eli.client))
+    expect laptop.texts(css(".stats dd"))
+      == ["Mar 26, 2027", "Tue, Mar 2", "Slab, cal", "2 jobs", "0 of 4"]
+    expect phone.texts(css(".when")) == ["Thu, Mar 11 to Tue, Mar 23", "Fri, Mar 19 to Fri, Mar 26"]
+    expect not phone.is_visible("Accept Drywall") and not phone.is_visible("Release old dates")
+    expect not laptop.is_visible("Accept Wiring")
+
+    phone.set_network(each(:ok, :lost_reply(1)))
+    phone.click("Accept Wiring")
+    expect becomes_true(20s, () => laptop.texts(css(".move a")) == ["Drywall"])
+    expect becomes_true(20s, () => phone.texts(css(".next dd")) == ["Tue, Mar 23", "Wiring, eli"])
+  })
+}
+
+test "a contractor who can't make it gets their next day, and is asked for more" with test_tabs {
+  play(() => {
+    project = booked_project()
+    put_off_wiring(project)
+    phone = project.open(project.eli.client)
+    phone.click("Can't make it for Wiring")
+    phone.click("Withdraw")
+    expect phone.texts(css(".when strong")) == ["Tue, Mar 30", "Needs 1 day from Wed, Mar 31"]
+    expect phone.texts(css(".finish dd")) == ["Not known yet", "More free days are needed"]
+    phone.click("My days")
+    expect phone.texts(css(".day.old")) == ["11"] and phone.texts(css(".day.proposed")) == ["30"]
+  })
+}
+
+test "a contractor isn't booked for a day that changed as they pressed Accept" with test_tabs {
+  play(() => {
+    project = booked_project()
+    put_off_wiring(project)
+    phone = project.open(project.fay.client)
+    phone.set_network(:late_request(2s))
+    phone.click("Accept Drywall")
+    project.edit_job("Drywall", job => { job.links[0].wait = 3 })
+    expect becomes_true(10s, () => phone.has_text(css("body"), "The proposal has changed"))
+    expect project.outline()[3] == "proposed 29 holding 19"
+  })
+}
+
+test "the homeowner releases an old date, and marks a job as done early" with test_tabs {
+  play(() => {
+    project = booked_project()
+    put_off_wiring(project)
+    wait(24h * 7)
+    tab = project.open(project.ann)
+    tab.click("Release the dates of Wiring")
+    expect tab.is_visible("Release Thu, Mar 11?")
+    tab.click("Release")
+    expect tab.texts(css(".when"))[0] == "Tue, Mar 23"
+
+    mark_as_done(project, "Slab")
+    tab.visit("/builds/{project.id}/jobs/{project.job("Framing").id}")
+    tab.click("Mark as done")
+    expect tab.is_visible("This releases Tue, Mar 9.")
+    tab.click("It's done")
+    expect project.outline()[1] == "done 8" and tab.is_visible("Reopen")
   })
 }

@@ -1,5 +1,6 @@
 // What the scenes share. A scene starts on Monday, March 1, 2027.
 import calls { Edit, ExportCall, Seen }
+import test_tabs { BrowserTab }
 import server/scenarios { TestClient }
 import ../share/days { in_march, march }
 import ./account { joined }
@@ -43,6 +44,10 @@ pub fn job_for(
 ) -> JobDetails {
   links = after.map(((job_id, wait)) => Link { job_id, wait })
   JobDetails { title, contractor_id: contractor.id, length, links }
+}
+
+pub fn Project.open(self, person: TestClient, path: Str = "") -> BrowserTab {
+  person.open_tab("/builds/{@id}{path}")
 }
 
 pub fn Project.schedule(self) -> Schedule { @ann.send(Server.schedule.get(@id)) }

@@ -8,6 +8,7 @@ import ./crew { ContractorDetails }
 import ./forecast { Status, Visit }
 import ./jobs { JobDates, JobDetails }
 import ./plan { Contractor, Job }
+import ./reserving
 import ./state { State }
 
 pub type Presence = invited | declined | joined | removed
@@ -36,6 +37,8 @@ pub data JobRow {
   ready: Day?,  // The first day that the jobs before it allow, if they set one.
   days: List<Day>,
   days_needed: Int,
+  days_to_come: Int,  // Those that it needs, less those that have been worked.
+  releasable: List<Day>,
 }
 
 pub data Schedule {
@@ -67,11 +70,11 @@ pub fn describe(db: State, user: User, build: Build, now: Moment) -> Schedule {
     today,
     finish: forecast.finish(visits),
     crew: members,
-    jobs: List.filled_by(visits.size, i => job_row(build.plan.jobs[i], visits[i], members)),
+    jobs: List.filled_by(visits.size, i => job_row(build.plan.jobs[i], visits[i], members, today)),
   }
 }
 
-fn job_row(job: Job, visit: Visit, members: [CrewMember]) -> JobRow {
+fn job_row(job: Job, visit: Visit, members: [CrewMember], today: Day) -> JobRow {
   CrewMember { id, name, trade, color, is_me, .. } = members.first_where(
     member => member.id == job.contractor_id
   ) else panic("a job's contractor stays in the crew")
@@ -85,6 +88,8 @@ fn job_row(job: Job, visit: Visit, members: [CrewMember]) -> JobRow {
     ready: if visit.ready is some(day) and day != forecast.always { Day.of(day) } else { none },
     days: visit.days,
     days_needed: job.days_needed(),
+    days_to_come: job.days_needed() - reserving.worked_days(job, visit, today).size,
+    releasable: reserving.releasable_days(job, visit, today),
   }
 }
 

@@ -11,6 +11,7 @@ import ./jobs_screen
 import ./layout { Layout }
 import ./people_screen
 import ./reset_screens
+import ./schedule_screen
 import ./welcome { Welcome }
 
 // The page's settings, which an ordinary app leaves as they are.

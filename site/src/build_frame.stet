@@ -19,6 +19,9 @@ pub view BuildFrame(build_id: Text, children: view()) at "/builds/{build_id}" in
     </hgroup>
   </header>
   <nav aria-label="This build">
+    <a href="/builds/{build_id}" aria-current={if @section == "" { "page" }}>
+      "Schedule"
+    </a>
     if @my_places is [me] {
       <a href="/builds/{build_id}/crew/{me.id}" aria-current={if @is_at_my_days { "page" }}>
         "My days"

@@ -5,3 +5,4 @@
 .day:enabled:hover { outline: 2px solid var(--trade) }
 .day.past:not(.booked, .old, .proposed) { box-shadow: none; color: var(--muted-foreground); opacity: .55 }
 .day.today time { font-weight: 700; text-decoration: underline; text-underline-offset: .25em }
+.elsewhere { background: var(--border); color: var(--muted-foreground); text-decoration: line-through }

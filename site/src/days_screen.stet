@@ -1,21 +1,32 @@
 // One contractor's calendar. They tap the days that they're free, and the homeowner can look.
 import ../../share/days { Day, date_of, named }
-import ../../src/free_days
+import ../../src/free_days { OtherBooking }
 import ../../src/schedule { CrewMember, Schedule }
 import ./build_frame { BuildFrame }
 import ./month { Month, MonthButtons, month_start }
+import ./open_moves { OpenMoves }
 
 view DaysScreen(build_id: Text, id: Text) at "/builds/{build_id}/crew/{id}" in BuildFrame {
   live build = await Server.schedule.get(build_id)
+  live elsewhere = await Server.free_days.booked_elsewhere(build_id)
 
   if @build.crew.first_where(it => it.id == id and it.details is not none) is some(member) {
-    <FreeDays build={@build} member={member}/>
+    <FreeDays
+      build={@build}
+      member={member}
+      elsewhere={if member.is_me { @elsewhere } else { [] }}
+    />
+    <OpenMoves
+      title={if member.is_me { "Waiting for you" } else { "Waiting for {member.name}" }}
+      build={@build}
+      jobs={@build.jobs.filter(job => job.contractor.id == id)}
+    />
   } else {
     <p class="empty">"Only a contractor and the homeowner can see their days."</p>
   }
 }
 
-view FreeDays(build: Schedule, member: CrewMember) {
+view FreeDays(build: Schedule, member: CrewMember, elsewhere: List<OtherBooking>) {
   var offset = 0
 
   <header>
@@ -36,7 +47,15 @@ view FreeDays(build: Schedule, member: CrewMember) {
   <div class="months trade-{member.color}">
     for months_on in @offset..@offset + 3 {
       <Month first={month_start(build.today, months_on)}>
-        view cell(day) { <DayButton build={build} member={member} day={day}/> }
+        view cell(day) {
+          if elsewhere.first_where(booking => booking.day == day) is some(booking) {
+            <span class="day elsewhere" title="Booked at {booking.build}">
+              <time>"{date_of(day).day}"</time>
+            </span>
+          } else {
+            <DayButton build={build} member={member} day={day}/>
+          }
+        }
       </Month>
     }
   </div>
@@ -45,6 +64,9 @@ view FreeDays(build: Schedule, member: CrewMember) {
     <span><i class="mark proposed"></i>"Proposed"</span>
     <span><i class="mark booked"></i>"Booked"</span>
     <span><i class="mark old"></i>"Old date, still reserved"</span>
+    if not elsewhere.is_empty() {
+      <span><i class="mark elsewhere"></i>"Booked at another build"</span>
+    }
   </p>
 }
 

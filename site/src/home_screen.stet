@@ -37,7 +37,7 @@ view InvitationCard(invitation: Invitation) {
       on.click={
         id = copy invitation.build_id
         await Server.crew.answer(id, true)
-        router.push("/builds/{id}/crew")
+        router.push("/builds/{id}")
       }
     >
       "Join"
@@ -46,7 +46,7 @@ view InvitationCard(invitation: Invitation) {
 }
 
 view BuildLink(card: BuildCard) {
-  <a class="card stack build-card" href="/builds/{card.id}/crew" aria-label={card.name}>
+  <a class="card stack build-card" href="/builds/{card.id}" aria-label={card.name}>
     <hgroup>
       <h3>{card.name}</h3>
       <p>
@@ -62,7 +62,7 @@ view NewBuildForm() {
     on.submit={
       id = await Server.builds.create(locale.zone_name() else "UTC", form)
       form.reset()
-      router.push("/builds/{id}/crew")
+      router.push("/builds/{id}")
     }
   >
     <Field label="Name your build" name="name" placeholder="Backyard cottage" required/>

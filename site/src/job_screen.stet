@@ -3,11 +3,13 @@ import calls
 import router
 import widgets/dialog
 import ../../share/days { counted, listed, named }
+import ../../src/bookings
 import ../../src/jobs
 import ../../src/schedule { JobRow, Schedule }
 import ./build_frame { BuildFrame }
 import ./job_form { EditJobDialog }
 import ./job_status { StageBadge, Who, dates_text, links_text }
+import ./open_moves { OpenMoves, ReleaseButton, is_open }
 
 view JobScreen(build_id: Text, id: Text) at "/builds/{build_id}/jobs/{id}" in BuildFrame {
   live build = await Server.schedule.get(build_id)
@@ -42,13 +44,31 @@ view JobPanel(build: Schedule, job: JobRow) {
     }
   }
 
+  fn mark_done() {
+    unused = job.days.filter(day => day > build.today)
+    is_sure = unused.is_empty()
+      or await dialog.confirm(
+        "Did it finish early?",
+        detail: "This releases {listed(unused)}.",
+        accept: "It's done",
+      )
+    if is_sure { await Server.bookings.mark_done(build.id, @decision.seen) }
+  }
+
   <header>
     <div class="row"><h2>{@title}</h2><StageBadge job={job} today={build.today}/></div>
     if build.is_mine and job.status is not :done {
       <button class="ghost" on.click={@is_editing = true}>"Edit"</button>
       <button class="ghost" on.click={await delete()}>"Delete job"</button>
     }
+    if build.is_mine and job.status is :done {
+      <button on.click={await Server.bookings.reopen(build.id, job.id)}>"Reopen"</button>
+    }
+    if build.is_mine and job.status is :booked and job.days.any(day => day <= build.today) {
+      <button class="primary" on.click={await mark_done()}>"Mark as done"</button>
+    }
   </header>
+  <OpenMoves title="Waiting for {job.contractor.name}" build={build} jobs={[job]}/>
   <Facts build={build} job={job}/>
   if @is_editing {
     <EditJobDialog build={build} job={job} on.close={@is_editing = false}/>
@@ -64,6 +84,13 @@ view Facts(build: Schedule, job: JobRow) {
     <dd><Who job={job}/> ", {job.contractor.trade}"</dd>
     <dt>"Dates"</dt>
     <dd>{dates_text(job)}</dd>
+    if not is_open(job) and not job.releasable.is_empty() {
+      <dt>"Reserved"</dt>
+      <dd class="row">
+        {listed(job.releasable)}
+        if build.is_mine { <ReleaseButton build={build} job={job}/> }
+      </dd>
+    }
     <dt>"Takes"</dt>
     <dd>{counted(job.days_needed)}</dd>
     if not job.details.links.is_empty() {

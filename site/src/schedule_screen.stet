@@ -1,0 +1,101 @@
+// A build's first screen: when it will finish, and what's waiting for whom.
+import locale
+import ../../share/days { date_of, named }
+import ../../src/schedule { Schedule }
+import ./build_frame { BuildFrame }
+import ./open_moves { OpenMoves, is_open }
+
+view ScheduleScreen(build_id: Text) at "/builds/{build_id}" in BuildFrame {
+  live build = await Server.schedule.get(build_id)
+  live mine = @build.jobs.filter(job => job.contractor.is_me)
+  live others = @build.jobs.filter(job => not job.contractor.is_me)
+
+  if @build.jobs.is_empty() {
+    <FirstSteps build={@build}/>
+  } else {
+    <Figures build={@build}/>
+    <OpenMoves title="Waiting for you" build={@build} jobs={@mine}/>
+    <OpenMoves title="Waiting for the crew" build={@build} jobs={@others}/>
+  }
+}
+
+view FirstSteps(build: Schedule) {
+  if not build.is_mine {
+    <p class="empty">"{build.homeowner} hasn't listed any jobs yet. You can already offer days."</p>
+    return
+  }
+  <ol class="cards steps">
+    <li class="card stack">
+      <h3>"1. Invite your crew"</h3>
+      <p class="muted">"Each contractor signs in and marks the days that they can come."</p>
+      <a class="button" class.primary={build.crew.is_empty()} href="/builds/{build.id}/crew">
+        "Go to the crew"
+      </a>
+    </li>
+    <li class="card stack">
+      <h3>"2. List the jobs"</h3>
+      <p class="muted">
+        "Say what has to come first, and any waits, such as for concrete to harden."
+      </p>
+      <a class="button" class.primary={not build.crew.is_empty()} href="/builds/{build.id}/jobs">
+        "Go to the jobs"
+      </a>
+    </li>
+    <li class="card stack">
+      <h3>"3. Watch the dates fill in"</h3>
+      <p class="muted">
+        "Each job is offered its contractor's earliest free days. If something slips, record the delay to see how far it spreads."
+      </p>
+    </li>
+  </ol>
+}
+
+view Figures(build: Schedule) {
+  live open_count = build.jobs.count(is_open)
+  live done_count = build.jobs.count(job => job.status is :done)
+
+  <dl class="stats">
+    <Finish build={build}/>
+    <NextVisit build={build}/>
+    <div>
+      <dt>"Waiting for a contractor"</dt>
+      <dd>{@open_count.with_noun("job", "jobs")}</dd>
+    </div>
+    <div><dt>"Done"</dt><dd>"{@done_count} of {build.jobs.size}"</dd></div>
+  </dl>
+}
+
+view Finish(build: Schedule) {
+  <div class="finish">
+    <dt>
+      if build.jobs.any(is_open) { "Finish, if all accept" } else { "Finish" }
+    </dt>
+    if build.finish is some(day) {
+      <dd>{locale.date(date_of(day))}</dd>
+    } else {
+      <dd>"Not known yet"</dd>
+      <dd class="danger">"More free days are needed"</dd>
+    }
+  </div>
+}
+
+// A contractor is shown their own next visit.
+view NextVisit(build: Schedule) {
+  live coming = build.jobs
+    .filter(job => job.status is :booked and (build.is_mine or job.contractor.is_me))
+    .flat_map(job => job.days.filter(day => day >= build.today).map(day => (day, job)))
+
+  <div class="next">
+    <dt>
+      if build.is_mine { "Next on site" } else { "Your next visit" }
+    </dt>
+    if @coming.min_by(((day, _)) => day) is some((day, job)) {
+      <dd>
+        if day == build.today { "Today" } else { "{named(day)}" }
+      </dd>
+      <dd>"{job.details.title}, {job.contractor.name}"</dd>
+    } else {
+      <dd>"None booked"</dd>
+    }
+  </div>
+}
