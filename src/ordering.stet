@@ -22,6 +22,8 @@ pub fn ordered(jobs: [Job]) -> List<Job>? {
 
   var placed = List<Job>(), left: List<Job> = copy jobs
   while not left.is_empty() {
+    invariant is_ordered(placed) and is_permutation(placed + left, jobs)
+
     next = try left.find_where(job => follows(job, placed))
     placed.push(left.remove(next))
   }

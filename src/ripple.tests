@@ -1,0 +1,78 @@
+import ../share/days { in_march, march }
+import ./plan { booked, cottage, delayed, free_on }
+
+fn shifts_after(plan: Plan, job_id: Str, setback: Setback) -> List<Shift> {
+  late = delayed(plan, job_id, setback)
+  baseline = Baseline {
+    job_id,
+    delay: Delay { id: "", setback },
+    visits: forecast.forecast(plan, march(1)),
+  }
+
+  shifts_since(baseline, late, forecast.forecast(late, march(1)))
+}
+
+// Gives the delay as it reaches each job and as it leaves, as in "wiring 2 to 12".
+fn outline(shifts: [Shift]) -> List<Text> {
+  shifts.map(shift => "{shift.job_id} {shift.arrived} to {shift.slip}")
+}
+
+test "two days of delay become twelve at the electrician, and the drywall wins five back" {
+  shifts = shifts_after(cottage(), "framing", :late_start(march(10)))
+  expect outline(shifts) == ["framing 2 to 2", "wiring 2 to 12", "drywall 12 to 7"]
+  expect biggest_jump(shifts)?.job_id == "wiring"
+}
+
+test "the delayed job can make the biggest jump itself" {
+  shifts = shifts_after(
+    cottage(),
+    "wiring",
+    each(Setback.late_start(march(12)), :lost_days(march(5), march(11))),
+  )
+  expect outline(shifts) == ["wiring 1 to 12", "drywall 12 to 7"]
+  expect biggest_jump(shifts)?.job_id == "wiring"
+}
+
+test "a delay that the slack absorbs makes no jump" {
+  shifts = shifts_after(cottage(), "framing", :overrun(1))
+  expect outline(shifts) == ["framing 1 to 1"] and biggest_jump(shifts) is none
+  expect shifts_after(cottage(), "framing", :lost_days(march(3), march(5))).is_empty()
+}
+
+test "a jump that holds up the finish comes before a bigger one that doesn't" {
+  var plan = cottage()
+  plan.crew.push(free_on("pat", [10, 25]))
+  plan.jobs.push(booked("gutters", "pat", [10], after: [("framing", 0)]))
+  plan.jobs[3].links.push(plan.jobs[2].links[0])  // A link that isn't the last to end.
+  shifts = shifts_after(plan, "framing", :late_start(march(10)))
+  expect outline(shifts)[3] == "gutters 2 to 15"
+  expect biggest_jump(shifts)?.job_id == "wiring"
+
+  plan.crew[3].offered = in_march([10, 27])
+  expect biggest_jump(shifts_after(plan, "framing", :late_start(march(10))))?.job_id == "gutters"
+}
+
+test "of two equal jumps, the first is pointed out" {
+  plan = Plan {
+    crew: [free_on("cal", [1, 4]), free_on("fay", [2, 7])],
+    jobs: [booked("slab", "cal", [1]), booked("framing", "fay", [2], after: [("slab", 0)])],
+  }
+
+  shifts = shifts_after(plan, "slab", :late_start(march(2)))
+  expect outline(shifts) == ["slab 1 to 3", "framing 3 to 5"]
+  expect biggest_jump(shifts)?.job_id == "slab"
+}
+
+test "jobs that lose their dates are listed, and make no jump" {
+  shifts = shifts_after(cottage(), "wiring", :late_start(march(31)))
+  expect shifts.map(shift => shift.now.size) == [0, 0] and biggest_jump(shifts) is none
+}
+
+test "the favor to ask is the first weekday that would bring the finish forward" {
+  late = delayed(cottage(), "framing", :late_start(march(10)))
+  expect favor_to_ask(late, "wiring", march(1)) == Favor { days: [march(12)], finish: march(19) }
+  expect favor_to_ask(late, "slab", march(1)) is none
+
+  over_weekend = delayed(cottage(), "wiring", :late_start(march(13)))
+  expect favor_to_ask(over_weekend, "wiring", march(1))?.days == [march(15)]
+}
