@@ -4,6 +4,7 @@ import time
 import tzdata
 import ../share/days { Day }
 import ./plan { Contractor, Label, Plan }
+import ./ripple { Baseline }
 
 pub data Build {
   id: Text,
@@ -11,6 +12,9 @@ pub data Build {
   name: Label,
   zone: Text,  // The site's time zone, which decides what day it is.
   plan: Plan = Plan {},
+
+  // This is kept until it's dismissed, or the jobs change so that it no longer compares.
+  last_delay: Baseline? = none,
 }
 
 pub fn Build.has_member(self, user_id: Str) -> Bool {

@@ -7,9 +7,10 @@ import ./account { joined }
 import ./bookings { Proposal }
 import ./builds
 import ./crew { ContractorDetails }
+import ./delays
 import ./free_days
 import ./jobs { JobDates, JobDetails }
-import ./plan { Label, Link, WaitDays, WorkDays, address }
+import ./plan { Label, Link, Setback, WaitDays, WorkDays, address }
 import ./schedule { JobRow, Schedule }
 
 pub fn contact(name: Label, trade: Label, email: Str? = none) -> ContractorDetails {
@@ -74,6 +75,10 @@ pub fn Project.offer(self, contractor: Hired, days: [Int], is_free: Bool = true)
 }
 
 pub fn Project.seen(self, title: Str) -> Seen<JobDates> { Seen.of(@job(title).dates) }
+
+pub fn Project.delay(self, title: Str, setback: Setback, reason: Str = "") {
+  @ann.send(Server.delays.record(@id, @seen(title), setback, reason))
+}
 
 // The call that accepts what's proposed for this job now.
 pub fn Project.accepting(self, title: Str) -> ExportCall<()> {

@@ -50,6 +50,7 @@ export mutation add(
   check_details(build, details, build.today(now))
   blank = Job { id: tx.new_id(), title: details.title, contractor_id: details.contractor_id }
   build.plan.jobs.push(with_details(blank, details))
+  build.last_delay = none
   db.put_build(build)
   blank.id
 }
@@ -67,6 +68,10 @@ export mutation update(
   details = change.over(details_of(job))
   today = build.today(now)
   check_details(build, details, today)
+  if JobDetails { ..details, title: job.title, note: job.note } != details_of(job) {
+    build.last_delay = none
+  }
+
   if details.contractor_id != job.contractor_id {
     check_is_released(build, job, today)
     job.reserved = []  // Whatever was worked is done again by the new contractor.
@@ -85,6 +90,7 @@ export mutation delete(user: User, edit db: State, build_id: Text, seen: Seen<Jo
   job = access.open_job(build, seen.value.job_id)
   seen.check_unchanged(dates_of(job))
   build.plan.jobs = ordering.without(build.plan.jobs, job)
+  build.last_delay = none
   db.put_build(build)
 }
 

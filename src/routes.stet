@@ -6,6 +6,7 @@ import ./account_mail
 import ./bookings
 import ./builds
 import ./crew
+import ./delays
 import ./free_days
 import ./jobs
 import ./people
@@ -26,6 +27,7 @@ pub fn add(edit router: backend.Router) {
   bookings.add_routes(edit router)
   builds.add_routes(edit router)
   crew.add_routes(edit router)
+  delays.add_routes(edit router)
   free_days.add_routes(edit router)
   jobs.add_routes(edit router)
   people.add_routes(edit router)

@@ -7,8 +7,9 @@ import ./build { Build }
 import ./crew { ContractorDetails }
 import ./forecast { Status, Visit }
 import ./jobs { JobDates, JobDetails }
-import ./plan { Contractor, Job }
+import ./plan { Contractor, Delay, Job }
 import ./reserving
+import ./ripple { Baseline, Favor, Shift }
 import ./state { State }
 
 pub type Presence = invited | declined | joined | removed
@@ -39,6 +40,17 @@ pub data JobRow {
   days_needed: Int,
   days_to_come: Int,  // Those that it needs, less those that have been worked.
   releasable: List<Day>,
+  delays: List<Delay>,
+}
+
+// What has come of the latest delay.
+pub data Ripple {
+  job_id: Text,
+  delay: Delay,
+  finish_was: Day?,
+  shifts: List<Shift>,
+  biggest_jump: Shift?,
+  favor: Favor?,  // What to ask of whoever makes that jump. Only the homeowner gets this.
 }
 
 pub data Schedule {
@@ -50,6 +62,7 @@ pub data Schedule {
   finish: Day?,
   crew: List<CrewMember>,
   jobs: List<JobRow>,
+  ripple: Ripple?,
 }
 
 const color_count = 8
@@ -71,6 +84,30 @@ pub fn describe(db: State, user: User, build: Build, now: Moment) -> Schedule {
     finish: forecast.finish(visits),
     crew: members,
     jobs: List.filled_by(visits.size, i => job_row(build.plan.jobs[i], visits[i], members, today)),
+    ripple: build.last_delay.map(baseline => ripple_since(baseline, user, build, visits, today)),
+  }
+}
+
+fn ripple_since(
+  baseline: Baseline,
+  user: User,
+  build: Build,
+  visits: [Visit],
+  today: Day,
+) -> Ripple {
+  shifts = ripple.shifts_since(baseline, build.plan, visits)
+  biggest_jump = ripple.biggest_jump(shifts)
+  Ripple {
+    job_id: baseline.job_id,
+    delay: baseline.delay,
+    finish_was: forecast.finish(baseline.visits),
+    shifts,
+    biggest_jump,
+    favor: if access.is_homeowner(user, build) and biggest_jump is some(shift) {
+      ripple.favor_to_ask(build.plan, shift.job_id, today)
+    } else {
+      none
+    },
   }
 }
 
@@ -90,6 +127,7 @@ fn job_row(job: Job, visit: Visit, members: [CrewMember], today: Day) -> JobRow 
     days_needed: job.days_needed(),
     days_to_come: job.days_needed() - reserving.worked_days(job, visit, today).size,
     releasable: reserving.releasable_days(job, visit, today),
+    delays: job.delays,
   }
 }
 

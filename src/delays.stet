@@ -1,0 +1,103 @@
+// Recording a delay, trying one out first, and taking one back.
+import calls { Seen }
+import server/backend { Now, Tx, User }
+import ../share/days { Day, horizon, named }
+import ./access
+import ./build { Build }
+import ./forecast
+import ./jobs { JobDates, dates_of }
+import ./plan { Delay, Job, Note, Setback }
+import ./reserving
+import ./ripple { Baseline }
+import ./schedule { Schedule }
+import ./state { State }
+
+const max_delays = 20
+
+pub type Preview = shown(Schedule) | refused(Text)
+
+// The schedule as it would be after this delay. Nothing is saved.
+export query preview(
+  user: User,
+  db: State,
+  now: Now,
+  build_id: Text,
+  job_id: Text,
+  setback: Setback,
+) -> Preview {
+  build = access.own_build(db, user, build_id)
+  job = access.open_job(build, job_id) catch refusal { return :refused(refusal.message) }
+  today = build.today(now)
+  if problem_with(job, setback, today) is some(problem) { return :refused(problem) }
+  :shown(schedule.describe(db, user, with_delay(build, job, Delay { id: "", setback }, today), now))
+}
+
+export mutation record(
+  user: User,
+  edit db: State,
+  edit tx: Tx,
+  build_id: Text,
+  seen: Seen<JobDates>,
+  setback: Setback,
+  reason: Note,
+) {
+  build = access.own_build(db, user, build_id)
+  job = access.open_job(build, seen.value.job_id)
+  seen.check_unchanged(dates_of(job))
+  today = build.today(tx.now)
+  if problem_with(job, setback, today) is some(problem) { fail calls.invalid(problem) }
+  db.put_build(with_delay(build, job, Delay { id: tx.new_id(), setback, reason }, today))
+}
+
+// Dates that have been accepted since stay booked, for they still fit.
+export mutation take_back(
+  user: User,
+  edit db: State,
+  now: Now,
+  build_id: Text,
+  job_id: Text,
+  delay_id: Text,
+) {
+  var build = access.own_build(db, user, build_id)
+  var job = access.open_job(build, job_id)
+  at = job.delays.find_where(delay => delay.id == delay_id)
+    else fail calls.not_found("That delay has already been taken back.")
+  _ = job.delays.remove(at)
+  build.plan.put_job(job)
+  reserving.free_spare_days(edit build.plan, job_id, build.today(now))
+  build.last_delay = none
+  db.put_build(build)
+}
+
+// Stops showing how the delay spread. The delay itself stays.
+export mutation dismiss(user: User, edit db: State, build_id: Text, delay_id: Text) {
+  var build = access.own_build(db, user, build_id)
+  if build.last_delay?.delay.id != delay_id { return }
+  build.last_delay = none
+  db.put_build(build)
+}
+
+pub fn with_delay(build: Build, job: Job, delay: Delay, today: Day) -> Build {
+  var changed = copy build, late = copy job
+  late.delays.push(delay)
+  changed.plan.put_job(late)
+  changed.last_delay = Baseline {
+    job_id: job.id,
+    delay,
+    visits: forecast.forecast(build.plan, today),
+  }
+
+  changed
+}
+
+fn problem_with(job: Job, setback: Setback, today: Day) -> Text? {
+  if job.delays.size >= max_delays { return "A job can have up to {max_delays} delays." }
+  too_far = "Choose dates within a year."
+  match setback {
+    :late_start(earliest) if earliest < today => "{named(earliest)} has already passed."
+    :late_start(earliest) if earliest > today + horizon => too_far
+    :lost_days(first, last) if last < first => "The last day that's lost can't be before the first."
+    :lost_days(first, last) if first < today - horizon or last > today + horizon => too_far
+    else => none
+  }
+}

@@ -1,0 +1,130 @@
+import server/scenarios { kill, start, wait }
+import ../share/days { march }
+import ./helpers { Project, booked_project }
+import ./main { play }
+
+with scenarios
+
+test "a delay proposes new dates, keeps the old ones, and lasts through a restart" {
+  play(() => {
+    project = booked_project()
+    project.delay("Framing", :late_start(march(10)))
+    kill()
+    start([])
+    expect project.outline() == [
+      "booked 2",
+      "proposed 10 11 holding 8 9",
+      "proposed 23 holding 11",
+      "proposed 26 holding 19",
+    ]
+
+    build = project.schedule()
+    spread = build.ripple else never
+    expect (spread.finish_was, build.finish) == (some(march(19)), some(march(26)))
+    expect spread.biggest_jump?.job_id == project.job("Wiring").id
+    expect spread.favor == ripple.Favor { days: [march(12)], finish: march(19) }
+
+    // The favor depends on the other contractors' free days.
+    expect project.eli.client.send(Server.schedule.get(project.id)).ripple?.favor is none
+  })
+}
+
+test "one more free day undoes the jump, and the booking that fits again stays" {
+  play(() => {
+    project = booked_project()
+    project.delay("Framing", :late_start(march(10)))
+    project.offer(project.eli, [15])
+    expect project.outline()[2..] == ["proposed 15 holding 11", "booked 19"]
+    expect project.schedule().ripple?.shifts.map(shift => shift.slip) == some([2, 4])
+  })
+}
+
+test "a preview shows what recording would, and saves nothing" {
+  play(() => {
+    project = booked_project()
+    (before, setback) = (project.schedule(), Setback.overrun(2))
+    :shown(tried) = project.ann.send(
+      Server.delays.preview(project.id, project.job("Framing").id, setback)
+    ) else never
+    expect project.schedule() == before
+    project.delay("Framing", setback)
+    expect tried.jobs.map(job => job.days) == project.schedule().jobs.map(job => job.days)
+    expect tried.finish == march(26)
+  })
+}
+
+fn taking_back(project: Project, title: Str) -> calls.ExportCall<()> {
+  job = project.job(title)
+  Server.delays.take_back(project.id, job.id, job.delays[0].id)
+}
+
+test "taking a delay back restores the bookings that haven't been moved yet" {
+  play(() => {
+    project = booked_project()
+    project.delay("Framing", :late_start(march(10)))
+    project.fay.client.send(project.accepting("Drywall"))
+    undo = taking_back(project, "Framing")
+    project.ann.send(undo)
+    expect project.outline() == ["booked 2", "booked 8 9", "booked 11", "booked 26"]
+    expect project.schedule().ripple is none
+    expect project.ann.send(undo) fails e and e.message.contains("already been taken back")
+  })
+}
+
+test "taking back an overrun frees the extra day" {
+  play(() => {
+    project = booked_project()
+    project.delay("Framing", :overrun(1))
+    project.fay.client.send(project.accepting("Framing"))
+    project.ann.send(taking_back(project, "Framing"))
+    expect project.outline()[1] == "booked 8 9"
+  })
+}
+
+test "a delay's dates have to make sense" {
+  play(() => {
+    project = booked_project()
+    wait(48h)
+    expect project.delay("Slab", :late_start(march(2))) fails e
+      and e.message == "Tue, Mar 2 has already passed."
+    expect project.delay("Slab", :lost_days(march(5), march(4))) fails e
+      and e.message.contains("can't be before the first")
+    expect project.delay(
+      "Slab",
+      each(Setback.late_start(march(400)), :lost_days(0, march(4))),
+    ) fails e and e.message == "Choose dates within a year."
+
+    // Yesterday's rain can still be recorded, and the slab isn't given a day that has passed.
+    project.offer(project.cal, [3], is_free: false)
+    project.delay("Slab", :lost_days(march(2), march(2)))
+    expect project.outline()[0] == "proposed 4 holding 2"
+  })
+}
+
+test "a contractor can't try, record, dismiss or take back a delay" {
+  play(() => {
+    project = booked_project()
+    project.delay("Slab", :overrun(1))
+    (cal, slab) = (project.cal.client, project.job("Slab"))
+    expect cal.send(Server.delays.preview(project.id, slab.id, :overrun(1))) fails e
+      and e.kind is :forbidden
+    for call in [
+      Server.delays.record(project.id, project.seen("Slab"), :overrun(1), ""),
+      Server.delays.dismiss(project.id, slab.delays[0].id),
+      taking_back(project, "Slab"),
+    ] {
+      expect cal.send(call) fails e and e.kind is :forbidden
+    }
+  })
+}
+
+test "a change to the plan isn't blamed on the last delay" {
+  play(() => {
+    project = booked_project()
+    project.delay("Framing", :late_start(march(10)))
+    project.edit_job("Drywall", job => { job.note = "Use the side gate." })
+    expect project.schedule().ripple is not none
+    project.edit_job("Drywall", job => { job.length = 2 })
+    expect project.schedule().ripple is none
+  })
+}
