@@ -22,9 +22,10 @@ pub data CrewMember {
   presence: Presence,
   is_me: Bool,
 
-  // Only they and the homeowner get these two.
+  // Only they and the homeowner get these.
   details: ContractorDetails?,
   offered: List<Day>,
+  spare: List<Day>,  // The offered days still to come that no job has or wants.
 }
 
 pub data Worker { id: Text, name: Text, trade: Text, color: Int, is_me: Bool }
@@ -74,7 +75,7 @@ export query get(user: User, db: State, now: Now, build_id: Text) -> Schedule {
 pub fn describe(db: State, user: User, build: Build, now: Moment) -> Schedule {
   today = build.today(now)
   visits = forecast.forecast(build.plan, today)
-  members = build.plan.crew.map(contractor => crew_member(user, build, contractor))
+  members = build.plan.crew.map(contractor => crew_member(user, build, contractor, visits, today))
   Schedule {
     id: build.id,
     name: build.name,
@@ -131,9 +132,15 @@ fn job_row(job: Job, visit: Visit, members: [CrewMember], today: Day) -> JobRow 
   }
 }
 
-fn crew_member(user: User, build: Build, contractor: Contractor) -> CrewMember {
+fn crew_member(
+  user: User,
+  build: Build,
+  contractor: Contractor,
+  visits: [Visit],
+  today: Day,
+) -> CrewMember {
   claim if user.id != build.homeowner_id and contractor.standing != :joined(user.id) {
-    result.details is none and result.offered.is_empty()
+    result.details is none and result.offered.is_empty() and result.spare.is_empty()
   }
 
   is_open = access.may_see_details(user, build, contractor)
@@ -152,5 +159,14 @@ fn crew_member(user: User, build: Build, contractor: Contractor) -> CrewMember {
     is_me: access.is_contractor(user, contractor),
     details: if is_open { crew.details_of(contractor) } else { none },
     offered: if is_open { contractor.offered } else { [] },
+    spare: if is_open { spare_days(build, contractor, visits, today) } else { [] },
   }
+}
+
+fn spare_days(build: Build, contractor: Contractor, visits: [Visit], today: Day) -> List<Day> {
+  planned =
+    visits.filter(visit => visit.contractor_id == contractor.id).flat_map(visit => visit.days)
+  contractor.offered.filter(day => {
+    day >= today and not planned.has(day) and build.plan.job_on(contractor.id, day) is none
+  })
 }

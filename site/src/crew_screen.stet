@@ -52,7 +52,7 @@ view MemberCard(build: Schedule, member: CrewMember) {
       if member.presence is :joined {
         <p class="contact-days">
           <Icon name={icons.calendar_days}/>
-          <a href="/builds/{build.id}/crew/{member.id}">{days_summary(build, member)}</a>
+          <a href="/builds/{build.id}/crew/{member.id}">{days_summary(member)}</a>
         </p>
       }
       if @is_editing {
@@ -91,14 +91,9 @@ view MemberCard(build: Schedule, member: CrewMember) {
   </div>
 }
 
-fn days_summary(build: Schedule, member: CrewMember) -> Text {
-  jobs = build.jobs.filter(job => job.contractor.id == member.id)
-  unused = member.offered.filter(day => {
-    day >= build.today and not jobs.any(job => job.days.has(day) or job.dates.reserved.has(day))
-  })
-
-  next = unused.first() else return "No spare days"
-  "{unused.size.with_noun("spare day", "spare days")}, from {short(next)}"
+fn days_summary(member: CrewMember) -> Text {
+  next = member.spare.first() else return "No spare days"
+  "{member.spare.size.with_noun("spare day", "spare days")}, from {short(next)}"
 }
 
 view InviteDialog(build_id: Text, on.close) {

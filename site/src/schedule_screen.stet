@@ -4,6 +4,7 @@ import ../../share/days { date_of, named }
 import ../../src/schedule { Schedule }
 import ./build_frame { BuildFrame }
 import ./open_moves { OpenMoves, is_open }
+import ./timeline { Timeline }
 
 view ScheduleScreen(build_id: Text) at "/builds/{build_id}" in BuildFrame {
   live build = await Server.schedule.get(build_id)
@@ -15,6 +16,7 @@ view ScheduleScreen(build_id: Text) at "/builds/{build_id}" in BuildFrame {
   } else {
     <Figures build={@build}/>
     <OpenMoves title="Waiting for you" build={@build} jobs={@mine}/>
+    <Timeline build={@build}/>
     <OpenMoves title="Waiting for the crew" build={@build} jobs={@others}/>
   }
 }

@@ -1,0 +1,57 @@
+import test_tabs { BrowserTab, css }
+import server/scenarios { wait }
+import ../share/days { march }
+import ./bookings
+import ./helpers { booked_project }
+import ./main { play }
+
+with scenarios, test_tabs
+
+// The columns of some marks on one job's line. The first is Monday, March 1, so they're its dates.
+fn columns(tab: BrowserTab, line: Int, marks: Str) -> List<Text> {
+  track = ".job:nth-of-type({line}) .track"
+  List
+    .filled_by(tab.count(css("{track} > *")), i => css("{track} > {marks}:nth-child({i + 1})"))
+    .filter(target => tab.count(target) == 1)
+    .map(
+      target => (tab.attribute(target, "style") else "")
+        .replace("grid-column: ", "")
+        .replace(";", "")
+    )
+}
+
+test "the timeline draws each booking, proposal, old date, free day and wait in its place" {
+  play(() => {
+    project = booked_project()
+    project.delay("Framing", :late_start(march(10)))
+    tab = project.open(project.ann)
+    expect tab.texts(css(".job .label a")) == ["Slab", "Framing", "Wiring", "Drywall"]
+    expect columns(tab, 1, ".booked") == ["2"] and columns(tab, 1, ".dot") == ["3", "4", "10"]
+    expect columns(tab, 2, ".old") == ["8", "9"] and columns(tab, 2, ".proposed") == ["10", "11"]
+    expect columns(tab, 2, ".dot") == ["29"]
+    expect columns(tab, 3, ".idle") == ["12 / 24"] and columns(tab, 3, ".proposed") == ["23"]
+    expect tab.attribute(css(".rows path:first-of-type"), "d") == "M 1.5 0.5 V 1.5 H 6"
+    expect tab.texts(css(".remark")) == ["+2 days", "+12 days", "+7 days"]
+    expect tab.texts(css(".job.jump .label a")) == ["Wiring"]
+  })
+}
+
+test "a contractor's timeline has only their own free days" {
+  play(() => {
+    project = booked_project()
+    tab = project.open(project.eli.client)
+    expect tab.count(css(".track .dot")) == 1 and columns(tab, 3, ".dot") == ["23"]
+  })
+}
+
+test "the timeline says which jobs have no dates, and which were done long ago" {
+  play(() => {
+    project = booked_project()
+    project.delay("Wiring", :late_start(march(31)))
+    wait(24h * 21)
+    project.ann.send(Server.bookings.mark_done(project.id, project.seen("Slab")))
+    tab = project.open(project.ann)
+    expect tab.texts(css(".remark")) == ["Done on Mar 2", "Needs free days", "Waiting"]
+    expect tab.texts(css(".dates .today")) == ["M 22"]
+  })
+}
