@@ -2,11 +2,12 @@
 import calls { Seen }
 import server/backend { Now, Tx, User }
 import ../share/days { Day, horizon, named }
+import ../share/setback { Setback }
 import ./access
 import ./build { Build }
 import ./forecast
 import ./jobs { JobDates, dates_of }
-import ./plan { Delay, Job, Note, Setback }
+import ./plan { Delay, Job, Note }
 import ./reserving
 import ./ripple { Baseline }
 import ./schedule { Schedule }

@@ -1,4 +1,5 @@
-import server/scenarios { kill, start, wait }
+import test_tabs { css }
+import server/scenarios { becomes_true, kill, start, wait }
 import ../share/days { march }
 import ./helpers { Project, booked_project }
 import ./main { play }
@@ -126,5 +127,74 @@ test "a change to the plan isn't blamed on the last delay" {
     expect project.schedule().ripple is not none
     project.edit_job("Drywall", job => { job.length = 2 })
     expect project.schedule().ripple is none
+  })
+}
+
+// ## Through the page
+
+test "the homeowner sees what a delay would do, records it, and the crew is asked" with test_tabs {
+  play(() => {
+    project = booked_project()
+    (tab, phone) = (project.open(project.ann), project.open(project.eli.client))
+    expect not phone.is_visible("Record a delay")
+    tab.click("Record a delay")
+    tab.type("Which job is delayed?", project.job("Framing").id)
+    expect tab.value("Can't start until") == "2027-03-09"
+    expect tab.texts(css(".ripple .stack > p"))
+      == ["The finish holds at Fri, Mar 19.", "No visit makes the delay any longer."]
+
+    tab.type("Can't start until", "2027-03-10")
+    tab.type("Why? The crew will see this (optional)", "No lumber")
+    expected: List<Text> = [
+      "The finish moves from Fri, Mar 19 to Fri, Mar 26, 7 days later.",
+      "The delay grows from 2 days to 12 here, since the earliest that eli can do it is Tue, Mar 23.",
+      "If eli could come on Fri, Mar 12, you'd finish on Fri, Mar 19.",
+    ]
+    expect tab.texts(css(".ripple .stack > p")) == expected and project.schedule().ripple is none
+
+    tab.click("Record and propose dates")
+    expect tab.texts(css(".ripple .stack > p")) == expected
+      and tab.is_visible("Biggest jump: Wiring")
+    expect tab.texts(css(".bars li")) == ["Framing +2 days", "Wiring +12 days", "Drywall +7 days"]
+    expect becomes_true(5s, () => phone.is_visible("Accept Wiring"))
+    expect phone.is_visible("Framing can't start until Wed, Mar 10")
+      and phone.is_visible("No lumber")
+    expect not phone.is_visible("Dismiss")
+
+    tab.click("Dismiss")
+    expect tab.count(css(".ripple")) == 0 and tab.count(css(".move")) == 3
+  })
+}
+
+test "a delay that a contractor has no days for says so, and can be taken back" with test_tabs {
+  play(() => {
+    project = booked_project()
+    wiring = "/jobs/{project.job("Wiring").id}"
+    tab = project.open(project.ann, wiring)
+    tab.click("Record a delay")
+    tab.type("What has happened?", "lost_days")
+    tab.type("Last day lost", "2027-03-04")
+    expect tab.is_visible("The last day that's lost can't be before the first.")
+    tab.type("Last day lost", "2027-03-31")
+    tab.click("Record and propose dates")
+    expect tab.is_visible("Wiring loses Mar 11 to Mar 31") and tab.is_visible("It stops at Wiring")
+    expect tab.texts(css(".bars li")) == ["Wiring No dates", "Drywall No dates"]
+
+    tab.visit("/builds/{project.id}{wiring}")
+    tab.click("Take back: Wiring loses Mar 11 to Mar 31")
+    tab.click("Take it back")
+    expect project.outline() == ["booked 2", "booked 8 9", "booked 11", "booked 19"]
+  })
+}
+
+test "a delay is recorded once, whatever the network does" with test_tabs {
+  play(() => {
+    project = booked_project()
+    tab = project.open(project.ann, "/delay")
+    tab.type("What has happened?", "overrun")
+    tab.set_network(each(:lost_request(1), :lost_reply(1), :repeat(5s)))
+    tab.click("Record and propose dates")
+    wait(45s)
+    expect project.outline()[0] == "proposed 2 3 holding 2"
   })
 }

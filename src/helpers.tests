@@ -3,6 +3,7 @@ import calls { Edit, ExportCall, Seen }
 import test_tabs { BrowserTab }
 import server/scenarios { TestClient }
 import ../share/days { in_march, march }
+import ../share/setback { Setback }
 import ./account { joined }
 import ./bookings { Proposal }
 import ./builds
@@ -10,7 +11,7 @@ import ./crew { ContractorDetails }
 import ./delays
 import ./free_days
 import ./jobs { JobDates, JobDetails }
-import ./plan { Label, Link, Setback, WaitDays, WorkDays, address }
+import ./plan { Label, Link, WaitDays, WorkDays, address }
 import ./schedule { JobRow, Schedule }
 
 pub fn contact(name: Label, trade: Label, email: Str? = none) -> ContractorDetails {

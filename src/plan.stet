@@ -2,6 +2,7 @@
 // offered and the days accepted. forecast.stet works out the proposals from that.
 import email { Email }
 import ../share/days { Day, Days }
+import ../share/setback { Setback }
 
 pub type Label = Text
   where not it.is_blank() and it.char_count() <= 60, "Enter up to 60 characters."
@@ -25,11 +26,6 @@ pub data Contractor {
 
 // A job that has to end first, and the whole days to leave after it, as for concrete to harden.
 pub data Link { key job_id: Text, wait: WaitDays = 0 }
-
-pub type Setback =
-  | late_start(earliest: Day)
-  | lost_days(first: Day, last: Day)
-  | overrun(extra: WorkDays)
 
 pub data Delay { id: Text, setback: Setback, reason: Note = "" }
 
@@ -76,14 +72,6 @@ pub fn Contractor.is_user(self, user_id: Str) -> Bool { @standing is :joined(id)
 
 pub fn Plan.offered_by(self, contractor_id: Str) -> Days {
   @contractor(contractor_id)?.offered else []
-}
-
-pub fn Setback.rules_out(self, day: Day) -> Bool {
-  match self {
-    :late_start(earliest) => day < earliest
-    :lost_days(first, last) => first <= day <= last
-    :overrun(_) => false
-  }
 }
 
 pub fn Job.days_needed(self) -> Int {

@@ -1,7 +1,8 @@
 // How far one delay has spread, found by comparing the forecast from before it with the one now.
 import ../share/days { Day }
+import ../share/setback { Setback }
 import ./forecast { Visit, visit_for }
-import ./plan { Delay, Plan, Setback }
+import ./plan { Delay, Plan }
 
 // A delay, and the forecast just before it was recorded.
 pub data Baseline { job_id: Text, delay: Delay, visits: List<Visit> }

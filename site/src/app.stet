@@ -5,6 +5,7 @@ import site
 import ./account_screen
 import ./crew_screen
 import ./days_screen
+import ./delay_screen
 import ./home_screen
 import ./job_screen
 import ./jobs_screen

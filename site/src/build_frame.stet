@@ -1,4 +1,5 @@
 // The heading and the tabs that go around each of a build's screens.
+import icons { Icon }
 import router
 import ../../src/schedule
 import ./layout { Shell }
@@ -17,6 +18,12 @@ pub view BuildFrame(build_id: Text, children: view()) at "/builds/{build_id}" in
       <h1>{@build.name}</h1>
       if not @build.is_mine { <p>"For {@build.homeowner}"</p> }
     </hgroup>
+    if @build.is_mine and @section != "delay" and @build.jobs.any(job => job.status is not :done) {
+      job = if @section == "jobs" { router.segments().get(3) else "" } else { "" }
+      <a class="button" class.primary={@section == ""} href="/builds/{build_id}/delay?job={job}">
+        <Icon name={icons.cloud_rain}/>"Record a delay"
+      </a>
+    }
   </header>
   <nav aria-label="This build">
     <a href="/builds/{build_id}" aria-current={if @section == "" { "page" }}>

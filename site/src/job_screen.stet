@@ -4,6 +4,7 @@ import router
 import widgets/dialog
 import ../../share/days { counted, listed, named }
 import ../../src/bookings
+import ../../src/delays
 import ../../src/jobs
 import ../../src/schedule { JobRow, Schedule }
 import ./build_frame { BuildFrame }
@@ -70,6 +71,7 @@ view JobPanel(build: Schedule, job: JobRow) {
   </header>
   <OpenMoves title="Waiting for {job.contractor.name}" build={build} jobs={[job]}/>
   <Facts build={build} job={job}/>
+  if not job.delays.is_empty() { <Delays build={build} job={job}/> }
   if @is_editing {
     <EditJobDialog build={build} job={job} on.close={@is_editing = false}/>
   }
@@ -110,4 +112,34 @@ view Facts(build: Schedule, job: JobRow) {
       <dd class="note">{job.details.note}</dd>
     }
   </dl>
+}
+
+view Delays(build: Schedule, job: JobRow) {
+  <h3>"Delays"</h3>
+  <ul class="list delays">
+    for delay in job.delays key delay.id {
+      sentence = delay.setback.sentence(job.details.title)
+      <li tabindex="-1">
+        <div>{sentence} <small>{delay.reason}</small></div>
+        if build.is_mine and job.status is not :done {
+          <button
+            class="small"
+            aria-label="Take back: {sentence}"
+            on.click={
+              detail = "Any new dates that have been accepted stay booked."
+              if await dialog.confirm(
+                "Take back this delay?",
+                detail: detail,
+                accept: "Take it back",
+              ) {
+                await Server.delays.take_back(build.id, job.id, delay.id)
+              }
+            }
+          >
+            "Take back"
+          </button>
+        }
+      </li>
+    }
+  </ul>
 }

@@ -35,6 +35,9 @@ pub fn dates_text(job: JobRow) -> Text {
   if job.days.is_empty() { "No dates yet" } else { listed(job.days) }
 }
 
+// As in "+3 days".
+pub fn signed(count: Int) -> Text { "{if count < 0 { "−" } else { "+" }}{counted(count.abs())}" }
+
 pub fn title_of(build: Schedule, job_id: Str) -> Text {
   build.jobs.first_where(job => job.id == job_id)?.details.title else "A deleted job"
 }

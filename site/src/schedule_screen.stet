@@ -1,9 +1,11 @@
 // A build's first screen: when it will finish, and what's waiting for whom.
 import locale
 import ../../share/days { date_of, named }
+import ../../src/delays
 import ../../src/schedule { Schedule }
 import ./build_frame { BuildFrame }
 import ./open_moves { OpenMoves, is_open }
+import ./ripple_card { RippleCard }
 import ./timeline { Timeline }
 
 view ScheduleScreen(build_id: Text) at "/builds/{build_id}" in BuildFrame {
@@ -16,6 +18,18 @@ view ScheduleScreen(build_id: Text) at "/builds/{build_id}" in BuildFrame {
   } else {
     <Figures build={@build}/>
     <OpenMoves title="Waiting for you" build={@build} jobs={@mine}/>
+    if @build.ripple is some(spread) {
+      <RippleCard build={@build} spread={spread}>
+        if @build.is_mine {
+          <button
+            class="small ghost"
+            on.click={await Server.delays.dismiss(build_id, spread.delay.id)}
+          >
+            "Dismiss"
+          </button>
+        }
+      </RippleCard>
+    }
     <Timeline build={@build}/>
     <OpenMoves title="Waiting for the crew" build={@build} jobs={@others}/>
   }

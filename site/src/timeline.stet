@@ -1,7 +1,7 @@
 // The jobs down the side and the days along the top, with each contractor's free days as dots.
 import ../../share/days { Day, date_of, month_name, named, short, weekday_name }
 import ../../src/schedule { JobRow, Schedule }
-import ./job_status { Who, stage_of }
+import ./job_status { Who, signed, stage_of }
 
 // The days that are drawn, which are whole weeks.
 data Window { first: Day, size: Int }
@@ -167,11 +167,6 @@ view Remark(build: Schedule, job: JobRow, window: Window) {
       <span>{text}</span>
     </span>
   }
-}
-
-// As in "+3 days".
-pub fn signed(count: Int) -> Text {
-  "{if count < 0 { "−" } else { "+" }}{days.counted(count.abs())}"
 }
 
 // The days on which a job's contractor is still free, if the viewer may know.

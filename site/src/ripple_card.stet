@@ -1,0 +1,103 @@
+// What a delay has done: the new finish, the biggest jump, and how late each moved job is.
+import icons { Icon }
+import ../../share/days { Day, counted, listed, named }
+import ../../src/ripple { Shift }
+import ../../src/schedule { JobRow, Ripple, Schedule }
+import ./job_status { signed, title_of }
+
+// `children` is any buttons to go beside the heading.
+pub view RippleCard(build: Schedule, spread: Ripple, children: view()) {
+  <div class="card stack ripple">
+    <div class="top">
+      <hgroup>
+        <h2>{spread.delay.setback.sentence(title_of(build, spread.job_id))}</h2>
+        if not spread.delay.reason.is_blank() { <p>{spread.delay.reason}</p> }
+      </hgroup>
+      children()
+    </div>
+    <div class="parts">
+      <div class="stack">
+        <p class="outcome">{finish_text(spread.finish_was, build.finish)}</p>
+        <Cause build={build} spread={spread}/>
+      </div>
+      if not spread.shifts.is_empty() { <Bars build={build} spread={spread}/> }
+    </div>
+  </div>
+}
+
+fn finish_text(was: Day?, now: Day?) -> Text {
+  day = now else return "The finish isn't known until more days are offered."
+  before = was else return "The finish is now {named(day)}."
+  if day == before { return "The finish holds at {named(day)}." }
+  direction = if day > before { "later" } else { "sooner" }
+  "The finish moves from {named(before)} to {named(day)}, {counted((Int(day) - before).abs())} {direction}."
+}
+
+view Cause(build: Schedule, spread: Ripple) {
+  live stuck = build.jobs.first_where(job => {
+    job.status is :short_of_days and spread.shifts.any(shift => shift.job_id == job.id)
+  })
+
+  if @stuck is some(job) {
+    <Callout build={build} job={job} heading="It stops at {job.details.title}">
+      <p>"{job.contractor.name} has too few free days left, and needs to offer more."</p>
+    </Callout>
+  } else if spread.biggest_jump is some(shift)
+      and build.jobs.first_where(it => it.id == shift.job_id) is some(job) {
+    <Callout build={build} job={job} heading="Biggest jump: {job.details.title}">
+      <p>
+        "The delay grows from {counted(shift.arrived)} to {shift.slip} here, since the earliest that {job.contractor.name} can do it is {listed(shift.now)}."
+      </p>
+      if spread.favor is some(favor) {
+        <p>
+          "If {job.contractor.name} could come on {listed(favor.days)}, you'd finish on "
+          <strong>{named(favor.finish)}</strong>
+          "."
+        </p>
+      }
+    </Callout>
+  } else if spread.shifts.is_empty() {
+    <p class="muted">"No job has to move."</p>
+  } else {
+    <p class="muted">"No visit makes the delay any longer."</p>
+  }
+}
+
+view Callout(build: Schedule, job: JobRow, heading: Str, children: view()) {
+  live phone = build.crew.first_where(it => it.id == job.contractor.id)?.details?.phone else ""
+
+  <div class="stack callout">
+    <h3><Icon name={icons.trending_up}/>{heading}</h3>
+    children()
+    if not @phone.is_blank() and not job.contractor.is_me {
+      <a href="tel:{@phone}">"Call {job.contractor.name} on {@phone}"</a>
+    }
+  </div>
+}
+
+// Each bar is how late a job ends. Its colored part is what that visit added.
+view Bars(build: Schedule, spread: Ripple) {
+  live longest = max(1, spread.shifts.map(shift => shift.slip).max() else 1)
+
+  <ul class="bars" aria-label="How late each moved job ends">
+    for shift in spread.shifts {
+      <li class.biggest={spread.biggest_jump?.job_id == shift.job_id}>
+        <span class="title">{title_of(build, shift.job_id)}</span>
+        <Bar shift={shift} longest={@longest}/>
+        <span class="number">
+          if shift.now.is_empty() { "No dates" } else { "{signed(shift.slip)}" }
+        </span>
+      </li>
+    }
+  </ul>
+}
+
+view Bar(shift: Shift, longest: Int) {
+  live late = max(0, shift.slip)
+  live inherited = min(@late, shift.arrived)
+
+  <span class="bar">
+    <i style.width="{@inherited * 100 / longest}%"></i>
+    <i class="added" style.width="{(@late - @inherited) * 100 / longest}%"></i>
+  </span>
+}
