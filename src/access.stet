@@ -23,6 +23,12 @@ pub fn builds_of(db: State, user: User) -> List<Build> {
   ids.filter_map(id => visible_build(db, user, id))
 }
 
+// The user's other builds, which compete with this one for their days. A sample competes with none.
+pub fn rivals_of(db: State, user: User, build: Build) -> List<Build> {
+  builds_of(db, user)
+    .filter(other => other.id != build.id and not other.is_sample and not build.is_sample)
+}
+
 pub fn is_homeowner(user: User, build: Build) -> Bool { build.homeowner_id == user.id }
 
 pub fn is_contractor(user: User, contractor: Contractor) -> Bool { contractor.is_user(user.id) }

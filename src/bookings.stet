@@ -3,6 +3,7 @@ import calls { Seen }
 import server/backend { Tx, User }
 import ../share/days { Day }
 import ./access
+import ./build { Build }
 import ./jobs { JobDates, dates_of }
 import ./reserving { releasable_days, visit_of, worked_days }
 import ./state { State }
@@ -31,12 +32,12 @@ export mutation accept(
   job.reserved = visit.days
   build.plan.put_job(job)
   db.put_build(build)
-  withdraw_elsewhere(user, edit db, build_id, visit.days)
+  withdraw_elsewhere(user, edit db, build, visit.days)
 }
 
 // A contractor may offer one day to several builds, and the first one to book it gets it.
-fn withdraw_elsewhere(user: User, edit db: State, booked_at: Str, taken: [Day]) {
-  for other in access.builds_of(db, user) {
+fn withdraw_elsewhere(user: User, edit db: State, booked_at: Build, taken: [Day]) {
+  for other in access.rivals_of(db, user, booked_at) {
     var build = copy other
     for edit contractor in build.plan.crew {
       if access.is_contractor(user, contractor) {
@@ -44,7 +45,7 @@ fn withdraw_elsewhere(user: User, edit db: State, booked_at: Str, taken: [Day]) 
       }
     }
 
-    if build.id != booked_at and build != other { db.put_build(build) }
+    if build != other { db.put_build(build) }
   }
 }
 

@@ -11,6 +11,8 @@ pub data Build {
   homeowner_id: Text,
   name: Label,
   zone: Text,  // The site's time zone, which decides what day it is.
+  // The homeowner plays all of its contractors, and its dates aren't real.
+  is_sample: Bool = false,
   plan: Plan = Plan {},
 
   // This is kept until it's dismissed, or the jobs change so that it no longer compares.

@@ -6,6 +6,7 @@ import ./access
 import ./account
 import ./build { Build }
 import ./plan { Label }
+import ./sample
 import ./state { State }
 
 const max_builds = 20
@@ -26,6 +27,22 @@ export mutation create(user: User, edit db: State, edit tx: Tx, zone: Text, name
   check_has_room(db, user)
   id = tx.new_id()
   build = Build { id, homeowner_id: user.id, name, zone: known_zone(zone) }
+  db.put_build(build)
+  id
+}
+
+export mutation create_sample(user: User, edit db: State, edit tx: Tx, zone: Text) -> Text {
+  check_has_room(db, user)
+  id = tx.new_id()
+  var build = Build {
+    id,
+    homeowner_id: user.id,
+    name: "Sample cottage",
+    zone: known_zone(zone),
+    is_sample: true,
+  }
+
+  build.plan = sample.plan_for(user.id, build.today(tx.now))
   db.put_build(build)
   id
 }

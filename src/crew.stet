@@ -106,7 +106,7 @@ export mutation answer(user: User, edit db: State, edit tx: Tx, build_id: Text, 
   db.put_build(build)
 }
 
-// A homeowner who does some of the work herself has no invitation to answer.
+// A homeowner who does some of the work herself, as she does in a sample, needs no invitation.
 fn send_invitation(tx: Tx, build: Build, edit contractor: Contractor) {
   twin = build.plan.crew.first_where(other => {
     other.email == contractor.email and other.id != contractor.id and other.standing is not :removed
@@ -116,7 +116,7 @@ fn send_invitation(tx: Tx, build: Build, edit contractor: Contractor) {
     fail calls.invalid("{other.name} is already in the crew with that address.", field: "email")
   }
 
-  is_herself = address_of(tx.members.get(tx.user_id)) == contractor.email
+  is_herself = build.is_sample or address_of(tx.members.get(tx.user_id)) == contractor.email
   contractor.standing = if is_herself { :joined(tx.user_id) } else { :invited }
 }
 

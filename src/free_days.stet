@@ -11,13 +11,13 @@ pub data OtherBooking { day: Day, build: Text }
 
 // The days that the user has reserved at their other builds, which they can't offer to this one.
 export query booked_elsewhere(user: User, db: State, build_id: Text) -> List<OtherBooking> {
-  bookings_outside(db, user, access.joined_build(db, user, build_id).id)
+  bookings_outside(db, user, access.joined_build(db, user, build_id))
 }
 
-fn bookings_outside(db: State, user: User, build_id: Str) -> List<OtherBooking> {
-  access.builds_of(db, user).filter(build => build.id != build_id).flat_map(build => {
-    reserved = access.jobs_of(user, build).flat_map(job => job.reserved)
-    reserved.map(day => OtherBooking { day, build: build.name })
+fn bookings_outside(db: State, user: User, build: Build) -> List<OtherBooking> {
+  access.rivals_of(db, user, build).flat_map(other => {
+    reserved = access.jobs_of(user, other).flat_map(job => job.reserved)
+    reserved.map(day => OtherBooking { day, build: other.name })
   })
 }
 
@@ -35,7 +35,7 @@ export mutation set(
   var build = access.joined_build(db, user, build_id)
   var contractor = access.own_place(user, build, contractor_id)
   today = build.today(now)
-  elsewhere = bookings_outside(db, user, build_id)
+  elsewhere = bookings_outside(db, user, build)
   for day in chosen {
     if is_free {
       check_can_offer(day, today, elsewhere)

@@ -7,7 +7,7 @@ import ./plan { Contractor, Job, Plan }
 
 // All that others can change is what contractors answer for.
 pub fn only_homeowner_plans(was: Build, now: Build, user_id: Str) -> Bool {
-  now.homeowner_id == was.homeowner_id
+  (now.homeowner_id, now.is_sample) == (was.homeowner_id, was.is_sample)
     and (user_id == was.homeowner_id or homeowners_part(now) == homeowners_part(was))
 }
 
@@ -52,6 +52,7 @@ pub fn contractors_set_own_days(was: Build, now: Build, user_id: Str) -> Bool {
 }
 
 pub fn dates_change_by_consent(was: Build, now: Build, user_id: Str, moment: Moment) -> Bool {
+  if was.is_sample and was.plan == Plan {} { return true }  // A sample starts out booked.
   now.plan.jobs.all(job => {
     old_job = was.plan.job(job.id) else return job.reserved.is_empty()
     if job.contractor_id != old_job.contractor_id { return job.reserved.is_empty() }
@@ -74,4 +75,9 @@ pub fn bookings_are_sound(plan: Plan) -> Bool {
       plan.jobs.filter(job => job.contractor_id == contractor.id).flat_map(job => job.reserved)
     Set.of(reserved).size == reserved.size and reserved.all(day => contractor.offered.has(day))
   })
+}
+
+pub fn sample_has_nobody_else(build: Build) -> Bool {
+  not build.is_sample
+    or build.plan.crew.all(it => it.is_user(build.homeowner_id) or it.standing is :removed)
 }

@@ -59,6 +59,7 @@ pub data Schedule {
   name: Text,
   homeowner: Text,
   is_mine: Bool,
+  is_sample: Bool,
   today: Day,
   finish: Day?,
   crew: List<CrewMember>,
@@ -81,6 +82,7 @@ pub fn describe(db: State, user: User, build: Build, now: Moment) -> Schedule {
     name: build.name,
     homeowner: account.name_of(db, build.homeowner_id),
     is_mine: access.is_homeowner(user, build),
+    is_sample: build.is_sample,
     today,
     finish: forecast.finish(visits),
     crew: members,

@@ -45,6 +45,7 @@ pub BuildIndexes is store.Indexes<Text, Private<Build>> {
       }
     }
 
+    if build.is_sample { return }
     for job in build.plan.jobs {
       some(:joined(user_id)) = build.plan.contractor(job.contractor_id)?.standing else continue
       for day in job.reserved { @booked.add_unique((user_id, day)) }
@@ -137,6 +138,14 @@ pub State is saved_state.Stored {
       (_, now) => rules.bookings_are_sound(now.plan),
     )
     checks.guard_rule("each reserved day was offered, and is for just one job", are_sound)
+
+    is_made_up = all_edits(
+      before,
+      after,
+      id => private_rows.read_as(id),
+      (_, now) => rules.sample_has_nobody_else(now),
+    )
+    checks.guard_rule("nobody else has a part in a sample", is_made_up)
   }
 }
 

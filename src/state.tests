@@ -2,7 +2,8 @@
 // would notice if a rule were weakened or removed. The same works for a rule that you add.
 
 import ../share/days { date_of, in_march, march }
-import ./plan { Link, Standing, address, cottage }
+import ./plan { Contractor, Link, Standing, address, cottage, free_on }
+import ./sample
 
 fn anns_build() -> Build {
   var plan = cottage()
@@ -89,4 +90,15 @@ test "each reserved day was offered, and is for just one job" {
   expect rules.bookings_are_sound(plan)
   plan.jobs[3].reserved = [march(9)]
   expect not rules.bookings_are_sound(plan)
+}
+
+test "nobody else has a part in a sample, and no real build becomes one" {
+  var made_up = Build { id: "2", homeowner_id: "ann", name: "Sample", zone: "UTC", is_sample: true }
+  made_up.plan = sample.plan_for("ann", march(1))
+  expect is_allowed("ann", current => current.put_build(made_up))
+  expect not is_allowed("ann", current => current.put_build(Build { ..made_up, is_sample: false }))
+  expect not may_edit("ann", build => { build.is_sample = true })
+
+  made_up.plan.crew.push(Contractor { ..free_on("cal", []), standing: :invited })
+  expect not is_allowed("ann", current => current.put_build(made_up))
 }

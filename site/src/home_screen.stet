@@ -66,6 +66,17 @@ view NewBuildForm() {
     }
   >
     <Field label="Name your build" name="name" placeholder="Backyard cottage" required/>
-    <button class="primary">"Start a build"</button>
+    <div class="row">
+      <button class="primary">"Start a build"</button>
+      <button
+        type="button"
+        on.click={
+          id = await Server.builds.create_sample(locale.zone_name() else "UTC")
+          router.push("/builds/{id}")
+        }
+      >
+        "Try a sample build"
+      </button>
+    </div>
   </form>
 }

@@ -10,14 +10,27 @@ import ./timeline { Timeline }
 
 view ScheduleScreen(build_id: Text) at "/builds/{build_id}" in BuildFrame {
   live build = await Server.schedule.get(build_id)
+
+  // A contractor's own moves come first. A homeowner begins with the whole picture.
   live mine = @build.jobs.filter(job => job.contractor.is_me)
-  live others = @build.jobs.filter(job => not job.contractor.is_me)
+  live others = @build.jobs.filter(job => @build.is_mine or not job.contractor.is_me)
 
   if @build.jobs.is_empty() {
     <FirstSteps build={@build}/>
   } else {
+    if @build.is_sample and @build.ripple is none {
+      <p class="alert">
+        <span>
+          "In this sample you play every contractor too. To see a delay spread, "
+          <a href="/builds/{build_id}/delay?job=pour-the-slab">"put off the slab"</a>
+          " by a day or two."
+        </span>
+      </p>
+    }
+    if not @build.is_mine {
+      <OpenMoves title="Waiting for you" build={@build} jobs={@mine}/>
+    }
     <Figures build={@build}/>
-    <OpenMoves title="Waiting for you" build={@build} jobs={@mine}/>
     if @build.ripple is some(spread) {
       <RippleCard build={@build} spread={spread}>
         if @build.is_mine {

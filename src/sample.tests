@@ -1,0 +1,45 @@
+import test_tabs { css }
+import server/scenarios
+import ../share/days { march }
+import ./account { joined }
+import ./builds
+import ./crew
+import ./forecast
+import ./free_days
+import ./helpers { booked_project, contact }
+import ./main { play }
+
+test "the sample is fully booked, whichever day of the week it's made on" {
+  today = march(each(1..=7))
+  visits = forecast.forecast(plan_for("ann", today), today)
+  expect visits[0].status is :done and visits[1..].all(visit => visit.status is :booked)
+}
+
+test "a newcomer tries a delay on the sample, and accepts for a contractor"
+    with scenarios, test_tabs {
+  play(() => {
+    tab = joined("ann").open_tab("/")
+    tab.click("Try a sample build")
+    tab.click("put off the slab")
+    tab.type("Can't start until", "2027-03-12")
+    tab.click("Record and propose dates")
+    expect tab.is_visible("The finish moves from Thu, Apr 1 to Mon, Apr 19, 18 days later.")
+    expect tab.is_visible("Biggest jump: Run the wiring")
+    tab.click("Accept Pour the slab")
+    expect tab.count(css(".move")) == 6
+  })
+}
+
+test "a sample invites nobody, and has no effect on someone's real days" with scenarios {
+  play(() => {
+    project = booked_project()
+    fay = project.fay.client
+    id = fay.send(Server.builds.create_sample("UTC"))
+    _ = fay.send(Server.crew.invite(id, contact("cal", "Paving")))
+    expect project.cal.client.send(Server.crew.invitations()).is_empty()
+
+    // She really works on March 9, and only the sample has her on the 15th.
+    fay.send(Server.free_days.set(id, "rosa", [march(9)], true))
+    project.offer(project.fay, [15])
+  })
+}
