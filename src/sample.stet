@@ -8,10 +8,10 @@ const crew: [(Label, Label, [Int])] = [
   ("Marco", "Excavation", [-11, 3]),
   ("Priya", "Plumber", [0, 3, 14, 24, 31, 36, 42, 49, 57]),
   ("Rosa", "Concrete", [2, 4, 10, 18]),
-  ("Dale", "Carpenter", [7, 8, 9, 10, 11, 15, 16, 22, 29, 30, 37, 39, 43, 44]),
+  ("Dale", "Carpenter", [7, 8, 9, 10, 11, 15, 16, 18, 22, 29, 30, 37, 39, 43, 44]),
   ("Tom", "Roofer", [11, 17, 25, 31]),
   ("Sam", "Electrician", [10, 23, 35]),
-  ("Noor", "Painter", [21, 22, 28, 35, 38, 45, 46, 52, 53]),
+  ("Noor", "Painter", [21, 22, 28, 29, 35, 38, 45, 46, 52, 53]),
 ]
 
 // A job's title, its contractor, its days, and what it comes after with the wait.

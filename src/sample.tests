@@ -25,6 +25,7 @@ test "a newcomer tries a delay on the sample, and accepts for a contractor"
     tab.click("Record and propose dates")
     expect tab.is_visible("The finish moves from Thu, Apr 1 to Mon, Apr 19, 18 days later.")
     expect tab.is_visible("Biggest jump: Run the wiring")
+    expect tab.is_visible("If Sam could come on Mon, Mar 22, you'd finish on Thu, Apr 8.")
     tab.click("Accept Pour the slab")
     expect tab.count(css(".move")) == 6
   })

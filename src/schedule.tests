@@ -7,7 +7,7 @@ import ./main { play }
 
 with scenarios, test_tabs
 
-// The columns of some marks on one job's line. The first is Monday, March 1, so they're its dates.
+// The columns of some marks on one job's line. The first is February 28, so each is its date + 1.
 fn columns(tab: BrowserTab, line: Int, marks: Str) -> List<Text> {
   track = ".job:nth-of-type({line}) .track"
   List
@@ -26,11 +26,11 @@ test "the timeline draws each booking, proposal, old date, free day and wait in 
     project.delay("Framing", :late_start(march(10)))
     tab = project.open(project.ann)
     expect tab.texts(css(".job .label a")) == ["Slab", "Framing", "Wiring", "Drywall"]
-    expect columns(tab, 1, ".booked") == ["2"] and columns(tab, 1, ".dot") == ["3", "4", "10"]
-    expect columns(tab, 2, ".old") == ["8", "9"] and columns(tab, 2, ".proposed") == ["10", "11"]
-    expect columns(tab, 2, ".dot") == ["29"]
-    expect columns(tab, 3, ".idle") == ["12 / 24"] and columns(tab, 3, ".proposed") == ["23"]
-    expect tab.attribute(css(".rows path:first-of-type"), "d") == "M 1.5 0.5 V 1.5 H 6"
+    expect columns(tab, 1, ".booked") == ["3"] and columns(tab, 1, ".dot") == ["4", "5", "11"]
+    expect columns(tab, 2, ".old") == ["9", "10"] and columns(tab, 2, ".proposed") == ["11", "12"]
+    expect columns(tab, 2, ".dot").is_empty()  // Her next free day is after the finish.
+    expect columns(tab, 3, ".idle") == ["13 / 24"] and columns(tab, 3, ".proposed") == ["24"]
+    expect tab.attribute(css(".rows path:first-of-type"), "d") == "M 2.5 0.5 V 1.5 H 10"
     expect tab.texts(css(".remark")) == ["+2 days", "+12 days", "+7 days"]
     expect tab.texts(css(".job.jump .label a")) == ["Wiring"]
   })
@@ -40,7 +40,7 @@ test "a contractor's timeline has only their own free days" {
   play(() => {
     project = booked_project()
     tab = project.open(project.eli.client)
-    expect tab.count(css(".track .dot")) == 1 and columns(tab, 3, ".dot") == ["23"]
+    expect tab.count(css(".track .dot")) == 1 and columns(tab, 3, ".dot") == ["24"]
   })
 }
 
@@ -53,5 +53,6 @@ test "the timeline says which jobs have no dates, and which were done long ago" 
     tab = project.open(project.ann)
     expect tab.texts(css(".remark")) == ["Done on Mar 2", "Needs free days", "Waiting"]
     expect tab.texts(css(".dates .today")) == ["M 22"]
+    expect tab.texts(css(".when strong")) == ["Needs 1 day from Wed, Mar 31"]
   })
 }

@@ -59,7 +59,7 @@ view FreeDays(build: Schedule, member: CrewMember, elsewhere: List<OtherBooking>
       </Month>
     }
   </div>
-  <p class="legend trade-{member.color}">
+  <div class="legend trade-{member.color}">
     <span><i class="mark free"></i>"Free"</span>
     <span><i class="mark proposed"></i>"Proposed"</span>
     <span><i class="mark booked"></i>"Booked"</span>
@@ -67,7 +67,7 @@ view FreeDays(build: Schedule, member: CrewMember, elsewhere: List<OtherBooking>
     if not elsewhere.is_empty() {
       <span><i class="mark elsewhere"></i>"Booked at another build"</span>
     }
-  </p>
+  </div>
 }
 
 view DayButton(build: Schedule, member: CrewMember, day: Day) {

@@ -9,7 +9,7 @@ import ../../src/jobs
 import ../../src/schedule { JobRow, Schedule }
 import ./build_frame { BuildFrame }
 import ./job_form { EditJobDialog }
-import ./job_status { StageBadge, Who, dates_text, links_text }
+import ./job_status { StageBadge, Who, dates_text, first_open_day, links_text }
 import ./open_moves { OpenMoves, ReleaseButton, is_open }
 
 view JobScreen(build_id: Text, id: Text) at "/builds/{build_id}/jobs/{id}" in BuildFrame {
@@ -100,8 +100,8 @@ view Facts(build: Schedule, job: JobRow) {
       <dd>{links_text(build, job)}</dd>
     }
     if job.ready is some(day) {
-      <dt>"Site ready from"</dt>
-      <dd>{named(day)}</dd>
+      <dt>"Can start from"</dt>
+      <dd>{named(first_open_day(job, day))}</dd>
     }
     if not @followers.is_empty() {
       <dt>"Holds up"</dt>

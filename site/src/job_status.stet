@@ -38,6 +38,14 @@ pub fn dates_text(job: JobRow) -> Text {
 // As in "+3 days".
 pub fn signed(count: Int) -> Text { "{if count < 0 { "−" } else { "+" }}{counted(count.abs())}" }
 
+// The first day, from this one on, that the jobs before it and its own delays allow.
+pub fn first_open_day(job: JobRow, from: Day) -> Day {
+  var day = max(from, job.ready else from)
+  while job.delays.any(delay => delay.setback.rules_out(day)) { day += 1 }
+
+  day
+}
+
 pub fn title_of(build: Schedule, job_id: Str) -> Text {
   build.jobs.first_where(job => job.id == job_id)?.details.title else "A deleted job"
 }

@@ -7,7 +7,7 @@ import ../../share/days { counted, listed, named }
 import ../../src/bookings { Proposal }
 import ../../src/free_days
 import ../../src/schedule { JobRow, Schedule }
-import ./job_status { Who }
+import ./job_status { Who, first_open_day }
 
 pub fn is_open(job: JobRow) -> Bool { job.status is :proposed | :short_of_days }
 
@@ -58,8 +58,7 @@ view Move(build: Schedule, job: JobRow) {
 }
 
 fn shortage_text(build: Schedule, job: JobRow) -> Text {
-  from = max(job.ready else build.today, build.today)
-  "Needs {counted(job.days_to_come)} from {named(from)}"
+  "Needs {counted(job.days_to_come)} from {named(first_open_day(job, build.today))}"
 }
 
 view AnswerButtons(build: Schedule, job: JobRow) {

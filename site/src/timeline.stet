@@ -1,24 +1,26 @@
 // The jobs down the side and the days along the top, with each contractor's free days as dots.
 import ../../share/days { Day, date_of, month_name, named, short, weekday_name }
 import ../../src/schedule { JobRow, Schedule }
-import ./job_status { Who, signed, stage_of }
+import ./job_status { Who, first_open_day, signed, stage_of }
 
-// The days that are drawn, which are whole weeks.
+// The days that are drawn.
 data Window { first: Day, size: Int }
 
-// A build that's far along leaves out the jobs that were done weeks ago.
+// A build that's far along leaves out the jobs that were done over a week ago.
 fn window_for(build: Schedule) -> Window {
-  open = build.jobs.filter(job => job.status is not :done)
-  days = open.flat_map(job => job.days + job.dates.reserved)
-    + open.filter_map(job => job.ready).filter(day => day > build.today)
-  done =
-    build.jobs.flat_map(job => job.days).filter(day => day >= build.today - 14 or open.is_empty())
-  all = days + done
-  first = date_of(min(all.min() else build.today, build.today)).monday().day_number()
+  is_finished = build.jobs.all(job => job.status is :done)
+  shown = build.jobs.flat_map(job => match job.status {
+    :done => job.days.filter(day => is_finished or day >= build.today - 7)
+    :short_of_days => job.dates.reserved + [first_open_day(job, build.today)]
+    else => job.dates.reserved + job.days
+  })
 
-  // The few days at the end are room for a label.
-  last = max((all.max() else first) + 4, first + 27)
-  Window { first, size: ((last - first) / 7 + 1) * 7 }
+  earliest = shown.min() else build.today
+  first = (if is_finished { earliest } else { min(earliest, build.today) }) - 1
+
+  // A job with no dates needs room for a longer remark.
+  last = (shown.max() else first) + (if build.finish is none { 7 } else { 1 })
+  Window { first, size: max(last - first + 1, 28) }
 }
 
 fn Window.has(self, day: Int) -> Bool { @first <= day < @first + @size }
@@ -26,8 +28,9 @@ fn Window.column(self, day: Int) -> Int { (day - @first).clamp(0, @size) + 1 }
 
 pub view Timeline(build: Schedule) {
   live window = window_for(build)
+  var is_zoomed = false
 
-  <div class="card frame">
+  <div class="card frame" class.zoomed={@is_zoomed}>
     <div class="scroller" tabindex="0" role="group" aria-label="Timeline">
       <div class="chart" style.--days="{@window.size}">
         <Dates window={@window} today={build.today}/>
@@ -37,15 +40,25 @@ pub view Timeline(build: Schedule) {
         </div>
       </div>
     </div>
-    <p class="legend trade-0">
-      <span><i class="mark booked"></i>"Booked"</span>
-      <span><i class="mark proposed"></i>"Proposed"</span>
-      <span><i class="mark old"></i>"Old date, still reserved"</span>
-      <span>
-        <i class="dot"></i>if build.is_mine { "Contractor is free" } else { "You're free" }
-      </span>
-      <span><i class="idle"></i>"Site ready, contractor not"</span>
-    </p>
+    <div class="foot">
+      <Legend is_homeowner={build.is_mine}/>
+      <button class="small" on.click={@is_zoomed = not @is_zoomed}>
+        if @is_zoomed { "Show all" } else { "Zoom in" }
+      </button>
+    </div>
+  </div>
+}
+
+view Legend(is_homeowner: Bool) {
+  <div class="legend trade-0">
+    <span><i class="mark booked"></i>"Booked"</span>
+    <span><i class="mark proposed"></i>"Proposed"</span>
+    <span><i class="mark old"></i>"Old date, still reserved"</span>
+    <span>
+      <i class="dot"></i>if is_homeowner { "Contractor is free" } else { "You're free" }
+    </span>
+    <span><i class="wait"></i>"Has to wait"</span>
+    <span><i class="idle"></i>"Ready for the visit"</span>
   </div>
 }
 
@@ -55,8 +68,9 @@ view Dates(window: Window, today: Day) {
     <div class="track">
       for day in window.first..window.first + window.size {
         date = date_of(day)
-        <span class.today={day == today}>
-          if date.day == 1 or (day == window.first and date.day < 28) { <b>{month_name(day)}</b> }
+        <span class.today={day == today} class.monday={date.weekday() == 1}>
+          has_room = 30 - date.day > window.size / 8
+          if date.day == 1 or (day == window.first and has_room) { <b>{month_name(day)}</b> }
           <small>{weekday_name(day).first_bytes(1)}</small>
           "{date.day}"
         </span>
@@ -71,16 +85,17 @@ view Backdrop(build: Schedule, window: Window) {
   live height = build.jobs.size
 
   <svg viewBox="0 0 {window.size} {@height}" preserveAspectRatio="none" aria-hidden="true">
-    for week in 0..window.size / 7 {
-      <rect class="weekend" x={week * 7 + 5} y="0" width="2" height={@height}/>
+    for x in 0..window.size if date_of(window.first + x).weekday() > 5 {
+      <rect class="weekend" x={x} y="0" width="1" height={@height}/>
     }
     <rect class="now" x={build.today - window.first} y="0" width="1" height={@height}/>
     for row, job in build.jobs {
       for link in job.details.links {
         above = build.jobs.find_where(other => other.id == link.job_id) else continue
         ended = build.jobs[above].days.last() else continue
-        if not window.has(job.ready else ended) { continue }
-        <path d="M {F64(ended - window.first) + 0.5} {above}.5 V {row}.5 H {(job.ready else (ended + 1)) - window.first}"/>
+        ready = first_open_day(job, ended + 1)
+        if not window.has(ready) { continue }
+        <path d="M {F64(ended - window.first) + 0.5} {above}.5 V {row}.5 H {ready - window.first}"/>
       }
     }
   </svg>
@@ -99,8 +114,11 @@ view JobLine(build: Schedule, job: JobRow, window: Window) {
       <small><Who job={job}/></small>
     </div>
     <div class="track">
-      if job.ready is some(ready) and job.days.last() is some(last) and job.status is not :done {
-        <i class="idle" style.grid-column="{window.column(ready)} / {window.column(last) + 1}"></i>
+      if job.ready is some(day) and job.days.last() is some(last) and job.status is not :done {
+        ready = first_open_day(job, day)
+        if ready < last {
+          <i class="idle" style.grid-column="{window.column(ready)} / {window.column(last)}"></i>
+        }
       }
       for day in spare_days(build, job) if window.has(day) {
         <i
@@ -146,9 +164,7 @@ view Mark(day: Day, window: Window, look: Literal, meaning: Str) {
 view Remark(build: Schedule, job: JobRow, window: Window) {
   live slip = build.ripple?.shifts.first_where(shift => shift.job_id == job.id)?.slip else 0
   live last = (job.days + job.dates.reserved).max()
-  live column = window.column(
-    if @last is some(day) { day + 1 } else { max(job.ready else build.today, build.today) }
-  )
+  live after = if @last is some(day) { day + 1 } else { first_open_day(job, build.today) }
 
   text: Text = match job.status {
     :done if @last is some(day) and not window.has(day) => "Done on {short(day)}"
@@ -162,7 +178,7 @@ view Remark(build: Schedule, job: JobRow, window: Window) {
     <span
       class="remark"
       class.danger={job.status is :short_of_days}
-      style.grid-column="{@column} / -1"
+      style.grid-column="{min(window.column(@after), window.size)}"
     >
       <span>{text}</span>
     </span>
