@@ -4,7 +4,7 @@ import calls
 import email { Email }
 import server/backend { User }
 import server/private_rows
-import ./build { Build }
+import ./build { Build, Entry }
 import ./plan { Contractor, Job }
 import ./state { State }
 
@@ -100,4 +100,14 @@ pub fn invitation(db: State, address: Email, build_id: Str) -> (Build, Contracto
 pub fn invitations_to(db: State, address: Email) -> List<(Build, Contractor)> {
   ids = db.builds.all_with_key(it => it.invited, "{address}").keys()
   ids.filter_map(id => invitation(db, address, id))
+}
+
+// Gives each entry with its id, newest first.
+pub fn history(db: State, user: User, build_id: Str) -> List<(Text, Entry)> {
+  claim if succeeds { visible_build(db, user, build_id)?.homeowner_id == user.id }
+
+  _ = own_build(db, user, build_id)
+  reader = private_rows.read_as(build_id)
+  rows = db.history.all().under(build_id).reversed().to_list()
+  rows.filter_map((((_, id), stored)) => (id, try stored.read(reader)))
 }

@@ -1,9 +1,10 @@
 // Accepting a job's dates, releasing them, and marking the job as done.
 import calls { Seen }
 import server/backend { Tx, User }
-import ../share/days { Day }
+import ../share/days { Day, listed }
 import ./access
 import ./build { Build }
+import ./changes
 import ./jobs { JobDates, dates_of }
 import ./reserving { releasable_days, visit_of, worked_days }
 import ./state { State }
@@ -31,21 +32,21 @@ export mutation accept(
 
   job.reserved = visit.days
   build.plan.put_job(job)
-  db.put_build(build)
-  withdraw_elsewhere(user, edit db, build, visit.days)
+  changes.save(user, edit db, edit tx, build, "accepted {listed(visit.days)} for “{job.title}”")
+  withdraw_elsewhere(user, edit db, edit tx, build, visit.days)
 }
 
 // A contractor may offer one day to several builds, and the first one to book it gets it.
-fn withdraw_elsewhere(user: User, edit db: State, booked_at: Build, taken: [Day]) {
+fn withdraw_elsewhere(user: User, edit db: State, edit tx: Tx, booked_at: Build, taken: [Day]) {
   for other in access.rivals_of(db, user, booked_at) {
+    var contractor =
+      copy (other.plan.crew.first_where(it => access.is_contractor(user, it)) else continue)
+    withdrawn = contractor.offered.filter(day => taken.has(day))
+    if withdrawn.is_empty() { continue }
+    contractor.offered.retain(day => not taken.has(day))
     var build = copy other
-    for edit contractor in build.plan.crew {
-      if access.is_contractor(user, contractor) {
-        contractor.offered.retain(day => not taken.has(day))
-      }
-    }
-
-    if build != other { db.put_build(build) }
+    build.plan.put_contractor(contractor)
+    changes.save_free_days(user, edit db, edit tx, build, "withdrew {listed(withdrawn)}")
   }
 }
 
@@ -61,13 +62,12 @@ export mutation release(
   seen.check_unchanged(dates_of(job))
   today = build.today(tx.now)
   visit = visit_of(build.plan, job, today)
-  if releasable_days(job, visit, today).is_empty() {
-    fail calls.invalid("“{job.title}” has no dates to release.")
-  }
+  freed = releasable_days(job, visit, today)
+  if freed.is_empty() { fail calls.invalid("“{job.title}” has no dates to release.") }
 
   job.reserved = worked_days(job, visit, today)
   build.plan.put_job(job)
-  db.put_build(build)
+  changes.save(user, edit db, edit tx, build, "released {listed(freed)} from “{job.title}”")
 }
 
 // A job that ends early frees the days that it didn't need.
@@ -95,10 +95,10 @@ export mutation mark_done(
 
   job.is_done = true
   build.plan.put_job(job)
-  db.put_build(build)
+  changes.save(user, edit db, edit tx, build, "marked “{job.title}” as done")
 }
 
-export mutation reopen(user: User, edit db: State, build_id: Text, job_id: Text) {
+export mutation reopen(user: User, edit db: State, edit tx: Tx, build_id: Text, job_id: Text) {
   var build = access.own_build(db, user, build_id)
   var job = access.job(build, job_id)
   if not job.is_done { return }
@@ -111,5 +111,5 @@ export mutation reopen(user: User, edit db: State, build_id: Text, job_id: Text)
 
   job.is_done = false
   build.plan.put_job(job)
-  db.put_build(build)
+  changes.save(user, edit db, edit tx, build, "reopened “{job.title}”")
 }

@@ -19,6 +19,9 @@ pub data Build {
   last_delay: Baseline? = none,
 }
 
+// A line in a build's history, with the finish before and after what it tells of.
+pub data Entry { at: Moment, text: Text, finish_was: Day?, finish: Day? }
+
 pub fn Build.has_member(self, user_id: Str) -> Bool {
   @homeowner_id == user_id or @plan.crew.any(contractor => contractor.is_user(user_id))
 }

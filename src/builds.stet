@@ -5,6 +5,7 @@ import server/backend { Tx, User }
 import ./access
 import ./account
 import ./build { Build }
+import ./changes
 import ./plan { Label }
 import ./sample
 import ./state { State }
@@ -27,7 +28,7 @@ export mutation create(user: User, edit db: State, edit tx: Tx, zone: Text, name
   check_has_room(db, user)
   id = tx.new_id()
   build = Build { id, homeowner_id: user.id, name, zone: known_zone(zone) }
-  db.put_build(build)
+  changes.save(user, edit db, edit tx, build, "started the build")
   id
 }
 
@@ -43,7 +44,7 @@ export mutation create_sample(user: User, edit db: State, edit tx: Tx, zone: Tex
   }
 
   build.plan = sample.plan_for(user.id, build.today(tx.now))
-  db.put_build(build)
+  changes.save(user, edit db, edit tx, build, "started the sample")
   id
 }
 

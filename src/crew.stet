@@ -7,6 +7,7 @@ import server/members { Member }
 import ./access
 import ./account
 import ./build { Build }
+import ./changes
 import ./plan { Contractor, Label, Phone }
 import ./state { database, State }
 
@@ -38,7 +39,7 @@ export mutation invite(
   var contractor = Contractor { id: tx.new_id(), name, trade, email, phone }
   send_invitation(tx, build, edit contractor)
   build.plan.crew.push(contractor)
-  db.put_build(build)
+  changes.save(user, edit db, edit tx, build, "invited {name} ({trade})")
   contractor.id
 }
 
@@ -66,12 +67,12 @@ export mutation update(
   }
 
   build.plan.put_contractor(contractor)
-  db.put_build(build)
+  changes.save(user, edit db, edit tx, build, "edited {contractor.name}'s details")
   details_of(contractor)
 }
 
 // Someone who has finished jobs keeps their name on them, but can no longer see the build.
-export mutation remove(user: User, edit db: State, build_id: Text, id: Text) {
+export mutation remove(user: User, edit db: State, edit tx: Tx, build_id: Text, id: Text) {
   var build = access.own_build(db, user, build_id)
   var contractor = access.contractor(build, id)
   jobs = build.plan.jobs.filter(job => job.contractor_id == id)
@@ -82,7 +83,7 @@ export mutation remove(user: User, edit db: State, build_id: Text, id: Text) {
   contractor.standing = :removed
   build.plan.put_contractor(contractor)
   if jobs.is_empty() { build.plan.crew.retain(other => other.id != id) }
-  db.put_build(build)
+  changes.save(user, edit db, edit tx, build, "removed {contractor.name} from the crew")
 }
 
 export query invitations(user: User, request: Request) -> List<Invitation> {
@@ -103,7 +104,7 @@ export mutation answer(user: User, edit db: State, edit tx: Tx, build_id: Text, 
     else fail calls.not_found("That invitation is no longer open.")
   contractor.standing = if joins { :joined(user.id) } else { :declined }
   build.plan.put_contractor(contractor)
-  db.put_build(build)
+  changes.save(user, edit db, edit tx, build, if joins { "joined" } else { "declined to join" })
 }
 
 // A homeowner who does some of the work herself, as she does in a sample, needs no invitation.

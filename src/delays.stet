@@ -5,6 +5,7 @@ import ../share/days { Day, horizon, named }
 import ../share/setback { Setback }
 import ./access
 import ./build { Build }
+import ./changes
 import ./forecast
 import ./jobs { JobDates, dates_of }
 import ./plan { Delay, Job, Note }
@@ -47,27 +48,41 @@ export mutation record(
   seen.check_unchanged(dates_of(job))
   today = build.today(tx.now)
   if problem_with(job, setback, today) is some(problem) { fail calls.invalid(problem) }
-  db.put_build(with_delay(build, job, Delay { id: tx.new_id(), setback, reason }, today))
+  delayed = with_delay(build, job, Delay { id: tx.new_id(), setback, reason }, today)
+  why = if reason.is_blank() { "" } else { " ({reason})" }
+  changes.save(
+    user,
+    edit db,
+    edit tx,
+    delayed,
+    "recorded a delay: {setback.sentence(job.title)}{why}",
+  )
 }
 
 // Dates that have been accepted since stay booked, for they still fit.
 export mutation take_back(
   user: User,
   edit db: State,
-  now: Now,
+  edit tx: Tx,
   build_id: Text,
   job_id: Text,
   delay_id: Text,
 ) {
   var build = access.own_build(db, user, build_id)
   var job = access.open_job(build, job_id)
-  at = job.delays.find_where(delay => delay.id == delay_id)
+  at = job.delays.find_where(it => it.id == delay_id)
     else fail calls.not_found("That delay has already been taken back.")
-  _ = job.delays.remove(at)
+  delay = job.delays.remove(at)
   build.plan.put_job(job)
-  reserving.free_spare_days(edit build.plan, job_id, build.today(now))
+  reserving.free_spare_days(edit build.plan, job_id, build.today(tx.now))
   build.last_delay = none
-  db.put_build(build)
+  changes.save(
+    user,
+    edit db,
+    edit tx,
+    build,
+    "took back a delay: {delay.setback.sentence(job.title)}",
+  )
 }
 
 // Stops showing how the delay spread. The delay itself stays.
@@ -78,7 +93,7 @@ export mutation dismiss(user: User, edit db: State, build_id: Text, delay_id: Te
   db.put_build(build)
 }
 
-pub fn with_delay(build: Build, job: Job, delay: Delay, today: Day) -> Build {
+fn with_delay(build: Build, job: Job, delay: Delay, today: Day) -> Build {
   var changed = copy build, late = copy job
   late.delays.push(delay)
   changed.plan.put_job(late)

@@ -1,9 +1,10 @@
 // The days that a contractor offers to a build.
 import calls
-import server/backend { Now, User }
-import ../share/days { Day, Days, named }
+import server/backend { Tx, User }
+import ../share/days { Day, Days, listed, named }
 import ./access
 import ./build { Build }
+import ./changes
 import ./plan { Contractor }
 import ./state { State }
 
@@ -26,7 +27,7 @@ fn bookings_outside(db: State, user: User, build: Build) -> List<OtherBooking> {
 export mutation set(
   user: User,
   edit db: State,
-  now: Now,
+  edit tx: Tx,
   build_id: Text,
   contractor_id: Text,
   chosen: Days,
@@ -34,7 +35,7 @@ export mutation set(
 ) {
   var build = access.joined_build(db, user, build_id)
   var contractor = access.own_place(user, build, contractor_id)
-  today = build.today(now)
+  today = build.today(tx.now)
   elsewhere = bookings_outside(db, user, build)
   for day in chosen {
     if is_free {
@@ -51,7 +52,8 @@ export mutation set(
 
   contractor.offered = if is_free { (kept + chosen).sorted() } else { kept }
   build.plan.put_contractor(contractor)
-  db.put_build(build)
+  verb = if is_free { "offered" } else { "withdrew" }
+  changes.save_free_days(user, edit db, edit tx, build, "{verb} {listed(chosen)}")
 }
 
 fn check_can_offer(day: Day, today: Day, elsewhere: [OtherBooking]) {

@@ -1,10 +1,11 @@
 // The homeowner's list of jobs: who does each, how long it takes and what has to come first.
 import calls { Edit, Seen }
 import time
-import server/backend { Now, Tx, User }
+import server/backend { Tx, User }
 import ../share/days { Day, date_of }
 import ./access
 import ./build { Build }
+import ./changes
 import ./ordering
 import ./plan { Job, Label, Link, Note, WorkDays }
 import ./reserving
@@ -38,7 +39,6 @@ export mutation add(
   user: User,
   edit db: State,
   edit tx: Tx,
-  now: Now,
   build_id: Text,
   details: JobDetails,
 ) -> Text {
@@ -47,18 +47,18 @@ export mutation add(
     fail calls.invalid("A build can have up to {max_jobs} jobs.")
   }
 
-  check_details(build, details, build.today(now))
+  check_details(build, details, build.today(tx.now))
   blank = Job { id: tx.new_id(), title: details.title, contractor_id: details.contractor_id }
   build.plan.jobs.push(with_details(blank, details))
   build.last_delay = none
-  db.put_build(build)
+  changes.save(user, edit db, edit tx, build, "added “{details.title}”")
   blank.id
 }
 
 export mutation update(
   user: User,
   edit db: State,
-  now: Now,
+  edit tx: Tx,
   build_id: Text,
   id: Text,
   change: Edit<JobDetails>,
@@ -66,7 +66,7 @@ export mutation update(
   var build = access.own_build(db, user, build_id)
   var job = access.open_job(build, id)
   details = change.over(details_of(job))
-  today = build.today(now)
+  today = build.today(tx.now)
   check_details(build, details, today)
   if JobDetails { ..details, title: job.title, note: job.note } != details_of(job) {
     build.last_delay = none
@@ -81,17 +81,23 @@ export mutation update(
   build.plan.jobs = ordering.ordered(build.plan.jobs)
     else fail calls.invalid("That would make “{details.title}” wait for itself.")
   reserving.free_spare_days(edit build.plan, id, today)
-  db.put_build(build)
+  changes.save(user, edit db, edit tx, build, "edited “{details.title}”")
   details
 }
 
-export mutation delete(user: User, edit db: State, build_id: Text, seen: Seen<JobDates>) {
+export mutation delete(
+  user: User,
+  edit db: State,
+  edit tx: Tx,
+  build_id: Text,
+  seen: Seen<JobDates>,
+) {
   var build = access.own_build(db, user, build_id)
   job = access.open_job(build, seen.value.job_id)
   seen.check_unchanged(dates_of(job))
   build.plan.jobs = ordering.without(build.plan.jobs, job)
   build.last_delay = none
-  db.put_build(build)
+  changes.save(user, edit db, edit tx, build, "deleted “{job.title}”")
 }
 
 fn with_details(job: Job, details: JobDetails) -> Job {

@@ -21,6 +21,7 @@ import ./state { database }
 claim never uses private_rows.read_as except [
   access.visible_build,
   access.invitation,
+  access.history,
   state.State.rules,
   state.State.invariants,
 ]

@@ -8,6 +8,7 @@ import ./builds
 import ./crew
 import ./delays
 import ./free_days
+import ./history
 import ./jobs
 import ./people
 import ./reset
@@ -29,6 +30,7 @@ pub fn add(edit router: backend.Router) {
   crew.add_routes(edit router)
   delays.add_routes(edit router)
   free_days.add_routes(edit router)
+  history.add_routes(edit router)
   jobs.add_routes(edit router)
   people.add_routes(edit router)
   reset.add_routes(edit router)

@@ -4,7 +4,7 @@ import server/members
 import server/private_rows { Private, Reader }
 import server/saved_state
 import server/store
-import ./build { Build }
+import ./build { Build, Entry }
 import ./plan { Plan }
 import ./roles { Role }
 import ./rules
@@ -19,6 +19,9 @@ pub type State {
 
   // By id, which is also each row's owner. access.stet says who may look inside.
   pub builds: store.Table<Text, Private<Build>, store.InMemory, BuildIndexes> = store.Table(),
+
+  // By build and id, oldest first.
+  pub history: store.Table<(Text, Text), Private<Entry>> = store.Table(),
 }
 
 pub State is store.Tables
@@ -75,7 +78,7 @@ pub State is saved_state.Stored {
   // nothing is saved. To add a rule, copy one of these, and test it in state.tests.
   fn rules(before: State, after: State, edit tx: saved_state.Tx) {
     // A new table won't compile until it's listed here. Give it a rule, or write `name: _`.
-    State { names, builds } = after
+    State { names, builds, history } = after
 
     only_own_name = names.all_changes(before.names, (member_id, _, _) => member_id == tx.user_id)
     tx.guard_rule(
@@ -119,6 +122,12 @@ pub State is saved_state.Stored {
       (was, now) => rules.dates_change_by_consent(was, now, user_id, moment),
     )
     tx.guard_rule("dates stay reserved until new ones are accepted or they're released", by_consent)
+
+    is_unedited = history.all_changes(
+      before.history,
+      (_, old_row, new_row) => old_row is none or new_row is none,
+    )
+    tx.guard_rule("the history isn't rewritten", is_unedited)
   }
 
   // These are true of every saved build, and a release tests them on the rows that it starts with.

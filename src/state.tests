@@ -17,6 +17,7 @@ fn anns_build() -> Build {
 fn is_allowed(user_id: Str, role: Int = 0, make_edit: fn(edit State)) -> Bool {
   var before = State {}
   before.put_build(anns_build())
+  before.history.put(("1", "a"), entry("Ann started the build"))
   var after = copy before, tx = saved_state.fake_tx(user_id, date_of(march(1)).start_of_day(), role)
   make_edit(edit after)
   saved_state.run_rules(before, after, edit tx)
@@ -101,4 +102,13 @@ test "nobody else has a part in a sample, and no real build becomes one" {
 
   made_up.plan.crew.push(Contractor { ..free_on("cal", []), standing: :invited })
   expect not is_allowed("ann", current => current.put_build(made_up))
+}
+
+fn entry(text: Text) -> Private<Entry> {
+  Private("1", Entry { at: Moment.epoch(), text, finish_was: none, finish: none })
+}
+
+test "the history isn't rewritten" {
+  expect is_allowed("ann", current => current.history.put(("1", "b"), entry("Ann added a job")))
+  expect not is_allowed("ann", current => current.history.put(("1", "a"), entry("Cal did it")))
 }

@@ -6,6 +6,7 @@ import ./account_screen
 import ./crew_screen
 import ./days_screen
 import ./delay_screen
+import ./history_screen
 import ./home_screen
 import ./job_screen
 import ./jobs_screen

@@ -4,7 +4,11 @@ import router
 import ../../src/schedule
 import ./layout { Shell }
 
-const sections: [(Str, Str)] = [("jobs", "Jobs"), ("crew", "Crew")]
+table Section | label: Str | is_for_homeowner: Bool {
+  jobs        | "Jobs"     | false
+  crew        | "Crew"     | false
+  history     | "History"  | true
+}
 
 pub view BuildFrame(build_id: Text, children: view()) at "/builds/{build_id}" in Shell {
   live build = await Server.schedule.get(build_id)
@@ -34,9 +38,9 @@ pub view BuildFrame(build_id: Text, children: view()) at "/builds/{build_id}" in
         "My days"
       </a>
     }
-    for (path, label) in sections key path {
-      <a href="/builds/{build_id}/{path}" aria-current={if @section == path { "page" }}>
-        {label}
+    for it in Section.all if @build.is_mine or not it.is_for_homeowner {
+      <a href="/builds/{build_id}/{it.name}" aria-current={if @section == it.name { "page" }}>
+        {it.label}
       </a>
     }
   </nav>

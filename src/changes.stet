@@ -1,0 +1,39 @@
+// Saves a build, along with what follows from any change to one.
+import server/backend { Tx, User }
+import server/private_rows { Private }
+import ./access
+import ./account
+import ./build { Build, Entry }
+import ./forecast { finish, forecast }
+import ./state { State }
+
+const max_entries = 500
+
+// `deed` finishes a sentence that begins with the user's name, as in "added “Framing”".
+pub fn save(user: User, edit db: State, edit tx: Tx, build: Build, deed: Str) {
+  was = access.visible_build(db, user, build.id) else build
+  today = build.today(tx.now)
+  entry = Entry {
+    at: tx.now,
+    text: "{account.name_of(db, user.id)} {deed}",
+    finish_was: finish(forecast(was.plan, today)),
+    finish: finish(forecast(build.plan, today)),
+  }
+
+  db.put_build(build)
+  db.history.insert((build.id, tx.new_id()), Private(build.id, entry))
+  if db.history.count_under(build.id) > max_entries {
+    for key in db.history.all().under(build.id).limit(1).keys() { db.history.remove(key) }
+  }
+}
+
+// Contractors tap many days, so those only go in the history if they move a job.
+pub fn save_free_days(user: User, edit db: State, edit tx: Tx, build: Build, deed: Str) {
+  was = access.joined_build(db, user, build.id)
+  today = build.today(tx.now)
+  if forecast(was.plan, today) == forecast(build.plan, today) {
+    db.put_build(build)
+  } else {
+    save(user, edit db, edit tx, build, deed)
+  }
+}

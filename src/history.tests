@@ -1,0 +1,52 @@
+import test_tabs { css }
+import server/scenarios
+import ../share/days { march }
+import ./bookings
+import ./helpers { booked_project }
+import ./main { play }
+
+with scenarios
+
+test "the history says who did what, and how the finish moved" with test_tabs {
+  play(() => {
+    project = booked_project()
+    project.delay("Framing", :late_start(march(10)), reason: "No lumber")
+    project.offer(project.eli, [40])  // This moves nothing, so it's left out.
+    project.offer(project.eli, [15])
+    project.ann.send(Server.bookings.release(project.id, project.seen("Framing")))
+    project.eli.client.send(project.accepting("Wiring"))
+
+    tab = project.open(project.ann)
+    tab.click("History")
+    expect tab.texts(css(".history p"))[..5] == [
+      "eli accepted Mon, Mar 15 for “Wiring”",
+      "ann released Mar 8 and 9 from “Framing”",
+      "eli offered Mon, Mar 15",
+      "ann recorded a delay: Framing can't start until Wed, Mar 10 (No lumber)",
+      "fay accepted Fri, Mar 19 for “Drywall”",
+    ]
+    expect tab.texts(css(".history .badge"))[..2]
+      == ["Finish Mar 19 (−7 days)", "Finish Mar 26 (+7 days)"]
+  })
+}
+
+test "a contractor can't read the history" with test_tabs {
+  play(() => {
+    project = booked_project()
+    expect not project.open(project.cal.client).is_visible("History")
+    expect project.cal.client.send(Server.history.list(project.id)) fails e and e.kind is :forbidden
+  })
+}
+
+test "only the latest 500 entries are kept" {
+  set_time_limit(2m)
+  play(() => {
+    project = booked_project()
+    for number in 1..=500 {
+      project.edit_job("Slab", job => { job.note = "Note {number}" })
+    }
+
+    events = project.ann.send(Server.history.list(project.id))
+    expect events.size == 500 and events.all(it => it.text == "ann edited “Slab”")
+  })
+}
