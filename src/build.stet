@@ -10,7 +10,8 @@ pub data Build {
   id: Text,
   homeowner_id: Text,
   name: Label,
-  zone: Text,  // The site's time zone, which decides what day it is.
+  zone: Text,           // The site's time zone, which decides what day it is.
+  target: Day? = none,  // When the homeowner hopes to finish.
   // The homeowner plays all of its contractors, and its dates aren't real.
   is_sample: Bool = false,
   plan: Plan = Plan {},

@@ -1,25 +1,50 @@
-// Starting a build, and listing someone's builds.
-import calls
+// Starting, listing, setting up and deleting builds.
+import calls { Edit, Seen }
+import time
 import tzdata
-import server/backend { Tx, User }
+import server/backend { Now, Tx, User }
+import ../share/days { Day, date_of }
 import ./access
 import ./account
 import ./build { Build }
 import ./changes
+import ./forecast
+import ./jobs { JobDates }
 import ./plan { Label }
 import ./sample
 import ./state { State }
 
 const max_builds = 20
 
-pub data BuildCard { key id: Text, name: Text, homeowner: Text, is_mine: Bool }
+pub data BuildCard {
+  key id: Text,
+  name: Text,
+  homeowner: Text,
+  is_mine: Bool,
+  finish: Day?,
+  job_count: Int,
+  done_count: Int,
+  waiting_count: Int,  // The jobs that are waiting for the user to accept dates or offer more.
+}
 
-export query list(user: User, db: State) -> List<BuildCard> {
-  access.builds_of(db, user).map(build => BuildCard {
-    id: build.id,
-    name: build.name,
-    homeowner: account.name_of(db, build.homeowner_id),
-    is_mine: access.is_homeowner(user, build),
+pub data Settings { name: Label, target: time.Date?, zone: Text? }
+
+export query list(user: User, db: State, now: Now) -> List<BuildCard> {
+  access.builds_of(db, user).map(build => {
+    visits = forecast.forecast(build.plan, build.today(now))
+    my_jobs = access.jobs_of(user, build).map(job => job.id)
+    BuildCard {
+      id: build.id,
+      name: build.name,
+      homeowner: account.name_of(db, build.homeowner_id),
+      is_mine: access.is_homeowner(user, build),
+      finish: forecast.finish(visits),
+      job_count: visits.size,
+      done_count: visits.count(visit => visit.status is :done),
+      waiting_count: visits.count(
+        visit => visit.status is :proposed | :short_of_days and my_jobs.has(visit.job_id)
+      ),
+    }
   })
 }
 
@@ -46,6 +71,44 @@ export mutation create_sample(user: User, edit db: State, edit tx: Tx, zone: Tex
   build.plan = sample.plan_for(user.id, build.today(tx.now))
   changes.save(user, edit db, edit tx, build, "started the sample")
   id
+}
+
+export query settings(user: User, db: State, build_id: Text) -> Settings {
+  settings_of(access.own_build(db, user, build_id))
+}
+
+export query zones(_user: User) -> List<Text> {
+  tzdata.names().filter(name => name == "UTC" or (name.has('/') and not name.starts_with("Etc/")))
+}
+
+export mutation update(
+  user: User,
+  edit db: State,
+  edit tx: Tx,
+  build_id: Text,
+  change: Edit<Settings>,
+) -> Settings {
+  var build = access.own_build(db, user, build_id)
+  wanted = change.over(settings_of(build))
+  zone = wanted.zone else ""
+  if tzdata.load(zone) is none {
+    fail calls.invalid("Choose a time zone from the list.", field: "zone")
+  }
+
+  (build.name, build.target, build.zone) = (wanted.name, wanted.target?.day_number(), zone)
+  changes.save(user, edit db, edit tx, build, "changed the settings")
+  wanted
+}
+
+export mutation delete(user: User, edit db: State, build_id: Text, seen: Seen<List<JobDates>>) {
+  build = access.own_build(db, user, build_id)
+  seen.check_unchanged(build.plan.jobs.map(jobs.dates_of))
+  db.builds.remove(build_id)
+  for key in db.history.all().under(build_id).keys() { db.history.remove(key) }
+}
+
+fn settings_of(build: Build) -> Settings {
+  Settings { name: build.name, target: build.target.map(date_of), zone: build.zone }
 }
 
 fn check_has_room(db: State, user: User) {

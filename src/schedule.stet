@@ -62,6 +62,7 @@ pub data Schedule {
   is_sample: Bool,
   today: Day,
   finish: Day?,
+  target: Day?,
   crew: List<CrewMember>,
   jobs: List<JobRow>,
   ripple: Ripple?,
@@ -85,6 +86,7 @@ pub fn describe(db: State, user: User, build: Build, now: Moment) -> Schedule {
     is_sample: build.is_sample,
     today,
     finish: forecast.finish(visits),
+    target: build.target,
     crew: members,
     jobs: List.filled_by(visits.size, i => job_row(build.plan.jobs[i], visits[i], members, today)),
     ripple: build.last_delay.map(baseline => ripple_since(baseline, user, build, visits, today)),

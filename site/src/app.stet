@@ -14,6 +14,7 @@ import ./layout { Layout }
 import ./people_screen
 import ./reset_screens
 import ./schedule_screen
+import ./settings_screen
 import ./welcome { Welcome }
 
 // The page's settings, which an ordinary app leaves as they are.

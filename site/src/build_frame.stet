@@ -8,6 +8,7 @@ table Section | label: Str | is_for_homeowner: Bool {
   jobs        | "Jobs"     | false
   crew        | "Crew"     | false
   history     | "History"  | true
+  settings    | "Settings" | true
 }
 
 pub view BuildFrame(build_id: Text, children: view()) at "/builds/{build_id}" in Shell {

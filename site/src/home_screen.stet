@@ -1,6 +1,7 @@
 // The first screen: the builds that someone has a part in.
 import locale
 import router
+import ../../share/days { date_of }
 import ../../src/builds { BuildCard }
 import ../../src/crew { Invitation }
 import ./layout { Field, Shell }
@@ -53,7 +54,26 @@ view BuildLink(card: BuildCard) {
         if card.is_mine { "Your build" } else { "For {card.homeowner}" }
       </p>
     </hgroup>
+    if card.waiting_count > 0 {
+      <span class="badge warning">
+        "{card.waiting_count.with_noun("job", "jobs")} waiting for you"
+      </span>
+    }
+    <p class="outlook">{outlook(card)}</p>
+    if card.job_count > 0 {
+      <progress max={card.job_count} value={card.done_count} aria-label="Jobs done"></progress>
+      <small class="muted">
+        "{card.done_count} of {card.job_count.with_noun("job", "jobs")} done"
+      </small>
+    }
   </a>
+}
+
+fn outlook(card: BuildCard) -> Text {
+  if card.job_count == 0 { return "No jobs yet" }
+  day = card.finish else return "Finish not known yet"
+  verb = if card.done_count == card.job_count { "Finished" } else { "Finishing" }
+  "{verb} {locale.date(date_of(day))}"
 }
 
 view NewBuildForm() {

@@ -1,6 +1,6 @@
 // A build's first screen: when it will finish, and what's waiting for whom.
 import locale
-import ../../share/days { date_of, named }
+import ../../share/days { Day, counted, date_of, named, short }
 import ../../src/delays
 import ../../src/schedule { Schedule }
 import ./build_frame { BuildFrame }
@@ -101,11 +101,20 @@ view Finish(build: Schedule) {
     </dt>
     if build.finish is some(day) {
       <dd>{locale.date(date_of(day))}</dd>
+      if build.target is some(target) {
+        <dd class.danger={day > target}>{against_target(day, target)}</dd>
+      }
     } else {
       <dd>"Not known yet"</dd>
       <dd class="danger">"More free days are needed"</dd>
     }
   </div>
+}
+
+fn against_target(finish: Day, target: Day) -> Text {
+  if finish == target { return "Right on target" }
+  side = if finish > target { "past" } else { "before" }
+  "{counted((Int(finish) - target).abs())} {side} the target of {short(target)}"
 }
 
 // A contractor is shown their own next visit.
