@@ -100,11 +100,16 @@ export mutation update(
   wanted
 }
 
-export mutation delete(user: User, edit db: State, build_id: Text, seen: Seen<List<JobDates>>) {
+export mutation delete(
+  user: User,
+  edit db: State,
+  edit tx: Tx,
+  build_id: Text,
+  seen: Seen<List<JobDates>>,
+) {
   build = access.own_build(db, user, build_id)
   seen.check_unchanged(build.plan.jobs.map(jobs.dates_of))
-  db.builds.remove(build_id)
-  for key in db.history.all().under(build_id).keys() { db.history.remove(key) }
+  changes.delete(edit db, edit tx, build)
 }
 
 fn settings_of(build: Build) -> Settings {

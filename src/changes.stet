@@ -1,26 +1,31 @@
-// Saves a build, along with what follows from any change to one.
+// Saves a build, adds a line to its history and tells its crew.
 import server/backend { Tx, User }
 import server/private_rows { Private }
 import ./access
 import ./account
 import ./build { Build, Entry }
 import ./forecast { finish, forecast }
+import ./letters
+import ./news { Outlook }
 import ./state { State }
 
 const max_entries = 500
 
 // `deed` finishes a sentence that begins with the user's name, as in "added “Framing”".
 pub fn save(user: User, edit db: State, edit tx: Tx, build: Build, deed: Str) {
-  was = access.visible_build(db, user, build.id) else build
   today = build.today(tx.now)
+  saved_plan = access.visible_build(db, user, build.id)?.plan else build.plan
+  (was, now) = (Outlook(saved_plan, today), Outlook(build.plan, today))
+  db.put_build(build)
+  letters.tell_crew(edit db, edit tx, build, was, now)
+
   entry = Entry {
     at: tx.now,
     text: "{account.name_of(db, user.id)} {deed}",
-    finish_was: finish(forecast(was.plan, today)),
-    finish: finish(forecast(build.plan, today)),
+    finish_was: finish(was.visits),
+    finish: finish(now.visits),
   }
 
-  db.put_build(build)
   db.history.insert((build.id, tx.new_id()), Private(build.id, entry))
   if db.history.count_under(build.id) > max_entries {
     for key in db.history.all().under(build.id).limit(1).keys() { db.history.remove(key) }
@@ -36,4 +41,10 @@ pub fn save_free_days(user: User, edit db: State, edit tx: Tx, build: Build, dee
   } else {
     save(user, edit db, edit tx, build, deed)
   }
+}
+
+pub fn delete(edit db: State, edit tx: Tx, build: Build) {
+  letters.tell_crew(edit db, edit tx, build, Outlook(build.plan, build.today(tx.now)), none)
+  db.builds.remove(build.id)
+  for key in db.history.all().under(build.id).keys() { db.history.remove(key) }
 }

@@ -8,6 +8,7 @@ import ./access
 import ./account
 import ./build { Build }
 import ./changes
+import ./letters
 import ./plan { Contractor, Label, Phone }
 import ./state { database, State }
 
@@ -37,7 +38,7 @@ export mutation invite(
 
   ContractorDetails { name, trade, email, phone } = details
   var contractor = Contractor { id: tx.new_id(), name, trade, email, phone }
-  send_invitation(tx, build, edit contractor)
+  send_invitation(edit db, edit tx, build, edit contractor)
   build.plan.crew.push(contractor)
   changes.save(user, edit db, edit tx, build, "invited {name} ({trade})")
   contractor.id
@@ -63,7 +64,7 @@ export mutation update(
     }
 
     contractor.email = details.email
-    send_invitation(tx, build, edit contractor)
+    send_invitation(edit db, edit tx, build, edit contractor)
   }
 
   build.plan.put_contractor(contractor)
@@ -108,7 +109,7 @@ export mutation answer(user: User, edit db: State, edit tx: Tx, build_id: Text, 
 }
 
 // A homeowner who does some of the work herself, as she does in a sample, needs no invitation.
-fn send_invitation(tx: Tx, build: Build, edit contractor: Contractor) {
+fn send_invitation(edit db: State, edit tx: Tx, build: Build, edit contractor: Contractor) {
   twin = build.plan.crew.first_where(other => {
     other.email == contractor.email and other.id != contractor.id and other.standing is not :removed
   })
@@ -119,6 +120,7 @@ fn send_invitation(tx: Tx, build: Build, edit contractor: Contractor) {
 
   is_herself = build.is_sample or address_of(tx.members.get(tx.user_id)) == contractor.email
   contractor.standing = if is_herself { :joined(tx.user_id) } else { :invited }
+  if not is_herself { letters.invite(edit db, edit tx, build, contractor) }
 }
 
 // An account's name is the address that its owner has shown is theirs.

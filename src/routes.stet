@@ -10,6 +10,7 @@ import ./delays
 import ./free_days
 import ./history
 import ./jobs
+import ./letters
 import ./people
 import ./reset
 import ./schedule
@@ -38,6 +39,7 @@ pub fn add(edit router: backend.Router) {
   backend.add_sign_out(edit router, database)
   router.background(() => account_mail.send_codes(database))
   router.background(() => account_mail.send_links(database))
+  router.background(() => letters.send_all())
 }
 
 // Says who sent each request.

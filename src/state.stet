@@ -13,6 +13,9 @@ import ./rules
 pub type UserName = Text
   where not it.is_blank() and it.char_count() <= 100, "Enter a name of up to 100 characters."
 
+// How many letters someone has caused on their latest day of doing so, in UTC.
+pub data MailCount { day: Int, sent: Int }
+
 pub type State {
   // By user id. Show these to others, and not email addresses.
   pub names: store.Table<Text, UserName> = store.Table(),
@@ -22,6 +25,8 @@ pub type State {
 
   // By build and id, oldest first.
   pub history: store.Table<(Text, Text), Private<Entry>> = store.Table(),
+
+  pub mail_counts: store.Table<Text, MailCount> = store.Table(),  // by user id
 }
 
 pub State is store.Tables
@@ -78,7 +83,7 @@ pub State is saved_state.Stored {
   // nothing is saved. To add a rule, copy one of these, and test it in state.tests.
   fn rules(before: State, after: State, edit tx: saved_state.Tx) {
     // A new table won't compile until it's listed here. Give it a rule, or write `name: _`.
-    State { names, builds, history } = after
+    State { names, builds, history, mail_counts: _ } = after
 
     only_own_name = names.all_changes(before.names, (member_id, _, _) => member_id == tx.user_id)
     tx.guard_rule(

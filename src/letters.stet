@@ -1,0 +1,97 @@
+// The mail to contractors: an invitation, and any news of their dates. A letter is saved in the
+// change that causes it, and sent afterwards.
+import calls
+import email { Email }
+import error
+import json { Json }
+import smtp
+import time
+import server/backend { Tx }
+import server/jobs
+import server/mail
+import ./account
+import ./build { Build }
+import ./mail_settings { Mailer }
+import ./news { Outlook }
+import ./plan { Contractor, Plan }
+import ./state { database, MailCount, State }
+
+// Anyone can join and invite any address, so this keeps the site from being used for spam.
+const max_per_day = 100
+
+// `build_id` is the build to link to, or none for the first screen.
+data Letter { to: Email, subject: Text, text: Text, build_id: Text? }
+
+Letter is Json { is_saved = true }
+
+data Letters {}
+
+Letters is jobs.Queue {
+  name = "letters"
+  Value = Letter
+}
+
+pub fn invite(edit db: State, edit tx: Tx, build: Build, contractor: Contractor) {
+  homeowner = account.name_of(db, build.homeowner_id)
+  letter = Letter {
+    to: contractor.email,
+    subject: "You're invited to a build",
+    text: "{homeowner} has invited you to {build.name} ({contractor.trade}). To offer your free days, sign in or create an account with this address.",
+    build_id: none,
+  }
+
+  if not try_post(edit db, edit tx, letter) {
+    fail calls.invalid("You've sent all the mail that you can today. Invite them tomorrow.")
+  }
+}
+
+// Tells each contractor what the change means for them, unless they made it. `now` is none if the
+// build is being deleted.
+pub fn tell_crew(edit db: State, edit tx: Tx, build: Build, was: Outlook, now: Outlook?) {
+  (today, by_homeowner) = (build.today(tx.now), tx.user_id == build.homeowner_id)
+  after = now else Outlook(Plan {}, today)
+  for contractor in build.plan.crew {
+    if contractor.standing is not :joined(_) or contractor.is_user(tx.user_id) { continue }
+    sentences = news.for_contractor(contractor.id, was, after, today, by_homeowner)
+    if sentences.is_empty() { continue }
+
+    // Past the limit, the change is still made, and they see it when they next look.
+    _ = try_post(edit db, edit tx, Letter {
+      to: contractor.email,
+      subject: "Your dates at {build.name.words().list().join(" ")}",
+      text: sentences.join("\n"),
+      build_id: if now is none { none } else { build.id },
+    })
+  }
+}
+
+// Returns false if the user has already caused as much mail today as they may.
+fn try_post(edit db: State, edit tx: Tx, letter: Letter) -> Bool {
+  (sender, day) = (copy tx.user_id, time.date(tx.now).day_number())
+  sent = if db.mail_counts.get(sender) is some(count) and count.day == day { count.sent } else { 0 }
+  if sent >= max_per_day { return false }
+  db.mail_counts.put(sender, MailCount { day, sent: sent + 1 })
+  Letters {}.add(edit tx, sender, letter)
+  true
+}
+
+// Runs until the server stops. account_mail logs what's wrong with the settings.
+pub fn send_all() {
+  mailer = mail_settings.mailer() catch _ { return }
+  site_url = mail_settings.site_url() catch _ { return }
+  Letters {}.run_calls(database, :one_peer, job => send(mailer, site_url, job))
+}
+
+fn send(mailer: Mailer, site_url: Href, job: jobs.Job<Letter>) {
+  letter = job.value
+  address = smtp.Address.parse("{letter.to}") else fail jobs.give_up(error.other("bad address"))
+  link: Href = if letter.build_id is some(id) { "{site_url}/builds/{id}" } else { site_url }
+  message = smtp.Mail {
+    sender: smtp.Mailbox { name: "Trade Calendar", address: mailer.sender },
+    to: [smtp.Mailbox { name: "", address }],
+    subject: letter.subject,
+    text: "{letter.text}\n\n{link}\n",
+  }
+
+  jobs.require_sent(mail.try_send_smtp(mailer.relay, job.idempotency_key, message))
+}

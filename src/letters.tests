@@ -1,0 +1,83 @@
+import calls { Seen }
+import server/scenarios { Checkpoint, checkpoint, wait }
+import ../share/days { march }
+import ./bookings
+import ./builds
+import ./crew
+import ./helpers { booked_project, contact }
+import ./main { play }
+
+with scenarios
+
+// A checkpoint from after any earlier mail has gone.
+fn quiet_moment() -> Checkpoint {
+  wait(1m)
+  checkpoint()
+}
+
+// The lines of each mail that they've been sent, without the links.
+fn mail_to(name: Str, since: Checkpoint) -> List<Text> {
+  wait(1m)
+  since.outgoing_calls("MAIL {name}@example.com").flat_map(call => {
+    call.body.lines()
+      .filter(line => not line.is_blank() and not line.starts_with("https://"))
+      .map(line => Text(line))
+  })
+}
+
+test "a delay is mailed to just the contractors whose jobs move" {
+  play(() => {
+    project = booked_project()
+    since = quiet_moment()
+    project.delay("Framing", :late_start(march(10)))
+    expect mail_to("fay", since) == [
+      "Can you move “Framing” from Mar 8 and 9 to Mar 10 and 11?",
+      "Can you move “Drywall” from Fri, Mar 19 to Fri, Mar 26?",
+    ]
+    expect mail_to("eli", since) == ["Can you move “Wiring” from Thu, Mar 11 to Tue, Mar 23?"]
+    expect mail_to("cal", since).is_empty() and mail_to("ann", since).is_empty()
+    expect since.outgoing_calls("MAIL eli@example.com")[0].body
+      .contains("https://app.example/builds/{project.id}")
+  })
+}
+
+test "a contractor hears when another's days free them or strand them, but not of their own" {
+  play(() => {
+    project = booked_project()
+    project.delay("Framing", :late_start(march(10)))
+    since = quiet_moment()
+    project.offer(project.eli, [15])
+    expect mail_to("fay", since) == ["“Drywall” stays on Fri, Mar 19 after all."]
+    project.offer(project.eli, [15, 23, 30], is_free: false)
+    expect mail_to("fay", since)[1]
+      == "“Drywall” may have to move, since a job before it has no dates."
+    expect mail_to("eli", since).is_empty()
+  })
+}
+
+test "a contractor is told of released dates, even if the whole build is deleted" {
+  play(() => {
+    project = booked_project()
+    since = quiet_moment()
+    project.ann.send(Server.bookings.release(project.id, project.seen("Slab")))
+    expect mail_to("cal", since)
+      == ["You're no longer needed on Tue, Mar 2 for “Slab”.", "Can you do “Slab” on Tue, Mar 2?"]
+    project.ann.send(
+      Server.builds.delete(project.id, Seen.of(project.schedule().jobs.map(job => job.dates)))
+    )
+    expect mail_to("eli", since) == ["You're no longer needed on Thu, Mar 11 for “Wiring”."]
+  })
+}
+
+test "invitations are mailed, up to a hundred letters a day" {
+  play(() => {
+    ann = account.joined("ann")
+    (id, since) = (ann.send(Server.builds.create("UTC", "Cottage")), quiet_moment())
+    inviting = Server.crew.invite(id, contact("cy", "Roofer"))
+    for _ in 0..100 { ann.send(Server.crew.remove(id, ann.send(inviting))) }
+    expect mail_to("cy", since)[0].starts_with("ann has invited you to Cottage (Roofer).")
+    expect ann.send(inviting) fails e and e.message.contains("Invite them tomorrow")
+    wait(24h)
+    _ = ann.send(inviting)
+  })
+}

@@ -1,0 +1,51 @@
+// What a contractor should be told after a change to a plan.
+import ../share/days { Day, listed }
+import ./forecast { Visit, visit_for }
+import ./plan { Job, Plan }
+
+// A plan with its forecast.
+pub data Outlook { plan: Plan, visits: List<Visit> }
+
+pub fn Outlook.new(plan: Plan, today: Day) -> Outlook {
+  Outlook { plan, visits: forecast.forecast(plan, today) }
+}
+
+// Gives a sentence for each thing. Another contractor's every tap can nudge a proposal, so one
+// that's already open is only told of again if the homeowner moved it.
+pub fn for_contractor(
+  id: Str,
+  was: Outlook,
+  now: Outlook,
+  today: Day,
+  by_homeowner: Bool,
+) -> List<Text> {
+  releases = was.plan.jobs.filter(job => job.contractor_id == id).filter_map(job => {
+    kept: List<Day> = now.plan.job(job.id)?.reserved else []
+    freed = job.reserved.filter(day => day >= today and not kept.has(day))
+    if freed.is_empty() {
+      none
+    } else {
+      "You're no longer needed on {listed(freed)} for “{job.title}”."
+    }
+  })
+
+  releases + now.plan.jobs.filter(job => job.contractor_id == id).filter_map(job => {
+    before = was.visits.first_where(it => it.job_id == job.id and it.contractor_id == id)
+    visit = try visit_for(now.visits, job.id)
+    is_news = before?.status != visit.status or (by_homeowner and before?.days != visit.days)
+    if is_news { sentence_for(job, before, visit) } else { none }
+  })
+}
+
+fn sentence_for(job: Job, before: Visit?, visit: Visit) -> Text? {
+  match visit.status {
+    :proposed if job.reserved.is_empty() => "Can you do “{job.title}” on {listed(visit.days)}?"
+    :proposed => "Can you move “{job.title}” from {listed(job.reserved)} to {listed(visit.days)}?"
+    :short_of_days => "“{job.title}” needs more free days from you."
+    :waiting if not job.reserved.is_empty() =>
+      "“{job.title}” may have to move, since a job before it has no dates."
+    :booked if before?.status is some(:proposed | :short_of_days | :waiting) =>
+      "“{job.title}” stays on {listed(visit.days)} after all."
+    else => none
+  }
+}
