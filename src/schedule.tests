@@ -56,3 +56,20 @@ test "the timeline says which jobs have no dates, and which were done long ago" 
     expect tab.texts(css(".when strong")) == ["Needs 1 day from Wed, Mar 31"]
   })
 }
+
+test "the calendar has each visit on its day, under the right weekday" {
+  play(() => {
+    project = booked_project()
+    project.delay("Wiring", :late_start(march(12)))
+    tab = project.open(project.cal.client, "/calendar")
+    expect tab.texts(css(".square:has(a) time")) == ["2", "8", "9", "11", "19", "23", "26"]
+    expect tab.texts(css(".square .booked b")) == ["Slab", "Framing", "Framing"]
+    expect tab.texts(css(".square:has(.old) time")) == ["11", "19"]
+    expect tab.texts(css(".square:has(.badge) time")) == ["26"]
+
+    tab.click("Later month")
+    expect tab.is_visible("April 2027") and tab.count(css(".square")) == 30
+    expect tab.count(css(".square a")) == 0
+    expect tab.count(css(".grid > span")) == 3  // April begins on a Thursday.
+  })
+}

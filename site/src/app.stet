@@ -3,6 +3,7 @@
 import calls { CallError }
 import site
 import ./account_screen
+import ./calendar_screen
 import ./crew_screen
 import ./days_screen
 import ./delay_screen

@@ -10,13 +10,13 @@ pub fn month_start(day: Day, offset: Int) -> time.Date {
   first.plus_months(offset) else first
 }
 
-pub view Month(first: time.Date, cell: view(Day)) {
+pub view Month(first: time.Date, is_list_on_phone: Bool = false, cell: view(Day)) {
   live start = first.day_number()
   live monday = first.monday().day_number()
 
   <div class="month">
     <h3>{locale.date(first, :month_and_year)}</h3>
-    <div class="grid">
+    <div class="grid" class.as-list={is_list_on_phone}>
       for day in @monday..@monday + 7 { <small aria-hidden="true">{weekday_name(day)}</small> }
       for _ in @monday..@start { <span></span> }
       for day in @start..@start + time.days_in_month(first.year, first.month) { cell(day) }
