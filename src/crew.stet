@@ -9,7 +9,7 @@ import ./account
 import ./build { Build }
 import ./changes
 import ./letters
-import ./plan { Contractor, Label, Phone }
+import ./plan { Contractor, Label, Phone, Plan }
 import ./state { database, State }
 
 const max_crew = 30
@@ -32,6 +32,7 @@ export mutation invite(
   details: ContractorDetails,
 ) -> Text {
   var build = access.own_build(db, user, build_id)
+  forget_departed(edit build.plan)
   if build.plan.crew.size >= max_crew {
     fail calls.invalid("A build can have up to {max_crew} contractors.")
   }
@@ -44,7 +45,7 @@ export mutation invite(
   contractor.id
 }
 
-// Giving someone who hasn't joined another address invites them there instead.
+// Someone who hasn't joined is invited again if their address has changed, or if they had declined.
 export mutation update(
   user: User,
   edit db: State,
@@ -58,7 +59,7 @@ export mutation update(
   details = change.over(details_of(contractor))
   (contractor.name, contractor.trade, contractor.phone) =
     (details.name, details.trade, details.phone)
-  if details.email != contractor.email {
+  if details.email != contractor.email or contractor.standing is :declined {
     if contractor.standing is :joined(_) {
       fail calls.invalid("They've joined with their address, so it can't change.", field: "email")
     }
@@ -72,19 +73,37 @@ export mutation update(
   details_of(contractor)
 }
 
-// Someone who has finished jobs keeps their name on them, but can no longer see the build.
 export mutation remove(user: User, edit db: State, edit tx: Tx, build_id: Text, id: Text) {
   var build = access.own_build(db, user, build_id)
-  var contractor = access.contractor(build, id)
-  jobs = build.plan.jobs.filter(job => job.contractor_id == id)
-  if jobs.first_where(job => not job.is_done) is some(job) {
-    fail calls.invalid("Give “{job.title}” to someone else first, or delete it.")
+  contractor = access.contractor(build, id)
+  if unfinished_job(build.plan, id) is some(title) {
+    fail calls.invalid("Give “{title}” to someone else first, or delete it.")
   }
 
-  contractor.standing = :removed
-  build.plan.put_contractor(contractor)
-  if jobs.is_empty() { build.plan.crew.retain(other => other.id != id) }
+  build.plan.put_contractor(Contractor { ..contractor, standing: :removed })
+  forget_departed(edit build.plan)
   changes.save(user, edit db, edit tx, build, "removed {contractor.name} from the crew")
+}
+
+export mutation leave(user: User, edit db: State, edit tx: Tx, build_id: Text, id: Text) {
+  var build = access.joined_build(db, user, build_id)
+  contractor = access.own_place(user, build, id)
+  if unfinished_job(build.plan, id) is some(title) {
+    fail calls.invalid("“{title}” is still yours. Ask the homeowner to give it to someone else.")
+  }
+
+  build.plan.put_contractor(Contractor { ..contractor, standing: :removed })
+  changes.save(user, edit db, edit tx, build, "left the crew")
+}
+
+fn unfinished_job(plan: Plan, contractor_id: Str) -> Text? {
+  plan.jobs.first_where(job => job.contractor_id == contractor_id and not job.is_done)?.title
+}
+
+// Someone who has gone is only kept so that their name stays on the jobs that they did.
+fn forget_departed(edit plan: Plan) {
+  workers = Set.of(plan.jobs.map(job => job.contractor_id))
+  plan.crew.retain(contractor => contractor.standing is not :removed or workers.has(contractor.id))
 }
 
 export query invitations(user: User, request: Request) -> List<Invitation> {

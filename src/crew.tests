@@ -2,8 +2,9 @@ import test_tabs { css }
 import server/scenarios { TestClient, becomes_true }
 import ./account { joined }
 import ./builds
-import ./helpers { contact, hire }
+import ./helpers { booked_project, contact, hire }
 import ./main { play }
+import ./bookings
 
 with scenarios
 
@@ -73,6 +74,17 @@ test "a contractor can't change the crew, and loses the build when they're remov
   })
 }
 
+test "someone who declined can be invited again" {
+  play(() => {
+    (ann, cal) = (joined("ann"), joined("cal"))
+    (id, details) = (new_build(ann), contact("cal", "Concrete"))
+    cal_id = ann.send(Server.crew.invite(id, details))
+    cal.send(Server.crew.answer(id, false))
+    _ = ann.send(Server.crew.update(id, cal_id, Edit.of(details, details)))
+    cal.send(Server.crew.answer(id, true))
+  })
+}
+
 // ## Through the page
 
 test "a homeowner invites a contractor, and sees them join" with test_tabs {
@@ -112,5 +124,25 @@ test "a homeowner edits and removes a contractor, whose details others can't see
     tab.click("Remove cal")
     tab.click("Remove")
     expect tab.texts(css(".member h3")) == ["fay"]
+  })
+}
+
+test "a contractor can leave once their work is done, and keeps their name on it" with test_tabs {
+  play(() => {
+    project = booked_project()
+    leaving = Server.crew.leave(project.id, project.cal.id)
+    expect project.cal.client.send(leaving) fails e
+      and e.message.starts_with("“Slab” is still yours.")
+    scenarios.wait(48h)
+    project.ann.send(Server.bookings.mark_done(project.id, project.seen("Slab")))
+    expect project.fay.client.send(leaving) fails e and e.kind is :forbidden
+
+    phone = project.open(project.cal.client, "/crew")
+    phone.click("Leave this build")
+    phone.click("Leave")
+    expect phone.address() == "/" and build_count(project.cal.client) == 0
+    expect project.job("Slab").contractor.name == "cal"
+    expect project.ann.send(Server.bookings.reopen(project.id, project.job("Slab").id)) fails e
+      and e.message == "That contractor is no longer in the crew."
   })
 }

@@ -21,13 +21,14 @@ fn homeowners_part(build: Build) -> Build {
   part
 }
 
-// People join for themselves, and only when they're invited. The homeowner invites and removes.
+// People join for themselves, if they're invited, and may leave. The homeowner invites and removes.
 pub fn people_join_for_themselves(was: Build, now: Build, user_id: Str) -> Bool {
   is_homeowner = user_id == was.homeowner_id
   now.plan.crew.all(contractor => {
     standing = was.plan.contractor(contractor.id)?.standing
     standing == contractor.standing or match contractor.standing {
-      :invited | :removed => is_homeowner
+      :invited => is_homeowner and not has_joined(was, contractor)
+      :removed => is_homeowner or standing == some(:joined(user_id))
       :declined => standing == some(:invited)
       :joined(id) => id == user_id
         and (standing == some(:invited) or is_homeowner and not has_joined(was, contractor))

@@ -55,6 +55,7 @@ test "people join a crew for themselves, and only if invited" {
   expect may_set("eli", 2, :joined("eli")) and may_set("eli", 2, :declined)
   expect not may_set("ann", 2, :joined("eli"))
   expect not may_set("mal", 0, :joined("mal")) and not may_set("ann", 0, :joined("ann"))
+  expect may_set(each("cal", "ann"), 0, :removed) and not may_set("ann", 0, :invited)
   expect not may_set("fay", 0, each(Standing.removed, :invited, :declined))
 }
 

@@ -5,7 +5,7 @@ import ../../src/schedule
 import ./layout { Shell }
 
 table Section | label: Str | is_for_homeowner: Bool {
-  calendar | "Calendar" | false
+  calendar    | "Calendar" | false
   jobs        | "Jobs"     | false
   crew        | "Crew"     | false
   history     | "History"  | true

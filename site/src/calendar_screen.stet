@@ -5,9 +5,9 @@ import ./build_frame { BuildFrame }
 import ./month { Month, MonthButtons, month_start }
 
 table Look | class: Literal | label: Str {
-  booked | "booked" | "Booked"
-  proposed | "proposed" | "Proposed"
-  old | "old" | "Reserved, but moving"
+  booked   | "booked"       | "Booked"
+  proposed | "proposed"     | "Proposed"
+  old      | "old"          | "Reserved, but moving"
 }
 
 view CalendarScreen(build_id: Text) at "/builds/{build_id}/calendar" in BuildFrame {
@@ -51,6 +51,9 @@ view Square(build: Schedule, day: Day) {
 }
 
 fn look_on(job: JobRow, day: Day) -> Look? {
-  if job.days.has(day) { return if job.status is :proposed { :proposed } else { :booked } }
+  if job.days.has(day) {
+    return if job.status is :proposed { :proposed } else { :booked }
+  }
+
   if job.dates.reserved.has(day) { :old } else { none }
 }

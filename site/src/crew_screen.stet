@@ -1,6 +1,7 @@
 // A build's contractors. The homeowner invites, edits and removes them here.
 import editing { Draft }
 import icons { Icon }
+import router
 import widgets/dialog
 import ../../share/days { short }
 import ../../src/crew { ContractorDetails }
@@ -58,7 +59,7 @@ view MemberCard(build: Schedule, member: CrewMember) {
       if @is_editing {
         <EditDialog
           build_id={build.id}
-          id={member.id}
+          member={member}
           saved={details}
           on.close={@is_editing = false}
         />
@@ -87,8 +88,27 @@ view MemberCard(build: Schedule, member: CrewMember) {
           "Remove"
         </button>
       </div>
+    } else if member.is_me {
+      <div class="row actions"><LeaveButton build={build} member={member}/></div>
     }
   </div>
+}
+
+view LeaveButton(build: Schedule, member: CrewMember) {
+  fn leave() {
+    detail = "You'll no longer see it, unless you're invited again."
+    if await dialog.confirm(
+      "Leave {build.name}?",
+      detail: detail,
+      accept: "Leave",
+      is_destructive: true,
+    ) {
+      await Server.crew.leave(build.id, member.id)
+      router.push("/")
+    }
+  }
+
+  <button class="small ghost" on.click={await leave()}>"Leave this build"</button>
 }
 
 fn days_summary(member: CrewMember) -> Text {
@@ -119,15 +139,15 @@ view InviteDialog(build_id: Text, on.close) {
   </dialog.Dialog>
 }
 
-view EditDialog(build_id: Text, id: Text, saved: ContractorDetails, on.close) {
+view EditDialog(build_id: Text, member: CrewMember, saved: ContractorDetails, on.close) {
   var draft = Draft.of(saved)
 
   <dialog.Dialog aria-label="Edit a contractor" on.close={on.close()}>
     <form
       edits={edit @draft}
-      key={id}
+      key={member.id}
       on.submit={
-        await Server.crew.update(build_id, id, form)
+        await Server.crew.update(build_id, member.id, form)
         on.close()
       }
     >
@@ -135,7 +155,9 @@ view EditDialog(build_id: Text, id: Text, saved: ContractorDetails, on.close) {
       <ContractorFields details={edit @draft}/>
       <footer>
         <button type="button" on.click={on.close()}>"Cancel"</button>
-        <button class="primary">"Save"</button>
+        <button class="primary">
+          if member.presence is :declined { "Invite again" } else { "Save" }
+        </button>
       </footer>
     </form>
   </dialog.Dialog>
