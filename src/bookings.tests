@@ -240,3 +240,16 @@ test "the homeowner releases an old date, and marks a job as done early" with te
     expect project.outline()[1] == "done 8" and tab.is_visible("Reopen")
   })
 }
+
+test "the homeowner is asked about a job whose day has passed, and not before" with test_tabs {
+  play(() => {
+    project = booked_project()
+    wait(24h * 8)
+    tab = project.open(project.ann)
+    expect tab.texts(css(".overdue small")) == ["cal, Tue, Mar 2"]
+    expect tab.texts(css(".next dd")) == ["Today", "Framing, fay"]
+    expect project.open(project.cal.client).count(css(".overdue")) == 0
+    tab.click("Slab is done")
+    expect tab.count(css(".overdue")) == 0 and tab.is_visible("1 of 4")
+  })
+}

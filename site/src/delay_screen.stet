@@ -22,7 +22,8 @@ table Kind   | label: Str {
 view DelayScreen(build_id: Text, edit job: Text = "") at "/builds/{build_id}/delay" in BuildFrame {
   live build = await Server.schedule.get(build_id)
   live open_jobs = @build.jobs.filter(it => it.status is not :done)
-  live chosen = @open_jobs.first_where(it => it.id == @job) else @open_jobs.first()
+  live next = @open_jobs.first_where(it => it.days.any(day => day >= @build.today))
+  live chosen = @open_jobs.first_where(it => it.id == @job) else (@next else @open_jobs.first())
 
   if not @build.is_mine {
     <p class="empty">"Only {@build.homeowner} can record a delay."</p>

@@ -5,6 +5,7 @@ import ../../src/delays
 import ../../src/schedule { Schedule }
 import ./build_frame { BuildFrame }
 import ./open_moves { OpenMoves, is_open }
+import ./overdue { Overdue }
 import ./ripple_card { RippleCard }
 import ./timeline { Timeline }
 
@@ -31,6 +32,7 @@ view ScheduleScreen(build_id: Text) at "/builds/{build_id}" in BuildFrame {
       <OpenMoves title="Waiting for you" build={@build} jobs={@mine}/>
     }
     <Figures build={@build}/>
+    if @build.is_mine { <Overdue build={@build}/> }
     if @build.ripple is some(spread) {
       <RippleCard build={@build} spread={spread}>
         if @build.is_mine {
