@@ -37,7 +37,7 @@ fieldset[name=code] { display: contents }
 :is(.mark, .day).booked { background: var(--trade); color: var(--background) }
 :is(.mark, .day).old {
   border: 1px solid var(--muted-foreground);
-  background: repeating-linear-gradient(135deg, var(--background) 0 3px, color-mix(in srgb, var(--muted-foreground) 35%, transparent) 3px 5px);
+  background: repeating-linear-gradient(135deg, var(--card) 0 3px, color-mix(in srgb, var(--muted-foreground) 20%, var(--card)) 3px 5px);
 }
 
 .legend { display: flex; flex-wrap: wrap; gap: .4rem 1.25rem; color: var(--muted-foreground); font-size: .85rem }

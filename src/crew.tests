@@ -2,7 +2,7 @@ import test_tabs { css }
 import server/scenarios { TestClient, becomes_true }
 import ./account { joined }
 import ./builds
-import ./helpers { booked_project, contact, hire }
+import ./helpers { Hired, booked_project, contact, hire, job_for }
 import ./main { play }
 import ./bookings
 
@@ -144,5 +144,18 @@ test "a contractor can leave once their work is done, and keeps their name on it
     expect project.job("Slab").contractor.name == "cal"
     expect project.ann.send(Server.bookings.reopen(project.id, project.job("Slab").id)) fails e
       and e.message == "That contractor is no longer in the crew."
+  })
+}
+
+test "a job says so if its contractor hasn't joined" with test_tabs {
+  play(() => {
+    project = booked_project()
+    tom = Hired {
+      ..project.cal,
+      id: project.ann.send(Server.crew.invite(project.id, contact("Tom", "Roofer"))),
+    }
+
+    _ = project.add_job(job_for(tom, "Roof"))
+    expect project.open(project.ann).texts(css(".when")) == ["Tom hasn't joined yet"]
   })
 }

@@ -12,7 +12,7 @@
   border-radius: 6px;
   background: var(--card);
 }
-.square p { display: flex; gap: .3rem; align-items: center; color: var(--muted-foreground); font-size: .85rem }
+.square p { margin: 0; display: flex; gap: .3rem; align-items: center; color: var(--muted-foreground); font-size: .85rem }
 .square .badge { margin-left: auto }
 .today { border-color: var(--primary); box-shadow: 0 0 0 1px var(--primary) }
 .today p { color: var(--primary-text); font-weight: 700 }

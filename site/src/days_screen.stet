@@ -11,15 +11,15 @@ view DaysScreen(build_id: Text, id: Text) at "/builds/{build_id}/crew/{id}" in B
   live elsewhere = await Server.free_days.booked_elsewhere(build_id)
 
   if @build.crew.first_where(it => it.id == id and it.details is not none) is some(member) {
-    <FreeDays
-      build={@build}
-      member={member}
-      elsewhere={if member.is_me { @elsewhere } else { [] }}
-    />
     <OpenMoves
       title={if member.is_me { "Waiting for you" } else { "Waiting for {member.name}" }}
       build={@build}
       jobs={@build.jobs.filter(job => job.contractor.id == id)}
+    />
+    <FreeDays
+      build={@build}
+      member={member}
+      elsewhere={if member.is_me { @elsewhere } else { [] }}
     />
   } else {
     <p class="empty">"Only a contractor and the homeowner can see their days."</p>

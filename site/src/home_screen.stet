@@ -11,7 +11,14 @@ view HomeScreen() at "/" in Shell {
   live invitations = await Server.crew.invitations()
 
   <title>"Your builds"</title>
-  <h1>"Your builds"</h1>
+  <hgroup>
+    <h1>"Your builds"</h1>
+    if @cards.is_empty() and @invitations.is_empty() {
+      <p>
+        "Start one of your own, or try the sample. If someone invites you to theirs, it will show up here."
+      </p>
+    }
+  </hgroup>
   for invitation in @invitations { <InvitationCard invitation={invitation}/> }
   <div class="cards">
     for card in @cards { <BuildLink card={card}/> }
@@ -78,7 +85,7 @@ fn outlook(card: BuildCard) -> Text {
 
 view NewBuildForm() {
   <form
-    class="card"
+    class="card new-build"
     on.submit={
       id = await Server.builds.create(locale.zone_name() else "UTC", form)
       form.reset()

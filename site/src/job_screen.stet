@@ -57,10 +57,10 @@ view JobPanel(build: Schedule, job: JobRow) {
   }
 
   <header>
-    <div class="row"><h2>{@title}</h2><StageBadge job={job} today={build.today}/></div>
+    <div class="row heading"><h2>{@title}</h2><StageBadge job={job} today={build.today}/></div>
     if build.is_mine and job.status is not :done {
-      <button class="ghost" on.click={@is_editing = true}>"Edit"</button>
-      <button class="ghost" on.click={await delete()}>"Delete job"</button>
+      <button on.click={@is_editing = true}>"Edit"</button>
+      <button on.click={await delete()}>"Delete job"</button>
     }
     if build.is_mine and job.status is :done {
       <button on.click={await Server.bookings.reopen(build.id, job.id)}>"Reopen"</button>

@@ -58,6 +58,9 @@ view Move(build: Schedule, job: JobRow) {
 }
 
 fn shortage_text(build: Schedule, job: JobRow) -> Text {
+  has_joined =
+    build.crew.any(member => member.id == job.contractor.id and member.presence is :joined)
+  if not has_joined { return "{job.contractor.name} hasn't joined yet" }
   "Needs {counted(job.days_to_come)} from {named(first_open_day(job, build.today))}"
 }
 

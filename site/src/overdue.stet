@@ -25,7 +25,11 @@ view Question(build_id: Text, job: JobRow) {
 
   <li tabindex="-1">
     <div>{@title} <small>"{job.contractor.name}, {listed(job.days)}"</small></div>
-    <a class="button small" aria-label="{@title} is delayed" href="/builds/{build_id}/delay?job={job.id}">
+    <a
+      class="button small"
+      aria-label="{@title} is delayed"
+      href="/builds/{build_id}/delay?job={job.id}"
+    >
       "No, it's delayed"
     </a>
     <button

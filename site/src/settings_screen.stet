@@ -43,11 +43,14 @@ view SettingsScreen(build_id: Text) at "/builds/{build_id}/settings" in BuildFra
     <Field label="Name" value={edit @draft.name} required/>
     <Field label="Hoping to finish by (optional)" type="date" value={edit @draft.target}/>
     <ZoneField zone={edit @draft.zone} saved={@saved.zone else ""}/>
-    <footer>
-      <button class="primary">"Save"</button>
-      <button type="button" class="danger" on.click={await delete()}>"Delete this build"</button>
-    </footer>
+    <footer><button class="primary">"Save"</button></footer>
   </form>
+  <section class="stack">
+    <p class="muted">
+      "Deleting a build releases its dates, and tells each contractor who had any."
+    </p>
+    <button class="danger" on.click={await delete()}>"Delete this build"</button>
+  </section>
 }
 
 view ZoneField(edit zone: Draft<Text?>, saved: Text) {
@@ -59,7 +62,7 @@ view ZoneField(edit zone: Draft<Text?>, saved: Text) {
       .map(zone_option)
   )
 
-  <div>
+  <div class="zone">
     <label for="zone">"Time zone, which decides what day it is on site"</label>
     <SelectField
       id="zone"
