@@ -3,7 +3,7 @@ import test_tabs { css }
 import server/scenarios { becomes_true, kill, start, wait }
 import ../share/days { in_march, march }
 import ./account { joined }
-import ./helpers { Hired, Project, booked_project, contact, job_for, staffed_project }
+import ./helpers { Project, booked_project, enlist, job_for, staffed_project }
 import ./main { play }
 import ./builds
 import ./crew
@@ -106,8 +106,7 @@ test "an acceptance that's sent again after a crash does no harm" {
 fn second_project(first: Project) -> Project {
   bo = joined("bo")
   id = bo.send(Server.builds.create("UTC", "Sauna"))
-  cal = Hired { ..first.cal, id: bo.send(Server.crew.invite(id, contact("cal", "Concrete"))) }
-  cal.client.send(Server.crew.answer(id, true))
+  cal = enlist(bo, id, first.cal.client, "cal")
   Project { ..first, id, ann: bo, cal }
 }
 

@@ -22,8 +22,12 @@ pub fn contact(name: Label, trade: Label, email: Str? = none) -> ContractorDetai
 pub data Hired { client: TestClient, id: Text }
 
 pub fn hire(homeowner: TestClient, build_id: Str, name: Label, trade: Label) -> Hired {
+  enlist(homeowner, build_id, joined(name), name, trade: trade)
+}
+
+// The same, for someone who already has an account.
+pub fn enlist(homeowner: TestClient, build_id: Str, client: TestClient, name: Label, trade: Label = "Concrete") -> Hired {
   id = homeowner.send(Server.crew.invite(build_id, contact(name, trade)))
-  client = joined(name)
   client.send(Server.crew.answer(build_id, true))
   Hired { client, id }
 }
@@ -114,7 +118,7 @@ pub fn booked_project() -> Project {
   project
 }
 
-fn Project.book(self, contractor: Hired, details: JobDetails) -> Text {
+pub fn Project.book(self, contractor: Hired, details: JobDetails) -> Text {
   id = @add_job(details)
   contractor.client.send(@accepting(details.title))
   id
