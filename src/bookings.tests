@@ -6,7 +6,6 @@ import ./account { joined }
 import ./helpers { Project, booked_project, enlist, job_for, staffed_project }
 import ./main { play }
 import ./builds
-import ./crew
 import ./free_days
 
 with scenarios

@@ -2,7 +2,6 @@
 // refused in words, and what the homeowner is shown has to keep the brief's promises.
 import calls { Edit, Seen }
 import server/scenarios { wait }
-import ../share/days { Day }
 import ./bookings
 import ./delays
 import ./free_days

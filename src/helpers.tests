@@ -26,7 +26,13 @@ pub fn hire(homeowner: TestClient, build_id: Str, name: Label, trade: Label) -> 
 }
 
 // The same, for someone who already has an account.
-pub fn enlist(homeowner: TestClient, build_id: Str, client: TestClient, name: Label, trade: Label = "Concrete") -> Hired {
+pub fn enlist(
+  homeowner: TestClient,
+  build_id: Str,
+  client: TestClient,
+  name: Label,
+  trade: Label = "Concrete",
+) -> Hired {
   id = homeowner.send(Server.crew.invite(build_id, contact(name, trade)))
   client.send(Server.crew.answer(build_id, true))
   Hired { client, id }

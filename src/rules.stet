@@ -2,6 +2,7 @@
 // mutation made it, so they don't rely on the mutations' own checks.
 import ./build { Build }
 import ./forecast
+import ./forecast_spec
 import ./ordering
 import ./plan { Contractor, Job, Plan }
 
@@ -42,7 +43,6 @@ fn has_joined(build: Build, contractor: Contractor) -> Bool {
 
 pub fn jobs_can_be_done(plan: Plan) -> Bool {
   ordering.is_ordered(plan.jobs)
-    and Set.of(plan.jobs.map(job => job.id)).size == plan.jobs.size
     and plan.jobs.all(job => plan.contractor(job.contractor_id) is not none)
 }
 
@@ -71,11 +71,21 @@ fn is_accepted(was: Build, job: Job, user_id: Str, moment: Moment) -> Bool {
 }
 
 pub fn bookings_are_sound(plan: Plan) -> Bool {
-  plan.crew.all(contractor => {
-    reserved =
-      plan.jobs.filter(job => job.contractor_id == contractor.id).flat_map(job => job.reserved)
-    Set.of(reserved).size == reserved.size and reserved.all(day => contractor.offered.has(day))
-  })
+  // So the forecast of a saved plan never has anyone at two jobs on one day.
+  claim if result { forecast_spec.has_no_clash(plan) }
+
+  for i, job in plan.jobs {
+    offered = plan.offered_by(job.contractor_id)
+    if not job.reserved.all(day => offered.has(day)) { return false }
+    if plan.jobs[..i].any(other => clash(job, other)) { return false }
+  }
+
+  true
+}
+
+fn clash(a: Job, b: Job) -> Bool {
+  a.id == b.id
+    or (a.contractor_id == b.contractor_id and a.reserved.any(day => b.reserved.has(day)))
 }
 
 pub fn sample_has_nobody_else(build: Build) -> Bool {
