@@ -79,7 +79,9 @@ fn set_up_users(name: Str) -> Customer {
   expect signed_out.post("/_calls/sign_out", "").status() == 204
   ((clerk, _), (leaver, leaver_id)) =
     (invited("clerk-{name}", :staff), invited("left-{name}", :staff))
-  worker = joined("worker-{name}")
+  newcomer = joined("worker-{name}")
+  changing = Server.account.change_password("a-password", "another-password")
+  worker = newcomer.with_login(newcomer.post_call(changing))
   build_id = user.send(Server.builds.create("UTC", "{name} cottage"))
   spare = hire(user, build_id, "spare-{name}", "Roofer")
   set_up_build(name, build_id, user, worker)

@@ -1,0 +1,88 @@
+"""Books 60 jobs on a year of one contractor's days, delays the first, and restarts the server.
+
+Each job waits for every one before it. It prints how long the slowest call of each kind took.
+"""
+import datetime, http.cookiejar, json, os, socket, subprocess, sys, tempfile, time
+import urllib.request, uuid
+
+JOBS, LENGTH = 60, 5
+EMAIL, PASSWORD = "ann@example.com", "a-long-password"
+
+with socket.socket() as probe:
+    probe.bind(("127.0.0.1", 0))
+    PORT = probe.getsockname()[1]
+
+SITE = f"http://127.0.0.1:{PORT}"
+browser = urllib.request.build_opener(
+    urllib.request.ProxyHandler({}), urllib.request.HTTPCookieProcessor(http.cookiejar.CookieJar())
+)
+slowest = {}
+
+
+def call(name, /, **arguments):
+    headers = {"Content-Type": "application/json", "Idempotency-Key": str(uuid.uuid4()), "Origin": SITE}
+    request = urllib.request.Request(f"{SITE}/_calls/{name}", json.dumps(arguments).encode(), headers)
+    began = time.monotonic()
+    with browser.open(request, timeout=30) as reply:
+        body = reply.read()
+    slowest[name] = max(slowest.get(name, 0), time.monotonic() - began)
+    return json.loads(body or "null")
+
+
+def start_server(folder):
+    settings = {"PORT": str(PORT), "DATA": folder, "ADMIN_EMAIL": EMAIL, "ADMIN_PASSWORD": PASSWORD}
+    server = subprocess.Popen([sys.argv[1]], env=os.environ | settings, stderr=subprocess.DEVNULL)
+    for _ in range(300):
+        try:
+            browser.open(f"{SITE}/healthz", timeout=1).close()
+            return server
+        except OSError:
+            time.sleep(0.1)
+    server.kill()
+    sys.exit("the server didn't start")
+
+
+def book_everything(build_id, first_day):
+    details = {"name": "Ann", "trade": "Everything", "email": EMAIL}
+    ann = call("crew/invite", build_id=build_id, details=details)
+    days = list(range(first_day, first_day + 360))
+    call("free_days/set", build_id=build_id, contractor_id=ann, chosen=days, is_free=True)
+    links = []
+    for number in range(JOBS):
+        title = f"Job {number}"
+        details = {"title": title, "contractor_id": ann, "length": LENGTH, "links": links}
+        job_id = call("jobs/add", build_id=build_id, details=details)
+        proposal = {"job_id": job_id, "title": title, "days": days[number * LENGTH:][:LENGTH]}
+        call("bookings/accept", build_id=build_id, seen=proposal)
+        links.append({"job_id": job_id})
+
+
+def delay_and_release(build_id, first_day):
+    jobs = call("schedule/get", build_id=build_id)["jobs"]
+    setback = {"late_start": first_day + 7}
+    call("delays/record", build_id=build_id, seen=jobs[0]["dates"], setback=setback, reason="")
+    for job in jobs:
+        call("bookings/release", build_id=build_id, seen=job["dates"])
+
+
+with tempfile.TemporaryDirectory() as folder:
+    today = datetime.datetime.now(datetime.timezone.utc).date()
+    first_day = (today - datetime.date(1970, 1, 1)).days + 2
+    server = start_server(f"{folder}/data")
+    try:
+        call("account/sign_in", email=EMAIL, password=PASSWORD)
+        build_id = call("builds/create", zone="UTC", name="Manor")
+        book_everything(build_id, first_day)
+        delay_and_release(build_id, first_day)
+        server.kill()
+        server.wait()
+        server = start_server(f"{folder}/data")
+        build = call("schedule/get", build_id=build_id)
+    finally:
+        server.kill()
+        server.wait()
+
+assert build["finish"] == first_day + 7 + JOBS * LENGTH - 1, build["finish"]
+assert [shift["slip"] for shift in build["ripple"]["shifts"]] == [7] * JOBS
+for name, seconds in slowest.items():
+    print(f"{name}: {seconds * 1000:.0f} ms")
