@@ -2,7 +2,7 @@
 import calls { Edit, Seen }
 import time
 import server/backend { Tx, User }
-import ../share/days { Day, date_of }
+import ../share/days { Day, date_of, horizon }
 import ./access
 import ./build { Build }
 import ./changes
@@ -47,8 +47,8 @@ export mutation add(
     fail calls.invalid("A build can have up to {max_jobs} jobs.")
   }
 
-  check_details(build, details, build.today(tx.now))
   blank = Job { id: tx.new_id(), title: details.title, contractor_id: details.contractor_id }
+  check_details(build, blank, details, build.today(tx.now))
   build.plan.jobs.push(with_details(blank, details))
   build.last_delay = none
   changes.save(user, edit db, edit tx, build, "added “{details.title}”")
@@ -67,7 +67,7 @@ export mutation update(
   var job = access.open_job(build, id)
   details = change.over(details_of(job))
   today = build.today(tx.now)
-  check_details(build, details, today)
+  check_details(build, job, details, today)
   if JobDetails { ..details, title: job.title, note: job.note } != details_of(job) {
     build.last_delay = none
   }
@@ -106,9 +106,12 @@ fn with_details(job: Job, details: JobDetails) -> Job {
   Job { ..job, title, contractor_id, length, not_before, links, note }
 }
 
-fn check_details(build: Build, details: JobDetails, today: Day) {
+fn check_details(build: Build, job: Job, details: JobDetails, today: Day) {
   _ = access.contractor(build, details.contractor_id)
-  if details.not_before is some(date) and date.day_number() > today + days.horizon {
+
+  // A date that was saved long ago can stay.
+  start = details.not_before?.day_number()
+  if start != job.not_before and start is some(day) and (Int(day) - today).abs() > horizon {
     fail calls.invalid("Choose a date within a year.", field: "not_before")
   }
 

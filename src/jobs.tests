@@ -28,7 +28,11 @@ test "a job can't wait for itself, for a deleted job, or twice for the same one"
 test "a job needs someone in the crew, and a date within a year" {
   play(() => {
     project = staffed_project()
-    far_off = JobDetails { ..job_for(project.cal, "Slab"), not_before: date_of(march(367)) }
+    far_off = JobDetails {
+      ..job_for(project.cal, "Slab"),
+      not_before: date_of(march(each(367, -365))),
+    }
+
     expect project.add_job(far_off) fails e and e.message == "Choose a date within a year."
     project.ann.send(Server.crew.remove(project.id, project.eli.id))
     expect project.add_job(job_for(project.eli, "Wiring")) fails e and e.kind is :not_found

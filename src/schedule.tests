@@ -73,3 +73,30 @@ test "the calendar has each visit on its day, under the right weekday" {
     expect tab.count(css(".grid > span")) == 3  // April begins on a Thursday.
   })
 }
+
+test "each bar shows the delay that reached a job, and what its visit added" {
+  play(() => {
+    project = booked_project()
+    project.delay("Framing", :late_start(march(10)))
+    tab = project.open(project.ann)
+    widths = List.filled_by(6, i => {
+      tab.attribute(css(".bars li:nth-child({i / 2 + 1}) i:nth-child({i % 2 + 1})"), "style")
+        else ""
+    })
+
+    // These are 2 and 0, 2 and 10, and 7 and 0 days, out of 12.
+    expect widths == [16, 0, 16, 83, 58, 0].map(percent => "width: {percent}%;")
+  })
+}
+
+test "the table gives each job's dates, and how it stands today" {
+  play(() => {
+    project = booked_project()
+    project.delay("Drywall", :overrun(1))
+    wait(24h * 7)
+    tab = project.open(project.ann, "/jobs")
+    expect tab.texts(css("td .badge")) == ["Finished?", "Under way", "Booked", "Move proposed"]
+    expect tab.texts(css("tbody tr:last-child td"))[..5]
+      == ["Drywall", "fay", "2", "Wiring", "Mar 19 and 26"]
+  })
+}
