@@ -19,7 +19,11 @@
 .trade-7 { --trade: light-dark(#4a4fb5, #a3a7f5) }
 
 .account { display: flex; gap: .5rem; align-items: center; color: inherit; text-decoration: none }
-.cards { display: grid; grid-template-columns: repeat(auto-fill, minmax(min(19rem, 100%), 1fr)); gap: 1rem }
+.cards {
+  display: grid;
+  grid-template-columns: repeat(auto-fill, minmax(min(19rem, 100%), 1fr));
+  gap: 1rem;
+}
 
 .sign-in { width: 100%; max-width: 24rem; margin-inline: auto }
 .signed-out { visibility: hidden }
@@ -29,17 +33,38 @@
 .sign-in-again::backdrop { background: var(--background) }
 fieldset[name=code] { display: contents }
 .pair { display: grid; grid-template-columns: 1fr 1fr; gap: 1rem; align-items: start }
-.who::before { content: ""; display: inline-block; width: .6em; height: .6em; margin-inline-end: .4em; border-radius: 50%; background: var(--trade) }
+.who::before {
+  content: "";
+  display: inline-block;
+  width: .6em;
+  height: .6em;
+  margin-inline-end: .4em;
+  border-radius: 50%;
+  background: var(--trade);
+}
 
 /* A day looks the same on every calendar, in the color of its contractor. */
-:is(.mark, .day).free { background: color-mix(in srgb, var(--trade) 26%, var(--background)); font-weight: 600 }
-:is(.mark, .day).proposed { border: 2px dashed var(--trade); background: color-mix(in srgb, var(--trade) 26%, var(--background)) }
+:is(.mark, .day).free {
+  background: color-mix(in srgb, var(--trade) 26%, var(--background));
+  font-weight: 600;
+}
+:is(.mark, .day).proposed {
+  border: 2px dashed var(--trade);
+  background: color-mix(in srgb, var(--trade) 26%, var(--background));
+}
 :is(.mark, .day).booked { background: var(--trade); color: var(--background) }
 :is(.mark, .day).old {
   border: 1px solid var(--muted-foreground);
-  background: repeating-linear-gradient(135deg, var(--card) 0 3px, color-mix(in srgb, var(--muted-foreground) 20%, var(--card)) 3px 5px);
+  --stripe: color-mix(in srgb, var(--muted-foreground) 20%, var(--card));
+  background: repeating-linear-gradient(135deg, var(--card) 0 3px, var(--stripe) 3px 5px);
 }
 
-.legend { display: flex; flex-wrap: wrap; gap: .4rem 1.25rem; color: var(--muted-foreground); font-size: .85rem }
+.legend {
+  display: flex;
+  flex-wrap: wrap;
+  gap: .4rem 1.25rem;
+  color: var(--muted-foreground);
+  font-size: .85rem;
+}
 .legend span { display: flex; gap: .4rem; align-items: center }
 .legend .mark { width: 1rem; height: 1rem; border-radius: 4px }

@@ -1,7 +1,7 @@
 // What the server saves, and the rules that it follows. Rows are held in memory, and each change is
 // synced to a log on disk before the reply is sent.
 import server/members
-import server/private_rows { Private, Reader }
+import server/private_rows { Private, Reader, read_as }
 import server/saved_state
 import server/store
 import ./build { Build, Entry }
@@ -69,7 +69,7 @@ pub const store_options: saved_state.Options = saved_state.Options {
     token_transport: :cookie,
     names: :confirmed_emails,
     // So that an admin who leaves can be removed by another. Any admin can then demote or disable
-    // the rest, so say that in your README.
+    // the rest.
     top_role: Role.admin.rank(),
   },
 }
@@ -93,7 +93,7 @@ pub State is saved_state.Stored {
 
     user_id = copy tx.user_id
     by_homeowner = builds.all_changes(before.builds, (id, old_row, new_row) => {
-      reader = private_rows.read_as(id)
+      reader = read_as(id)
       match (old_row?.read(reader), new_row?.read(reader)) {
         (some(was), some(now)) => rules.only_homeowner_plans(was, now, user_id)
         (some(build), none) | (none, some(build)) => build.homeowner_id == user_id
@@ -103,29 +103,23 @@ pub State is saved_state.Stored {
 
     tx.guard_rule("only its homeowner starts, plans or deletes a build", by_homeowner)
 
-    joins_self = all_edits(
-      before,
-      after,
-      id => private_rows.read_as(id),
-      (was, now) => rules.people_join_for_themselves(was, now, user_id),
-    )
+    joins_self = all_edits(before, after, read_as, (was, now) => {
+      rules.people_join_for_themselves(was, now, user_id)
+    })
+
     tx.guard_rule("people join a crew for themselves, and only if invited", joins_self)
 
-    own_days = all_edits(
-      before,
-      after,
-      id => private_rows.read_as(id),
-      (was, now) => rules.contractors_set_own_days(was, now, user_id),
-    )
+    own_days = all_edits(before, after, read_as, (was, now) => {
+      rules.contractors_set_own_days(was, now, user_id)
+    })
+
     tx.guard_rule("only a contractor offers or withdraws their days", own_days)
 
     moment = tx.now
-    by_consent = all_edits(
-      before,
-      after,
-      id => private_rows.read_as(id),
-      (was, now) => rules.dates_change_by_consent(was, now, user_id, moment),
-    )
+    by_consent = all_edits(before, after, read_as, (was, now) => {
+      rules.dates_change_by_consent(was, now, user_id, moment)
+    })
+
     tx.guard_rule("dates stay reserved until new ones are accepted or they're released", by_consent)
 
     is_unedited = history.all_changes(
@@ -137,33 +131,21 @@ pub State is saved_state.Stored {
 
   // These are true of every saved build, and a release tests them on the rows that it starts with.
   fn invariants(before: State, after: State, edit checks: saved_state.Checks) {
-    in_order = all_edits(
-      before,
-      after,
-      id => private_rows.read_as(id),
-      (_, now) => rules.jobs_can_be_done(now.plan),
-    )
+    in_order = all_edits(before, after, read_as, (_, now) => { rules.jobs_can_be_done(now.plan) })
     checks.guard_rule("each job has a contractor, and none waits for itself", in_order)
 
-    are_sound = all_edits(
-      before,
-      after,
-      id => private_rows.read_as(id),
-      (_, now) => rules.bookings_are_sound(now.plan),
-    )
+    are_sound =
+      all_edits(before, after, read_as, (_, now) => { rules.bookings_are_sound(now.plan) })
     checks.guard_rule("each reserved day was offered, and is for just one job", are_sound)
 
-    is_made_up = all_edits(
-      before,
-      after,
-      id => private_rows.read_as(id),
-      (_, now) => rules.sample_has_nobody_else(now),
-    )
+    is_made_up =
+      all_edits(before, after, read_as, (_, now) => { rules.sample_has_nobody_else(now) })
     checks.guard_rule("nobody else has a part in a sample", is_made_up)
   }
 }
 
-// Tests each build that a change saves, as it was and as it is now. A new one was empty.
+// Tests each build that a change saves, as it was and as it is now. A new one was empty. The
+// caller passes `read_as`, since main.stet doesn't let a helper look inside a build by itself.
 fn all_edits(
   before: State,
   after: State,

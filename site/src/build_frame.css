@@ -1,4 +1,10 @@
-nav { display: flex; gap: 1.5rem; margin-top: -.25rem; overflow-x: auto; border-bottom: 1px solid var(--border) }
+nav {
+  display: flex;
+  gap: 1.5rem;
+  margin-top: -.25rem;
+  overflow-x: auto;
+  border-bottom: 1px solid var(--border);
+}
 nav a {
   padding-block: .6rem;
   border-bottom: 2px solid transparent;

@@ -1,5 +1,10 @@
 form { max-width: none }
-.fields { display: grid; grid-template-columns: repeat(auto-fit, minmax(min(18rem, 100%), 1fr)); gap: 1rem; align-items: start }
+.fields {
+  display: grid;
+  grid-template-columns: repeat(auto-fit, minmax(min(18rem, 100%), 1fr));
+  gap: 1rem;
+  align-items: start;
+}
 .last-line { display: flex; flex-wrap: wrap; gap: 1rem; align-items: end }
 .last-line > :global(:first-child) { flex: 1 1 18rem }
 

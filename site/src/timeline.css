@@ -44,11 +44,28 @@
 .label small { color: var(--muted-foreground) }
 
 .dates .track { align-items: end; padding-block: 1.8rem .3rem; line-height: 1.3 }
-.dates span { position: relative; display: grid; place-content: center; font-size: var(--digits); text-align: center }
+.dates span {
+  position: relative;
+  display: grid;
+  place-content: center;
+  font-size: var(--digits);
+  text-align: center;
+}
 .dates .monday { font-size: 11px }
 .dates small { color: var(--muted-foreground); font-size: var(--digits) }
-.dates b { position: absolute; bottom: calc(var(--digits) * 1.3 + 17px); left: 0; color: var(--foreground); font-size: .85rem }
-.dates .today { min-height: 14px; border-radius: 4px; background: var(--primary); color: var(--primary-foreground) }
+.dates b {
+  position: absolute;
+  bottom: calc(var(--digits) * 1.3 + 17px);
+  left: 0;
+  color: var(--foreground);
+  font-size: .85rem;
+}
+.dates .today {
+  min-height: 14px;
+  border-radius: 4px;
+  background: var(--primary);
+  color: var(--primary-foreground);
+}
 .dates .today.monday { justify-self: center; min-width: max(100%, 14px) }
 .dates .today small { color: inherit }
 
@@ -56,7 +73,14 @@
 .rows { position: relative }
 .job { height: 3.1rem; border-top: 1px solid var(--border) }
 .job .track > * { grid-row: 1 }
-.rows > svg { position: absolute; top: 0; left: var(--label); width: var(--track); max-width: none; height: 100% }
+.rows > svg {
+  position: absolute;
+  top: 0;
+  left: var(--label);
+  width: var(--track);
+  max-width: none;
+  height: 100%;
+}
 .weekend { fill: var(--muted-foreground); opacity: .07 }
 .now { fill: var(--primary); opacity: .13 }
 path { fill: none; stroke: var(--muted-foreground); opacity: .6; vector-effect: non-scaling-stroke }
@@ -75,11 +99,25 @@ path { fill: none; stroke: var(--muted-foreground); opacity: .6; vector-effect: 
 }
 .track .old { color: var(--muted-foreground) }
 .unsure, .done .mark { opacity: .55 }
-.dot { justify-self: center; width: 6px; height: 6px; border-radius: 50%; background: var(--trade); opacity: .7 }
+.dot {
+  justify-self: center;
+  width: 6px;
+  height: 6px;
+  border-radius: 50%;
+  background: var(--trade);
+  opacity: .7;
+}
 .idle { border-top: 2px dotted var(--trade); opacity: .7 }
 .legend .idle, .legend .wait { width: 1.5rem }
 .wait { border-top: 1px solid var(--muted-foreground) }
-.remark { z-index: 1; width: 0; margin-left: 3px; font-size: .78rem; font-weight: 600; white-space: nowrap }
+.remark {
+  z-index: 1;
+  width: 0;
+  margin-left: 3px;
+  font-size: .78rem;
+  font-weight: 600;
+  white-space: nowrap;
+}
 .remark span { padding: 0 .2rem; border-radius: 4px; background: var(--card) }
 .done .remark { color: var(--muted-foreground); font-weight: 400 }
 

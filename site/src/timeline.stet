@@ -69,6 +69,7 @@ view Dates(window: Window, today: Day) {
       for day in window.first..window.first + window.size {
         date = date_of(day)
         <span class.today={day == today} class.monday={date.weekday() == 1}>
+          // The first month is only named if that won't run into the next one's name.
           has_room = 30 - date.day > window.size / 8
           if date.day == 1 or (day == window.first and has_room) { <b>{month_name(day)}</b> }
           <small>{weekday_name(day).first_bytes(1)}</small>

@@ -9,7 +9,13 @@
   padding: 2rem 1.25rem;
 }
 
-.name { display: flex; gap: .5rem; align-items: center; font-weight: 600; color: var(--primary-text) }
+.name {
+  display: flex;
+  gap: .5rem;
+  align-items: center;
+  font-weight: 600;
+  color: var(--primary-text);
+}
 h1 { font-size: clamp(2rem, 5vw, 3rem); line-height: 1.1 }
 h1 + p { font-size: 1.1rem }
 

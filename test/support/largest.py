@@ -20,8 +20,10 @@ slowest = {}
 
 
 def call(name, /, **arguments):
-    headers = {"Content-Type": "application/json", "Idempotency-Key": str(uuid.uuid4()), "Origin": SITE}
-    request = urllib.request.Request(f"{SITE}/_calls/{name}", json.dumps(arguments).encode(), headers)
+    request = urllib.request.Request(f"{SITE}/_calls/{name}", json.dumps(arguments).encode())
+    request.add_header("Content-Type", "application/json")
+    request.add_header("Idempotency-Key", str(uuid.uuid4()))
+    request.add_header("Origin", SITE)
     began = time.monotonic()
     with browser.open(request, timeout=30) as reply:
         body = reply.read()
