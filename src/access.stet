@@ -10,7 +10,9 @@ import ./state { State }
 
 // Returns none if there's no such build, or if the user has no part in it.
 pub fn visible_build(db: State, user: User, id: Str) -> Build? {
-  claim if result is some(build) { build.has_member(user.id) }
+  claim if result is some(build) {
+    build.homeowner_id == user.id or any it in build.plan.crew { it.standing == :joined(user.id) }
+  }
 
   stored = try db.builds.get(id)
   build = try stored.read(private_rows.read_as(id))
