@@ -5,6 +5,7 @@
 Each has the answer that the app goes by today.
 
 - **What is "the biggest jump"?** A visit's jump is how much the delay grows there: the days by which it now ends later, less the days of delay that reached it. Visits that hold up the finish come before those that don't, and a tie goes to the job that's higher in the list.
+- **What counts as releasing a date?** The homeowner's Release button, and also her deleting a job or its build, shortening a booked job, or marking one as done early. The contractor is mailed each time.
 - **Does a job of several days need them in a row?** No. It takes its contractor's earliest free days, with any gaps between them.
 - **Who goes first if two moved jobs want the same day?** The one that's higher in the list of jobs.
 - **May a moved job take a day that's reserved for another of its contractor's jobs, if that one is moving too?** No, since old dates stay reserved. It may reuse its own.
@@ -27,7 +28,7 @@ Dates:
 - A moved job takes its contractor's earliest free days after everything it depends on, waits included.
 - Old dates stay reserved until that contractor accepts new ones or the homeowner releases them.
 - A contractor is only ever booked for the dates that were proposed to them, on days that they offered.
-- No contractor has two jobs on one day, even on different builds.
+- No contractor is booked for two jobs on one day, even on different builds.
 - No job is given a new day that has already passed.
 - No job waits for itself, directly or through others.
 
@@ -38,3 +39,20 @@ Dates:
 - A job's first dates are proposed and accepted just as a move is.
 - A proposal reserves nothing. It follows the calendar, so it changes if its first day passes or an earlier day is offered.
 - A booked day that has passed counts as worked, unless a delay rules it out.
+- A delay is a late start, some lost days or extra days of work. A late start can't be in the past, but lost days can.
+- Taking a delay back, or an earlier day being offered, never pulls a booking forward. To do that, the homeowner releases it.
+- A release keeps the days that have been worked.
+- A contractor turns a proposal down by withdrawing its days. They can't withdraw a day that's reserved.
+- A contractor may offer one day to several builds. Accepting it at one withdraws it from the others.
+- The spread of the latest delay is kept up to date until it's dismissed, another is recorded, one is taken back, or a job is added, deleted or changed in more than its title and note.
+- The day that the app suggests asking for is a weekday, and is only shown to the homeowner, and only if it would bring the finish forward.
+- A job can be marked as done once its booking has begun and the jobs before it are done. It's then fixed until it's reopened, which goes in the reverse order.
+- A job's dates have to be released before it's given to another contractor, who starts it afresh.
+- Deleting a job makes those that waited for it wait for what it did.
+- A contractor can only leave or be removed when they have no job left to do. Their name stays on those that they did.
+- A homeowner who invites her own address joins her crew at once.
+- A contractor is mailed when someone else's change proposes dates to them, leaves them short of days, puts a booking in doubt, restores one or releases one. No mail goes when a proposal lapses, or when another contractor only nudges one that's already open.
+- One person's changes send at most 100 letters a day. After that, invitations are refused and other news isn't mailed.
+- A sample build starts out booked, sends no mail, and has no effect on anyone's real days.
+- The history keeps a build's latest 500 changes. Free days only go in it if they move a job.
+- Dates can be up to a year ahead. A person can own 20 builds, each with 30 contractors and 60 jobs. A job takes up to 30 days, waits up to 120, and has up to 20 delays.
