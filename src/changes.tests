@@ -2,6 +2,7 @@
 // refused in words, and what the homeowner is shown has to keep the brief's promises.
 import calls { Edit, Seen }
 import server/scenarios { wait }
+import ./account { signed_in }
 import ./bookings
 import ./delays
 import ./free_days
@@ -37,7 +38,7 @@ data Step { job: Which, act: Act }
 test "no run of steps breaks a promise" (steps: [Step; 30]) with scenarios {
   set_time_limit(5m)
   play(() => {
-    project = booked_project()
+    var project = booked_project()
     var before = project.schedule()
     for step in steps {
       if before.jobs.is_empty() { return }
@@ -46,12 +47,21 @@ test "no run of steps breaks a promise" (steps: [Step; 30]) with scenarios {
         expect refusal.kind is :invalid | :not_found
       }
 
+      if step.act is :let_pass(_) { sign_in_again(edit project) }
       after = project.schedule()
       check_can_be_worked(after)
       check_reservations(before, after, job.id, step.act)
       before = after
     }
   })
+}
+
+// A session lasts 30 days, and a run can take longer.
+fn sign_in_again(edit project: Project) {
+  project.ann = signed_in("ann")
+  project.cal.client = signed_in("cal")
+  project.fay.client = signed_in("fay")
+  project.eli.client = signed_in("eli")
 }
 
 fn worker_for(project: Project, job: JobRow) -> Hired {
