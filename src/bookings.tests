@@ -251,3 +251,13 @@ test "the homeowner is asked about a job whose day has passed, and not before" w
     expect tab.count(css(".overdue")) == 0 and tab.is_visible("1 of 4")
   })
 }
+
+test "a contractor's calendar shows the day that they're booked at another build" with test_tabs {
+  play(() => {
+    project = booked_project()
+    sauna = second_project(project)
+    phone = sauna.open(sauna.cal.client, "/crew/{sauna.cal.id}")
+    expect phone.texts(css(".day.elsewhere")) == ["2"]
+    expect sauna.open(sauna.ann, "/crew/{sauna.cal.id}").count(css(".elsewhere")) == 0
+  })
+}

@@ -1,7 +1,7 @@
 import test_tabs { css }
 import server/scenarios
 import ../share/days { march }
-import ./helpers { Project, job_for, staffed_project }
+import ./helpers { Project, booked_project, job_for, staffed_project }
 import ./main { play }
 import ./crew
 
@@ -104,5 +104,18 @@ test "a homeowner adds a job that waits for another, edits it and deletes it" wi
     tab.click("Delete job")
     tab.click("Delete")
     expect titles(project) == ["Slab"] and tab.address() == "/builds/{project.id}/jobs"
+  })
+}
+
+test "a job's screen says what it waits for, when it can start and what it holds up"
+    with test_tabs {
+  play(() => {
+    project = booked_project()
+    tab = project.open(project.eli.client, "/jobs/{project.job("Framing").id}")
+    expect tab.texts(css("dd")) == [
+      "fay, Carpenter", "Mar 8 and 9", "Mar 8 and 9", "2 days", "Slab + 4 days", "Sun, Mar 7",
+      "Wiring",
+    ]
+    expect not tab.is_visible("Edit") and not tab.is_visible("Release dates")
   })
 }

@@ -1,5 +1,5 @@
 import ../share/days { in_march, march }
-import ./plan { booked, cottage, delayed, free_on }
+import ./plan { Link, booked, cottage, delayed, free_on }
 
 fn shifts_after(plan: Plan, job_id: Str, setback: Setback) -> List<Shift> {
   late = delayed(plan, job_id, setback)
@@ -43,13 +43,22 @@ test "a jump that holds up the finish comes before a bigger one that doesn't" {
   var plan = cottage()
   plan.crew.push(free_on("pat", [10, 25]))
   plan.jobs.push(booked("gutters", "pat", [10], after: [("framing", 0)]))
-  plan.jobs[3].links.push(plan.jobs[2].links[0])  // A link that isn't the last to end.
   shifts = shifts_after(plan, "framing", :late_start(march(10)))
   expect outline(shifts)[3] == "gutters 2 to 15"
   expect biggest_jump(shifts)?.job_id == "wiring"
 
   plan.crew[3].offered = in_march([10, 27])
   expect biggest_jump(shifts_after(plan, "framing", :late_start(march(10))))?.job_id == "gutters"
+}
+
+test "only what the last job waits longest for holds up the finish" {
+  var plan = cottage()
+  plan.crew.push(free_on("pat", [3, 22]))
+  plan.jobs.insert(1, booked("path", "pat", [3], after: [("slab", 0)]))
+  plan.jobs[4].links.push(Link { job_id: "path" })
+  shifts = shifts_after(plan, "slab", :late_start(march(4)))
+  expect shifts.filter(shift => shift.holds_up_finish).map(shift => shift.job_id)
+    == ["slab", "path", "drywall"]
 }
 
 test "of two equal jumps, the first is pointed out" {

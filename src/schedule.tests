@@ -31,6 +31,9 @@ test "the timeline draws each booking, proposal, old date, free day and wait in 
     expect columns(tab, 2, ".dot").is_empty()  // Her next free day is after the finish.
     expect columns(tab, 3, ".idle") == ["13 / 24"] and columns(tab, 3, ".proposed") == ["24"]
     expect tab.attribute(css(".rows path:first-of-type"), "d") == "M 2.5 0.5 V 1.5 H 10"
+    expect tab.attribute(css("rect.now"), "x") == "1"
+    expect List.filled_by(28, x => x).filter(x => tab.count(css("rect.weekend[x='{x}']")) == 1)
+      == [0, 6, 7, 13, 14, 20, 21, 27]
     expect tab.texts(css(".remark")) == ["+2 days", "+12 days", "+7 days"]
     expect tab.texts(css(".job.jump .label a")) == ["Wiring"]
   })

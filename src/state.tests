@@ -113,3 +113,10 @@ test "the history isn't rewritten" {
   expect is_allowed("ann", current => current.history.put(("1", "b"), entry("Ann added a job")))
   expect not is_allowed("ann", current => current.history.put(("1", "a"), entry("Cal did it")))
 }
+
+test "each booked day is in the index that keeps builds from sharing one" {
+  var saved = State {}
+  saved.put_build(anns_build())
+  expect saved.builds.find(it => it.booked, ("cal", march(2))) is some(("1", _))
+  expect saved.builds.find(it => it.booked, ("cal", march(3))) is none
+}
