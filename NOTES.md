@@ -56,3 +56,4 @@ Dates:
 - A sample build starts out booked, sends no mail, and has no effect on anyone's real days.
 - The history keeps a build's latest 500 changes. Free days only go in it if they move a job.
 - Dates can be up to a year ahead. A person can own 20 builds, each with 30 contractors and 60 jobs. A job takes up to 30 days, waits up to 120, and has up to 20 delays.
+- A sign-in lasts 30 days.
