@@ -1,3 +1,4 @@
 .zone { display: grid; gap: .35rem }
 .zone :global(input) { width: 100% }
-section button { justify-self: start; align-self: start }
+.deleting { margin-top: 2rem }
+.deleting button { justify-self: start; align-self: start }

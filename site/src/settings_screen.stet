@@ -45,12 +45,12 @@ view SettingsScreen(build_id: Text) at "/builds/{build_id}/settings" in BuildFra
     <ZoneField zone={edit @draft.zone} saved={@saved.zone else ""}/>
     <footer><button class="primary">"Save"</button></footer>
   </form>
-  <section class="stack">
+  <div class="stack deleting">
     <p class="muted">
       "Deleting a build releases its dates, and tells each contractor who had any."
     </p>
     <button class="danger" on.click={await delete()}>"Delete this build"</button>
-  </section>
+  </div>
 }
 
 view ZoneField(edit zone: Draft<Text?>, saved: Text) {

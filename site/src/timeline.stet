@@ -165,7 +165,11 @@ view Mark(day: Day, window: Window, look: Literal, meaning: Str) {
 view Remark(build: Schedule, job: JobRow, window: Window) {
   live slip = build.ripple?.shifts.first_where(shift => shift.job_id == job.id)?.slip else 0
   live last = (job.days + job.dates.reserved).max()
-  live after = if @last is some(day) { day + 1 } else { first_open_day(job, build.today) }
+  live after = if @last is some(day) and job.status is not :short_of_days {
+    day + 1
+  } else {
+    max(first_open_day(job, build.today), (@last else build.today) + 1)
+  }
 
   text: Text = match job.status {
     :done if @last is some(day) and not window.has(day) => "Done on {short(day)}"

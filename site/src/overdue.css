@@ -1,0 +1,1 @@
+.overdue { --gap: .25rem }
