@@ -2,8 +2,8 @@
 // booking if that still fits, and otherwise is offered its contractor's earliest free days.
 import ../share/days { Day, Days }
 import ./forecast_spec {
-  could_take, is_available, is_ready_day, has_dates_if_it_can, has_no_clash, keeps_what_fits,
-  takes_earliest,
+  could_take, days_to_work, has_dates_if_it_can, has_no_clash, is_available, is_held_up,
+  is_ready_day, keeps_what_fits, offers_for, says_when_ready, takes_earliest,
 }
 import ./plan { Job, Plan }
 
@@ -28,6 +28,7 @@ pub fn forecast(plan: Plan, today: Day) -> List<Visit> {
     result[i].job_id == job.id and result[i].contractor_id == job.contractor_id
   }
 
+  claim every i, job in plan.jobs { says_when_ready(job, result[..i], result[i]) }
   claim every i, job in plan.jobs { keeps_what_fits(job, result[..i], result[i]) }
   claim every i, job in plan.jobs { takes_earliest(plan, job, result[..i], today, result[i]) }
   claim every i, job in plan.jobs {
@@ -70,6 +71,7 @@ pub fn visit_for(visits: [Visit], job_id: Str) -> read Visit? {
 
 fn place(plan: Plan, job: Job, earlier: [Visit], today: Day) -> Visit {
   claim result.job_id == job.id and result.contractor_id == job.contractor_id
+  claim says_when_ready(job, earlier, result)
   claim keeps_what_fits(job, earlier, result)
   claim takes_earliest(plan, job, earlier, today, result)
   claim has_dates_if_it_can(plan, job, earlier, today, result)
@@ -96,9 +98,7 @@ fn place(plan: Plan, job: Job, earlier: [Visit], today: Day) -> Visit {
 
 // This is none if a job that it depends on has no dates.
 fn ready_day(job: Job, earlier: [Visit]) -> Int? {
-  claim (result is none)
-    == any link in job.links { (visit_for(earlier, link.job_id)?.days.size else 0) == 0 }
-
+  claim (result is none) == is_held_up(job, earlier)
   claim if result is some(ready) { is_ready_day(job, earlier, ready) }
 
   var ready: Int = job.not_before else always
@@ -122,9 +122,9 @@ pub fn suits(job: Job, ready: Int, day: Day) -> Bool {
 // Gives as many as the job needs, or all that there are.
 fn earliest_days(plan: Plan, job: Job, earlier: [Visit], ready: Int, today: Day) -> Days {
   proved require is_ready_day(job, earlier, ready)
-  spec offered = plan.offered_by(job.contractor_id)
+  spec offered = offers_for(plan, job)
   claim result.size
-    == min(job.days_needed(), offered.count(day => could_take(plan, job, earlier, today, day)))
+    == min(days_to_work(job), offered.count(day => could_take(plan, job, earlier, today, day)))
   claim every day in result { could_take(plan, job, earlier, today, day) }
   claim every day: Day {
     if could_take(plan, job, earlier, today, day) and not result.has(day) {
@@ -142,9 +142,7 @@ fn earliest_days(plan: Plan, job: Job, earlier: [Visit], ready: Int, today: Day)
 
 // A day in the past only counts if it's the job's own, and so has been worked.
 fn is_free(plan: Plan, job: Job, earlier: [Visit], today: Day, day: Day) -> Bool {
-  claim if plan.offered_by(job.contractor_id).has(day) {
-    result == is_available(plan, job, earlier, today, day)
-  }
+  claim if offers_for(plan, job).has(day) { result == is_available(plan, job, earlier, today, day) }
 
   is_reserved = plan.jobs.any(other => {
     other.contractor_id == job.contractor_id and other.id != job.id and other.reserved.has(day)

@@ -1,46 +1,87 @@
 // What the brief promises about dates, written for the prover. None of this runs, and it's kept
-// apart from forecast.stet so that one slip can't change both.
+// apart from forecast.stet so that one slip can't change both. For the same reason, it calls none
+// of the program's functions.
 import ../share/days { Day }
-import ./forecast { Visit, visit_for }
+import ./forecast { Visit }
 import ./plan { Job, Plan }
+
+const first_day_of_all = -719_528
+
+// The job's own length, and the extra days of each overrun.
+pub spec fn days_to_work(job: Job) -> Int {
+  job.length + job.delays.sum(delay => match delay.setback {
+    :overrun(extra) => extra
+    :late_start(_) | :lost_days(_, _) => 0
+  })
+}
+
+// The days that the job's contractor has offered.
+pub spec fn offers_for(plan: Plan, job: Job) -> [Day] {
+  if plan.crew.first_where(it => it.id == job.contractor_id) is some(contractor) {
+    contractor.offered
+  } else {
+    []
+  }
+}
+
+pub spec fn days_of(visits: [Visit], job_id: Str) -> [Day] {
+  if visits.first_where(it => it.job_id == job_id) is some(visit) { visit.days } else { [] }
+}
+
+// Something that the job depends on has no dates.
+pub spec fn is_held_up(job: Job, earlier: [Visit]) -> Bool {
+  any link in job.links { days_of(earlier, link.job_id).size == 0 }
+}
 
 // The day is after everything that the job depends on, waits included, and no delay rules it out.
 pub spec fn is_in_order(job: Job, earlier: [Visit], day: Day) -> Bool {
   is_after_links(job, earlier, day)
     and (if job.not_before is some(first) { day >= first })
-    and every delay in job.delays {
-      match delay.setback {
-        :late_start(earliest) => day >= earliest
-        :lost_days(first, last) => day < first or day > last
-        :overrun(_) => true
-      }
+    and escapes_delays(job, day)
+}
+
+pub spec fn escapes_delays(job: Job, day: Day) -> Bool {
+  every delay in job.delays {
+    match delay.setback {
+      :late_start(earliest) => day >= earliest
+      :lost_days(first, last) => day < first or day > last
+      :overrun(_) => true
     }
+  }
 }
 
 pub spec fn is_after_links(job: Job, earlier: [Visit], day: Int) -> Bool {
   every link in job.links {
-    visit_for(earlier, link.job_id) is some(before)
-      and before.days.size > 0
-      and every worked in before.days { day > worked + link.wait }
+    days_of(earlier, link.job_id).size > 0
+      and every worked in days_of(earlier, link.job_id) { day > worked + link.wait }
   }
 }
 
-// It's the first day that the job's links and its own earliest start allow.
+// It's the first day that the job's links and its own earliest start allow. With neither, that's
+// the first day that there is.
 pub spec fn is_ready_day(job: Job, earlier: [Visit], ready: Int) -> Bool {
-  every day: Day {
-    (day >= ready)
-      == (is_after_links(job, earlier, day) and (if job.not_before is some(first) { day >= first }))
+  start: Int = job.not_before else first_day_of_all
+  ready >= start
+    and is_after_links(job, earlier, ready)
+    and (ready == start or not is_after_links(job, earlier, ready - 1))
+}
+
+// A visit says when its job could start, unless something before it has no dates.
+pub spec fn says_when_ready(job: Job, earlier: [Visit], visit: Visit) -> Bool {
+  match visit.ready {
+    some(ready) => is_ready_day(job, earlier, ready)
+    none => is_held_up(job, earlier)
   }
 }
 
 pub spec fn fits(job: Job, earlier: [Visit]) -> Bool {
-  job.reserved.size >= job.days_needed()
+  job.reserved.size >= days_to_work(job)
     and every day in job.reserved { is_in_order(job, earlier, day) }
 }
 
 // The contractor has offered the day, it hasn't gone by unworked, and no other job has it.
 pub spec fn is_available(plan: Plan, job: Job, earlier: [Visit], today: Day, day: Day) -> Bool {
-  plan.offered_by(job.contractor_id).has(day)
+  offers_for(plan, job).has(day)
     and (day >= today or job.reserved.has(day))
     and every other in plan.jobs {
       if other.contractor_id == job.contractor_id and other.reserved.has(day) { other.id == job.id }
@@ -70,7 +111,7 @@ pub spec fn takes_earliest(
   visit: Visit,
 ) -> Bool {
   if visit.status is :proposed {
-    visit.days.size == job.days_needed()
+    visit.days.size == days_to_work(job)
       and every day in visit.days { could_take(plan, job, earlier, today, day) }
       and every day: Day {
         if could_take(plan, job, earlier, today, day) and not visit.days.has(day) {
@@ -80,7 +121,8 @@ pub spec fn takes_earliest(
   }
 }
 
-// A job only goes without dates if something before it has none, or there are too few to take.
+// A job only goes without dates if something before it has none, or there are too few to take. Its
+// contractor is only asked for more days if it isn't waiting.
 pub spec fn has_dates_if_it_can(
   plan: Plan,
   job: Job,
@@ -89,14 +131,22 @@ pub spec fn has_dates_if_it_can(
   visit: Visit,
 ) -> Bool {
   match visit.status {
-    :waiting => visit.days.size == 0
-      and any link in job.links { (visit_for(earlier, link.job_id)?.days.size else 0) == 0 }
+    :waiting => visit.days.size == 0 and is_held_up(job, earlier)
     :short_of_days => visit.days.size == 0
-      and plan.offered_by(job.contractor_id)
-          .count(day => could_take(plan, job, earlier, today, day))
-        < job.days_needed()
+      and not is_held_up(job, earlier)
+      and offers_for(plan, job).count(day => could_take(plan, job, earlier, today, day))
+        < days_to_work(job)
     else => true
   }
+}
+
+// A booked day that has passed counts as worked, unless a delay to this job or to one before it
+// rules it out.
+pub spec fn was_worked(job: Job, visit: Visit, today: Day, day: Day) -> Bool {
+  job.reserved.has(day)
+    and day < today
+    and escapes_delays(job, day)
+    and if visit.ready is some(ready) { day >= ready }
 }
 
 // No two jobs have the same id, or the same contractor on the same reserved day.

@@ -1,6 +1,7 @@
 // How a job's reserved days change: its contractor accepts new ones, or the homeowner lets some go.
 import ../share/days { Day, Days }
 import ./forecast { Visit, visit_for }
+import ./forecast_spec { was_worked }
 import ./plan { Job, Plan }
 
 pub fn visit_of(plan: Plan, job: Job, today: Day) -> Visit {
@@ -10,7 +11,7 @@ pub fn visit_of(plan: Plan, job: Job, today: Day) -> Visit {
 
 // The reserved days that have passed, apart from any that were lost to a delay.
 pub fn worked_days(job: Job, visit: Visit, today: Day) -> Days {
-  claim every day in result { day < today and job.reserved.has(day) }
+  claim every day: Day { result.has(day) == was_worked(job, visit, today, day) }
 
   ready = visit.ready else forecast.always
   job.reserved.filter(day => day < today and forecast.suits(job, ready, day))
@@ -18,6 +19,11 @@ pub fn worked_days(job: Job, visit: Visit, today: Day) -> Days {
 
 // The reserved days that a release would free.
 pub fn releasable_days(job: Job, visit: Visit, today: Day) -> Days {
+  claim every day: Day {
+    result.has(day)
+      == (job.reserved.has(day) and not job.is_done and not was_worked(job, visit, today, day))
+  }
+
   worked = worked_days(job, visit, today)
   job.reserved.filter(day => not job.is_done and not worked.has(day))
 }
