@@ -1,5 +1,5 @@
 // Keeps a plan's jobs in an order in which they can be done.
-import ./plan { Job }
+import ./plan { Job, Link }
 
 // Each job comes after all those that it's linked to, so none can wait for itself.
 pub fn is_ordered(jobs: [Job]) -> Bool {
@@ -33,17 +33,52 @@ pub fn ordered(jobs: [Job]) -> List<Job>? {
 
 // Whatever waited for the job now waits for what it did, so the rest stay in order.
 pub fn without(jobs: [Job], gone: Job) -> List<Job> {
-  var rest = jobs.filter(job => job.id != gone.id)
-  for edit job in rest {
-    if not job.links.any(link => link.job_id == gone.id) { continue }
-    job.links.retain(link => link.job_id != gone.id)
-    for inherited in gone.links {
-      match job.links.find_where(link => link.job_id == inherited.job_id) {
-        some(at) => job.links[at].wait = max(job.links[at].wait, inherited.wait)
-        none => job.links.push(inherited)
-      }
+  spec others = jobs.filter(job => job.id != gone.id)
+  claim result.size == others.size
+  claim every i, job in others { result[i] == Job { ..job, links: result[i].links } }
+  claim every i, job in others { inherits(job.links, gone, result[i].links) }
+  claim if is_ordered(jobs) and jobs.first_where(job => job.id == gone.id) == gone {
+    is_ordered(result)
+  }
+
+  var rest = List<Job>()
+  for job in jobs {
+    if job.id != gone.id {
+      rest.push(Job { ..job, links: links_without(job.links, gone) })
     }
   }
 
   rest
+}
+
+fn links_without(links: [Link], gone: Job) -> List<Link> {
+  claim inherits(links, gone, result)
+
+  var kept = links.filter(link => link.job_id != gone.id)
+  if not links.any(link => link.job_id == gone.id) { return kept }
+  for inherited in gone.links {
+    match kept.find_where(link => link.job_id == inherited.job_id) {
+      some(at) => kept[at].wait = max(kept[at].wait, inherited.wait)
+      none => kept.push(inherited)
+    }
+  }
+
+  kept
+}
+
+// A job keeps its other links, and has those of `gone` too if it waited for that. No wait gets
+// shorter, and no link is made up.
+spec fn inherits(was: [Link], gone: Job, now: [Link]) -> Bool {
+  waited = any link in was { link.job_id == gone.id }
+  every link in was { link.job_id == gone.id or waits_for(now, link) }
+    and (if waited {
+      every link in gone.links { waits_for(now, link) }
+    })
+    and every link in now {
+      (was.has(link) and link.job_id != gone.id) or (waited and gone.links.has(link))
+    }
+}
+
+spec fn waits_for(links: [Link], wanted: Link) -> Bool {
+  any link in links { link.job_id == wanted.job_id and link.wait >= wanted.wait }
 }
