@@ -5,7 +5,7 @@
 Each has the answer that the app goes by today.
 
 - **What is "the biggest jump"?** A visit's jump is how much the delay grows there: the days by which it now ends later, less the days of delay that reached it. Visits that hold up the finish come before those that don't, and a tie goes to the job that's higher in the list.
-- **What counts as releasing a date?** The homeowner's Release button, and also her deleting a job or its build, shortening a booked job, or marking one as done early. The contractor is mailed each time.
+- **What counts as releasing a date?** The homeowner's Release button, and also her deleting a job or its build, shortening a booked job (as by taking back an overrun), or marking one as done early. The contractor is mailed each time.
 - **Does a job of several days need them in a row?** No. It takes its contractor's earliest free days, with any gaps between them.
 - **Who goes first if two moved jobs want the same day?** The one that's higher in the list of jobs.
 - **May a moved job take a day that's reserved for another of its contractor's jobs, if that one is moving too?** No, since old dates stay reserved. It may reuse its own.
@@ -42,6 +42,7 @@ Dates:
 - A delay is a late start, some lost days or extra days of work. A late start can't be in the past, but lost days can.
 - Taking a delay back, or an earlier day being offered, never pulls a booking forward. To do that, the homeowner releases it.
 - A release keeps the days that have been worked.
+- Shortening a job frees its last days only if its booking then fits. Otherwise it keeps them all, even if the booking fits again later.
 - A contractor turns a proposal down by withdrawing its days. They can't withdraw a day that's reserved.
 - A contractor may offer one day to several builds. Accepting it at one withdraws it from the others.
 - The spread of the latest delay is kept up to date until it's dismissed, another is recorded, one is taken back, or a job is added, deleted or changed in more than its title and note.

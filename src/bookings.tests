@@ -6,6 +6,7 @@ import ./account { joined }
 import ./helpers { Project, booked_project, enlist, job_for, staffed_project }
 import ./main { play }
 import ./builds
+import ./delays
 import ./free_days
 
 with scenarios
@@ -142,6 +143,28 @@ test "a booked job isn't given away until it's released, and a shorter one frees
     project.ann.send(Server.bookings.release(project.id, project.seen("Framing")))
     project.edit_job("Framing", job => { job.contractor_id = project.cal.id })
     expect project.outline()[1] == "proposed 10"
+  })
+}
+
+test "an edit or a take-back that doesn't shorten a job frees none of its days" {
+  play(() => {
+    project = booked_project()
+    project.delay("Framing", :lost_days(march(3), march(3)))
+
+    // The framing is shortened while it has to move, so it keeps both of its days.
+    project.edit_job("Slab", job => { job.not_before = days.date_of(march(10)) })
+    project.edit_job("Framing", job => { job.length = 1 })
+    project.edit_job("Slab", job => { job.not_before = none })
+    expect project.outline()[1] == "booked 8 9"
+
+    framing = project.job("Framing")
+    if each(true, false) {
+      project.edit_job("Framing", job => { job.note = "Use the side gate." })
+    } else {
+      project.ann.send(Server.delays.take_back(project.id, framing.id, framing.delays[0].id))
+    }
+
+    expect project.outline()[1] == "booked 8 9"
   })
 }
 

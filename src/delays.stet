@@ -69,12 +69,13 @@ export mutation take_back(
   delay_id: Text,
 ) {
   var build = access.own_build(db, user, build_id)
-  var job = access.open_job(build, job_id)
+  job = access.open_job(build, job_id)
   at = job.delays.find_where(it => it.id == delay_id)
     else fail calls.not_found("That delay has already been taken back.")
-  delay = job.delays.remove(at)
-  build.plan.put_job(job)
-  reserving.free_spare_days(edit build.plan, job_id, build.today(tx.now))
+  var restored = copy job
+  delay = restored.delays.remove(at)
+  build.plan.put_job(restored)
+  reserving.free_spare_days(edit build.plan, job, build.today(tx.now))
   build.last_delay = none
   changes.save(
     user,

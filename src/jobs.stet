@@ -80,7 +80,7 @@ export mutation update(
   build.plan.put_job(with_details(job, details))
   build.plan.jobs = ordering.ordered(build.plan.jobs)
     else fail calls.invalid("That would make “{details.title}” wait for itself.")
-  reserving.free_spare_days(edit build.plan, id, today)
+  reserving.free_spare_days(edit build.plan, job, today)
   changes.save(user, edit db, edit tx, build, "edited “{details.title}”")
   details
 }

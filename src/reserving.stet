@@ -29,8 +29,10 @@ pub fn releasable_days(job: Job, visit: Visit, today: Day) -> Days {
 }
 
 // When the homeowner makes a booked job shorter, it keeps its first days and frees the rest.
-pub fn free_spare_days(edit plan: Plan, job_id: Str, today: Day) {
-  var job = copy (plan.job(job_id) else return)
+// `was` is the job before her change.
+pub fn free_spare_days(edit plan: Plan, was: Job, today: Day) {
+  var job = copy (plan.job(was.id) else return)
+  if job.days_needed() >= was.days_needed() { return }
   if visit_of(plan, job, today).status is not :booked { return }
   job.reserved.truncate(job.days_needed())
   plan.put_job(job)
