@@ -1,7 +1,6 @@
 // What one change may do to a build. `State.rules` asks these after every change, whichever
 // mutation made it, so they don't rely on the mutations' own checks.
 import ./build { Build }
-import ./forecast
 import ./forecast_spec
 import ./ordering
 import ./plan { Contractor, Job, Plan }
@@ -49,24 +48,6 @@ pub fn jobs_can_be_done(plan: Plan) -> Bool {
 pub fn contractors_set_own_days(was: Build, now: Build, user_id: Str) -> Bool {
   now.plan.crew.all(contractor => {
     contractor.is_user(user_id) or contractor.offered == was.plan.offered_by(contractor.id)
-  })
-}
-
-pub fn dates_change_by_consent(was: Build, now: Build, user_id: Str, moment: Moment) -> Bool {
-  if was.is_sample and was.plan == Plan {} { return true }  // A sample starts out booked.
-  now.plan.jobs.all(job => {
-    old_job = was.plan.job(job.id) else return job.reserved.is_empty()
-    if job.contractor_id != old_job.contractor_id { return job.reserved.is_empty() }
-    is_released = user_id == was.homeowner_id and job.reserved.all(day => old_job.reserved.has(day))
-    job.reserved == old_job.reserved or is_released or is_accepted(was, job, user_id, moment)
-  })
-}
-
-// The job's own contractor has reserved just the days that were proposed.
-fn is_accepted(was: Build, job: Job, user_id: Str, moment: Moment) -> Bool {
-  visits = forecast.forecast(was.plan, was.today(moment))
-  was.plan.contractor(job.contractor_id)?.is_user(user_id) == true and visits.any(visit => {
-    visit.job_id == job.id and visit.status is :proposed and visit.days == job.reserved
   })
 }
 

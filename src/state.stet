@@ -5,6 +5,7 @@ import server/private_rows { Private, Reader, read_as }
 import server/saved_state
 import server/store
 import ./build { Build, Entry }
+import ./consent
 import ./plan { Plan }
 import ./roles { Role }
 import ./rules
@@ -117,10 +118,16 @@ pub State is saved_state.Stored {
 
     moment = tx.now
     by_consent = all_edits(before, after, read_as, (was, now) => {
-      rules.dates_change_by_consent(was, now, user_id, moment)
+      consent.dates_change_by_consent(was, now, user_id, moment)
     })
 
     tx.guard_rule("dates stay reserved until new ones are accepted or they're released", by_consent)
+
+    drops_nothing = all_edits(before, after, read_as, (was, now) => {
+      consent.delays_drop_no_dates(was.plan, now.plan)
+    })
+
+    tx.guard_rule("recording a delay changes nobody's reserved days", drops_nothing)
 
     is_unedited = history.all_changes(
       before.history,

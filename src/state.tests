@@ -2,7 +2,7 @@
 // would notice if a rule were weakened or removed. The same works for a rule that you add.
 
 import ../share/days { date_of, in_march, march }
-import ./plan { Contractor, Link, Standing, address, cottage, free_on }
+import ./plan { Contractor, Delay, Job, Link, Standing, address, booked, cottage, free_on }
 import ./sample
 
 fn anns_build() -> Build {
@@ -14,20 +14,21 @@ fn anns_build() -> Build {
 
 // Returns whether the rules let `user_id` make this edit, starting from a State that has Ann's
 // build.
-fn is_allowed(user_id: Str, role: Int = 0, make_edit: fn(edit State)) -> Bool {
+fn is_allowed(user_id: Str, role: Int = 0, today: Int = 1, make_edit: fn(edit State)) -> Bool {
   var before = State {}
   before.put_build(anns_build())
   before.history.put(("1", "a"), entry("Ann started the build"))
-  var after = copy before, tx = saved_state.fake_tx(user_id, date_of(march(1)).start_of_day(), role)
+  var after = copy before
+  var tx = saved_state.fake_tx(user_id, date_of(march(today)).start_of_day(), role)
   make_edit(edit after)
   saved_state.run_rules(before, after, edit tx)
   tx.broken_rule is none
 }
 
-fn may_edit(user_id: Str, make_edit: fn(edit Build)) -> Bool {
+fn may_edit(user_id: Str, today: Int = 1, make_edit: fn(edit Build)) -> Bool {
   var build = anns_build()
   make_edit(edit build)
-  is_allowed(user_id, current => current.put_build(build))
+  is_allowed(user_id, today: today, current => current.put_build(build))
 }
 
 test "only staff can set someone else's name" {
@@ -72,8 +73,8 @@ test "only a contractor offers or withdraws their days" {
   expect may_edit(user, build => build.plan.crew[0].offered.truncate(1)) == (user == "cal")
 }
 
-fn may_reserve(user_id: Str, position: Int, days: [Int]) -> Bool {
-  may_edit(user_id, build => { build.plan.jobs[position].reserved = in_march(days) })
+fn may_reserve(user_id: Str, position: Int, days: [Int], today: Int = 1) -> Bool {
+  may_edit(user_id, today: today, build => { build.plan.jobs[position].reserved = in_march(days) })
 }
 
 test "dates stay reserved until new ones are accepted or they're released" {
@@ -83,6 +84,70 @@ test "dates stay reserved until new ones are accepted or they're released" {
   expect not may_reserve(user, 3, [29])     // It isn't the earliest.
   expect not may_reserve(user, 1, [9, 10])  // The booking still fits.
   expect not may_edit(user, build => { build.plan.jobs[0].contractor_id = "fay" })
+}
+
+test "a release keeps just the days that were worked, and is a change of its own" {
+  expect may_reserve("ann", 1, [8], today: 9)
+  expect not may_reserve("ann", 1, [], today: 9)
+  expect not may_reserve("ann", 1, [each(8, 9)])
+
+  expect not may_edit("ann", build => {
+    build.plan.jobs[3].reserved = []
+    match each(0..4) {
+      0 => build.plan.jobs[2].reserved = []
+      1 => build.plan.jobs[3].note = "Use the side gate."
+      2 => build.plan.jobs[0].length = 2
+      else => build.target = march(30)
+    }
+  })
+}
+
+// Whether Ann may leave the framing, which has March 8 and 9, with these days as she edits it.
+fn may_leave(days: [Int], today: Int, make_edit: fn(edit Job)) -> Bool {
+  may_edit("ann", today: today, build => {
+    build.plan.jobs[1].reserved = in_march(days)
+    make_edit(edit build.plan.jobs[1])
+  })
+}
+
+test "a job that's shortened, done or given away only loses the days that it should" {
+  expect may_leave([8], 1, job => { job.length = 1 })
+  expect not may_leave([9], 1, job => { job.length = 1 })
+  expect not may_leave([], 1, job => { job.length = 1 })
+  expect not may_leave([8], 1, job => { job.length = 3 })
+
+  expect may_leave([8], 8, job => { job.is_done = true })
+  expect not may_leave([8], 9, job => { job.is_done = true })
+
+  expect may_leave([], 10, job => { job.contractor_id = "cal" })
+  expect not may_leave([], 9, job => { job.contractor_id = "cal" })
+}
+
+test "a delay can't drop old dates, even along with something that releases them" {
+  delay = Delay { id: "1", setback: :late_start(march(10)) }
+  expect may_edit("ann", build => build.plan.jobs[1].delays.push(delay))
+  expect not may_edit("ann", build => {
+    build.plan.jobs[1].delays.push(delay)
+    match each(0..4) {
+      0 => build.plan.jobs[1].reserved = []
+      1 => build.plan.jobs[2].reserved = []
+      2 => (build.plan.jobs[1].length, build.plan.jobs[1].reserved) = (1, [march(8)])
+      else => build.plan.jobs.truncate(3)
+    }
+  })
+}
+
+test "a new job has no dates, and one that's done keeps its own" {
+  expect may_edit("ann", build => build.plan.jobs.push(booked("path", "cal", [])))
+  expect not may_edit(each("ann", "cal"), build => build.plan.jobs.push(booked("path", "cal", [
+    10,
+  ])))
+
+  var was = anns_build()
+  was.plan.jobs[3].is_done = true
+  var now = copy was
+  if each(true, false) { now.plan.jobs.truncate(3) } else { now.plan.jobs[3].reserved = [] }
+  expect not consent.dates_change_by_consent(was, now, "ann", date_of(march(1)).start_of_day())
 }
 
 test "each reserved day was offered, and is for just one job" {
