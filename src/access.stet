@@ -14,19 +14,36 @@ pub fn visible_build(db: State, user: User, id: Str) -> Build? {
     build.homeowner_id == user.id or any it in build.plan.crew { it.standing == :joined(user.id) }
   }
 
+  claim if result is some(build) { build.id == id and identical(db.saved_build(id), result) }
+
   stored = try db.builds.get(id)
   build = try stored.read(private_rows.read_as(id))
+  if build.id != id { panic("a build is saved under its own id") }
   if build.has_member(user.id) { build } else { none }
 }
 
 // The builds that the user has a part in, oldest first.
 pub fn builds_of(db: State, user: User) -> List<Build> {
+  claim every build in result { identical(db.saved_build(build.id), some(build)) }
+  claim every i, a in result {
+    every b in result[..i] { a.id != b.id }
+  }
+
   ids = db.builds.all_with_key(it => it.member, user.id).keys()
+  prove every i, a in ids {
+    every b in ids[..i] { a != b }
+  }
+
   ids.filter_map(id => visible_build(db, user, id))
 }
 
 // The user's other builds, which compete with this one for their days. A sample competes with none.
 pub fn rivals_of(db: State, user: User, build: Build) -> List<Build> {
+  claim every other in result { identical(db.saved_build(other.id), some(other)) }
+  claim every i, a in result {
+    every b in result[..i] { a.id != b.id }
+  }
+
   builds_of(db, user)
     .filter(other => other.id != build.id and not other.is_sample and not build.is_sample)
 }
@@ -96,6 +113,7 @@ pub fn invitation(db: State, address: Email, build_id: Str) -> (Build, Contracto
 
   stored = try db.builds.get(build_id)
   build = try stored.read(private_rows.read_as(build_id))
+  if build.id != build_id { panic("a build is saved under its own id") }
   (build, try build.invitation_for(address))
 }
 

@@ -38,7 +38,10 @@ export mutation accept(
 
 // A contractor may offer one day to several builds, and the first one to book it gets it.
 fn withdraw_elsewhere(user: User, edit db: State, edit tx: Tx, booked_at: Build, taken: [Day]) {
-  for other in access.rivals_of(db, user, booked_at) {
+  rivals = access.rivals_of(db, user, booked_at)
+  for done, other in rivals {
+    invariant every later in rivals[done..] { identical(db.saved_build(later.id), some(later)) }
+
     var contractor =
       copy (other.plan.crew.first_where(it => access.is_contractor(user, it)) else continue)
     withdrawn = contractor.offered.filter(day => taken.has(day))

@@ -51,7 +51,7 @@ export query list(user: User, db: State, now: Now) -> List<BuildCard> {
 // Returns the new build's id.
 export mutation create(user: User, edit db: State, edit tx: Tx, zone: Text, name: Label) -> Text {
   check_has_room(db, user)
-  id = tx.new_id()
+  id = unused_id(db, edit tx)
   build = Build { id, homeowner_id: user.id, name, zone: known_zone(zone) }
   changes.save(user, edit db, edit tx, build, "started the build")
   id
@@ -59,7 +59,7 @@ export mutation create(user: User, edit db: State, edit tx: Tx, zone: Text, name
 
 export mutation create_sample(user: User, edit db: State, edit tx: Tx, zone: Text) -> Text {
   check_has_room(db, user)
-  id = tx.new_id()
+  id = unused_id(db, edit tx)
   var build = Build {
     id,
     homeowner_id: user.id,
@@ -109,7 +109,7 @@ export mutation delete(
 ) {
   build = access.own_build(db, user, build_id)
   seen.check_unchanged(build.plan.jobs.map(jobs.dates_of))
-  changes.delete(edit db, edit tx, build)
+  changes.delete(user, edit db, edit tx, build)
 }
 
 fn settings_of(build: Build) -> Settings {
@@ -120,6 +120,13 @@ fn check_has_room(db: State, user: User) {
   if access.builds_of(db, user).count(build => access.is_homeowner(user, build)) >= max_builds {
     fail calls.invalid("You can have up to {max_builds} builds. Delete one to start another.")
   }
+}
+
+// Saving a build replaces any other that has its id.
+fn unused_id(db: State, edit tx: Tx) -> Text {
+  id = tx.new_id()
+  if db.builds.has(id) { panic("a new id isn't in use") }
+  id
 }
 
 // A browser may name a zone that's newer than this server, which shouldn't stop anyone starting.

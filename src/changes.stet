@@ -7,16 +7,21 @@ import ./build { Build, Entry }
 import ./forecast { finish, forecast }
 import ./letters
 import ./news { Outlook }
+import ./rules_spec { may_save }
 import ./state { State }
 
 const max_entries = 500
 
 // `deed` finishes a sentence that begins with the user's name, as in "added “Framing”".
 pub fn save(user: User, edit db: State, edit tx: Tx, build: Build, deed: Str) {
+  proved require may_save(db.saved_build(build.id), build, user.id, tx.now)
+  claim if succeeds { identical(db.saved_build(build.id), some(build)) }
+  claim db.builds.differs_only_at(old db.builds, build.id)
+
   today = build.today(tx.now)
   saved_plan = access.visible_build(db, user, build.id)?.plan else build.plan
   (was, now) = (Outlook(saved_plan, today), Outlook(build.plan, today))
-  db.put_build(build)
+  db.put_build(user, tx, build)
   letters.tell_crew(edit db, edit tx, build, was, now)
 
   entry = Entry {
@@ -34,17 +39,23 @@ pub fn save(user: User, edit db: State, edit tx: Tx, build: Build, deed: Str) {
 
 // Contractors tap many days, so those only go in the history if they move a job.
 pub fn save_free_days(user: User, edit db: State, edit tx: Tx, build: Build, deed: Str) {
+  proved require may_save(db.saved_build(build.id), build, user.id, tx.now)
+  claim if succeeds { identical(db.saved_build(build.id), some(build)) }
+  claim db.builds.differs_only_at(old db.builds, build.id)
+
   was = access.joined_build(db, user, build.id)
   today = build.today(tx.now)
   if forecast(was.plan, today) == forecast(build.plan, today) {
-    db.put_build(build)
+    db.put_build(user, tx, build)
   } else {
     save(user, edit db, edit tx, build, deed)
   }
 }
 
-pub fn delete(edit db: State, edit tx: Tx, build: Build) {
+pub fn delete(user: User, edit db: State, edit tx: Tx, build: Build) {
+  proved require db.saved_build(build.id)?.homeowner_id == user.id
+
   letters.tell_crew(edit db, edit tx, build, Outlook(build.plan, build.today(tx.now)), none)
-  db.builds.remove(build.id)
+  db.remove_build(user, build.id)
   for key in db.history.all().under(build.id).keys() { db.history.remove(key) }
 }

@@ -87,11 +87,11 @@ export mutation take_back(
 }
 
 // Stops showing how the delay spread. The delay itself stays.
-export mutation dismiss(user: User, edit db: State, build_id: Text, delay_id: Text) {
+export mutation dismiss(user: User, edit db: State, edit tx: Tx, build_id: Text, delay_id: Text) {
   var build = access.own_build(db, user, build_id)
   if build.last_delay?.delay.id != delay_id { return }
   build.last_delay = none
-  db.put_build(build)
+  db.put_build(user, tx, build)
 }
 
 fn with_delay(build: Build, job: Job, delay: Delay, today: Day) -> Build {

@@ -57,12 +57,22 @@ pub fn Plan.job_on(self, contractor_id: Str, day: Day) -> read Job? {
 }
 
 pub fn Plan.put_job(edit self, job: Job) {
+  claim identical(@crew, old @crew) and @jobs.size == (old @jobs).size
+  claim every i, was in old @jobs {
+    identical(@jobs[i], if was.id == job.id { job } else { was })
+  }
+
   for edit saved in @jobs {
     if saved.id == job.id { saved = job }
   }
 }
 
 pub fn Plan.put_contractor(edit self, contractor: Contractor) {
+  claim identical(@jobs, old @jobs) and @crew.size == (old @crew).size
+  claim every i, was in old @crew {
+    identical(@crew[i], if was.id == contractor.id { contractor } else { was })
+  }
+
   for edit saved in @crew {
     if saved.id == contractor.id { saved = contractor }
   }

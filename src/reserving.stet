@@ -1,10 +1,13 @@
 // How a job's reserved days change: its contractor accepts new ones, or the homeowner lets some go.
 import ../share/days { Day, Days }
 import ./forecast { Visit, visit_for }
-import ./forecast_spec { was_worked }
+import ./forecast_spec { days_to_work, was_worked }
 import ./plan { Job, Plan }
+import ./rules_spec { ids_differ }
 
 pub fn visit_of(plan: Plan, job: Job, today: Day) -> Visit {
+  claim result.job_id == job.id and forecast.forecast(plan, today).has(result)
+
   visits = forecast.forecast(plan, today)
   visit_for(visits, job.id) else panic("each job has a visit")
 }
@@ -31,9 +34,25 @@ pub fn releasable_days(job: Job, visit: Visit, today: Day) -> Days {
 // When the homeowner makes a booked job shorter, it keeps its first days and frees the rest.
 // `was` is the job before her change.
 pub fn free_spare_days(edit plan: Plan, was: Job, today: Day) {
+  claim identical(plan.crew, old plan.crew) and plan.jobs.size == (old plan.jobs).size
+  claim every i, job in old plan.jobs { plan.jobs[i].id == job.id }
+  claim if ids_differ(old plan) {
+    every i, job in old plan.jobs { is_same_or_trimmed(was, job, plan.jobs[i]) }
+  }
+
   var job = copy (plan.job(was.id) else return)
   if job.days_needed() >= was.days_needed() { return }
   if visit_of(plan, job, today).status is not :booked { return }
   job.reserved.truncate(job.days_needed())
   plan.put_job(job)
+}
+
+pub spec fn is_same_or_trimmed(was: Job, job: Job, now: Job) -> Bool {
+  needed = days_to_work(job)
+  identical(now, job)
+    or (job.id == was.id
+      and needed < days_to_work(was)
+      and needed <= job.reserved.size
+      and now.reserved == job.reserved[..needed]
+      and identical(now, Job { ..job, reserved: now.reserved }))
 }

@@ -4,6 +4,7 @@ import ./build { Build }
 import ./forecast_spec
 import ./ordering
 import ./plan { Contractor, Job, Plan }
+import ./rules_spec
 
 // All that others can change is what contractors answer for.
 pub fn only_homeowner_plans(was: Build, now: Build, user_id: Str) -> Bool {
@@ -38,6 +39,20 @@ pub fn people_join_for_themselves(was: Build, now: Build, user_id: Str) -> Bool 
 
 fn has_joined(build: Build, contractor: Contractor) -> Bool {
   build.plan.contractor(contractor.id)?.standing is some(:joined(_))
+}
+
+pub fn has_unique_ids(plan: Plan) -> Bool {
+  claim result == rules_spec.ids_differ(plan)
+
+  for i, job in plan.jobs {
+    if plan.jobs[..i].any(other => other.id == job.id) { return false }
+  }
+
+  for i, contractor in plan.crew {
+    if plan.crew[..i].any(other => other.id == contractor.id) { return false }
+  }
+
+  true
 }
 
 pub fn jobs_can_be_done(plan: Plan) -> Bool {

@@ -1,5 +1,6 @@
 // What the server saves, and the rules that it follows. Rows are held in memory, and each change is
 // synced to a log on disk before the reply is sent.
+import server/backend { User }
 import server/members
 import server/private_rows { Private, Reader, read_as }
 import server/saved_state
@@ -9,6 +10,7 @@ import ./consent
 import ./plan { Plan }
 import ./roles { Role }
 import ./rules
+import ./rules_spec { may_save }
 
 // A form shows the message that follows each `where`.
 pub type UserName = Text
@@ -21,8 +23,10 @@ pub type State {
   // By user id. Show these to others, and not email addresses.
   pub names: store.Table<Text, UserName> = store.Table(),
 
-  // By id, which is also each row's owner. access.stet says who may look inside.
-  pub builds: store.Table<Text, Private<Build>, store.InMemory, BuildIndexes> = store.Table(),
+  // By id, which is also each row's owner. access.stet says who may look inside. Other modules can
+  // only change it through `put_build` and `remove_build`.
+  pub readonly builds: store.Table<Text, Private<Build>, store.InMemory, BuildIndexes> =
+    store.Table(),
 
   // By build and id, oldest first.
   pub history: store.Table<(Text, Text), Private<Entry>> = store.Table(),
@@ -32,7 +36,23 @@ pub type State {
 
 pub State is store.Tables
 
-pub fn State.put_build(edit self, build: Build) { @builds.put(build.id, Private(build.id, build)) }
+// The build that's saved under this id, for claims.
+pub spec fn State.saved_build(self, id: Str) -> Build? { @builds.row(id)?.read(read_as(id)) }
+
+// Each caller has to prove that it keeps the rules, so that goes for a mutation that's added later.
+pub fn State.put_build(edit self, user: User, tx: saved_state.Tx, build: Build) {
+  proved require may_save(@saved_build(build.id), build, user.id, tx.now)
+  claim identical(@saved_build(build.id), some(build))
+  claim @builds.differs_only_at(old @builds, build.id)
+
+  @builds.put(build.id, Private(build.id, build))
+}
+
+pub fn State.remove_build(edit self, user: User, id: Str) {
+  proved require @saved_build(id)?.homeowner_id == user.id
+
+  @builds.remove(id)
+}
 
 pub data BuildIndexes {
   member: store.Index<Text>,
@@ -148,6 +168,9 @@ pub State is saved_state.Stored {
     is_made_up =
       all_edits(before, after, read_as, (_, now) => { rules.sample_has_nobody_else(now) })
     checks.guard_rule("nobody else has a part in a sample", is_made_up)
+
+    are_distinct = all_edits(before, after, read_as, (_, now) => { rules.has_unique_ids(now.plan) })
+    checks.guard_rule("no two jobs or contractors have the same id", are_distinct)
   }
 }
 

@@ -5,6 +5,9 @@ import ../share/days { date_of, in_march, march }
 import ./plan { Contractor, Delay, Job, Link, Standing, address, booked, cottage, free_on }
 import ./sample
 
+// Saves a build without `put_build`, whose callers are proved not to break the rules.
+fn State.force(edit self, build: Build) { @builds.put(build.id, Private(build.id, build)) }
+
 fn anns_build() -> Build {
   var plan = cottage()
   plan.crew[2].standing = :invited
@@ -16,7 +19,7 @@ fn anns_build() -> Build {
 // build.
 fn is_allowed(user_id: Str, role: Int = 0, today: Int = 1, make_edit: fn(edit State)) -> Bool {
   var before = State {}
-  before.put_build(anns_build())
+  before.force(anns_build())
   before.history.put(("1", "a"), entry("Ann started the build"))
   var after = copy before
   var tx = saved_state.fake_tx(user_id, date_of(march(today)).start_of_day(), role)
@@ -28,7 +31,7 @@ fn is_allowed(user_id: Str, role: Int = 0, today: Int = 1, make_edit: fn(edit St
 fn may_edit(user_id: Str, today: Int = 1, make_edit: fn(edit Build)) -> Bool {
   var build = anns_build()
   make_edit(edit build)
-  is_allowed(user_id, today: today, current => current.put_build(build))
+  is_allowed(user_id, today: today, current => current.force(build))
 }
 
 test "only staff can set someone else's name" {
@@ -40,7 +43,7 @@ test "only staff can set someone else's name" {
 test "only its homeowner starts, plans or deletes a build" {
   user = each("ann", "cal", "mal")
   another = Build { id: "2", homeowner_id: "ann", name: "Shed", zone: "UTC" }
-  expect is_allowed(user, current => current.put_build(another)) == (user == "ann")
+  expect is_allowed(user, current => current.force(another)) == (user == "ann")
   expect is_allowed(user, current => current.builds.remove("1")) == (user == "ann")
   expect may_edit(user, build => { build.plan.jobs[1].links = [] }) == (user == "ann")
   expect may_edit(user, build => { build.plan.crew[0].email = address("mal@example.com") })
@@ -65,6 +68,17 @@ test "each job has a contractor, and none waits for itself" {
   expect not may_edit("ann", build => build.plan.jobs[0].links.push(Link { job_id: "drywall" }))
   expect not may_edit("ann", build => { _ = build.plan.crew.remove(0) })
   expect not may_edit("ann", build => { build.plan.jobs[3].id = "slab" })
+}
+
+test "no two jobs or contractors have the same id" {
+  expect not may_edit("ann", build => build.plan.jobs.push(booked("slab", "cal", [2])))
+  twin = anns_build().plan.crew[2]
+  expect not may_edit("ann", build => build.plan.crew.push(twin))
+  expect may_edit("ann", build => build.plan.crew.push(Contractor {
+    ..twin,
+    id: "eve",
+    offered: [],
+  }))
 }
 
 test "only a contractor offers or withdraws their days" {
@@ -162,12 +176,12 @@ test "each reserved day was offered, and is for just one job" {
 test "nobody else has a part in a sample, and no real build becomes one" {
   var made_up = Build { id: "2", homeowner_id: "ann", name: "Sample", zone: "UTC", is_sample: true }
   made_up.plan = sample.plan_for("ann", march(1))
-  expect is_allowed("ann", current => current.put_build(made_up))
-  expect not is_allowed("ann", current => current.put_build(Build { ..made_up, is_sample: false }))
+  expect is_allowed("ann", current => current.force(made_up))
+  expect not is_allowed("ann", current => current.force(Build { ..made_up, is_sample: false }))
   expect not may_edit("ann", build => { build.is_sample = true })
 
   made_up.plan.crew.push(Contractor { ..free_on("cal", []), standing: :invited })
-  expect not is_allowed("ann", current => current.put_build(made_up))
+  expect not is_allowed("ann", current => current.force(made_up))
 }
 
 fn entry(text: Text) -> Private<Entry> {
@@ -181,7 +195,7 @@ test "the history isn't rewritten" {
 
 test "each booked day is in the index that keeps builds from sharing one" {
   var saved = State {}
-  saved.put_build(anns_build())
+  saved.force(anns_build())
   expect saved.builds.find(it => it.booked, ("cal", march(2))) is some(("1", _))
   expect saved.builds.find(it => it.booked, ("cal", march(3))) is none
 }

@@ -1,0 +1,102 @@
+// What one save may do to a build, written for the prover. Whoever calls `State.put_build` has to
+// prove it. rules.stet and consent.stet check the same on every save, and share no code with this.
+import ../share/days { Day }
+import ./build { Build }
+import ./forecast { forecast }
+import ./forecast_spec { days_to_work, was_worked }
+import ./plan { Job, Plan }
+
+// Ids are random, so no proof can show that they differ. `State.invariants` checks that.
+pub spec fn may_save(saved: Build?, now: Build, user_id: Str, moment: Moment) -> Bool {
+  match saved {
+    none => now.homeowner_id == user_id and (now.is_sample or now.plan == Plan {})
+    some(was) => if ids_differ(was.plan) and ids_differ(now.plan) {
+      dates_stay_reserved(was, now, user_id, moment) and delays_drop_no_dates(was.plan, now.plan)
+    }
+  }
+}
+
+pub spec fn ids_differ(plan: Plan) -> Bool {
+  every i, a in plan.jobs {
+    every j, b in plan.jobs { i == j or a.id != b.id }
+  }
+    and every i, a in plan.crew {
+      every j, b in plan.crew { i == j or a.id != b.id }
+    }
+}
+
+// ## Dates
+
+// Old dates stay reserved until their contractor accepts new ones or the homeowner releases them.
+pub spec fn dates_stay_reserved(was: Build, now: Build, user_id: Str, moment: Moment) -> Bool {
+  every job in now.plan.jobs { job.reserved.size == 0 or has_job(was.plan, job.id) }
+    and every old_job in was.plan.jobs {
+      may_release = user_id == was.homeowner_id and not old_job.is_done
+      (may_release or has_job(now.plan, old_job.id)) and every job in now.plan.jobs {
+        if job.id == old_job.id and not keeps_dates(old_job, job) {
+          if may_release and is_released(was, now, old_job, job, was.today(moment)) {
+            true
+          } else {
+            is_accepted(was.plan, old_job, job, user_id, was.today(moment))
+          }
+        }
+      }
+    }
+}
+
+// Whatever counts as a release, recording a delay isn't one.
+pub spec fn delays_drop_no_dates(was: Plan, now: Plan) -> Bool {
+  has_no_new_delay(was, now) or every old_job in was.jobs {
+    any job in now.jobs { job.id == old_job.id and keeps_dates(old_job, job) }
+  }
+}
+
+pub spec fn has_no_new_delay(was: Plan, now: Plan) -> Bool {
+  every job in now.jobs {
+    every delay in job.delays {
+      any old_job in was.jobs { old_job.id == job.id and old_job.delays.has(delay) }
+    }
+  }
+}
+
+pub spec fn has_job(plan: Plan, id: Str) -> Bool {
+  any job in plan.jobs { job.id == id }
+}
+
+pub spec fn keeps_dates(old_job: Job, job: Job) -> Bool {
+  job.contractor_id == old_job.contractor_id and job.reserved == old_job.reserved
+}
+
+// The job's own contractor has reserved just the days that were proposed.
+pub spec fn is_accepted(was: Plan, old_job: Job, job: Job, user_id: Str, today: Day) -> Bool {
+  job.contractor_id == old_job.contractor_id
+    and any it in was.crew {
+      it.id == job.contractor_id and it.standing == :joined(user_id)
+    }
+    and any visit in forecast(was, today) {
+      visit.job_id == job.id and visit.status is :proposed and visit.days == job.reserved
+    }
+}
+
+// She gives the job away once it has no days to come, marks it as done, shortens it, or presses
+// Release, which keeps the days that were worked and changes no other job.
+pub spec fn is_released(was: Build, now: Build, old_job: Job, job: Job, today: Day) -> Bool {
+  if job.contractor_id != old_job.contractor_id {
+    job.reserved.size == 0 and every day in old_job.reserved { day < today }
+  } else if job.is_done {
+    every day: Day {
+      job.reserved.has(day) == (old_job.reserved.has(day) and day <= today)
+    }
+  } else if days_to_work(job) < days_to_work(old_job) {
+    days_to_work(job) <= old_job.reserved.size
+      and job.reserved == old_job.reserved[..days_to_work(job)]
+  } else {
+    job == Job { ..old_job, reserved: job.reserved }
+      and every other in was.plan.jobs { other.id == job.id or now.plan.jobs.has(other) }
+      and any visit in forecast(was.plan, today) {
+        visit.job_id == job.id and every day: Day {
+          job.reserved.has(day) == was_worked(old_job, visit, today, day)
+        }
+      }
+  }
+}
