@@ -10,6 +10,7 @@ import ./build { Build }
 import ./changes
 import ./letters
 import ./plan { Contractor, Label, Phone, Plan }
+import ./rules_spec { can_be_done }
 import ./state { database, State }
 
 const max_crew = 30
@@ -32,14 +33,16 @@ export mutation invite(
   details: ContractorDetails,
 ) -> Text {
   var build = access.own_build(db, user, build_id)
+  id = tx.new_id()
+  if build.plan.contractor(id) is not none { panic("a new id isn't in use") }
   forget_departed(edit build.plan)
   if build.plan.crew.size >= max_crew {
     fail calls.invalid("A build can have up to {max_crew} contractors.")
   }
 
   ContractorDetails { name, trade, email, phone } = details
-  var contractor = Contractor { id: tx.new_id(), name, trade, email, phone }
-  send_invitation(edit db, edit tx, build, edit contractor)
+  var contractor = Contractor { id, name, trade, email, phone }
+  send_invitation(user, edit db, edit tx, build, edit contractor)
   build.plan.crew.push(contractor)
   changes.save(user, edit db, edit tx, build, "invited {name} ({trade})")
   contractor.id
@@ -65,7 +68,7 @@ export mutation update(
     }
 
     contractor.email = details.email
-    send_invitation(edit db, edit tx, build, edit contractor)
+    send_invitation(user, edit db, edit tx, build, edit contractor)
   }
 
   build.plan.put_contractor(contractor)
@@ -102,6 +105,10 @@ fn unfinished_job(plan: Plan, contractor_id: Str) -> Text? {
 
 // Someone who has gone is only kept so that their name stays on the jobs that they did.
 fn forget_departed(edit plan: Plan) {
+  claim identical(plan.jobs, old plan.jobs)
+  claim every it in plan.crew { (old plan.crew).has(it) }
+  claim if can_be_done(old plan) { can_be_done(plan) }
+
   workers = Set.of(plan.jobs.map(job => job.contractor_id))
   plan.crew.retain(contractor => contractor.standing is not :removed or workers.has(contractor.id))
 }
@@ -128,7 +135,13 @@ export mutation answer(user: User, edit db: State, edit tx: Tx, build_id: Text, 
 }
 
 // A homeowner who does some of the work herself, as she does in a sample, needs no invitation.
-fn send_invitation(edit db: State, edit tx: Tx, build: Build, edit contractor: Contractor) {
+fn send_invitation(
+  user: User,
+  edit db: State,
+  edit tx: Tx,
+  build: Build,
+  edit contractor: Contractor,
+) {
   twin = build.plan.crew.first_where(other => {
     other.email == contractor.email and other.id != contractor.id and other.standing is not :removed
   })
@@ -137,8 +150,8 @@ fn send_invitation(edit db: State, edit tx: Tx, build: Build, edit contractor: C
     fail calls.invalid("{other.name} is already in the crew with that address.", field: "email")
   }
 
-  is_herself = build.is_sample or address_of(tx.members.get(tx.user_id)) == contractor.email
-  contractor.standing = if is_herself { :joined(tx.user_id) } else { :invited }
+  is_herself = build.is_sample or address_of(tx.members.get(user.id)) == contractor.email
+  contractor.standing = if is_herself { :joined(user.id) } else { :invited }
   if not is_herself { letters.invite(edit db, edit tx, build, contractor) }
 }
 

@@ -1,9 +1,10 @@
 // Keeps a plan's jobs in an order in which they can be done.
 import ./plan { Job, Link }
+import ./rules_spec { are_in_order }
 
 // Each job comes after all those that it's linked to, so none can wait for itself.
 pub fn is_ordered(jobs: [Job]) -> Bool {
-  claim result == every i, job in jobs { follows(job, jobs[..i]) }
+  claim result == are_in_order(jobs)
 
   for i, job in jobs {
     if not follows(job, jobs[..i]) { return false }

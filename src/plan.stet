@@ -3,6 +3,8 @@
 import email { Email }
 import ../share/days { Day, Days }
 import ../share/setback { Setback }
+import ./forecast_spec { has_no_clash }
+import ./rules_spec { can_be_done }
 
 pub type Label = Text
   where not it.is_blank() and it.char_count() <= 60, "Enter up to 60 characters."
@@ -60,6 +62,22 @@ pub fn Plan.put_job(edit self, job: Job) {
   claim identical(@crew, old @crew) and @jobs.size == (old @jobs).size
   claim every i, was in old @jobs {
     identical(@jobs[i], if was.id == job.id { job } else { was })
+  }
+
+  claim if can_be_done(old self) and every was in old @jobs {
+    if was.id == job.id {
+      was.links == job.links and was.contractor_id == job.contractor_id
+    }
+  } {
+    can_be_done(self)
+  }
+
+  claim if has_no_clash(old self) and every other in old @jobs {
+    if other.id != job.id and other.contractor_id == job.contractor_id {
+      every day in job.reserved { not other.reserved.has(day) }
+    }
+  } {
+    has_no_clash(self)
   }
 
   for edit saved in @jobs {

@@ -1,12 +1,19 @@
 // How a job's reserved days change: its contractor accepts new ones, or the homeowner lets some go.
 import ../share/days { Day, Days }
 import ./forecast { Visit, visit_for }
-import ./forecast_spec { days_to_work, was_worked }
+import ./forecast_spec { days_to_work, has_no_clash, was_worked }
 import ./plan { Job, Plan }
-import ./rules_spec { ids_differ }
+import ./rules_spec { can_be_done, ids_differ }
 
 pub fn visit_of(plan: Plan, job: Job, today: Day) -> Visit {
   claim result.job_id == job.id and forecast.forecast(plan, today).has(result)
+  claim if ids_differ(plan) and plan.jobs.has(job) and result.status is :proposed {
+    every other in plan.jobs {
+      if other.id != job.id and other.contractor_id == job.contractor_id {
+        every day in result.days { not other.reserved.has(day) }
+      }
+    }
+  }
 
   visits = forecast.forecast(plan, today)
   visit_for(visits, job.id) else panic("each job has a visit")
@@ -36,6 +43,8 @@ pub fn releasable_days(job: Job, visit: Visit, today: Day) -> Days {
 pub fn free_spare_days(edit plan: Plan, was: Job, today: Day) {
   claim identical(plan.crew, old plan.crew) and plan.jobs.size == (old plan.jobs).size
   claim every i, job in old plan.jobs { plan.jobs[i].id == job.id }
+  claim if ids_differ(old plan) and can_be_done(old plan) { can_be_done(plan) }
+  claim if has_no_clash(old plan) { has_no_clash(plan) }
   claim if ids_differ(old plan) {
     every i, job in old plan.jobs { is_same_or_trimmed(was, job, plan.jobs[i]) }
   }

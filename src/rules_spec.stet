@@ -3,15 +3,21 @@
 import ../share/days { Day }
 import ./build { Build }
 import ./forecast { forecast }
-import ./forecast_spec { days_to_work, was_worked }
-import ./plan { Job, Plan }
+import ./forecast_spec { days_to_work, has_no_clash, was_worked }
+import ./plan { Contractor, Job, Plan }
 
 // Ids are random, so no proof can show that they differ. `State.invariants` checks that.
 pub spec fn may_save(saved: Build?, now: Build, user_id: Str, moment: Moment) -> Bool {
   match saved {
     none => now.homeowner_id == user_id and (now.is_sample or now.plan == Plan {})
     some(was) => if ids_differ(was.plan) and ids_differ(now.plan) {
-      dates_stay_reserved(was, now, user_id, moment) and delays_drop_no_dates(was.plan, now.plan)
+      dates_stay_reserved(was, now, user_id, moment)
+        and delays_drop_no_dates(was.plan, now.plan)
+        and only_homeowner_plans(was, now, user_id)
+        and contractors_set_own_days(was.plan, now.plan, user_id)
+        and people_join_for_themselves(was, now, user_id)
+        and (if can_be_done(was.plan) { can_be_done(now.plan) })
+        and (if has_no_clash(was.plan) { has_no_clash(now.plan) })
     }
   }
 }
@@ -23,6 +29,71 @@ pub spec fn ids_differ(plan: Plan) -> Bool {
     and every i, a in plan.crew {
       every j, b in plan.crew { i == j or a.id != b.id }
     }
+}
+
+// Each job has a contractor, and follows all that it waits for, so none waits for itself.
+pub spec fn can_be_done(plan: Plan) -> Bool {
+  every job in plan.jobs { has_contractor(plan, job.contractor_id) } and are_in_order(plan.jobs)
+}
+
+pub spec fn are_in_order(jobs: [Job]) -> Bool {
+  every i, job in jobs {
+    every link in job.links {
+      any earlier in jobs[..i] { earlier.id == link.job_id }
+    }
+  }
+}
+
+pub spec fn has_contractor(plan: Plan, id: Str) -> Bool {
+  any it in plan.crew { it.id == id }
+}
+
+// ## Who may change what
+
+// All that anyone else can change is a job's reserved days, and a contractor's standing and days.
+pub spec fn only_homeowner_plans(was: Build, now: Build, user_id: Str) -> Bool {
+  now.homeowner_id == was.homeowner_id
+    and now.is_sample == was.is_sample
+    and if user_id != was.homeowner_id {
+      now == Build { ..was, plan: now.plan }
+        and now.plan.jobs.size == was.plan.jobs.size
+        and now.plan.crew.size == was.plan.crew.size
+        and every i, job in now.plan.jobs {
+          job == Job { ..was.plan.jobs[i], reserved: job.reserved }
+        }
+        and every i, it in now.plan.crew {
+          it == Contractor { ..was.plan.crew[i], standing: it.standing, offered: it.offered }
+        }
+    }
+}
+
+pub spec fn contractors_set_own_days(was: Plan, now: Plan, user_id: Str) -> Bool {
+  every it in now.crew {
+    (it.offered.size == 0 or has_contractor(was, it.id)) and every before in was.crew {
+      if before.id == it.id and before.offered != it.offered { before.standing == :joined(user_id) }
+    }
+  }
+}
+
+// Nobody is signed up by someone else, or takes a place that wasn't open. Only the homeowner
+// invites, and only she or the contractor can end their place.
+pub spec fn people_join_for_themselves(was: Build, now: Build, user_id: Str) -> Bool {
+  is_homeowner = user_id == was.homeowner_id
+  every it in now.plan.crew {
+    (has_contractor(was.plan, it.id) or it.standing == :invited or it.standing == :joined(user_id))
+      and every before in was.plan.crew {
+        if before.id == it.id and before.standing != it.standing {
+          match it.standing {
+            :invited => is_homeowner and before.standing is not :joined(_)
+            :declined => before.standing is :invited
+            :removed => is_homeowner or before.standing == :joined(user_id)
+            :joined(id) => id == user_id
+              and (before.standing is :invited
+                or (is_homeowner and before.standing is not :joined(_)))
+          }
+        }
+      }
+  }
 }
 
 // ## Dates
