@@ -162,3 +162,9 @@ pub spec fn has_no_clash(plan: Plan) -> Bool {
     }
   }
 }
+
+pub spec fn reserves_only_offers(plan: Plan) -> Bool {
+  every job in plan.jobs {
+    every day in job.reserved { offers_for(plan, job).has(day) }
+  }
+}

@@ -1,8 +1,14 @@
 // How far one delay has spread, found by comparing the forecast from before it with the one now.
-import ../share/days { Day }
+import ../share/days { Day, Days }
 import ../share/setback { Setback }
 import ./forecast { Visit, visit_for }
-import ./plan { Delay, Plan }
+import ./forecast_spec { offers_for, reserves_only_offers }
+import ./plan { Delay, Link, Plan }
+import ./ripple_spec {
+  adds_offer, are_visits_of, has_moved, is_cost_of, is_weekday, is_what_holds_up, measures,
+  starts_after,
+}
+import ./rules_spec { are_in_order, ids_differ }
 
 // A delay, and the forecast just before it was recorded.
 pub data Baseline { job_id: Text, delay: Delay, visits: List<Visit> }
@@ -20,25 +26,50 @@ pub data Shift {
 // How much the delay grows at this visit.
 pub fn Shift.jump(self) -> Int { @slip - @arrived }
 
+// Gives them in the order of the jobs.
 pub fn shifts_since(baseline: Baseline, plan: Plan, visits: [Visit]) -> List<Shift> {
+  spec moved = visits.filter(visit => has_moved(baseline, visit))
+  claim result.size == moved.size
+  claim every i, visit in moved { measures(baseline, visit, result[i]) }
+  claim every shift in result {
+    shift.holds_up_finish == jobs_that_set_finish(plan, visits).has(shift.job_id)
+  }
+
   critical = jobs_that_set_finish(plan, visits)
-  visits.filter_map(now => {
-    was = try visit_for(baseline.visits, now.job_id)
-    ended = try was.days.last()
-    if was.days == now.days { return none }
-    Shift {
-      job_id: now.job_id,
-      was: was.days,
-      now: now.days,
-      arrived: if now.job_id == baseline.job_id {
-        days_lost(baseline.delay.setback, was.days)
-      } else {
-        max(0, (now.ready else forecast.always) - (was.ready else forecast.always))
-      },
-      slip: Int(now.days.last() else ended) - ended,
-      holds_up_finish: critical.has(now.job_id),
+  var shifts = List<Shift>()
+  for at, now in visits {
+    invariant shifts.size == visits[..at].filter(visit => has_moved(baseline, visit)).size
+    invariant every i, visit in visits[..at].filter(it => has_moved(baseline, it)) {
+      measures(baseline, visit, shifts[i])
     }
-  })
+
+    if shift_of(baseline, now, critical.has(now.job_id)) is some(shift) { shifts.push(shift) }
+  }
+
+  shifts
+}
+
+fn shift_of(baseline: Baseline, now: Visit, holds_up_finish: Bool) -> Shift? {
+  claim (result is not none) == has_moved(baseline, now)
+  claim if result is some(shift) {
+    measures(baseline, now, shift) and shift.holds_up_finish == holds_up_finish
+  }
+
+  was = try visit_for(baseline.visits, now.job_id)
+  ended = try was.days.last()
+  if was.days == now.days { return none }
+  Shift {
+    job_id: now.job_id,
+    was: was.days,
+    now: now.days,
+    arrived: if now.job_id == baseline.job_id {
+      days_lost(baseline.delay.setback, was.days)
+    } else {
+      max(0, (now.ready else forecast.always) - (was.ready else forecast.always))
+    },
+    slip: Int(now.days.last() else ended) - ended,
+    holds_up_finish,
+  }
 }
 
 // The visit where the delay grows most, of those that hold up the finish if there are any.
@@ -56,13 +87,23 @@ pub fn biggest_jump(shifts: [Shift]) -> Shift? {
     }
   }
 
+  // A tie goes to the first.
+  claim if result is some(biggest) {
+    shifts.first_where(other => {
+      other.holds_up_finish == biggest.holds_up_finish
+        and other.slip - other.arrived == biggest.slip - biggest.arrived
+    }) == biggest
+  }
+
   jumps = shifts.filter(shift => shift.jump() > 0)
   critical = jumps.filter(shift => shift.holds_up_finish)
   (if critical.is_empty() { jumps } else { critical }).max_by(shift => shift.jump())
 }
 
 // What the setback would cost a job whose contractor could come on any day.
-fn days_lost(setback: Setback, planned: [Day]) -> Int {
+fn days_lost(setback: Setback, planned: Days) -> Int {
+  claim is_cost_of(setback, planned, result)
+
   first_lost = planned.first_where(day => setback.rules_out(day))
   match setback {
     :late_start(earliest) => Int(earliest) - (first_lost else earliest)
@@ -73,17 +114,49 @@ fn days_lost(setback: Setback, planned: [Day]) -> Int {
 
 // The jobs that end last, the jobs that each of those waits longest for, and so on back.
 fn jobs_that_set_finish(plan: Plan, visits: [Visit]) -> Set<Text> {
+  claim match forecast.finish(visits) {
+    some(last) => if are_visits_of(plan, visits) and ids_differ(plan) and are_in_order(plan.jobs) {
+      is_what_holds_up(plan, visits, last, result)
+    }
+    none => result.size == 0
+  }
+
   last_day = forecast.finish(visits) else return Set()
   var found = Set.of(visits.filter(visit => visit.days.has(last_day)).map(visit => visit.job_id))
+  spec is_sound = are_visits_of(plan, visits) and ids_differ(plan) and are_in_order(plan.jobs)
   for i, job in reverse plan.jobs {
-    if not found.has(job.id) { continue }
-    for link in job.links {
-      ended = visit_for(visits, link.job_id)?.days.last() else continue
-      if visits[i].ready == Int(ended) + link.wait + 1 { found.add(link.job_id) }
+    invariant if is_sound {
+      every k, it in plan.jobs {
+        found.has(it.id)
+          == (visits[k].days.has(last_day) or any j in max(i, k + 1)..visits.size {
+            found.has(plan.jobs[j].id)
+              and starts_after(plan.jobs[j].links, visits[j], visits, it.id)
+          })
+      }
     }
+
+    prove if is_sound {
+      every k in i..visits.size {
+        not starts_after(job.links, visits[i], visits, plan.jobs[k].id)
+      }
+    }
+
+    if found.has(job.id) { add_last_links(edit found, job.links, visits[i], visits) }
   }
 
   found
+}
+
+// Adds the jobs that this visit waits longest for.
+fn add_last_links(edit found: Set<Text>, links: [Link], visit: Visit, visits: [Visit]) {
+  claim every id: Text {
+    found.has(id) == ((old found).has(id) or starts_after(links, visit, visits, id))
+  }
+
+  for link in links {
+    ended = visit_for(visits, link.job_id)?.days.last() else continue
+    if visit.ready == Int(ended) + link.wait + 1 { found.add(link.job_id) }
+  }
 }
 
 // Some days to ask a contractor for, and the finish if they agreed.
@@ -91,11 +164,37 @@ pub data Favor { days: List<Day>, finish: Day }
 
 // Finds the first weekdays that would suit this job, unless they wouldn't bring the finish forward.
 pub fn favor_to_ask(plan: Plan, job_id: Str, today: Day) -> Favor? {
+  // If the job's contractor offers those days, the build does finish then, and that's sooner.
+  claim if result is some(favor) {
+    plan.jobs.first_where(it => it.id == job_id) is some(asked)
+      and forecast.finish(
+        forecast.forecast(with_offer(plan, asked.contractor_id, favor.days), today)
+      ) == favor.finish
+      and every day in favor.days { not offers_for(plan, asked).has(day) }
+  }
+
+  claim if result is some(favor) {
+    forecast.finish(forecast.forecast(plan, today)) is some(current) and favor.finish < current
+  }
+
+  claim if result is some(favor) and reserves_only_offers(plan) {
+    every day in favor.days { day >= today and is_weekday(day) }
+  }
+
   visits = forecast.forecast(plan, today)
   visit = try visit_for(visits, job_id)
+  spec at = visits.find_where(it => it.job_id == job_id) else 0
+  spec job = plan.jobs[at]
+  prove job.id == job_id and job.contractor_id == visit.contractor_id
+  prove plan.jobs.find_where(it => it.id == job_id) == at
   offered = plan.offered_by(visit.contractor_id)
+  prove offered == offers_for(plan, job)
   weekdays = weekdays_from(today, try visit.days.last())
-  at_best = forecast.forecast(with_offer(plan, visit.contractor_id, weekdays), today)
+  eager = with_offer(plan, visit.contractor_id, weekdays)
+  at_best = forecast.forecast(eager, today)
+  prove at_best.find_where(it => it.job_id == job_id) == at
+  prove every day in at_best[at].days { job.reserved.has(day) or offers_for(eager, job).has(day) }
+  prove every day in offers_for(eager, job) { offered.has(day) or weekdays.has(day) }
   wanted = (try visit_for(at_best, job_id)).days.filter(day => not offered.has(day))
   finish =
     try forecast.finish(forecast.forecast(with_offer(plan, visit.contractor_id, wanted), today))
@@ -103,6 +202,10 @@ pub fn favor_to_ask(plan: Plan, job_id: Str, today: Day) -> Favor? {
 }
 
 fn weekdays_from(first: Day, until: Day) -> List<Day> {
+  claim every day: Day {
+    result.has(day) == (first <= day < until and is_weekday(day))
+  }
+
   var found = List<Day>()
   for day in first..until {
     if days.date_of(day).weekday() <= 5 { found.push(day) }
@@ -112,6 +215,8 @@ fn weekdays_from(first: Day, until: Day) -> List<Day> {
 }
 
 fn with_offer(plan: Plan, contractor_id: Str, extra: [Day]) -> Plan {
+  claim adds_offer(plan, contractor_id, extra, result)
+
   var changed = copy plan
   for edit contractor in changed.crew {
     if contractor.id != contractor_id { continue }

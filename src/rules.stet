@@ -69,6 +69,7 @@ pub fn contractors_set_own_days(was: Build, now: Build, user_id: Str) -> Bool {
 pub fn bookings_are_sound(plan: Plan) -> Bool {
   // So the forecast of a saved plan never has anyone at two jobs on one day.
   claim if result { forecast_spec.has_no_clash(plan) }
+  claim if result { forecast_spec.reserves_only_offers(plan) }
 
   for i, job in plan.jobs {
     offered = plan.offered_by(job.contractor_id)

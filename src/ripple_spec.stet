@@ -1,0 +1,87 @@
+// What's promised about the spread of a delay, written for the prover. Like forecast_spec.stet, it
+// never runs and calls none of the program's functions.
+import ../share/days { Day }
+import ../share/setback { Setback }
+import ./forecast { Visit }
+import ./forecast_spec { days_of }
+import ./plan { Contractor, Link, Plan }
+import ./ripple { Baseline, Shift }
+
+// The job had dates before the delay, and has others now, or none.
+pub spec fn has_moved(baseline: Baseline, visit: Visit) -> Bool {
+  was = days_of(baseline.visits, visit.job_id)
+  was.size > 0 and was != visit.days
+}
+
+pub spec fn measures(baseline: Baseline, visit: Visit, shift: Shift) -> Bool {
+  was = days_of(baseline.visits, visit.job_id)
+  shift.job_id == visit.job_id
+    and shift.was == was
+    and shift.now == visit.days
+    and was.size > 0
+    and shift.slip == (if visit.days.last() is some(end) { end - was[was.size - 1] } else { 0 })
+    and if visit.job_id == baseline.job_id {
+      is_cost_of(baseline.delay.setback, was, shift.arrived)
+    } else {
+      is_later_start(baseline, visit, shift.arrived)
+    }
+}
+
+// The delay that reaches the job that it was recorded for. That's from the first of its days that's
+// ruled out until it may be worked on again.
+pub spec fn is_cost_of(setback: Setback, planned: [Day], cost: Int) -> Bool {
+  match setback {
+    :late_start(earliest) => cost == max(0, earliest - (planned.first() else earliest))
+    :lost_days(first, last) => match planned.first_where(day => first <= day <= last) {
+      some(lost) => cost == last + 1 - lost
+      none => cost == 0
+    }
+    :overrun(extra) => cost == extra
+  }
+}
+
+// The delay that reaches any other job is how much later it can start, if that's known.
+spec fn is_later_start(baseline: Baseline, visit: Visit, arrived: Int) -> Bool {
+  match (baseline.visits.first_where(it => it.job_id == visit.job_id)?.ready, visit.ready) {
+    (some(was), some(now)) => arrived == max(0, now - was)
+    else => arrived >= 0
+  }
+}
+
+// A job holds up the finish if it ends last, or if a later job that holds it up can start no sooner
+// because of it.
+pub spec fn is_what_holds_up(plan: Plan, visits: [Visit], finish: Day, ids: Set<Text>) -> Bool {
+  visits.size == plan.jobs.size and every i, job in plan.jobs {
+    ids.has(job.id)
+      == (visits[i].days.has(finish) or any j in i + 1..visits.size {
+        ids.has(plan.jobs[j].id) and starts_after(plan.jobs[j].links, visits[j], visits, job.id)
+      })
+  }
+}
+
+// The visit is ready on the very day that the wait after this job is over.
+pub spec fn starts_after(links: [Link], visit: Visit, visits: [Visit], job_id: Str) -> Bool {
+  any link in links {
+    link.job_id == job_id
+      and days_of(visits, job_id).last() is some(end)
+      and visit.ready is some(ready)
+      and ready == end + link.wait + 1
+  }
+}
+
+pub spec fn are_visits_of(plan: Plan, visits: [Visit]) -> Bool {
+  visits.size == plan.jobs.size and every i, job in plan.jobs { visits[i].job_id == job.id }
+}
+
+// The plan is the same, except that this contractor has offered these days too.
+pub spec fn adds_offer(was: Plan, contractor_id: Str, extra: [Day], now: Plan) -> Bool {
+  identical(now.jobs, was.jobs) and now.crew.size == was.crew.size and every i, it in was.crew {
+    now.crew[i] == Contractor { ..it, offered: now.crew[i].offered } and every day: Day {
+      now.crew[i].offered.has(day)
+        == (it.offered.has(day) or (it.id == contractor_id and extra.has(day)))
+    }
+  }
+}
+
+// Day 0 was a Thursday.
+pub spec fn is_weekday(day: Day) -> Bool { (day + 3).floor_mod(7) < 5 }
