@@ -11,7 +11,9 @@ import ./jobs { JobDates, dates_of }
 import ./plan { Delay, Job, Note }
 import ./reserving
 import ./ripple { Baseline }
+import ./rules_spec { ids_differ }
 import ./schedule { Schedule }
+import ./schedule_spec { shows }
 import ./state { State }
 
 const max_delays = 20
@@ -27,6 +29,17 @@ export query preview(
   job_id: Text,
   setback: Setback,
 ) -> Preview {
+  claim if succeeds and result is :shown(tried) {
+    db.saved_build(build_id) is some(saved)
+      and saved.plan.job(job_id) is some(late)
+      and shows(
+        with_delay(saved, late, Delay { id: "", setback }, saved.today(now)),
+        user.id,
+        saved.today(now),
+        tried,
+      )
+  }
+
   build = access.own_build(db, user, build_id)
   job = access.open_job(build, job_id) catch refusal { return :refused(refusal.message) }
   today = build.today(now)
@@ -43,6 +56,15 @@ export mutation record(
   setback: Setback,
   reason: Note,
 ) {
+  claim if succeeds {
+    (old db).saved_build(build_id) is some(was)
+      and db.saved_build(build_id) is some(now)
+      and now.last_delay?.delay is some(delay)
+      and delay.setback == setback
+      and delay.reason == reason
+      and adds_delay(was, seen.value.job_id, delay, was.today(tx.now), now)
+  }
+
   build = access.own_build(db, user, build_id)
   job = access.open_job(build, seen.value.job_id)
   seen.check_unchanged(dates_of(job))
@@ -95,6 +117,8 @@ export mutation dismiss(user: User, edit db: State, edit tx: Tx, build_id: Text,
 }
 
 fn with_delay(build: Build, job: Job, delay: Delay, today: Day) -> Build {
+  claim if build.plan.job(job.id) == job { adds_delay(build, job.id, delay, today, result) }
+
   var changed = copy build, late = copy job
   late.delays.push(delay)
   changed.plan.put_job(late)
@@ -105,6 +129,24 @@ fn with_delay(build: Build, job: Job, delay: Delay, today: Day) -> Build {
   }
 
   changed
+}
+
+// The job has one more delay, the forecast from just before is kept, and nothing else has changed.
+pub spec fn adds_delay(was: Build, job_id: Str, delay: Delay, today: Day, now: Build) -> Bool {
+  now == Build { ..was, plan: now.plan, last_delay: now.last_delay }
+    and now.last_delay is some(baseline)
+    and baseline.job_id == job_id
+    and baseline.delay == delay
+    and baseline.visits == forecast.forecast(was.plan, today)
+    and now.plan.crew == was.plan.crew
+    and now.plan.jobs.size == was.plan.jobs.size
+    and if ids_differ(was.plan) {
+      every i, job in was.plan.jobs {
+        after = now.plan.jobs[i]
+        after == Job { ..job, delays: after.delays }
+          and after.delays == if job.id == job_id { job.delays + [delay] } else { job.delays }
+      }
+    }
 }
 
 fn problem_with(job: Job, setback: Setback, today: Day) -> Text? {

@@ -10,6 +10,7 @@ import ./jobs { JobDates, JobDetails }
 import ./plan { Contractor, Delay, Job }
 import ./reserving
 import ./ripple { Baseline, Favor, Shift }
+import ./schedule_spec { hides_details, shows, shows_job, shows_ripple }
 import ./state { State }
 
 pub type Presence = invited | declined | joined | removed
@@ -71,10 +72,23 @@ pub data Schedule {
 const color_count = 8
 
 export query get(user: User, db: State, now: Now, build_id: Text) -> Schedule {
+  claim succeeds
+    == (db.saved_build(build_id) is some(build)
+      and (build.homeowner_id == user.id
+        or any it in build.plan.crew { it.standing == :joined(user.id) }))
+  claim if succeeds {
+    db.saved_build(build_id) is some(build)
+      and shows(build, user.id, build.today(now), result)
+      and hides_details(build, user.id, result)
+  }
+
   describe(db, user, access.joined_build(db, user, build_id), now)
 }
 
 pub fn describe(db: State, user: User, build: Build, now: Moment) -> Schedule {
+  claim shows(build, user.id, build.today(now), result)
+  claim hides_details(build, user.id, result)
+
   today = build.today(now)
   visits = forecast.forecast(build.plan, today)
   members = build.plan.crew.map(contractor => crew_member(user, build, contractor, visits, today))
@@ -100,6 +114,9 @@ fn ripple_since(
   visits: [Visit],
   today: Day,
 ) -> Ripple {
+  proved require identical(visits, forecast.forecast(build.plan, today))
+  claim shows_ripple(build, user.id, today, baseline, result)
+
   shifts = ripple.shifts_since(baseline, build.plan, visits)
   biggest_jump = ripple.biggest_jump(shifts)
   Ripple {
@@ -117,6 +134,8 @@ fn ripple_since(
 }
 
 fn job_row(job: Job, visit: Visit, members: [CrewMember], today: Day) -> JobRow {
+  claim shows_job(job, visit, today, result)
+
   CrewMember { id, name, trade, color, is_me, .. } = members.first_where(
     member => member.id == job.contractor_id
   ) else panic("a job's contractor stays in the crew")

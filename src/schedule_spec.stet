@@ -1,0 +1,67 @@
+// What the schedule that's sent to someone has to say, written for the prover. The functions that
+// it calls have claims of their own, so this carries those through to the reply.
+import ../share/days { Day }
+import ./build { Build }
+import ./forecast { Visit, finish, forecast }
+import ./forecast_spec { days_to_work, was_worked }
+import ./plan { Job }
+import ./ripple { Baseline }
+import ./schedule { JobRow, Ripple, Schedule }
+
+pub spec fn shows(build: Build, user_id: Str, today: Day, shown: Schedule) -> Bool {
+  visits = forecast(build.plan, today)
+  shown.id == build.id
+    and shown.today == today
+    and shown.finish == finish(visits)
+    and shown.jobs.size == build.plan.jobs.size
+    and every i, job in build.plan.jobs { shows_job(job, visits[i], today, shown.jobs[i]) }
+    and match (build.last_delay, shown.ripple) {
+      (some(baseline), some(spread)) => shows_ripple(build, user_id, today, baseline, spread)
+      (none, none) => true
+      else => false
+    }
+}
+
+pub spec fn shows_job(job: Job, visit: Visit, today: Day, row: JobRow) -> Bool {
+  row.id == job.id
+    and row.contractor.id == job.contractor_id
+    and row.status == visit.status
+    and row.days == visit.days
+    and row.dates.job_id == job.id
+    and row.dates.reserved == job.reserved
+    and row.days_needed == days_to_work(job)
+    and row.delays == job.delays
+    and (if row.ready is some(ready) { visit.ready == Int(ready) })
+    and every day: Day {
+      row.releasable.has(day)
+        == (job.reserved.has(day) and not job.is_done and not was_worked(job, visit, today, day))
+    }
+}
+
+pub spec fn shows_ripple(
+  build: Build,
+  user_id: Str,
+  today: Day,
+  baseline: Baseline,
+  spread: Ripple,
+) -> Bool {
+  spread.job_id == baseline.job_id
+    and spread.delay == baseline.delay
+    and spread.finish_was == finish(baseline.visits)
+    and spread.shifts == ripple.shifts_since(baseline, build.plan, forecast(build.plan, today))
+    and spread.biggest_jump == ripple.biggest_jump(spread.shifts)
+    and if user_id == build.homeowner_id and spread.biggest_jump is some(shift) {
+      spread.favor == ripple.favor_to_ask(build.plan, shift.job_id, today)
+    } else {
+      spread.favor is none
+    }
+}
+
+// A contractor gets nobody else's address, phone number or list of free days.
+pub spec fn hides_details(build: Build, user_id: Str, shown: Schedule) -> Bool {
+  shown.crew.size == build.plan.crew.size and every i, member in shown.crew {
+    if user_id != build.homeowner_id and build.plan.crew[i].standing != :joined(user_id) {
+      member.details is none and member.offered.size == 0 and member.spare.size == 0
+    }
+  }
+}
