@@ -29,6 +29,12 @@ export query preview(
   job_id: Text,
   setback: Setback,
 ) -> Preview {
+  claim succeeds == (db.saved_build(build_id)?.homeowner_id == user.id)
+  claim if succeeds {
+    db.saved_build(build_id) is some(saved)
+      and (result is :shown(_)) == can_be_delayed(saved, job_id, setback, saved.today(now))
+  }
+
   claim if succeeds and result is :shown(tried) {
     db.saved_build(build_id) is some(saved)
       and saved.plan.job(job_id) is some(late)
@@ -62,6 +68,8 @@ export mutation record(
       and now.last_delay?.delay is some(delay)
       and delay.setback == setback
       and delay.reason == reason
+      and was.homeowner_id == user.id
+      and can_be_delayed(was, seen.value.job_id, setback, was.today(tx.now))
       and adds_delay(was, seen.value.job_id, delay, was.today(tx.now), now)
   }
 
@@ -116,7 +124,7 @@ export mutation dismiss(user: User, edit db: State, edit tx: Tx, build_id: Text,
   db.put_build(user, tx, build)
 }
 
-fn with_delay(build: Build, job: Job, delay: Delay, today: Day) -> Build {
+pub fn with_delay(build: Build, job: Job, delay: Delay, today: Day) -> Build {
   claim if build.plan.job(job.id) == job { adds_delay(build, job.id, delay, today, result) }
 
   var changed = copy build, late = copy job
@@ -129,6 +137,17 @@ fn with_delay(build: Build, job: Job, delay: Delay, today: Day) -> Build {
   }
 
   changed
+}
+
+pub spec fn can_be_delayed(build: Build, job_id: Str, setback: Setback, today: Day) -> Bool {
+  build.plan.job(job_id) is some(job)
+    and not job.is_done
+    and job.delays.size < 20
+    and match setback {
+      :late_start(earliest) => today <= earliest <= today + 365
+      :lost_days(first, last) => today - 365 <= first <= last <= today + 365
+      :overrun(_) => true
+    }
 }
 
 // The job has one more delay, the forecast from just before is kept, and nothing else has changed.

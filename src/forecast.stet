@@ -1,9 +1,12 @@
 // Works out when each job will happen. This is where a delay spreads: each job in turn keeps its
 // booking if that still fits, and otherwise is offered its contractor's earliest free days.
+part forecast_labels
+
 import ../share/days { Day, Days }
 import ./forecast_spec {
-  could_take, days_to_work, has_dates_if_it_can, has_no_clash, is_available, is_held_up,
-  is_ready_day, keeps_what_fits, offers_for, says_when_ready, takes_earliest,
+  are_twins, could_take, fits, days_to_work, differ_only_in_labels, has_dates_if_it_can,
+  has_no_clash, is_available, is_held_up, is_ready_day, keeps_what_fits, offers_for,
+  says_when_ready, takes_earliest,
 }
 import ./plan { Job, Plan }
 
@@ -34,6 +37,8 @@ pub fn forecast(plan: Plan, today: Day) -> List<Visit> {
   claim every i, job in plan.jobs {
     has_dates_if_it_can(plan, job, result[..i], today, result[i])
   }
+
+  claim every i, job in plan.jobs { identical(result[i], place(plan, job, result[..i], today)) }
 
   // Nobody is expected at two jobs on one day.
   claim if has_no_clash(plan) {
@@ -75,6 +80,11 @@ fn place(plan: Plan, job: Job, earlier: [Visit], today: Day) -> Visit {
   claim keeps_what_fits(job, earlier, result)
   claim takes_earliest(plan, job, earlier, today, result)
   claim has_dates_if_it_can(plan, job, earlier, today, result)
+  claim if result.status is :proposed {
+    result.days
+      == offers_for(plan, job)
+        .filter(day => could_take(plan, job, earlier, today, day))[..days_to_work(job)]
+  }
 
   ready = ready_day(job, earlier)
   visit = Visit {
@@ -125,6 +135,7 @@ fn earliest_days(plan: Plan, job: Job, earlier: [Visit], ready: Int, today: Day)
   spec offered = offers_for(plan, job)
   claim result.size
     == min(days_to_work(job), offered.count(day => could_take(plan, job, earlier, today, day)))
+  claim result == offered.filter(day => could_take(plan, job, earlier, today, day))[..result.size]
   claim every day in result { could_take(plan, job, earlier, today, day) }
   claim every day: Day {
     if could_take(plan, job, earlier, today, day) and not result.has(day) {

@@ -168,3 +168,16 @@ pub spec fn reserves_only_offers(plan: Plan) -> Bool {
     every day in job.reserved { offers_for(plan, job).has(day) }
   }
 }
+
+// The plans are the same, apart from their delays' ids and reasons.
+pub spec fn differ_only_in_labels(a: Plan, b: Plan) -> Bool {
+  a.crew == b.crew
+    and a.jobs.size == b.jobs.size
+    and every i, job in a.jobs { are_twins(job, b.jobs[i]) }
+}
+
+pub spec fn are_twins(a: Job, b: Job) -> Bool {
+  a == Job { ..b, delays: a.delays }
+    and a.delays.size == b.delays.size
+    and every i, delay in a.delays { delay.setback == b.delays[i].setback }
+}

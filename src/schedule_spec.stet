@@ -9,17 +9,20 @@ import ./ripple { Baseline }
 import ./schedule { JobRow, Ripple, Schedule }
 
 pub spec fn shows(build: Build, user_id: Str, today: Day, shown: Schedule) -> Bool {
+  shows_dates(build, today, shown) and match (build.last_delay, shown.ripple) {
+    (some(baseline), some(spread)) => shows_ripple(build, user_id, today, baseline, spread)
+    (none, none) => true
+    else => false
+  }
+}
+
+pub spec fn shows_dates(build: Build, today: Day, shown: Schedule) -> Bool {
   visits = forecast(build.plan, today)
   shown.id == build.id
     and shown.today == today
     and shown.finish == finish(visits)
     and shown.jobs.size == build.plan.jobs.size
     and every i, job in build.plan.jobs { shows_job(job, visits[i], today, shown.jobs[i]) }
-    and match (build.last_delay, shown.ripple) {
-      (some(baseline), some(spread)) => shows_ripple(build, user_id, today, baseline, spread)
-      (none, none) => true
-      else => false
-    }
 }
 
 pub spec fn shows_job(job: Job, visit: Visit, today: Day, row: JobRow) -> Bool {
