@@ -1,109 +1,181 @@
-// Everyone does things to one build in any order. Whatever happens, each call has to work or be
-// refused in words, and what the homeowner is shown has to keep the brief's promises.
+// Two builds share a crew, and everyone does things to them in any order. Each step is tried by the
+// wrong person first. It then has to work or be refused just as model.tests says, and what the
+// homeowners are shown has to keep the brief's promises.
 import calls { Edit, Seen }
-import server/scenarios { wait }
-import ./account { signed_in }
-import ./bookings
+import server/scenarios { TestClient, wait }
+import ./account { joined, signed_in }
+import ./bookings { Proposal }
+import ./builds
 import ./delays
 import ./free_days
-import ./helpers { Hired, Project, booked_project }
+import ./helpers { Project, booked_project, enlist, job_for }
 import ./jobs { JobDetails }
 import ./main { play }
+import ./model { Act, Which, details_after, offers_of, setback_of }
 import ./plan { Link }
 import ./schedule { JobRow, Schedule }
 
-type Soon = Int where -2 <= it <= 12  // days from today
-type Few = Int where 1 <= it <= 3
-type Which = Int where 0 <= it <= 3
+type Site = cottage | sauna
+type Person = ann | bo | cal | fay | eli
 
-type Act =
-  | offer(Soon)
-  | withdraw(Soon)
-  | accept
-  | release
-  | start_late(Soon)
-  | lose(Soon)
-  | overrun(Few)
-  | take_back
-  | mark_done
-  | reopen
-  | resize(Few)
-  | follow(Which)
-  | reassign(Which)
-  | delete
-  | let_pass(Few)
+data Step { site: Site, job: Which, act: Act, meddler: Person }
 
-data Step { job: Which, act: Act }
-
-test "no run of steps breaks a promise" (steps: [Step; 30]) with scenarios {
+test "no run of steps breaks a promise" (steps: [Step; 40]) with scenarios {
   set_time_limit(5m)
-  play(() => {
-    var project = booked_project()
-    var before = project.schedule()
-    for step in steps {
-      if before.jobs.is_empty() { return }
-      job = copy before.jobs[step.job % before.jobs.size]
-      perform(project, before, job, step.act) catch refusal {
-        expect refusal.kind is :invalid | :not_found
-      }
+  play(() => run(steps))
+}
 
-      if step.act is :let_pass(_) { sign_in_again(edit project) }
-      after = project.schedule()
-      check_can_be_worked(after)
-      check_reservations(before, after, job.id, step.act)
-      before = after
+test "a day that's booked at one build stops being proposed at the other" with scenarios {
+  play(() => run([
+    Step { site: :cottage, job: 0, act: :start_late(2), meddler: :bo },
+    Step { site: each(Site.cottage, :sauna), job: 0, act: :accept, meddler: :ann },
+    Step { site: each(Site.cottage, :sauna), job: 0, act: :offer(2), meddler: :fay },
+  ]))
+}
+
+fn run(steps: [Step]) {
+  var projects = two_projects()
+  var before = projects.map(project => project.schedule())
+  for number, step in steps {
+    (here, there) = (Int(step.site), 1 - Int(step.site))
+    if before[here].jobs.is_empty() { continue }
+    job = copy before[here].jobs[step.job % before[here].jobs.size]
+    if step.act is :let_pass(count) {
+      wait(24h * count)
+      sign_in_again(edit projects)
     }
-  })
-}
 
-// A session lasts 30 days, and a run can take longer.
-fn sign_in_again(edit project: Project) {
-  project.ann = signed_in("ann")
-  project.cal.client = signed_in("cal")
-  project.fay.client = signed_in("fay")
-  project.eli.client = signed_in("eli")
-}
+    worked = step.act is not :let_pass(_) and take_step(projects, before, job, step, "Job {number}")
+    after = projects.map(project => project.schedule())
+    if worked {
+      model.check_outcome(before[here], after[here], job, step.act)
+      model.check_effect_elsewhere(before[there], after[there], job, step.act)
+    } else if step.act is not :let_pass(_) {
+      expect after == before
+    }
 
-fn worker_for(project: Project, job: JobRow) -> Hired {
-  copy ([project.cal, project.fay, project.eli].first_where(it => it.id == job.contractor.id)
-    else never)
-}
+    for i in 0..2 {
+      check_can_be_worked(after[i], after[1 - i])
+      check_reservations(before[i], after[i], job.id, step.act)
+    }
 
-fn perform(project: Project, build: Schedule, job: JobRow, act: Act) {
-  (ann, id, title, today) = (project.ann, project.id, job.details.title, build.today)
-  worker = worker_for(project, job)
-  match act {
-    :offer(offset) =>
-      worker.client.send(Server.free_days.set(id, worker.id, [today + offset], true))
-    :withdraw(offset) =>
-      worker.client.send(Server.free_days.set(id, worker.id, [today + offset], false))
-    :accept => worker.client.send(project.accepting(title))
-    :release => ann.send(Server.bookings.release(id, Seen.of(job.dates)))
-    :start_late(offset) => project.delay(title, :late_start(today + offset))
-    :lose(offset) => project.delay(title, :lost_days(today + offset, today + offset + 2))
-    :overrun(extra) => project.delay(title, :overrun(extra))
-    :take_back => ann.send(Server.delays.take_back(id, job.id, job.delays.first()?.id else ""))
-    :mark_done => ann.send(Server.bookings.mark_done(id, Seen.of(job.dates)))
-    :reopen => ann.send(Server.bookings.reopen(id, job.id))
-    :resize(length) => project.edit_job(title, it => { it.length = length })
-    :follow(other) => project.edit_job(title, it => {
-      it.links = [Link { job_id: build.jobs[other % build.jobs.size].id }]
-    })
-    :reassign(other) =>
-      project.edit_job(title, it => { it.contractor_id = build.crew[other % 3].id })
-    :delete => ann.send(Server.jobs.delete(id, Seen.of(job.dates)))
-    :let_pass(count) => wait(24h * count)
+    before = after
   }
 }
 
-// Each job follows what it waits for, and its contractor is free for it and for nothing else.
-fn check_can_be_worked(build: Schedule) {
+// Bo's sauna has the cottage's crew, who have offered it their spare days. Nothing is booked yet.
+fn two_projects() -> List<Project> {
+  (cottage, bo) = (booked_project(), joined("bo"))
+  id = bo.send(Server.builds.create("UTC", "Sauna"))
+  cal = enlist(bo, id, cottage.cal.client, "cal")
+  fay = enlist(bo, id, cottage.fay.client, "fay")
+  eli = enlist(bo, id, cottage.eli.client, "eli")
+  sauna = Project { id, ann: bo, cal, fay, eli }
+  sauna.offer(cal, [3, 4, 10])
+  sauna.offer(fay, [10, 11, 26, 29])
+  sauna.offer(eli, [23, 30])
+  base = sauna.add_job(job_for(cal, "Base"))
+  cabin = sauna.add_job(job_for(fay, "Cabin", after: [(base, 1)]))
+  _ = sauna.add_job(job_for(eli, "Heater", after: [(cabin, 0)]))
+  [cottage, sauna]
+}
+
+// A session lasts 30 days, and a run can take longer.
+fn sign_in_again(edit projects: List<Project>) {
+  (cal, fay, eli) = (signed_in("cal"), signed_in("fay"), signed_in("eli"))
+  (projects[0].ann, projects[1].ann) = (signed_in("ann"), signed_in("bo"))
+  for edit project in projects {
+    (project.cal.client, project.fay.client, project.eli.client) = (cal, fay, eli)
+  }
+}
+
+fn client_of(projects: [Project], person: Person) -> TestClient {
+  match person {
+    :ann => projects[0].ann
+    :bo => projects[1].ann
+    :cal => projects[0].cal.client
+    :fay => projects[0].fay.client
+    :eli => projects[0].eli.client
+  }
+}
+
+// Returns whether it worked. `title` is for a job that it adds.
+fn take_step(projects: [Project], before: [Schedule], job: JobRow, step: Step, title: Str) -> Bool {
+  (build, other) = (before[Int(step.site)], before[1 - Int(step.site)])
+  (homeowner, stranger) = if step.site is :cottage {
+    (Person.ann, Person.bo)
+  } else {
+    (Person.bo, Person.ann)
+  }
+
+  actor = if step.act is :offer(_) | :withdraw(_) | :accept {
+    Person.from_name(job.contractor.name) else never
+  } else {
+    homeowner
+  }
+
+  if step.meddler != actor {
+    // Anyone in the build may be told that a job is done, before they're told that it isn't theirs.
+    is_told_done = step.act is :accept and job.status is :done
+    expect perform(client_of(projects, step.meddler), build, job, step.act, title) fails e
+      and if step.meddler == stranger {
+        e.kind is :not_found
+      } else if is_told_done {
+        e.kind is :invalid
+      } else {
+        e.kind is :forbidden
+      }
+  }
+
+  is_allowed = model.is_allowed(build, other, job, step.act)
+  perform(client_of(projects, actor), build, job, step.act, title) catch refusal {
+    expect not is_allowed and refusal.kind is :invalid | :not_found
+    return false
+  }
+
+  expect is_allowed
+  true
+}
+
+fn perform(client: TestClient, build: Schedule, job: JobRow, act: Act, title: Str) {
+  (id, today, seen) = (build.id, build.today, Seen.of(job.dates))
+  match act {
+    :offer(offset) | :withdraw(offset) =>
+      client.send(Server.free_days.set(id, job.contractor.id, [today + offset], act is :offer(_)))
+    :accept => {
+      proposal = Proposal { job_id: job.id, title: job.details.title, days: job.days }
+      client.send(Server.bookings.accept(id, Seen.of(proposal)))
+    }
+    :release => client.send(Server.bookings.release(id, seen))
+    :start_late(_) | :lose(_) | :overrun(_) =>
+      client.send(Server.delays.record(id, seen, setback_of(act, today) else never, "Rain"))
+    :take_back => client.send(Server.delays.take_back(id, job.id, job.delays.first()?.id else ""))
+    :mark_done => client.send(Server.bookings.mark_done(id, seen))
+    :reopen => client.send(Server.bookings.reopen(id, job.id))
+    :resize(_) | :follow(_) | :reassign(_) | :annotate => {
+      change = Edit.of(job.details, details_after(build, job, act))
+      _ = client.send(Server.jobs.update(id, job.id, change))
+    }
+    :add(worker) => {
+      links = [Link { job_id: job.id }]
+      details = JobDetails { title, contractor_id: build.crew[worker % 3].id, links }
+      _ = client.send(Server.jobs.add(id, details))
+    }
+    :delete => client.send(Server.jobs.delete(id, seen))
+    :let_pass(_) => never
+  }
+}
+
+// Each job follows what it waits for, and its contractor is free for it and for nothing else, here
+// or at the other build.
+fn check_can_be_worked(build: Schedule, other: Schedule) {
   for job in build.jobs {
-    offered = build.crew.first_where(it => it.id == job.contractor.id)?.offered else never
+    offered = offers_of(build, job.contractor.name)
     others = build.jobs.filter(it => it.id != job.id and it.contractor.id == job.contractor.id)
     for day in job.days {
       expect offered.has(day) and (day >= build.today or job.dates.reserved.has(day))
       expect others.all(it => not it.days.has(day) and not it.dates.reserved.has(day))
+      expect not model.is_reserved(other, job.contractor.name, day)
       for link in job.details.links {
         earlier = build.jobs.first_where(it => it.id == link.job_id) else never
         expect earlier.days.last() is some(ended) and day > ended + link.wait
@@ -115,7 +187,11 @@ fn check_can_be_worked(build: Schedule) {
 // Only a step that's about a job's own booking changes what it has reserved.
 fn check_reservations(before: Schedule, after: Schedule, job_id: Str, act: Act) {
   for was in before.jobs {
-    now = after.jobs.first_where(it => it.id == was.id) else continue
+    now = after.jobs.first_where(it => it.id == was.id) else {
+      expect was.id == job_id and act is :delete
+      continue
+    }
+
     if now.dates.reserved == was.dates.reserved { continue }
     expect was.id == job_id
     if act is :accept {

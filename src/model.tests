@@ -1,0 +1,156 @@
+// What each step of changes.tests should do, worked out from NOTES.md and from what the homeowners
+// were shown before it. It calls none of the server's code. A contractor has one name at both builds.
+import ../share/days { Day }
+import ../share/setback { Setback }
+import ./jobs { JobDetails }
+import ./plan { Link }
+import ./schedule { JobRow, Schedule }
+
+pub type Soon = Int where -2 <= it <= 12  // days from today
+pub type Few = Int where 1 <= it <= 3
+pub type Which = Int where 0 <= it <= 5
+
+pub type Act =
+  | accept
+  | offer(Soon)
+  | withdraw(Soon)
+  | release
+  | start_late(Soon)
+  | lose(Soon)
+  | overrun(Few)
+  | take_back
+  | mark_done
+  | reopen
+  | resize(Few)
+  | follow(Which)
+  | reassign(Which)
+  | annotate
+  | add(Which)  // a job for this contractor, after the step's
+  | delete
+  | let_pass(Few)
+
+pub fn setback_of(act: Act, today: Day) -> Setback? {
+  match act {
+    :start_late(offset) => :late_start(today + offset)
+    :lose(offset) => :lost_days(today + offset, today + offset + 2)
+    :overrun(extra) => :overrun(extra)
+    else => none
+  }
+}
+
+pub fn details_after(build: Schedule, job: JobRow, act: Act) -> JobDetails {
+  var details = copy job.details
+  match act {
+    :resize(length) => details.length = length
+    :follow(other) => details.links = [Link { job_id: build.jobs[other % build.jobs.size].id }]
+    :reassign(other) => details.contractor_id = build.crew[other % 3].id
+    :annotate => details.note += "!"
+    else => {}
+  }
+
+  details
+}
+
+pub fn row(build: Schedule, id: Str) -> JobRow {
+  copy (build.jobs.first_where(job => job.id == id) else panic("there's no such job"))
+}
+
+pub fn offers_of(build: Schedule, name: Str) -> List<Day> {
+  build.crew.first_where(it => it.name == name)?.offered else panic("they aren't in the crew")
+}
+
+pub fn is_reserved(build: Schedule, name: Str, day: Day) -> Bool {
+  build.jobs.any(job => job.contractor.name == name and job.dates.reserved.has(day))
+}
+
+fn is_or_follows(build: Schedule, id: Str, first_id: Str) -> Bool {
+  id == first_id or row(build, id).details.links.any(link => is_or_follows(build, link.job_id, first_id))
+}
+
+// Whether the step works when the right person takes it.
+pub fn is_allowed(build: Schedule, other: Schedule, job: JobRow, act: Act) -> Bool {
+  (name, today, is_open) = (job.contractor.name, build.today, job.status is not :done)
+  wanted = details_after(build, job, act)
+  match act {
+    :offer(offset) => offset >= 0 and not is_reserved(other, name, today + offset)
+    :withdraw(offset) => not is_reserved(build, name, today + offset)
+    :accept => job.status is :proposed | :booked
+    :release => not job.releasable.is_empty()
+    :start_late(offset) => is_open and job.delays.size < 20 and offset >= 0
+    :lose(_) | :overrun(_) => is_open and job.delays.size < 20
+    :take_back => is_open and not job.delays.is_empty()
+    :mark_done => job.status is :booked and job.days[0] <= today
+      and job.details.links.all(link => row(build, link.job_id).status is :done)
+    :reopen => is_open or not build.jobs.any(later => {
+      later.status is :done and later.details.links.any(link => link.job_id == job.id)
+    })
+    :follow(_) => is_open and not is_or_follows(build, wanted.links[0].job_id, job.id)
+    :reassign(_) => is_open and (wanted == job.details or job.releasable.is_empty())
+    :resize(_) | :annotate | :delete => is_open
+    :add(_) | :let_pass(_) => true
+  }
+}
+
+// Checks all that a step which worked should have done to its own build.
+pub fn check_outcome(before: Schedule, after: Schedule, job: JobRow, act: Act) {
+  check_offers(before, after, (name, day, was_offered) => match act {
+    :offer(offset) | :withdraw(offset) if name == job.contractor.name and day == before.today + offset => act is :offer(_)
+    else => was_offered
+  })
+
+  growth = match act { :add(_) => 1; :delete => -1; else => 0 }
+  expect after.jobs.size == before.jobs.size + growth
+  if act is :delete {
+    check_links_passed_on(before, after, job)
+    return
+  }
+
+  now = row(after, job.id)
+  expect now.details == details_after(before, job, act)
+  expect now.dates.reserved == reserved_after(job, now, act, before.today)
+  expect (now.status is :done) == (act is :mark_done or (job.status is :done and act is not :reopen))
+  kept = job.delays[if act is :take_back { 1 } else { 0 }..].map(it => it.setback)
+  added: List<Setback> = if setback_of(act, before.today) is some(setback) { [setback] } else { [] }
+  expect now.delays.map(it => it.setback) == kept + added
+}
+
+fn reserved_after(was: JobRow, now: JobRow, act: Act, today: Day) -> List<Day> {
+  held = was.dates.reserved
+  if act is :accept { return was.days }
+  if act is :release { return held.filter(day => not was.releasable.has(day)) }
+  if act is :mark_done { return held.filter(day => day <= today) }
+  if now.contractor.id != was.contractor.id { return [] }
+  if now.days_needed < was.days_needed and now.status is :booked { held[..now.days_needed] } else { held }
+}
+
+fn check_links_passed_on(before: Schedule, after: Schedule, gone: JobRow) {
+  for later in after.jobs {
+    for first in after.jobs {
+      expect is_or_follows(after, later.id, first.id) == is_or_follows(before, later.id, first.id)
+    }
+  }
+
+  expect after.jobs.map(it => it.id) == before.jobs.map(it => it.id).filter(id => id != gone.id)
+}
+
+// Accepting days at one build withdraws them from the other. No other step touches that one.
+pub fn check_effect_elsewhere(before: Schedule, after: Schedule, job: JobRow, act: Act) {
+  if act is not :accept {
+    expect after == before
+    return
+  }
+
+  check_offers(before, after, (name, day, was_offered) => {
+    was_offered and not (name == job.contractor.name and job.days.has(day))
+  })
+}
+
+// Days that have passed unused are left out, since they may be dropped.
+fn check_offers(before: Schedule, after: Schedule, should_be_offered: fn(Str, Day, Bool) -> Bool) {
+  for member in before.crew {
+    now = offers_of(after, member.name)
+    for day in before.today..before.today + 60 {
+      expect now.has(day) == should_be_offered(member.name, day, member.offered.has(day))
+    }
+  }
+}
