@@ -11,7 +11,7 @@ import ./free_days
 import ./helpers { Project, booked_project, enlist, job_for }
 import ./jobs { JobDetails }
 import ./main { play }
-import ./model { Act, Which, details_after, offers_of, setback_of }
+import ./model { Act, Latest, Which, details_after, favor_days, offers_of, setback_of }
 import ./plan { Link }
 import ./schedule { JobRow, Schedule }
 
@@ -33,34 +33,73 @@ test "a day that's booked at one build stops being proposed at the other" with s
   ]))
 }
 
+test "the finish is as promised once a contractor offers the day that was asked for"
+    with scenarios {
+  play(() => run([
+    Step { site: :cottage, job: 1, act: :start_late(9), meddler: :fay },
+    Step { site: :cottage, job: 0, act: :grant_favor, meddler: :ann },
+  ]))
+}
+
 fn run(steps: [Step]) {
   var projects = two_projects()
   var before = projects.map(project => project.schedule())
+  var latest: List<Latest?> = [none, none]
   for number, step in steps {
     (here, there) = (Int(step.site), 1 - Int(step.site))
     if before[here].jobs.is_empty() { continue }
-    job = copy before[here].jobs[step.job % before[here].jobs.size]
+    job = job_of(before[here], step)
     if step.act is :let_pass(count) {
       wait(24h * count)
       sign_in_again(edit projects)
     }
+
+    preview = setback_of(step.act, before[here].today).map(setback => {
+      projects[here].ann.send(Server.delays.preview(before[here].id, job.id, setback))
+    })
 
     worked = step.act is not :let_pass(_) and take_step(projects, before, job, step, "Job {number}")
     after = projects.map(project => project.schedule())
     if worked {
       model.check_outcome(before[here], after[here], job, step.act)
       model.check_effect_elsewhere(before[there], after[there], job, step.act)
+      latest[here] = model.latest_after(latest[here], before[here], job, step.act)
     } else if step.act is not :let_pass(_) {
       expect after == before
     }
 
+    if preview is some(:shown(tried)) {
+      expect worked and unlabeled(tried) == unlabeled(after[here])
+    }
+
+    if preview is some(:refused(_)) { expect not worked }
     for i in 0..2 {
+      model.check_spread(after[i], latest[i])
       check_can_be_worked(after[i], after[1 - i])
       check_reservations(before[i], after[i], job.id, step.act)
     }
 
     before = after
   }
+}
+
+fn job_of(build: Schedule, step: Step) -> JobRow {
+  if step.act is :grant_favor and build.ripple?.biggest_jump is some(shift) {
+    return model.row(build, shift.job_id)
+  }
+
+  copy build.jobs[step.job % build.jobs.size]
+}
+
+// A preview's delay has no id or reason yet.
+fn unlabeled(build: Schedule) -> Schedule {
+  var plain = copy build
+  if edit plain.ripple is some(spread) { (spread.delay.id, spread.delay.reason) = ("", "") }
+  for edit job in plain.jobs {
+    for edit delay in job.delays { (delay.id, delay.reason) = ("", "") }
+  }
+
+  plain
 }
 
 // Bo's sauna has the cottage's crew, who have offered it their spare days. Nothing is booked yet.
@@ -108,7 +147,7 @@ fn take_step(projects: [Project], before: [Schedule], job: JobRow, step: Step, t
     (Person.bo, Person.ann)
   }
 
-  actor = if step.act is :offer(_) | :withdraw(_) | :accept {
+  actor = if step.act is :offer(_) | :withdraw(_) | :accept | :grant_favor {
     Person.from_name(job.contractor.name) else never
   } else {
     homeowner
@@ -162,6 +201,9 @@ fn perform(client: TestClient, build: Schedule, job: JobRow, act: Act, title: St
       _ = client.send(Server.jobs.add(id, details))
     }
     :delete => client.send(Server.jobs.delete(id, seen))
+    :dismiss => client.send(Server.delays.dismiss(id, build.ripple?.delay.id else ""))
+    :grant_favor =>
+      client.send(Server.free_days.set(id, job.contractor.id, favor_days(build), true))
     :let_pass(_) => never
   }
 }

@@ -4,6 +4,7 @@ import ../share/days { Day }
 import ../share/setback { Setback }
 import ./jobs { JobDetails }
 import ./plan { Link }
+import ./ripple { Shift }
 import ./schedule { JobRow, Schedule }
 
 pub type Soon = Int where -2 <= it <= 12  // days from today
@@ -27,6 +28,8 @@ pub type Act =
   | annotate
   | add(Which)  // a job for this contractor, after the step's
   | delete
+  | dismiss
+  | grant_favor  // Its contractor offers the days that the homeowner is told to ask for.
   | let_pass(Few)
 
 pub fn setback_of(act: Act, today: Day) -> Setback? {
@@ -63,6 +66,8 @@ pub fn is_reserved(build: Schedule, name: Str, day: Day) -> Bool {
   build.jobs.any(job => job.contractor.name == name and job.dates.reserved.has(day))
 }
 
+pub fn favor_days(build: Schedule) -> List<Day> { build.ripple?.favor?.days else [] }
+
 fn is_or_follows(build: Schedule, id: Str, first_id: Str) -> Bool {
   id == first_id or row(build, id).details.links.any(link => is_or_follows(build, link.job_id, first_id))
 }
@@ -87,7 +92,8 @@ pub fn is_allowed(build: Schedule, other: Schedule, job: JobRow, act: Act) -> Bo
     :follow(_) => is_open and not is_or_follows(build, wanted.links[0].job_id, job.id)
     :reassign(_) => is_open and (wanted == job.details or job.releasable.is_empty())
     :resize(_) | :annotate | :delete => is_open
-    :add(_) | :let_pass(_) => true
+    :grant_favor => favor_days(build).all(day => not is_reserved(other, name, day))
+    :add(_) | :dismiss | :let_pass(_) => true
   }
 }
 
@@ -95,8 +101,11 @@ pub fn is_allowed(build: Schedule, other: Schedule, job: JobRow, act: Act) -> Bo
 pub fn check_outcome(before: Schedule, after: Schedule, job: JobRow, act: Act) {
   check_offers(before, after, (name, day, was_offered) => match act {
     :offer(offset) | :withdraw(offset) if name == job.contractor.name and day == before.today + offset => act is :offer(_)
+    :grant_favor => was_offered or (name == job.contractor.name and favor_days(before).has(day))
     else => was_offered
   })
+
+  if act is :grant_favor and before.ripple?.favor is some(favor) { expect after.finish == favor.finish }
 
   growth = match act { :add(_) => 1; :delete => -1; else => 0 }
   expect after.jobs.size == before.jobs.size + growth
@@ -153,4 +162,69 @@ fn check_offers(before: Schedule, after: Schedule, should_be_offered: fn(Str, Da
       expect now.has(day) == should_be_offered(member.name, day, member.offered.has(day))
     }
   }
+}
+
+// ## The spread of a delay
+
+// The delay whose spread is being shown, and the build just before it was recorded.
+pub data Latest { job_id: Text, setback: Setback, was: Schedule }
+
+pub fn latest_after(latest: Latest?, before: Schedule, job: JobRow, act: Act) -> Latest? {
+  if setback_of(act, before.today) is some(setback) { return Latest { job_id: job.id, setback, was: before } }
+  is_replanned = act is not :annotate and details_after(before, job, act) != job.details
+  if is_replanned or act is :dismiss | :take_back | :add(_) | :delete { none } else { latest }
+}
+
+pub fn check_spread(build: Schedule, latest: Latest?) {
+  expect (build.ripple is none) == (latest is none)
+  (some(spread), some(delay)) = (build.ripple, latest) else return
+  expect spread.job_id == delay.job_id and spread.delay.setback == delay.setback
+  expect spread.finish_was == delay.was.finish
+  expect spread.shifts == build.jobs.filter_map(job => shift_of(build, job, delay))
+
+  // The sort is stable, so a tie goes to the job that's higher in the list.
+  ranked = spread.shifts.filter(it => it.slip > it.arrived).sorted_by(it => (not it.holds_up_finish, it.arrived - it.slip))
+  expect spread.biggest_jump == ranked.first()
+
+  favor = spread.favor else return
+  asked = row(build, spread.biggest_jump?.job_id else never).contractor.name
+  expect not favor.days.is_empty() and build.finish is some(finish) and favor.finish < finish
+  for day in favor.days {
+    expect day >= build.today and days.weekday_name(day) is not "Sat" | "Sun"
+    expect not offers_of(build, asked).has(day)
+  }
+}
+
+fn shift_of(build: Schedule, job: JobRow, delay: Latest) -> Shift? {
+  was = row(delay.was, job.id).days
+  if was.is_empty() or was == job.days { return none }
+  arrived = if job.id == delay.job_id {
+    match delay.setback {
+      :late_start(earliest) => max(0, Int(earliest) - was[0])
+      :lost_days(first, last) => Int(last) + 1 - (was.first_where(day => first <= day <= last) else (last + 1))
+      :overrun(extra) => extra
+    }
+  } else {
+    max(0, (could_start(build, job) else 0) - (could_start(delay.was, row(delay.was, job.id)) else 0))
+  }
+
+  slip = if job.days.last() is some(end) { Int(end) - was[was.size - 1] } else { 0 }
+  Shift { job_id: job.id, was, now: job.days, arrived, slip, holds_up_finish: holds_up_finish(build, job) }
+}
+
+// The first day after the wait for this link. It's none if that job has no dates.
+fn clears_on(build: Schedule, link: Link) -> Int? { Int(try row(build, link.job_id).days.last()) + link.wait + 1 }
+
+fn could_start(build: Schedule, job: JobRow) -> Int? {
+  var first = 0
+  for link in job.details.links { first = max(first, try clears_on(build, link)) }
+
+  first
+}
+
+fn holds_up_finish(build: Schedule, job: JobRow) -> Bool {
+  finish = build.finish else return false
+  job.days.has(finish) or build.jobs.any(later => later.details.links.any(link => {
+    link.job_id == job.id and clears_on(build, link) == could_start(build, later) and holds_up_finish(build, later)
+  }))
 }
