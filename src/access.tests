@@ -5,14 +5,17 @@ import server/two_worlds
 import ../share/days { date_of, march }
 import ./account { joined, signed_in }
 import ./crew { ContractorDetails }
-import ./helpers { Project, booked_project, contact, enlist, hire, job_for }
-import ./jobs { JobDates }
+import ./helpers { Hired, Project, booked_project, contact, enlist, hire, job_for }
+import ./jobs { JobDates, JobDetails }
 import ./main { play }
 import ./people { invited }
 import ./builds
-import ./schedule
+import ./schedule { Schedule }
 import ./history
-import ./bookings
+import ./bookings { Proposal }
+import ./delays
+import ./free_days
+import ./plan { Label }
 
 // This fails if a user can see or change what's another's, or use what's only for staff. It finds
 // each export by itself, so it also covers those that are added later.
@@ -25,12 +28,12 @@ test "each route keeps users apart" with scenarios {
 }
 
 test "the other contractors can't tell which spare days one has, or his number" with scenarios {
-  set_time_limit(5m)
+  set_time_limit(10m)
   two_worlds.run(play, worlds => {
     project = booked_project()
     Project { id, ann, cal, fay, .. } = project
     project.delay("Framing", :late_start(march(10)))
-    details = contact("cal", "Concrete")
+    (details, known) = (contact("cal", "Concrete"), project.schedule())
     _ = worlds.secretly(owner: ann, outsiders: [copy fay.client, anonymous()], () => {
       project.offer(cal, [17])
       ann.post_call(Server.crew.update(id, cal.id, Edit.of(details, ContractorDetails {
@@ -38,7 +41,86 @@ test "the other contractors can't tell which spare days one has, or his number" 
         phone: "555 0101",
       })))
     })
+
+    try_each_write(fay.client, known)
+    _ = invited("dee")  // She sets her password by a mailed link, which can't be made up either.
   })
+}
+
+test "neither the admin nor someone who's only invited can tell how a build is going"
+    with scenarios {
+  set_time_limit(10m)
+  two_worlds.run(play, except: ["POST /_calls/crew/answer"], worlds => {
+    (ann, (dee, _)) = (joined("ann"), invited("dee"))
+    project = own_work(ann, "ann")
+    _ = ann.send(Server.crew.invite(project.id, contact("dee", "Roofer")))
+    (known, outsiders) = (project.schedule(), [dee, signed_in("admin")])
+    _ = worlds.secretly(owner: ann, outsiders: outsiders, () => {
+      _ = project.add_job(job_for(project.cal, "Vault"))
+      ann.post_call(Server.delays.record(project.id, project.seen("Base"), :overrun(1), "Bankrupt"))
+    })
+
+    for outsider in outsiders { try_each_write(outsider, known) }
+  })
+}
+
+// A build whose homeowner has booked its one job for themselves, starting today.
+fn own_work(homeowner: TestClient, name: Label) -> Project {
+  id = homeowner.send(Server.builds.create("UTC", "Sauna"))
+  worker = Hired {
+    client: homeowner,
+    id: homeowner.send(Server.crew.invite(id, contact(name, "Concrete"))),
+  }
+
+  project = Project { id, ann: homeowner, cal: worker, fay: worker, eli: worker }
+  project.offer(worker, [1, 15])
+  _ = project.book(worker, job_for(worker, "Base"))
+  project
+}
+
+// two_worlds can't make up arguments that have to agree, such as a job's id and its dates. So this
+// sends each such call about each job and contractor. It's `known` from before the secret, so that
+// the calls are the same in both worlds.
+fn try_each_write(outsider: TestClient, known: Schedule) {
+  id = known.id
+  for job in known.jobs {
+    (seen, proposal) =
+      (Seen.of(job.dates), Proposal { job_id: job.id, title: job.details.title, days: job.days })
+    _ = outsider.post_call(Server.delays.preview(id, job.id, :late_start(march(12))))
+    _ = outsider.post_call(Server.jobs.add(id, job.details))
+    _ = outsider.post_call(Server.jobs.update(id, job.id, Edit.of(job.details, JobDetails {
+      ..job.details,
+      length: 3,
+    })))
+
+    for call in [
+      Server.delays.record(id, seen, :late_start(march(12)), ""),
+      Server.delays.take_back(id, job.id, job.delays.first()?.id else ""),
+      Server.bookings.accept(id, Seen.of(proposal)),
+      Server.bookings.release(id, seen),
+      Server.bookings.mark_done(id, seen),
+      Server.bookings.reopen(id, job.id),
+      Server.jobs.delete(id, seen),
+    ] {
+      _ = outsider.post_call(call)
+    }
+  }
+
+  for member in known.crew {
+    details = member.details else never
+    _ = outsider.post_call(Server.crew.invite(id, details))
+    _ = outsider.post_call(Server.crew.update(id, member.id, Edit.of(details, details)))
+    for call in [
+      Server.free_days.set(id, member.id, [march(17)], true),
+      Server.free_days.set(id, member.id, [march(17)], false),
+      Server.crew.leave(id, member.id),
+      Server.crew.remove(id, member.id),
+    ] {
+      _ = outsider.post_call(call)
+    }
+  }
+
+  _ = outsider.post_call(Server.builds.delete(id, Seen.of(known.jobs.map(job => job.dates))))
 }
 
 test "the site's admin can't see a build" with scenarios {
@@ -57,12 +139,20 @@ test "only staff can tell what a member's email address is" with scenarios {
   set_time_limit(5m)
   two_worlds.run(play, worlds => {
     (admin, (bo, _)) = (signed_in("admin"), invited("bo"))
+    sauna = own_work(bo, "bo")
     _ = worlds.secretly_either(
       owner: admin,
       outsiders: [bo, anonymous()],
       () => admin.post_call(Server.people.invite("Ann", "ann@example.com", :member)),
       () => admin.post_call(Server.people.invite("Ann", "amy@example.com", :member)),
     )
+
+    // Inviting an address to his crew mustn't tell him whether it has an account.
+    for name in ["ann", "amy"] {
+      _ = bo.send(Server.crew.invite(sauna.id, contact(name, "Roofer")))
+    }
+
+    try_each_write(bo, sauna.schedule())
   })
 }
 
