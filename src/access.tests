@@ -90,17 +90,17 @@ fn try_each_write(outsider: TestClient, known: Schedule) {
     _ = outsider.post_call(Server.jobs.add(id, job.details))
     _ = outsider.post_call(Server.jobs.update(id, job.id, Edit.of(job.details, JobDetails {
       ..job.details,
-      length: 3,
+      note: "Changed",
     })))
 
     for call in [
-      Server.delays.record(id, seen, :late_start(march(12)), ""),
-      Server.delays.take_back(id, job.id, job.delays.first()?.id else ""),
-      Server.bookings.accept(id, Seen.of(proposal)),
-      Server.bookings.release(id, seen),
       Server.bookings.mark_done(id, seen),
       Server.bookings.reopen(id, job.id),
+      Server.delays.record(id, seen, :late_start(march(12)), ""),
+      Server.delays.take_back(id, job.id, job.delays.first()?.id else ""),
+      Server.bookings.release(id, seen),
       Server.jobs.delete(id, seen),
+      Server.bookings.accept(id, Seen.of(proposal)),
     ] {
       _ = outsider.post_call(call)
     }
@@ -120,7 +120,9 @@ fn try_each_write(outsider: TestClient, known: Schedule) {
     }
   }
 
-  _ = outsider.post_call(Server.builds.delete(id, Seen.of(known.jobs.map(job => job.dates))))
+  // Some of those may have worked, and changed the dates.
+  latest = outsider.send(Server.schedule.get(id)) catch _ { known }
+  _ = outsider.post_call(Server.builds.delete(id, Seen.of(latest.jobs.map(job => job.dates))))
 }
 
 test "the site's admin can't see a build" with scenarios {
