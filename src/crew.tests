@@ -74,6 +74,18 @@ test "a contractor can't change the crew, and loses the build when they're remov
   })
 }
 
+test "a build has up to 30 contractors, and removing one makes room" {
+  play(() => {
+    ann = joined("ann")
+    id = new_build(ann)
+    ids = List.filled_by(30, i => ann.send(Server.crew.invite(id, contact("crew{i}", "Roofer"))))
+    one_more = Server.crew.invite(id, contact("cal", "Concrete"))
+    expect ann.send(one_more) fails e and e.message == "A build can have up to 30 contractors."
+    ann.send(Server.crew.remove(id, ids[0]))
+    _ = ann.send(one_more)
+  })
+}
+
 test "someone who declined can be invited again" {
   play(() => {
     (ann, cal) = (joined("ann"), joined("cal"))

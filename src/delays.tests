@@ -102,6 +102,15 @@ test "a delay's dates have to make sense" {
   })
 }
 
+test "a job has up to 20 delays" {
+  play(() => {
+    project = booked_project()
+    for _ in 0..20 { project.delay("Slab", :overrun(1)) }
+    expect project.delay("Slab", :overrun(1)) fails e
+      and e.message == "A job can have up to 20 delays."
+  })
+}
+
 test "a contractor can't try, record, dismiss or take back a delay" {
   play(() => {
     project = booked_project()

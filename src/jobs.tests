@@ -39,6 +39,15 @@ test "a job needs someone in the crew, and a date within a year" {
   })
 }
 
+test "a build has up to 60 jobs" {
+  play(() => {
+    project = staffed_project()
+    for number in 1..=60 { _ = project.add_job(job_for(project.cal, "Job {number}")) }
+    expect project.add_job(job_for(project.cal, "One more")) fails e
+      and e.message == "A build can have up to 60 jobs."
+  })
+}
+
 test "a contractor isn't removed while they have a job to do" {
   play(() => {
     project = staffed_project()
