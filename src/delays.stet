@@ -140,7 +140,7 @@ pub fn with_delay(build: Build, job: Job, delay: Delay, today: Day) -> Build {
 }
 
 pub spec fn can_be_delayed(build: Build, job_id: Str, setback: Setback, today: Day) -> Bool {
-  build.plan.job(job_id) is some(job)
+  build.plan.jobs.first_where(it => it.id == job_id) is some(job)
     and not job.is_done
     and job.delays.size < 20
     and match setback {

@@ -5,7 +5,7 @@ import ../share/days { Day }
 import ./forecast { Visit }
 import ./plan { Job, Plan }
 
-const first_day_of_all = -719_528
+pub const first_day_of_all = -719_528
 
 // The job's own length, and the extra days of each overrun.
 pub spec fn days_to_work(job: Job) -> Int {

@@ -1,5 +1,6 @@
 // What each step of changes.tests should do, worked out from NOTES.md and from what the homeowners
-// were shown before it. It calls none of the server's code. A contractor has one name at both builds.
+// were shown before it. It calls none of the server's code. A contractor has one name at both
+// builds.
 import ../share/days { Day }
 import ../share/setback { Setback }
 import ./jobs { JobDetails }
@@ -69,7 +70,8 @@ pub fn is_reserved(build: Schedule, name: Str, day: Day) -> Bool {
 pub fn favor_days(build: Schedule) -> List<Day> { build.ripple?.favor?.days else [] }
 
 fn is_or_follows(build: Schedule, id: Str, first_id: Str) -> Bool {
-  id == first_id or row(build, id).details.links.any(link => is_or_follows(build, link.job_id, first_id))
+  id == first_id
+    or row(build, id).details.links.any(link => is_or_follows(build, link.job_id, first_id))
 }
 
 // Whether the step works when the right person takes it.
@@ -84,7 +86,8 @@ pub fn is_allowed(build: Schedule, other: Schedule, job: JobRow, act: Act) -> Bo
     :start_late(offset) => is_open and job.delays.size < 20 and offset >= 0
     :lose(_) | :overrun(_) => is_open and job.delays.size < 20
     :take_back => is_open and not job.delays.is_empty()
-    :mark_done => job.status is :booked and job.days[0] <= today
+    :mark_done => job.status is :booked
+      and job.days[0] <= today
       and job.details.links.all(link => row(build, link.job_id).status is :done)
     :reopen => is_open or not build.jobs.any(later => {
       later.status is :done and later.details.links.any(link => link.job_id == job.id)
@@ -100,14 +103,22 @@ pub fn is_allowed(build: Schedule, other: Schedule, job: JobRow, act: Act) -> Bo
 // Checks all that a step which worked should have done to its own build.
 pub fn check_outcome(before: Schedule, after: Schedule, job: JobRow, act: Act) {
   check_offers(before, after, (name, day, was_offered) => match act {
-    :offer(offset) | :withdraw(offset) if name == job.contractor.name and day == before.today + offset => act is :offer(_)
+    :offer(offset) | :withdraw(offset)
+      if name == job.contractor.name and day == before.today + offset => act is :offer(_)
     :grant_favor => was_offered or (name == job.contractor.name and favor_days(before).has(day))
     else => was_offered
   })
 
-  if act is :grant_favor and before.ripple?.favor is some(favor) { expect after.finish == favor.finish }
+  if act is :grant_favor and before.ripple?.favor is some(favor) {
+    expect after.finish == favor.finish
+  }
 
-  growth = match act { :add(_) => 1; :delete => -1; else => 0 }
+  growth = match act {
+    :add(_) => 1
+    :delete => -1
+    else => 0
+  }
+
   expect after.jobs.size == before.jobs.size + growth
   if act is :delete {
     check_links_passed_on(before, after, job)
@@ -117,7 +128,8 @@ pub fn check_outcome(before: Schedule, after: Schedule, job: JobRow, act: Act) {
   now = row(after, job.id)
   expect now.details == details_after(before, job, act)
   expect now.dates.reserved == reserved_after(job, now, act, before.today)
-  expect (now.status is :done) == (act is :mark_done or (job.status is :done and act is not :reopen))
+  expect (now.status is :done)
+    == (act is :mark_done or (job.status is :done and act is not :reopen))
   kept = job.delays[if act is :take_back { 1 } else { 0 }..].map(it => it.setback)
   added: List<Setback> = if setback_of(act, before.today) is some(setback) { [setback] } else { [] }
   expect now.delays.map(it => it.setback) == kept + added
@@ -129,7 +141,11 @@ fn reserved_after(was: JobRow, now: JobRow, act: Act, today: Day) -> List<Day> {
   if act is :release { return held.filter(day => not was.releasable.has(day)) }
   if act is :mark_done { return held.filter(day => day <= today) }
   if now.contractor.id != was.contractor.id { return [] }
-  if now.days_needed < was.days_needed and now.status is :booked { held[..now.days_needed] } else { held }
+  if now.days_needed < was.days_needed and now.status is :booked {
+    held[..now.days_needed]
+  } else {
+    held
+  }
 }
 
 fn check_links_passed_on(before: Schedule, after: Schedule, gone: JobRow) {
@@ -170,7 +186,10 @@ fn check_offers(before: Schedule, after: Schedule, should_be_offered: fn(Str, Da
 pub data Latest { job_id: Text, setback: Setback, was: Schedule }
 
 pub fn latest_after(latest: Latest?, before: Schedule, job: JobRow, act: Act) -> Latest? {
-  if setback_of(act, before.today) is some(setback) { return Latest { job_id: job.id, setback, was: before } }
+  if setback_of(act, before.today) is some(setback) {
+    return Latest { job_id: job.id, setback, was: before }
+  }
+
   is_replanned = act is not :annotate and details_after(before, job, act) != job.details
   if is_replanned or act is :dismiss | :take_back | :add(_) | :delete { none } else { latest }
 }
@@ -183,7 +202,9 @@ pub fn check_spread(build: Schedule, latest: Latest?) {
   expect spread.shifts == build.jobs.filter_map(job => shift_of(build, job, delay))
 
   // The sort is stable, so a tie goes to the job that's higher in the list.
-  ranked = spread.shifts.filter(it => it.slip > it.arrived).sorted_by(it => (not it.holds_up_finish, it.arrived - it.slip))
+  ranked = spread.shifts
+    .filter(it => it.slip > it.arrived)
+    .sorted_by(it => (not it.holds_up_finish, it.arrived - it.slip))
   expect spread.biggest_jump == ranked.first()
 
   favor = spread.favor else return
@@ -201,19 +222,32 @@ fn shift_of(build: Schedule, job: JobRow, delay: Latest) -> Shift? {
   arrived = if job.id == delay.job_id {
     match delay.setback {
       :late_start(earliest) => max(0, Int(earliest) - was[0])
-      :lost_days(first, last) => Int(last) + 1 - (was.first_where(day => first <= day <= last) else (last + 1))
+      :lost_days(first, last) =>
+        Int(last) + 1 - (was.first_where(day => first <= day <= last) else (last + 1))
       :overrun(extra) => extra
     }
   } else {
-    max(0, (could_start(build, job) else 0) - (could_start(delay.was, row(delay.was, job.id)) else 0))
+    max(
+      0,
+      (could_start(build, job) else 0) - (could_start(delay.was, row(delay.was, job.id)) else 0),
+    )
   }
 
   slip = if job.days.last() is some(end) { Int(end) - was[was.size - 1] } else { 0 }
-  Shift { job_id: job.id, was, now: job.days, arrived, slip, holds_up_finish: holds_up_finish(build, job) }
+  Shift {
+    job_id: job.id,
+    was,
+    now: job.days,
+    arrived,
+    slip,
+    holds_up_finish: holds_up_finish(build, job),
+  }
 }
 
 // The first day after the wait for this link. It's none if that job has no dates.
-fn clears_on(build: Schedule, link: Link) -> Int? { Int(try row(build, link.job_id).days.last()) + link.wait + 1 }
+fn clears_on(build: Schedule, link: Link) -> Int? {
+  Int(try row(build, link.job_id).days.last()) + link.wait + 1
+}
 
 fn could_start(build: Schedule, job: JobRow) -> Int? {
   var first = 0
@@ -225,6 +259,8 @@ fn could_start(build: Schedule, job: JobRow) -> Int? {
 fn holds_up_finish(build: Schedule, job: JobRow) -> Bool {
   finish = build.finish else return false
   job.days.has(finish) or build.jobs.any(later => later.details.links.any(link => {
-    link.job_id == job.id and clears_on(build, link) == could_start(build, later) and holds_up_finish(build, later)
+    link.job_id == job.id
+      and clears_on(build, link) == could_start(build, later)
+      and holds_up_finish(build, later)
   }))
 }

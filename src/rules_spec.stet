@@ -1,5 +1,6 @@
 // What one save may do to a build, written for the prover. Whoever calls `State.put_build` has to
-// prove it. rules.stet and consent.stet check the same on every save, and share no code with this.
+// prove it. rules.stet and consent.stet check the same on every save. All that this shares with
+// them or with the mutations is `forecast`, which has claims of its own, and `Build.today`.
 import ../share/days { Day }
 import ./build { Build }
 import ./forecast { forecast }

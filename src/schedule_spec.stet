@@ -3,7 +3,7 @@
 import ../share/days { Day }
 import ./build { Build }
 import ./forecast { Visit, finish, forecast }
-import ./forecast_spec { days_to_work, was_worked }
+import ./forecast_spec { days_to_work, first_day_of_all, was_worked }
 import ./plan { Job }
 import ./ripple { Baseline }
 import ./schedule { JobRow, Ripple, Schedule }
@@ -34,7 +34,8 @@ pub spec fn shows_job(job: Job, visit: Visit, today: Day, row: JobRow) -> Bool {
     and row.dates.reserved == job.reserved
     and row.days_needed == days_to_work(job)
     and row.delays == job.delays
-    and (if row.ready is some(ready) { visit.ready == Int(ready) })
+    and row.ready
+      == (if visit.ready is some(day) and day > first_day_of_all { Day.of(day) } else { none })
     and every day: Day {
       row.releasable.has(day)
         == (job.reserved.has(day) and not job.is_done and not was_worked(job, visit, today, day))
