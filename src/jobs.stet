@@ -81,8 +81,11 @@ export mutation update(
   spec edited = build.plan
   build.plan.jobs = ordering.ordered(build.plan.jobs)
     else fail calls.invalid("That would make “{details.title}” wait for itself.")
+
+  // Putting the jobs in order changes none of them, which `changes.save` needs to know.
   prove every it in edited.jobs { build.plan.jobs.has(it) }
   prove every it in build.plan.jobs { edited.jobs.has(it) }
+
   reserving.free_spare_days(edit build.plan, job, today)
   changes.save(user, edit db, edit tx, build, "edited “{details.title}”")
   details

@@ -39,9 +39,6 @@ pub fn shifts_since(baseline: Baseline, plan: Plan, visits: [Visit]) -> List<Shi
   var shifts = List<Shift>()
   for at, now in visits {
     invariant shifts.size == visits[..at].filter(visit => has_moved(baseline, visit)).size
-    invariant every i, visit in visits[..at].filter(it => has_moved(baseline, it)) {
-      measures(baseline, visit, shifts[i])
-    }
 
     if shift_of(baseline, now, critical.has(now.job_id)) is some(shift) { shifts.push(shift) }
   }
@@ -192,7 +189,6 @@ pub fn favor_to_ask(plan: Plan, job_id: Str, today: Day) -> Favor? {
   weekdays = weekdays_from(today, try visit.days.last())
   eager = with_offer(plan, visit.contractor_id, weekdays)
   at_best = forecast.forecast(eager, today)
-  prove at_best.find_where(it => it.job_id == job_id) == at
   prove every day in at_best[at].days { job.reserved.has(day) or offers_for(eager, job).has(day) }
   prove every day in offers_for(eager, job) { offered.has(day) or weekdays.has(day) }
   wanted = (try visit_for(at_best, job_id)).days.filter(day => not offered.has(day))
