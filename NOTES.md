@@ -26,7 +26,7 @@ Dates:
 
 - A delay never moves a booking that still fits.
 - A moved job takes its contractor's earliest free days after everything it depends on, waits included.
-- Old dates stay reserved until that contractor accepts new ones or the homeowner releases them.
+- Old dates stay reserved until that contractor accepts new ones or the homeowner releases them. Recording a delay is never a release.
 - A contractor is only ever booked for the dates that were proposed to them, on days that they offered.
 - No contractor is booked for two jobs on one day, even on different builds.
 - No job is given a new day that has already passed.

@@ -12,39 +12,71 @@ Create an account, with the code that `stet run` prints in place of mailing it. 
 
 ## What's proved
 
-For every plan and every date (src/forecast.stet, against src/forecast_spec.stet):
+The proofs are about the server, for calls that return. They take Stet's word for its store and for who is signed in. Working out today's date in a build's time zone is only tested, and so is all that the page draws.
+
+### Every save
+
+This holds for every mutation, and for any that's added later, since only `State.put_build` and `State.remove_build` can write a build (src/rules_spec.stet).
+
+- Old dates stay reserved until the job's own contractor accepts just what was proposed, or the homeowner releases them. She can only do that by Release, which keeps the days that were worked, or by shortening the job, marking it done, deleting it, or giving it away once it has no days to come. A job that's done keeps its days.
+- Recording a delay changes no job's reserved days, and deletes no job.
+- Only the homeowner changes the plan or deletes the build. Only a contractor changes their free days. Nobody is signed up to a crew by someone else, or takes a place that isn't open.
+- No save makes a job wait for itself, leaves one without a contractor, or reserves one contractor's day for two of the build's jobs.
+
+These take for granted that no two jobs or contractors have the same id, which is checked on every save. They leave out a sample's first plan, which starts out booked. A server that refused everything would keep them too, so that a valid step works is only tested.
+
+### The forecast
+
+For every plan and every date (src/forecast_spec.stet):
 
 - A booking is kept if it still fits, and only then.
-- A moved job gets its contractor's earliest free days after everything it depends on, waits included. It's never given a day that wasn't offered, that another job has reserved, or that has passed, unless that was already its own.
-- A job only goes without dates if one before it has none, or its contractor has too few days.
+- A job is ready on the first day after everything it depends on, waits included, that its own earliest start allows.
+- A moved job gets its contractor's earliest free days from then on, as many as its length and its overruns need. It's never given a day that a delay rules out, that wasn't offered, that another job has reserved, or that has passed, unless that was already its own.
+- A job is only waiting if one before it has no dates. It's only short of days if it isn't waiting and its contractor has too few.
 - Within a build, nobody is expected at two jobs on one day.
 - The finish is the last day of any job, and is only unknown while there's a job with no dates, or no job.
+- When the jobs are put in order, none is lost, and each follows those that it waits for. That an order is found whenever there is one is only tested.
+- Deleting a job keeps the rest in order. Those that waited for it wait for what it did, and none of their other waits gets shorter.
 
-Adding up a job's length, looking up a job or a contractor's days, and working out today's date are only tested.
+### A delay's spread
 
-Also proved:
+See src/ripple_spec.stet.
 
-- The visit that's pointed out has the biggest jump, and one that holds up the finish comes first. Measuring each jump, and finding which visits hold up the finish, is only tested.
-- When the jobs are put in order, none is lost, and each follows those that it waits for.
+- Recording a delay adds it to that job, and keeps the forecast from just before. When that's dropped again is only tested.
+- The jobs that are listed as moved are just those that had dates then, and have others or none now. Each shows how much later it ends, and the delay that reached it. For a job that's waiting, that last figure is only tested.
+- A job holds up the finish just if it ends last, or is what such a job waits longest for, and so on back.
+- The visit that's pointed out has the biggest jump. One that holds up the finish comes first, and a tie goes to the higher in the list.
+- The days to ask a contractor for are weekdays, from today on, that they haven't offered. With them the build would finish on the day that's shown, which is sooner. That they're the first such days, and that they're found at all, is only tested.
+
+### What people are sent
+
+See src/schedule_spec.stet and src/previewing.stet.
+
+- The homeowner and the contractors who have joined get the schedule, and nobody else does. It has the forecast's status, days and first possible day for each job, its reserved days and those that a release would free, the finish, and the spread of the latest delay. The cards on the first screen, the history and the mail work out their own figures, and are only tested.
+- If a delay can be recorded, its preview isn't refused, and has the same statuses, dates and finish as recording it at that moment gives. That it has the same jumps and day to ask for is only tested.
+- In a contractor's schedule, the crew list has nobody else's address, phone number or list of free days, and there's no day to ask for. That no other reply or refusal gives those away is only tested.
 - A saved build can only be opened for its homeowner, a contractor who has joined, or an address that's invited, and its history only for the homeowner. That the address is the caller's, and how little an invitation shows, is only tested.
-- The crew list that a contractor gets has nobody else's address, phone number or list of free days.
 
 ## What's checked on every save
 
-These are in `State.rules` and `State.invariants`. They aren't proved of the mutations, but a change that breaks one saves nothing.
+`State.rules` and `State.invariants` check the rules under "Every save" again as the server runs, and a change that breaks one saves nothing. These are checked there too, and aren't proved:
 
-- A job's reserved days change only when its own contractor accepts just what was proposed, or the homeowner releases some.
-- Only the homeowner changes the plan, only a contractor changes their free days, and nobody is signed up to a crew by someone else.
-- Each reserved day was offered, and is for one job. A unique index does the same across builds.
-- No job waits for itself.
+- Each reserved day is one that its contractor has offered.
+- Nobody is booked at two builds on one day, which a unique index sees to.
+- No two jobs or contractors have the same id, and nobody else has a part in a sample.
+- The history isn't rewritten, and only staff can set someone else's name.
 
 ## What's only tested
 
-Everything else: the screens, the mail, the history, the day to ask for, each refusal, and what happens with stale screens, races, lost replies and crashes. src/changes.tests plays random runs of steps against the server, and test/largest.sh runs the largest build through the built one.
+Everything else: the screens, the mail, the history, the limits, most refusals, and what happens with stale screens, races, lost replies and crashes.
+
+- src/changes.tests plays random runs of steps on two builds that share a crew, and has the wrong person try them too. src/model.tests says whether each step works, what it changes, and how each delay spreads. This is what tests that a day booked at one build stops being proposed at another. The runs don't change the crew.
+- src/access.tests plays scenes with and without a secret, and compares what outsiders are sent by each query and each write. The secrets are a contractor's spare days and phone number, a build's jobs and delays, and a member's address. It tries only some of a preview's arguments, and doesn't compare timing or mail.
+- test/largest.sh runs the largest build through the built server.
 
 ## Where things are
 
-- src/ is the server. Start with plan.stet, forecast.stet and ripple.stet. What's saved is in state.stet, what a change may do is in rules.stet, and who may see what is in access.stet.
+- src/ is the server. Start with plan.stet, forecast.stet and ripple.stet. What's saved is in state.stet, what a change may do is in rules.stet and consent.stet, and who may see what is in access.stet. The files that end in _spec say what's proved, and never run.
 - site/ is the page, which starts in site/src/app.stet. share/ has what both sides use.
 - Anyone can join. A site's staff can invite and disable accounts, and admins give roles and can demote or disable each other. Neither can see into a build.
 
