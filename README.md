@@ -16,9 +16,9 @@ The proofs are about the server, for calls that return. They take Stet's word fo
 
 ### Every save
 
-This holds for every mutation, and for any that's added later, since only `State.put_build` and `State.remove_build` can write a build (src/rules_spec.stet).
+This holds for every mutation, and for any that's added later, since code outside state.stet can only write a build through `State.put_build` and `State.remove_build` (src/rules_spec.stet).
 
-- Old dates stay reserved until the job's own contractor accepts just what was proposed, or the homeowner releases them. She can only do that by Release, which keeps the days that were worked, or by shortening the job, marking it done, deleting it, or giving it away once it has no days to come. A job that's done keeps its days.
+- Old dates stay reserved until the job's own contractor accepts just what was proposed, or the homeowner releases them. She can only do that by Release, which keeps the days that were worked, or by shortening the job, marking it done, deleting it or its build, or giving it away once it has no days to come. A job that's done keeps its days until it's reopened or its build is deleted.
 - Recording a delay changes no job's reserved days, and deletes no job.
 - Only the homeowner changes the plan or deletes the build. Only a contractor changes their free days. Nobody is signed up to a crew by someone else, or takes a place that isn't open.
 - No save makes a job wait for itself, leaves one without a contractor, or reserves one contractor's day for two of the build's jobs.
@@ -27,7 +27,7 @@ These take for granted that no two jobs or contractors have the same id, which i
 
 ### The forecast
 
-For every plan and every date (src/forecast_spec.stet):
+For every plan that can be saved, and every date (src/forecast_spec.stet):
 
 - A booking is kept if it still fits, and only then.
 - A job is ready on the first day after everything it depends on, waits included, that its own earliest start allows.
@@ -40,7 +40,7 @@ For every plan and every date (src/forecast_spec.stet):
 
 ### A delay's spread
 
-See src/ripple_spec.stet.
+For every plan that can be saved (src/ripple_spec.stet):
 
 - Recording a delay adds it to that job, and keeps the forecast from just before. When that's dropped again is only tested.
 - The jobs that are listed as moved are just those that had dates then, and have others or none now. Each shows how much later it ends, and the delay that reached it. For a job that's waiting, that last figure is only tested.
