@@ -207,3 +207,27 @@ test "a delay is recorded once, whatever the network does" with test_tabs {
     expect project.outline()[0] == "proposed 2 3 holding 2"
   })
 }
+
+test "the homeowner is told which day taking back an overrun releases" with test_tabs {
+  play(() => {
+    project = booked_project()
+    project.delay("Framing", :overrun(1))
+    project.fay.client.send(project.accepting("Framing"))
+    tab = project.open(project.ann, "/jobs/{project.job("Framing").id}")
+    tab.click("Take back: Framing needs 1 more day")
+    expect tab.is_visible("This releases Wed, Mar 10.")
+  })
+}
+
+test "a take-back doesn't release a day that was accepted while she was deciding" with test_tabs {
+  play(() => {
+    project = booked_project()
+    project.delay("Framing", :overrun(1))
+    tab = project.open(project.ann, "/jobs/{project.job("Framing").id}")
+    tab.click("Take back: Framing needs 1 more day")
+    project.fay.client.send(project.accepting("Framing"))
+    wait(each(0s, 10s))
+    tab.click("Take it back")
+    expect project.outline()[1] == "booked 8 9 10"
+  })
+}
