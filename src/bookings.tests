@@ -284,3 +284,48 @@ test "a contractor's calendar shows the day that they're booked at another build
     expect sauna.open(sauna.ann, "/crew/{sauna.cal.id}").count(css(".elsewhere")) == 0
   })
 }
+
+type Twist = nothing | second_overrun | lost_day | pushed_back | stranded | begun
+
+test "each button that can release dates first names just the days that it will" with test_tabs {
+  set_time_limit(5m)
+  play(() => {
+    project = booked_project()
+    project.delay("Framing", :overrun(2))
+    if each(true, false) { project.fay.client.send(project.accepting("Framing")) }
+    match each(Twist.all) {
+      :nothing => {}
+      :second_overrun => project.delay("Framing", :overrun(1))
+      :lost_day => project.delay("Framing", :lost_days(march(11), march(11)))
+      :pushed_back => project.delay("Slab", :late_start(march(4)))
+      :stranded => project.delay("Slab", :late_start(march(20)))
+      :begun => {
+        wait(24h * 8)
+        mark_as_done(project, "Slab")
+      }
+    }
+
+    (button, confirmation) = each(
+      ("Take back: Framing needs 2 more days", "Take it back"),
+      ("Release the dates of Framing", "Release"),
+      ("Delete job", "Delete"),
+      ("Mark as done", "It's done"),
+    )
+
+    was = project.job("Framing")
+    tab = project.open(project.ann, "/jobs/{was.id}")
+    if confirmation == "It's done" and not tab.is_visible(button) { return }
+    tab.click(button)
+    warning = tab.texts(css("dialog")).join("").lower_ascii()
+    tab.click(confirmation)
+    kept: List<Day> =
+      project.schedule().jobs.first_where(it => it.id == was.id)?.dates.reserved else []
+    freed = was.dates.reserved.filter(day => not kept.has(day))
+    if freed.is_empty() {
+      expect not warning.contains("release")
+    } else {
+      named = listed(freed).lower_ascii()
+      expect warning.contains("releases {named}.") or warning.contains("release {named}?")
+    }
+  })
+}
