@@ -97,7 +97,7 @@ fn try_each_write(outsider: TestClient, known: Schedule) {
       Server.bookings.mark_done(id, seen),
       Server.bookings.reopen(id, job.id),
       Server.delays.record(id, seen, :late_start(march(12)), ""),
-      Server.delays.take_back(id, job.id, job.delays.first()?.id else ""),
+      Server.delays.take_back(id, seen, job.delays.first()?.id else ""),
       Server.bookings.release(id, seen),
       Server.jobs.delete(id, seen),
       Server.bookings.accept(id, Seen.of(proposal)),

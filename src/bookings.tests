@@ -161,7 +161,9 @@ test "an edit or a take-back that doesn't shorten a job frees none of its days" 
     if each(true, false) {
       project.edit_job("Framing", job => { job.note = "Use the side gate." })
     } else {
-      project.ann.send(Server.delays.take_back(project.id, framing.id, framing.delays[0].id))
+      project.ann.send(
+        Server.delays.take_back(project.id, project.seen("Framing"), framing.delays[0].id)
+      )
     }
 
     expect project.outline()[1] == "booked 8 9"

@@ -188,7 +188,7 @@ fn perform(client: TestClient, build: Schedule, job: JobRow, act: Act, title: St
     :release => client.send(Server.bookings.release(id, seen))
     :start_late(_) | :lose(_) | :overrun(_) =>
       client.send(Server.delays.record(id, seen, setback_of(act, today) else never, "Rain"))
-    :take_back => client.send(Server.delays.take_back(id, job.id, job.delays.first()?.id else ""))
+    :take_back => client.send(Server.delays.take_back(id, seen, job.delays.first()?.id else ""))
     :mark_done => client.send(Server.bookings.mark_done(id, seen))
     :reopen => client.send(Server.bookings.reopen(id, job.id))
     :resize(_) | :follow(_) | :reassign(_) | :annotate => {

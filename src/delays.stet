@@ -89,19 +89,20 @@ export mutation record(
   )
 }
 
-// Dates that have been accepted since stay booked, for they still fit.
+// Dates that have been accepted since stay booked, apart from an overrun's extra days.
 export mutation take_back(
   user: User,
   edit db: State,
   edit tx: Tx,
   build_id: Text,
-  job_id: Text,
+  seen: Seen<JobDates>,
   delay_id: Text,
 ) {
   var build = access.own_build(db, user, build_id)
-  job = access.open_job(build, job_id)
+  job = access.open_job(build, seen.value.job_id)
   at = job.delays.find_where(it => it.id == delay_id)
     else fail calls.not_found("That delay has already been taken back.")
+  seen.check_unchanged(dates_of(job))
   var restored = copy job
   delay = restored.delays.remove(at)
   build.plan.put_job(restored)

@@ -56,7 +56,7 @@ test "a preview shows what recording would, and saves nothing" {
 
 fn taking_back(project: Project, title: Str) -> calls.ExportCall<()> {
   job = project.job(title)
-  Server.delays.take_back(project.id, job.id, job.delays[0].id)
+  Server.delays.take_back(project.id, project.seen(title), job.delays[0].id)
 }
 
 test "taking a delay back restores the bookings that haven't been moved yet" {

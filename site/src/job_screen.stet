@@ -2,10 +2,11 @@
 import calls
 import router
 import widgets/dialog
-import ../../share/days { counted, listed, named }
+import ../../share/days { Day, counted, listed, named }
 import ../../src/bookings
 import ../../src/delays
 import ../../src/jobs
+import ../../src/plan { Delay }
 import ../../src/schedule { JobRow, Schedule }
 import ./build_frame { BuildFrame }
 import ./job_form { EditJobDialog }
@@ -115,6 +116,21 @@ view Facts(build: Schedule, job: JobRow) {
 }
 
 view Delays(build: Schedule, job: JobRow) {
+  live decision = calls.deciding_on(job.dates)
+
+  fn take_back(delay: Delay) {
+    freed = freed_without(job, delay)
+    detail = if freed.is_empty() {
+      "Any new dates that have been accepted stay booked."
+    } else {
+      "This releases {listed(freed)}."
+    }
+
+    if await dialog.confirm("Take back this delay?", detail: detail, accept: "Take it back") {
+      await Server.delays.take_back(build.id, @decision.seen, delay.id)
+    }
+  }
+
   <h3>"Delays"</h3>
   <ul class="list delays">
     for delay in job.delays key delay.id {
@@ -122,24 +138,19 @@ view Delays(build: Schedule, job: JobRow) {
       <li tabindex="-1">
         <div>{sentence} <small>{delay.reason}</small></div>
         if build.is_mine and job.status is not :done {
-          <button
-            class="small"
-            aria-label="Take back: {sentence}"
-            on.click={
-              detail = "Any new dates that have been accepted stay booked."
-              if await dialog.confirm(
-                "Take back this delay?",
-                detail: detail,
-                accept: "Take it back",
-              ) {
-                await Server.delays.take_back(build.id, job.id, delay.id)
-              }
-            }
-          >
+          <button class="small" aria-label="Take back: {sentence}" on.click={await take_back(delay)}>
             "Take back"
           </button>
         }
       </li>
     }
   </ul>
+}
+
+// Taking back an overrun shortens the job, which frees its last days if its booking then fits.
+fn freed_without(job: JobRow, delay: Delay) -> List<Day> {
+  :overrun(extra) = delay.setback else return []
+  held = job.dates.reserved
+  if job.status is :waiting or held.any(day => first_open_day(job, day) != day) { return [] }
+  held[min(job.days_needed - extra, held.size)..]
 }
