@@ -4,7 +4,7 @@ import ../share/days { march }
 import ./bookings
 import ./builds
 import ./crew
-import ./helpers { booked_project, contact }
+import ./helpers { Project, booked_project, contact }
 import ./main { play }
 
 with scenarios
@@ -62,9 +62,7 @@ test "a contractor is told of released dates, even if the whole build is deleted
     project.ann.send(Server.bookings.release(project.id, project.seen("Slab")))
     expect mail_to("cal", since)
       == ["You're no longer needed on Tue, Mar 2 for “Slab”.", "Can you do “Slab” on Tue, Mar 2?"]
-    project.ann.send(
-      Server.builds.delete(project.id, Seen.of(project.schedule().jobs.map(job => job.dates)))
-    )
+    delete_build(project)
     expect mail_to("eli", since) == ["You're no longer needed on Thu, Mar 11 for “Wiring”."]
   })
 }
@@ -79,5 +77,32 @@ test "invitations are mailed, up to a hundred letters a day" {
     expect ann.send(inviting) fails e and e.message.contains("Invite them tomorrow")
     wait(24h)
     _ = ann.send(inviting)
+  })
+}
+
+fn use_up_mail(project: Project) {
+  inviting = Server.crew.invite(project.id, contact("cy", "Roofer"))
+  loop {
+    id = project.ann.send(inviting) catch e {
+      expect e.message.contains("Invite them tomorrow")
+      return
+    }
+
+    project.ann.send(Server.crew.remove(project.id, id))
+  }
+}
+
+fn delete_build(project: Project) {
+  dates = project.schedule().jobs.map(job => job.dates)
+  project.ann.send(Server.builds.delete(project.id, Seen.of(dates)))
+}
+
+test "a contractor hears that a build is gone, however much mail its homeowner has sent" {
+  play(() => {
+    project = booked_project()
+    use_up_mail(project)
+    since = quiet_moment()
+    delete_build(project)
+    expect mail_to("eli", since) == ["You're no longer needed on Thu, Mar 11 for “Wiring”."]
   })
 }
