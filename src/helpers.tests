@@ -81,6 +81,8 @@ pub fn Project.edit_job(self, name: Str, change: fn(edit JobDetails)) {
   _ = @ann.send(Server.jobs.update(@id, job.id, Edit.of(job.details, details)))
 }
 
+pub fn Project.delete_job(self, title: Str) { @ann.send(Server.jobs.delete(@id, @seen(title))) }
+
 pub fn Project.offer(self, contractor: Hired, days: [Int], is_free: Bool = true) {
   contractor.client.send(Server.free_days.set(@id, contractor.id, in_march(days), is_free))
 }

@@ -6,6 +6,7 @@ import ./builds
 import ./crew
 import ./helpers { Project, booked_project, contact }
 import ./main { play }
+import ./delays
 
 with scenarios
 
@@ -104,5 +105,49 @@ test "a contractor hears that a build is gone, however much mail its homeowner h
     since = quiet_moment()
     delete_build(project)
     expect mail_to("eli", since) == ["You're no longer needed on Thu, Mar 11 for “Wiring”."]
+  })
+}
+
+type Release = button | job_deleted | build_deleted | shortened | overrun_taken_back | done_early
+
+test "every kind of release is mailed, below the limit or past it" {
+  set_time_limit(3m)
+  play(() => {
+    project = booked_project()
+    project.delay("Framing", :overrun(1))
+    project.fay.client.send(project.accepting("Framing"))
+    wait(24h * 8)
+    project.ann.send(Server.bookings.mark_done(project.id, project.seen("Slab")))
+    if each(false, true) { use_up_mail(project) }
+
+    (id, ann, since) = (project.id, project.ann, quiet_moment())
+    (was, seen) = (project.job("Framing"), project.seen("Framing"))
+    release = each(Release.all)
+    match release {
+      :button => ann.send(Server.bookings.release(id, seen))
+      :job_deleted => project.delete_job("Framing")
+      :build_deleted => delete_build(project)
+      :shortened => project.edit_job("Framing", job => { job.length = 1 })
+      :overrun_taken_back => ann.send(Server.delays.take_back(id, seen, was.delays[0].id))
+      :done_early => ann.send(Server.bookings.mark_done(id, seen))
+    }
+
+    freed = if release is :button | :job_deleted | :build_deleted {
+      "Mar 9 and 10"
+    } else {
+      "Wed, Mar 10"
+    }
+
+    expect mail_to("fay", since).has("You're no longer needed on {freed} for “Framing”.")
+  })
+}
+
+test "past the limit, news that releases nothing isn't mailed" {
+  play(() => {
+    project = booked_project()
+    use_up_mail(project)
+    since = quiet_moment()
+    project.delay("Framing", :late_start(march(10)))
+    expect mail_to("fay", since).is_empty()
   })
 }
