@@ -53,7 +53,7 @@ Dates:
 - A contractor can only leave or be removed when they have no job left to do. Their name stays on those that they did.
 - A homeowner who invites her own address joins her crew at once.
 - A contractor is mailed when someone else's change proposes dates to them, leaves them short of days, puts a booking in doubt, restores one or releases one. No mail goes when a proposal lapses, or when another contractor only nudges one that's already open.
-- One person's changes send at most 100 letters a day. After that, invitations are refused and other news isn't mailed.
+- One person's changes send at most 100 letters a day. After that, invitations are refused, and only a release is still mailed.
 - A sample build starts out booked, sends no mail, and has no effect on anyone's real days.
 - The history keeps a build's latest 500 changes. Free days only go in it if they move a job.
 - Dates can be up to a year ahead. A person can own 20 builds, each with 30 contractors and 60 jobs. A job takes up to 30 days, waits up to 120, and has up to 20 delays.

@@ -32,17 +32,17 @@ Letters is jobs.Queue {
 }
 
 pub fn invite(edit db: State, edit tx: Tx, build: Build, contractor: Contractor) {
+  if is_at_limit(db, tx) {
+    fail calls.invalid("You've sent all the mail that you can today. Invite them tomorrow.")
+  }
+
   homeowner = account.name_of(db, build.homeowner_id)
-  letter = Letter {
+  post(edit db, edit tx, Letter {
     to: contractor.email,
     subject: "You're invited to a build",
     text: "{homeowner} has invited you to {build.name} ({contractor.trade}). To offer your free days, sign in or create an account with this address.",
     build_id: none,
-  }
-
-  if not try_post(edit db, edit tx, letter) {
-    fail calls.invalid("You've sent all the mail that you can today. Invite them tomorrow.")
-  }
+  })
 }
 
 // Tells each contractor what the change means for them, unless they made it. `now` is none if the
@@ -52,11 +52,14 @@ pub fn tell_crew(edit db: State, edit tx: Tx, build: Build, was: Outlook, now: O
   after = now else Outlook(Plan {}, today)
   for contractor in build.plan.crew {
     if contractor.standing is not :joined(_) or contractor.is_user(tx.user_id) { continue }
-    sentences = news.for_contractor(contractor.id, was, after, today, by_homeowner)
+    releases = news.releases_for(contractor.id, was.plan, after.plan, today)
+    sentences = releases + news.moves_for(contractor.id, was, after, by_homeowner)
     if sentences.is_empty() { continue }
 
-    // Past the limit, the change is still made, and they see it when they next look.
-    _ = try_post(edit db, edit tx, Letter {
+    // Past the limit, they see other news when they next look. A release still goes, since it may
+    // leave nothing to look at. It can't be spam, as it's of days that they accepted.
+    if releases.is_empty() and is_at_limit(db, tx) { continue }
+    post(edit db, edit tx, Letter {
       to: contractor.email,
       subject: "Your dates at {build.name.words().list().join(" ")}",
       text: sentences.join("\n"),
@@ -65,14 +68,19 @@ pub fn tell_crew(edit db: State, edit tx: Tx, build: Build, was: Outlook, now: O
   }
 }
 
-// Returns false if the user has already caused as much mail today as they may.
-fn try_post(edit db: State, edit tx: Tx, letter: Letter) -> Bool {
-  (sender, day) = (copy tx.user_id, time.date(tx.now).day_number())
-  sent = if db.mail_counts.get(sender) is some(count) and count.day == day { count.sent } else { 0 }
-  if sent >= max_per_day { return false }
-  db.mail_counts.put(sender, MailCount { day, sent: sent + 1 })
+fn is_at_limit(db: State, tx: Tx) -> Bool { mail_today(db, tx).sent >= max_per_day }
+
+// How much mail the user has caused today.
+fn mail_today(db: State, tx: Tx) -> MailCount {
+  day = time.date(tx.now).day_number()
+  if db.mail_counts.get(tx.user_id) is some(count) and count.day == day { return count }
+  MailCount { day, sent: 0 }
+}
+
+fn post(edit db: State, edit tx: Tx, letter: Letter) {
+  (sender, count) = (copy tx.user_id, mail_today(db, tx))
+  db.mail_counts.put(sender, MailCount { ..count, sent: count.sent + 1 })
   Letters {}.add(edit tx, sender, letter)
-  true
 }
 
 // Runs until the server stops. account_mail logs what's wrong with the settings.

@@ -10,17 +10,10 @@ pub fn Outlook.new(plan: Plan, today: Day) -> Outlook {
   Outlook { plan, visits: forecast.forecast(plan, today) }
 }
 
-// Gives a sentence for each thing. Another contractor's every tap can nudge a proposal, so one
-// that's already open is only told of again if the homeowner moved it.
-pub fn for_contractor(
-  id: Str,
-  was: Outlook,
-  now: Outlook,
-  today: Day,
-  by_homeowner: Bool,
-) -> List<Text> {
-  releases = was.plan.jobs.filter(job => job.contractor_id == id).filter_map(job => {
-    kept: List<Day> = now.plan.job(job.id)?.reserved else []
+// Gives a sentence for each of the contractor's jobs that has let go of days still to come.
+pub fn releases_for(id: Str, was: Plan, now: Plan, today: Day) -> List<Text> {
+  was.jobs.filter(job => job.contractor_id == id).filter_map(job => {
+    kept: List<Day> = now.job(job.id)?.reserved else []
     freed = job.reserved.filter(day => day >= today and not kept.has(day))
     if freed.is_empty() {
       none
@@ -28,8 +21,12 @@ pub fn for_contractor(
       "You're no longer needed on {listed(freed)} for “{job.title}”."
     }
   })
+}
 
-  releases + now.plan.jobs.filter(job => job.contractor_id == id).filter_map(job => {
+// Gives a sentence for each job whose outlook has changed. Another contractor's every tap can nudge
+// a proposal, so one that's already open is only told of again if the homeowner moved it.
+pub fn moves_for(id: Str, was: Outlook, now: Outlook, by_homeowner: Bool) -> List<Text> {
+  now.plan.jobs.filter(job => job.contractor_id == id).filter_map(job => {
     before = was.visits.first_where(it => it.job_id == job.id and it.contractor_id == id)
     visit = try visit_for(now.visits, job.id)
     is_news = before?.status != visit.status or (by_homeowner and before?.days != visit.days)
