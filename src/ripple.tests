@@ -61,6 +61,22 @@ test "only what the last job waits longest for holds up the finish" {
     == ["slab", "path", "drywall"]
 }
 
+test "a jump that a later booking absorbs doesn't come before a bigger one" {
+  plan = Plan {
+    crew: [free_on("cal", [2, 3]), free_on("fay", [3, 5, 30]), free_on("eli", [3, 25])],
+    jobs: [
+      booked("slab", "cal", [2]),
+      booked("framing", "fay", [3], after: [("slab", 0)]),
+      booked("trench", "eli", [3], after: [("slab", 0)]),
+      booked("paint", "fay", [30], after: [("framing", 0)]),
+    ],
+  }
+
+  shifts = shifts_after(plan, "slab", :late_start(march(3)))
+  expect outline(shifts) == ["slab 1 to 1", "framing 1 to 2", "trench 1 to 22"]
+  expect biggest_jump(shifts)?.job_id == "trench"
+}
+
 test "of two equal jumps, the first is pointed out" {
   plan = Plan {
     crew: [free_on("cal", [1, 4]), free_on("fay", [2, 7])],
