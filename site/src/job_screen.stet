@@ -138,7 +138,11 @@ view Delays(build: Schedule, job: JobRow) {
       <li tabindex="-1">
         <div>{sentence} <small>{delay.reason}</small></div>
         if build.is_mine and job.status is not :done {
-          <button class="small" aria-label="Take back: {sentence}" on.click={await take_back(delay)}>
+          <button
+            class="small"
+            aria-label="Take back: {sentence}"
+            on.click={await take_back(delay)}
+          >
             "Take back"
           </button>
         }
