@@ -240,7 +240,7 @@ fn shift_of(build: Schedule, job: JobRow, delay: Latest) -> Shift? {
     now: job.days,
     arrived,
     slip,
-    holds_up_finish: holds_up_finish(build, job),
+    holds_up_finish: holds_up_finish(build, job, delay.was),
   }
 }
 
@@ -256,11 +256,12 @@ fn could_start(build: Schedule, job: JobRow) -> Int? {
   first
 }
 
-fn holds_up_finish(build: Schedule, job: JobRow) -> Bool {
+fn holds_up_finish(build: Schedule, job: JobRow, before: Schedule) -> Bool {
   finish = build.finish else return false
   job.days.has(finish) or build.jobs.any(later => later.details.links.any(link => {
     link.job_id == job.id
       and clears_on(build, link) == could_start(build, later)
-      and holds_up_finish(build, later)
+      and (later.days.last() else never) > (row(before, later.id).days.last() else 0)
+      and holds_up_finish(build, later, before)
   }))
 }

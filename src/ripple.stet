@@ -32,10 +32,10 @@ pub fn shifts_since(baseline: Baseline, plan: Plan, visits: [Visit]) -> List<Shi
   claim result.size == moved.size
   claim every i, visit in moved { measures(baseline, visit, result[i]) }
   claim every shift in result {
-    shift.holds_up_finish == jobs_that_set_finish(plan, visits).has(shift.job_id)
+    shift.holds_up_finish == jobs_that_set_finish(baseline, plan, visits).has(shift.job_id)
   }
 
-  critical = jobs_that_set_finish(plan, visits)
+  critical = jobs_that_set_finish(baseline, plan, visits)
   var shifts = List<Shift>()
   for at, now in visits {
     invariant shifts.size == visits[..at].filter(visit => has_moved(baseline, visit)).size
@@ -110,10 +110,10 @@ fn days_lost(setback: Setback, planned: Days) -> Int {
 }
 
 // The jobs that end last, the jobs that each of those waits longest for, and so on back.
-fn jobs_that_set_finish(plan: Plan, visits: [Visit]) -> Set<Text> {
+fn jobs_that_set_finish(baseline: Baseline, plan: Plan, visits: [Visit]) -> Set<Text> {
   claim match forecast.finish(visits) {
     some(last) => if are_visits_of(plan, visits) and ids_differ(plan) and are_in_order(plan.jobs) {
-      is_what_holds_up(plan, visits, last, result)
+      is_what_holds_up(baseline, plan, visits, last, result)
     }
     none => result.size == 0
   }

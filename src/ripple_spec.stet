@@ -48,15 +48,30 @@ spec fn is_later_start(baseline: Baseline, visit: Visit, arrived: Int) -> Bool {
   }
 }
 
-// A job holds up the finish if it ends last, or if a later job that holds it up can start no sooner
-// because of it.
-pub spec fn is_what_holds_up(plan: Plan, visits: [Visit], finish: Day, ids: Set<Text>) -> Bool {
+// A job holds up the finish if it ends last, or if a later job that holds it up is running late and
+// can start no sooner because of it.
+pub spec fn is_what_holds_up(
+  baseline: Baseline,
+  plan: Plan,
+  visits: [Visit],
+  finish: Day,
+  ids: Set<Text>,
+) -> Bool {
   visits.size == plan.jobs.size and every i, job in plan.jobs {
     ids.has(job.id)
       == (visits[i].days.has(finish) or any j in i + 1..visits.size {
-        ids.has(plan.jobs[j].id) and starts_after(plan.jobs[j].links, visits[j], visits, job.id)
+        ids.has(plan.jobs[j].id)
+          and not is_on_time(baseline, visits[j])
+          and starts_after(plan.jobs[j].links, visits[j], visits, job.id)
       })
   }
+}
+
+// The job ends no later than it did before the delay, so it passes none of that on.
+pub spec fn is_on_time(baseline: Baseline, visit: Visit) -> Bool {
+  days_of(baseline.visits, visit.job_id).last() is some(was)
+    and visit.days.last() is some(now)
+    and now <= was
 }
 
 // The visit is ready on the very day that the wait after this job is over.
