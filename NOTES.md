@@ -4,7 +4,7 @@
 
 Each has the answer that the app goes by today.
 
-- **What is "the biggest jump"?** A visit's jump is how much the delay grows there: the days by which it now ends later, less the days of delay that reached it. Visits that hold up the finish come before those that don't, and a tie goes to the job that's higher in the list.
+- **What is "the biggest jump"?** A visit's jump is how much the delay grows there: the days by which it now ends later, less the days of delay that reached it. Visits that hold up the finish come before those that don't, and a tie goes to the job that's higher in the list. A visit doesn't hold it up if a later booking absorbs its delay.
 - **What counts as releasing a date?** The homeowner's Release button, and also her deleting a job or its build, shortening a booked job (as by taking back an overrun), or marking one as done early. The contractor is mailed each time.
 - **Does a job of several days need them in a row?** No. It takes its contractor's earliest free days, with any gaps between them.
 - **Who goes first if two moved jobs want the same day?** The one that's higher in the list of jobs.

@@ -44,7 +44,7 @@ For every plan that can be saved (src/ripple_spec.stet):
 
 - Recording a delay adds it to that job, and keeps the forecast from just before. When that's dropped again is only tested.
 - The jobs that are listed as moved are just those that had dates then, and have others or none now. Each shows how much later it ends, and the delay that reached it. For a job that's waiting, that last figure is only tested.
-- A job holds up the finish just if it ends last, or is what such a job waits longest for, and so on back.
+- A job holds up the finish just if it ends last, or is what such a job waits longest for, and so on back. That trail stops at a job which ends no later than it did.
 - The visit that's pointed out has the biggest jump. One that holds up the finish comes first, and a tie goes to the higher in the list.
 - The days to ask a contractor for are weekdays, from today on, that they haven't offered. With them the build would finish on the day that's shown, which is sooner. That they're the first such days, and that they're found at all, is only tested.
 

@@ -5,8 +5,8 @@ import ./forecast { Visit, visit_for }
 import ./forecast_spec { offers_for, reserves_only_offers }
 import ./plan { Delay, Link, Plan }
 import ./ripple_spec {
-  adds_offer, are_visits_of, has_moved, is_cost_of, is_weekday, is_what_holds_up, measures,
-  starts_after,
+  adds_offer, are_visits_of, has_moved, is_cost_of, is_on_time, is_weekday, is_what_holds_up,
+  measures, starts_after,
 }
 import ./rules_spec { are_in_order, ids_differ }
 
@@ -109,7 +109,8 @@ fn days_lost(setback: Setback, planned: Days) -> Int {
   }
 }
 
-// The jobs that end last, the jobs that each of those waits longest for, and so on back.
+// The jobs that end last, the jobs that each of those waits longest for, and so on back. The trail
+// stops at a job that still ends on time, since its slack has absorbed whatever came before it.
 fn jobs_that_set_finish(baseline: Baseline, plan: Plan, visits: [Visit]) -> Set<Text> {
   claim match forecast.finish(visits) {
     some(last) => if are_visits_of(plan, visits) and ids_differ(plan) and are_in_order(plan.jobs) {
@@ -127,6 +128,7 @@ fn jobs_that_set_finish(baseline: Baseline, plan: Plan, visits: [Visit]) -> Set<
         found.has(it.id)
           == (visits[k].days.has(last_day) or any j in max(i, k + 1)..visits.size {
             found.has(plan.jobs[j].id)
+              and not is_on_time(baseline, visits[j])
               and starts_after(plan.jobs[j].links, visits[j], visits, it.id)
           })
       }
@@ -138,10 +140,20 @@ fn jobs_that_set_finish(baseline: Baseline, plan: Plan, visits: [Visit]) -> Set<
       }
     }
 
-    if found.has(job.id) { add_last_links(edit found, job.links, visits[i], visits) }
+    if found.has(job.id) and is_running_late(baseline, visits[i]) {
+      add_last_links(edit found, job.links, visits[i], visits)
+    }
   }
 
   found
+}
+
+// A job that had no dates before the delay, or has none now, counts as late.
+fn is_running_late(baseline: Baseline, visit: Visit) -> Bool {
+  claim result == not is_on_time(baseline, visit)
+
+  ended = visit_for(baseline.visits, visit.job_id)?.days.last() else return true
+  visit.days.is_empty() or visit.days.any(day => day > ended)
 }
 
 // Adds the jobs that this visit waits longest for.
