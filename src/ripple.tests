@@ -101,3 +101,14 @@ test "the favor to ask is the first weekday that would bring the finish forward"
   over_weekend = delayed(cottage(), "wiring", :late_start(march(13)))
   expect favor_to_ask(over_weekend, "wiring", march(1))?.days == [march(15)]
 }
+
+test "there's a day to ask for when the same contractor does the job before" {
+  plan = Plan {
+    crew: [free_on("cal", [3, 5, 9, 26])],
+    jobs: [booked("forms", "cal", [3]), booked("pour", "cal", [5], after: [("forms", 0)])],
+  }
+
+  expect biggest_jump(shifts_after(plan, "forms", :late_start(march(4))))?.job_id == "pour"
+  late = delayed(plan, "forms", :late_start(march(4)))
+  expect favor_to_ask(late, "pour", march(1)) == Favor { days: [march(4)], finish: march(5) }
+}
