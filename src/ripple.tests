@@ -112,3 +112,51 @@ test "there's a day to ask for when the same contractor does the job before" {
   late = delayed(plan, "forms", :late_start(march(4)))
   expect favor_to_ask(late, "pour", march(1)) == Favor { days: [march(4)], finish: march(5) }
 }
+
+type InMarch = Int where 1 <= it <= 31
+type ShortWait = Int where 0 <= it <= 2
+data Stage { is_cals: Bool, wait: ShortWait, free: [InMarch; 3] }
+
+const ten_weeks: List<Int> = List.filled_by(70, i => i + 1)
+
+// Each job takes a day and waits for the one before it, and they're booked as early as they can be.
+fn chain_of(stages: [Stage]) -> Plan {
+  var plan = Plan {}
+  for name in ["cal", "fay"] {
+    theirs = stages.filter(stage => stage.is_cals == (name == "cal"))
+    free = ten_weeks.filter(day => day > 50 or theirs.any(stage => stage.free.any(it => it == day)))
+    plan.crew.push(free_on(name, free))
+  }
+
+  for i, stage in stages {
+    var job = booked("job {i}", if stage.is_cals { "cal" } else { "fay" }, [])
+    if i > 0 {
+      job.links = [Link { job_id: "job {i - 1}", wait: stage.wait }]
+    }
+
+    plan.jobs.push(job)
+  }
+
+  for i, visit in forecast.forecast(plan, march(1)) { plan.jobs[i].reserved = visit.days }
+
+  plan
+}
+
+test "if any one weekday would bring a job and the finish forward, there's a favor to ask" (
+  stages: [Stage; 3],
+  start: InMarch,
+) {
+  late = delayed(chain_of(stages), "job {each(0, 1)}", :late_start(march(start)))
+  visits = forecast.forecast(late, march(1))
+  finish = forecast.finish(visits) else never
+  for at, job in late.jobs {
+    would_help = in_march(ten_weeks).any(day => {
+      tried = forecast.forecast(with_offer(late, job.contractor_id, [day]), march(1))
+      days.weekday_name(day) is not "Sat" | "Sun"
+        and tried[at].days < visits[at].days
+        and (forecast.finish(tried) else never) < finish
+    })
+
+    if would_help { expect favor_to_ask(late, job.id, march(1)) is not none }
+  }
+}
