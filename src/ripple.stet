@@ -2,7 +2,7 @@
 import ../share/days { Day, Days }
 import ../share/setback { Setback }
 import ./forecast { Visit, visit_for }
-import ./forecast_spec { offers_for, reserves_only_offers }
+import ./forecast_spec { offers_for }
 import ./plan { Delay, Link, Plan }
 import ./ripple_spec {
   adds_offer, are_visits_of, has_moved, is_cost_of, is_on_time, is_weekday, is_what_holds_up,
@@ -186,27 +186,28 @@ pub fn favor_to_ask(plan: Plan, job_id: Str, today: Day) -> Favor? {
     forecast.finish(forecast.forecast(plan, today)) is some(current) and favor.finish < current
   }
 
-  claim if result is some(favor) and reserves_only_offers(plan) {
+  claim if result is some(favor) {
     every day in favor.days { day >= today and is_weekday(day) }
   }
 
+  contractor_id = (try plan.job(job_id)).contractor_id
+  at = try plan.jobs.find_where(job => job.id == job_id)
   visits = forecast.forecast(plan, today)
-  visit = try visit_for(visits, job_id)
-  spec at = visits.find_where(it => it.job_id == job_id) else 0
-  spec job = plan.jobs[at]
-  prove job.id == job_id and job.contractor_id == visit.contractor_id
-  prove plan.jobs.find_where(it => it.id == job_id) == at
-  offered = plan.offered_by(visit.contractor_id)
-  prove offered == offers_for(plan, job)
-  weekdays = weekdays_from(today, try visit.days.last())
-  eager = with_offer(plan, visit.contractor_id, weekdays)
-  at_best = forecast.forecast(eager, today)
-  prove every day in at_best[at].days { job.reserved.has(day) or offers_for(eager, job).has(day) }
-  prove every day in offers_for(eager, job) { offered.has(day) or weekdays.has(day) }
-  wanted = (try visit_for(at_best, job_id)).days.filter(day => not offered.has(day))
-  finish =
-    try forecast.finish(forecast.forecast(with_offer(plan, visit.contractor_id, wanted), today))
-  if finish < (try forecast.finish(visits)) { Favor { days: wanted, finish } } else { none }
+  current = try forecast.finish(visits)
+  offered = plan.offered_by(contractor_id)
+  askable = weekdays_from(today, try visits[at].days.last()).filter(day => not offered.has(day))
+  at_best = forecast.forecast(with_offer(plan, contractor_id, askable), today)
+
+  // Its own days may be no use unless the contractor's earlier jobs get theirs too.
+  for first in [at, 0] {
+    theirs = at_best[first..at + 1].filter(visit => visit.contractor_id == contractor_id)
+    wanted = askable.filter(day => theirs.any(visit => visit.days.has(day)))
+    finish = forecast.finish(forecast.forecast(with_offer(plan, contractor_id, wanted), today))
+      else continue
+    if finish < current { return Favor { days: wanted, finish } }
+  }
+
+  none
 }
 
 fn weekdays_from(first: Day, until: Day) -> List<Day> {
