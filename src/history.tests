@@ -2,7 +2,7 @@ import test_tabs { css }
 import server/scenarios
 import ../share/days { march }
 import ./bookings
-import ./helpers { booked_project }
+import ./helpers { booked_project, job_for, staffed_project }
 import ./main { play }
 
 with scenarios
@@ -48,5 +48,15 @@ test "only the latest 500 entries are kept" {
 
     events = project.ann.send(Server.history.list(project.id))
     expect events.size == 500 and events.all(it => it.text == "ann edited “Slab”")
+  })
+}
+
+test "withdrawing days that were never offered doesn't fill the history with them" {
+  play(() => {
+    project = staffed_project()
+    _ = project.add_job(job_for(project.cal, "Slab"))
+    project.offer(project.cal, [2])
+    project.offer(project.cal, List.filled_by(5000, i => i), is_free: false)
+    expect project.ann.send(Server.history.list(project.id))[0].text == "cal withdrew Tue, Mar 2"
   })
 }
