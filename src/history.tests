@@ -1,6 +1,6 @@
 import test_tabs { css }
 import server/scenarios
-import ../share/days { march }
+import ../share/days { in_march, listed, march }
 import ./bookings
 import ./helpers { booked_project, job_for, staffed_project }
 import ./main { play }
@@ -58,5 +58,30 @@ test "withdrawing days that were never offered doesn't fill the history with the
     project.offer(project.cal, [2])
     project.offer(project.cal, List.filled_by(5000, i => i), is_free: false)
     expect project.ann.send(Server.history.list(project.id))[0].text == "cal withdrew Tue, Mar 2"
+  })
+}
+
+type InMarch = Int where 3 <= it <= 12
+
+test "a line about free days names just those that changed" (
+  before: List<InMarch>,
+  picked: List<InMarch>,
+  is_free: Bool,
+) {
+  play(() => {
+    project = staffed_project()
+    _ = project.add_job(job_for(project.cal, "Slab"))
+
+    // The slab moves as March 2 comes or goes, so there's always a line.
+    offered = List
+      .filled_by(12, i => i + 1)
+      .filter(day => before.any(it => it == day) or (day == 2 and not is_free))
+    chosen = List.filled_by(12, i => i + 1).filter(day => picked.any(it => it == day) or day == 2)
+    project.offer(project.cal, offered)
+    project.offer(project.cal, chosen, is_free: is_free)
+
+    changed = in_march(chosen.filter(day => offered.has(day) != is_free))
+    expect project.ann.send(Server.history.list(project.id))[0].text
+      == "cal {if is_free { "offered" } else { "withdrew" }} {listed(changed)}"
   })
 }
