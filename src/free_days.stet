@@ -45,6 +45,8 @@ export mutation set(
     }
   }
 
+  changed = chosen.filter(day => contractor.offered.has(day) != is_free)
+
   // Days that went by unused are dropped here, so that the list doesn't grow for ever.
   kept = contractor.offered.filter(day => {
     not chosen.has(day) and (day >= today or build.plan.job_on(contractor_id, day) is not none)
@@ -53,7 +55,7 @@ export mutation set(
   contractor.offered = if is_free { (kept + chosen).sorted() } else { kept }
   build.plan.put_contractor(contractor)
   verb = if is_free { "offered" } else { "withdrew" }
-  changes.save_free_days(user, edit db, edit tx, build, "{verb} {listed(chosen)}")
+  changes.save_free_days(user, edit db, edit tx, build, "{verb} {listed(changed)}")
 }
 
 fn check_can_offer(day: Day, today: Day, elsewhere: [OtherBooking]) {
