@@ -43,10 +43,10 @@ For every plan that can be saved, and every date (src/forecast_spec.stet):
 For every plan that can be saved (src/ripple_spec.stet):
 
 - Recording a delay adds it to that job, and keeps the forecast from just before. When that's dropped again is only tested.
-- The jobs that are listed as moved are just those that had dates then, and have others or none now. Each shows how much later it ends, and the delay that reached it. For a job that's waiting, that last figure is only tested.
+- The jobs that are listed as moved are just those that had dates then, and have others or none now, whether the delay moved them or something since. Each shows how much later it ends, and the delay that reached it. For a job that's waiting, that last figure is only tested.
 - A job holds up the finish just if it ends last, or is what such a job waits longest for, and so on back. That trail stops at a job which ends no later than it did.
 - The visit that's pointed out has the biggest jump. One that holds up the finish comes first, and a tie goes to the higher in the list.
-- The days to ask a contractor for are weekdays, from today on, that they haven't offered. With them the build would finish on the day that's shown, which is sooner. That they're the first such days, and that they're found at all, is only tested.
+- The days to ask a contractor for are weekdays, from today on, that they haven't offered. With them the build would finish on the day that's shown, which is sooner. The contractor may not be free then. That they're the first such days, and that they're found at all, is only tested.
 
 ### What people are sent
 
@@ -62,16 +62,17 @@ See src/schedule_spec.stet and src/previewing.stet.
 `State.rules` and `State.invariants` check the rules under "Every save" again as the server runs, and a change that breaks one saves nothing. These are checked there too, and aren't proved:
 
 - Each reserved day is one that its contractor has offered.
-- Nobody is booked at two builds on one day, which a unique index sees to.
+- Nobody is booked at two builds on one day, which a unique index sees to. It leaves out the finished jobs of a crew that they've left.
 - No two jobs or contractors have the same id, and nobody else has a part in a sample.
 - The history isn't rewritten, and only staff can set someone else's name.
 
 ## What's only tested
 
-Everything else: the screens, the mail, the history, the limits, most refusals, and what happens with stale screens, races, lost replies and crashes.
+Everything else: the screens, including their warnings of what will be released, the mail, the history, the limits, most refusals, and what happens with stale screens, races, lost replies and crashes.
 
 - src/changes.tests plays random runs of steps on two builds that share a crew, and has the wrong person try them too. src/model.tests says whether each step works, what it changes, and how each delay spreads. This is what tests that a day booked at one build stops being proposed at another. The runs don't change the crew.
 - src/access.tests plays scenes with and without a secret, and compares what outsiders are sent by each query and each write. The secrets are a contractor's spare days and phone number, a build's jobs and delays, and a member's address. It tries only some of a preview's arguments, and doesn't compare timing or mail.
+- src/ripple.tests checks that there's a day to ask for whenever one weekday would help. It only draws chains of one-day jobs.
 - test/largest.sh runs the largest build through the built server.
 
 ## Where things are
