@@ -1,10 +1,11 @@
 import test_tabs { css }
-import server/scenarios { TestClient, becomes_true }
+import server/scenarios { TestClient, becomes_true, wait }
 import ./account { joined }
 import ./builds
 import ./helpers { Hired, booked_project, contact, hire, job_for }
 import ./main { play }
 import ./bookings
+import ./schedule
 
 with scenarios
 
@@ -83,6 +84,26 @@ test "a build has up to 30 contractors, and removing one makes room" {
     expect ann.send(one_more) fails e and e.message == "A build can have up to 30 contractors."
     ann.send(Server.crew.remove(id, ids[0]))
     _ = ann.send(one_more)
+  })
+}
+
+test "someone who has left or been removed can't let themselves back in" {
+  play(() => {
+    project = booked_project()
+    (id, cal) = (project.id, project.cal)
+    wait(24h)
+
+    // A finished job keeps his place in the saved crew.
+    project.ann.send(Server.bookings.mark_done(id, project.seen("Slab")))
+    if each(true, false) {
+      cal.client.send(Server.crew.leave(id, cal.id))
+    } else {
+      project.ann.send(Server.crew.remove(id, cal.id))
+    }
+
+    expect cal.client.send(Server.crew.answer(id, each(true, false))) fails e
+      and e.kind is :not_found
+    expect cal.client.send(Server.schedule.get(id)) fails e and e.kind is :not_found
   })
 }
 
