@@ -210,6 +210,8 @@ fn set_up_build(name: Str, id: Text, homeowner: TestClient, worker_client: TestC
   _ = project.book(worker, job_for(worker, path, after: [(dig_id, 0), (slab_id, 0)]))
   project.edit_job(path, job => { job.not_before = date_of(march(2)) })
   homeowner.send(Server.bookings.mark_done(id, project.seen(dig)))
+  project.delay(slab, :overrun(1))
+  homeowner.send(Server.delays.take_back(id, project.seen(slab), project.job(slab).delays[0].id))
   project.delay(slab, :late_start(march(4)), reason: "Rain at {name}")
   homeowner.send(Server.bookings.release(id, project.seen(path)))
   gate_id = project.add_job(job_for(worker, "Gate {name}"))
