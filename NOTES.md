@@ -6,17 +6,8 @@ Each has the answer that the app goes by today. The first two can mislead people
 
 - **Should anyone be mailed when a proposal lapses?** Nobody is. So if the slab's new day passes unaccepted, every booking after it may have to move, and those contractors only find out if they look. The alternative is a daily check that mails them and the homeowner.
 - **Should a delay's spread include what moves later for other reasons?** It does. If an unrelated proposal lapses or its day is withdrawn, that job and the later finish are shown as the delay's doing, and it can be the biggest jump. The alternatives are to freeze the spread as it was recorded, or to drop it then.
-- **May a delay move a job earlier?** Yes, since a moved job takes the earliest free days. A job on Mar 19 that needs one more day can be proposed Mar 12 and 13. The alternative is to keep the days that still suit it, and add later ones.
 - **Should a job that's shortened while it has to move give up its spare days later?** No, only a release frees them. If its booking fits again, a two-day job can stay booked for four, and hold up what follows. The alternative is to propose the shorter booking to its contractor.
-- **May the app suggest asking for a day that the contractor can't give?** Yes, even one that's booked at another build or that they've withdrawn. Leaving out the first kind would tell the homeowner about their other work.
 - **Is 100 letters a day enough for one person?** Each edit can mail the whole crew, so a day of replanning can use them up. A delay after that is proposed with no mail, and the homeowner isn't told so.
-- **May a contractor walk away?** Not while a job is theirs, even one that they never accepted. Only the homeowner can free their reserved days, so if she stops using the site, they can't offer those to another build.
-- **What is "the biggest jump"?** A visit's jump is how much the delay grows there: the days by which it now ends later, less the days of delay that reached it. Visits that hold up the finish come before those that don't, and a tie goes to the job that's higher in the list. A visit doesn't hold it up if a later booking absorbs its delay.
-- **What counts as releasing a date?** The homeowner's Release button, and also her deleting a job or its build, shortening a booked job (as by taking back an overrun), or marking one as done early. The page first says which days a job will lose, except in the form that edits its length. The contractor is mailed each time.
-- **Does a job of several days need them in a row?** No. It takes its contractor's earliest free days, with any gaps between them.
-- **Who goes first if two moved jobs want the same day?** The one that's higher in the list of jobs.
-- **May a moved job take a day that's reserved for another of its contractor's jobs, if that one is moving too?** No, since old dates stay reserved. It may reuse its own.
-- **What if a contractor has too few free days?** That job has no dates, and the finish is unknown until they offer more. The jobs after it keep their reservations and wait.
 
 ## Rules that must always hold
 
@@ -44,20 +35,27 @@ Dates:
 - A wait counts whole calendar days. With no wait, a job can start the day after the one before it ends.
 - "Today" is the date in the build's time zone.
 - A job's first dates are proposed and accepted just as a move is.
+- A job of several days takes its contractor's earliest free days, with any gaps between them.
+- A delay can move a job earlier, since a moved job takes the earliest free days. A job on Mar 19 that needs one more day can be proposed Mar 12 and 13.
+- If two moved jobs want the same day, the one that's higher in the list gets it.
+- A moved job may reuse its own reserved days, but not another job's, even if that one is moving too.
+- If a contractor has too few free days, that job has no dates, and the finish is unknown until they offer more. The jobs after it keep their reservations and wait.
 - A proposal reserves nothing. It follows the calendar, so it changes if its first day passes or an earlier day is offered.
 - A booked day that has passed counts as worked, unless a delay rules it out. While a job is waiting for one that has no dates, only its own delays do.
 - A delay is a late start, some lost days or extra days of work. A late start can't be in the past, but lost days can.
 - Taking a delay back, or an earlier day being offered, never pulls a booking forward. To do that, the homeowner releases it.
+- The homeowner releases dates by her Release button, and also by deleting a job or its build, shortening a booked job (as by taking back an overrun), or marking one as done early. The page first says which days a job will lose, except in the form that edits its length. The contractor is mailed each time.
 - A release keeps the days that have been worked.
 - Shortening a job frees its last days only if its booking then fits. Otherwise it keeps them all, even if the booking fits again later.
 - A contractor turns a proposal down by withdrawing its days. They can't withdraw a day that's reserved.
 - A contractor may offer one day to several builds. Accepting it at one withdraws it from the others.
 - The spread of the latest delay is kept up to date until it's dismissed, another is recorded, one is taken back, or a job is added, deleted or changed in more than its title and note.
-- The day that the app suggests asking for is a weekday, and is only shown to the homeowner, and only if it would bring the finish forward. It's for that contractor's earlier jobs too, if the one that jumps can't move without them.
+- A visit's jump is how much the delay grows there: the days by which it now ends later, less the days of delay that reached it. For the biggest jump, visits that hold up the finish come before those that don't, and a tie goes to the job that's higher in the list. A visit doesn't hold it up if a later booking absorbs its delay.
+- The day that the app suggests asking for is a weekday, and is only shown to the homeowner, and only if it would bring the finish forward. It's for that contractor's earlier jobs too, if the one that jumps can't move without them. It may be one that they've withdrawn or are booked for at another build, since leaving that out would tell her of their other work.
 - A job can be marked as done once its booking has begun and the jobs before it are done. It's then fixed until it's reopened, which goes in the reverse order. It can't be reopened once its contractor has left, even if they join again.
 - A job's dates have to be released before it's given to another contractor, who starts it afresh.
 - Deleting a job makes those that waited for it wait for what it did.
-- A contractor can only leave or be removed when they have no job left to do. Their name stays on those that they did.
+- A contractor can only leave or be removed when they have no job left to do, even one that they never accepted. Only the homeowner can free their reserved days, even if she has stopped using the site. Their name stays on those that they did.
 - A homeowner who invites her own address joins her crew at once.
 - A contractor is mailed when someone else's change proposes dates to them, leaves them short of days, puts a booking in doubt, restores one or releases one. No mail goes when a proposal lapses, or when another contractor only nudges one that's already open.
 - One person's changes send at most 100 letters a day. After that, invitations are refused, and only a release is still mailed.
