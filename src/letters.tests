@@ -11,13 +11,13 @@ import ./delays
 with scenarios
 
 // A checkpoint from after any earlier mail has gone.
-fn quiet_moment() -> Checkpoint {
+pub fn quiet_moment() -> Checkpoint {
   wait(1m)
   checkpoint()
 }
 
 // The lines of each mail that they've been sent, without the links.
-fn mail_to(name: Str, since: Checkpoint) -> List<Text> {
+pub fn mail_to(name: Str, since: Checkpoint) -> List<Text> {
   wait(1m)
   since.outgoing_calls("MAIL {name}@example.com").flat_map(call => {
     call.body.lines()

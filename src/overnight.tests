@@ -1,0 +1,87 @@
+import server/scenarios { Checkpoint, kill, start, wait }
+import ../share/days { march }
+import ./helpers { Project, booked_project }
+import ./letters { mail_to, quiet_moment }
+import ./main { play }
+
+with scenarios
+
+// The slab is proposed for March 3, and nobody is going to accept that.
+fn late_slab() -> Project {
+  project = booked_project()
+  project.delay("Slab", :late_start(march(3)))
+  project
+}
+
+// How many letters Ann, Cal, Fay and Eli have had.
+fn letter_counts(since: Checkpoint) -> List<Int> {
+  wait(1m)
+  ["ann", "cal", "fay", "eli"].map(name => since.outgoing_calls("MAIL {name}@example.com").size)
+}
+
+fn expect_news_of_the_fifth(since: Checkpoint) {
+  expect letter_counts(since) == [1, 1, 1, 1]
+  expect mail_to("cal", since) == ["Can you move “Slab” from Tue, Mar 2 to Wed, Mar 10?"]
+  expect mail_to("eli", since) == ["Can you move “Wiring” from Thu, Mar 11 to Tue, Mar 30?"]
+  expect mail_to("fay", since) == [
+    "Can you move “Framing” from Mar 8 and 9 to Mar 26 and 29?",
+    "“Drywall” needs more free days from you.",
+  ]
+  expect mail_to("ann", since).has("The finish was Fri, Mar 19, and is now unknown.")
+}
+
+test "a lapse is mailed within the hour, to the homeowner and those whose jobs it moves" {
+  play(() => {
+    project = late_slab()
+    since = quiet_moment()
+    wait(62h)  // It's just after 23:00 on the 3rd.
+    expect letter_counts(since) == [0, 0, 0, 0]
+
+    wait(90m)
+    expect letter_counts(since) == [1, 1, 1, 0]
+    expect mail_to("cal", since) == ["Can you move “Slab” from Tue, Mar 2 to Thu, Mar 4?"]
+    expect mail_to("fay", since) == ["Can you move “Framing” from Mar 8 and 9 to Mar 9 and 10?"]
+    expect mail_to("ann", since) == [
+      "The proposal of Wed, Mar 3 for “Slab” has lapsed.",
+      "“Framing” can no longer stay on Mar 8 and 9.",
+      "The finish is still Fri, Mar 19.",
+    ]
+    expect project.outline()
+      == ["proposed 4 holding 2", "proposed 9 10 holding 8 9", "booked 11", "booked 19"]
+
+    fourth = quiet_moment()
+    wait(24h)
+    expect_news_of_the_fifth(fourth)
+
+    fifth = quiet_moment()
+    kill()
+    start([])
+    wait(36h)
+    expect letter_counts(fifth) == [0, 0, 0, 0]
+    expect project.outline() == [
+      "proposed 10 holding 2",
+      "proposed 26 29 holding 8 9",
+      "proposed 30 holding 11",
+      "short_of_days holding 19",
+    ]
+  })
+}
+
+test "after days of downtime, each person gets one letter about how things stand" {
+  play(() => {
+    _ = late_slab()
+    since = quiet_moment()
+    wait(48h)
+    kill()
+    wait(48h)
+    start([])
+    expect_news_of_the_fifth(since)
+    expect mail_to("ann", since) == [
+      "The proposal of Wed, Mar 3 for “Slab” has lapsed.",
+      "“Framing” can no longer stay on Mar 8 and 9.",
+      "“Wiring” can no longer stay on Thu, Mar 11.",
+      "“Drywall” can no longer stay on Fri, Mar 19.",
+      "The finish was Fri, Mar 19, and is now unknown.",
+    ]
+  })
+}
