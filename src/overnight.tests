@@ -1,5 +1,8 @@
-import server/scenarios { Checkpoint, kill, start, wait }
+import calls { Edit }
+import tasks
+import server/scenarios { Checkpoint, kill, move_clock, power_loss, start, wait }
 import ../share/days { march }
+import ./builds { Settings }
 import ./helpers { Project, booked_project }
 import ./letters { mail_to, quiet_moment }
 import ./main { play }
@@ -83,5 +86,85 @@ test "after days of downtime, each person gets one letter about how things stand
       "“Drywall” can no longer stay on Fri, Mar 19.",
       "The finish was Fri, Mar 19, and is now unknown.",
     ]
+  })
+}
+
+fn move_to(project: Project, zone: Str) {
+  saved = project.ann.send(Server.builds.settings(project.id))
+  _ = project.ann.send(Server.builds.update(project.id, Edit.of(saved, Settings { ..saved, zone })))
+}
+
+type Which = Int where 0 <= it <= 3
+type Start = Int where 1 <= it <= 12
+type Nights = Int where 1 <= it <= 4
+
+// In the last two, someone saves the build before the server has noticed the new day.
+type Night = quiet | restart | down(Nights) | early_edit | early_offers
+
+fn let_pass(project: Project, night: Night) {
+  match night {
+    :quiet => wait(24h)
+    :restart => {
+      wait(24h)
+      power_loss()
+      start([])
+    }
+    :down(count) => {
+      kill()
+      wait(24h * count)
+      start([])
+    }
+    :early_edit => {
+      move_clock(24h)
+      project.edit_job("Slab", job => { job.note += "!" })
+    }
+    :early_offers => {
+      move_clock(24h)
+      crew = [project.cal, project.fay, project.eli]
+      _ = tasks.map_index(3, i => project.offer(crew[i], [90], is_free: false))
+    }
+  }
+}
+
+test "whatever changes overnight, its contractor and the homeowner are told once" (
+  delays: [(Which, Start); 2],
+  nights: [Night; 6],
+) {
+  set_time_limit(3m)
+  play(() => {
+    project = late_slab()
+    for (which, day) in delays {
+      project.delay(project.schedule().jobs[which].id, :late_start(march(day)))
+    }
+
+    for night in nights {
+      (before, since) = (project.schedule().jobs, quiet_moment())
+      let_pass(project, night)
+      counts = letter_counts(since)
+      var told = Set<Text>()
+      for i, now in project.schedule().jobs {
+        was = before[i]
+        expect now.dates == was.dates
+        if now.status == was.status and now.days == was.days { continue }
+        for name in [Text("ann"), now.contractor.name] { told.add(name) }
+        expect mail_to(now.contractor.name, since).any(line => line.contains(now.details.title))
+        if was.status is :booked {
+          expect mail_to("ann", since).any(line => line.contains(now.details.title))
+        }
+      }
+
+      expect counts == ["ann", "cal", "fay", "eli"].map(name => if told.has(name) { 1 } else { 0 })
+    }
+  })
+}
+
+test "a change of time zone that makes it tomorrow is mailed like her other changes" {
+  play(() => {
+    project = late_slab()
+    wait(58h)  // It's 19:00 on the 3rd, and the 4th in Tokyo.
+    since = quiet_moment()
+    move_to(project, "Asia/Tokyo")
+    wait(12h)
+    expect letter_counts(since) == [0, 1, 1, 0]
   })
 }
