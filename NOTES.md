@@ -2,9 +2,8 @@
 
 ## Open questions about the spec
 
-Each has the answer that the app goes by today. The first two can mislead people in ordinary use, so settle them before a release.
+Each has the answer that the app goes by today.
 
-- **Should anyone be mailed when a proposal lapses?** Nobody is. So if the slab's new day passes unaccepted, every booking after it may have to move, and those contractors only find out if they look. The alternative is a daily check that mails them and the homeowner.
 - **Should a delay's spread include what moves later for other reasons?** It does. If an unrelated proposal lapses or its day is withdrawn, that job and the later finish are shown as the delay's doing, and it can be the biggest jump. The alternatives are to freeze the spread as it was recorded, or to drop it then.
 - **Should a job that's shortened while it has to move give up its spare days later?** No, only a release frees them. If its booking fits again, a two-day job can stay booked for four, and hold up what follows. The alternative is to propose the shorter booking to its contractor.
 - **Is 100 letters a day enough for one person?** Each edit can mail the whole crew, so a day of replanning can use them up. A delay after that is proposed with no mail, and the homeowner isn't told so.
@@ -29,6 +28,8 @@ Dates:
 - No contractor is booked for two jobs on one day, even on different builds. A job that's done stops counting once they leave its crew.
 - No job is given a new day that has already passed.
 - No job waits for itself, directly or through others.
+- No real booking is unseated overnight without its contractor and the homeowner being told, once.
+- Neither a lapse nor a letter changes anyone's reserved days.
 
 ## Other rules that a user would notice
 
@@ -57,7 +58,10 @@ Dates:
 - Deleting a job makes those that waited for it wait for what it did.
 - A contractor can only leave or be removed when they have no job left to do, even one that they never accepted. Only the homeowner can free their reserved days, even if she has stopped using the site. Their name stays on those that they did.
 - A homeowner who invites her own address joins her crew at once.
-- A contractor is mailed when someone else's change proposes dates to them, leaves them short of days, puts a booking in doubt, restores one or releases one. No mail goes when a proposal lapses, or when another contractor only nudges one that's already open.
+- A contractor is mailed when someone else's change proposes dates to them, leaves them short of days, puts a booking in doubt, restores one or releases one. No mail goes when another contractor only nudges a proposal that's already open.
+- When a new day changes any job's dates or status, mail goes within the hour. Each contractor gets what they would if the homeowner had moved their jobs. She's told which proposals lapsed, which bookings that unseated, and the old and new finish.
+- Each person gets one such letter for a build, even after days of downtime, or if they're both homeowner and contractor. These letters count toward no limit.
+- If a new time zone changes what day it is, that's mailed as the homeowner's own change.
 - One person's changes send at most 100 letters a day. After that, invitations are refused, and only a release is still mailed.
 - A sample build starts out booked, sends no mail, and has no effect on anyone's real days.
 - The history keeps a build's latest 500 changes. Free days only go in it if they move a job, and then just those that changed.

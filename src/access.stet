@@ -131,3 +131,15 @@ pub fn history(db: State, user: User, build_id: Str) -> List<(Text, Entry)> {
   rows = db.history.all().under(build_id).reversed().to_list()
   rows.filter_map((((_, id), stored)) => (id, try stored.read(reader)))
 }
+
+// For the mail that goes overnight, which no user has asked for. main.stet says who may call it.
+pub fn watched_build(db: State, id: Str) -> Build {
+  stored = db.builds.get(id) else panic("a watch is removed with its build")
+  stored.read(private_rows.read_as(id)) else panic("a build is saved under its own id")
+}
+
+// The time of the latest entry in a build's history. This is only for that mail too.
+pub fn last_changed(db: State, build_id: Str) -> Moment? {
+  latest = db.history.all().under(build_id).reversed().limit(1).values()
+  latest.first()?.read(private_rows.read_as(build_id))?.at
+}

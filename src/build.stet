@@ -2,7 +2,7 @@
 import email { Email }
 import time
 import tzdata
-import ../share/days { Day }
+import ../share/days { Day, date_of }
 import ./plan { Contractor, Label, Plan }
 import ./ripple { Baseline }
 
@@ -30,6 +30,12 @@ pub fn Build.has_member(self, user_id: Str) -> Bool {
 pub fn Build.today(self, now: Moment) -> Day {
   local = tzdata.load(@zone)?.to_local(now).date else time.date(now)
   local.day_number()
+}
+
+// When the next day begins on site.
+pub fn Build.end_of_day(self, now: Moment) -> Moment {
+  tomorrow = date_of(@today(now) + 1)
+  tzdata.load(@zone)?.start_of_day(tomorrow) else tomorrow.start_of_day()
 }
 
 // The place in the crew that's waiting for whoever has this address.

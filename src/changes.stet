@@ -7,6 +7,7 @@ import ./build { Build, Entry }
 import ./forecast { finish, forecast }
 import ./letters
 import ./news { Outlook }
+import ./overnight
 import ./rules_spec { may_save }
 import ./state { State }
 
@@ -18,10 +19,13 @@ pub fn save(user: User, edit db: State, edit tx: Tx, build: Build, deed: Str) {
   claim if succeeds { identical(db.saved_build(build.id), some(build)) }
   claim db.builds.differs_only_at(old db.builds, build.id)
 
-  today = build.today(tx.now)
-  saved_plan = access.visible_build(db, user, build.id)?.plan else build.plan
-  (was, now) = (Outlook(saved_plan, today), Outlook(build.plan, today))
+  saved = access.visible_build(db, user, build.id) else build
+  overnight.catch_up(edit db, edit tx, saved)
   db.put_build(user, tx, build)
+
+  // A new time zone can change what day it is, and when the next begins.
+  overnight.watch(edit db, build, tx.now)
+  (was, now) = (Outlook(saved.plan, saved.today(tx.now)), Outlook(build.plan, build.today(tx.now)))
   letters.tell_crew(edit db, edit tx, build, was, now)
 
   entry = Entry {
@@ -46,6 +50,7 @@ pub fn save_free_days(user: User, edit db: State, edit tx: Tx, build: Build, dee
   was = access.joined_build(db, user, build.id)
   today = build.today(tx.now)
   if forecast(was.plan, today) == forecast(build.plan, today) {
+    overnight.catch_up(edit db, edit tx, was)
     db.put_build(user, tx, build)
   } else {
     save(user, edit db, edit tx, build, deed)
@@ -57,5 +62,6 @@ pub fn delete(user: User, edit db: State, edit tx: Tx, build: Build) {
 
   letters.tell_crew(edit db, edit tx, build, Outlook(build.plan, build.today(tx.now)), none)
   db.remove_build(user, build.id)
+  db.watches.remove(build.id)
   for key in db.history.all().under(build.id).keys() { db.history.remove(key) }
 }

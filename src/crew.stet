@@ -156,4 +156,4 @@ fn send_invitation(
 }
 
 // An account's name is the address that its owner has shown is theirs.
-fn address_of(member: Member?) -> Email? { Email.read(try member?.name) }
+pub fn address_of(member: Member?) -> Email? { Email.read(try member?.name) }

@@ -1,5 +1,5 @@
-// The mail to contractors: an invitation, and any news of their dates. A letter is saved in the
-// change that causes it, and sent afterwards.
+// The mail about builds: an invitation, and any news of the dates. A letter is saved in the change
+// that causes it, and sent afterwards.
 import calls
 import email { Email }
 import error
@@ -11,6 +11,7 @@ import server/jobs
 import server/mail
 import ./account
 import ./build { Build }
+import ./crew
 import ./mail_settings { Mailer }
 import ./news { Outlook }
 import ./plan { Contractor, Plan }
@@ -61,12 +62,44 @@ pub fn tell_crew(edit db: State, edit tx: Tx, build: Build, was: Outlook, now: O
     if releases.is_empty() and is_at_limit(db, tx) { continue }
     post(edit db, edit tx, Letter {
       to: contractor.email,
-      subject: "Your dates at {build.name.words().list().join(" ")}",
+      subject: subject_for(build),
       text: sentences.join("\n"),
       build_id: if now is none { none } else { build.id },
     })
   }
 }
+
+// Tells the homeowner and her crew what a new day has changed. Nobody caused these letters, so they
+// count toward no limit.
+pub fn tell_of_lapses(edit tx: Tx, build: Build, was: Outlook, now: Outlook) {
+  if was.visits == now.visits { return }
+  var for_homeowner = news.lapses(was, now, build.today(tx.now))
+  for contractor in build.plan.crew {
+    sentences = news.moves_for(contractor.id, was, now, true)
+    if contractor.is_user(build.homeowner_id) {
+      for_homeowner += sentences
+    } else if contractor.standing is :joined(_) and not sentences.is_empty() {
+      post_uncounted(edit tx, build, contractor.email, sentences)
+    }
+  }
+
+  if crew.address_of(tx.members.get(build.homeowner_id)) is some(address) {
+    post_uncounted(edit tx, build, address, for_homeowner)
+  }
+}
+
+fn post_uncounted(edit tx: Tx, build: Build, to: Email, sentences: [Text]) {
+  letter = Letter {
+    to,
+    subject: subject_for(build),
+    text: sentences.join("\n"),
+    build_id: build.id,
+  }
+
+  Letters {}.add(edit tx, build.homeowner_id, letter)
+}
+
+fn subject_for(build: Build) -> Text { "Your dates at {build.name.words().list().join(" ")}" }
 
 fn is_at_limit(db: State, tx: Tx) -> Bool { mail_today(db, tx).sent >= max_per_day }
 

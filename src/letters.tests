@@ -93,7 +93,7 @@ fn use_up_mail(project: Project) {
   }
 }
 
-fn delete_build(project: Project) {
+pub fn delete_build(project: Project) {
   dates = project.schedule().jobs.map(job => job.dates)
   project.ann.send(Server.builds.delete(project.id, Seen.of(dates)))
 }

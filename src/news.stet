@@ -1,5 +1,5 @@
-// What a contractor should be told after a change to a plan.
-import ../share/days { Day, listed }
+// What people should be told after a change to a plan, or a new day.
+import ../share/days { Day, listed, named }
 import ./forecast { Visit, visit_for }
 import ./plan { Job, Plan }
 
@@ -45,4 +45,29 @@ fn sentence_for(job: Job, before: Visit?, visit: Visit) -> Text? {
       "“{job.title}” stays on {listed(visit.days)} after all."
     else => none
   }
+}
+
+// What the homeowner is told when only the day has changed: the proposals that have lapsed, the
+// bookings that they've unseated, and the finish.
+pub fn lapses(was: Outlook, now: Outlook, today: Day) -> List<Text> {
+  var sentences = List<Text>()
+  for i, job in was.plan.jobs {
+    Visit { status, days: planned, .. } = was.visits[i]
+    if planned.any(day => day < today and not job.reserved.has(day)) {
+      sentences.push("The proposal of {listed(planned)} for “{job.title}” has lapsed.")
+    } else if status is :booked and now.visits[i].status is not :booked {
+      sentences.push(if now.visits[i].status is :waiting {
+        "“{job.title}” may have to move from {listed(planned)}."
+      } else {
+        "“{job.title}” can no longer stay on {listed(planned)}."
+      })
+    }
+  }
+
+  sentences + [finish_sentence(forecast.finish(was.visits), forecast.finish(now.visits))]
+}
+
+fn finish_sentence(was: Day?, now: Day?) -> Text {
+  (before, after) = (was.map(named) else "unknown", now.map(named) else "unknown")
+  if was == now { "The finish is still {after}." } else { "The finish was {before}, and is now {after}." }
 }

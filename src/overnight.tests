@@ -3,9 +3,10 @@ import tasks
 import server/scenarios { Checkpoint, kill, move_clock, power_loss, start, wait }
 import ../share/days { march }
 import ./builds { Settings }
-import ./helpers { Project, booked_project }
-import ./letters { mail_to, quiet_moment }
+import ./helpers { Hired, Project, booked_project, contact, job_for, staffed_project }
+import ./letters { delete_build, mail_to, quiet_moment }
 import ./main { play }
+import ./crew
 
 with scenarios
 
@@ -166,5 +167,95 @@ test "a change of time zone that makes it tomorrow is mailed like her other chan
     move_to(project, "Asia/Tokyo")
     wait(12h)
     expect letter_counts(since) == [0, 1, 1, 0]
+  })
+}
+
+test "the day turns at the build's own midnight, even as its clocks change" {
+  play(() => {
+    // The hours from the start of the scene until March 14 ends there.
+    (zone, hours) = each(("Pacific/Auckland", 314), ("America/Los_Angeles", 334))
+    project = staffed_project(zone: zone)
+    project.offer(project.cal, [14, 20])
+    _ = project.add_job(job_for(project.cal, "Slab"))
+    since = quiet_moment()
+    wait(1h * hours - 20m)
+    expect letter_counts(since) == [0, 0, 0, 0]
+    wait(30m)
+    expect letter_counts(since) == [1, 1, 0, 0]
+    expect mail_to("ann", since)[1] == "The finish was Sun, Mar 14, and is now Sat, Mar 20."
+  })
+}
+
+test "a homeowner who does a job herself gets one letter for both" {
+  play(() => {
+    project = late_slab()
+    ann = Hired {
+      client: project.ann,
+      id: project.ann.send(Server.crew.invite(project.id, contact("ann", "Paving"))),
+    }
+
+    project.offer(ann, [4, 22])
+    _ = project.book(ann, job_for(ann, "Path", after: [(project.job("Slab").id, 0)]))
+    since = quiet_moment()
+    wait(72h)
+    expect letter_counts(since) == [1, 1, 1, 0]
+    expect mail_to("ann", since) == [
+      "The proposal of Wed, Mar 3 for “Slab” has lapsed.",
+      "“Framing” can no longer stay on Mar 8 and 9.",
+      "“Path” can no longer stay on Thu, Mar 4.",
+      "The finish was Fri, Mar 19, and is now Mon, Mar 22.",
+      "Can you move “Path” from Thu, Mar 4 to Mon, Mar 22?",
+    ]
+  })
+}
+
+test "the letters about a lapse neither count toward the hundred nor stop at it" {
+  play(() => {
+    // The limit goes by the day in UTC, and this lapse comes in the middle of one.
+    project = late_slab()
+    move_to(project, "Asia/Tokyo")
+    wait(48h)
+    inviting = Server.crew.invite(project.id, contact("cy", "Roofer"))
+    sent = each(99, 100)
+    for _ in 0..sent {
+      project.ann.send(Server.crew.remove(project.id, project.ann.send(inviting)))
+    }
+
+    since = quiet_moment()
+    move_clock(7h)
+    project.edit_job("Slab", job => { job.note = "Use the side gate." })
+    expect letter_counts(since) == [1, 1, 1, 0]
+    if sent == 99 { _ = project.ann.send(inviting) }
+  })
+}
+
+test "the letters outlast a crash while the mail relay is down" {
+  play(() => {
+    _ = late_slab()
+    wait(62h)
+    scenarios.set_peer("smtp", :down)
+    wait(2h)
+    power_loss()
+    scenarios.set_peer("smtp", :ok)
+    since = quiet_moment()
+    start([])
+    wait(30m)
+    expect letter_counts(since) == [1, 1, 1, 0]
+  })
+}
+
+test "neither a sample nor a deleted build sends mail overnight" {
+  play(() => {
+    project = late_slab()
+    delete_build(project)
+    sample = Project { ..project, id: project.ann.send(Server.builds.create_sample("UTC")) }
+    sample.delay("Pour the slab", :late_start(march(12)))
+    since = quiet_moment()
+    if each(false, true) { start([]) }
+    wait(24h * 13)
+    expect sample.job("Pour the slab").days == [march(18)]
+    sample.edit_job("Paint", job => { job.note = "Green" })
+    wait(1m)
+    expect since.outgoing_calls("MAIL").is_empty()
   })
 }

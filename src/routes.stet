@@ -11,6 +11,7 @@ import ./free_days
 import ./history
 import ./jobs
 import ./letters
+import ./overnight
 import ./people
 import ./reset
 import ./schedule
@@ -40,6 +41,7 @@ pub fn add(edit router: backend.Router) {
   router.background(() => account_mail.send_codes(database))
   router.background(() => account_mail.send_links(database))
   router.background(() => letters.send_all())
+  router.background(() => overnight.keep_watch())
 }
 
 // Says who sent each request.

@@ -19,6 +19,15 @@ pub type UserName = Text
 // How many letters someone has caused on their latest day of doing so, in UTC.
 pub data MailCount { day: Int, sent: Int }
 
+// People have been told a build's dates as they stood at `told_at`, and that day ends at `due`.
+pub data Watch { told_at: Moment, due: Moment }
+
+pub data WatchIndexes { due: store.Due }
+
+pub WatchIndexes is store.Indexes<Text, Watch> {
+  fn add_keys(edit self, _id: Text, watch: Watch) { @due.add(watch.due) }
+}
+
 pub type State {
   // By user id. Show these to others, and not email addresses.
   pub names: store.Table<Text, UserName> = store.Table(),
@@ -32,6 +41,9 @@ pub type State {
   pub history: store.Table<(Text, Text), Private<Entry>> = store.Table(),
 
   pub mail_counts: store.Table<Text, MailCount> = store.Table(),  // by user id
+
+  // By build id.
+  pub watches: store.Table<Text, Watch, store.InMemory, WatchIndexes> = store.Table(),
 }
 
 pub State is store.Tables
@@ -104,7 +116,7 @@ pub State is saved_state.Stored {
   // nothing is saved. To add a rule, copy one of these, and test it in state.tests.
   fn rules(before: State, after: State, edit tx: saved_state.Tx) {
     // A new table won't compile until it's listed here. Give it a rule, or write `name: _`.
-    State { names, builds, history, mail_counts: _ } = after
+    State { names, builds, history, mail_counts: _, watches: _ } = after
 
     only_own_name = names.all_changes(before.names, (member_id, _, _) => member_id == tx.user_id)
     tx.guard_rule(

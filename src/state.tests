@@ -2,6 +2,7 @@
 // would notice if a rule were weakened or removed. The same works for a rule that you add.
 
 import ../share/days { date_of, in_march, march }
+import ./overnight
 import ./plan { Contractor, Delay, Job, Link, Standing, address, booked, cottage, free_on }
 import ./sample
 
@@ -198,4 +199,22 @@ test "each booked day is in the index that keeps builds from sharing one" {
   saved.force(anns_build())
   expect saved.builds.find(it => it.booked, ("cal", march(2))) is some(("1", _))
   expect saved.builds.find(it => it.booked, ("cal", march(3))) is none
+}
+
+test "a build that an earlier release saved is watched from its last change" {
+  var saved = State {}
+  saved.force(anns_build())
+  [first, second, third, ninth] =
+    [1, 2, 3, 9].map(day => date_of(march(day)).start_of_day()) else never
+  for (id, at) in [("a", first), ("b", second + 5h)] {
+    saved.history.put(("1", id), Private("1", Entry {
+      at,
+      text: "",
+      finish_was: none,
+      finish: none,
+    }))
+  }
+
+  overnight.watch_older_builds(edit saved, ninth)
+  expect saved.watches.get("1") == Watch { told_at: second + 5h, due: third }
 }
