@@ -1,6 +1,7 @@
 import test_tabs { css }
 import server/scenarios { becomes_true, kill, start, wait }
 import ../share/days { march }
+import ./bookings
 import ./helpers { Project, booked_project }
 import ./main { play }
 
@@ -229,5 +230,42 @@ test "a take-back doesn't release a day that was accepted while she was deciding
     wait(each(0s, 10s))
     tab.click("Take it back")
     expect project.outline()[1] == "booked 8 9 10"
+  })
+}
+
+test "the card leaves out a job that moved for another reason, and gives both finishes"
+    with test_tabs {
+  play(() => {
+    project = booked_project()
+    project.ann.send(Server.bookings.release(project.id, project.seen("Drywall")))
+    project.delay("Slab", :late_start(march(3)))
+    project.offer(project.fay, [19], is_free: false)
+    tab = project.open(project.ann)
+    expect tab.texts(css(".finish dd")) == ["Mar 26, 2027"]
+    expect tab.texts(css(".bars li")) == ["Slab +1 day"]
+    expect tab.texts(css(".ripple .stack > p")) == [
+      "The delay leaves the finish on Fri, Mar 19.",
+      "Other changes make it Fri, Mar 26.",
+      "No visit makes the delay any longer.",
+    ]
+    expect tab.texts(css(".remark")) == ["+1 day"] and tab.count(css(".job.jump")) == 0
+
+    project.offer(project.fay, [26, 29], is_free: false)
+    expect tab.is_visible("Other changes leave it unknown until more days are offered.")
+    expect not tab.is_visible("It stops at Drywall")
+  })
+}
+
+test "the card takes in a job that no longer fits after one that it lists" with test_tabs {
+  play(() => {
+    project = booked_project()
+    project.delay("Slab", :late_start(march(3)))
+    project.offer(project.cal, [3], is_free: false)
+    expect project.outline()[..2] == ["proposed 4 holding 2", "proposed 9 10 holding 8 9"]
+    tab = project.open(project.ann)
+    expect tab.texts(css(".bars li")) == ["Slab +2 days", "Framing +1 day"]
+    expect tab.is_visible("Biggest jump: Slab")
+      and tab.is_visible("The finish holds at Fri, Mar 19.")
+    expect not tab.has_text(css(".ripple"), "Other changes")
   })
 }
