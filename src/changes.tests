@@ -11,7 +11,7 @@ import ./free_days
 import ./helpers { Project, booked_project, enlist, job_for }
 import ./jobs { JobDetails }
 import ./main { play }
-import ./model { Act, Latest, Which, details_after, favor_days, offers_of, setback_of }
+import ./model { Act, Few, Latest, Soon, Which, details_after, favor_days, offers_of, setback_of }
 import ./plan { Link }
 import ./schedule { JobRow, Schedule }
 
@@ -41,6 +41,38 @@ test "the finish is as promised once a contractor offers the day that was asked 
   ]))
 }
 
+type InCottage = Int where 0 <= it <= 3
+
+// These keep a delay's card up, where most runs soon take it down.
+type Aftermath = release | accept | offer(Soon) | withdraw(Soon) | let_pass(Few)
+
+test "whatever happens after a delay, its card has just what it caused" (
+  late: InCottage,
+  lost: Soon,
+  later: [(InCottage, Aftermath); 16],
+) with scenarios {
+  set_time_limit(5m)
+  var acts: List<(Which, Act)> = [(2, :release), (late, :lose(lost))]
+  for (job, what) in later {
+    acts.push(
+      (
+        job,
+        match what {
+          :release => :release
+          :accept => :accept
+          :offer(offset) => :offer(offset)
+          :withdraw(offset) => :withdraw(offset)
+          :let_pass(count) => :let_pass(count)
+        },
+      )
+    )
+  }
+
+  // Unless it has been accepted by then, the wiring's proposal lapses.
+  for _ in 0..4 { acts.push((0, :let_pass(3))) }
+  play(() => run(acts.map(((job, act)) => Step { site: :cottage, job, act, meddler: :bo })))
+}
+
 fn run(steps: [Step]) {
   var projects = two_projects()
   var before = projects.map(project => project.schedule())
@@ -63,7 +95,7 @@ fn run(steps: [Step]) {
     if worked {
       model.check_outcome(before[here], after[here], job, step.act)
       model.check_effect_elsewhere(before[there], after[there], job, step.act)
-      latest[here] = model.latest_after(latest[here], before[here], job, step.act)
+      latest[here] = model.latest_after(latest[here], before[here], after[here], job, step.act)
     } else if step.act is not :let_pass(_) {
       expect after == before
     }

@@ -182,12 +182,12 @@ fn check_offers(before: Schedule, after: Schedule, should_be_offered: fn(Str, Da
 
 // ## The spread of a delay
 
-// The delay whose spread is being shown, and the build just before it was recorded.
-pub data Latest { job_id: Text, setback: Setback, was: Schedule }
+// The delay whose spread is being shown, and the build just before and after it was recorded.
+pub data Latest { job_id: Text, setback: Setback, was: Schedule, at_first: Schedule }
 
-pub fn latest_after(latest: Latest?, before: Schedule, job: JobRow, act: Act) -> Latest? {
+pub fn latest_after(latest: Latest?, before: Schedule, after: Schedule, job: JobRow, act: Act) -> Latest? {
   if setback_of(act, before.today) is some(setback) {
-    return Latest { job_id: job.id, setback, was: before }
+    return Latest { job_id: job.id, setback, was: before, at_first: after }
   }
 
   is_replanned = act is not :annotate and details_after(before, job, act) != job.details
@@ -199,7 +199,11 @@ pub fn check_spread(build: Schedule, latest: Latest?) {
   (some(spread), some(delay)) = (build.ripple, latest) else return
   expect spread.job_id == delay.job_id and spread.delay.setback == delay.setback
   expect spread.finish_was == delay.was.finish
-  expect spread.shifts == build.jobs.filter_map(job => shift_of(build, job, delay))
+  listed = build.jobs.filter(job => is_listed(build, job, delay))
+  expect spread.shifts == listed.map(job => shift_of(build, job, delay))
+  if delay.at_first.jobs.map(it => it.days) == delay.was.jobs.map(it => it.days) {
+    expect spread.shifts.is_empty()
+  }
 
   // The sort is stable, so a tie goes to the job that's higher in the list.
   ranked = spread.shifts
@@ -216,9 +220,24 @@ pub fn check_spread(build: Schedule, latest: Latest?) {
   }
 }
 
-fn shift_of(build: Schedule, job: JobRow, delay: Latest) -> Shift? {
+fn is_listed(build: Schedule, job: JobRow, delay: Latest) -> Bool {
   was = row(delay.was, job.id).days
-  if was.is_empty() or was == job.days { return none }
+  if was.is_empty() or was == job.days { return false }
+  row(delay.at_first, job.id).days != was or job.details.links.any(link => {
+    still_fits = clears_on(build, link) is some(first) and first <= was[0]
+    not still_fits and is_listed(build, row(build, link.job_id), delay)
+  })
+}
+
+// The build with each job that isn't listed on its dates from before the delay.
+fn as_charged(build: Schedule, delay: Latest) -> Schedule {
+  jobs = build.jobs.map(job => if is_listed(build, job, delay) { copy job } else { row(delay.was, job.id) })
+  is_known = jobs.all(job => not job.days.is_empty())
+  Schedule { ..build, jobs, finish: if is_known { jobs.flat_map(job => job.days).max() } else { none } }
+}
+
+fn shift_of(build: Schedule, job: JobRow, delay: Latest) -> Shift {
+  was = row(delay.was, job.id).days
   arrived = if job.id == delay.job_id {
     match delay.setback {
       :late_start(earliest) => max(0, Int(earliest) - was[0])
@@ -240,7 +259,7 @@ fn shift_of(build: Schedule, job: JobRow, delay: Latest) -> Shift? {
     now: job.days,
     arrived,
     slip,
-    holds_up_finish: holds_up_finish(build, job, delay.was),
+    holds_up_finish: holds_up_finish(build, as_charged(build, delay), job.id, delay),
   }
 }
 
@@ -256,12 +275,13 @@ fn could_start(build: Schedule, job: JobRow) -> Int? {
   first
 }
 
-fn holds_up_finish(build: Schedule, job: JobRow, before: Schedule) -> Bool {
-  finish = build.finish else return false
-  job.days.has(finish) or build.jobs.any(later => later.details.links.any(link => {
-    link.job_id == job.id
-      and clears_on(build, link) == could_start(build, later)
-      and (later.days.last() else never) > (row(before, later.id).days.last() else 0)
-      and holds_up_finish(build, later, before)
+// This is about the finish that's charged to the delay.
+fn holds_up_finish(build: Schedule, charged: Schedule, id: Str, delay: Latest) -> Bool {
+  finish = charged.finish else return false
+  row(charged, id).days.has(finish) or charged.jobs.any(later => later.details.links.any(link => {
+    link.job_id == id
+      and clears_on(charged, link) == could_start(build, later)
+      and (later.days.last() else never) > (row(delay.was, later.id).days.last() else 0)
+      and holds_up_finish(build, charged, later.id, delay)
   }))
 }
