@@ -4,7 +4,7 @@
 
 Each has the answer that the app goes by today.
 
-- **Should a delay's spread include what moves later for other reasons?** It does. If an unrelated proposal lapses or its day is withdrawn, that job and the later finish are shown as the delay's doing, and it can be the biggest jump. The alternatives are to freeze the spread as it was recorded, or to drop it then.
+- **Does a job that has dropped off a delay's card stay off?** No. If recording the delay moved it, it's listed whenever it's off its dates from before, even if it went back and then moved for another reason. The alternative is to forget it once it's back.
 - **Should a job that's shortened while it has to move give up its spare days later?** No, only a release frees them. If its booking fits again, a two-day job can stay booked for four, and hold up what follows. The alternative is to propose the shorter booking to its contractor.
 - **Is 100 letters a day enough for one person?** Each edit can mail the whole crew, so a day of replanning can use them up. A delay after that is proposed with no mail, and the homeowner isn't told so.
 
@@ -30,6 +30,7 @@ Dates:
 - No job waits for itself, directly or through others.
 - No real booking is unseated overnight without its contractor and the homeowner being told, once.
 - Neither a lapse nor a letter changes anyone's reserved days.
+- A delay that moved nothing is never shown as costing anything.
 
 ## Other rules that a user would notice
 
@@ -51,8 +52,11 @@ Dates:
 - A contractor turns a proposal down by withdrawing its days. They can't withdraw a day that's reserved.
 - A contractor may offer one day to several builds. Accepting it at one withdraws it from the others.
 - The spread of the latest delay is kept up to date until it's dismissed, another is recorded, one is taken back, or a job is added, deleted or changed in more than its title and note.
-- A visit's jump is how much the delay grows there: the days by which it now ends later, less the days of delay that reached it. For the biggest jump, visits that hold up the finish come before those that don't, and a tie goes to the job that's higher in the list. A visit doesn't hold it up if a later booking absorbs its delay.
-- The day that the app suggests asking for is a weekday, and is only shown to the homeowner, and only if it would bring the finish forward. It's for that contractor's earlier jobs too, if the one that jumps can't move without them. It may be one that they've withdrawn or are booked for at another build, since leaving that out would tell her of their other work.
+- A delay's card lists the jobs that recording it moved, and any whose dates from before the delay no longer fit after a listed job that they wait for. A job that's back on those dates drops off, and one that had no dates then is never listed.
+- Only a listed job can be the biggest jump, or be marked on the timeline as moved by the delay.
+- The finish that's charged to a delay has every unlisted job on its dates from before. If the build's real finish differs, the card gives that too, and puts it down to other changes.
+- A visit's jump is how much the delay grows there: the days by which it now ends later, less the days of delay that reached it. For the biggest jump, visits that hold up the charged finish come before those that don't, and a tie goes to the job that's higher in the list. A visit doesn't hold it up if a later booking absorbs its delay.
+- The day that the app suggests asking for is a weekday, and is only shown to the homeowner, and only if it would bring the real finish forward. It's for that contractor's earlier jobs too, if the one that jumps can't move without them. It may be one that they've withdrawn or are booked for at another build, since leaving that out would tell her of their other work.
 - A job can be marked as done once its booking has begun and the jobs before it are done. It's then fixed until it's reopened, which goes in the reverse order. It can't be reopened once its contractor has left, even if they join again.
 - A job's dates have to be released before it's given to another contractor, who starts it afresh.
 - Deleting a job makes those that waited for it wait for what it did.

@@ -11,6 +11,7 @@ import ./jobs { JobDates, dates_of }
 import ./plan { Delay, Job, Note }
 import ./reserving
 import ./ripple { Baseline }
+import ./ripple_spec { has_moved }
 import ./rules_spec { ids_differ }
 import ./schedule { Schedule }
 import ./schedule_spec { shows }
@@ -131,12 +132,8 @@ pub fn with_delay(build: Build, job: Job, delay: Delay, today: Day) -> Build {
   var changed = copy build, late = copy job
   late.delays.push(delay)
   changed.plan.put_job(late)
-  changed.last_delay = Baseline {
-    job_id: job.id,
-    delay,
-    visits: forecast.forecast(build.plan, today),
-  }
-
+  (before, after) = (forecast.forecast(build.plan, today), forecast.forecast(changed.plan, today))
+  changed.last_delay = Baseline(job.id, delay, before, after)
   changed
 }
 
@@ -151,13 +148,19 @@ pub spec fn can_be_delayed(build: Build, job_id: Str, setback: Setback, today: D
     }
 }
 
-// The job has one more delay, the forecast from just before is kept, and nothing else has changed.
+// The job has one more delay. The forecast from just before is kept, with the jobs that have moved
+// since, and nothing else has changed.
 pub spec fn adds_delay(was: Build, job_id: Str, delay: Delay, today: Day, now: Build) -> Bool {
   now == Build { ..was, plan: now.plan, last_delay: now.last_delay }
     and now.last_delay is some(baseline)
     and baseline.job_id == job_id
     and baseline.delay == delay
     and baseline.visits == forecast.forecast(was.plan, today)
+    and every id: Text {
+      baseline.moved.has(id) == any visit in forecast.forecast(now.plan, today) {
+        visit.job_id == id and has_moved(baseline, visit)
+      }
+    }
     and now.plan.crew == was.plan.crew
     and now.plan.jobs.size == was.plan.jobs.size
     and if ids_differ(was.plan) {

@@ -2,7 +2,7 @@ import test_tabs { css }
 import server/scenarios { becomes_true, kill, start, wait }
 import ../share/days { march }
 import ./bookings
-import ./helpers { Project, booked_project }
+import ./helpers { Project, booked_project, job_for }
 import ./main { play }
 
 with scenarios
@@ -251,8 +251,25 @@ test "the card leaves out a job that moved for another reason, and gives both fi
     expect tab.texts(css(".remark")) == ["+1 day"] and tab.count(css(".job.jump")) == 0
 
     project.offer(project.fay, [26, 29], is_free: false)
+    tab.reload()
     expect tab.is_visible("Other changes leave it unknown until more days are offered.")
     expect not tab.is_visible("It stops at Drywall")
+  })
+}
+
+test "the card charges a delay with its own part of a later finish" with test_tabs {
+  play(() => {
+    project = booked_project()
+    project.offer(project.cal, [31])
+    _ = project.add_job(job_for(project.cal, "Path"))
+    project.delay("Framing", :late_start(march(10)))
+    project.offer(project.cal, [3, 4, 10], is_free: false)
+    tab = project.open(project.ann)
+    expect tab.texts(css(".ripple .stack > p"))[..2] == [
+      "The delay moves the finish from Fri, Mar 19 to Fri, Mar 26, 7 days later.",
+      "Other changes make it Wed, Mar 31.",
+    ]
+    expect tab.is_visible("Biggest jump: Wiring") and project.schedule().ripple?.favor is none
   })
 }
 

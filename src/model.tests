@@ -199,10 +199,11 @@ pub fn check_spread(build: Schedule, latest: Latest?) {
   (some(spread), some(delay)) = (build.ripple, latest) else return
   expect spread.job_id == delay.job_id and spread.delay.setback == delay.setback
   expect spread.finish_was == delay.was.finish
+  expect spread.finish == as_charged(build, delay).finish
   listed = build.jobs.filter(job => is_listed(build, job, delay))
   expect spread.shifts == listed.map(job => shift_of(build, job, delay))
   if delay.at_first.jobs.map(it => it.days) == delay.was.jobs.map(it => it.days) {
-    expect spread.shifts.is_empty()
+    expect spread.shifts.is_empty() and spread.finish == spread.finish_was
   }
 
   // The sort is stable, so a tie goes to the job that's higher in the list.

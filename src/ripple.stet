@@ -1,17 +1,85 @@
 // How far one delay has spread, found by comparing the forecast from before it with the one now.
+import server/store
 import ../share/days { Day, Days }
 import ../share/setback { Setback }
 import ./forecast { Visit, visit_for }
 import ./forecast_spec { offers_for }
 import ./plan { Delay, Link, Plan }
 import ./ripple_spec {
-  adds_offer, are_visits_of, has_moved, is_cost_of, is_on_time, is_weekday, is_what_holds_up,
-  measures, starts_after,
+  adds_offer, are_visits_of, charges, has_moved, is_charged, is_listed, is_cost_of, is_on_time,
+  is_weekday, is_what_holds_up, measures, starts_after,
 }
 import ./rules_spec { are_in_order, ids_differ }
 
-// A delay, and the forecast just before it was recorded.
-pub data Baseline { job_id: Text, delay: Delay, visits: List<Visit> }
+// A delay, the forecast just before it was recorded, and the ids of the jobs that recording it
+// moved.
+pub data Baseline { job_id: Text, delay: Delay, visits: List<Visit>, moved: List<Text> }
+
+pub Baseline is store.Row {
+  version = 2
+
+  // The first version didn't say what had moved. That can still be told of the delayed job, and the
+  // jobs that it pushed follow from it.
+  fn upgrade(take old: BaselineV1) -> Baseline {
+    BaselineV1 { job_id, delay, visits } = take old
+    planned: List<Day> = visit_for(visits, job_id)?.days else []
+    was_hit = planned.any(day => delay.setback is :overrun(_) or delay.setback.rules_out(day))
+    Baseline { job_id, delay, visits, moved: if was_hit { [job_id] } else { [] } }
+  }
+}
+
+data BaselineV1 { job_id: Text, delay: Delay, visits: List<Visit> }
+
+pub BaselineV1 is store.Row
+
+// Takes the forecasts from just before and just after the delay is recorded.
+pub fn Baseline.new(job_id: Str, delay: Delay, before: [Visit], after: [Visit]) -> Baseline {
+  claim result.job_id == job_id and result.delay == delay and result.visits == before
+  claim every id: Text {
+    result.moved.has(id) == any visit in after { visit.job_id == id and has_moved(result, visit) }
+  }
+
+  moved = after.filter(visit => differs_from(before, visit)).map(visit => visit.job_id)
+  Baseline { job_id, delay, visits: before, moved }
+}
+
+fn differs_from(before: [Visit], now: Visit) -> Bool {
+  visit_for(before, now.job_id) is some(was) and not was.days.is_empty() and was.days != now.days
+}
+
+// The forecast that the delay has to answer for. A job that it has reached is where it is now, and
+// any other is where it was before.
+pub fn charged_visits(baseline: Baseline, plan: Plan, visits: [Visit]) -> List<Visit> {
+  proved require are_visits_of(plan, visits)
+  claim are_visits_of(plan, result) and charges(baseline, plan, visits, result)
+
+  // A delay that moved nothing leaves every job where it was.
+  claim if baseline.moved.is_empty() {
+    every visit in result { not has_moved(baseline, visit) }
+  }
+
+  var charged = List<Visit>()
+  for i, now in visits {
+    charged.push(charged_visit(baseline, plan.jobs[i].links, charged, now))
+  }
+
+  charged
+}
+
+fn charged_visit(baseline: Baseline, links: [Link], earlier: [Visit], now: Visit) -> Visit {
+  claim result.job_id == now.job_id and is_charged(baseline, links, earlier, now, result)
+  claim has_moved(baseline, result) == is_listed(baseline, links, earlier, now)
+
+  was = visit_for(baseline.visits, now.job_id) else return now
+  if not differs_from(baseline.visits, now) { return was }
+  is_pushed = links.any(link => {
+    before = visit_for(earlier, link.job_id) else return false
+    still_fits = before.days.last() is some(end) and was.days[0] > Int(end) + link.wait
+    differs_from(baseline.visits, before) and not still_fits
+  })
+
+  if is_pushed or baseline.moved.has(now.job_id) { now } else { was }
+}
 
 // A job that has moved. `now` is empty if it has lost its dates.
 pub data Shift {

@@ -1,15 +1,16 @@
 import ../share/days { in_march, march }
 import ./plan { Link, booked, cottage, delayed, free_on }
 
-fn shifts_after(plan: Plan, job_id: Str, setback: Setback) -> List<Shift> {
+// The delay is recorded on March 1.
+fn shifts_after(plan: Plan, job_id: Str, setback: Setback, today: Int = 1) -> List<Shift> {
   late = delayed(plan, job_id, setback)
-  baseline = Baseline {
-    job_id,
-    delay: Delay { id: "", setback },
-    visits: forecast.forecast(plan, march(1)),
-  }
-
-  shifts_since(baseline, late, forecast.forecast(late, march(1)))
+  (before, after) = (forecast.forecast(plan, march(1)), forecast.forecast(late, march(1)))
+  baseline = Baseline(job_id, Delay { id: "", setback }, before, after)
+  shifts_since(
+    baseline,
+    late,
+    charged_visits(baseline, late, forecast.forecast(late, march(today))),
+  )
 }
 
 // Gives the delay as it reaches each job and as it leaves, as in "wiring 2 to 12".
@@ -91,6 +92,36 @@ test "of two equal jumps, the first is pointed out" {
 test "jobs that lose their dates are listed, and make no jump" {
   shifts = shifts_after(cottage(), "wiring", :late_start(march(31)))
   expect shifts.map(shift => shift.now.size) == [0, 0] and biggest_jump(shifts) is none
+}
+
+test "a job whose proposed day the delayed job took is listed, though it doesn't wait for that" {
+  plan = Plan {
+    crew: [free_on("cal", [3, 5, 9])],
+    jobs: [booked("path", "cal", [3]), booked("steps", "cal", [])],
+  }
+
+  expect outline(shifts_after(plan, "path", :late_start(march(4))))
+    == ["path 1 to 2", "steps 0 to 4"]
+}
+
+test "a listed job's lapse is followed all the way down, but not one that the delay didn't move" {
+  shifts = shifts_after(cottage(), "slab", :late_start(march(3)), today: each(5, 11))
+  expect shifts.map(shift => shift.job_id) == ["slab", "framing", "wiring", "drywall"]
+
+  var plan = cottage()
+  plan.jobs[0].reserved = []
+  expect shifts_after(plan, "slab", :late_start(march(2)), today: 5).is_empty()
+}
+
+test "a delay that an earlier release saved has moved its own job if it hit that job's days" {
+  (setback, count) = each(
+    (Setback.late_start(march(2)), 0),
+    (Setback.late_start(march(3)), 1),
+    (Setback.overrun(1), 1),
+  )
+  visits = forecast.forecast(cottage(), march(1))
+  saved = BaselineV1 { job_id: "slab", delay: Delay { id: "", setback }, visits }
+  expect Baseline.upgrade(saved).moved == List.filled(count, Text("slab"))
 }
 
 test "the favor to ask is the first weekday that would bring the finish forward" {

@@ -13,6 +13,40 @@ pub spec fn has_moved(baseline: Baseline, visit: Visit) -> Bool {
   was.size > 0 and was != visit.days
 }
 
+// The job isn't on its dates from before the delay. Either recording the delay moved it, or those
+// dates no longer fit after a listed job. In `earlier`, only the listed jobs have moved.
+pub spec fn is_listed(baseline: Baseline, links: [Link], earlier: [Visit], visit: Visit) -> Bool {
+  has_moved(baseline, visit) and (baseline.moved.has(visit.job_id) or any link in links {
+    earlier.first_where(it => it.job_id == link.job_id) is some(before)
+      and has_moved(baseline, before)
+      and not fits_after(days_of(baseline.visits, visit.job_id), before, link.wait)
+  })
+}
+
+spec fn fits_after(planned: [Day], before: Visit, wait: Int) -> Bool {
+  before.days.last() is some(end) and every day in planned { day > end + wait }
+}
+
+// The delay is charged with a listed job as it is now, and with any other as it was.
+pub spec fn is_charged(
+  baseline: Baseline,
+  links: [Link],
+  earlier: [Visit],
+  visit: Visit,
+  charged: Visit,
+) -> Bool {
+  match baseline.visits.first_where(it => it.job_id == visit.job_id) {
+    some(was) if not is_listed(baseline, links, earlier, visit) => charged == was
+    else => charged == visit
+  }
+}
+
+pub spec fn charges(baseline: Baseline, plan: Plan, visits: [Visit], charged: [Visit]) -> Bool {
+  visits.size == plan.jobs.size and charged.size == visits.size and every i, job in plan.jobs {
+    is_charged(baseline, job.links, charged[..i], visits[i], charged[i])
+  }
+}
+
 pub spec fn measures(baseline: Baseline, visit: Visit, shift: Shift) -> Bool {
   was = days_of(baseline.visits, visit.job_id)
   shift.job_id == visit.job_id

@@ -10,6 +10,8 @@ import ./jobs { JobDates, JobDetails }
 import ./plan { Contractor, Delay, Job }
 import ./reserving
 import ./ripple { Baseline, Favor, Shift }
+import ./ripple_spec { are_visits_of }
+import ./rules_spec { ids_differ }
 import ./schedule_spec { hides_details, shows, shows_job, shows_ripple }
 import ./state { State }
 
@@ -50,6 +52,7 @@ pub data Ripple {
   job_id: Text,
   delay: Delay,
   finish_was: Day?,
+  finish: Day?,  // As the delay alone leaves it. Other changes can make the build's own differ.
   shifts: List<Shift>,
   biggest_jump: Shift?,
   favor: Favor?,  // What to ask of whoever makes that jump. Only the homeowner gets this.
@@ -117,12 +120,22 @@ fn ripple_since(
   proved require identical(visits, forecast.forecast(build.plan, today))
   claim shows_ripple(build, user.id, today, baseline, result)
 
-  shifts = ripple.shifts_since(baseline, build.plan, visits)
+  // A delay that moved nothing is never shown as costing anything.
+  claim if baseline.moved.is_empty() { result.shifts.is_empty() and result.biggest_jump is none }
+  claim if baseline.moved.is_empty()
+      and are_visits_of(build.plan, baseline.visits)
+      and ids_differ(build.plan) {
+    result.finish == result.finish_was
+  }
+
+  charged = ripple.charged_visits(baseline, build.plan, visits)
+  shifts = ripple.shifts_since(baseline, build.plan, charged)
   biggest_jump = ripple.biggest_jump(shifts)
   Ripple {
     job_id: baseline.job_id,
     delay: baseline.delay,
     finish_was: forecast.finish(baseline.visits),
+    finish: forecast.finish(charged),
     shifts,
     biggest_jump,
     favor: if access.is_homeowner(user, build) and biggest_jump is some(shift) {

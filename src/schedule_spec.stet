@@ -49,10 +49,12 @@ pub spec fn shows_ripple(
   baseline: Baseline,
   spread: Ripple,
 ) -> Bool {
+  charged = ripple.charged_visits(baseline, build.plan, forecast(build.plan, today))
   spread.job_id == baseline.job_id
     and spread.delay == baseline.delay
     and spread.finish_was == finish(baseline.visits)
-    and spread.shifts == ripple.shifts_since(baseline, build.plan, forecast(build.plan, today))
+    and spread.finish == finish(charged)
+    and spread.shifts == ripple.shifts_since(baseline, build.plan, charged)
     and spread.biggest_jump == ripple.biggest_jump(spread.shifts)
     and if user_id == build.homeowner_id and spread.biggest_jump is some(shift) {
       spread.favor == ripple.favor_to_ask(build.plan, shift.job_id, today)

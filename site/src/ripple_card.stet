@@ -17,7 +17,12 @@ pub view RippleCard(build: Schedule, spread: Ripple, children: view()) {
     </div>
     <div class="parts">
       <div class="stack">
-        <p class="outcome">{finish_text(spread.finish_was, build.finish)}</p>
+        if spread.finish == build.finish {
+          <p class="outcome">{finish_text(spread.finish_was, build.finish)}</p>
+        } else {
+          <p class="outcome">{charged_text(spread.finish_was, spread.finish)}</p>
+          <p>{other_changes_text(build.finish)}</p>
+        }
         <Cause build={build} spread={spread}/>
       </div>
       if not spread.shifts.is_empty() { <Bars build={build} spread={spread}/> }
@@ -29,8 +34,25 @@ fn finish_text(was: Day?, now: Day?) -> Text {
   day = now else return "The finish isn't known until more days are offered."
   before = was else return "The finish is now {named(day)}."
   if day == before { return "The finish holds at {named(day)}." }
-  direction = if day > before { "later" } else { "sooner" }
-  "The finish moves from {named(before)} to {named(day)}, {counted((Int(day) - before).abs())} {direction}."
+  "The finish moves {move_text(before, day)}."
+}
+
+// The delay's own part, where the build's finish is another.
+fn charged_text(was: Day?, now: Day?) -> Text {
+  before = was else return "The finish wasn't known before the delay."
+  day = now else return "The delay leaves the finish unknown."
+  if day == before { return "The delay leaves the finish on {named(day)}." }
+  "The delay moves the finish {move_text(before, day)}."
+}
+
+fn other_changes_text(finish: Day?) -> Text {
+  day = finish else return "Other changes leave it unknown until more days are offered."
+  "Other changes make it {named(day)}."
+}
+
+fn move_text(was: Day, now: Day) -> Text {
+  direction = if now > was { "later" } else { "sooner" }
+  "from {named(was)} to {named(now)}, {counted((Int(now) - was).abs())} {direction}"
 }
 
 view Cause(build: Schedule, spread: Ripple) {
