@@ -1,7 +1,8 @@
-import test_tabs { css }
-import server/scenarios
+import test_tabs { BrowserTab, css }
+import server/scenarios { wait }
 import ../share/days { march }
 import ./helpers { Project, booked_project, job_for, staffed_project }
+import ./letters { mail_to, quiet_moment }
 import ./main { play }
 import ./crew
 
@@ -126,5 +127,43 @@ test "a job's screen says what it waits for, when it can start and what it holds
       "Wiring",
     ]
     expect not tab.is_visible("Edit") and not tab.is_visible("Release dates")
+  })
+}
+
+// Opens the framing's form and cuts it to one day, but doesn't save.
+fn cutting_framing(project: Project) -> BrowserTab {
+  tab = project.open(project.ann, "/jobs/{project.job("Framing").id}")
+  tab.click("Edit")
+  tab.type("Days of work", "1")
+  tab
+}
+
+test "an edit that would release a day names it, and waits for her answer" with test_tabs {
+  play(() => {
+    project = booked_project()
+    (before, since, tab) = (project.schedule(), quiet_moment(), cutting_framing(project))
+    tab.click("Save")
+    expect tab.is_visible("Release Tue, Mar 9?")
+    tab.click(css("[role=alertdialog] button", text: "Cancel"))
+    expect project.schedule() == before and tab.value("Days of work") == "1"
+
+    tab.click("Save")
+    tab.click("Release and save")
+    expect project.outline()[1] == "booked 8" and tab.count(css("dialog")) == 0
+    expect mail_to("fay", since) == ["You're no longer needed on Tue, Mar 9 for “Framing”."]
+  })
+}
+
+test "an edit asks about a day that was accepted while its form was open" with test_tabs {
+  play(() => {
+    project = booked_project()
+    project.delay("Framing", :late_start(march(10)))
+    tab = cutting_framing(project)
+    project.fay.client.send(project.accepting("Framing"))
+    wait(each(0s, 10s))
+    tab.click("Save")
+    expect project.outline()[1] == "booked 10 11" and tab.is_visible("Release Thu, Mar 11?")
+    tab.click("Release and save")
+    expect project.outline()[1] == "booked 10"
   })
 }
