@@ -289,24 +289,30 @@ test "a contractor's calendar shows the day that they're booked at another build
 
 type Twist = nothing | second_overrun | lost_day | pushed_back | stranded | begun
 
+// The framing needs two more days, and has got into each state that it can.
+fn each_overrun_framing() -> Project {
+  project = booked_project()
+  project.delay("Framing", :overrun(2))
+  if each(true, false) { project.fay.client.send(project.accepting("Framing")) }
+  match each(Twist.all) {
+    :nothing => {}
+    :second_overrun => project.delay("Framing", :overrun(1))
+    :lost_day => project.delay("Framing", :lost_days(march(11), march(11)))
+    :pushed_back => project.delay("Slab", :late_start(march(4)))
+    :stranded => project.delay("Slab", :late_start(march(20)))
+    :begun => {
+      wait(24h * 8)
+      mark_as_done(project, "Slab")
+    }
+  }
+
+  project
+}
+
 test "each button that can release dates first names just the days that it will" with test_tabs {
   set_time_limit(5m)
   play(() => {
-    project = booked_project()
-    project.delay("Framing", :overrun(2))
-    if each(true, false) { project.fay.client.send(project.accepting("Framing")) }
-    match each(Twist.all) {
-      :nothing => {}
-      :second_overrun => project.delay("Framing", :overrun(1))
-      :lost_day => project.delay("Framing", :lost_days(march(11), march(11)))
-      :pushed_back => project.delay("Slab", :late_start(march(4)))
-      :stranded => project.delay("Slab", :late_start(march(20)))
-      :begun => {
-        wait(24h * 8)
-        mark_as_done(project, "Slab")
-      }
-    }
-
+    project = each_overrun_framing()
     (button, confirmation) = each(
       ("Take back: Framing needs 2 more days", "Take it back"),
       ("Release the dates of Framing", "Release"),
@@ -329,5 +335,38 @@ test "each button that can release dates first names just the days that it will"
       named = listed(freed).lower_ascii()
       expect warning.contains("releases {named}.") or warning.contains("release {named}?")
     }
+  })
+}
+
+test "each edit first names just the days that it will release, or asks nothing" with test_tabs {
+  set_time_limit(10m)
+  play(() => {
+    project = each_overrun_framing()
+    (length, field, entry): (Str, Str, Text) = each(
+      ("1", "Job", "Walls"),
+      ("3", "Job", "Walls"),
+      ("1", "Not before (optional)", "2027-03-09"),
+      ("1", "Days to wait after Slab", "0"),
+      ("2", "Contractor", project.eli.id),
+    )
+
+    // A job can only be given away once its days have passed.
+    if field == "Contractor" { wait(24h * 12) }
+    was = project.job("Framing")
+    tab = project.open(project.ann, "/jobs/{was.id}")
+    tab.click("Edit")
+    tab.type("Days of work", length)
+    tab.type(field, entry)
+    tab.click("Save")
+    questions = tab.texts(css("[role=alertdialog] h2"))
+    if not questions.is_empty() {
+      expect project.job(was.id) == was
+      tab.click("Release and save")
+    }
+
+    now = project.job(was.id)
+    expect (now.details == was.details) == (field == "Contractor" and not was.releasable.is_empty())
+    freed = was.dates.reserved.filter(day => not now.dates.reserved.has(day))
+    expect questions.join("") == if freed.is_empty() { "" } else { "Release {listed(freed)}?" }
   })
 }
