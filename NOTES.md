@@ -46,7 +46,8 @@ Dates:
 - A booked day that has passed counts as worked, unless a delay rules it out. While a job is waiting for one that has no dates, only its own delays do.
 - A delay is a late start, some lost days or extra days of work. A late start can't be in the past, but lost days can.
 - Taking a delay back, or an earlier day being offered, never pulls a booking forward. To do that, the homeowner releases it.
-- The homeowner releases dates by her Release button, and also by deleting a job or its build, shortening a booked job (as by taking back an overrun), or marking one as done early. The page first says which days a job will lose, except in the form that edits its length. The contractor is mailed each time.
+- The homeowner releases dates by her Release button, and also by deleting a job or its build, shortening a booked job (as by taking back an overrun), or marking one as done early. The page first says which days a job will lose. The contractor is mailed each time.
+- An edit that would release days names them and asks first, even if they're the worked days of a job that's being given away. If it would by then release different days, nothing is saved. An edit that releases nothing asks nothing.
 - A release keeps the days that have been worked.
 - Shortening a job frees its last days only if its booking then fits. Otherwise it keeps them all, even if the booking fits again later.
 - A contractor turns a proposal down by withdrawing its days. They can't withdraw a day that's reserved.

@@ -88,10 +88,19 @@ fn try_each_write(outsider: TestClient, known: Schedule) {
       (Seen.of(job.dates), Proposal { job_id: job.id, title: job.details.title, days: job.days })
     _ = outsider.post_call(Server.delays.preview(id, job.id, :late_start(march(12))))
     _ = outsider.post_call(Server.jobs.add(id, job.details))
-    _ = outsider.post_call(Server.jobs.update(id, job.id, Edit.of(job.details, JobDetails {
+    _ = outsider.post_call(Server.jobs.released_by(id, job.id, JobDetails {
       ..job.details,
-      note: "Changed",
-    })))
+      length: 1,
+    }))
+
+    _ = outsider.post_call(
+      Server.jobs.update(
+        id,
+        job.id,
+        Seen.of(job.releasable),
+        Edit.of(job.details, JobDetails { ..job.details, note: "Changed" }),
+      )
+    )
 
     for call in [
       Server.bookings.mark_done(id, seen),

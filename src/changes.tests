@@ -224,8 +224,11 @@ fn perform(client: TestClient, build: Schedule, job: JobRow, act: Act, title: St
     :mark_done => client.send(Server.bookings.mark_done(id, seen))
     :reopen => client.send(Server.bookings.reopen(id, job.id))
     :resize(_) | :follow(_) | :reassign(_) | :annotate => {
-      change = Edit.of(job.details, details_after(build, job, act))
-      _ = client.send(Server.jobs.update(id, job.id, change))
+      details = details_after(build, job, act)
+      shown = client.send(Server.jobs.released_by(id, job.id, details)) catch _ { [] }
+      _ = client.send(Server.jobs.update(id, job.id, Seen.of(shown), Edit.of(job.details, details)))
+      kept = model.row(client.send(Server.schedule.get(id)), job.id).dates.reserved
+      expect shown == job.dates.reserved.filter(day => not kept.has(day))
     }
     :add(worker) => {
       links = [Link { job_id: job.id }]

@@ -78,7 +78,8 @@ pub fn Project.edit_job(self, name: Str, change: fn(edit JobDetails)) {
   job = @job(name)
   var details = copy job.details
   change(edit details)
-  _ = @ann.send(Server.jobs.update(@id, job.id, Edit.of(job.details, details)))
+  shown = Seen.of(@ann.send(Server.jobs.released_by(@id, job.id, details)))
+  _ = @ann.send(Server.jobs.update(@id, job.id, shown, Edit.of(job.details, details)))
 }
 
 pub fn Project.delete_job(self, title: Str) { @ann.send(Server.jobs.delete(@id, @seen(title))) }

@@ -1,14 +1,15 @@
 // The homeowner's list of jobs: who does each, how long it takes and what has to come first.
 import calls { Edit, Seen }
 import time
-import server/backend { Tx, User }
-import ../share/days { Day, date_of, horizon }
+import server/backend { Now, Tx, User }
+import ../share/days { Day, date_of, horizon, listed }
 import ./access
 import ./build { Build }
 import ./changes
 import ./ordering
 import ./plan { Job, Label, Link, Note, WorkDays }
 import ./reserving
+import ./rules_spec { ids_differ, is_released, keeps_dates, may_save }
 import ./state { State }
 
 const max_jobs = 60
@@ -55,18 +56,63 @@ export mutation add(
   blank.id
 }
 
+// The days that saving these details would release. An edit that would be refused releases none,
+// and `update` says why.
+export query released_by(
+  user: User,
+  db: State,
+  now: Now,
+  build_id: Text,
+  id: Text,
+  details: JobDetails,
+) -> List<Day> {
+  build = access.own_build(db, user, build_id)
+  job = access.open_job(build, id)
+  tried = edited(build, job, details, now) catch _ { return [] }
+  days_dropped(job, tried)
+}
+
+// `shown` is the days that she has agreed to release.
 export mutation update(
   user: User,
   edit db: State,
   edit tx: Tx,
   build_id: Text,
   id: Text,
+  shown: Seen<List<Day>>,
   change: Edit<JobDetails>,
 ) -> JobDetails {
-  var build = access.own_build(db, user, build_id)
-  var job = access.open_job(build, id)
+  claim if succeeds {
+    (old db).saved_build(build_id)?.plan.job(id) is some(was) and every day in was.reserved {
+      shown.value.has(day)
+        or (db.saved_build(build_id)?.plan.job(id) is some(now) and now.reserved.has(day))
+    }
+  }
+
+  saved = access.own_build(db, user, build_id)
+  job = access.open_job(saved, id)
   details = change.over(details_of(job))
-  today = build.today(tx.now)
+  build = edited(saved, job, details, tx.now)
+  released = days_dropped(job, build)
+  if not released.is_empty() {
+    shown.check_unchanged(
+      released,
+      message: "The dates have changed, and this would now release {listed(released)}. Have another look before you save.",
+    )
+  }
+
+  changes.save(user, edit db, edit tx, build, "edited “{details.title}”")
+  details
+}
+
+fn edited(saved: Build, was: Job, details: JobDetails, now: Moment) -> Build {
+  proved require saved.plan.jobs.has(was) and not was.is_done
+  claim if succeeds {
+    result.id == saved.id and may_save(saved, result, saved.homeowner_id, now)
+  }
+
+  var build = copy saved, job = copy was
+  today = build.today(now)
   check_details(build, job, details, today)
   if JobDetails { ..details, title: job.title, note: job.note } != details_of(job) {
     build.last_delay = none
@@ -78,17 +124,32 @@ export mutation update(
   }
 
   build.plan.put_job(with_details(job, details))
-  spec edited = build.plan
+  spec unordered = build.plan
   build.plan.jobs = ordering.ordered(build.plan.jobs)
     else fail calls.invalid("That would make “{details.title}” wait for itself.")
 
-  // Putting the jobs in order changes none of them, which `changes.save` needs to know.
-  prove every it in edited.jobs { build.plan.jobs.has(it) }
-  prove every it in build.plan.jobs { edited.jobs.has(it) }
+  // Putting the jobs in order changes none of them, which `may_save` depends on.
+  prove every it in unordered.jobs { build.plan.jobs.has(it) }
+  prove every it in build.plan.jobs { unordered.jobs.has(it) }
 
   reserving.free_spare_days(edit build.plan, job, today)
-  changes.save(user, edit db, edit tx, build, "edited “{details.title}”")
-  details
+  prove if ids_differ(saved.plan) and ids_differ(build.plan) {
+    every it in build.plan.jobs {
+      if it.id == was.id {
+        it.delays == was.delays
+          and (keeps_dates(was, it) or is_released(saved, build, was, it, today))
+      } else {
+        saved.plan.jobs.has(it)
+      }
+    }
+  }
+
+  build
+}
+
+fn days_dropped(was: Job, build: Build) -> List<Day> {
+  now = build.plan.job(was.id) else panic("an edit keeps its job")
+  was.reserved.filter(day => not now.reserved.has(day))
 }
 
 export mutation delete(

@@ -76,8 +76,11 @@ test "a contractor can't add, edit or delete even their own job" {
     (cal, details) = (project.cal.client, job_for(project.cal, "Slab"))
     slab = project.add_job(details)
     expect cal.send(Server.jobs.add(project.id, details)) fails e and e.kind is :forbidden
-    expect cal.send(Server.jobs.update(project.id, slab, Edit.of(details, details))) fails e
+    expect cal.send(Server.jobs.released_by(project.id, slab, details)) fails e
       and e.kind is :forbidden
+    expect cal.send(
+      Server.jobs.update(project.id, slab, Seen.of(List<Day>()), Edit.of(details, details))
+    ) fails e and e.kind is :forbidden
     expect cal.send(Server.jobs.delete(project.id, Seen.of(project.job(slab).dates))) fails e
       and e.message == "Only the homeowner can do that."
   })
@@ -163,6 +166,43 @@ test "an edit asks about a day that was accepted while its form was open" with t
     wait(each(0s, 10s))
     tab.click("Save")
     expect project.outline()[1] == "booked 10 11" and tab.is_visible("Release Thu, Mar 11?")
+    tab.click("Release and save")
+    expect project.outline()[1] == "booked 10"
+  })
+}
+
+test "an edit saves nothing if it would by then release days that she wasn't shown" {
+  play(() => {
+    project = booked_project()
+    was_asked = each(true, false)
+    if not was_asked { project.delay("Framing", :late_start(march(10))) }
+    framing = project.job("Framing")
+    cut = JobDetails { ..framing.details, length: 1 }
+    shown = Seen.of(project.ann.send(Server.jobs.released_by(project.id, framing.id, cut)))
+    if was_asked { project.delay("Framing", :late_start(march(10))) }
+    project.fay.client.send(project.accepting("Framing"))
+
+    (before, change) = (project.schedule(), Edit.of(framing.details, cut))
+    expect project.ann.send(Server.jobs.update(project.id, framing.id, shown, change)) fails e
+      and e.message.contains("would now release Thu, Mar 11")
+    expect project.schedule() == before
+  })
+}
+
+test "if the days change while she's being asked, she's asked again" with test_tabs {
+  play(() => {
+    project = booked_project()
+    tab = cutting_framing(project)
+    tab.click("Save")
+    project.delay("Framing", :late_start(march(10)))
+    project.fay.client.send(project.accepting("Framing"))
+    wait(each(0s, 10s))
+    tab.click("Release and save")
+    expect project.outline()[1] == "booked 10 11"
+    expect tab.has_text(css("dialog"), "Have another look before you save.")
+
+    tab.click("Save")
+    expect tab.is_visible("Release Thu, Mar 11?")
     tab.click("Release and save")
     expect project.outline()[1] == "booked 10"
   })

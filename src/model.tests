@@ -185,7 +185,13 @@ fn check_offers(before: Schedule, after: Schedule, should_be_offered: fn(Str, Da
 // The delay whose spread is being shown, and the build just before and after it was recorded.
 pub data Latest { job_id: Text, setback: Setback, was: Schedule, at_first: Schedule }
 
-pub fn latest_after(latest: Latest?, before: Schedule, after: Schedule, job: JobRow, act: Act) -> Latest? {
+pub fn latest_after(
+  latest: Latest?,
+  before: Schedule,
+  after: Schedule,
+  job: JobRow,
+  act: Act,
+) -> Latest? {
   if setback_of(act, before.today) is some(setback) {
     return Latest { job_id: job.id, setback, was: before, at_first: after }
   }
@@ -232,9 +238,18 @@ fn is_listed(build: Schedule, job: JobRow, delay: Latest) -> Bool {
 
 // The build with each job that isn't listed on its dates from before the delay.
 fn as_charged(build: Schedule, delay: Latest) -> Schedule {
-  jobs = build.jobs.map(job => if is_listed(build, job, delay) { copy job } else { row(delay.was, job.id) })
+  jobs = build.jobs.map(job => if is_listed(build, job, delay) {
+    copy job
+  } else {
+    row(delay.was, job.id)
+  })
+
   is_known = jobs.all(job => not job.days.is_empty())
-  Schedule { ..build, jobs, finish: if is_known { jobs.flat_map(job => job.days).max() } else { none } }
+  Schedule {
+    ..build,
+    jobs,
+    finish: if is_known { jobs.flat_map(job => job.days).max() } else { none },
+  }
 }
 
 fn shift_of(build: Schedule, job: JobRow, delay: Latest) -> Shift {

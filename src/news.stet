@@ -56,11 +56,13 @@ pub fn lapses(was: Outlook, now: Outlook, today: Day) -> List<Text> {
     if planned.any(day => day < today and not job.reserved.has(day)) {
       sentences.push("The proposal of {listed(planned)} for “{job.title}” has lapsed.")
     } else if status is :booked and now.visits[i].status is not :booked {
-      sentences.push(if now.visits[i].status is :waiting {
-        "“{job.title}” may have to move from {listed(planned)}."
-      } else {
-        "“{job.title}” can no longer stay on {listed(planned)}."
-      })
+      sentences.push(
+        if now.visits[i].status is :waiting {
+          "“{job.title}” may have to move from {listed(planned)}."
+        } else {
+          "“{job.title}” can no longer stay on {listed(planned)}."
+        }
+      )
     }
   }
 
@@ -69,5 +71,9 @@ pub fn lapses(was: Outlook, now: Outlook, today: Day) -> List<Text> {
 
 fn finish_sentence(was: Day?, now: Day?) -> Text {
   (before, after) = (was.map(named) else "unknown", now.map(named) else "unknown")
-  if was == now { "The finish is still {after}." } else { "The finish was {before}, and is now {after}." }
+  if was == now {
+    "The finish is still {after}."
+  } else {
+    "The finish was {before}, and is now {after}."
+  }
 }

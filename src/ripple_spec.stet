@@ -16,11 +16,12 @@ pub spec fn has_moved(baseline: Baseline, visit: Visit) -> Bool {
 // The job isn't on its dates from before the delay. Either recording the delay moved it, or those
 // dates no longer fit after a listed job. In `earlier`, only the listed jobs have moved.
 pub spec fn is_listed(baseline: Baseline, links: [Link], earlier: [Visit], visit: Visit) -> Bool {
-  has_moved(baseline, visit) and (baseline.moved.has(visit.job_id) or any link in links {
-    earlier.first_where(it => it.job_id == link.job_id) is some(before)
-      and has_moved(baseline, before)
-      and not fits_after(days_of(baseline.visits, visit.job_id), before, link.wait)
-  })
+  has_moved(baseline, visit)
+    and (baseline.moved.has(visit.job_id) or any link in links {
+      earlier.first_where(it => it.job_id == link.job_id) is some(before)
+        and has_moved(baseline, before)
+        and not fits_after(days_of(baseline.visits, visit.job_id), before, link.wait)
+    })
 }
 
 spec fn fits_after(planned: [Day], before: Visit, wait: Int) -> Bool {

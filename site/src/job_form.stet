@@ -1,8 +1,11 @@
 // The dialogs that add a job and edit one.
+import calls { Edit, Seen }
 import editing { Draft }
+import form_state
 import text_search
 import widgets/combobox { MultiSelect, Option }
 import widgets/dialog
+import ../../share/days { listed }
 import ../../src/jobs { JobDetails }
 import ../../src/schedule { JobRow, Schedule }
 import ./job_status { title_of }
@@ -33,15 +36,23 @@ pub view AddJobDialog(build: Schedule, on.close) {
 pub view EditJobDialog(build: Schedule, job: JobRow, on.close) {
   var draft = Draft.of(job.details)
 
+  fn save(change: Edit<JobDetails>) {
+    released = await Server.jobs.released_by(build.id, job.id, form_state.typed(change))
+    is_sure = released.is_empty()
+      or await dialog.confirm(
+        "Release {listed(released)}?",
+        detail: "With this edit, {job.contractor.name} will no longer be booked then.",
+        accept: "Release and save",
+      )
+    if not is_sure { return }
+
+    // allow(unchecked-edit): these are the days that she was asked about, which no refresh changes
+    await Server.jobs.update(build.id, job.id, Seen.of(released), change)
+    on.close()
+  }
+
   <dialog.Dialog aria-label="Edit a job" on.close={on.close()}>
-    <form
-      edits={edit @draft}
-      key={job.id}
-      on.submit={
-        await Server.jobs.update(build.id, job.id, form)
-        on.close()
-      }
-    >
+    <form edits={edit @draft} key={job.id} on.submit={await save(form)}>
       <h2>"Edit a job"</h2>
       <JobFields build={build} job_id={job.id} details={edit @draft}/>
       <footer>
