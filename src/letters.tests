@@ -1,4 +1,5 @@
 import calls { Seen }
+import test_tabs { css }
 import server/scenarios { Checkpoint, checkpoint, wait }
 import ../share/days { march }
 import ./bookings
@@ -149,5 +150,20 @@ test "past the limit, news that releases nothing isn't mailed" {
     since = quiet_moment()
     project.delay("Framing", :late_start(march(10)))
     expect mail_to("fay", since).is_empty()
+  })
+}
+
+test "past the limit, the page says at once whom a delay wasn't mailed to" with test_tabs {
+  play(() => {
+    project = booked_project()
+    use_up_mail(project)
+    since = quiet_moment()
+    tab = project.open(project.ann, "/delay?job={project.job("Framing").id}")
+    tab.type("Can't start until", "2027-03-10")
+    tab.click("Record and propose dates")
+    expect tab.texts(css(".unmailed li")) == ["fay (Carpenter)", "eli (Electrician)"]
+    expect project.outline()[1] == "proposed 10 11 holding 8 9"
+    wait(1m)
+    expect since.outgoing_calls("MAIL").is_empty()
   })
 }
