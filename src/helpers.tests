@@ -6,7 +6,7 @@ import ../share/days { in_march, march }
 import ../share/setback { Setback }
 import ./account { joined }
 import ./bookings { Proposal }
-import ./builds
+import ./builds { Settings }
 import ./crew { ContractorDetails }
 import ./delays
 import ./free_days
@@ -80,6 +80,11 @@ pub fn Project.edit_job(self, name: Str, change: fn(edit JobDetails)) {
   change(edit details)
   shown = Seen.of(@ann.send(Server.jobs.released_by(@id, job.id, details)))
   _ = @ann.send(Server.jobs.update(@id, job.id, shown, Edit.of(job.details, details)))
+}
+
+pub fn Project.move_to(self, zone: Str) {
+  saved = @ann.send(Server.builds.settings(@id))
+  _ = @ann.send(Server.builds.update(@id, Edit.of(saved, Settings { ..saved, zone })))
 }
 
 pub fn Project.delete_job(self, title: Str) { @ann.send(Server.jobs.delete(@id, @seen(title))) }

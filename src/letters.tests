@@ -5,7 +5,7 @@ import ../share/days { march }
 import ./bookings
 import ./builds
 import ./crew
-import ./helpers { Project, booked_project, contact }
+import ./helpers { Project, booked_project, contact, job_for }
 import ./main { play }
 import ./delays
 
@@ -165,5 +165,67 @@ test "past the limit, the page says at once whom a delay wasn't mailed to" with 
     expect project.outline()[1] == "proposed 10 11 holding 8 9"
     wait(1m)
     expect since.outgoing_calls("MAIL").is_empty()
+  })
+}
+
+// Each kind of change, and those whom it's news to.
+table Change     | concerns: Str {
+  delayed        | "cal fay eli"
+  taken_back     | "fay eli"
+  added          | "cal"
+  edited         | "fay eli"
+  deleted        | "fay eli"
+  released       | "cal"
+  new_zone       | "eli"
+  days_withdrawn | "eli"
+}
+
+fn make(project: Project, change: Change) {
+  Project { id, ann, cal, fay, .. } = project
+  match change {
+    :delayed => project.delay("Slab", :late_start(march(10)))
+    :taken_back => ann.send(
+      Server.delays.take_back(id, project.seen("Framing"), project.job("Framing").delays[0].id)
+    )
+    :added => { _ = project.add_job(job_for(cal, "Path")) }
+    :edited => project.edit_job("Wiring", job => { job.length = 2 })
+    :deleted => project.delete_job("Framing")
+    :released => ann.send(Server.bookings.release(id, project.seen("Slab")))
+    :new_zone => project.move_to("Asia/Tokyo")
+    :days_withdrawn => project.offer(fay, [10], is_free: false)
+  }
+}
+
+test "whatever the change, each contractor it concerns is either mailed or named on her page"
+    with test_tabs {
+  set_time_limit(5m)
+  play(() => {
+    project = booked_project()
+    project.offer(project.eli, [1, 2])
+    _ = project.add_job(job_for(project.eli, "Meter"))
+    project.delay("Framing", :late_start(march(10)))
+    wait(10h)
+
+    (change, is_past_limit) = (each(Change.all), each(false, true))
+    if is_past_limit and change is :days_withdrawn {
+      fay = project.fay.client
+      use_up_mail(Project {
+        ..project,
+        id: fay.send(Server.builds.create("UTC", "Shed")),
+        ann: fay,
+      })
+    } else if is_past_limit {
+      use_up_mail(project)
+    }
+
+    since = quiet_moment()
+    make(project, change)
+    listed = project.open(project.ann, "/jobs").texts(css(".unmailed li"))
+    for name in ["cal", "fay", "eli"] {
+      (is_mailed, is_named) =
+        (not mail_to(name, since).is_empty(), listed.any(it => it.starts_with(name)))
+      expect (is_mailed or is_named) == change.concerns.contains(name)
+      if is_named { expect is_past_limit and not is_mailed }
+    }
   })
 }

@@ -1,8 +1,7 @@
-import calls { Edit }
 import tasks
 import server/scenarios { Checkpoint, kill, move_clock, power_loss, start, wait }
 import ../share/days { march }
-import ./builds { Settings }
+import ./builds
 import ./helpers { Hired, Project, booked_project, contact, job_for, staffed_project }
 import ./letters { delete_build, mail_to, quiet_moment }
 import ./main { play }
@@ -90,11 +89,6 @@ test "after days of downtime, each person gets one letter about how things stand
   })
 }
 
-fn move_to(project: Project, zone: Str) {
-  saved = project.ann.send(Server.builds.settings(project.id))
-  _ = project.ann.send(Server.builds.update(project.id, Edit.of(saved, Settings { ..saved, zone })))
-}
-
 type Which = Int where 0 <= it <= 3
 type Start = Int where 1 <= it <= 12
 type Nights = Int where 1 <= it <= 4
@@ -164,7 +158,7 @@ test "a change of time zone that makes it tomorrow is mailed like her other chan
     project = late_slab()
     wait(58h)  // It's 19:00 on the 3rd, and the 4th in Tokyo.
     since = quiet_moment()
-    move_to(project, "Asia/Tokyo")
+    project.move_to("Asia/Tokyo")
     wait(12h)
     expect letter_counts(since) == [0, 1, 1, 0]
   })
@@ -213,7 +207,7 @@ test "the letters about a lapse neither count toward the hundred nor stop at it"
   play(() => {
     // The limit goes by the day in UTC, and this lapse comes in the middle of one.
     project = late_slab()
-    move_to(project, "Asia/Tokyo")
+    project.move_to("Asia/Tokyo")
     wait(48h)
     inviting = Server.crew.invite(project.id, contact("cy", "Roofer"))
     sent = each(99, 100)
