@@ -6,7 +6,6 @@ Each has the answer that the app goes by today.
 
 - **Does a job that has dropped off a delay's card stay off?** No. If recording the delay moved it, it's listed whenever it's off its dates from before, even if it went back and then moved for another reason. The alternative is to forget it once it's back.
 - **Should a job that's shortened while it has to move give up its spare days later?** No, only a release frees them. If its booking fits again, a two-day job can stay booked for four, and hold up what follows. The alternative is to propose the shorter booking to its contractor.
-- **Is 100 letters a day enough for one person?** Each edit can mail the whole crew, so a day of replanning can use them up. A delay after that is proposed with no mail, and the homeowner isn't told so.
 
 ## Rules that must always hold
 
@@ -68,6 +67,7 @@ Dates:
 - Each person gets one such letter for a build, even after days of downtime, or if they're both homeowner and contractor. These letters count toward no limit.
 - If a new time zone changes what day it is, that's mailed as the homeowner's own change.
 - One person's changes send at most 100 letters a day. After that, invitations are refused, and only a release is still mailed.
+- A change past that limit is saved, and the homeowner is told at once which contractors weren't mailed, even if the change was a contractor's. Their names stay on each of the build's screens until she says that she has told them.
 - A sample build starts out booked, sends no mail, and has no effect on anyone's real days.
 - The history keeps a build's latest 500 changes. Free days only go in it if they move a job, and then just those that changed.
 - Dates can be up to a year ahead. A person can own 20 builds, each with 30 contractors and 60 jobs. A job takes up to 30 days, waits up to 120, and has up to 20 delays.

@@ -16,6 +16,7 @@ import ./bookings { Proposal }
 import ./delays
 import ./free_days
 import ./plan { Label }
+import ./unmailed { Contact }
 
 // This fails if a user can see or change what's another's, or use what's only for staff. It finds
 // each export by itself, so it also covers those that are added later.
@@ -129,6 +130,8 @@ fn try_each_write(outsider: TestClient, known: Schedule) {
     }
   }
 
+  _ = outsider.post_call(Server.unmailed.dismiss(id, Seen.of(List<Contact>())))
+
   // Some of those may have worked, and changed the dates.
   latest = outsider.send(Server.schedule.get(id)) catch _ { known }
   _ = outsider.post_call(Server.builds.delete(id, Seen.of(latest.jobs.map(job => job.dates))))
@@ -225,6 +228,7 @@ fn set_up_build(name: Str, id: Text, homeowner: TestClient, worker_client: TestC
   homeowner.send(Server.bookings.release(id, project.seen(path)))
   gate_id = project.add_job(job_for(worker, "Gate {name}"))
   homeowner.send(Server.jobs.delete(id, project.seen(gate_id)))
+  homeowner.send(Server.unmailed.dismiss(id, Seen.of(List<Contact>())))
 }
 
 // The homeowner works on the other's build too. She leaves a third, which is then deleted.

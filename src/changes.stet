@@ -63,5 +63,6 @@ pub fn delete(user: User, edit db: State, edit tx: Tx, build: Build) {
   letters.tell_crew(edit db, edit tx, build, Outlook(build.plan, build.today(tx.now)), none)
   db.remove_build(user, build.id)
   db.watches.remove(build.id)
+  db.unmailed.remove(build.id)
   for key in db.history.all().under(build.id).keys() { db.history.remove(key) }
 }

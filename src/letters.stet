@@ -16,6 +16,7 @@ import ./mail_settings { Mailer }
 import ./news { Outlook }
 import ./plan { Contractor, Plan }
 import ./state { database, MailCount, State }
+import ./unmailed
 
 // Anyone can join and invite any address, so this keeps the site from being used for spam.
 const max_per_day = 100
@@ -57,9 +58,13 @@ pub fn tell_crew(edit db: State, edit tx: Tx, build: Build, was: Outlook, now: O
     sentences = releases + news.moves_for(contractor.id, was, after, by_homeowner)
     if sentences.is_empty() { continue }
 
-    // Past the limit, they see other news when they next look. A release still goes, since it may
+    // Past the limit, the homeowner is asked to phone them. A release still goes, since it may
     // leave nothing to look at. It can't be spam, as it's of days that they accepted.
-    if releases.is_empty() and is_at_limit(db, tx) { continue }
+    if releases.is_empty() and is_at_limit(db, tx) {
+      unmailed.add(edit db, build, contractor.id)
+      continue
+    }
+
     post(edit db, edit tx, Letter {
       to: contractor.email,
       subject: subject_for(build),

@@ -1,10 +1,10 @@
-import calls { Seen }
+import calls { Edit, Seen }
 import test_tabs { css }
 import server/scenarios { Checkpoint, checkpoint, wait }
 import ../share/days { march }
 import ./bookings
 import ./builds
-import ./crew
+import ./crew { ContractorDetails }
 import ./helpers { Project, booked_project, contact, job_for }
 import ./main { play }
 import ./delays
@@ -192,7 +192,7 @@ fn make(project: Project, change: Change) {
     :deleted => project.delete_job("Framing")
     :released => ann.send(Server.bookings.release(id, project.seen("Slab")))
     :new_zone => project.move_to("Asia/Tokyo")
-    :days_withdrawn => project.offer(fay, [10], is_free: false)
+    :days_withdrawn => project.offer(fay, [10, 11, 26], is_free: false)
   }
 }
 
@@ -227,5 +227,36 @@ test "whatever the change, each contractor it concerns is either mailed or named
       expect (is_mailed or is_named) == change.concerns.contains(name)
       if is_named { expect is_past_limit and not is_mailed }
     }
+  })
+}
+
+test "the names stay, with their numbers, until the homeowner has told them all" with test_tabs {
+  play(() => {
+    project = booked_project()
+    Project { id, ann, cal, .. } = project
+    details = contact("cal", "Concrete")
+    _ = ann.send(Server.crew.update(id, cal.id, Edit.of(details, ContractorDetails {
+      ..details,
+      phone: "555 0101",
+    })))
+
+    use_up_mail(project)
+    tab = project.open(ann, "/jobs/{project.job("Slab").id}")
+    tab.click("Edit")
+    tab.type("Days of work", "2")
+    tab.click("Save")
+    expect tab.texts(css(".unmailed li")) == ["cal (Concrete) 555 0101"]
+
+    dismissing = Server.unmailed.dismiss(id, Seen.of(ann.send(Server.unmailed.list(id))))
+    expect cal.client.send(Server.unmailed.list(id)) fails e and e.kind is :forbidden
+    expect cal.client.send(dismissing) fails e and e.kind is :forbidden
+    project.delay("Drywall", :overrun(1))
+    expect ann.send(dismissing) fails e and e.code == "changed_elsewhere"
+
+    wait(24h)
+    tab.reload()
+    expect tab.texts(css(".unmailed li")) == ["cal (Concrete) 555 0101", "fay (Carpenter)"]
+    tab.click("I've told them")
+    expect tab.count(css(".unmailed")) == 0
   })
 }

@@ -44,6 +44,9 @@ pub type State {
 
   // By build id.
   pub watches: store.Table<Text, Watch, store.InMemory, WatchIndexes> = store.Table(),
+
+  // By build id, the ids of the contractors whose news was held back by the limit on mail.
+  pub unmailed: store.Table<Text, List<Text>> = store.Table(),
 }
 
 pub State is store.Tables
@@ -116,7 +119,7 @@ pub State is saved_state.Stored {
   // nothing is saved. To add a rule, copy one of these, and test it in state.tests.
   fn rules(before: State, after: State, edit tx: saved_state.Tx) {
     // A new table won't compile until it's listed here. Give it a rule, or write `name: _`.
-    State { names, builds, history, mail_counts: _, watches: _ } = after
+    State { names, builds, history, mail_counts: _, watches: _, unmailed: _ } = after
 
     only_own_name = names.all_changes(before.names, (member_id, _, _) => member_id == tx.user_id)
     tx.guard_rule(

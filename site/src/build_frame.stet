@@ -3,6 +3,7 @@ import icons { Icon }
 import router
 import ../../src/schedule
 import ./layout { Shell }
+import ./unmailed_notice { UnmailedNotice }
 
 table Section | label: Str | is_for_homeowner: Bool {
   calendar    | "Calendar" | false
@@ -46,5 +47,6 @@ pub view BuildFrame(build_id: Text, children: view()) at "/builds/{build_id}" in
       </a>
     }
   </nav>
+  if @build.is_mine { <UnmailedNotice build_id={build_id}/> }
   children()
 }
