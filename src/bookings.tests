@@ -4,6 +4,7 @@ import server/scenarios { becomes_true, kill, start, wait }
 import ../share/days { in_march, march }
 import ./account { joined }
 import ./helpers { Project, booked_project, enlist, job_for, staffed_project }
+import ./letters { mail_to, quiet_moment }
 import ./main { play }
 import ./builds
 import ./delays
@@ -167,6 +168,21 @@ test "an edit or a take-back that doesn't shorten a job frees none of its days" 
     }
 
     expect project.outline()[1] == "booked 8 9"
+  })
+}
+
+test "a booking that's left with a spare day is proposed again, and keeps it until that's accepted" {
+  play(() => {
+    project = booked_project()
+    project.edit_job("Slab", job => { job.not_before = days.date_of(march(10)) })
+    project.edit_job("Framing", job => { job.length = 1 })
+    since = quiet_moment()
+    project.edit_job("Slab", job => { job.not_before = none })
+    expect project.outline() == ["booked 2", "proposed 8 holding 8 9", "booked 11", "booked 19"]
+    expect mail_to("fay", since)[0] == "Can you move “Framing” from Mar 8 and 9 to Mon, Mar 8?"
+
+    project.fay.client.send(project.accepting("Framing"))
+    expect project.outline()[1] == "booked 8" and project.schedule().crew[1].spare.has(march(9))
   })
 }
 
