@@ -40,6 +40,11 @@ pub fn forecast(plan: Plan, today: Day) -> List<Visit> {
 
   claim every i, job in plan.jobs { identical(result[i], place(plan, job, result[..i], today)) }
 
+  // Nobody is expected for more days than a job needs, or for fewer.
+  claim every i, job in plan.jobs {
+    if result[i].status is :booked | :proposed { result[i].days.size == days_to_work(job) }
+  }
+
   // Nobody is expected at two jobs on one day.
   claim if has_no_clash(plan) {
     every i, a in result {

@@ -75,7 +75,7 @@ pub spec fn says_when_ready(job: Job, earlier: [Visit], visit: Visit) -> Bool {
 }
 
 pub spec fn fits(job: Job, earlier: [Visit]) -> Bool {
-  job.reserved.size >= days_to_work(job)
+  job.reserved.size == days_to_work(job)
     and every day in job.reserved { is_in_order(job, earlier, day) }
 }
 

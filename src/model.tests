@@ -141,7 +141,15 @@ fn reserved_after(was: JobRow, now: JobRow, act: Act, today: Day) -> List<Day> {
   if act is :release { return held.filter(day => not was.releasable.has(day)) }
   if act is :mark_done { return held.filter(day => day <= today) }
   if now.contractor.id != was.contractor.id { return [] }
-  if now.days_needed < was.days_needed and now.status is :booked {
+  suits_it = now.status is not :waiting and held.all(day => {
+    day >= (now.ready else day) and now.delays.all(delay => match delay.setback {
+      :late_start(earliest) => day >= earliest
+      :lost_days(first, last) => day < first or day > last
+      :overrun(_) => true
+    })
+  })
+
+  if suits_it and now.days_needed < min(was.days_needed, held.size) {
     held[..now.days_needed]
   } else {
     held
