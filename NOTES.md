@@ -5,7 +5,6 @@
 Each has the answer that the app goes by today.
 
 - **Does a job that has dropped off a delay's card stay off?** No. If recording the delay moved it, it's listed whenever it's off its dates from before, even if it went back and then moved for another reason. The alternative is to forget it once it's back.
-- **Should a job that's shortened while it has to move give up its spare days later?** No, only a release frees them. If its booking fits again, a two-day job can stay booked for four, and hold up what follows. The alternative is to propose the shorter booking to its contractor.
 
 ## Rules that must always hold
 
@@ -48,7 +47,7 @@ Dates:
 - The homeowner releases dates by her Release button, and also by deleting a job or its build, shortening a booked job (as by taking back an overrun), or marking one as done early. The page first says which days a job will lose. The contractor is mailed each time.
 - An edit that would release days names them and asks first, even if they're the worked days of a job that's being given away. If it would by then release different days, nothing is saved. An edit that releases nothing asks nothing.
 - A release keeps the days that have been worked.
-- Shortening a job frees its last days only if its booking then fits. Otherwise it keeps them all, even if the booking fits again later.
+- Shortening a job frees its last days at once if all of its reserved days then suit it, and otherwise keeps them all. A booking with more days than its job needs doesn't fit, so it's proposed like any other move.
 - A contractor turns a proposal down by withdrawing its days. They can't withdraw a day that's reserved.
 - A contractor may offer one day to several builds. Accepting it at one withdraws it from the others.
 - The spread of the latest delay is kept up to date until it's dismissed, another is recorded, one is taken back, or a job is added, deleted or changed in more than its title and note.

@@ -156,7 +156,7 @@ test "an edit or a take-back that doesn't shorten a job frees none of its days" 
     project.edit_job("Slab", job => { job.not_before = days.date_of(march(10)) })
     project.edit_job("Framing", job => { job.length = 1 })
     project.edit_job("Slab", job => { job.not_before = none })
-    expect project.outline()[1] == "booked 8 9"
+    expect project.outline()[1] == "proposed 8 holding 8 9"
 
     framing = project.job("Framing")
     if each(true, false) {
@@ -167,7 +167,7 @@ test "an edit or a take-back that doesn't shorten a job frees none of its days" 
       )
     }
 
-    expect project.outline()[1] == "booked 8 9"
+    expect project.outline()[1] == "proposed 8 holding 8 9"
   })
 }
 

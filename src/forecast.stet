@@ -126,7 +126,7 @@ fn ready_day(job: Job, earlier: [Visit]) -> Int? {
 }
 
 fn still_fits(job: Job, ready: Int) -> Bool {
-  job.reserved.size >= job.days_needed() and job.reserved.all(day => suits(job, ready, day))
+  job.reserved.size == job.days_needed() and job.reserved.all(day => suits(job, ready, day))
 }
 
 // Whether the job could be worked on that day, if its contractor were free.

@@ -38,8 +38,8 @@ pub fn releasable_days(job: Job, visit: Visit, today: Day) -> Days {
   job.reserved.filter(day => not job.is_done and not worked.has(day))
 }
 
-// When the homeowner makes a booked job shorter, it keeps its first days and frees the rest.
-// `was` is the job before her change.
+// When the homeowner makes a job shorter, and all of its reserved days suit it, it keeps the first
+// and frees the rest. `was` is the job before her change.
 pub fn free_spare_days(edit plan: Plan, was: Job, today: Day) {
   claim identical(plan.crew, old plan.crew) and plan.jobs.size == (old plan.jobs).size
   claim every i, job in old plan.jobs { plan.jobs[i].id == job.id }
@@ -50,8 +50,9 @@ pub fn free_spare_days(edit plan: Plan, was: Job, today: Day) {
   }
 
   var job = copy (plan.job(was.id) else return)
-  if job.days_needed() >= was.days_needed() { return }
-  if visit_of(plan, job, today).status is not :booked { return }
+  if job.days_needed() >= min(was.days_needed(), job.reserved.size) { return }
+  ready = visit_of(plan, job, today).ready else return
+  if not job.reserved.all(day => forecast.suits(job, ready, day)) { return }
   job.reserved.truncate(job.days_needed())
   plan.put_job(job)
 }
