@@ -286,3 +286,17 @@ test "the card takes in a job that no longer fits after one that it lists" with 
     expect not tab.has_text(css(".ripple"), "Other changes")
   })
 }
+
+test "a job of two days that makes the biggest jump has a day to ask for" with test_tabs {
+  play(() => {
+    project = booked_project()
+    project.offer(project.fay, [10, 11], is_free: false)
+    project.offer(project.fay, [31])
+    project.delay("Slab", :late_start(march(4)))
+    expect project.outline()[1] == "proposed 9 26 holding 8 9"
+    tab = project.open(project.ann)
+    expect tab.is_visible("The finish moves from Fri, Mar 19 to Wed, Mar 31, 12 days later.")
+    expect tab.is_visible("Biggest jump: Framing")
+    expect tab.is_visible("If fay could come on Wed, Mar 10, you'd finish on Fri, Mar 19.")
+  })
+}
