@@ -144,6 +144,21 @@ test "there's a day to ask for when the same contractor does the job before" {
   expect favor_to_ask(late, "pour", march(1)) == Favor { days: [march(4)], finish: march(5) }
 }
 
+test "there are days to ask for when the same contractor comes back for a later job" {
+  plan = Plan {
+    crew: [free_on("fay", [2, 4, 22, 26]), free_on("eli", [3, 23])],
+    jobs: [
+      booked("framing", "fay", [2]),
+      booked("wiring", "eli", [3], after: [("framing", 0)]),
+      booked("drywall", "fay", [4], after: [("wiring", 0)]),
+    ],
+  }
+
+  expect biggest_jump(shifts_after(plan, "framing", :late_start(march(3))))?.job_id == "framing"
+  late = delayed(plan, "framing", :late_start(march(3)))
+  expect favor_to_ask(late, "framing", march(1)) == Favor { days: [march(24)], finish: march(24) }
+}
+
 type InMarch = Int where 1 <= it <= 31
 type ShortWait = Int where 0 <= it <= 2
 data Stage { is_cals: Bool, wait: ShortWait, free: [InMarch; 3] }
