@@ -161,12 +161,13 @@ test "there are days to ask for when the same contractor comes back for a later 
 
 type InMarch = Int where 1 <= it <= 31
 type ShortWait = Int where 0 <= it <= 2
+type Length = Int where 1 <= it <= 3
 data Stage { is_cals: Bool, wait: ShortWait, free: [InMarch; 3] }
 
 const ten_weeks: List<Int> = List.filled_by(70, i => i + 1)
 
-// Each job takes a day and waits for the one before it, and they're booked as early as they can be.
-fn chain_of(stages: [Stage]) -> Plan {
+// Each job waits for the one before it, and they're booked as early as they can be.
+fn chain_of(stages: [Stage], lengths: [Length]) -> Plan {
   var plan = Plan {}
   for name in ["cal", "fay"] {
     theirs = stages.filter(stage => stage.is_cals == (name == "cal"))
@@ -176,6 +177,7 @@ fn chain_of(stages: [Stage]) -> Plan {
 
   for i, stage in stages {
     var job = booked("job {i}", if stage.is_cals { "cal" } else { "fay" }, [])
+    job.length = lengths[i]
     if i > 0 {
       job.links = [Link { job_id: "job {i - 1}", wait: stage.wait }]
     }
@@ -192,7 +194,7 @@ test "if any one weekday would bring a job and the finish forward, there's a fav
   stages: [Stage; 3],
   start: InMarch,
 ) {
-  late = delayed(chain_of(stages), "job {each(0, 1)}", :late_start(march(start)))
+  late = delayed(chain_of(stages, [1, 1, 1]), "job {each(0, 1)}", :late_start(march(start)))
   visits = forecast.forecast(late, march(1))
   finish = forecast.finish(visits) else never
   for at, job in late.jobs {
@@ -204,5 +206,28 @@ test "if any one weekday would bring a job and the finish forward, there's a fav
     })
 
     if would_help { expect favor_to_ask(late, job.id, march(1)) is not none }
+  }
+}
+
+test "the biggest jump has days to ask for if a few would help, however long the jobs are" (
+  stages: [Stage; 3],
+  lengths: [Length; 3],
+  start: InMarch,
+) {
+  (plan, late_id) = (chain_of(stages, lengths), "job {each(0, 1)}")
+  setback = each(Setback.late_start(march(start)), :overrun(1))
+  jump = biggest_jump(shifts_after(plan, late_id, setback)) else return
+  late = delayed(plan, late_id, setback)
+  asked = late.job(jump.job_id)?.contractor_id else never
+  finish = forecast.finish(forecast.forecast(late, march(1))) else never
+  weekdays = in_march(ten_weeks).filter(day => days.weekday_name(day) is not "Sat" | "Sun")
+  for first in 0..weekdays.size - 2 {
+    for count in 1..=3 {
+      tried = forecast.forecast(with_offer(late, asked, weekdays[first..first + count]), march(1))
+      if (forecast.finish(tried) else never) < finish {
+        expect favor_to_ask(late, jump.job_id, march(1)) is not none
+        return
+      }
+    }
   }
 }
