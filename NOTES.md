@@ -55,7 +55,7 @@ Dates:
 - Only a listed job can be the biggest jump, or be marked on the timeline as moved by the delay.
 - The finish that's charged to a delay has every unlisted job on its dates from before. If the build's real finish differs, the card gives that too, and puts it down to other changes.
 - A visit's jump is how much the delay grows there: the days by which it now ends later, less the days of delay that reached it. For the biggest jump, visits that hold up the charged finish come before those that don't, and a tie goes to the job that's higher in the list. A visit doesn't hold it up if a later booking absorbs its delay.
-- The day that the app suggests asking for is a weekday, and is only shown to the homeowner, and only if it would bring the real finish forward. It's for that contractor's earlier jobs too, if the one that jumps can't move without them. It may be one that they've withdrawn or are booked for at another build, since leaving that out would tell her of their other work.
+- The day that the app suggests asking for is a weekday, and is only shown to the homeowner, and only if it would bring the real finish forward. It's for that contractor's earlier jobs too, if the one that jumps can't move without them, and failing that for their later ones. It may be one that they've withdrawn or are booked for at another build, since leaving that out would tell her of their other work.
 - A job can be marked as done once its booking has begun and the jobs before it are done. It's then fixed until it's reopened, which goes in the reverse order. It can't be reopened once its contractor has left, even if they join again.
 - A job's dates have to be released before it's given to another contractor, who starts it afresh.
 - Deleting a job makes those that waited for it wait for what it did.

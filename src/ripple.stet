@@ -239,7 +239,7 @@ fn add_last_links(edit found: Set<Text>, links: [Link], visit: Visit, visits: [V
 // Some days to ask a contractor for, and the finish if they agreed.
 pub data Favor { days: List<Day>, finish: Day }
 
-// Finds the first weekdays that would suit this job, unless they wouldn't bring the finish forward.
+// Finds the first weekdays on which this job's contractor could bring the finish forward.
 pub fn favor_to_ask(plan: Plan, job_id: Str, today: Day) -> Favor? {
   // If the job's contractor offers those days, the build does finish then, and that's sooner.
   claim if result is some(favor) {
@@ -263,13 +263,22 @@ pub fn favor_to_ask(plan: Plan, job_id: Str, today: Day) -> Favor? {
   visits = forecast.forecast(plan, today)
   current = try forecast.finish(visits)
   offered = plan.offered_by(contractor_id)
-  askable = weekdays_from(today, try visits[at].days.last()).filter(day => not offered.has(day))
+  ends = try visits[at].days.last()
+  askable = weekdays_from(today, current).filter(day => not offered.has(day))
   at_best = forecast.forecast(with_offer(plan, contractor_id, askable), today)
 
-  // Its own days may be no use unless the contractor's earlier jobs get theirs too.
-  for first in [at, 0] {
-    theirs = at_best[first..at + 1].filter(visit => visit.contractor_id == contractor_id)
-    wanted = askable.filter(day => theirs.any(visit => visit.days.has(day)))
+  // Its own days may be no use unless the contractor's earlier jobs get theirs too. Failing that,
+  // it may be their later jobs that need days, or all of them.
+  (next, all) = (at + 1, at_best.size)
+  for (first, end, until) in [
+    (at, next, ends),
+    (0, next, ends),
+    (next, all, current),
+    (0, all, current),
+  ] {
+    theirs = at_best[first..end].filter(visit => visit.contractor_id == contractor_id)
+    wanted = askable.filter(day => day < until and theirs.any(visit => visit.days.has(day)))
+    if wanted.is_empty() { continue }
     finish = forecast.finish(forecast.forecast(with_offer(plan, contractor_id, wanted), today))
       else continue
     if finish < current { return Favor { days: wanted, finish } }
