@@ -1,6 +1,7 @@
-"""Books 60 jobs on a year of one contractor's days, delays the first, and restarts the server.
+"""Books 60 jobs on a year of one contractor's days, shortens the last and delays the first.
 
-Each job waits for every one before it. It prints how long the slowest call of each kind took.
+Each job waits for every one before it. It then restarts the server, and prints how long the slowest
+call of each kind took.
 """
 import datetime, http.cookiejar, json, os, socket, subprocess, sys, tempfile, time
 import urllib.request, uuid
@@ -59,6 +60,15 @@ def book_everything(build_id, first_day):
         links.append({"job_id": job_id})
 
 
+def shorten_last_job(build_id):
+    job = call("schedule/get", build_id=build_id)["jobs"][-1]
+    details = job["details"] | {"length": LENGTH - 1}
+    released = call("jobs/released_by", build_id=build_id, id=job["id"], details=details)
+    assert released == job["days"][-1:], released
+    change = {"was": job["details"], "now": details}
+    call("jobs/update", build_id=build_id, id=job["id"], shown=released, change=change)
+
+
 def delay_and_release(build_id, first_day):
     jobs = call("schedule/get", build_id=build_id)["jobs"]
     setback = {"late_start": first_day + 7}
@@ -75,6 +85,7 @@ with tempfile.TemporaryDirectory() as folder:
         call("account/sign_in", email=EMAIL, password=PASSWORD)
         build_id = call("builds/create", zone="UTC", name="Manor")
         book_everything(build_id, first_day)
+        shorten_last_job(build_id)
         delay_and_release(build_id, first_day)
         server.kill()
         server.wait()
@@ -84,7 +95,7 @@ with tempfile.TemporaryDirectory() as folder:
         server.kill()
         server.wait()
 
-assert build["finish"] == first_day + 7 + JOBS * LENGTH - 1, build["finish"]
+assert build["finish"] == first_day + 7 + JOBS * LENGTH - 2, build["finish"]
 assert [shift["slip"] for shift in build["ripple"]["shifts"]] == [7] * JOBS
 for name, seconds in slowest.items():
     print(f"{name}: {seconds * 1000:.0f} ms")
