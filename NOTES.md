@@ -5,6 +5,7 @@
 Each has the answer that the app goes by today.
 
 - **Does a job that has dropped off a delay's card stay off?** No. If recording the delay moved it, it's listed whenever it's off its dates from before, even if it went back and then moved for another reason. The alternative is to forget it once it's back.
+- **How hard should the app look for days to ask for?** It only tries the earliest weekdays that would suit. Where jobs that don't wait for each other compete for a contractor's days, a later day can help when the earliest doesn't, and then none is shown. The alternative is a search that's far slower.
 
 ## Rules that must always hold
 

@@ -2,7 +2,7 @@
 
 A calendar for a small building project that shows how one delay spreads through contractors' scattered free days.
 
-A homeowner invites her contractors and lists the jobs, with what has to come first and any waits. Each contractor taps the days that they're free, and accepts their own dates. When she records a delay, the app proposes new dates for the jobs that no longer fit, shows the new finish, and points out the visit that makes the biggest jump, along with the day to ask that contractor for. NOTES.md has the rules.
+A homeowner invites her contractors and lists the jobs, with what has to come first and any waits. Each contractor taps the days that they're free, and accepts their own dates. When she records a delay, the app proposes new dates for the jobs that no longer fit, shows the new finish, and points out the visit that makes the biggest jump, along with the day to ask that contractor for. If a proposed day passes unaccepted, she and the contractors that it affects are mailed. NOTES.md has the rules.
 
     stet run --watch    # serves it at http://127.0.0.1:8081, with no settings needed
     stet test           # add --scripts to try the built server too
@@ -25,11 +25,16 @@ This holds for every mutation, and for any that's added later, since code outsid
 
 These take for granted that no two jobs or contractors have the same id, which is checked on every save. They leave out a sample's first plan, which starts out booked. A server that refused everything would keep them too, so that a valid step works is only tested.
 
+### Edits and new days
+
+- Editing a job releases none of its days but those that the call says she agreed to (src/jobs.stet). That the form shows her those days first is only tested.
+- The step that writes the mail about a new day changes no build, and so nobody's reserved days (src/overnight.stet). When it runs, who is mailed and what they're told are only tested.
+
 ### The forecast
 
 For every plan that can be saved, and every date (src/forecast_spec.stet):
 
-- A booking is kept if it still fits, and only then.
+- A booking is kept if it still fits, and only then. A booked or proposed job has just as many days as it needs.
 - A job is ready on the first day after everything it depends on, waits included, that its own earliest start allows.
 - A moved job gets its contractor's earliest free days from then on, as many as its length and its overruns need. It's never given a day that a delay rules out, that wasn't offered, that another job has reserved, or that has passed, unless that was already its own.
 - A job is only waiting if one before it has no dates. It's only short of days if it isn't waiting and its contractor has too few.
@@ -42,11 +47,13 @@ For every plan that can be saved, and every date (src/forecast_spec.stet):
 
 For every plan that can be saved (src/ripple_spec.stet):
 
-- Recording a delay adds it to that job, and keeps the forecast from just before. When that's dropped again is only tested.
-- The jobs that are listed as moved are just those that had dates then, and have others or none now, whether the delay moved them or something since. Each shows how much later it ends, and the delay that reached it. For a job that's waiting, that last figure is only tested.
-- A job holds up the finish just if it ends last, or is what such a job waits longest for, and so on back. That trail stops at a job which ends no later than it did.
+- Recording a delay adds it to that job, and keeps the forecast from just before, along with which jobs it moved. When that's dropped again is only tested.
+- A job is listed just if it's off the dates that it had then, and either recording the delay moved it, or those dates no longer fit after a listed job. Each shows how much later it ends, and the delay that reached it. For a job that's waiting, that last figure is only tested.
+- The finish that's charged to the delay has each listed job where it is now, and every other where it was.
+- A delay that moved nothing lists no job, has no biggest jump, and is charged with the finish from before it. That last takes for granted that no job has been added, deleted or reordered since. That those take the card down is only tested.
+- A job holds up the charged finish just if it ends last, or is what such a job waits longest for, and so on back. That trail stops at a job which ends no later than it did.
 - The visit that's pointed out has the biggest jump. One that holds up the finish comes first, and a tie goes to the higher in the list.
-- The days to ask a contractor for are weekdays, from today on, that they haven't offered. With them the build would finish on the day that's shown, which is sooner. The contractor may not be free then. That they're the first such days, and that they're found at all, is only tested.
+- The days to ask a contractor for are weekdays, from today on, that they haven't offered. With them the build would really finish on the day that's shown, which is sooner. The contractor may not be free then. That they're the first such days, and that they're found at all, is only tested.
 
 ### What people are sent
 
@@ -72,23 +79,24 @@ Everything else: the screens, including their warnings of what will be released,
 
 - src/changes.tests plays random runs of steps on two builds that share a crew, and has the wrong person try them too. src/model.tests says whether each step works, what it changes, and how each delay spreads. This is what tests that a day booked at one build stops being proposed at another. The runs don't change the crew.
 - src/access.tests plays scenes with and without a secret, and compares what outsiders are sent by each query and each write. The secrets are a contractor's spare days and phone number, a build's jobs and delays, and a member's address. It tries only some of a preview's arguments, and doesn't compare timing or mail.
-- src/ripple.tests checks that there's a day to ask for whenever one weekday would help. It only draws chains of one-day jobs.
+- src/overnight.tests draws runs of nights, with restarts, downtime and saves just after midnight, and compares the mail with what changed.
+- src/ripple.tests checks that the biggest jump has days to ask for whenever up to three weekdays in a row would help. It only draws chains, of jobs that take one to three days.
 - test/largest.sh runs the largest build through the built server.
 
 ## Where things are
 
-- src/ is the server. Start with plan.stet, forecast.stet and ripple.stet. What's saved is in state.stet, what a change may do is in rules.stet and consent.stet, and who may see what is in access.stet. The files that end in _spec say what's proved, and never run.
+- src/ is the server. Start with plan.stet, forecast.stet and ripple.stet. What's saved is in state.stet, what a change may do is in rules.stet and consent.stet, and who may see what is in access.stet. The mail is in letters.stet and overnight.stet. The files that end in _spec say what's proved, and never run.
 - site/ is the page, which starts in site/src/app.stet. share/ has what both sides use.
 - Anyone can join. A site's staff can invite and disable accounts, and admins give roles and can demote or disable each other. Neither can see into a build.
 
 The page uses Stet's look, data table, dialogs, toasts, tooltips, comboboxes, icons, avatar and relative time. It leaves out widgets/tabs, since a build's sections are links with addresses of their own. The timeline and the calendars are drawn by hand, since they're grids of days and not rows to sort.
 
 ## Putting it online
-Stet's pages are experimental. Run `stet accept` after any change to the saved types.
+Stet's pages are experimental. Run `stet accept` after any change to the saved types, and take a backup before you deploy one, since the release before it can't read the new data.
 
 For a hosting service, run `stet release --verify --target x86_64-linux-gnu` and then `stet deploy docker`, which adds a Dockerfile and out/backup. Ship everything in out/, and give it these settings. `stet doc DEPLOY BACKUPS` has the rest.
 - HOST=0.0.0.0 serves other machines, and PORT is 8080 by default. HOSTS lists the names that people call it by, separated by commas, such as notes.example.com or a router's nas.lan or nas.fritz.box. The server refuses any other, apart from an address or a local name such as localhost.
 - STET_BEHIND_PROXY=https says that a proxy in front of it handles TLS. With no proxy, as on a local network, set it to `none`. Passwords and cookies then travel unencrypted.
 - DATA is the folder that it saves in, which has to be on a disk that lasts. After the first start, set DATA_THERE=1, so that it won't start empty if that disk is missing. Back it up with `out/backup --from FOLDER --to NEW_FOLDER`, and never with cp.
 - ADMIN_EMAIL and ADMIN_PASSWORD add an admin. Use an address that's yours, since its mail can reset the password. If no admin can sign in, a new address adds another.
-- SMTP is the mail relay's HOST:PORT, and SMTP_LOGIN is user:password@HOST if it needs a login. MAIL_FROM is the sender's address, and SITE_URL is where a mail's links lead.
+- SMTP is the mail relay's HOST:PORT, and SMTP_LOGIN is user:password@HOST if it needs a login. MAIL_FROM is the sender's address, and SITE_URL is where a mail's links lead. If the server is killed just as the relay takes a letter, that one can be sent again, so give it 30 seconds to stop.
