@@ -4,8 +4,9 @@
 
 Each has the answer that the app goes by today.
 
-- **Does a job that has dropped off a delay's card stay off?** No. If recording the delay moved it, it's listed whenever it's off its dates from before, even if it went back and then moved for another reason. The alternative is to forget it once it's back.
-- **How hard should the app look for days to ask for?** It only tries the earliest weekdays that would suit. Where jobs that don't wait for each other compete for a contractor's days, a later day can help when the earliest doesn't, and then none is shown. The alternative is a search that's far slower.
+- **Does the limit of 30 on a record count overruns?** No. It's on the job's own days of work, as in its form, so a job with overruns can have a longer record. The alternative would leave a job that needs 35 days unable to record them.
+- **Is a record mailed if it has only accepted days, but leaves out one that counted as worked?** Yes, since taking a day away does more than confirm. The alternative is to mail only a record that has a day they didn't accept.
+- **If a day is recorded for one job and reserved for another of that contractor's, does the other keep it?** Yes, in its booking and in any move, since a recorded day may be shared. The alternative is to propose another day for it.
 
 ## Rules that must always hold
 
@@ -13,7 +14,7 @@ Who may see and do what:
 
 - Anyone can join and start a build, and is then its homeowner.
 - Only its homeowner and the contractors who have joined it can see a build. That goes for the site's staff too. Someone who is invited sees only its name, its homeowner's name and their trade.
-- Only the homeowner changes the build's jobs, crew and delays, releases dates and marks jobs done.
+- Only the homeowner changes the build's jobs, crew and delays, releases dates, records days worked and marks jobs done.
 - Only the person whose address was invited can join as that contractor.
 - Only a contractor offers or withdraws their own days, and only they accept their own dates.
 - A contractor sees every job and its dates, but not the others' addresses, phone numbers or unused free days, nor the build's history.
@@ -25,11 +26,18 @@ Dates:
 - Old dates stay reserved until that contractor accepts new ones or the homeowner releases them. Recording a delay is never a release.
 - A contractor is only ever booked for the dates that were proposed to them, on days that they offered.
 - No contractor is booked for two jobs on one day, even on different builds. A job that's done stops counting once they leave its crew.
-- No job is given a new day that has already passed.
+- No job is proposed or booked for a new day that has already passed.
 - No job waits for itself, directly or through others.
 - No real booking is unseated overnight without its contractor and the homeowner being told, once.
 - Neither a lapse nor a letter changes anyone's reserved days.
 - A delay that moved nothing is never shown as costing anything.
+
+Days worked:
+
+- A recorded day stays until the homeowner changes the record, gives the job away or deletes it. No delay, release, acceptance or new day alters it.
+- Recording never reserves a day, or frees one that she wasn't shown.
+- Recording touches no other build, and tells her nothing about a contractor's other builds.
+- No job has more recorded days than it needs.
 
 ## Other rules that a user would notice
 
@@ -42,27 +50,40 @@ Dates:
 - A moved job may reuse its own reserved days, but not another job's, even if that one is moving too.
 - If a contractor has too few free days, that job has no dates, and the finish is unknown until they offer more. The jobs after it keep their reservations and wait.
 - A proposal reserves nothing. It follows the calendar, so it changes if its first day passes or an earlier day is offered.
-- A booked day that has passed counts as worked, unless a delay rules it out. While a job is waiting for one that has no dates, only its own delays do.
+- A recorded day counts as worked. So does a booked day that has passed, unless a delay rules it out. While a job is waiting for one that has no dates, only its own delays do.
+- The homeowner can record the days worked on any job that isn't done, from 365 days ago through today, and say whether it's finished. The form starts with the days that count as worked, which can stay however old they are. Saving replaces any earlier record.
+- The form first shows the jobs that would move, the old and new finish, and the reserved days that the job would lose. If those days or the record change before she saves, nothing is saved.
+- A recorded day needn't have been offered, and may break a wait or a delay, or be shared with another job. It's no longer free for that contractor's other jobs in the build.
+- A reserved day that she records stays reserved. One before today that she leaves out is dropped.
+- A finished record needs at least one day, and the jobs before it done. The job is then done on just those days, and its other reserved days are released. Reopening it keeps the record, and so does Mark as done.
+- An unfinished job counts its recorded days toward those that it needs, and only the rest are proposed, accepted or released. Its spare days are freed as when it's shortened. If it needs no more, they're all freed, and it stands on its record whatever happens before it.
+- A record of more days than a job needs raises its days of work to match, up to 30. They don't fall again if the record does. A job can't be shortened below its record, by an edit or by taking back an overrun.
+- Later jobs wait from a job's last day, recorded or planned. One that's partly recorded has no dates while the rest of it has none.
 - A delay is a late start, some lost days or extra days of work. A late start can't be in the past, but lost days can.
 - Taking a delay back, or an earlier day being offered, never pulls a booking forward. To do that, the homeowner releases it.
-- The homeowner releases dates by her Release button, and also by deleting a job or its build, shortening a booked job (as by taking back an overrun), or marking one as done early. The page first says which days a job will lose. The contractor is mailed each time.
-- An edit that would release days names them and asks first, even if they're the worked days of a job that's being given away. If it would by then release different days, nothing is saved. An edit that releases nothing asks nothing.
+- The homeowner releases dates by her Release button, and also by deleting a job or its build, shortening a booked job (as by taking back an overrun), marking one as done early, or recording its days worked. The page first says which days a job will lose. The contractor is mailed each time.
+- An edit that would release days names them and asks first, even if they're the worked or recorded days of a job that's being given away. If it would by then release different days, nothing is saved. An edit that releases nothing asks nothing.
 - A release keeps the days that have been worked.
 - Shortening a job frees its last days at once if all of its reserved days then suit it, and otherwise keeps them all. A booking with more days than its job needs doesn't fit, so it's proposed like any other move.
 - A contractor turns a proposal down by withdrawing its days. They can't withdraw a day that's reserved.
 - A contractor may offer one day to several builds. Accepting it at one withdraws it from the others.
-- The spread of the latest delay is kept up to date until it's dismissed, another is recorded, one is taken back, or a job is added, deleted or changed in more than its title and note.
-- A delay's card lists the jobs that recording it moved, and any whose dates from before the delay no longer fit after a listed job that they wait for. A job that's back on those dates drops off, and one that had no dates then is never listed.
+- A record that makes its job end later or lose its dates gets a card, as a delay does. The delay that reached that job is how far its last recorded day is past its old end, or zero, and follows any later change to the record. Any other record leaves the current card up.
+- The spread of the latest delay is kept up to date until it's dismissed, another delay or a record gets a card, a delay is taken back, or a job is added, deleted or changed in more than its title and note.
+- A delay's card lists the jobs that recording it moved, and any whose dates from before the delay no longer fit after a listed job that they wait for. One that had no dates then is never listed.
+- A job that's back on its dates from before drops off the card. If recording the delay moved it, it's listed again whenever it's off them, for any reason.
+- On a card, a recorded day never counts as lost to a delay, or as no longer fitting.
 - Only a listed job can be the biggest jump, or be marked on the timeline as moved by the delay.
 - The finish that's charged to a delay has every unlisted job on its dates from before. If the build's real finish differs, the card gives that too, and puts it down to other changes.
 - A visit's jump is how much the delay grows there: the days by which it now ends later, less the days of delay that reached it. For the biggest jump, visits that hold up the charged finish come before those that don't, and a tie goes to the job that's higher in the list. A visit doesn't hold it up if a later booking absorbs its delay.
 - The day that the app suggests asking for is a weekday, and is only shown to the homeowner, and only if it would bring the real finish forward. It's for that contractor's earlier jobs too, if the one that jumps can't move without them, and failing that for their later ones. It may be one that they've withdrawn or are booked for at another build, since leaving that out would tell her of their other work.
-- A job can be marked as done once its booking has begun and the jobs before it are done. It's then fixed until it's reopened, which goes in the reverse order. It can't be reopened once its contractor has left, even if they join again.
-- A job's dates have to be released before it's given to another contractor, who starts it afresh.
+- Only the earliest weekdays that would suit are tried for that. Where jobs that don't wait for each other compete for a contractor's days, a later day can help when the earliest doesn't, and then none is shown.
+- A job can be marked as done once it has begun, any days that it still needs are booked, and the jobs before it are done. It's then fixed until it's reopened, which goes in the reverse order. It can't be reopened once its contractor has left, even if they join again.
+- A job's dates have to be released before it's given to another contractor, who starts it afresh, with no record.
 - Deleting a job makes those that waited for it wait for what it did.
 - A contractor can only leave or be removed when they have no job left to do, even one that they never accepted. Only the homeowner can free their reserved days, even if she has stopped using the site. Their name stays on those that they did.
 - A homeowner who invites her own address joins her crew at once.
 - A contractor is mailed when someone else's change proposes dates to them, leaves them short of days, puts a booking in doubt, restores one or releases one. No mail goes when another contractor only nudges a proposal that's already open.
+- A contractor is mailed the record of their job, unless it only confirms days that they accepted. That goes in the same letter as any releases and moves. The history notes each record.
 - When a new day changes any job's dates or status, mail goes within the hour. Each contractor gets what they would if the homeowner had moved their jobs. She's told which proposals lapsed, which bookings that unseated, and the old and new finish.
 - Each person gets one such letter for a build, even after days of downtime, or if they're both homeowner and contractor. These letters count toward no limit.
 - If a new time zone changes what day it is, that's mailed as the homeowner's own change.
