@@ -1,24 +1,26 @@
 // Works out when each job will happen. This is where a delay spreads: each job in turn keeps its
-// booking if that still fits, and otherwise is offered its contractor's earliest free days.
+// booking if that still fits, and otherwise is offered its contractor's earliest free days. Its
+// recorded days are facts, so only the rest are placed.
 part forecast_labels
 
 import ../share/days { Day, Days }
 import ./forecast_spec {
-  are_twins, could_take, fits, days_to_work, differ_only_in_labels, has_dates_if_it_can,
-  has_no_clash, is_available, is_held_up, is_ready_day, keeps_what_fits, offers_for,
-  says_when_ready, takes_earliest,
+  are_twins, could_take, fits, days_to_place, days_to_work, differ_only_in_labels,
+  has_dates_if_it_can, has_no_clash, is_available, is_held_up, is_ready_day, keeps_what_fits,
+  offers_for, says_when_ready, takes_earliest,
 }
 import ./plan { Job, Plan }
 
 pub type Status =
   | done
-  | booked
+  | booked         // Any days that it needs on top of its record are reserved, and fit.
   | proposed       // Its contractor has yet to accept its days.
   | short_of_days  // Its contractor hasn't offered enough days.
   | waiting        // Something that it depends on has no dates.
 
-// `ready` is the first day that the jobs before it allow. A visit that's short of days or waiting
-// has no days, though its job may still have some reserved.
+// `ready` is the first day that the jobs before it allow. `days` includes the recorded ones. A
+// visit that's short of days or waiting has none, though its job may still have some reserved or
+// recorded.
 pub data Visit { job_id: Text, contractor_id: Text, status: Status, ready: Int?, days: Days }
 
 // A job that depends on nothing has been ready for as long as there have been dates.
@@ -42,15 +44,26 @@ pub fn forecast(plan: Plan, today: Day) -> List<Visit> {
 
   // Nobody is expected for more days than a job needs, or for fewer.
   claim every i, job in plan.jobs {
-    if result[i].status is :booked | :proposed { result[i].days.size == days_to_work(job) }
+    if result[i].status is :booked | :proposed {
+      result[i].days.size == max(days_to_work(job), job.recorded.size)
+    }
   }
 
-  // Nobody is expected at two jobs on one day.
+  // A job that has dates has all of its recorded days, and waits for nothing if they're enough.
+  claim every i, job in plan.jobs {
+    if result[i].days.size > 0 or job.recorded.size >= days_to_work(job) {
+      every day in job.recorded { result[i].days.has(day) }
+    }
+  }
+
+  // Nobody is expected at two jobs on one day, unless the homeowner has recorded it for one.
   claim if has_no_clash(plan) {
     every i, a in result {
-      every b in result[..i] {
+      every j, b in result[..i] {
         if a.contractor_id == b.contractor_id {
-          every day in a.days { not b.days.has(day) }
+          every day in a.days {
+            not b.days.has(day) or plan.jobs[i].recorded.has(day) or plan.jobs[j].recorded.has(day)
+          }
         }
       }
     }
@@ -87,8 +100,11 @@ fn place(plan: Plan, job: Job, earlier: [Visit], today: Day) -> Visit {
   claim has_dates_if_it_can(plan, job, earlier, today, result)
   claim if result.status is :proposed {
     result.days
-      == offers_for(plan, job)
-        .filter(day => could_take(plan, job, earlier, today, day))[..days_to_work(job)]
+      == (
+        job.recorded
+          + offers_for(plan, job)
+            .filter(day => could_take(plan, job, earlier, today, day))[..days_to_place(job)]
+      ).sorted()
   }
 
   ready = ready_day(job, earlier)
@@ -100,15 +116,23 @@ fn place(plan: Plan, job: Job, earlier: [Visit], today: Day) -> Visit {
     days: [],
   }
 
-  if job.is_done { return Visit { ..visit, status: :done, days: job.reserved } }
+  booking = job.booking()
+  if job.is_done {
+    return Visit { ..visit, status: :done, days: job.with_record(booking) }
+  }
+
+  if job.days_left() <= 0 {
+    return Visit { ..visit, status: :booked, days: job.recorded }
+  }
+
   start = ready else return visit
-  if still_fits(job, start) {
-    return Visit { ..visit, status: :booked, days: job.reserved }
+  if booking.size == job.days_left() and booking.all(day => suits(job, start, day)) {
+    return Visit { ..visit, status: :booked, days: job.with_record(booking) }
   }
 
   days = earliest_days(plan, job, earlier, start, today)
-  if days.size < job.days_needed() { return Visit { ..visit, status: :short_of_days } }
-  Visit { ..visit, status: :proposed, days }
+  if days.size < job.days_left() { return Visit { ..visit, status: :short_of_days } }
+  Visit { ..visit, status: :proposed, days: job.with_record(days) }
 }
 
 // This is none if a job that it depends on has no dates.
@@ -125,21 +149,17 @@ fn ready_day(job: Job, earlier: [Visit]) -> Int? {
   ready
 }
 
-fn still_fits(job: Job, ready: Int) -> Bool {
-  job.reserved.size == job.days_needed() and job.reserved.all(day => suits(job, ready, day))
-}
-
 // Whether the job could be worked on that day, if its contractor were free.
 pub fn suits(job: Job, ready: Int, day: Day) -> Bool {
   day >= ready and not job.delays.any(delay => delay.setback.rules_out(day))
 }
 
-// Gives as many as the job needs, or all that there are.
+// Gives as many as the job still needs, or all that there are.
 fn earliest_days(plan: Plan, job: Job, earlier: [Visit], ready: Int, today: Day) -> Days {
-  proved require is_ready_day(job, earlier, ready)
+  proved require is_ready_day(job, earlier, ready) and days_to_place(job) > 0
   spec offered = offers_for(plan, job)
   claim result.size
-    == min(days_to_work(job), offered.count(day => could_take(plan, job, earlier, today, day)))
+    == min(days_to_place(job), offered.count(day => could_take(plan, job, earlier, today, day)))
   claim result == offered.filter(day => could_take(plan, job, earlier, today, day))[..result.size]
   claim every day in result { could_take(plan, job, earlier, today, day) }
   claim every day: Day {
@@ -152,11 +172,11 @@ fn earliest_days(plan: Plan, job: Job, earlier: [Visit], ready: Int, today: Day)
     suits(job, ready, day) and is_free(plan, job, earlier, today, day)
   })
 
-  found.truncate(job.days_needed())
+  found.truncate(job.days_left())
   found
 }
 
-// A day in the past only counts if it's the job's own, and so has been worked.
+// A job can reuse its own booking, even if a day of it has passed or is in another job's record.
 fn is_free(plan: Plan, job: Job, earlier: [Visit], today: Day, day: Day) -> Bool {
   claim if offers_for(plan, job).has(day) { result == is_available(plan, job, earlier, today, day) }
 
@@ -164,6 +184,8 @@ fn is_free(plan: Plan, job: Job, earlier: [Visit], today: Day, day: Day) -> Bool
     other.contractor_id == job.contractor_id and other.id != job.id and other.reserved.has(day)
   })
 
+  if is_reserved or job.recorded.has(day) { return false }
+  if job.reserved.has(day) { return true }
   is_taken = earlier.any(visit => visit.contractor_id == job.contractor_id and visit.days.has(day))
-  (day >= today or job.reserved.has(day)) and not is_reserved and not is_taken
+  day >= today and not is_taken and not plan.is_recorded(job.contractor_id, day)
 }

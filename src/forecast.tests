@@ -68,3 +68,51 @@ test "a job waits for the last of its links, and for its own first day" {
   plan.jobs[4].not_before = march(13)
   expect outline(plan)[4] == "proposed 15"
 }
+
+fn worked_on(plan: Plan, position: Int, days: [Int]) -> Plan {
+  var changed = copy plan
+  changed.jobs[position].recorded = in_march(days)
+  changed
+}
+
+test "recorded days count toward a job, and only the rest have to fit" {
+  late = delayed(worked_on(cottage(), 1, [8]), "framing", :lost_days(march(8), march(9)))
+  expect outline(late, today: 9)[1..] == ["proposed 8 10", "booked 11", "booked 19"]
+
+  // The 5th wasn't offered, and the slab's wait wasn't over.
+  var early = worked_on(cottage(), 1, [5])
+  early.jobs[1].reserved = [march(9)]
+  expect outline(early, today: 6)[1] == "booked 5 9"
+}
+
+test "a job that needs no more stands on its record, and later jobs wait from that" {
+  var plan = delayed(worked_on(cottage(), 1, [10, 11]), "slab", :late_start(march(12)))
+  plan.jobs[1].reserved = []
+  expect outline(plan, today: 12) == ["short_of_days", "booked 10 11", "proposed 23", "proposed 26"]
+}
+
+test "a job that's partly recorded has no dates while the rest of it has none" {
+  late = delayed(worked_on(cottage(), 1, [8]), each("slab", "framing"), :late_start(march(30)))
+  expect outline(late, today: 9)[2] == "waiting" and finish(forecast(late, march(9))) is none
+}
+
+test "a recorded day isn't proposed for the contractor's other jobs, wherever they're listed" {
+  plan = Plan {
+    crew: [free_on("cal", [3, 5]), free_on("fay", [3])],
+    jobs: [booked("path", "cal", []), booked("steps", "cal", []), booked("gate", "fay", [])],
+  }
+
+  expect outline(worked_on(plan, 0, [3]), today: 3) == ["booked 3", "proposed 5", "proposed 3"]
+  expect outline(worked_on(plan, 1, [3]), today: 3) == ["proposed 5", "booked 3", "proposed 3"]
+}
+
+test "a job keeps a reserved day that's recorded for another, even if it moves" {
+  plan = Plan {
+    crew: [free_on("cal", [3, 5, 9])],
+    jobs: [booked("path", "cal", []), booked("steps", "cal", [3])],
+  }
+
+  shared = worked_on(plan, 0, [3])
+  expect outline(shared, today: each(3, 4)) == ["booked 3", "booked 3"]
+  expect outline(delayed(shared, "steps", :overrun(1)), today: 4) == ["booked 3", "proposed 3 5"]
+}

@@ -15,6 +15,11 @@ pub spec fn days_to_work(job: Job) -> Int {
   })
 }
 
+// Its recorded days count toward those that it needs.
+pub spec fn days_to_place(job: Job) -> Int { days_to_work(job) - job.recorded.size }
+
+pub spec fn booking_of(job: Job) -> [Day] { job.reserved.filter(day => not job.recorded.has(day)) }
+
 // The days that the job's contractor has offered.
 pub spec fn offers_for(plan: Plan, job: Job) -> [Day] {
   if plan.crew.first_where(it => it.id == job.contractor_id) is some(contractor) {
@@ -74,17 +79,29 @@ pub spec fn says_when_ready(job: Job, earlier: [Visit], visit: Visit) -> Bool {
   }
 }
 
+// A job that needs no more days stands on its record, whatever happens before it.
 pub spec fn fits(job: Job, earlier: [Visit]) -> Bool {
-  job.reserved.size == days_to_work(job)
-    and every day in job.reserved { is_in_order(job, earlier, day) }
+  days_to_place(job) <= 0
+    or (booking_of(job).size == days_to_place(job)
+      and every day in booking_of(job) { is_in_order(job, earlier, day) })
 }
 
-// The contractor has offered the day, it hasn't gone by unworked, and no other job has it.
+// The contractor has offered the day, it isn't in the job's record, and no other job has it
+// reserved. It's either the job's own or still open.
 pub spec fn is_available(plan: Plan, job: Job, earlier: [Visit], today: Day, day: Day) -> Bool {
   offers_for(plan, job).has(day)
-    and (day >= today or job.reserved.has(day))
+    and not job.recorded.has(day)
     and every other in plan.jobs {
       if other.contractor_id == job.contractor_id and other.reserved.has(day) { other.id == job.id }
+    }
+    and (job.reserved.has(day) or is_open(plan, job, earlier, today, day))
+}
+
+// The day hasn't gone by, and the contractor is neither recorded nor expected at any job then.
+pub spec fn is_open(plan: Plan, job: Job, earlier: [Visit], today: Day, day: Day) -> Bool {
+  day >= today
+    and every other in plan.jobs {
+      if other.contractor_id == job.contractor_id { not other.recorded.has(day) }
     }
     and every visit in earlier {
       if visit.contractor_id == job.contractor_id { not visit.days.has(day) }
@@ -99,10 +116,17 @@ pub spec fn could_take(plan: Plan, job: Job, earlier: [Visit], today: Day, day: 
 pub spec fn keeps_what_fits(job: Job, earlier: [Visit], visit: Visit) -> Bool {
   (visit.status is :done) == job.is_done
     and (visit.status is :booked) == (not job.is_done and fits(job, earlier))
-    and if visit.status is :done | :booked { visit.days == job.reserved }
+    and if visit.status is :booked and days_to_place(job) <= 0 {
+      visit.days == job.recorded
+    } else if visit.status is :done | :booked {
+      visit.days == (job.recorded + booking_of(job)).sorted()
+    } else {
+      true
+    }
 }
 
-// A moved job gets just the days that it needs, and none that it could have had is passed over.
+// A moved job keeps its record and gets just the other days that it needs. None that it could have
+// had is passed over.
 pub spec fn takes_earliest(
   plan: Plan,
   job: Job,
@@ -112,10 +136,11 @@ pub spec fn takes_earliest(
 ) -> Bool {
   if visit.status is :proposed {
     visit.days.size == days_to_work(job)
-      and every day in visit.days { could_take(plan, job, earlier, today, day) }
+      and every day in job.recorded { visit.days.has(day) }
+      and every day in visit.days { job.recorded.has(day) or could_take(plan, job, earlier, today, day) }
       and every day: Day {
         if could_take(plan, job, earlier, today, day) and not visit.days.has(day) {
-          every taken in visit.days { taken < day }
+          every taken in visit.days { job.recorded.has(taken) or taken < day }
         }
       }
   }
@@ -135,7 +160,7 @@ pub spec fn has_dates_if_it_can(
     :short_of_days => visit.days.size == 0
       and not is_held_up(job, earlier)
       and offers_for(plan, job).count(day => could_take(plan, job, earlier, today, day))
-        < days_to_work(job)
+        < days_to_place(job)
     else => true
   }
 }

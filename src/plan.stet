@@ -1,5 +1,5 @@
-// A build's jobs and its crew. Only what people have said is saved: the jobs, the delays, the days
-// offered and the days accepted. forecast.stet works out the proposals from that.
+// A build's jobs and its crew. Only what people have said is saved: the jobs, the delays, and the
+// days offered, accepted and worked. forecast.stet works out the proposals from that.
 import email { Email }
 import ../share/days { Day, Days }
 import ../share/setback { Setback }
@@ -41,6 +41,7 @@ pub data Job {
   note: Note = "",
   delays: List<Delay> = [],
   reserved: Days = [],  // The days that its contractor last accepted, even if they no longer fit.
+  recorded: Days = [],  // The days that the homeowner says were worked, reserved or not.
   is_done: Bool = false,
 }
 
@@ -56,6 +57,11 @@ pub fn Plan.contractor(self, id: Str) -> read Contractor? {
 // The job that has this day of the contractor's reserved.
 pub fn Plan.job_on(self, contractor_id: Str, day: Day) -> read Job? {
   @jobs.first_where(job => job.contractor_id == contractor_id and job.reserved.has(day))
+}
+
+// Whether the contractor is recorded as having worked that day, on any of these jobs.
+pub fn Plan.is_recorded(self, contractor_id: Str, day: Day) -> Bool {
+  @jobs.any(job => job.recorded.has(day) and job.contractor_id == contractor_id)
 }
 
 pub fn Plan.put_job(edit self, job: Job) {
@@ -106,4 +112,20 @@ pub fn Job.days_needed(self) -> Int {
   claim result >= @length
 
   @length + @delays.sum(delay => if delay.setback is :overrun(extra) { extra } else { 0 })
+}
+
+// The days that it needs on top of its record.
+pub fn Job.days_left(self) -> Int { @days_needed() - @recorded.size }
+
+pub fn Job.unrecorded(self, days: Days) -> Days { days.filter(day => not @recorded.has(day)) }
+
+// The reserved days that aren't in its record. Only these have to fit, and only these can move.
+pub fn Job.booking(self) -> Days { @unrecorded(@reserved) }
+
+// These days, none of which is recorded, along with those that are.
+pub fn Job.with_record(self, days: Days) -> Days {
+  claim result.size == @recorded.size + days.size
+  claim every day: Day { result.has(day) == (@recorded.has(day) or days.has(day)) }
+
+  (@recorded + days).sorted()
 }
