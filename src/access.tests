@@ -1,8 +1,8 @@
 import calls { Edit, Seen }
 import server/access_test { Customer }
-import server/scenarios { TestClient, anonymous }
+import server/scenarios { TestClient, anonymous, wait }
 import server/two_worlds
-import ../share/days { date_of, march }
+import ../share/days { Day, date_of, march }
 import ./account { joined, signed_in }
 import ./crew { ContractorDetails }
 import ./helpers { Hired, Project, booked_project, contact, enlist, hire, job_for }
@@ -16,6 +16,7 @@ import ./bookings { Proposal }
 import ./delays
 import ./free_days
 import ./plan { Label }
+import ./records { Record }
 import ./unmailed { Contact }
 
 // This fails if a user can see or change what's another's, or use what's only for staff. It finds
@@ -65,6 +66,26 @@ test "neither the admin nor someone who's only invited can tell how a build is g
   })
 }
 
+test "recording a day doesn't tell the homeowner that it's booked at another build" with scenarios {
+  set_time_limit(10m)
+  two_worlds.run(play, worlds => {
+    ((ann, _), cal) = (invited("ann"), joined("cal"))
+    sauna = own_work(cal, "cal")
+    sauna.offer(sauna.cal, [2])
+    _ = sauna.add_job(job_for(sauna.cal, "Cabin"))
+    accepting = sauna.accepting("Cabin")
+    id = ann.send(Server.builds.create("UTC", "Cottage"))
+    worker = enlist(ann, id, cal, "cal")
+    project = Project { id, ann, cal: worker, fay: worker, eli: worker }
+    _ = project.add_job(job_for(worker, "Slab"))
+    _ = worlds.secretly(owner: cal, outsiders: [ann], () => cal.post_call(accepting))
+
+    wait(24h)
+    project.record("Slab", [2])
+    try_each_write(ann, project.schedule())
+  })
+}
+
 // A build whose homeowner has booked its one job for themselves, starting today.
 fn own_work(homeowner: TestClient, name: Label) -> Project {
   id = homeowner.send(Server.builds.create("UTC", "Sauna"))
@@ -88,6 +109,8 @@ fn try_each_write(outsider: TestClient, known: Schedule) {
     (seen, proposal) =
       (Seen.of(job.dates), Proposal { job_id: job.id, title: job.details.title, days: job.days })
     _ = outsider.post_call(Server.delays.preview(id, job.id, :late_start(march(12))))
+    record = Record { days: [march(1)], is_finished: false }
+    _ = outsider.post_call(Server.records.preview(id, job.id, record))
     _ = outsider.post_call(Server.jobs.add(id, job.details))
     _ = outsider.post_call(Server.jobs.released_by(id, job.id, JobDetails {
       ..job.details,
@@ -104,6 +127,7 @@ fn try_each_write(outsider: TestClient, known: Schedule) {
     )
 
     for call in [
+      Server.records.save(id, job.id, Seen.of(job.dates.recorded), Seen.of(List<Day>()), record),
       Server.bookings.mark_done(id, seen),
       Server.bookings.reopen(id, job.id),
       Server.delays.record(id, seen, :late_start(march(12)), ""),
@@ -227,6 +251,7 @@ fn set_up_build(name: Str, id: Text, homeowner: TestClient, worker_client: TestC
   project.delay(slab, :late_start(march(4)), reason: "Rain at {name}")
   homeowner.send(Server.bookings.release(id, project.seen(path)))
   gate_id = project.add_job(job_for(worker, "Gate {name}"))
+  project.record(gate_id, [0, 1])
   homeowner.send(Server.jobs.delete(id, project.seen(gate_id)))
   homeowner.send(Server.unmailed.dismiss(id, Seen.of(List<Contact>())))
 }

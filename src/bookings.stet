@@ -6,7 +6,8 @@ import ./access
 import ./build { Build }
 import ./changes
 import ./jobs { JobDates, dates_of }
-import ./reserving { releasable_days, visit_of, worked_days }
+import ./plan { Job }
+import ./reserving { releasable_days, visit_of }
 import ./state { State }
 
 pub data Proposal { job_id: Text, title: Text, days: List<Day> }
@@ -68,7 +69,7 @@ export mutation release(
   freed = releasable_days(job, visit, today)
   if freed.is_empty() { fail calls.invalid("“{job.title}” has no dates to release.") }
 
-  job.reserved = worked_days(job, visit, today)
+  job.reserved.retain(day => not freed.has(day))
   build.plan.put_job(job)
   changes.save(user, edit db, edit tx, build, "released {listed(freed)} from “{job.title}”")
 }
@@ -85,11 +86,7 @@ export mutation mark_done(
   var job = access.open_job(build, seen.value.job_id)
   seen.check_unchanged(dates_of(job))
   today = build.today(tx.now)
-  for link in job.links {
-    before = access.job(build, link.job_id)
-    if not before.is_done { fail calls.invalid("Mark “{before.title}” as done first.") }
-  }
-
+  check_can_finish(build, job)
   is_booked = visit_of(build.plan, job, today).status is :booked
   job.reserved.retain(day => day <= today)
   if not is_booked or job.reserved.is_empty() {
@@ -99,6 +96,13 @@ export mutation mark_done(
   job.is_done = true
   build.plan.put_job(job)
   changes.save(user, edit db, edit tx, build, "marked “{job.title}” as done")
+}
+
+pub fn check_can_finish(build: Build, job: Job) {
+  for link in job.links {
+    before = access.job(build, link.job_id)
+    if not before.is_done { fail calls.invalid("Mark “{before.title}” as done first.") }
+  }
 }
 
 export mutation reopen(user: User, edit db: State, edit tx: Tx, build_id: Text, job_id: Text) {

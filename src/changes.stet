@@ -8,7 +8,7 @@ import ./forecast { finish, forecast }
 import ./letters
 import ./news { Outlook }
 import ./overnight
-import ./rules_spec { may_save }
+import ./rules_spec { may_record, may_save }
 import ./state { State }
 
 const max_entries = 500
@@ -20,8 +20,28 @@ pub fn save(user: User, edit db: State, edit tx: Tx, build: Build, deed: Str) {
   claim db.builds.differs_only_at(old db.builds, build.id)
 
   saved = access.visible_build(db, user, build.id) else build
-  overnight.catch_up(edit db, edit tx, saved)
   db.put_build(user, tx, build)
+  announce(user, edit db, edit tx, saved, build, deed)
+}
+
+// Saves the homeowner's record of the days that this job was worked.
+pub fn save_record(user: User, edit db: State, edit tx: Tx, build: Build, job_id: Str, deed: Str) {
+  proved require db.saved_build(build.id) is some(was)
+    and was.homeowner_id == user.id
+    and may_record(was, build, job_id, was.today(tx.now))
+  claim if succeeds { identical(db.saved_build(build.id), some(build)) }
+  claim db.builds.differs_only_at(old db.builds, build.id)
+
+  saved = access.own_build(db, user, build.id)
+  db.put_record(user, tx, build, job_id)
+  announce(user, edit db, edit tx, saved, build, deed)
+}
+
+// Writes the mail and the history for a change from `saved` to `build`.
+fn announce(user: User, edit db: State, edit tx: Tx, saved: Build, build: Build, deed: Str) {
+  claim identical(db.builds, old db.builds)
+
+  overnight.catch_up(edit db, edit tx, saved)
 
   // A new time zone can change what day it is, and when the next begins.
   overnight.watch(edit db, build, tx.now)

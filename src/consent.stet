@@ -1,6 +1,6 @@
 // The brief's main promise: old dates stay reserved until their contractor accepts new ones or the
 // homeowner releases them. `State.rules` asks these of each build that a change saves.
-import ../share/days { Day }
+import ../share/days { Day, Days }
 import ./build { Build }
 import ./forecast
 import ./plan { Job, Plan }
@@ -14,6 +14,7 @@ pub fn dates_change_by_consent(was: Build, now: Build, user_id: Str, moment: Mom
       some(job) => is_kept(old_job, job)
         or is_accepted(was.plan, old_job, job, user_id, today)
         or (is_homeowner and not old_job.is_done and is_released(was, now, old_job, job, today))
+        or (is_homeowner and is_recorded(was, now, old_job, job, today))
       none => is_homeowner and not old_job.is_done
     })
 }
@@ -52,14 +53,34 @@ fn is_released(was: Build, now: Build, old_job: Job, job: Job, today: Day) -> Bo
     return job.reserved == old_job.reserved.filter(day => day <= today)
   }
 
-  needed = job.days_needed()
-  if needed < old_job.days_needed() {
-    return needed < old_job.reserved.size and job.reserved == old_job.reserved[..needed]
+  if job.days_needed() < old_job.days_needed() {
+    return job.reserved == first_needed(job, old_job.reserved)
   }
 
   // Her Release button keeps the days that were worked, and changes nothing else.
   worked = reserving.worked_days(old_job, reserving.visit_of(was.plan, old_job, today), today)
   var released = copy was
-  released.plan.put_job(Job { ..old_job, reserved: worked })
+  released.plan.put_job(Job { ..old_job, reserved: old_job.reserved.filter(day => worked.has(day)) })
   now == released
+}
+
+// Those of the days that are in the job's record, and as many of the others as it needs.
+fn first_needed(job: Job, days: Days) -> Days {
+  others = job.unrecorded(days)
+  days.filter(day => not others.has(day) or others.count(it => it <= day) <= job.days_left())
+}
+
+// A record changes no other job. This one keeps the reserved days that are in it. Unless it's
+// finished, it also keeps those to come, or as many as it needs.
+fn is_recorded(was: Build, now: Build, old_job: Job, job: Job, today: Day) -> Bool {
+  Job { length, reserved, recorded, is_done, .. } = job
+  var changed = Build { ..was, last_delay: now.last_delay }
+  changed.plan.put_job(Job { ..old_job, length, reserved, recorded, is_done })
+  kept = old_job.reserved.filter(day => recorded.has(day) or (day >= today and not is_done))
+  now == changed
+    and not old_job.is_done
+    and not (is_done and recorded.is_empty())
+    and job.days_needed() == max(old_job.days_needed(), recorded.size)
+    and recorded.all(day => day <= today or old_job.recorded.has(day))
+    and (reserved == kept or reserved == first_needed(job, kept))
 }

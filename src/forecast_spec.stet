@@ -165,13 +165,14 @@ pub spec fn has_dates_if_it_can(
   }
 }
 
-// A booked day that has passed counts as worked, unless a delay to this job or to one before it
-// rules it out.
+// A recorded day counts as worked. So does a booked day that has passed, unless a delay to this job
+// or to one before it rules it out.
 pub spec fn was_worked(job: Job, visit: Visit, today: Day, day: Day) -> Bool {
-  job.reserved.has(day)
-    and day < today
-    and escapes_delays(job, day)
-    and if visit.ready is some(ready) { day >= ready }
+  job.recorded.has(day)
+    or (job.reserved.has(day)
+      and day < today
+      and escapes_delays(job, day)
+      and if visit.ready is some(ready) { day >= ready })
 }
 
 // No two jobs have the same id, or the same contractor on the same reserved day.

@@ -2,7 +2,7 @@
 import calls { Edit, ExportCall, Seen }
 import test_tabs { BrowserTab }
 import server/scenarios { TestClient }
-import ../share/days { in_march, march }
+import ../share/days { Day, in_march, march }
 import ../share/setback { Setback }
 import ./account { joined }
 import ./bookings { Proposal }
@@ -12,6 +12,7 @@ import ./delays
 import ./free_days
 import ./jobs { JobDates, JobDetails }
 import ./plan { Label, Link, WaitDays, WorkDays, address }
+import ./records { Effect, Record }
 import ./schedule { JobRow, Schedule }
 
 pub fn contact(name: Label, trade: Label, email: Str? = none) -> ContractorDetails {
@@ -97,6 +98,33 @@ pub fn Project.seen(self, title: Str) -> Seen<JobDates> { Seen.of(@job(title).da
 
 pub fn Project.delay(self, title: Str, setback: Setback, reason: Str = "") {
   @ann.send(Server.delays.record(@id, @seen(title), setback, reason))
+}
+
+pub fn Project.mark_done(self, title: Str) {
+  @ann.send(Server.bookings.mark_done(@id, @seen(title)))
+}
+
+// What Ann is shown before she records these days in March.
+pub fn Project.effect_of(self, title: Str, days: [Int], is_finished: Bool = false) -> Effect {
+  record = Record { days: in_march(days), is_finished }
+  :shown(effect) = @ann.send(Server.records.preview(@id, @job(title).id, record))
+    else panic("that record would be refused")
+  effect
+}
+
+// The call that records them, once she has seen what that would do now.
+pub fn Project.recording(self, title: Str, days: [Int], is_finished: Bool = false) -> ExportCall<()> {
+  (job, record) = (@job(title), Record { days: in_march(days), is_finished })
+  lost: List<Day> = match @ann.send(Server.records.preview(@id, job.id, record)) {
+    :shown(effect) => effect.lost
+    :refused(_) => []
+  }
+
+  Server.records.save(@id, job.id, Seen.of(job.dates.recorded), Seen.of(lost), record)
+}
+
+pub fn Project.record(self, title: Str, days: [Int], is_finished: Bool = false) {
+  @ann.send(@recording(title, days, is_finished: is_finished))
 }
 
 // The call that accepts what's proposed for this job now.

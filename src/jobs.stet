@@ -24,7 +24,7 @@ pub data JobDetails {
 }
 
 // A job's dates as someone saw them when they decided something about it.
-pub data JobDates { job_id: Text, title: Text, reserved: List<Day> }
+pub data JobDates { job_id: Text, title: Text, reserved: List<Day>, recorded: List<Day> }
 
 pub fn details_of(job: Job) -> JobDetails {
   Job { title, contractor_id, length, links, note, .. } = job
@@ -32,7 +32,7 @@ pub fn details_of(job: Job) -> JobDetails {
 }
 
 pub fn dates_of(job: Job) -> JobDates {
-  JobDates { job_id: job.id, title: job.title, reserved: job.reserved }
+  JobDates { job_id: job.id, title: job.title, reserved: job.reserved, recorded: job.recorded }
 }
 
 // Returns the new job's id.

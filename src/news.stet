@@ -23,6 +23,13 @@ pub fn releases_for(id: Str, was: Plan, now: Plan, today: Day) -> List<Text> {
   })
 }
 
+// As in "recorded “Slab” as worked on Thu, Mar 4, and finished".
+pub fn record_deed(job: Job) -> Text {
+  if job.recorded.is_empty() { return "recorded that “{job.title}” hasn't been worked on" }
+  state = if job.is_done { "finished" } else { "not finished" }
+  "recorded “{job.title}” as worked on {listed(job.recorded)}, and {state}"
+}
+
 // Gives a sentence for each job whose outlook has changed. Another contractor's every tap can nudge
 // a proposal, so one that's already open is only told of again if the homeowner moved it.
 pub fn moves_for(id: Str, was: Outlook, now: Outlook, by_homeowner: Bool) -> List<Text> {

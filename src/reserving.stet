@@ -1,9 +1,9 @@
 // How a job's reserved days change: its contractor accepts new ones, or the homeowner lets some go.
 import ../share/days { Day, Days }
 import ./forecast { Visit, visit_for }
-import ./forecast_spec { days_to_work, has_no_clash, was_worked }
+import ./forecast_spec { booking_of, days_to_place, days_to_work, has_no_clash, was_worked }
 import ./plan { Job, Plan }
-import ./rules_spec { can_be_done, ids_differ }
+import ./rules_spec { can_be_done, frees_spare_days, ids_differ }
 
 pub fn visit_of(plan: Plan, job: Job, today: Day) -> Visit {
   claim result.job_id == job.id and forecast.forecast(plan, today).has(result)
@@ -19,12 +19,12 @@ pub fn visit_of(plan: Plan, job: Job, today: Day) -> Visit {
   visit_for(visits, job.id) else panic("each job has a visit")
 }
 
-// The reserved days that have passed, apart from any that were lost to a delay.
+// The recorded days, and the reserved ones that have passed and weren't lost to a delay.
 pub fn worked_days(job: Job, visit: Visit, today: Day) -> Days {
   claim every day: Day { result.has(day) == was_worked(job, visit, today, day) }
 
   ready = visit.ready else forecast.always
-  job.reserved.filter(day => day < today and forecast.suits(job, ready, day))
+  job.with_record(job.booking().filter(day => day < today and forecast.suits(job, ready, day)))
 }
 
 // The reserved days that a release would free.
@@ -38,8 +38,8 @@ pub fn releasable_days(job: Job, visit: Visit, today: Day) -> Days {
   job.reserved.filter(day => not job.is_done and not worked.has(day))
 }
 
-// When the homeowner makes a job shorter, and all of its reserved days suit it, it keeps the first
-// and frees the rest. `was` is the job before her change.
+// When the homeowner makes a job shorter, it frees its spare days. `was` is the job before her
+// change.
 pub fn free_spare_days(edit plan: Plan, was: Job, today: Day) {
   claim identical(plan.crew, old plan.crew) and plan.jobs.size == (old plan.jobs).size
   claim every i, job in old plan.jobs { plan.jobs[i].id == job.id }
@@ -49,20 +49,32 @@ pub fn free_spare_days(edit plan: Plan, was: Job, today: Day) {
     every i, job in old plan.jobs { is_same_or_trimmed(was, job, plan.jobs[i]) }
   }
 
-  var job = copy (plan.job(was.id) else return)
-  if job.days_needed() >= min(was.days_needed(), job.reserved.size) { return }
-  ready = visit_of(plan, job, today).ready else return
-  if not job.reserved.all(day => forecast.suits(job, ready, day)) { return }
-  job.reserved.truncate(job.days_needed())
-  plan.put_job(job)
+  job = copy (plan.job(was.id) else return)
+  if job.days_needed() < was.days_needed() { plan.put_job(without_spare_days(plan, job, today)) }
+}
+
+// A booking with more days than its job has left keeps the first and frees the rest, if they all
+// suit it or if it needs none.
+pub fn without_spare_days(plan: Plan, job: Job, today: Day) -> Job {
+  claim identical(result, Job { ..job, reserved: result.reserved })
+  claim identical(result, job) or frees_spare_days(job, result)
+  claim if days_to_place(job) == 0 { booking_of(result).size == 0 }
+
+  (booking, left) = (job.booking(), job.days_left())
+  if booking.size <= left { return job }
+  if left > 0 {
+    ready = visit_of(plan, job, today).ready else return job
+    if not booking.all(day => forecast.suits(job, ready, day)) { return job }
+  }
+
+  kept = booking[..left]
+  Job { ..job, reserved: job.reserved.filter(day => job.recorded.has(day) or kept.has(day)) }
 }
 
 pub spec fn is_same_or_trimmed(was: Job, job: Job, now: Job) -> Bool {
-  needed = days_to_work(job)
   identical(now, job)
     or (job.id == was.id
-      and needed < days_to_work(was)
-      and needed <= job.reserved.size
-      and now.reserved == job.reserved[..needed]
+      and days_to_work(job) < days_to_work(was)
+      and frees_spare_days(job, now)
       and identical(now, Job { ..job, reserved: now.reserved }))
 }

@@ -13,6 +13,7 @@ import ./jobs
 import ./letters
 import ./overnight
 import ./people
+import ./records
 import ./reset
 import ./schedule
 import ./state { database }
@@ -36,6 +37,7 @@ pub fn add(edit router: backend.Router) {
   history.add_routes(edit router)
   jobs.add_routes(edit router)
   people.add_routes(edit router)
+  records.add_routes(edit router)
   reset.add_routes(edit router)
   schedule.add_routes(edit router)
   unmailed.add_routes(edit router)

@@ -1,10 +1,11 @@
-// What one save may do to a build, written for the prover. Whoever calls `State.put_build` has to
-// prove it. rules.stet and consent.stet check the same on every save. All that this shares with
-// them or with the mutations is `forecast`, which has claims of its own, and `Build.today`.
+// What one save may do to a build, written for the prover. Whoever calls `State.put_build` or
+// `State.put_record` has to prove it. rules.stet and consent.stet check the same on every save. All
+// that this shares with them or with the mutations is `forecast`, which has claims of its own, and
+// `Build.today`.
 import ../share/days { Day }
 import ./build { Build }
 import ./forecast { forecast }
-import ./forecast_spec { days_to_work, has_no_clash, was_worked }
+import ./forecast_spec { booking_of, days_to_place, days_to_work, has_no_clash, was_worked }
 import ./plan { Contractor, Job, Plan }
 
 // Ids are random, so no proof can show that they differ. `State.invariants` checks that.
@@ -160,15 +161,69 @@ pub spec fn is_released(was: Build, now: Build, old_job: Job, job: Job, today: D
       job.reserved.has(day) == (old_job.reserved.has(day) and day <= today)
     }
   } else if days_to_work(job) < days_to_work(old_job) {
-    days_to_work(job) <= old_job.reserved.size
-      and job.reserved == old_job.reserved[..days_to_work(job)]
+    frees_spare_days(old_job, job)
   } else {
     job == Job { ..old_job, reserved: job.reserved }
       and every other in was.plan.jobs { other.id == job.id or now.plan.jobs.has(other) }
       and any visit in forecast(was.plan, today) {
         visit.job_id == job.id and every day: Day {
-          job.reserved.has(day) == was_worked(old_job, visit, today, day)
+          job.reserved.has(day) == (old_job.reserved.has(day) and was_worked(old_job, visit, today, day))
         }
       }
   }
+}
+
+// Of the old job's booking, the job keeps just the first days that it needs. Its recorded days stay
+// reserved if they were.
+pub spec fn frees_spare_days(old_job: Job, job: Job) -> Bool {
+  0 <= days_to_place(job) <= booking_of(old_job).size and every day: Day {
+    job.reserved.has(day)
+      == (old_job.reserved.has(day)
+        and (job.recorded.has(day) or booking_of(old_job)[..days_to_place(job)].has(day)))
+  }
+}
+
+// ## Days worked
+
+// Recording changes one job that isn't done, and the card, and nothing else.
+pub spec fn may_record(was: Build, now: Build, job_id: Str, today: Day) -> Bool {
+  if ids_differ(was.plan) {
+    now == Build { ..was, plan: now.plan, last_delay: now.last_delay }
+      and now.plan.crew == was.plan.crew
+      and now.plan.jobs.size == was.plan.jobs.size
+      and every i, old_job in was.plan.jobs {
+        if old_job.id == job_id {
+          is_recorded(old_job, now.plan.jobs[i], today)
+        } else {
+          now.plan.jobs[i] == old_job
+        }
+      }
+      and (if can_be_done(was.plan) { can_be_done(now.plan) })
+      and (if has_no_clash(was.plan) { has_no_clash(now.plan) })
+  }
+}
+
+// The job reserves nothing new, and keeps the reserved days that are picked. It loses the others if
+// they've passed or it's finished, and otherwise only if they're spare.
+pub spec fn is_recorded(old_job: Job, job: Job, today: Day) -> Bool {
+  coming = old_job.reserved.filter(day => day >= today and not job.recorded.has(day))
+  left = days_to_place(job)
+  not old_job.is_done
+    and job == Job {
+      ..old_job,
+      length: job.length,
+      reserved: job.reserved,
+      recorded: job.recorded,
+      is_done: job.is_done,
+    }
+    and days_to_work(job) == max(days_to_work(old_job), job.recorded.size)
+    and every day in job.recorded { day <= today or old_job.recorded.has(day) }
+    and every day in job.reserved { old_job.reserved.has(day) }
+    and every day in old_job.reserved { if job.recorded.has(day) { job.reserved.has(day) } }
+    and (if job.is_done { job.recorded.size > 0 })
+    and if job.is_done or left == 0 {
+      booking_of(job).size == 0
+    } else {
+      booking_of(job) == coming or (left < coming.size and booking_of(job) == coming[..left])
+    }
 }

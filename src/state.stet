@@ -10,7 +10,7 @@ import ./consent
 import ./plan { Plan }
 import ./roles { Role }
 import ./rules
-import ./rules_spec { may_save }
+import ./rules_spec { may_record, may_save }
 
 // A form shows the message that follows each `where`.
 pub type UserName = Text
@@ -33,7 +33,7 @@ pub type State {
   pub names: store.Table<Text, UserName> = store.Table(),
 
   // By id, which is also each row's owner. access.stet says who may look inside. Other modules can
-  // only change it through `put_build` and `remove_build`.
+  // only change it through `put_build`, `put_record` and `remove_build`.
   pub readonly builds: store.Table<Text, Private<Build>, store.InMemory, BuildIndexes> =
     store.Table(),
 
@@ -57,6 +57,17 @@ pub spec fn State.saved_build(self, id: Str) -> Build? { @builds.row(id)?.read(r
 // Each caller has to prove that it keeps the rules, so that goes for a mutation that's added later.
 pub fn State.put_build(edit self, user: User, tx: saved_state.Tx, build: Build) {
   proved require may_save(@saved_build(build.id), build, user.id, tx.now)
+  claim identical(@saved_build(build.id), some(build))
+  claim @builds.differs_only_at(old @builds, build.id)
+
+  @builds.put(build.id, Private(build.id, build))
+}
+
+// The same, for the homeowner's record of the days that this job was worked.
+pub fn State.put_record(edit self, user: User, tx: saved_state.Tx, build: Build, job_id: Str) {
+  proved require @saved_build(build.id) is some(was)
+    and was.homeowner_id == user.id
+    and may_record(was, build, job_id, was.today(tx.now))
   claim identical(@saved_build(build.id), some(build))
   claim @builds.differs_only_at(old @builds, build.id)
 

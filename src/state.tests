@@ -138,6 +138,19 @@ test "a job that's shortened, done or given away only loses the days that it sho
   expect not may_leave([], 9, job => { job.contractor_id = "cal" })
 }
 
+// Whether Ann may record these days for the framing on March 9, and leave it with those.
+fn may_record_as(picked: [Int], is_done: Bool, left_with: [Int]) -> Bool {
+  may_leave(left_with, 9, job => { (job.recorded, job.is_done) = (in_march(picked), is_done) })
+}
+
+test "a record reserves nothing, and only loses the days that it should" {
+  expect may_record_as([8], false, [8, 9]) and may_record_as([7], false, [9])
+  expect may_record_as([6, 7], false, []) and may_record_as([7], true, [])
+  expect not may_record_as([7], false, []) and not may_record_as([7, 8], false, [])
+  expect not may_record_as([], true, []) and not may_record_as([8], false, [8, 10])
+  expect not may_record_as([7, 10], false, [])
+}
+
 test "a delay can't drop old dates, even along with something that releases them" {
   delay = Delay { id: "1", setback: :late_start(march(10)) }
   expect may_edit("ann", build => build.plan.jobs[1].delays.push(delay))

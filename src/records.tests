@@ -1,0 +1,164 @@
+import server/scenarios { wait }
+import ../share/days { in_march, march }
+import ./account { joined, signed_in }
+import ./builds
+import ./helpers { Project, booked_project, enlist, job_for }
+import ./history
+import ./main { play }
+import ./schedule
+
+with scenarios
+
+test "a record counts toward its job, frees the spare days, and can stand by itself" {
+  play(() => {
+    project = booked_project()
+    wait(24h * 6)
+    expect project.effect_of("Framing", [7]).lost == [march(9)]
+    project.record("Framing", [7])
+    expect project.outline()[1..] == ["booked 7 8 holding 8", "booked 11", "booked 19"]
+    expect project.schedule().ripple is none
+
+    // The slab's wait wasn't over on the 6th.
+    expect project.effect_of("Framing", [6, 7]).lost == [march(8)]
+    project.record("Framing", [6, 7])
+    project.delay("Slab", :lost_days(march(2), march(2)))
+    expect project.outline() == ["proposed 10 holding 2", "booked 6 7", "booked 11", "booked 19"]
+    expect project.job("Framing").dates.reserved.is_empty()
+  })
+}
+
+test "a preview has the jobs that would move, both finishes and the days that would be lost" {
+  play(() => {
+    project = booked_project()
+    wait(24h * 9)
+    before = project.schedule()
+    effect = project.effect_of("Framing", [8])
+    expect effect.moves.map(move => (move.title, move.was, move.now))
+      == [("Framing", in_march([8, 9]), in_march([8, 10]))]
+    expect effect.lost == [march(9)] and effect.finish == march(19)
+
+    cleared = project.effect_of("Framing", [])
+    expect cleared.moves.map(move => move.title) == ["Framing", "Wiring", "Drywall"]
+    expect (cleared.finish_was, cleared.finish) == (some(march(19)), some(march(26)))
+    expect project.schedule() == before
+  })
+}
+
+test "a finished job is done on just its record, and the history says so" {
+  play(() => {
+    project = booked_project()
+    wait(24h * 7)
+    project.mark_done("Slab")
+    expect project.effect_of("Framing", [5], is_finished: true).lost == in_march([8, 9])
+    project.record("Framing", [5], is_finished: true)
+    expect project.outline()[1] == "done 5" and project.job("Framing").dates.reserved.is_empty()
+    expect project.ann.send(Server.history.list(project.id))[0].text
+      == "ann recorded “Framing” as worked on Fri, Mar 5, and finished"
+    expect project.record("Framing", [8]) fails e and e.message.ends_with("marked as done.")
+  })
+}
+
+test "a booking with spare days keeps them all if one doesn't suit, unless none is needed" {
+  play(() => {
+    project = booked_project()
+    project.delay("Framing", :lost_days(march(9), march(9)))
+    wait(24h * 6)
+    project.record("Framing", [7])
+    expect project.outline()[1] == "proposed 7 8 holding 8 9"
+    project.record("Framing", [6, 7])
+    expect project.outline()[1] == "booked 6 7"
+  })
+}
+
+test "a record that can't be true is refused, and changes nothing" {
+  play(() => {
+    project = booked_project()
+    wait(24h * 8)
+    before = project.schedule()
+    for (title, picked, is_finished, why) in [
+      ("Framing", [10], false, "Wed, Mar 10 hasn't come yet."),
+      ("Framing", [9 - 366], false, "Choose days within the past year."),
+      ("Framing", [8], true, "Mark “Slab” as done first."),
+    ] {
+      expect project.record(title, picked, is_finished: is_finished) fails e and e.message == why
+    }
+
+    expect project.record("Slab", [], is_finished: true) fails e
+      and e.message == "A finished job needs at least one day."
+    expect project.fay.client.send(project.recording("Framing", [8])) fails e
+      and e.kind is :forbidden
+    expect project.schedule() == before
+    project.record("Framing", [9 - 365, 9])
+  })
+}
+
+test "days of work grow to match a record, as far as 30, not counting overruns" {
+  play(() => {
+    project = booked_project()
+    extra = each(0, 3)
+    if extra > 0 { project.delay("Slab", :overrun(extra)) }
+    longest = List.filled_by(31 + extra, i => i - 40)
+    expect project.record("Slab", longest) fails e
+      and e.message == "A job can have up to 30 days of work."
+    project.record("Slab", longest[1..])
+    expect project.job("Slab").details.length == 30
+    project.record("Slab", [1])
+    expect project.job("Slab").details.length == 30
+  })
+}
+
+test "a day that was worked over a year ago can stay in the record" {
+  play(() => {
+    var project = booked_project()
+    wait(24h * 380)
+    project.ann = signed_in("ann")
+    project.record("Framing", [8])
+    project.record("Framing", [8, 380])
+    expect project.record("Framing", [8, 9]) fails e and e.message.contains("past year")
+  })
+}
+
+test "nothing is saved if the days that it would lose, or the record, have changed" {
+  play(() => {
+    project = booked_project()
+    wait(24h * 8)
+    recording = project.recording("Framing", [8])
+    if each(true, false) { wait(24h) } else { project.record("Framing", [8]) }
+    before = project.schedule()
+    expect project.ann.send(recording) fails e and e.code == "changed_elsewhere"
+    expect project.schedule() == before
+  })
+}
+
+test "a recorded day is no longer free for that contractor's other jobs here" {
+  play(() => {
+    project = booked_project()
+    _ = project.add_job(job_for(project.cal, "Path"))
+    wait(48h)
+    expect project.outline()[4] == "proposed 3"
+    project.record("Slab", [3], is_finished: true)
+    expect project.outline()[4] == "proposed 4"
+  })
+}
+
+test "a day that's booked at another build can be recorded, and that build is unchanged" {
+  play(() => {
+    (project, bo) = (booked_project(), joined("bo"))
+    id = bo.send(Server.builds.create("UTC", "Sauna"))
+    cal = enlist(bo, id, project.cal.client, "cal")
+    sauna = Project { id, ann: bo, cal, fay: cal, eli: cal }
+    sauna.offer(cal, [5])
+    _ = sauna.add_job(job_for(cal, "Base"))
+    if each(true, false) { cal.client.send(sauna.accepting("Base")) }
+    wait(24h * 4)
+    before = (sauna.schedule(), bo.send(Server.history.list(id)))
+    project.record("Slab", [5], is_finished: true)
+    expect project.outline() == [
+      "done 5",
+      "proposed 10 11 holding 8 9",
+      "proposed 23 holding 11",
+      "proposed 26 holding 19",
+    ]
+    expect (sauna.schedule(), bo.send(Server.history.list(id))) == before
+  })
+}
