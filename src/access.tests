@@ -107,7 +107,7 @@ fn try_each_write(outsider: TestClient, known: Schedule) {
   id = known.id
   for job in known.jobs {
     (seen, proposal) =
-      (Seen.of(job.dates), Proposal { job_id: job.id, title: job.details.title, days: job.days })
+      (Seen.of(job.dates), Proposal { job_id: job.id, title: job.details.title, days: job.planned })
     _ = outsider.post_call(Server.delays.preview(id, job.id, :late_start(march(12))))
     record = Record { days: [march(1)], is_finished: false }
     _ = outsider.post_call(Server.records.preview(id, job.id, record))

@@ -10,6 +10,7 @@ import ./plan { Job }
 import ./reserving { releasable_days, visit_of }
 import ./state { State }
 
+// `days` leaves out any that are recorded, since those aren't the contractor's to accept.
 pub data Proposal { job_id: Text, title: Text, days: List<Day> }
 
 // This reserves the new days and frees the old ones in one step.
@@ -24,17 +25,18 @@ export mutation accept(
   var job = access.open_job(build, seen.value.job_id)
   _ = access.own_place(user, build, job.contractor_id)
   visit = visit_of(build.plan, job, build.today(tx.now))
-  if visit.status is :booked and visit.days == seen.value.days { return }
+  proposed = job.unrecorded(visit.days)
+  if visit.status is :booked and proposed == seen.value.days { return }
   if visit.status is not :proposed { fail calls.invalid("Those dates are no longer proposed.") }
   seen.check_unchanged(
-    Proposal { job_id: job.id, title: job.title, days: visit.days },
+    Proposal { job_id: job.id, title: job.title, days: proposed },
     message: "The proposal has changed since you saw it. Have another look before you accept.",
   )
 
-  job.reserved = visit.days
+  job.reserved = visit.days.filter(day => proposed.has(day) or job.reserved.has(day))
   build.plan.put_job(job)
-  changes.save(user, edit db, edit tx, build, "accepted {listed(visit.days)} for “{job.title}”")
-  withdraw_elsewhere(user, edit db, edit tx, build, visit.days)
+  changes.save(user, edit db, edit tx, build, "accepted {listed(proposed)} for “{job.title}”")
+  withdraw_elsewhere(user, edit db, edit tx, build, proposed)
 }
 
 // A contractor may offer one day to several builds, and the first one to book it gets it.
@@ -88,8 +90,8 @@ export mutation mark_done(
   today = build.today(tx.now)
   check_can_finish(build, job)
   is_booked = visit_of(build.plan, job, today).status is :booked
-  job.reserved.retain(day => day <= today)
-  if not is_booked or job.reserved.is_empty() {
+  job.reserved.retain(day => day <= today or job.recorded.has(day))
+  if not is_booked or (job.reserved.is_empty() and job.recorded.is_empty()) {
     fail calls.invalid("A job can only be marked as done once its booking has begun.")
   }
 

@@ -25,6 +25,15 @@ pub fn delays_drop_no_dates(was: Plan, now: Plan) -> Bool {
     or was.jobs.all(old_job => now.job(old_job.id) is some(job) and is_kept(old_job, job))
 }
 
+// A record only changes by being recorded again, or goes when its job is given away or deleted.
+pub fn records_stay(was: Build, now: Build, moment: Moment) -> Bool {
+  now.plan.jobs.all(job => match was.plan.job(job.id) {
+    some(old_job) if old_job.contractor_id == job.contractor_id =>
+      job.recorded == old_job.recorded or is_recorded(was, now, old_job, job, was.today(moment))
+    else => job.recorded.is_empty()
+  })
+}
+
 fn has_new_delay(was: Plan, job: Job) -> Bool {
   job.delays.any(delay => was.job(job.id)?.delays.has(delay) != true)
 }
@@ -33,12 +42,16 @@ fn is_kept(old_job: Job, job: Job) -> Bool {
   job.contractor_id == old_job.contractor_id and job.reserved == old_job.reserved
 }
 
-// The job's own contractor has reserved just the days that were proposed.
+// The job's own contractor has reserved just the days that were proposed. A recorded day is reserved
+// if it was before.
 fn is_accepted(was: Plan, old_job: Job, job: Job, user_id: Str, today: Day) -> Bool {
   job.contractor_id == old_job.contractor_id
     and was.contractor(job.contractor_id)?.standing == some(:joined(user_id))
     and forecast.forecast(was, today).any(visit => {
-      visit.job_id == job.id and visit.status is :proposed and visit.days == job.reserved
+      visit.job_id == job.id
+        and visit.status is :proposed
+        and job.reserved
+          == visit.days.filter(day => old_job.reserved.has(day) or not old_job.recorded.has(day))
     })
 }
 
@@ -46,11 +59,11 @@ fn is_accepted(was: Plan, old_job: Job, job: Job, user_id: Str, today: Day) -> B
 fn is_released(was: Build, now: Build, old_job: Job, job: Job, today: Day) -> Bool {
   // A job only goes to another contractor once it has no days still to come.
   if job.contractor_id != old_job.contractor_id {
-    return job.reserved.is_empty() and old_job.reserved.all(day => day < today)
+    return job.reserved.is_empty() and old_job.booking().all(day => day < today)
   }
 
   if job.is_done {
-    return job.reserved == old_job.reserved.filter(day => day <= today)
+    return job.reserved == old_job.reserved.filter(day => day <= today or old_job.recorded.has(day))
   }
 
   if job.days_needed() < old_job.days_needed() {

@@ -106,6 +106,7 @@ export mutation take_back(
   seen.check_unchanged(dates_of(job))
   var restored = copy job
   delay = restored.delays.remove(at)
+  jobs.check_covers_record(restored)
   build.plan.put_job(restored)
   reserving.free_spare_days(edit build.plan, job, build.today(tx.now))
   build.last_delay = none

@@ -130,11 +130,11 @@ pub fn Project.record(self, title: Str, days: [Int], is_finished: Bool = false) 
 // The call that accepts what's proposed for this job now.
 pub fn Project.accepting(self, title: Str) -> ExportCall<()> {
   job = @job(title)
-  Server.bookings.accept(@id, Seen.of(Proposal { job_id: job.id, title, days: job.days }))
+  Server.bookings.accept(@id, Seen.of(Proposal { job_id: job.id, title, days: job.planned }))
 }
 
 // Gives each job's status, its days in March and any others that it has reserved, as in
-// "proposed 23 holding 11".
+// "proposed 23 holding 11". Its days include those that are recorded.
 pub fn Project.outline(self) -> List<Text> {
   @schedule().jobs.map(job => {
     held = job.dates.reserved

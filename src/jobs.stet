@@ -2,7 +2,7 @@
 import calls { Edit, Seen }
 import time
 import server/backend { Now, Tx, User }
-import ../share/days { Day, date_of, horizon, listed }
+import ../share/days { Day, counted, date_of, horizon, listed }
 import ./access
 import ./build { Build }
 import ./changes
@@ -56,8 +56,8 @@ export mutation add(
   blank.id
 }
 
-// The days that saving these details would release. An edit that would be refused releases none,
-// and `update` says why.
+// The reserved and recorded days that saving these details would drop. An edit that would be
+// refused drops none, and `update` says why.
 export query released_by(
   user: User,
   db: State,
@@ -83,10 +83,10 @@ export mutation update(
   change: Edit<JobDetails>,
 ) -> JobDetails {
   claim if succeeds {
-    (old db).saved_build(build_id)?.plan.job(id) is some(was) and every day in was.reserved {
-      shown.value.has(day)
-        or (db.saved_build(build_id)?.plan.job(id) is some(now) and now.reserved.has(day))
-    }
+    (old db).saved_build(build_id)?.plan.job(id) is some(was)
+      and db.saved_build(build_id)?.plan.job(id) is some(now)
+      and every day in was.reserved { shown.value.has(day) or now.reserved.has(day) }
+      and every day in was.recorded { shown.value.has(day) or now.recorded.has(day) }
   }
 
   saved = access.own_build(db, user, build_id)
@@ -120,10 +120,14 @@ fn edited(saved: Build, was: Job, details: JobDetails, now: Moment) -> Build {
 
   if details.contractor_id != job.contractor_id {
     check_is_released(build, job, today)
-    job.reserved = []  // Whatever was worked is done again by the new contractor.
+
+    // Whatever was worked is done again by the new contractor.
+    (job.reserved, job.recorded) = ([], [])
   }
 
-  build.plan.put_job(with_details(job, details))
+  changed = with_details(job, details)
+  check_covers_record(changed)
+  build.plan.put_job(changed)
   spec unordered = build.plan
   build.plan.jobs = ordering.ordered(build.plan.jobs)
     else fail calls.invalid("That would make “{details.title}” wait for itself.")
@@ -149,7 +153,10 @@ fn edited(saved: Build, was: Job, details: JobDetails, now: Moment) -> Build {
 
 fn days_dropped(was: Job, build: Build) -> List<Day> {
   now = build.plan.job(was.id) else panic("an edit keeps its job")
-  was.reserved.filter(day => not now.reserved.has(day))
+  was.with_record(was.booking()).filter(day => {
+    (was.reserved.has(day) and not now.reserved.has(day))
+      or (was.recorded.has(day) and not now.recorded.has(day))
+  })
 }
 
 export mutation delete(
@@ -189,6 +196,13 @@ fn check_details(build: Build, job: Job, details: JobDetails, today: Day) {
   if Set.of(details.links.map(link => link.job_id)).size < details.links.size {
     fail calls.invalid("List each job that it comes after only once.")
   }
+}
+
+pub fn check_covers_record(job: Job) {
+  if job.days_left() >= 0 { return }
+  fail calls.invalid(
+    "“{job.title}” has {counted(job.recorded.size)} recorded as worked, so it can't be shorter than that."
+  )
 }
 
 fn check_is_released(build: Build, job: Job, today: Day) {

@@ -1,9 +1,12 @@
-import server/scenarios { wait }
+import server/scenarios { kill, start, wait }
 import ../share/days { in_march, march }
 import ./account { joined, signed_in }
+import ./bookings
 import ./builds
+import ./delays
 import ./helpers { Project, booked_project, enlist, job_for }
 import ./history
+import ./jobs { JobDetails }
 import ./main { play }
 import ./schedule
 
@@ -141,7 +144,7 @@ test "a recorded day is no longer free for that contractor's other jobs here" {
   })
 }
 
-test "a day that's booked at another build can be recorded, and that build is unchanged" {
+test "neither a record nor accepting the rest of its job touches another build" {
   play(() => {
     (project, bo) = (booked_project(), joined("bo"))
     id = bo.send(Server.builds.create("UTC", "Sauna"))
@@ -152,13 +155,107 @@ test "a day that's booked at another build can be recorded, and that build is un
     if each(true, false) { cal.client.send(sauna.accepting("Base")) }
     wait(24h * 4)
     before = (sauna.schedule(), bo.send(Server.history.list(id)))
-    project.record("Slab", [5], is_finished: true)
+    project.record("Slab", [5])
     expect project.outline() == [
-      "done 5",
+      "booked 5",
       "proposed 10 11 holding 8 9",
       "proposed 23 holding 11",
       "proposed 26 holding 19",
     ]
+    project.delay("Slab", :overrun(1))
+    cal.client.send(project.accepting("Slab"))
     expect (sauna.schedule(), bo.send(Server.history.list(id))) == before
+  })
+}
+
+test "a record outlasts a delay, a release, an acceptance and a restart" {
+  play(() => {
+    project = booked_project()
+    wait(24h * 8)
+    project.record("Framing", [8])
+    expect project.outline()[1] == "booked 8 9"
+    project.delay("Framing", :lost_days(march(8), march(9)))
+    framing = project.job("Framing")
+    expect framing.planned == [march(10)] and framing.releasable == [march(9)]
+    project.ann.send(Server.bookings.release(project.id, project.seen("Framing")))
+    expect project.outline()[1] == "proposed 8 10 holding 8"
+    project.fay.client.send(project.accepting("Framing"))
+    kill()
+    start([])
+    expect project.outline()[1..3] == ["booked 8 10", "booked 11"]
+    expect project.job("Framing").dates.recorded == [march(8)]
+  })
+}
+
+test "a reopened job stands on its record, and can't be cut below it" {
+  play(() => {
+    project = booked_project()
+    wait(24h * 10)
+    project.mark_done("Slab")
+    project.record("Framing", [8, 9, 10], is_finished: true)
+    expect project.job("Framing").details.length == 3
+    expect project.outline()[1..] == ["done 8 9 10 holding 8 9", "booked 11", "booked 19"]
+    project.ann.send(Server.bookings.reopen(project.id, project.job("Framing").id))
+    expect project.outline()[1] == "booked 8 9 10 holding 8 9"
+    expect project.edit_job("Framing", job => { job.length = 2 }) fails e
+      and e.message == "“Framing” has 3 days recorded as worked, so it can't be shorter than that."
+
+    project.delay("Framing", :overrun(1))
+    expect project.job("Framing").planned == [march(11)]
+    expect project.outline()[2..] == ["proposed 23 holding 11", "proposed 26 holding 19"]
+    project.fay.client.send(project.accepting("Framing"))
+    expect project.outline()[1] == "booked 8 9 10 11 holding 8 9 11"
+  })
+}
+
+test "shortening a job to its record frees the rest, even if they don't suit it" {
+  play(() => {
+    project = booked_project()
+    wait(24h * 6)
+    project.record("Framing", [7])
+    project.delay("Slab", :late_start(march(30)))
+    expect project.outline()[1] == "waiting holding 8"
+    project.edit_job("Framing", job => { job.length = 1 })
+    expect project.outline()[1..3] == ["booked 7", "booked 11"]
+    expect project.job("Framing").dates.reserved.is_empty()
+  })
+}
+
+test "an overrun can't be taken back once its days are recorded" {
+  play(() => {
+    project = booked_project()
+    project.delay("Slab", :overrun(1))
+    wait(48h)
+    project.record("Slab", [2, 3])
+    delay_id = project.job("Slab").delays[0].id
+    expect project.ann.send(
+      Server.delays.take_back(project.id, project.seen("Slab"), delay_id)
+    ) fails e and e.message.contains("can't be shorter")
+  })
+}
+
+test "marking a job as done keeps its recorded days" {
+  play(() => {
+    project = booked_project()
+    wait(24h * 6)
+    project.mark_done("Slab")
+    project.record("Framing", [7])
+    project.mark_done("Framing")
+    expect project.outline()[1] == "done 7"
+  })
+}
+
+test "giving a job away drops its record, after naming the days" {
+  play(() => {
+    project = booked_project()
+    wait(24h * 7)
+    project.record("Framing", [5, 8])
+    framing = project.job("Framing")
+    given = JobDetails { ..framing.details, contractor_id: project.eli.id, length: 1 }
+    expect project.ann.send(Server.jobs.released_by(project.id, framing.id, given))
+      == in_march([5, 8])
+    project.edit_job("Framing", job => { job = given })
+    expect project.job("Framing").dates.recorded.is_empty()
+    expect project.outline()[1] == "proposed 23"
   })
 }

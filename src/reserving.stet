@@ -10,7 +10,7 @@ pub fn visit_of(plan: Plan, job: Job, today: Day) -> Visit {
   claim if ids_differ(plan) and plan.jobs.has(job) and result.status is :proposed {
     every other in plan.jobs {
       if other.id != job.id and other.contractor_id == job.contractor_id {
-        every day in result.days { not other.reserved.has(day) }
+        every day in result.days { job.recorded.has(day) or not other.reserved.has(day) }
       }
     }
   }

@@ -15,6 +15,7 @@ pub spec fn may_save(saved: Build?, now: Build, user_id: Str, moment: Moment) ->
     some(was) => if ids_differ(was.plan) and ids_differ(now.plan) {
       dates_stay_reserved(was, now, user_id, moment)
         and delays_drop_no_dates(was.plan, now.plan)
+        and records_stay(was.plan, now.plan)
         and only_homeowner_plans(was, now, user_id)
         and contractors_set_own_days(was.plan, now.plan, user_id)
         and people_join_for_themselves(was, now, user_id)
@@ -140,14 +141,18 @@ pub spec fn keeps_dates(old_job: Job, job: Job) -> Bool {
   job.contractor_id == old_job.contractor_id and job.reserved == old_job.reserved
 }
 
-// The job's own contractor has reserved just the days that were proposed.
+// The job's own contractor has reserved just the days that were proposed. A recorded day is reserved
+// if it was before.
 pub spec fn is_accepted(was: Plan, old_job: Job, job: Job, user_id: Str, today: Day) -> Bool {
   job.contractor_id == old_job.contractor_id
     and any it in was.crew {
       it.id == job.contractor_id and it.standing == :joined(user_id)
     }
     and any visit in forecast(was, today) {
-      visit.job_id == job.id and visit.status is :proposed and visit.days == job.reserved
+      visit.job_id == job.id and visit.status is :proposed and every day: Day {
+        job.reserved.has(day)
+          == if old_job.recorded.has(day) { old_job.reserved.has(day) } else { visit.days.has(day) }
+      }
     }
 }
 
@@ -155,10 +160,10 @@ pub spec fn is_accepted(was: Plan, old_job: Job, job: Job, user_id: Str, today: 
 // Release, which keeps the days that were worked and changes no other job.
 pub spec fn is_released(was: Build, now: Build, old_job: Job, job: Job, today: Day) -> Bool {
   if job.contractor_id != old_job.contractor_id {
-    job.reserved.size == 0 and every day in old_job.reserved { day < today }
+    job.reserved.size == 0 and every day in booking_of(old_job) { day < today }
   } else if job.is_done {
     every day: Day {
-      job.reserved.has(day) == (old_job.reserved.has(day) and day <= today)
+      job.reserved.has(day) == (old_job.reserved.has(day) and (day <= today or old_job.recorded.has(day)))
     }
   } else if days_to_work(job) < days_to_work(old_job) {
     frees_spare_days(old_job, job)
@@ -184,6 +189,23 @@ pub spec fn frees_spare_days(old_job: Job, job: Job) -> Bool {
 }
 
 // ## Days worked
+
+// No other save records a day, and one only drops a record by giving its job away or deleting it.
+// Nor does it make a job shorter than its record.
+pub spec fn records_stay(was: Plan, now: Plan) -> Bool {
+  every job in now.jobs {
+    (job.recorded.size == 0 or has_job(was, job.id)) and every old_job in was.jobs {
+      if old_job.id == job.id {
+        if job.contractor_id == old_job.contractor_id {
+          job.recorded == old_job.recorded
+            and (days_to_place(job) >= 0 or days_to_place(old_job) < 0)
+        } else {
+          job.recorded.size == 0
+        }
+      }
+    }
+  }
+}
 
 // Recording changes one job that isn't done, and the card, and nothing else.
 pub spec fn may_record(was: Build, now: Build, job_id: Str, today: Day) -> Bool {

@@ -41,6 +41,9 @@ pub data JobRow {
   status: Status,
   ready: Day?,  // The first day that the jobs before it allow, if they set one.
   days: List<Day>,
+  planned: List<Day>,  // Those of its days that aren't recorded.
+  booking: List<Day>,  // Those of its reserved days that aren't recorded.
+  worked: List<Day>,
   days_needed: Int,
   days_to_come: Int,  // Those that it needs, less those that have been worked.
   releasable: List<Day>,
@@ -153,6 +156,7 @@ fn job_row(job: Job, visit: Visit, members: [CrewMember], today: Day) -> JobRow 
     member => member.id == job.contractor_id
   ) else panic("a job's contractor stays in the crew")
 
+  worked = reserving.worked_days(job, visit, today)
   JobRow {
     id: job.id,
     details: jobs.details_of(job),
@@ -161,8 +165,11 @@ fn job_row(job: Job, visit: Visit, members: [CrewMember], today: Day) -> JobRow 
     status: visit.status,
     ready: if visit.ready is some(day) and day != forecast.always { Day.of(day) } else { none },
     days: visit.days,
+    planned: job.unrecorded(visit.days),
+    booking: job.booking(),
+    worked,
     days_needed: job.days_needed(),
-    days_to_come: job.days_needed() - reserving.worked_days(job, visit, today).size,
+    days_to_come: job.days_needed() - worked.size,
     releasable: reserving.releasable_days(job, visit, today),
     delays: job.delays,
   }
@@ -203,6 +210,9 @@ fn spare_days(build: Build, contractor: Contractor, visits: [Visit], today: Day)
   planned =
     visits.filter(visit => visit.contractor_id == contractor.id).flat_map(visit => visit.days)
   contractor.offered.filter(day => {
-    day >= today and not planned.has(day) and build.plan.job_on(contractor.id, day) is none
+    day >= today
+      and not planned.has(day)
+      and build.plan.job_on(contractor.id, day) is none
+      and not build.plan.is_recorded(contractor.id, day)
   })
 }

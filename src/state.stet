@@ -175,6 +175,13 @@ pub State is saved_state.Stored {
 
     tx.guard_rule("recording a delay changes nobody's reserved days", drops_nothing)
 
+    are_facts =
+      all_edits(before, after, read_as, (was, now) => { consent.records_stay(was, now, moment) })
+    tx.guard_rule(
+      "a recorded day stays until the record or the job's contractor changes",
+      are_facts,
+    )
+
     is_unedited = history.all_changes(
       before.history,
       (_, old_row, new_row) => old_row is none or new_row is none,
@@ -190,6 +197,12 @@ pub State is saved_state.Stored {
     are_sound =
       all_edits(before, after, read_as, (_, now) => { rules.bookings_are_sound(now.plan) })
     checks.guard_rule("each reserved day was offered, and is for just one job", are_sound)
+
+    are_long_enough = all_edits(before, after, read_as, (_, now) => {
+      now.plan.jobs.all(job => job.days_left() >= 0)
+    })
+
+    checks.guard_rule("no job has more recorded days than it needs", are_long_enough)
 
     is_made_up =
       all_edits(before, after, read_as, (_, now) => { rules.sample_has_nobody_else(now) })

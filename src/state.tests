@@ -151,6 +151,47 @@ test "a record reserves nothing, and only loses the days that it should" {
   expect not may_record_as([7, 10], false, [])
 }
 
+// Whether the user may make this edit on March 9, once these days are recorded for the framing.
+fn may_follow_record(user_id: Str, picked: [Int] = [7], make_edit: fn(edit Job)) -> Bool {
+  var build = anns_build()
+  (build.plan.jobs[1].recorded, build.plan.jobs[1].reserved) = (in_march(picked), [])
+  var before = State {}
+  before.force(build)
+  make_edit(edit build.plan.jobs[1])
+  var after = copy before
+  after.force(build)
+  var tx = saved_state.fake_tx(user_id, date_of(march(9)).start_of_day(), 0)
+  saved_state.run_rules(before, after, edit tx)
+  tx.broken_rule is none
+}
+
+test "a recorded day stays until the homeowner changes the record or gives the job away" {
+  user = each("ann", "fay")
+  expect may_follow_record(user, job => { job.recorded = [march(6)] }) == (user == "ann")
+  expect may_follow_record(user, job => { (job.contractor_id, job.recorded) = ("cal", []) })
+    == (user == "ann")
+  expect not may_follow_record(user, job => { job.contractor_id = "cal" })
+  expect not may_follow_record(user, job => {
+    job.recorded = []
+    job.delays.push(Delay { id: "1", setback: :lost_days(march(7), march(7)) })
+  })
+
+  expect not may_edit("ann", build => build.plan.jobs.push(Job {
+    ..booked("path", "cal", []),
+    recorded: [march(1)],
+  }))
+}
+
+test "accepting the rest of a job doesn't reserve its recorded days" {
+  expect may_follow_record("fay", job => { job.reserved = [march(9)] })
+  expect not may_follow_record("fay", job => { job.reserved = in_march([7, 9]) })
+}
+
+test "no job has more recorded days than it needs" {
+  expect may_follow_record("ann", picked: [6, 7], job => { job.length = 3 })
+  expect not may_follow_record("ann", picked: [6, 7], job => { job.length = 1 })
+}
+
 test "a delay can't drop old dates, even along with something that releases them" {
   delay = Delay { id: "1", setback: :late_start(march(10)) }
   expect may_edit("ann", build => build.plan.jobs[1].delays.push(delay))

@@ -19,7 +19,7 @@ pub fn stage_of(job: JobRow, today: Day) -> Stage {
     :booked if job.days.all(day => day < today) => :to_check
     :booked if job.days.any(day => day <= today) => :under_way
     :booked => :booked
-    :proposed => if job.dates.reserved.is_empty() { :proposed } else { :moving }
+    :proposed => if job.booking.is_empty() { :proposed } else { :moving }
     :short_of_days => :short_of_days
     :waiting => :waiting
   }

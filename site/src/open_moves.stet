@@ -32,13 +32,13 @@ view Move(build: Schedule, job: JobRow) {
       <small><Who job={job}/></small>
     </div>
     <p class="when">
-      if not job.dates.reserved.is_empty() {
-        <span class="muted">{listed(job.dates.reserved)}</span>
+      if not job.booking.is_empty() {
+        <span class="muted">{listed(job.booking)}</span>
         <span class="sr-only">" to "</span>
         <Icon name={icons.arrow_right}/>
       }
       if job.status is :proposed {
-        <strong>{listed(job.days)}</strong>
+        <strong>{listed(job.planned)}</strong>
       } else {
         <strong class="danger">{shortage_text(build, job)}</strong>
       }
@@ -66,8 +66,8 @@ fn shortage_text(build: Schedule, job: JobRow) -> Text {
 
 view AnswerButtons(build: Schedule, job: JobRow) {
   live title = job.details.title
-  live decision = calls.deciding_on(Proposal { job_id: job.id, title: @title, days: job.days })
-  live new_days = job.days.filter(day => not job.dates.reserved.has(day))
+  live decision = calls.deciding_on(Proposal { job_id: job.id, title: @title, days: job.planned })
+  live new_days = job.planned.filter(day => not job.booking.has(day))
 
   fn turn_down() {
     unwanted = copy @new_days
@@ -86,7 +86,7 @@ view AnswerButtons(build: Schedule, job: JobRow) {
     class="small primary"
     aria-label="Accept {@title}"
     on.click={
-      booking = "{@title} is booked for {listed(job.days)}."
+      booking = "{@title} is booked for {listed(job.planned)}."
       await Server.bookings.accept(build.id, @decision.seen)
       toasts.show(booking, kind: :success)
     }
