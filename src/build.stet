@@ -16,7 +16,8 @@ pub data Build {
   is_sample: Bool = false,
   plan: Plan = Plan {},
 
-  // This is kept until it's dismissed, or the jobs change so that it no longer compares.
+  // The latest delay, or record that set its job back. It's kept until it's dismissed, or the jobs
+  // change so that it no longer compares.
   last_delay: Baseline? = none,
 }
 

@@ -126,7 +126,11 @@ fn job_of(build: Schedule, step: Step) -> JobRow {
 // A preview's delay has no id or reason yet.
 fn unlabeled(build: Schedule) -> Schedule {
   var plain = copy build
-  if edit plain.ripple is some(spread) { (spread.delay.id, spread.delay.reason) = ("", "") }
+  if edit plain.ripple is some(spread) {
+    spread.id = ""
+    if edit spread.cause is :delay(delay) { (delay.id, delay.reason) = ("", "") }
+  }
+
   for edit job in plain.jobs {
     for edit delay in job.delays { (delay.id, delay.reason) = ("", "") }
   }
@@ -236,7 +240,7 @@ fn perform(client: TestClient, build: Schedule, job: JobRow, act: Act, title: St
       _ = client.send(Server.jobs.add(id, details))
     }
     :delete => client.send(Server.jobs.delete(id, seen))
-    :dismiss => client.send(Server.delays.dismiss(id, build.ripple?.delay.id else ""))
+    :dismiss => client.send(Server.delays.dismiss(id, build.ripple?.id else ""))
     :grant_favor =>
       client.send(Server.free_days.set(id, job.contractor.id, favor_days(build), true))
     :let_pass(_) => never

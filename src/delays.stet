@@ -66,7 +66,7 @@ export mutation record(
   claim if succeeds {
     (old db).saved_build(build_id) is some(was)
       and db.saved_build(build_id) is some(now)
-      and now.last_delay?.delay is some(delay)
+      and now.last_delay?.cause is some(:delay(delay))
       and delay.setback == setback
       and delay.reason == reason
       and was.homeowner_id == user.id
@@ -119,10 +119,10 @@ export mutation take_back(
   )
 }
 
-// Stops showing how the delay spread. The delay itself stays.
+// Stops showing how a delay or a record spread. That itself stays.
 export mutation dismiss(user: User, edit db: State, edit tx: Tx, build_id: Text, delay_id: Text) {
   var build = access.own_build(db, user, build_id)
-  if build.last_delay?.delay.id != delay_id { return }
+  if build.last_delay?.cause.id() != delay_id { return }
   build.last_delay = none
   db.put_build(user, tx, build)
 }
@@ -134,7 +134,7 @@ pub fn with_delay(build: Build, job: Job, delay: Delay, today: Day) -> Build {
   late.delays.push(delay)
   changed.plan.put_job(late)
   (before, after) = (forecast.forecast(build.plan, today), forecast.forecast(changed.plan, today))
-  changed.last_delay = Baseline(job.id, delay, before, after)
+  changed.last_delay = Baseline(job.id, :delay(delay), before, after)
   changed
 }
 
@@ -155,7 +155,7 @@ pub spec fn adds_delay(was: Build, job_id: Str, delay: Delay, today: Day, now: B
   now == Build { ..was, plan: now.plan, last_delay: now.last_delay }
     and now.last_delay is some(baseline)
     and baseline.job_id == job_id
-    and baseline.delay == delay
+    and baseline.cause == :delay(delay)
     and baseline.visits == forecast.forecast(was.plan, today)
     and every id: Text {
       baseline.moved.has(id) == any visit in forecast.forecast(now.plan, today) {

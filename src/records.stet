@@ -10,6 +10,7 @@ import ./forecast { finish, forecast }
 import ./news
 import ./plan { Job, WorkDays }
 import ./reserving
+import ./ripple { Baseline }
 import ./rules_spec { may_record }
 import ./state { State }
 
@@ -67,7 +68,8 @@ export mutation save(
     message: "The record has changed since you saw it. Have another look before you save.",
   )
 
-  build = with_record(saved, was, record, saved.today(tx.now))
+  today = saved.today(tx.now)
+  var build = with_record(saved, was, record, today)
   job = access.job(build, job_id)
   lost = days_lost(was, job)
   loss = if lost.is_empty() { "none of its days" } else { listed(lost) }
@@ -75,6 +77,11 @@ export mutation save(
     lost,
     message: "The dates have changed, and “{job.title}” would now lose {loss}. Have another look before you save.",
   )
+
+  (before, after) = (forecast(saved.plan, today), forecast(build.plan, today))
+  if ripple.is_set_back(job_id, before, after) {
+    build.last_delay = Baseline(job_id, :record(tx.new_id()), before, after)
+  }
 
   changes.save_record(user, edit db, edit tx, build, job_id, news.record_deed(job))
 }

@@ -1,3 +1,4 @@
+import test_tabs { css }
 import server/scenarios { kill, start, wait }
 import ../share/days { in_march, march }
 import ./account { joined, signed_in }
@@ -257,5 +258,74 @@ test "giving a job away drops its record, after naming the days" {
     project.edit_job("Framing", job => { job = given })
     expect project.job("Framing").dates.recorded.is_empty()
     expect project.outline()[1] == "proposed 23"
+  })
+}
+
+// Gives the delay as it reaches each job on the card and as it leaves, as in "Wiring 2 to 12".
+fn card(project: Project) -> List<Text> {
+  spread = project.schedule().ripple else return []
+  spread.shifts.map(it => "{project.job(it.job_id).details.title} {it.arrived} to {it.slip}")
+}
+
+test "a slab that's poured late hardens from that day, and gets a card" with test_tabs {
+  play(() => {
+    project = booked_project()
+    wait(24h * 4)
+    project.record("Slab", [4], is_finished: true)
+    expect project.outline() == ["done 4", "proposed 9 10 holding 8 9", "booked 11", "booked 19"]
+    expect project.job("Slab").dates.reserved.is_empty()
+    expect card(project) == ["Slab 2 to 2", "Framing 2 to 1"]
+
+    tab = project.open(project.ann)
+    expect tab.texts(css(".ripple h2")) == ["Slab was worked on Thu, Mar 4"]
+    expect tab.texts(css(".bars .number")) == ["+2 days", "+1 day"]
+    expect tab.is_visible("The finish holds at Fri, Mar 19.") and tab.count(css(".callout")) == 0
+    tab.click("Dismiss")
+    expect project.schedule().ripple is none and project.outline()[0] == "done 4"
+  })
+}
+
+test "a day that wasn't worked makes a jump, with a day to ask for" with test_tabs {
+  play(() => {
+    project = booked_project()
+    project.offer(project.fay, [10, 11], is_free: false)
+    project.offer(project.fay, [31])
+    wait(24h * 9)
+    expect project.job("Framing").worked == in_march([8, 9])
+    project.record("Framing", [8])
+    expect project.outline()[1..]
+      == ["proposed 8 26 holding 8", "proposed 30 holding 11", "proposed 31 holding 19"]
+    expect project.open(project.ann).texts(css(".callout :is(h3, p)")) == [
+      "Biggest jump: Framing",
+      "The delay grows from 0 days to 17 here, since the earliest that fay can do the rest is Fri, Mar 26.",
+      "If fay could come on Wed, Mar 10, you'd finish on Fri, Mar 19.",
+    ]
+
+    // The card stays, and follows the record.
+    id = project.schedule().ripple?.id
+    wait(48h)
+    project.record("Framing", [8, 12])
+    expect project.schedule().ripple?.id == id and card(project)[0] == "Framing 3 to 3"
+  })
+}
+
+test "a record that leaves its job without dates gets a card too" with test_tabs {
+  play(() => {
+    project = booked_project()
+    wait(24h * 10)
+    project.record("Slab", [])
+    expect project.open(project.ann).texts(css(".ripple :is(h2, h3)"))
+      == ["Slab wasn't worked on as planned", "It stops at Slab"]
+  })
+}
+
+test "a job that was worked later than its delay allowed can be the biggest jump" with test_tabs {
+  play(() => {
+    project = booked_project()
+    project.delay("Wiring", :late_start(march(12)))
+    wait(24h * 15)
+    project.record("Wiring", [16])
+    expect project.open(project.ann).texts(css(".callout p"))
+      == ["The delay grows from 1 day to 5 here, since it was worked on Tue, Mar 16."]
   })
 }

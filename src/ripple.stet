@@ -3,28 +3,48 @@ import server/store
 import ../share/days { Day, Days }
 import ../share/setback { Setback }
 import ./forecast { Visit, visit_for }
-import ./forecast_spec { offers_for }
-import ./plan { Delay, Link, Plan }
+import ./forecast_spec { days_of, offers_for }
+import ./plan { Delay, Job, Link, Plan }
 import ./ripple_spec {
   adds_offer, are_visits_of, charges, has_moved, is_charged, is_listed, is_cost_of, is_on_time,
-  is_weekday, is_what_holds_up, measures, starts_after,
+  is_weekday, is_what_holds_up, measures, record_of, starts_after,
 }
 import ./rules_spec { are_in_order, ids_differ }
 
-// A delay, the forecast just before it was recorded, and the ids of the jobs that recording it
+// What set a job back: a delay, or a record of its days worked, which has only an id to keep.
+pub type Cause = delay(Delay) | record(id: Text)
+
+pub fn Cause.id(self) -> Text {
+  match self {
+    :delay(delay) => delay.id
+    :record(id) => id
+  }
+}
+
+// A cause, the forecast just before it was recorded, and the ids of the jobs that recording it
 // moved.
-pub data Baseline { job_id: Text, delay: Delay, visits: List<Visit>, moved: List<Text> }
+pub data Baseline { job_id: Text, cause: Cause, visits: List<Visit>, moved: List<Text> }
 
 pub Baseline is store.Row {
+  version = 3
+
+  fn upgrade(take old: BaselineV2) -> Baseline {
+    Baseline { job_id: old.job_id, cause: :delay(old.delay), visits: old.visits, moved: old.moved }
+  }
+}
+
+data BaselineV2 { job_id: Text, delay: Delay, visits: List<Visit>, moved: List<Text> }
+
+pub BaselineV2 is store.Row {
   version = 2
 
   // The first version didn't say what had moved. That can still be told of the delayed job, and the
   // jobs that it pushed follow from it.
-  fn upgrade(take old: BaselineV1) -> Baseline {
+  fn upgrade(take old: BaselineV1) -> BaselineV2 {
     BaselineV1 { job_id, delay, visits } = take old
     planned: List<Day> = visit_for(visits, job_id)?.days else []
     was_hit = planned.any(day => delay.setback is :overrun(_) or delay.setback.rules_out(day))
-    Baseline { job_id, delay, visits, moved: if was_hit { [job_id] } else { [] } }
+    BaselineV2 { job_id, delay, visits, moved: if was_hit { [job_id] } else { [] } }
   }
 }
 
@@ -32,15 +52,26 @@ data BaselineV1 { job_id: Text, delay: Delay, visits: List<Visit> }
 
 pub BaselineV1 is store.Row
 
-// Takes the forecasts from just before and just after the delay is recorded.
-pub fn Baseline.new(job_id: Str, delay: Delay, before: [Visit], after: [Visit]) -> Baseline {
-  claim result.job_id == job_id and result.delay == delay and result.visits == before
+// Takes the forecasts from just before and just after the cause is recorded.
+pub fn Baseline.new(job_id: Str, cause: Cause, before: [Visit], after: [Visit]) -> Baseline {
+  claim result.job_id == job_id and result.cause == cause and result.visits == before
   claim every id: Text {
     result.moved.has(id) == any visit in after { visit.job_id == id and has_moved(result, visit) }
   }
 
   moved = after.filter(visit => differs_from(before, visit)).map(visit => visit.job_id)
-  Baseline { job_id, delay, visits: before, moved }
+  Baseline { job_id, cause, visits: before, moved }
+}
+
+// Whether the job has lost its dates, or now ends later.
+pub fn is_set_back(job_id: Str, before: [Visit], after: [Visit]) -> Bool {
+  claim result
+    == (days_of(before, job_id).last() is some(ended)
+      and (days_of(after, job_id).size == 0 or any day in days_of(after, job_id) { day > ended }))
+
+  ended = visit_for(before, job_id)?.days.last() else return false
+  ends = visit_for(after, job_id)?.days.last() else return true
+  ends > ended
 }
 
 fn differs_from(before: [Visit], now: Visit) -> Bool {
@@ -60,21 +91,22 @@ pub fn charged_visits(baseline: Baseline, plan: Plan, visits: [Visit]) -> List<V
 
   var charged = List<Visit>()
   for i, now in visits {
-    charged.push(charged_visit(baseline, plan.jobs[i].links, charged, now))
+    charged.push(charged_visit(baseline, plan.jobs[i], charged, now))
   }
 
   charged
 }
 
-fn charged_visit(baseline: Baseline, links: [Link], earlier: [Visit], now: Visit) -> Visit {
-  claim result.job_id == now.job_id and is_charged(baseline, links, earlier, now, result)
-  claim has_moved(baseline, result) == is_listed(baseline, links, earlier, now)
+fn charged_visit(baseline: Baseline, job: Job, earlier: [Visit], now: Visit) -> Visit {
+  claim result.job_id == now.job_id and is_charged(baseline, job, earlier, now, result)
+  claim has_moved(baseline, result) == is_listed(baseline, job, earlier, now)
 
   was = visit_for(baseline.visits, now.job_id) else return now
   if not differs_from(baseline.visits, now) { return was }
-  is_pushed = links.any(link => {
+  planned = job.unrecorded(was.days)
+  is_pushed = job.links.any(link => {
     before = visit_for(earlier, link.job_id) else return false
-    still_fits = before.days.last() is some(end) and was.days[0] > Int(end) + link.wait
+    still_fits = planned.all(day => before.days.last() is some(end) and day > Int(end) + link.wait)
     differs_from(baseline.visits, before) and not still_fits
   })
 
@@ -98,26 +130,33 @@ pub fn Shift.jump(self) -> Int { @slip - @arrived }
 pub fn shifts_since(baseline: Baseline, plan: Plan, visits: [Visit]) -> List<Shift> {
   spec moved = visits.filter(visit => has_moved(baseline, visit))
   claim result.size == moved.size
-  claim every i, visit in moved { measures(baseline, visit, result[i]) }
+  claim every i, visit in moved {
+    measures(baseline, record_of(plan, baseline.job_id), visit, result[i])
+  }
+
   claim every shift in result {
     shift.holds_up_finish == jobs_that_set_finish(baseline, plan, visits).has(shift.job_id)
   }
 
   critical = jobs_that_set_finish(baseline, plan, visits)
+  recorded: Days = plan.job(baseline.job_id)?.recorded else []
   var shifts = List<Shift>()
   for at, now in visits {
     invariant shifts.size == visits[..at].filter(visit => has_moved(baseline, visit)).size
 
-    if shift_of(baseline, now, critical.has(now.job_id)) is some(shift) { shifts.push(shift) }
+    if shift_of(baseline, recorded, now, critical.has(now.job_id)) is some(shift) {
+      shifts.push(shift)
+    }
   }
 
   shifts
 }
 
-fn shift_of(baseline: Baseline, now: Visit, holds_up_finish: Bool) -> Shift? {
+// `recorded` is the record of the job that was set back.
+fn shift_of(baseline: Baseline, recorded: Days, now: Visit, holds_up_finish: Bool) -> Shift? {
   claim (result is not none) == has_moved(baseline, now)
   claim if result is some(shift) {
-    measures(baseline, now, shift) and shift.holds_up_finish == holds_up_finish
+    measures(baseline, recorded, now, shift) and shift.holds_up_finish == holds_up_finish
   }
 
   was = try visit_for(baseline.visits, now.job_id)
@@ -128,9 +167,14 @@ fn shift_of(baseline: Baseline, now: Visit, holds_up_finish: Bool) -> Shift? {
     was: was.days,
     now: now.days,
     arrived: if now.job_id == baseline.job_id {
-      days_lost(baseline.delay.setback, was.days)
+      match baseline.cause {
+        :delay(delay) => days_lost(delay.setback, was.days.filter(day => not recorded.has(day)))
+        :record(_) => max(0, Int(recorded.last() else ended) - ended)
+      }
+    } else if (was.ready, now.ready) is (some(could), some(can)) {
+      max(0, can - could)
     } else {
-      max(0, (now.ready else forecast.always) - (was.ready else forecast.always))
+      0
     },
     slip: Int(now.days.last() else ended) - ended,
     holds_up_finish,
@@ -264,7 +308,8 @@ pub fn favor_to_ask(plan: Plan, job_id: Str, today: Day) -> Favor? {
   current = try forecast.finish(visits)
   offered = plan.offered_by(contractor_id)
   ends = try visits[at].days.last()
-  askable = weekdays_from(today, current).filter(day => not offered.has(day))
+  askable = weekdays_from(today, current)
+    .filter(day => not offered.has(day) and not plan.is_recorded(contractor_id, day))
   at_best = forecast.forecast(with_offer(plan, contractor_id, askable), today)
 
   // Its own days may be no use unless the contractor's earlier jobs get theirs too. Failing that,

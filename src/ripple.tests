@@ -5,7 +5,7 @@ import ./plan { Link, booked, cottage, delayed, free_on }
 fn shifts_after(plan: Plan, job_id: Str, setback: Setback, today: Int = 1) -> List<Shift> {
   late = delayed(plan, job_id, setback)
   (before, after) = (forecast.forecast(plan, march(1)), forecast.forecast(late, march(1)))
-  baseline = Baseline(job_id, Delay { id: "", setback }, before, after)
+  baseline = Baseline(job_id, :delay(Delay { id: "", setback }), before, after)
   shifts_since(
     baseline,
     late,
@@ -113,6 +113,35 @@ test "a listed job's lapse is followed all the way down, but not one that the de
   expect shifts_after(plan, "slab", :late_start(march(2)), today: 5).is_empty()
 }
 
+test "a delay isn't charged with a recorded day that it rules out" {
+  var plan = cottage()
+  plan.jobs[1].recorded = [march(8)]
+  setback = each(Setback.lost_days(march(8), march(9)), :late_start(march(10)))
+  expect outline(shifts_after(plan, "framing", setback)) == ["framing 1 to 1"]
+}
+
+test "a job isn't pushed by a delay that only its recorded days don't fit after" {
+  var plan = cottage()
+  (plan.jobs[1].recorded, plan.jobs[1].reserved) = ([march(1)], [march(10)])
+  late = delayed(plan, "slab", :late_start(march(3)))
+  (before, after) = (forecast.forecast(plan, march(1)), forecast.forecast(late, march(1)))
+  baseline = Baseline("slab", :delay(late.jobs[0].delays[0]), before, after)
+
+  var released = copy late
+  released.jobs[1].reserved = []
+  charged = charged_visits(baseline, released, forecast.forecast(released, march(1)))
+  expect outline(shifts_since(baseline, released, charged)) == ["slab 1 to 1"]
+}
+
+test "a day that's already recorded isn't asked for" {
+  plan = Plan {
+    crew: [free_on("cal", [20])],
+    jobs: [Job { ..booked("slab", "cal", []), length: 2, recorded: [march(1)] }],
+  }
+
+  expect favor_to_ask(plan, "slab", march(1)) == Favor { days: [march(2)], finish: march(2) }
+}
+
 test "a delay that an earlier release saved has moved its own job if it hit that job's days" {
   (setback, count) = each(
     (Setback.late_start(march(2)), 0),
@@ -121,7 +150,12 @@ test "a delay that an earlier release saved has moved its own job if it hit that
   )
   visits = forecast.forecast(cottage(), march(1))
   saved = BaselineV1 { job_id: "slab", delay: Delay { id: "", setback }, visits }
-  expect Baseline.upgrade(saved).moved == List.filled(count, Text("slab"))
+  expect Baseline.upgrade(BaselineV2.upgrade(saved)) == Baseline {
+    job_id: "slab",
+    cause: :delay(saved.delay),
+    visits,
+    moved: List.filled(count, Text("slab")),
+  }
 }
 
 test "the favor to ask is the first weekday that would bring the finish forward" {

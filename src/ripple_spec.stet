@@ -4,7 +4,7 @@ import ../share/days { Day }
 import ../share/setback { Setback }
 import ./forecast { Visit }
 import ./forecast_spec { days_of }
-import ./plan { Contractor, Link, Plan }
+import ./plan { Contractor, Job, Link, Plan }
 import ./ripple { Baseline, Shift }
 
 // The job had dates before the delay, and has others now, or none.
@@ -15,40 +15,49 @@ pub spec fn has_moved(baseline: Baseline, visit: Visit) -> Bool {
 
 // The job isn't on its dates from before the delay. Either recording the delay moved it, or those
 // dates no longer fit after a listed job. In `earlier`, only the listed jobs have moved.
-pub spec fn is_listed(baseline: Baseline, links: [Link], earlier: [Visit], visit: Visit) -> Bool {
+pub spec fn is_listed(baseline: Baseline, job: Job, earlier: [Visit], visit: Visit) -> Bool {
   has_moved(baseline, visit)
-    and (baseline.moved.has(visit.job_id) or any link in links {
+    and (baseline.moved.has(visit.job_id) or any link in job.links {
       earlier.first_where(it => it.job_id == link.job_id) is some(before)
         and has_moved(baseline, before)
-        and not fits_after(days_of(baseline.visits, visit.job_id), before, link.wait)
+        and not fits_after(job, days_of(baseline.visits, visit.job_id), before, link.wait)
     })
 }
 
-spec fn fits_after(planned: [Day], before: Visit, wait: Int) -> Bool {
-  before.days.last() is some(end) and every day in planned { day > end + wait }
+// A recorded day fits whatever comes before it.
+spec fn fits_after(job: Job, planned: [Day], before: Visit, wait: Int) -> Bool {
+  every day in planned {
+    job.recorded.has(day) or (before.days.last() is some(end) and day > end + wait)
+  }
 }
 
 // The delay is charged with a listed job as it is now, and with any other as it was.
 pub spec fn is_charged(
   baseline: Baseline,
-  links: [Link],
+  job: Job,
   earlier: [Visit],
   visit: Visit,
   charged: Visit,
 ) -> Bool {
   match baseline.visits.first_where(it => it.job_id == visit.job_id) {
-    some(was) if not is_listed(baseline, links, earlier, visit) => charged == was
+    some(was) if not is_listed(baseline, job, earlier, visit) => charged == was
     else => charged == visit
   }
 }
 
 pub spec fn charges(baseline: Baseline, plan: Plan, visits: [Visit], charged: [Visit]) -> Bool {
   visits.size == plan.jobs.size and charged.size == visits.size and every i, job in plan.jobs {
-    is_charged(baseline, job.links, charged[..i], visits[i], charged[i])
+    is_charged(baseline, job, charged[..i], visits[i], charged[i])
   }
 }
 
-pub spec fn measures(baseline: Baseline, visit: Visit, shift: Shift) -> Bool {
+pub spec fn record_of(plan: Plan, job_id: Str) -> [Day] {
+  if plan.jobs.first_where(it => it.id == job_id) is some(job) { job.recorded } else { [] }
+}
+
+// `recorded` is the record of the job that was set back. A delay can't take those days, and a
+// record's own delay is how far its last day is past the job's old end.
+pub spec fn measures(baseline: Baseline, recorded: [Day], visit: Visit, shift: Shift) -> Bool {
   was = days_of(baseline.visits, visit.job_id)
   shift.job_id == visit.job_id
     and shift.was == was
@@ -56,7 +65,12 @@ pub spec fn measures(baseline: Baseline, visit: Visit, shift: Shift) -> Bool {
     and was.size > 0
     and shift.slip == (if visit.days.last() is some(end) { end - was[was.size - 1] } else { 0 })
     and if visit.job_id == baseline.job_id {
-      is_cost_of(baseline.delay.setback, was, shift.arrived)
+      match baseline.cause {
+        :delay(delay) =>
+          is_cost_of(delay.setback, was.filter(day => not recorded.has(day)), shift.arrived)
+        :record(_) => shift.arrived
+          == if recorded.last() is some(last) { max(0, last - was[was.size - 1]) } else { 0 }
+      }
     } else {
       is_later_start(baseline, visit, shift.arrived)
     }
@@ -79,7 +93,7 @@ pub spec fn is_cost_of(setback: Setback, planned: [Day], cost: Int) -> Bool {
 spec fn is_later_start(baseline: Baseline, visit: Visit, arrived: Int) -> Bool {
   match (baseline.visits.first_where(it => it.job_id == visit.job_id)?.ready, visit.ready) {
     (some(was), some(now)) => arrived == max(0, now - was)
-    else => arrived >= 0
+    else => arrived == 0
   }
 }
 

@@ -9,7 +9,7 @@ import ./forecast { Status, Visit }
 import ./jobs { JobDates, JobDetails }
 import ./plan { Contractor, Delay, Job }
 import ./reserving
-import ./ripple { Baseline, Favor, Shift }
+import ./ripple { Baseline, Cause, Favor, Shift }
 import ./ripple_spec { are_visits_of }
 import ./rules_spec { ids_differ }
 import ./schedule_spec { hides_details, shows, shows_job, shows_ripple }
@@ -50,10 +50,11 @@ pub data JobRow {
   delays: List<Delay>,
 }
 
-// What has come of the latest delay.
+// What has come of the latest delay, or of a record that set its job back.
 pub data Ripple {
+  id: Text,
   job_id: Text,
-  delay: Delay,
+  cause: Cause,
   finish_was: Day?,
   finish: Day?,  // As the delay alone leaves it. Other changes can make the build's own differ.
   shifts: List<Shift>,
@@ -135,8 +136,9 @@ fn ripple_since(
   shifts = ripple.shifts_since(baseline, build.plan, charged)
   biggest_jump = ripple.biggest_jump(shifts)
   Ripple {
+    id: baseline.cause.id(),
     job_id: baseline.job_id,
-    delay: baseline.delay,
+    cause: baseline.cause,
     finish_was: forecast.finish(baseline.visits),
     finish: forecast.finish(charged),
     shifts,

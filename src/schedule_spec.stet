@@ -55,7 +55,7 @@ pub spec fn shows_ripple(
 ) -> Bool {
   charged = ripple.charged_visits(baseline, build.plan, forecast(build.plan, today))
   spread.job_id == baseline.job_id
-    and spread.delay == baseline.delay
+    and spread.cause == baseline.cause
     and spread.finish_was == finish(baseline.visits)
     and spread.finish == finish(charged)
     and spread.shifts == ripple.shifts_since(baseline, build.plan, charged)

@@ -1,4 +1,4 @@
-// What a delay has done: the new finish, the biggest jump, and how late each moved job is.
+// What a delay or a record has done: the new finish, the biggest jump, and how late each moved job is.
 import icons { Icon }
 import ../../share/days { Day, counted, listed, named }
 import ../../src/ripple { Shift }
@@ -10,8 +10,8 @@ pub view RippleCard(build: Schedule, spread: Ripple, children: view()) {
   <div class="card stack ripple">
     <div class="top">
       <hgroup>
-        <h2>{spread.delay.setback.sentence(title_of(build, spread.job_id))}</h2>
-        if not spread.delay.reason.is_blank() { <p>{spread.delay.reason}</p> }
+        <h2>{heading_for(build, spread)}</h2>
+        if spread.cause is :delay(delay) and not delay.reason.is_blank() { <p>{delay.reason}</p> }
       </hgroup>
       children()
     </div>
@@ -28,6 +28,15 @@ pub view RippleCard(build: Schedule, spread: Ripple, children: view()) {
       if not spread.shifts.is_empty() { <Bars build={build} spread={spread}/> }
     </div>
   </div>
+}
+
+fn heading_for(build: Schedule, spread: Ripple) -> Text {
+  title = title_of(build, spread.job_id)
+  if spread.cause is :delay(delay) { return delay.setback.sentence(title) }
+  match build.jobs.first_where(job => job.id == spread.job_id)?.dates.recorded {
+    some(days) if not days.is_empty() => "{title} was worked on {listed(days)}"
+    else => "{title} wasn't worked on as planned"
+  }
 }
 
 fn finish_text(was: Day?, now: Day?) -> Text {
@@ -68,7 +77,7 @@ view Cause(build: Schedule, spread: Ripple) {
       and build.jobs.first_where(it => it.id == shift.job_id) is some(job) {
     <Callout build={build} job={job} heading="Biggest jump: {job.details.title}">
       <p>
-        "The delay grows from {counted(shift.arrived)} to {shift.slip} here, since the earliest that {job.contractor.name} can do it is {listed(shift.now)}."
+        "The delay grows from {counted(shift.arrived)} to {shift.slip} here, since {reason_for(job)}."
       </p>
       if spread.favor is some(favor) {
         <p>
@@ -83,6 +92,12 @@ view Cause(build: Schedule, spread: Ripple) {
   } else {
     <p class="muted">"No visit makes the delay any longer."</p>
   }
+}
+
+fn reason_for(job: JobRow) -> Text {
+  if job.planned.is_empty() { return "it was worked on {listed(job.days)}" }
+  what = if job.dates.recorded.is_empty() { "it" } else { "the rest" }
+  "the earliest that {job.contractor.name} can do {what} is {listed(job.planned)}"
 }
 
 view Callout(build: Schedule, job: JobRow, heading: Str, children: view()) {

@@ -38,7 +38,7 @@ view ScheduleScreen(build_id: Text) at "/builds/{build_id}" in BuildFrame {
         if @build.is_mine {
           <button
             class="small ghost"
-            on.click={await Server.delays.dismiss(build_id, spread.delay.id)}
+            on.click={await Server.delays.dismiss(build_id, spread.id)}
           >
             "Dismiss"
           </button>
