@@ -34,11 +34,11 @@ pub fn save_record(user: User, edit db: State, edit tx: Tx, build: Build, job_id
 
   saved = access.own_build(db, user, build.id)
   db.put_record(user, tx, build, job_id)
-  announce(user, edit db, edit tx, saved, build, deed)
+  announce(user, edit db, edit tx, saved, build, deed, recorded_id: job_id)
 }
 
 // Writes the mail and the history for a change from `saved` to `build`.
-fn announce(user: User, edit db: State, edit tx: Tx, saved: Build, build: Build, deed: Str) {
+fn announce(user: User, edit db: State, edit tx: Tx, saved: Build, build: Build, deed: Str, recorded_id: Str? = none) {
   claim identical(db.builds, old db.builds)
 
   overnight.catch_up(edit db, edit tx, saved)
@@ -46,7 +46,7 @@ fn announce(user: User, edit db: State, edit tx: Tx, saved: Build, build: Build,
   // A new time zone can change what day it is, and when the next begins.
   overnight.watch(edit db, build, tx.now)
   (was, now) = (Outlook(saved.plan, saved.today(tx.now)), Outlook(build.plan, build.today(tx.now)))
-  letters.tell_crew(edit db, edit tx, build, was, now)
+  letters.tell_crew(edit db, edit tx, build, was, now, recorded_id: recorded_id)
 
   entry = Entry {
     at: tx.now,

@@ -48,14 +48,26 @@ pub fn invite(edit db: State, edit tx: Tx, build: Build, contractor: Contractor)
 }
 
 // Tells each contractor what the change means for them, unless they made it. `now` is none if the
-// build is being deleted.
-pub fn tell_crew(edit db: State, edit tx: Tx, build: Build, was: Outlook, now: Outlook?) {
+// build is being deleted, and `recorded_id` is the job whose days worked the change records.
+pub fn tell_crew(
+  edit db: State,
+  edit tx: Tx,
+  build: Build,
+  was: Outlook,
+  now: Outlook?,
+  recorded_id: Str? = none,
+) {
   (today, by_homeowner) = (build.today(tx.now), tx.user_id == build.homeowner_id)
   after = now else Outlook(Plan {}, today)
   for contractor in build.plan.crew {
     if contractor.standing is not :joined(_) or contractor.is_user(tx.user_id) { continue }
     releases = news.releases_for(contractor.id, was.plan, after.plan, today)
-    sentences = releases + news.moves_for(contractor.id, was, after, by_homeowner)
+    var sentences = releases + news.moves_for(contractor.id, was, after, by_homeowner)
+    if recorded_id is some(job_id)
+        and news.record_for(contractor.id, job_id, was, after.plan, today) is some(record) {
+      sentences.insert(0, record)
+    }
+
     if sentences.is_empty() { continue }
 
     // Past the limit, the homeowner is asked to phone them. A release still goes, since it may

@@ -109,7 +109,14 @@ test "a contractor hears that a build is gone, however much mail its homeowner h
   })
 }
 
-type Release = button | job_deleted | build_deleted | shortened | overrun_taken_back | done_early
+type Release =
+  | button
+  | job_deleted
+  | build_deleted
+  | shortened
+  | overrun_taken_back
+  | done_early
+  | recorded
 
 test "every kind of release is mailed, below the limit or past it" {
   set_time_limit(3m)
@@ -131,6 +138,7 @@ test "every kind of release is mailed, below the limit or past it" {
       :shortened => project.edit_job("Framing", job => { job.length = 1 })
       :overrun_taken_back => ann.send(Server.delays.take_back(id, seen, was.delays[0].id))
       :done_early => ann.send(Server.bookings.mark_done(id, seen))
+      :recorded => project.record("Framing", [8, 9], is_finished: true)
     }
 
     freed = if release is :button | :job_deleted | :build_deleted {
@@ -176,6 +184,7 @@ table Change     | concerns: Str {
   edited         | "fay eli"
   deleted        | "fay eli"
   released       | "cal"
+  recorded       | "eli"
   new_zone       | "eli"
   days_withdrawn | "eli"
 }
@@ -191,6 +200,7 @@ fn make(project: Project, change: Change) {
     :edited => project.edit_job("Wiring", job => { job.length = 2 })
     :deleted => project.delete_job("Framing")
     :released => ann.send(Server.bookings.release(id, project.seen("Slab")))
+    :recorded => project.record("Meter", [0])
     :new_zone => project.move_to("Asia/Tokyo")
     :days_withdrawn => project.offer(fay, [10, 11, 26], is_free: false)
   }
@@ -258,5 +268,82 @@ test "the names stay, with their numbers, until the homeowner has told them all"
     expect tab.texts(css(".unmailed li")) == ["cal (Concrete) 555 0101", "fay (Carpenter)"]
     tab.click("I've told them")
     expect tab.count(css(".unmailed")) == 0
+  })
+}
+
+test "a record goes in one letter with its contractor's moves" {
+  play(() => {
+    project = booked_project()
+    project.delay("Framing", :late_start(march(10)))
+    wait(24h * 11)
+    project.mark_done("Slab")
+    since = quiet_moment()
+    project.record("Framing", [10, 11], is_finished: true)
+    expect mail_to("fay", since) == [
+      "The homeowner recorded “Framing” as worked on Mar 10 and 11, and finished.",
+      "Can you move “Drywall” from Fri, Mar 19 to Fri, Mar 26?",
+    ]
+    expect mail_to("eli", since) == ["Can you move “Wiring” from Thu, Mar 11 to Tue, Mar 23?"]
+    expect since.outgoing_calls("MAIL").size == 2
+  })
+}
+
+test "a record is mailed with what it releases, and again if it's taken away" {
+  play(() => {
+    project = booked_project()
+    wait(24h * 6)
+    since = quiet_moment()
+    project.record("Framing", [7])
+    expect mail_to("fay", since) == [
+      "The homeowner recorded “Framing” as worked on Sun, Mar 7, and not finished.",
+      "You're no longer needed on Tue, Mar 9 for “Framing”.",
+    ]
+    expect since.outgoing_calls("MAIL").size == 1
+
+    project.record("Framing", [])
+    expect mail_to("fay", since)[2..] == [
+      "The homeowner recorded that “Framing” hasn't been worked on.",
+      "Can you move “Framing” from Mon, Mar 8 to Mar 8 and 9?",
+    ]
+  })
+}
+
+test "a record that only confirms accepted days isn't mailed, but one that leaves one out is" {
+  play(() => {
+    project = booked_project()
+    wait(24h * 8)
+    since = quiet_moment()
+    project.record("Slab", [2], is_finished: true)
+    project.record("Framing", [8])
+    wait(24h)
+    expect since.outgoing_calls("MAIL").is_empty()
+    project.record("Framing", [8], is_finished: true)
+    expect mail_to("fay", since)
+      == ["The homeowner recorded “Framing” as worked on Mon, Mar 8, and finished."]
+  })
+}
+
+test "only the days that aren't recorded are asked for, or lapse" {
+  play(() => {
+    project = booked_project()
+    wait(24h * 10)
+    project.record("Framing", [8, 9, 10])
+    since = quiet_moment()
+    project.delay("Framing", :overrun(1))
+    expect mail_to("fay", since)[0] == "Can you do “Framing” on Thu, Mar 11?"
+    wait(24h)
+    expect mail_to("ann", since)[0] == "The proposal of Thu, Mar 11 for “Framing” has lapsed."
+  })
+}
+
+test "a recorded day isn't taken for a lapse when another job's proposal lapses" {
+  play(() => {
+    project = booked_project()
+    project.record("Slab", [1])
+    _ = project.add_job(job_for(project.cal, "Path"))
+    since = quiet_moment()
+    wait(48h)
+    expect mail_to("ann", since)
+      == ["The proposal of Tue, Mar 2 for “Path” has lapsed.", "The finish is still Fri, Mar 19."]
   })
 }

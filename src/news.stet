@@ -2,6 +2,7 @@
 import ../share/days { Day, listed, named }
 import ./forecast { Visit, visit_for }
 import ./plan { Job, Plan }
+import ./reserving
 
 // A plan with its forecast.
 pub data Outlook { plan: Plan, visits: List<Visit> }
@@ -23,6 +24,16 @@ pub fn releases_for(id: Str, was: Plan, now: Plan, today: Day) -> List<Text> {
   })
 }
 
+// Gives a sentence about the job that was just recorded, if it's this contractor's. There's none if
+// the record only confirms days that they accepted, and so takes away none that counted as worked.
+pub fn record_for(id: Str, job_id: Str, was: Outlook, now: Plan, today: Day) -> Text? {
+  (before, job) = (try was.plan.job(job_id), try now.job(job_id))
+  worked = reserving.worked_days(before, try visit_for(was.visits, job_id), today)
+  only_confirms = job.recorded.all(day => before.reserved.has(day))
+    and worked.all(day => job.recorded.has(day))
+  if job.contractor_id != id or only_confirms { none } else { "The homeowner {record_deed(job)}." }
+}
+
 // As in "recorded “Slab” as worked on Thu, Mar 4, and finished".
 pub fn record_deed(job: Job) -> Text {
   if job.recorded.is_empty() { return "recorded that “{job.title}” hasn't been worked on" }
@@ -42,11 +53,12 @@ pub fn moves_for(id: Str, was: Outlook, now: Outlook, by_homeowner: Bool) -> Lis
 }
 
 fn sentence_for(job: Job, before: Visit?, visit: Visit) -> Text? {
+  (booking, planned) = (job.booking(), job.unrecorded(visit.days))
   match visit.status {
-    :proposed if job.reserved.is_empty() => "Can you do “{job.title}” on {listed(visit.days)}?"
-    :proposed => "Can you move “{job.title}” from {listed(job.reserved)} to {listed(visit.days)}?"
+    :proposed if booking.is_empty() => "Can you do “{job.title}” on {listed(planned)}?"
+    :proposed => "Can you move “{job.title}” from {listed(booking)} to {listed(planned)}?"
     :short_of_days => "“{job.title}” needs more free days from you."
-    :waiting if not job.reserved.is_empty() =>
+    :waiting if not booking.is_empty() =>
       "“{job.title}” may have to move, since a job before it has no dates."
     :booked if before?.status is some(:proposed | :short_of_days | :waiting) =>
       "“{job.title}” stays on {listed(visit.days)} after all."
@@ -59,7 +71,7 @@ fn sentence_for(job: Job, before: Visit?, visit: Visit) -> Text? {
 pub fn lapses(was: Outlook, now: Outlook, today: Day) -> List<Text> {
   var sentences = List<Text>()
   for i, job in was.plan.jobs {
-    Visit { status, days: planned, .. } = was.visits[i]
+    (status, planned) = (was.visits[i].status, job.unrecorded(was.visits[i].days))
     if planned.any(day => day < today and not job.reserved.has(day)) {
       sentences.push("The proposal of {listed(planned)} for “{job.title}” has lapsed.")
     } else if status is :booked and now.visits[i].status is not :booked {
