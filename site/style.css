@@ -43,6 +43,29 @@ fieldset[name=code] { display: contents }
   background: var(--trade);
 }
 
+/* Months of days to tap. */
+.months {
+  display: grid;
+  grid-template-columns: repeat(auto-fit, minmax(min(18rem, 100%), 1fr));
+  gap: 2rem;
+}
+.day {
+  display: grid;
+  place-items: center;
+  width: 100%;
+  height: 2.75rem;
+  border-radius: 6px;
+  opacity: 1;
+}
+.day:not(.free, .proposed, .booked, .old, .recorded) { box-shadow: inset 0 0 0 1px var(--border) }
+.day:enabled:hover { outline: 2px solid var(--trade) }
+.day.past:not(.booked, .old, .proposed, .recorded) {
+  box-shadow: none;
+  color: var(--muted-foreground);
+  opacity: .55;
+}
+.day.today time { font-weight: 700; text-decoration: underline; text-underline-offset: .25em }
+
 /* A day looks the same on every calendar, in the color of its contractor. */
 :is(.mark, .day).free {
   background: color-mix(in srgb, var(--trade) 26%, var(--background));
@@ -57,6 +80,13 @@ fieldset[name=code] { display: contents }
   border: 1px solid var(--muted-foreground);
   --stripe: color-mix(in srgb, var(--muted-foreground) 20%, var(--card));
   background: repeating-linear-gradient(135deg, var(--card) 0 3px, var(--stripe) 3px 5px);
+}
+
+/* A recorded day is a fact, so it's round and in ink, where plans are square and in color. */
+:is(.mark, .day).recorded, .legend .mark.recorded {
+  border-radius: 1rem;
+  background: var(--foreground);
+  color: var(--background);
 }
 
 .legend {

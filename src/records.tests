@@ -1,5 +1,5 @@
-import test_tabs { css }
-import server/scenarios { kill, start, wait }
+import test_tabs { BrowserTab, css }
+import server/scenarios { kill, move_clock, start, wait }
 import ../share/days { in_march, march }
 import ./account { joined, signed_in }
 import ./bookings
@@ -327,5 +327,98 @@ test "a job that was worked later than its delay allowed can be the biggest jump
     project.record("Wiring", [16])
     expect project.open(project.ann).texts(css(".callout p"))
       == ["The delay grows from 1 day to 5 here, since it was worked on Tue, Mar 16."]
+  })
+}
+
+fn open_form(project: Project, title: Str) -> BrowserTab {
+  tab = project.open(project.ann, "/jobs/{project.job(title).id}")
+  tab.click("Record days worked")
+  tab
+}
+
+fn outcome(tab: BrowserTab) -> List<Text> { tab.texts(css(".outcome :is(p, li)")) }
+
+test "the form says what a record would do, and saving it does that" with test_tabs {
+  play(() => {
+    project = booked_project()
+    project.delay("Framing", :late_start(march(10)))
+    wait(24h * 11)
+    expect project.schedule().finish is none
+    project.mark_done("Slab")
+    tab = open_form(project, "Framing")
+    expect tab.is_visible("No days are picked.") and tab.is_disabled("Sat, Mar 13")
+    tab.click("Thu, Mar 11")
+    tab.click("Wed, Mar 10")
+    tab.click("The job is finished")
+    expect outcome(tab) == [
+      "Framing loses its reserved Mar 8 and 9.",
+      "The finish is unknown, and becomes Fri, Mar 26.",
+      "Framing moves from Mar 26 and 29 to Mar 10 and 11.",
+      "Wiring moves from Tue, Mar 30 to Tue, Mar 23.",
+      "Drywall moves from no dates to Fri, Mar 26.",
+    ]
+
+    tab.click("Save the record")
+    expect project.outline()
+      == ["done 2", "done 10 11", "proposed 23 holding 11", "proposed 26 holding 19"]
+    expect tab.texts(css(".ripple :is(h2, h3)"))
+      == ["Framing can't start until Wed, Mar 10", "Biggest jump: Wiring"]
+  })
+}
+
+test "the form starts with the days that count as worked, and says why it can't save"
+    with test_tabs {
+  play(() => {
+    project = booked_project()
+    wait(24h * 9)
+    tab = open_form(project, "Framing")
+    expect tab.texts(css(".day[aria-pressed=true]")) == ["8", "9"]
+    expect outcome(tab)
+      == ["Framing loses no reserved days.", "The finish stays Fri, Mar 19.", "No job moves."]
+    tab.click("Wed, Mar 10")
+    expect tab.is_visible("Worked on Mar 8, 9 and 10. That makes it a job of 3 days.")
+    tab.click("The job is finished")
+    expect tab.is_visible("Mark “Slab” as done first.") and not tab.is_visible("Save the record")
+
+    fays = project.open(project.fay.client, "/jobs/{project.job("Framing").id}")
+    expect not fays.is_visible("Record days worked")
+    fays.visit("{fays.address()}/worked")
+    expect fays.is_visible("Only ann can record the days that were worked.")
+  })
+}
+
+test "a form that's left open past midnight saves nothing until she has looked again"
+    with test_tabs {
+  play(() => {
+    project = booked_project()
+    wait(24h * 8)
+    tab = open_form(project, "Framing")
+    expect tab.texts(css(".day[aria-pressed=true]")) == ["8"]
+
+    // The page hasn't heard of the new day, has just heard, or heard long ago.
+    if each(true, false) { move_clock(16h) } else { wait(each(15h, 23h)) }
+    tab.click("Save the record")
+    expect project.outline()[1] == "booked 8 9" and project.job("Framing").dates.recorded.is_empty()
+    expect outcome(tab).has("Framing loses its reserved Tue, Mar 9.")
+    tab.click("Save the record")
+    expect project.outline()[1] == "proposed 8 10 holding 8"
+  })
+}
+
+test "a record that has changed in another tab isn't replaced until she has looked again"
+    with test_tabs {
+  play(() => {
+    project = booked_project()
+    wait(24h * 8)
+    tab = open_form(project, "Drywall")
+    tab.click("Fri, Mar 5")
+    project.record("Drywall", [4])
+    if each(true, false) { tab.click("Save the record") } else { wait(10s) }
+    expect project.job("Drywall").dates.recorded == [march(4)]
+    expect not tab.is_visible("Save the record")
+    tab.click("Look again")
+    expect tab.is_visible("Worked on Fri, Mar 5. This replaces the record of Thu, Mar 4.")
+    tab.click("Save the record")
+    expect project.job("Drywall").dates.recorded == [march(5)]
   })
 }

@@ -13,6 +13,7 @@ import ./job_screen
 import ./jobs_screen
 import ./layout { Layout }
 import ./people_screen
+import ./record_screen
 import ./reset_screens
 import ./schedule_screen
 import ./settings_screen

@@ -62,6 +62,7 @@ view JobPanel(build: Schedule, job: JobRow) {
     if build.is_mine and job.status is not :done {
       <button on.click={@is_editing = true}>"Edit"</button>
       <button on.click={await delete()}>"Delete job"</button>
+      <a class="button" href="/builds/{build.id}/jobs/{job.id}/worked">"Record days worked"</a>
     }
     if build.is_mine and job.status is :done {
       <button on.click={await Server.bookings.reopen(build.id, job.id)}>"Reopen"</button>
