@@ -145,14 +145,21 @@ test "a recorded day is no longer free for that contractor's other jobs here" {
   })
 }
 
+// Ann's build, and Bo's, where March 5 is proposed to her concreter.
+fn with_sauna() -> (Project, Project) {
+  (project, bo) = (booked_project(), joined("bo"))
+  id = bo.send(Server.builds.create("UTC", "Sauna"))
+  cal = enlist(bo, id, project.cal.client, "cal")
+  sauna = Project { id, ann: bo, cal, fay: cal, eli: cal }
+  sauna.offer(cal, [5])
+  _ = sauna.add_job(job_for(cal, "Base"))
+  (project, sauna)
+}
+
 test "neither a record nor accepting the rest of its job touches another build" {
   play(() => {
-    (project, bo) = (booked_project(), joined("bo"))
-    id = bo.send(Server.builds.create("UTC", "Sauna"))
-    cal = enlist(bo, id, project.cal.client, "cal")
-    sauna = Project { id, ann: bo, cal, fay: cal, eli: cal }
-    sauna.offer(cal, [5])
-    _ = sauna.add_job(job_for(cal, "Base"))
+    (project, sauna) = with_sauna()
+    Project { id, ann: bo, cal, .. } = sauna
     if each(true, false) { cal.client.send(sauna.accepting("Base")) }
     wait(24h * 4)
     before = (sauna.schedule(), bo.send(Server.history.list(id)))
@@ -421,4 +428,109 @@ test "a record that has changed in another tab isn't replaced until she has look
     tab.click("Save the record")
     expect project.job("Drywall").dates.recorded == [march(5)]
   })
+}
+
+// On March 9 the framing has the 5th and 8th recorded, and the 9th and 10th proposed. Only the 8th
+// and 9th are reserved.
+fn half_framed() -> Project {
+  project = booked_project()
+  wait(24h * 8)
+  project.delay("Framing", :overrun(2))
+  project.record("Framing", [5, 8])
+  project
+}
+
+test "the crew sees recorded days apart from the others, on every calendar" with test_tabs {
+  play(() => {
+    project = half_framed()
+    if each(false, true) { project.delay("Framing", :late_start(march(30))) }
+    timeline = project.open(project.eli.client)
+    expect timeline.texts(css(".track .recorded")) == ["5", "8"]
+    expect timeline.count(css(".track [aria-label^='Mon, Mar 8']")) == 1
+    expect timeline.count(css("[aria-label='Mon, Mar 8: Recorded as worked']")) == 1
+
+    month = project.open(project.eli.client, "/calendar")
+    expect month.texts(css(".square:has(.recorded) time")) == ["5", "8"]
+    own = project.open(project.fay.client, "/crew/{project.fay.id}")
+    expect own.texts(css(".day.recorded")) == ["5", "8"]
+    expect own.count(css(".day.recorded:is(.booked, .proposed, .old)")) == 0
+    job = project.open(project.eli.client, "/jobs/{project.job("Framing").id}")
+    expect job.texts(css(".facts > *"))[4..6] == ["Recorded as worked", "Mar 5 and 8"]
+  })
+}
+
+test "a contractor is only shown the rest of a job to accept or turn down" with test_tabs {
+  play(() => {
+    project = half_framed()
+    tab = project.open(project.fay.client, "/crew/{project.fay.id}")
+    expect tab.texts(css(".when :is(.muted, strong)")) == ["Tue, Mar 9", "Mar 9 and 10"]
+    tab.click("Can't make it for Framing")
+    expect tab.is_visible("Withdraw Wed, Mar 10?")
+    tab.click("Cancel")
+    tab.click("Accept Framing")
+    expect project.outline()[1] == "booked 5 8 9 10 holding 8 9 10"
+  })
+}
+
+test "she's told of the record before she gives its job away or deletes it" with test_tabs {
+  play(() => {
+    project = half_framed()
+    project.ann.send(Server.bookings.release(project.id, project.seen("Framing")))
+    tab = project.open(project.ann, "/jobs/{project.job("Framing").id}")
+    if each(true, false) {
+      tab.click("Delete job")
+    } else {
+      tab.click("Edit")
+      tab.type("Contractor", "eli (Electrician)")
+      tab.click("Save")
+    }
+
+    expect tab.has_text(
+      css("[role=alertdialog]"),
+      "The record of work on Mar 5 and 8 will be dropped.",
+    )
+  })
+}
+
+test "taking back an overrun names the days that a record leaves spare" with test_tabs {
+  play(() => {
+    project = half_framed()
+    project.fay.client.send(project.accepting("Framing"))
+    tab = project.open(project.ann, "/jobs/{project.job("Framing").id}")
+    tab.click("Take back: Framing needs 2 more days")
+    expect tab.is_visible("This releases Mar 9 and 10.")
+    tab.click("Take it back")
+    expect project.outline()[1] == "booked 5 8 holding 8"
+  })
+}
+
+// All that Ann is shown as she records the slab as finished on the 5th.
+fn screens_of_late_slab(is_booked_elsewhere: Bool) -> List<Text> {
+  var screens = List<Text>()
+  play(() => {
+    (project, sauna) = with_sauna()
+    if is_booked_elsewhere { sauna.cal.client.send(sauna.accepting("Base")) }
+    wait(24h * 4)
+    tab = open_form(project, "Slab")
+    for target in ["Tue, Mar 2", "Fri, Mar 5", "The job is finished", "Save the record"] {
+      tab.click(target)
+      screens += tab.texts(css("body"))
+    }
+
+    expect project.outline()[0] == "done 5"
+    for path in ["/calendar", "/jobs", "/crew", "/crew/{project.cal.id}"] {
+      screens += project.open(project.ann, path).texts(css("body"))
+    }
+
+    own = project.open(project.cal.client, "/crew/{project.cal.id}")
+    expect own.texts(css(".day.recorded")) == ["5"]
+  })
+
+  screens
+}
+
+test "recording a day looks the same whether or not it's booked at another build" with test_tabs {
+  screens = screens_of_late_slab(true)
+  expect screens[2].contains("Slab loses its reserved Tue, Mar 2.")
+  expect screens == screens_of_late_slab(false)
 }

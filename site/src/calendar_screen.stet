@@ -5,6 +5,7 @@ import ./build_frame { BuildFrame }
 import ./month { Month, MonthButtons, month_start }
 
 table Look | class: Literal | label: Str {
+  recorded | "recorded"     | "Recorded as worked"
   booked   | "booked"       | "Booked"
   proposed | "proposed"     | "Proposed"
   old      | "old"          | "Reserved, but moving"
@@ -51,6 +52,7 @@ view Square(build: Schedule, day: Day) {
 }
 
 fn look_on(job: JobRow, day: Day) -> Look? {
+  if job.dates.recorded.has(day) { return :recorded }
   if job.days.has(day) {
     return if job.status is :proposed { :proposed } else { :booked }
   }

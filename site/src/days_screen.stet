@@ -48,7 +48,8 @@ view FreeDays(build: Schedule, member: CrewMember, elsewhere: List<OtherBooking>
     for months_on in @offset..@offset + 3 {
       <Month first={month_start(build.today, months_on)}>
         view cell(day) {
-          if elsewhere.first_where(booking => booking.day == day) is some(booking) {
+          if elsewhere.first_where(booking => booking.day == day) is some(booking)
+              and recorded_for(build, member, day) is none {
             <span class="day elsewhere" title="Booked at {booking.build}">
               <time>"{date_of(day).day}"</time>
             </span>
@@ -63,6 +64,7 @@ view FreeDays(build: Schedule, member: CrewMember, elsewhere: List<OtherBooking>
     <span><i class="mark free"></i>"Free"</span>
     <span><i class="mark proposed"></i>"Proposed"</span>
     <span><i class="mark booked"></i>"Booked"</span>
+    <span><i class="mark recorded"></i>"Recorded as worked"</span>
     <span><i class="mark old"></i>"Old date, still reserved"</span>
     if not elsewhere.is_empty() {
       <span><i class="mark elsewhere"></i>"Booked at another build"</span>
@@ -70,10 +72,17 @@ view FreeDays(build: Schedule, member: CrewMember, elsewhere: List<OtherBooking>
   </div>
 }
 
+// The title of a job that they're recorded as having worked on that day.
+fn recorded_for(build: Schedule, member: CrewMember, day: Day) -> Text? {
+  build.jobs
+    .first_where(job => job.contractor.id == member.id and job.dates.recorded.has(day))?.details.title
+}
+
 view DayButton(build: Schedule, member: CrewMember, day: Day) {
   live jobs = build.jobs.filter(job => job.contractor.id == member.id)
-  live reserved_for = @jobs.first_where(job => job.dates.reserved.has(day))
-  live planned = @jobs.first_where(job => job.days.has(day))
+  live reserved_for = @jobs.first_where(job => job.booking.has(day))
+  live planned = @jobs.first_where(job => job.planned.has(day))
+  live worked_on = recorded_for(build, member, day)
 
   // A tap shows at once. If the server refuses it, the day goes back.
   live unsaved = Server.free_days.set.pending.last_where(call => {
@@ -91,9 +100,13 @@ view DayButton(build: Schedule, member: CrewMember, day: Day) {
     class.proposed={@is_free and @planned?.status == some(:proposed)}
     class.booked={@planned?.status is some(:booked | :done)}
     class.old={@reserved_for is not none and @planned is none}
+    class.recorded={@worked_on is not none}
     aria-label={named(day)}
     aria-pressed={@is_free}
-    title={@reserved_for?.details.title else (@planned?.details.title else "")}
+    title={
+      @worked_on.map(title => "{title}: Recorded as worked")
+        else (@reserved_for?.details.title else (@planned?.details.title else ""))
+    }
     disabled={not member.is_me or not @is_in_reach}
     on.click={Server.free_days.set(build.id, member.id, [day], not @is_free)}
   >

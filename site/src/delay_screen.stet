@@ -122,9 +122,9 @@ view Preview(build_id: Text, job_id: Text, setback: Setback) {
   }
 }
 
-// The job's next day of work, or else its last.
+// The job's next planned day of work, or else its last day.
 fn next_day(job: JobRow, today: Day) -> Day {
-  job.days.first_where(day => day >= today) else (job.days.last() else today)
+  job.planned.first_where(day => day >= today) else (job.days.last() else today)
 }
 
 fn setback_of(

@@ -8,7 +8,7 @@ import widgets/dialog
 import ../../share/days { listed }
 import ../../src/jobs { JobDetails }
 import ../../src/schedule { JobRow, Schedule }
-import ./job_status { title_of }
+import ./job_status { record_warning, title_of }
 import ./layout { Field }
 
 pub view AddJobDialog(build: Schedule, on.close) {
@@ -38,10 +38,16 @@ pub view EditJobDialog(build: Schedule, job: JobRow, on.close) {
 
   fn save(change: Edit<JobDetails>) {
     released = await Server.jobs.released_by(build.id, job.id, form_state.typed(change))
+    detail = if released.any(day => job.dates.recorded.has(day)) {
+      "{record_warning(job)} The new contractor starts afresh."
+    } else {
+      "With this edit, {job.contractor.name} will no longer be booked then."
+    }
+
     is_sure = released.is_empty()
       or await dialog.confirm(
         "Release {listed(released)}?",
-        detail: "With this edit, {job.contractor.name} will no longer be booked then.",
+        detail: detail,
         accept: "Release and save",
       )
     if not is_sure { return }

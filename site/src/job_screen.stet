@@ -10,7 +10,7 @@ import ../../src/plan { Delay }
 import ../../src/schedule { JobRow, Schedule }
 import ./build_frame { BuildFrame }
 import ./job_form { EditJobDialog }
-import ./job_status { StageBadge, Who, dates_text, first_open_day, links_text }
+import ./job_status { StageBadge, Who, dates_text, first_open_day, links_text, record_warning }
 import ./open_moves { OpenMoves, ReleaseButton, is_open }
 
 view JobScreen(build_id: Text, id: Text) at "/builds/{build_id}/jobs/{id}" in BuildFrame {
@@ -29,15 +29,13 @@ view JobPanel(build: Schedule, job: JobRow) {
   var is_editing = false
 
   fn delete() {
-    detail = if job.dates.reserved.is_empty() {
-      ""
-    } else {
-      "This releases {listed(job.dates.reserved)}."
-    }
+    var effects = List<Text>()
+    if not job.dates.reserved.is_empty() { effects.push("This releases {listed(job.dates.reserved)}.") }
+    if not job.dates.recorded.is_empty() { effects.push(record_warning(job)) }
 
     if await dialog.confirm(
       "Delete “{@title}”?",
-      detail: detail,
+      detail: effects.join(" "),
       accept: "Delete",
       is_destructive: true,
     ) {
@@ -47,7 +45,7 @@ view JobPanel(build: Schedule, job: JobRow) {
   }
 
   fn mark_done() {
-    unused = job.days.filter(day => day > build.today)
+    unused = job.planned.filter(day => day > build.today)
     is_sure = unused.is_empty()
       or await dialog.confirm(
         "Did it finish early?",
@@ -88,6 +86,10 @@ view Facts(build: Schedule, job: JobRow) {
     <dd><Who job={job}/> ", {job.contractor.trade}"</dd>
     <dt>"Dates"</dt>
     <dd>{dates_text(job)}</dd>
+    if not job.dates.recorded.is_empty() {
+      <dt>"Recorded as worked"</dt>
+      <dd>{listed(job.dates.recorded)}</dd>
+    }
     if not is_open(job) and not job.releasable.is_empty() {
       <dt>"Reserved"</dt>
       <dd class="row">
@@ -152,10 +154,13 @@ view Delays(build: Schedule, job: JobRow) {
   </ul>
 }
 
-// Taking back an overrun shortens the job, which frees its last days if its booking then fits.
+// Taking back an overrun shortens the job, which frees its last days if its booking then fits, and
+// all of them if its record is then enough.
 fn freed_without(job: JobRow, delay: Delay) -> List<Day> {
   :overrun(extra) = delay.setback else return []
-  held = job.dates.reserved
+  (held, left) = (job.booking, job.days_needed - extra - job.dates.recorded.size)
+  if left < 0 { return [] }  // That will be refused.
+  if left == 0 { return held }
   if job.status is :waiting or held.any(day => first_open_day(job, day) != day) { return [] }
-  held[min(job.days_needed - extra, held.size)..]
+  held[min(left, held.size)..]
 }

@@ -35,6 +35,11 @@ pub fn dates_text(job: JobRow) -> Text {
   if job.days.is_empty() { "No dates yet" } else { listed(job.days) }
 }
 
+// For a step that takes the job's record with it.
+pub fn record_warning(job: JobRow) -> Text {
+  "The record of work on {listed(job.dates.recorded)} will be dropped."
+}
+
 // As in "+3 days".
 pub fn signed(count: Int) -> Text { "{if count < 0 { "−" } else { "+" }}{counted(count.abs())}" }
 

@@ -97,6 +97,7 @@ path { fill: none; stroke: var(--muted-foreground); opacity: .6; vector-effect: 
   font-size: var(--digits);
   font-weight: 600;
 }
+.track .recorded { border-radius: 1rem }
 .track .old { color: var(--muted-foreground) }
 .unsure, .done .mark { opacity: .55 }
 .dot {

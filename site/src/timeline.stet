@@ -11,8 +11,8 @@ fn window_for(build: Schedule) -> Window {
   is_finished = build.jobs.all(job => job.status is :done)
   shown = build.jobs.flat_map(job => match job.status {
     :done => job.days.filter(day => is_finished or day >= build.today - 7)
-    :short_of_days => job.dates.reserved + [first_open_day(job, build.today)]
-    else => job.dates.reserved + job.days
+    :short_of_days => drawn_days(job) + [first_open_day(job, build.today)]
+    else => drawn_days(job)
   })
 
   earliest = shown.min() else build.today
@@ -22,6 +22,8 @@ fn window_for(build: Schedule) -> Window {
   last = (shown.max() else first) + (if build.finish is none { 7 } else { 1 })
   Window { first, size: max(last - first + 1, 28) }
 }
+
+fn drawn_days(job: JobRow) -> List<Day> { job.dates.recorded + job.booking + job.planned }
 
 fn Window.has(self, day: Int) -> Bool { @first <= day < @first + @size }
 fn Window.column(self, day: Int) -> Int { (day - @first).clamp(0, @size) + 1 }
@@ -51,6 +53,7 @@ pub view Timeline(build: Schedule) {
 
 view Legend(is_homeowner: Bool) {
   <div class="legend trade-0">
+    <span><i class="mark recorded"></i>"Recorded as worked"</span>
     <span><i class="mark booked"></i>"Booked"</span>
     <span><i class="mark proposed"></i>"Proposed"</span>
     <span><i class="mark old"></i>"Old date, still reserved"</span>
@@ -115,7 +118,7 @@ view JobLine(build: Schedule, job: JobRow, window: Window) {
       <small><Who job={job}/></small>
     </div>
     <div class="track">
-      if job.ready is some(day) and job.days.last() is some(last) and job.status is not :done {
+      if job.ready is some(day) and job.planned.last() is some(last) and job.status is not :done {
         ready = first_open_day(job, day)
         if ready < last {
           <i class="idle" style.grid-column="{window.column(ready)} / {window.column(last)}"></i>
@@ -128,7 +131,7 @@ view JobLine(build: Schedule, job: JobRow, window: Window) {
           title="{job.contractor.name} is free on {named(day)}"
         ></i>
       }
-      for day in job.dates.reserved if not job.days.has(day) and window.has(day) {
+      for day in job.booking if not job.days.has(day) and window.has(day) {
         if job.status is :waiting {
           <Mark
             day={day}
@@ -140,7 +143,10 @@ view JobLine(build: Schedule, job: JobRow, window: Window) {
           <Mark day={day} window={window} look="old" meaning="Old date, still reserved"/>
         }
       }
-      for day in job.days if window.has(day) {
+      for day in job.dates.recorded if window.has(day) {
+        <Mark day={day} window={window} look="recorded" meaning="Recorded as worked"/>
+      }
+      for day in job.planned if window.has(day) {
         look: Literal = if job.status is :proposed { "proposed" } else { "booked" }
         <Mark day={day} window={window} look={look} meaning={stage_of(job, build.today).label}/>
       }
@@ -164,7 +170,7 @@ view Mark(day: Day, window: Window, look: Literal, meaning: Str) {
 // A few words after a job's last mark.
 view Remark(build: Schedule, job: JobRow, window: Window) {
   live slip = build.ripple?.shifts.first_where(shift => shift.job_id == job.id)?.slip else 0
-  live last = (job.days + job.dates.reserved).max()
+  live last = drawn_days(job).max()
   live after = if @last is some(day) and job.status is not :short_of_days {
     day + 1
   } else {
