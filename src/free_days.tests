@@ -76,3 +76,14 @@ test "a tapped day shows at once, and goes back if it can't be saved" with test_
     expect phone.attribute("Thu, Mar 4", "aria-pressed") == "false"
   })
 }
+
+test "a proposed day is marked apart from a free one" with test_tabs {
+  play(() => {
+    project = staffed_project()
+    project.offer(project.cal, [4, 5])
+    _ = project.add_job(job_for(project.cal, "Slab"))
+    tab = project.open(project.cal.client, "/crew/{project.cal.id}")
+    expect tab.texts(css(".day.proposed[aria-description=Proposed]")) == ["4"]
+    expect tab.texts(css(".day.free:not(.proposed, [aria-description])")) == ["5"]
+  })
+}

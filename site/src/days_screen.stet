@@ -74,8 +74,9 @@ view FreeDays(build: Schedule, member: CrewMember, elsewhere: List<OtherBooking>
 
 // The title of a job that they're recorded as having worked on that day.
 fn recorded_for(build: Schedule, member: CrewMember, day: Day) -> Text? {
-  build.jobs
-    .first_where(job => job.contractor.id == member.id and job.dates.recorded.has(day))?.details.title
+  build.jobs.first_where(
+    job => job.contractor.id == member.id and job.dates.recorded.has(day)
+  )?.details.title
 }
 
 view DayButton(build: Schedule, member: CrewMember, day: Day) {
@@ -102,6 +103,7 @@ view DayButton(build: Schedule, member: CrewMember, day: Day) {
     class.old={@reserved_for is not none and @planned is none}
     class.recorded={@worked_on is not none}
     aria-label={named(day)}
+    aria-description={if @planned?.status == some(:proposed) { "Proposed" }}
     aria-pressed={@is_free}
     title={
       @worked_on.map(title => "{title}: Recorded as worked")
