@@ -99,7 +99,7 @@ path { fill: none; stroke: var(--muted-foreground); opacity: .6; vector-effect: 
 }
 .track .recorded { border-radius: 1rem }
 .track .old { color: var(--muted-foreground) }
-.unsure, .done .mark { opacity: .55 }
+.unsure, .done .booked { opacity: .55 }
 .dot {
   justify-self: center;
   width: 6px;
@@ -140,8 +140,11 @@ path { fill: none; stroke: var(--muted-foreground); opacity: .6; vector-effect: 
     max-width: 90cqw;
     padding: .15rem .75rem;
     border: 0;
-    background: none;
     box-shadow: none;
     font-size: .85rem;
   }
+
+  /* A name is opaque, so that the lines between jobs pass behind it. */
+  .dates .label { background: none }
+  .jump .label { background: color-mix(in srgb, var(--jump) 9%, var(--card)) }
 }
