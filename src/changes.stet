@@ -38,7 +38,15 @@ pub fn save_record(user: User, edit db: State, edit tx: Tx, build: Build, job_id
 }
 
 // Writes the mail and the history for a change from `saved` to `build`.
-fn announce(user: User, edit db: State, edit tx: Tx, saved: Build, build: Build, deed: Str, recorded_id: Str? = none) {
+fn announce(
+  user: User,
+  edit db: State,
+  edit tx: Tx,
+  saved: Build,
+  build: Build,
+  deed: Str,
+  recorded_id: Str? = none,
+) {
   claim identical(db.builds, old db.builds)
 
   overnight.catch_up(edit db, edit tx, saved)

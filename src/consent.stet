@@ -42,8 +42,8 @@ fn is_kept(old_job: Job, job: Job) -> Bool {
   job.contractor_id == old_job.contractor_id and job.reserved == old_job.reserved
 }
 
-// The job's own contractor has reserved just the days that were proposed. A recorded day is reserved
-// if it was before.
+// The job's own contractor has reserved just the days that were proposed. A recorded day is
+// reserved if it was before.
 fn is_accepted(was: Plan, old_job: Job, job: Job, user_id: Str, today: Day) -> Bool {
   job.contractor_id == old_job.contractor_id
     and was.contractor(job.contractor_id)?.standing == some(:joined(user_id))
@@ -73,7 +73,11 @@ fn is_released(was: Build, now: Build, old_job: Job, job: Job, today: Day) -> Bo
   // Her Release button keeps the days that were worked, and changes nothing else.
   worked = reserving.worked_days(old_job, reserving.visit_of(was.plan, old_job, today), today)
   var released = copy was
-  released.plan.put_job(Job { ..old_job, reserved: old_job.reserved.filter(day => worked.has(day)) })
+  released.plan.put_job(Job {
+    ..old_job,
+    reserved: old_job.reserved.filter(day => worked.has(day)),
+  })
+
   now == released
 }
 

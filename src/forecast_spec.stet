@@ -137,7 +137,9 @@ pub spec fn takes_earliest(
   if visit.status is :proposed {
     visit.days.size == days_to_work(job)
       and every day in job.recorded { visit.days.has(day) }
-      and every day in visit.days { job.recorded.has(day) or could_take(plan, job, earlier, today, day) }
+      and every day in visit.days {
+        job.recorded.has(day) or could_take(plan, job, earlier, today, day)
+      }
       and every day: Day {
         if could_take(plan, job, earlier, today, day) and not visit.days.has(day) {
           every taken in visit.days { job.recorded.has(taken) or taken < day }

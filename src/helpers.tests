@@ -113,7 +113,12 @@ pub fn Project.effect_of(self, title: Str, days: [Int], is_finished: Bool = fals
 }
 
 // The call that records them, once she has seen what that would do now.
-pub fn Project.recording(self, title: Str, days: [Int], is_finished: Bool = false) -> ExportCall<()> {
+pub fn Project.recording(
+  self,
+  title: Str,
+  days: [Int],
+  is_finished: Bool = false,
+) -> ExportCall<()> {
   (job, record) = (@job(title), Record { days: in_march(days), is_finished })
   lost: List<Day> = match @ann.send(Server.records.preview(@id, job.id, record)) {
     :shown(effect) => effect.lost

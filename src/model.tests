@@ -211,7 +211,9 @@ pub fn latest_after(
 pub fn check_spread(build: Schedule, latest: Latest?) {
   expect (build.ripple is none) == (latest is none)
   (some(spread), some(delay)) = (build.ripple, latest) else return
-  expect spread.job_id == delay.job_id and spread.cause is :delay(it) and it.setback == delay.setback
+  expect spread.job_id == delay.job_id
+    and spread.cause is :delay(it)
+    and it.setback == delay.setback
   expect spread.finish_was == delay.was.finish
   expect spread.finish == as_charged(build, delay).finish
   listed = build.jobs.filter(job => is_listed(build, job, delay))

@@ -29,8 +29,8 @@ pub fn releases_for(id: Str, was: Plan, now: Plan, today: Day) -> List<Text> {
 pub fn record_for(id: Str, job_id: Str, was: Outlook, now: Plan, today: Day) -> Text? {
   (before, job) = (try was.plan.job(job_id), try now.job(job_id))
   worked = reserving.worked_days(before, try visit_for(was.visits, job_id), today)
-  only_confirms = job.recorded.all(day => before.reserved.has(day))
-    and worked.all(day => job.recorded.has(day))
+  only_confirms =
+    job.recorded.all(day => before.reserved.has(day)) and worked.all(day => job.recorded.has(day))
   if job.contractor_id != id or only_confirms { none } else { "The homeowner {record_deed(job)}." }
 }
 

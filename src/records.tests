@@ -9,7 +9,6 @@ import ./helpers { Project, booked_project, enlist, job_for }
 import ./history
 import ./jobs { JobDetails }
 import ./main { play }
-import ./schedule
 
 with scenarios
 
@@ -358,7 +357,7 @@ test "the form says what a record would do, and saving it does that" with test_t
     tab.click("Wed, Mar 10")
     tab.click("The job is finished")
     expect outcome(tab) == [
-      "Framing loses its reserved Mar 8 and 9.",
+      "Framing loses its reservation for Mar 8 and 9.",
       "The finish is unknown, and becomes Fri, Mar 26.",
       "Framing moves from Mar 26 and 29 to Mar 10 and 11.",
       "Wiring moves from Tue, Mar 30 to Tue, Mar 23.",
@@ -406,7 +405,7 @@ test "a form that's left open past midnight saves nothing until she has looked a
     if each(true, false) { move_clock(16h) } else { wait(each(15h, 23h)) }
     tab.click("Save the record")
     expect project.outline()[1] == "booked 8 9" and project.job("Framing").dates.recorded.is_empty()
-    expect outcome(tab).has("Framing loses its reserved Tue, Mar 9.")
+    expect outcome(tab).has("Framing loses its reservation for Tue, Mar 9.")
     tab.click("Save the record")
     expect project.outline()[1] == "proposed 8 10 holding 8"
   })
@@ -531,6 +530,6 @@ fn screens_of_late_slab(is_booked_elsewhere: Bool) -> List<Text> {
 
 test "recording a day looks the same whether or not it's booked at another build" with test_tabs {
   screens = screens_of_late_slab(true)
-  expect screens[2].contains("Slab loses its reserved Tue, Mar 2.")
+  expect screens[2].contains("Slab loses its reservation for Tue, Mar 2.")
   expect screens == screens_of_late_slab(false)
 }

@@ -141,8 +141,8 @@ pub spec fn keeps_dates(old_job: Job, job: Job) -> Bool {
   job.contractor_id == old_job.contractor_id and job.reserved == old_job.reserved
 }
 
-// The job's own contractor has reserved just the days that were proposed. A recorded day is reserved
-// if it was before.
+// The job's own contractor has reserved just the days that were proposed. A recorded day is
+// reserved if it was before.
 pub spec fn is_accepted(was: Plan, old_job: Job, job: Job, user_id: Str, today: Day) -> Bool {
   job.contractor_id == old_job.contractor_id
     and any it in was.crew {
@@ -163,7 +163,8 @@ pub spec fn is_released(was: Build, now: Build, old_job: Job, job: Job, today: D
     job.reserved.size == 0 and every day in booking_of(old_job) { day < today }
   } else if job.is_done {
     every day: Day {
-      job.reserved.has(day) == (old_job.reserved.has(day) and (day <= today or old_job.recorded.has(day)))
+      job.reserved.has(day)
+        == (old_job.reserved.has(day) and (day <= today or old_job.recorded.has(day)))
     }
   } else if days_to_work(job) < days_to_work(old_job) {
     frees_spare_days(old_job, job)
@@ -172,7 +173,8 @@ pub spec fn is_released(was: Build, now: Build, old_job: Job, job: Job, today: D
       and every other in was.plan.jobs { other.id == job.id or now.plan.jobs.has(other) }
       and any visit in forecast(was.plan, today) {
         visit.job_id == job.id and every day: Day {
-          job.reserved.has(day) == (old_job.reserved.has(day) and was_worked(old_job, visit, today, day))
+          job.reserved.has(day)
+            == (old_job.reserved.has(day) and was_worked(old_job, visit, today, day))
         }
       }
   }
@@ -241,7 +243,9 @@ pub spec fn is_recorded(old_job: Job, job: Job, today: Day) -> Bool {
     and days_to_work(job) == max(days_to_work(old_job), job.recorded.size)
     and every day in job.recorded { day <= today or old_job.recorded.has(day) }
     and every day in job.reserved { old_job.reserved.has(day) }
-    and every day in old_job.reserved { if job.recorded.has(day) { job.reserved.has(day) } }
+    and every day in old_job.reserved {
+      if job.recorded.has(day) { job.reserved.has(day) }
+    }
     and (if job.is_done { job.recorded.size > 0 })
     and if job.is_done or left == 0 {
       booking_of(job).size == 0

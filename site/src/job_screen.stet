@@ -30,7 +30,10 @@ view JobPanel(build: Schedule, job: JobRow) {
 
   fn delete() {
     var effects = List<Text>()
-    if not job.dates.reserved.is_empty() { effects.push("This releases {listed(job.dates.reserved)}.") }
+    if not job.dates.reserved.is_empty() {
+      effects.push("This releases {listed(job.dates.reserved)}.")
+    }
+
     if not job.dates.recorded.is_empty() { effects.push(record_warning(job)) }
 
     if await dialog.confirm(

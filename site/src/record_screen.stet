@@ -13,10 +13,12 @@ view RecordScreen(build_id: Text, id: Text) at "/builds/{build_id}/jobs/{id}/wor
 
   match @build.jobs.first_where(job => job.id == id) {
     none => <p class="empty">"That job has been deleted."</p>
-    some(_) if not @build.is_mine =>
-      <p class="empty">"Only {@build.homeowner} can record the days that were worked."</p>
-    some(job) if job.status is :done =>
-      <p class="empty">"“{job.details.title}” has been marked as done."</p>
+    some(_) if not @build.is_mine => <p class="empty">
+      "Only {@build.homeowner} can record the days that were worked."
+    </p>
+    some(job) if job.status is :done => <p class="empty">
+      "“{job.details.title}” has been marked as done."
+    </p>
     some(job) => <RecordForm key={job.id} build={@build} job={job}/>
   }
 }
@@ -32,6 +34,7 @@ view RecordForm(build: Schedule, job: JobRow) {
   live trial = Server.records.preview(build.id, job.id, @record)
 
   fn save(shown: Seen<List<Day>>) {
+    // allow(unchecked-edit): no refresh changes `replaced`, only her pressing Look again
     await Server.records.save(build.id, job.id, Seen.of(@replaced), shown, @record)
     router.push("/builds/{build.id}")
   }
@@ -50,7 +53,9 @@ view RecordForm(build: Schedule, job: JobRow) {
     <label><input type="checkbox" checked={edit @is_finished}/> "The job is finished"</label>
     match @trial {
       _ if job.dates.recorded != @replaced => <p class="alert warning" role="status">
-        <span>"The record has changed since you opened this form. It now has {days_text(job.dates.recorded)}."</span>
+        <span>
+          "The record has changed since you opened this form. It now has {days_text(job.dates.recorded)}."
+        </span>
         <button class="small" on.click={@replaced = job.dates.recorded}>"Look again"</button>
       </p>
 
@@ -99,7 +104,7 @@ view DayPicker(today: Day, job: JobRow, edit picked: Days) {
             class.today={day == today}
             class.past={not is_in_reach}
             class.recorded={@picked.has(day)}
-            class.booked={job.dates.reserved.has(day) and not @picked.has(day)}
+            class.old={job.dates.reserved.has(day) and not @picked.has(day)}
             aria-label={named(day)}
             aria-pressed={@picked.has(day)}
             disabled={not is_in_reach}
@@ -113,7 +118,7 @@ view DayPicker(today: Day, job: JobRow, edit picked: Days) {
   </div>
   <div class="legend trade-{job.contractor.color}">
     <span><i class="mark recorded"></i>"Worked"</span>
-    <span><i class="mark booked"></i>"Reserved"</span>
+    <span><i class="mark old"></i>"Reserved"</span>
   </div>
 }
 
@@ -125,7 +130,7 @@ view Outcome(title: Str, effect: Effect, on.save: Seen<List<Day>>, on.cancel) {
     if effect.lost.is_empty() {
       <p>"{title} loses no reserved days."</p>
     } else {
-      <p class="alert warning">"{title} loses its reserved {listed(effect.lost)}."</p>
+      <p class="alert warning">"{title} loses its reservation for {listed(effect.lost)}."</p>
     }
     <p>{finish_text(effect.finish_was, effect.finish)}</p>
     if effect.moves.is_empty() {
@@ -150,5 +155,9 @@ fn days_text(dates: [Day]) -> Text {
 
 fn finish_text(was: Day?, now: Day?) -> Text {
   (before, after) = (was.map(named) else "unknown", now.map(named) else "unknown")
-  if was == now { "The finish stays {after}." } else { "The finish is {before}, and becomes {after}." }
+  if was == now {
+    "The finish stays {after}."
+  } else {
+    "The finish is {before}, and becomes {after}."
+  }
 }

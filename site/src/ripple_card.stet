@@ -1,4 +1,5 @@
-// What a delay or a record has done: the new finish, the biggest jump, and how late each moved job is.
+// What a delay or a record has done: the new finish, the biggest jump, and how late each moved job
+// is.
 import icons { Icon }
 import ../../share/days { Day, counted, listed, named }
 import ../../src/ripple { Shift }
@@ -33,8 +34,9 @@ pub view RippleCard(build: Schedule, spread: Ripple, children: view()) {
 fn heading_for(build: Schedule, spread: Ripple) -> Text {
   title = title_of(build, spread.job_id)
   if spread.cause is :delay(delay) { return delay.setback.sentence(title) }
-  match build.jobs.first_where(job => job.id == spread.job_id)?.dates.recorded {
-    some(days) if not days.is_empty() => "{title} was worked on {listed(days)}"
+  match build.jobs.first_where(job => job.id == spread.job_id) {
+    some(job) if not job.dates.recorded.is_empty() =>
+      "{title} was worked on {listed(job.dates.recorded)}"
     else => "{title} wasn't worked on as planned"
   }
 }

@@ -36,10 +36,7 @@ view ScheduleScreen(build_id: Text) at "/builds/{build_id}" in BuildFrame {
     if @build.ripple is some(spread) {
       <RippleCard build={@build} spread={spread}>
         if @build.is_mine {
-          <button
-            class="small ghost"
-            on.click={await Server.delays.dismiss(build_id, spread.id)}
-          >
+          <button class="small ghost" on.click={await Server.delays.dismiss(build_id, spread.id)}>
             "Dismiss"
           </button>
         }
