@@ -3,6 +3,7 @@
 // homeowners are shown has to keep the brief's promises.
 import calls { Edit, Seen }
 import server/scenarios { TestClient, wait }
+import ../share/days { Day }
 import ./account { joined, signed_in }
 import ./bookings { Proposal }
 import ./builds
@@ -11,8 +12,11 @@ import ./free_days
 import ./helpers { Project, booked_project, enlist, job_for }
 import ./jobs { JobDetails }
 import ./main { play }
-import ./model { Act, Few, Latest, Soon, Which, details_after, favor_days, offers_of, setback_of }
+import ./model {
+  Act, Few, Latest, Picks, Soon, Which, details_after, favor_days, offers_of, setback_of,
+}
 import ./plan { Link }
+import ./records { Record }
 import ./schedule { JobRow, Schedule }
 
 type Site = cottage | sauna
@@ -73,6 +77,43 @@ test "whatever happens after a delay, its card has just what it caused" (
   play(() => run(acts.map(((job, act)) => Step { site: :cottage, job, act, meddler: :bo })))
 }
 
+// These are the steps that a record has most to do with.
+type OnSite =
+  | record(Picks)
+  | accept
+  | release
+  | lose(Soon)
+  | overrun(Few)
+  | take_back
+  | resize(Few)
+  | mark_done
+  | reopen
+
+test "whatever happens on site, a record stays and counts" (
+  start: Which,
+  days: [(InCottage, Picks, InCottage, OnSite); 10],
+) with scenarios {
+  set_time_limit(5m)
+  var acts: List<(Which, Act)> = List.filled(start, (Which(0), Act.let_pass(2)))
+  for (recorded, picks, job, what) in days {
+    act: Act = match what {
+      :record(again) => :record(again)
+      :accept => :accept
+      :release => :release
+      :lose(offset) => :lose(offset)
+      :overrun(extra) => :overrun(extra)
+      :take_back => :take_back
+      :resize(length) => :resize(length)
+      :mark_done => :mark_done
+      :reopen => :reopen
+    }
+
+    acts.extend([(recorded, :record(picks)), (job, act), (0, :let_pass(1))])
+  }
+
+  play(() => run(acts.map(((job, act)) => Step { site: :cottage, job, act, meddler: :fay })))
+}
+
 fn run(steps: [Step]) {
   var projects = two_projects()
   var before = projects.map(project => project.schedule())
@@ -107,6 +148,7 @@ fn run(steps: [Step]) {
     if preview is some(:refused(_)) { expect not worked }
     for i in 0..2 {
       model.check_spread(after[i], latest[i])
+      model.check_worked_days(after[i])
       check_can_be_worked(after[i], after[1 - i])
       check_reservations(before[i], after[i], job.id, step.act)
     }
@@ -218,21 +260,32 @@ fn perform(client: TestClient, build: Schedule, job: JobRow, act: Act, title: St
     :offer(offset) | :withdraw(offset) =>
       client.send(Server.free_days.set(id, job.contractor.id, [today + offset], act is :offer(_)))
     :accept => {
-      proposal = Proposal { job_id: job.id, title: job.details.title, days: job.days }
+      proposal = Proposal { job_id: job.id, title: job.details.title, days: job.planned }
       client.send(Server.bookings.accept(id, Seen.of(proposal)))
     }
     :release => client.send(Server.bookings.release(id, seen))
     :start_late(_) | :lose(_) | :overrun(_) =>
       client.send(Server.delays.record(id, seen, setback_of(act, today) else never, "Rain"))
     :take_back => client.send(Server.delays.take_back(id, seen, job.delays.first()?.id else ""))
+    :record(picks) => {
+      record = Record { days: model.picked_days(job, picks, today), is_finished: picks.is_finished }
+      trial = client.send(Server.records.preview(id, job.id, record)) catch _ { :refused("") }
+      lost: List<Day> = if trial is :shown(effect) { effect.lost } else { [] }
+      client.send(
+        Server.records.save(id, job.id, Seen.of(job.dates.recorded), Seen.of(lost), record)
+      )
+      :shown(effect) = trial else panic("its preview was refused")
+      model.check_effect(build, client.send(Server.schedule.get(id)), job, effect)
+    }
     :mark_done => client.send(Server.bookings.mark_done(id, seen))
     :reopen => client.send(Server.bookings.reopen(id, job.id))
     :resize(_) | :follow(_) | :reassign(_) | :annotate => {
       details = details_after(build, job, act)
       shown = client.send(Server.jobs.released_by(id, job.id, details)) catch _ { [] }
       _ = client.send(Server.jobs.update(id, job.id, Seen.of(shown), Edit.of(job.details, details)))
-      kept = model.row(client.send(Server.schedule.get(id)), job.id).dates.reserved
-      expect shown == job.dates.reserved.filter(day => not kept.has(day))
+      now = model.row(client.send(Server.schedule.get(id)), job.id).dates
+      kept = now.reserved + now.recorded
+      expect shown == (job.dates.recorded + job.booking).filter(day => not kept.has(day))
     }
     :add(worker) => {
       links = [Link { job_id: job.id }]
@@ -247,15 +300,16 @@ fn perform(client: TestClient, build: Schedule, job: JobRow, act: Act, title: St
   }
 }
 
-// Each job follows what it waits for, and its contractor is free for it and for nothing else, here
-// or at the other build.
+// Apart from its recorded days, each job follows what it waits for, and its contractor is free for
+// it and for nothing else, here or at the other build.
 fn check_can_be_worked(build: Schedule, other: Schedule) {
   for job in build.jobs {
     offered = offers_of(build, job.contractor.name)
     others = build.jobs.filter(it => it.id != job.id and it.contractor.id == job.contractor.id)
-    for day in job.days {
+    for day in job.days.filter(it => not job.dates.recorded.has(it)) {
       expect offered.has(day) and (day >= build.today or job.dates.reserved.has(day))
-      expect others.all(it => not it.days.has(day) and not it.dates.reserved.has(day))
+      expect others.all(it => not it.planned.has(day) and not it.dates.reserved.has(day))
+      expect job.dates.reserved.has(day) or others.all(it => not it.dates.recorded.has(day))
       expect not model.is_reserved(other, job.contractor.name, day)
       for link in job.details.links {
         earlier = build.jobs.first_where(it => it.id == link.job_id) else never
@@ -265,7 +319,7 @@ fn check_can_be_worked(build: Schedule, other: Schedule) {
   }
 }
 
-// Only a step that's about a job's own booking changes what it has reserved.
+// Only a step that's about a job's own booking changes what it has reserved or recorded.
 fn check_reservations(before: Schedule, after: Schedule, job_id: Str, act: Act) {
   for was in before.jobs {
     now = after.jobs.first_where(it => it.id == was.id) else {
@@ -273,12 +327,16 @@ fn check_reservations(before: Schedule, after: Schedule, job_id: Str, act: Act) 
       continue
     }
 
+    if now.dates.recorded != was.dates.recorded {
+      expect was.id == job_id and act is :record(_) | :reassign(_)
+    }
+
     if now.dates.reserved == was.dates.reserved { continue }
     expect was.id == job_id
     if act is :accept {
-      expect now.dates.reserved == was.days
+      expect now.booking == was.planned
     } else {
-      expect act is :release | :mark_done | :resize(_) | :take_back | :reassign(_)
+      expect act is :release | :mark_done | :resize(_) | :take_back | :reassign(_) | :record(_)
       expect now.dates.reserved.all(day => was.dates.reserved.has(day))
     }
   }

@@ -3,14 +3,21 @@
 // builds.
 import ../share/days { Day }
 import ../share/setback { Setback }
-import ./jobs { JobDetails }
+import ./jobs { JobDates, JobDetails }
 import ./plan { Link }
+import ./records { Effect, Move }
 import ./ripple { Shift }
 import ./schedule { JobRow, Schedule }
 
 pub type Soon = Int where -2 <= it <= 12  // days from today
 pub type Few = Int where 1 <= it <= 3
 pub type Which = Int where 0 <= it <= 5
+
+pub type Lately = Int where -4 <= it <= 1  // days from today
+pub type UpToTwo = Int where 0 <= it <= 2
+
+// She keeps the first few of the days that her form starts with, and picks some of these others.
+pub data Picks { keeps: UpToTwo, others: [Lately; 2], adds: UpToTwo, is_finished: Bool }
 
 pub type Act =
   | accept
@@ -21,6 +28,7 @@ pub type Act =
   | lose(Soon)
   | overrun(Few)
   | take_back
+  | record(Picks)
   | mark_done
   | reopen
   | resize(Few)
@@ -42,6 +50,15 @@ pub fn setback_of(act: Act, today: Day) -> Setback? {
   }
 }
 
+pub fn picked_days(job: JobRow, picks: Picks, today: Day) -> List<Day> {
+  kept = job.worked[..min(picks.keeps, job.worked.size)]
+  wanted = Set.of(kept + picks.others[..picks.adds].map(offset => Day(today + offset)))
+  var picked = List<Day>()
+  for day in wanted { picked.push(day) }
+
+  picked.sorted()
+}
+
 pub fn details_after(build: Schedule, job: JobRow, act: Act) -> JobDetails {
   var details = copy job.details
   match act {
@@ -49,6 +66,8 @@ pub fn details_after(build: Schedule, job: JobRow, act: Act) -> JobDetails {
     :follow(other) => details.links = [Link { job_id: build.jobs[other % build.jobs.size].id }]
     :reassign(other) => details.contractor_id = build.crew[other % 3].id
     :annotate => details.note += "!"
+    :record(picks) =>
+      details.length += max(0, picked_days(job, picks, build.today).size - job.days_needed)
     else => {}
   }
 
@@ -78,6 +97,8 @@ fn is_or_follows(build: Schedule, id: Str, first_id: Str) -> Bool {
 pub fn is_allowed(build: Schedule, other: Schedule, job: JobRow, act: Act) -> Bool {
   (name, today, is_open) = (job.contractor.name, build.today, job.status is not :done)
   wanted = details_after(build, job, act)
+  unworked = job.days_needed - job.dates.recorded.size
+  can_finish = job.details.links.all(link => row(build, link.job_id).status is :done)
   match act {
     :offer(offset) => offset >= 0 and not is_reserved(other, name, today + offset)
     :withdraw(offset) => not is_reserved(build, name, today + offset)
@@ -85,16 +106,25 @@ pub fn is_allowed(build: Schedule, other: Schedule, job: JobRow, act: Act) -> Bo
     :release => not job.releasable.is_empty()
     :start_late(offset) => is_open and job.delays.size < 20 and offset >= 0
     :lose(_) | :overrun(_) => is_open and job.delays.size < 20
-    :take_back => is_open and not job.delays.is_empty()
-    :mark_done => job.status is :booked
-      and job.days[0] <= today
-      and job.details.links.all(link => row(build, link.job_id).status is :done)
+    :take_back => is_open and match job.delays.first()?.setback {
+      some(:overrun(extra)) => extra <= unworked
+      some(_) => true
+      none => false
+    }
+    :record(picks) => {
+      picked = picked_days(job, picks, today)
+      is_open
+        and picked.all(day => day <= today)
+        and (not picks.is_finished or (can_finish and not picked.is_empty()))
+    }
+    :mark_done => job.status is :booked and job.days[0] <= today and can_finish
     :reopen => is_open or not build.jobs.any(later => {
       later.status is :done and later.details.links.any(link => link.job_id == job.id)
     })
     :follow(_) => is_open and not is_or_follows(build, wanted.links[0].job_id, job.id)
     :reassign(_) => is_open and (wanted == job.details or job.releasable.is_empty())
-    :resize(_) | :annotate | :delete => is_open
+    :resize(length) => is_open and job.details.length - length <= unworked
+    :annotate | :delete => is_open
     :grant_favor => favor_days(build).all(day => not is_reserved(other, name, day))
     :add(_) | :dismiss | :let_pass(_) => true
   }
@@ -128,31 +158,61 @@ pub fn check_outcome(before: Schedule, after: Schedule, job: JobRow, act: Act) {
   now = row(after, job.id)
   expect now.details == details_after(before, job, act)
   expect now.dates.reserved == reserved_after(job, now, act, before.today)
-  expect (now.status is :done)
-    == (act is :mark_done or (job.status is :done and act is not :reopen))
+  expect now.dates.recorded == recorded_after(job, now, act, before.today)
+  is_finished = act is :mark_done or (act is :record(picks) and picks.is_finished)
+  expect (now.status is :done) == (is_finished or (job.status is :done and act is not :reopen))
+  if act is :record(_) and is_finished { expect now.days == now.dates.recorded }
   kept = job.delays[if act is :take_back { 1 } else { 0 }..].map(it => it.setback)
   added: List<Setback> = if setback_of(act, before.today) is some(setback) { [setback] } else { [] }
   expect now.delays.map(it => it.setback) == kept + added
 }
 
+fn recorded_after(was: JobRow, now: JobRow, act: Act, today: Day) -> List<Day> {
+  if act is :record(picks) { return picked_days(was, picks, today) }
+  if now.contractor.id == was.contractor.id { was.dates.recorded } else { [] }
+}
+
 fn reserved_after(was: JobRow, now: JobRow, act: Act, today: Day) -> List<Day> {
-  held = was.dates.reserved
-  if act is :accept { return was.days }
+  (held, recorded) = (was.dates.reserved, now.dates.recorded)
+  picked = held.filter(day => recorded.has(day))
+  if act is :accept { return picked + was.days.filter(day => not recorded.has(day)) }
   if act is :release { return held.filter(day => not was.releasable.has(day)) }
   if act is :mark_done { return held.filter(day => day <= today) }
   if now.contractor.id != was.contractor.id { return [] }
-  suits_it = now.status is not :waiting and held.all(day => {
-    day >= (now.ready else day) and now.delays.all(delay => match delay.setback {
-      :late_start(earliest) => day >= earliest
-      :lost_days(first, last) => day < first or day > last
-      :overrun(_) => true
-    })
-  })
+  if act is not :record(_) and now.days_needed >= was.days_needed { return held }
 
-  if suits_it and now.days_needed < min(was.days_needed, held.size) {
-    held[..now.days_needed]
-  } else {
-    held
+  rest = held.filter(day => not recorded.has(day) and (day >= today or act is not :record(_)))
+  left = if now.status is :done { 0 } else { now.days_needed - recorded.size }
+  suits_it = now.status is not :waiting and rest.all(day => suits(now, day))
+  picked + if left == 0 or (suits_it and left < rest.size) { rest[..left] } else { rest[..] }
+}
+
+fn suits(job: JobRow, day: Day) -> Bool {
+  day >= (job.ready else day) and job.delays.all(delay => match delay.setback {
+    :late_start(earliest) => day >= earliest
+    :lost_days(first, last) => day < first or day > last
+    :overrun(_) => true
+  })
+}
+
+// What she's shown before a record is saved has to be what it then does.
+pub fn check_effect(before: Schedule, after: Schedule, job: JobRow, effect: Effect) {
+  kept = row(after, job.id).dates.reserved
+  expect effect.lost == job.dates.reserved.filter(day => not kept.has(day))
+  expect effect.finish_was == before.finish and effect.finish == after.finish
+  expect effect.moves == before.jobs
+    .map(it => Move { job_id: it.id, title: it.details.title, was: it.days, now: row(after, it.id).days })
+    .filter(move => move.was != move.now)
+}
+
+pub fn check_worked_days(build: Schedule) {
+  for job in build.jobs {
+    JobDates { reserved, recorded, .. } = job.dates
+    passed = reserved.filter(day => day < build.today and suits(job, day) and not recorded.has(day))
+    expect job.worked == (recorded + passed).sorted()
+    if recorded.size == job.days_needed {
+      expect job.status is :booked | :done and job.days == recorded and job.booking.is_empty()
+    }
   }
 }
 
@@ -174,7 +234,7 @@ pub fn check_effect_elsewhere(before: Schedule, after: Schedule, job: JobRow, ac
   }
 
   check_offers(before, after, (name, day, was_offered) => {
-    was_offered and not (name == job.contractor.name and job.days.has(day))
+    was_offered and not (name == job.contractor.name and job.planned.has(day))
   })
 }
 
@@ -190,8 +250,9 @@ fn check_offers(before: Schedule, after: Schedule, should_be_offered: fn(Str, Da
 
 // ## The spread of a delay
 
-// The delay whose spread is being shown, and the build just before and after it was recorded.
-pub data Latest { job_id: Text, setback: Setback, was: Schedule, at_first: Schedule }
+// The delay whose spread is being shown, and the build just before and after it was recorded. It
+// has no setback if it's a record of days worked.
+pub data Latest { job_id: Text, setback: Setback?, was: Schedule, at_first: Schedule }
 
 pub fn latest_after(
   latest: Latest?,
@@ -204,6 +265,12 @@ pub fn latest_after(
     return Latest { job_id: job.id, setback, was: before, at_first: after }
   }
 
+  if act is :record(_) {
+    ended = job.days.last() else return latest
+    if row(after, job.id).days.last() is some(end) and end <= ended { return latest }
+    return Latest { job_id: job.id, setback: none, was: before, at_first: after }
+  }
+
   is_replanned = act is not :annotate and details_after(before, job, act) != job.details
   if is_replanned or act is :dismiss | :take_back | :add(_) | :delete { none } else { latest }
 }
@@ -212,8 +279,7 @@ pub fn check_spread(build: Schedule, latest: Latest?) {
   expect (build.ripple is none) == (latest is none)
   (some(spread), some(delay)) = (build.ripple, latest) else return
   expect spread.job_id == delay.job_id
-    and spread.cause is :delay(it)
-    and it.setback == delay.setback
+  expect delay.setback == if spread.cause is :delay(it) { some(it.setback) } else { none }
   expect spread.finish_was == delay.was.finish
   expect spread.finish == as_charged(build, delay).finish
   listed = build.jobs.filter(job => is_listed(build, job, delay))
@@ -241,7 +307,10 @@ fn is_listed(build: Schedule, job: JobRow, delay: Latest) -> Bool {
   was = row(delay.was, job.id).days
   if was.is_empty() or was == job.days { return false }
   row(delay.at_first, job.id).days != was or job.details.links.any(link => {
-    still_fits = clears_on(build, link) is some(first) and first <= was[0]
+    still_fits = was.all(day => {
+      job.dates.recorded.has(day) or (clears_on(build, link) is some(first) and first <= day)
+    })
+
     not still_fits and is_listed(build, row(build, link.job_id), delay)
   })
 }
@@ -265,17 +334,18 @@ fn as_charged(build: Schedule, delay: Latest) -> Schedule {
 fn shift_of(build: Schedule, job: JobRow, delay: Latest) -> Shift {
   was = row(delay.was, job.id).days
   arrived = if job.id == delay.job_id {
+    at_stake = was.filter(day => not job.dates.recorded.has(day))
     match delay.setback {
-      :late_start(earliest) => max(0, Int(earliest) - was[0])
-      :lost_days(first, last) =>
-        Int(last) + 1 - (was.first_where(day => first <= day <= last) else (last + 1))
-      :overrun(extra) => extra
+      some(:late_start(earliest)) => max(0, Int(earliest) - (at_stake.first() else earliest))
+      some(:lost_days(first, last)) =>
+        Int(last) + 1 - (at_stake.first_where(day => first <= day <= last) else (last + 1))
+      some(:overrun(extra)) => extra
+      none => max(0, Int(job.dates.recorded.last() else 0) - was[was.size - 1])
     }
+  } else if could_start(delay.was, row(delay.was, job.id)) is some(could) {
+    max(0, (could_start(build, job) else 0) - could)
   } else {
-    max(
-      0,
-      (could_start(build, job) else 0) - (could_start(delay.was, row(delay.was, job.id)) else 0),
-    )
+    0
   }
 
   slip = if job.days.last() is some(end) { Int(end) - was[was.size - 1] } else { 0 }

@@ -1,3 +1,4 @@
+import tasks
 import test_tabs { BrowserTab, css }
 import server/scenarios { kill, move_clock, start, wait }
 import ../share/days { in_march, march }
@@ -130,6 +131,32 @@ test "nothing is saved if the days that it would lose, or the record, have chang
     before = project.schedule()
     expect project.ann.send(recording) fails e and e.code == "changed_elsewhere"
     expect project.schedule() == before
+  })
+}
+
+test "when a record races an acceptance and another record, no day is lost unseen" {
+  play(() => {
+    project = booked_project()
+    project.delay("Framing", :late_start(march(10)))
+    wait(24h * 9)
+    project.mark_done("Slab")
+    (ann, fay) = (project.ann, project.fay.client)
+    racers = [
+      (ann, project.recording("Framing", [10], is_finished: true)),
+      (fay, project.accepting("Framing")),
+      (ann, project.recording("Framing", [7])),
+    ]
+
+    first = each(0..3)
+    worked = tasks.map_index(3, i => {
+      (client, call) = racers[(first + i) % 3]
+      client.post_call(call).status() == 200
+    })
+
+    // Each changes what the others were shown, so just one of them is saved.
+    expect worked.count(it => it) == 1
+    winner = (first + (worked.find(true) else never)) % 3
+    expect project.outline()[1] == ["done 10", "booked 10 11", "proposed 7 10"][winner]
   })
 }
 
