@@ -22,9 +22,10 @@ export mutation accept(
   seen: Seen<Proposal>,
 ) {
   var build = access.joined_build(db, user, build_id)
-  var job = access.open_job(build, seen.value.job_id)
+  job = access.open_job(build, seen.value.job_id)
   _ = access.own_place(user, build, job.contractor_id)
-  visit = visit_of(build.plan, job, build.today(tx.now))
+  today = build.today(tx.now)
+  visit = visit_of(build.plan, job, today)
   proposed = job.unrecorded(visit.days)
   if visit.status is :booked and proposed == seen.value.days { return }
   if visit.status is not :proposed { fail calls.invalid("Those dates are no longer proposed.") }
@@ -33,8 +34,7 @@ export mutation accept(
     message: "The proposal has changed since you saw it. Have another look before you accept.",
   )
 
-  job.reserved = visit.days.filter(day => proposed.has(day) or job.reserved.has(day))
-  build.plan.put_job(job)
+  build.plan.put_job(reserving.accepted(build.plan, job, visit, today))
   changes.save(user, edit db, edit tx, build, "accepted {listed(proposed)} for “{job.title}”")
   withdraw_elsewhere(user, edit db, edit tx, build, proposed)
 }

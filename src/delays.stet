@@ -7,12 +7,13 @@ import ./access
 import ./build { Build }
 import ./changes
 import ./forecast
+import ./forecast_spec { days_to_place }
 import ./jobs { JobDates, dates_of }
 import ./plan { Delay, Job, Note }
 import ./reserving
 import ./ripple { Baseline }
 import ./ripple_spec { has_moved }
-import ./rules_spec { ids_differ }
+import ./rules_spec { ids_differ, is_released, keeps_dates }
 import ./schedule { Schedule }
 import ./schedule_spec { shows }
 import ./state { State }
@@ -104,12 +105,26 @@ export mutation take_back(
   at = job.delays.find_where(it => it.id == delay_id)
     else fail calls.not_found("That delay has already been taken back.")
   seen.check_unchanged(dates_of(job))
+  spec saved = build
   var restored = copy job
   delay = restored.delays.remove(at)
   jobs.check_covers_record(restored)
   build.plan.put_job(restored)
   reserving.free_spare_days(edit build.plan, job, build.today(tx.now))
   build.last_delay = none
+  prove if ids_differ(saved.plan) and ids_differ(build.plan) {
+    every it in build.plan.jobs {
+      if it.id == job.id {
+        it.delays == restored.delays
+          and it.recorded == job.recorded
+          and days_to_place(it) >= 0
+          and (keeps_dates(job, it) or is_released(saved, build, job, it, saved.today(tx.now)))
+      } else {
+        saved.plan.jobs.has(it)
+      }
+    }
+  }
+
   changes.save(
     user,
     edit db,

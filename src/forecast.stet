@@ -99,12 +99,11 @@ fn place(plan: Plan, job: Job, earlier: [Visit], today: Day) -> Visit {
   claim takes_earliest(plan, job, earlier, today, result)
   claim has_dates_if_it_can(plan, job, earlier, today, result)
   claim if result.status is :proposed {
-    result.days
-      == (
-        job.recorded
-          + offers_for(plan, job)
-            .filter(day => could_take(plan, job, earlier, today, day))[..days_to_place(job)]
-      ).sorted()
+    taken = offers_for(plan, job)
+      .filter(day => could_take(plan, job, earlier, today, day))[..days_to_place(job)]
+    every day: Day {
+      result.days.has(day) == (job.recorded.has(day) or taken.has(day))
+    }
   }
 
   ready = ready_day(job, earlier)

@@ -46,4 +46,10 @@ proof fn places_agree(a: Plan, b: Plan, job: Job, twin: Job, earlier: [Visit], t
   )
   prove offers_for(a, job).count(day => could_take(a, job, earlier, today, day))
     == offers_for(b, twin).count(day => could_take(b, twin, earlier, today, day))
+
+  if place(a, job, earlier, today) returns one and place(b, twin, earlier, today) returns other {
+    prove one.status == other.status
+    prove every day: Day { one.days.has(day) == other.days.has(day) }
+    same_members_sorted(one.days, other.days, (x, y) => x < y)
+  }
 }

@@ -119,7 +119,9 @@ pub spec fn keeps_what_fits(job: Job, earlier: [Visit], visit: Visit) -> Bool {
     and if visit.status is :booked and days_to_place(job) <= 0 {
       visit.days == job.recorded
     } else if visit.status is :done | :booked {
-      visit.days == (job.recorded + booking_of(job)).sorted()
+      visit.days.size == job.recorded.size + booking_of(job).size and every day: Day {
+        visit.days.has(day) == (job.recorded.has(day) or job.reserved.has(day))
+      }
     } else {
       true
     }

@@ -175,7 +175,10 @@ fn recorded_after(was: JobRow, now: JobRow, act: Act, today: Day) -> List<Day> {
 fn reserved_after(was: JobRow, now: JobRow, act: Act, today: Day) -> List<Day> {
   (held, recorded) = (was.dates.reserved, now.dates.recorded)
   picked = held.filter(day => recorded.has(day))
-  if act is :accept { return picked + was.days.filter(day => not recorded.has(day)) }
+  if act is :accept {
+    return picked + was.days.filter(day => not recorded.has(day))
+  }
+
   if act is :release { return held.filter(day => not was.releasable.has(day)) }
   if act is :mark_done { return held.filter(day => day <= today) }
   if now.contractor.id != was.contractor.id { return [] }
@@ -200,9 +203,15 @@ pub fn check_effect(before: Schedule, after: Schedule, job: JobRow, effect: Effe
   kept = row(after, job.id).dates.reserved
   expect effect.lost == job.dates.reserved.filter(day => not kept.has(day))
   expect effect.finish_was == before.finish and effect.finish == after.finish
-  expect effect.moves == before.jobs
-    .map(it => Move { job_id: it.id, title: it.details.title, was: it.days, now: row(after, it.id).days })
-    .filter(move => move.was != move.now)
+  expect effect.moves
+    == before.jobs
+      .map(it => Move {
+        job_id: it.id,
+        title: it.details.title,
+        was: it.days,
+        now: row(after, it.id).days,
+      })
+      .filter(move => move.was != move.now)
 }
 
 pub fn check_worked_days(build: Schedule) {

@@ -122,10 +122,22 @@ pub fn Job.unrecorded(self, days: Days) -> Days { days.filter(day => not @record
 // The reserved days that aren't in its record. Only these have to fit, and only these can move.
 pub fn Job.booking(self) -> Days { @unrecorded(@reserved) }
 
-// These days, none of which is recorded, along with those that are.
+// These days, along with those that are recorded.
 pub fn Job.with_record(self, days: Days) -> Days {
+  proved require every day in days { not @recorded.has(day) }
+  claim never panics
   claim result.size == @recorded.size + days.size
   claim every day: Day { result.has(day) == (@recorded.has(day) or days.has(day)) }
 
+  proof are_few(@recorded, @recorded.size)
+  proof are_few(days, days.size)
   (@recorded + days).sorted()
+}
+
+// There are only so many dates, so two lists of them always fit in one.
+proof fn are_few(days: Days, count: Int) {
+  require 0 <= count <= days.size
+  claim count == 0 or days[count - 1] >= days[0] + count - 1
+
+  if count > 1 { are_few(days, count - 1) }
 }

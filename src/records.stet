@@ -7,11 +7,12 @@ import ./bookings
 import ./build { Build }
 import ./changes
 import ./forecast { finish, forecast }
+import ./forecast_spec { days_to_work }
 import ./news
 import ./plan { Job, WorkDays }
 import ./reserving
 import ./ripple { Baseline }
-import ./rules_spec { may_record }
+import ./rules_spec { is_recorded, may_record }
 import ./state { State }
 
 // What the homeowner says happened.
@@ -61,6 +62,21 @@ export mutation save(
   shown: Seen<List<Day>>,
   record: Record,
 ) {
+  // It saves just what she said, over the record that she saw, and frees just the days that she
+  // was shown. `may_record` says that it reserves none.
+  claim if succeeds {
+    (old db).saved_build(build_id)?.plan.job(job_id) is some(was)
+      and db.saved_build(build_id)?.plan.job(job_id) is some(now)
+      and was.recorded == replaced.value
+      and now.recorded == record.days
+      and now.is_done == record.is_finished
+      and every day: Day {
+        shown.value.has(day) == (was.reserved.has(day) and not now.reserved.has(day))
+      }
+  }
+
+  claim db.builds.differs_only_at(old db.builds, build_id)
+
   saved = access.own_build(db, user, build_id)
   was = access.open_job(saved, job_id)
   replaced.check_unchanged(
@@ -92,6 +108,12 @@ fn with_record(saved: Build, was: Job, record: Record, today: Day) -> Build {
     result.id == saved.id and may_record(saved, result, was.id, today)
   }
 
+  claim if succeeds {
+    result.plan.job(was.id) is some(job)
+      and job.recorded == record.days
+      and job.is_done == record.is_finished
+  }
+
   check_record(saved, was, record, today)
   var build = copy saved, job = copy was
   (job.recorded, job.is_done) = (record.days, record.is_finished)
@@ -101,12 +123,26 @@ fn with_record(saved: Build, was: Job, record: Record, today: Day) -> Build {
       else fail calls.invalid("A job can have up to 30 days of work.")
   }
 
+  prove days_to_work(job) == max(days_to_work(was), job.recorded.size)
+  prove identical(
+    job.reserved,
+    was.reserved.filter(day => job.recorded.has(day) or (day >= today and not job.is_done)),
+  )
   build.plan.put_job(job)
-  build.plan.put_job(reserving.without_spare_days(build.plan, job, today))
+  trimmed = reserving.without_spare_days(build.plan, job, today)
+  prove days_to_work(trimmed) == days_to_work(job)
+  prove is_recorded(was, trimmed, today)
+  build.plan.put_job(trimmed)
   build
 }
 
 fn check_record(build: Build, job: Job, record: Record, today: Day) {
+  claim if succeeds {
+    every day in record.days { day <= today or job.recorded.has(day) }
+  }
+
+  claim if succeeds and record.is_finished { record.days.size > 0 }
+
   // A day that already counts as worked can stay, however long ago it was.
   worked = reserving.worked_days(job, reserving.visit_of(build.plan, job, today), today)
   for day in record.days {

@@ -3,12 +3,12 @@ import ../share/days { Day, Days }
 import ./forecast { Visit, visit_for }
 import ./forecast_spec { booking_of, days_to_place, days_to_work, has_no_clash, was_worked }
 import ./plan { Job, Plan }
-import ./rules_spec { can_be_done, frees_spare_days, ids_differ }
+import ./rules_spec { can_be_done, frees_spare_days, ids_differ, reserves_proposal }
 
 pub fn visit_of(plan: Plan, job: Job, today: Day) -> Visit {
   claim result.job_id == job.id and forecast.forecast(plan, today).has(result)
   claim if ids_differ(plan) and plan.jobs.has(job) and result.status is :proposed {
-    every other in plan.jobs {
+    every day in job.recorded { result.days.has(day) } and every other in plan.jobs {
       if other.id != job.id and other.contractor_id == job.contractor_id {
         every day in result.days { job.recorded.has(day) or not other.reserved.has(day) }
       }
@@ -17,6 +17,24 @@ pub fn visit_of(plan: Plan, job: Job, today: Day) -> Visit {
 
   visits = forecast.forecast(plan, today)
   visit_for(visits, job.id) else panic("each job has a visit")
+}
+
+// The job once its proposal is accepted. That reserves none of its recorded days, and frees none.
+pub fn accepted(plan: Plan, job: Job, visit: Visit, today: Day) -> Job {
+  proved require plan.jobs.has(job) and identical(visit, visit_of(plan, job, today))
+  proved require visit.status is :proposed
+  claim identical(result, Job { ..job, reserved: result.reserved })
+  claim if ids_differ(plan) { reserves_proposal(plan, job, result, today) }
+  claim if ids_differ(plan) and has_no_clash(plan) {
+    every other in plan.jobs {
+      if other.id != job.id and other.contractor_id == job.contractor_id {
+        every day in result.reserved { not other.reserved.has(day) }
+      }
+    }
+  }
+
+  reserved = visit.days.filter(day => job.reserved.has(day) or not job.recorded.has(day))
+  Job { ..job, reserved }
 }
 
 // The recorded days, and the reserved ones that have passed and weren't lost to a delay.
@@ -57,7 +75,7 @@ pub fn free_spare_days(edit plan: Plan, was: Job, today: Day) {
 // suit it or if it needs none.
 pub fn without_spare_days(plan: Plan, job: Job, today: Day) -> Job {
   claim identical(result, Job { ..job, reserved: result.reserved })
-  claim identical(result, job) or frees_spare_days(job, result)
+  claim identical(result, job) or frees_spare_days(job.reserved, result)
   claim if days_to_place(job) == 0 { booking_of(result).size == 0 }
 
   (booking, left) = (job.booking(), job.days_left())
@@ -75,6 +93,6 @@ pub spec fn is_same_or_trimmed(was: Job, job: Job, now: Job) -> Bool {
   identical(now, job)
     or (job.id == was.id
       and days_to_work(job) < days_to_work(was)
-      and frees_spare_days(job, now)
+      and frees_spare_days(job.reserved, now)
       and identical(now, Job { ..job, reserved: now.reserved }))
 }

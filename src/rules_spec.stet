@@ -141,19 +141,23 @@ pub spec fn keeps_dates(old_job: Job, job: Job) -> Bool {
   job.contractor_id == old_job.contractor_id and job.reserved == old_job.reserved
 }
 
-// The job's own contractor has reserved just the days that were proposed. A recorded day is
-// reserved if it was before.
+// The job's own contractor has reserved just the days that were proposed.
 pub spec fn is_accepted(was: Plan, old_job: Job, job: Job, user_id: Str, today: Day) -> Bool {
   job.contractor_id == old_job.contractor_id
     and any it in was.crew {
       it.id == job.contractor_id and it.standing == :joined(user_id)
     }
-    and any visit in forecast(was, today) {
-      visit.job_id == job.id and visit.status is :proposed and every day: Day {
-        job.reserved.has(day)
-          == if old_job.recorded.has(day) { old_job.reserved.has(day) } else { visit.days.has(day) }
-      }
+    and reserves_proposal(was, old_job, job, today)
+}
+
+// A recorded day isn't proposed, so it's reserved just if it was before.
+pub spec fn reserves_proposal(was: Plan, old_job: Job, job: Job, today: Day) -> Bool {
+  any visit in forecast(was, today) {
+    visit.job_id == job.id and visit.status is :proposed and every day: Day {
+      job.reserved.has(day)
+        == if old_job.recorded.has(day) { old_job.reserved.has(day) } else { visit.days.has(day) }
     }
+  }
 }
 
 // She gives the job away once it has no days to come, marks it as done, shortens it, or presses
@@ -167,7 +171,7 @@ pub spec fn is_released(was: Build, now: Build, old_job: Job, job: Job, today: D
         == (old_job.reserved.has(day) and (day <= today or old_job.recorded.has(day)))
     }
   } else if days_to_work(job) < days_to_work(old_job) {
-    frees_spare_days(old_job, job)
+    frees_spare_days(old_job.reserved, job)
   } else {
     job == Job { ..old_job, reserved: job.reserved }
       and every other in was.plan.jobs { other.id == job.id or now.plan.jobs.has(other) }
@@ -180,13 +184,13 @@ pub spec fn is_released(was: Build, now: Build, old_job: Job, job: Job, today: D
   }
 }
 
-// Of the old job's booking, the job keeps just the first days that it needs. Its recorded days stay
-// reserved if they were.
-pub spec fn frees_spare_days(old_job: Job, job: Job) -> Bool {
-  0 <= days_to_place(job) <= booking_of(old_job).size and every day: Day {
+// Of the days that it held, the job keeps those that are recorded, and just the first of the others
+// that it needs.
+pub spec fn frees_spare_days(held: [Day], job: Job) -> Bool {
+  others = held.filter(day => not job.recorded.has(day))
+  0 <= days_to_place(job) <= others.size and every day: Day {
     job.reserved.has(day)
-      == (old_job.reserved.has(day)
-        and (job.recorded.has(day) or booking_of(old_job)[..days_to_place(job)].has(day)))
+      == (held.has(day) and (job.recorded.has(day) or others[..days_to_place(job)].has(day)))
   }
 }
 
@@ -230,8 +234,7 @@ pub spec fn may_record(was: Build, now: Build, job_id: Str, today: Day) -> Bool 
 // The job reserves nothing new, and keeps the reserved days that are picked. It loses the others if
 // they've passed or it's finished, and otherwise only if they're spare.
 pub spec fn is_recorded(old_job: Job, job: Job, today: Day) -> Bool {
-  coming = old_job.reserved.filter(day => day >= today and not job.recorded.has(day))
-  left = days_to_place(job)
+  kept = old_job.reserved.filter(day => job.recorded.has(day) or (day >= today and not job.is_done))
   not old_job.is_done
     and job == Job {
       ..old_job,
@@ -247,9 +250,6 @@ pub spec fn is_recorded(old_job: Job, job: Job, today: Day) -> Bool {
       if job.recorded.has(day) { job.reserved.has(day) }
     }
     and (if job.is_done { job.recorded.size > 0 })
-    and if job.is_done or left == 0 {
-      booking_of(job).size == 0
-    } else {
-      booking_of(job) == coming or (left < coming.size and booking_of(job) == coming[..left])
-    }
+    and (if job.is_done or days_to_place(job) == 0 { booking_of(job).size == 0 })
+    and (job.reserved == kept or frees_spare_days(kept, job))
 }

@@ -133,6 +133,12 @@ fn ripple_since(
   }
 
   charged = ripple.charged_visits(baseline, build.plan, visits)
+  prove if baseline.moved.is_empty()
+      and are_visits_of(build.plan, baseline.visits)
+      and ids_differ(build.plan) {
+    every i, visit in charged { visit == baseline.visits[i] }
+  }
+
   shifts = ripple.shifts_since(baseline, build.plan, charged)
   biggest_jump = ripple.biggest_jump(shifts)
   Ripple {
