@@ -1,7 +1,7 @@
 """Books 60 jobs on a year of one contractor's days, shortens the last and delays the first.
 
-Each job waits for every one before it. It then restarts the server, and prints how long the slowest
-call of each kind took.
+Each job waits for every one before it. It then restarts the server, records 30 days of work on
+each job, and prints how long the slowest call of each kind took.
 """
 import datetime, http.cookiejar, json, os, socket, subprocess, sys, tempfile, time
 import urllib.request, uuid
@@ -77,6 +77,19 @@ def delay_and_release(build_id, first_day):
         call("bookings/release", build_id=build_id, seen=job["dates"])
 
 
+def record_everything(build_id, first_day):
+    """Each job is worked on the same 30 days, which go back almost a year."""
+    days = list(range(first_day - 360, first_day - 2, 12))
+    for number, job in enumerate(call("schedule/get", build_id=build_id)["jobs"]):
+        asked = {"build_id": build_id, "job_id": job["id"]}
+        asked["record"] = {"days": days, "is_finished": number < JOBS // 2}
+        effect = call("records/preview", **asked)["shown"]
+        call("records/save", **asked, replaced=[], shown=effect["lost"])
+    build = call("schedule/get", build_id=build_id)
+    assert [job["days"] for job in build["jobs"]] == [days] * JOBS
+    assert build["finish"] == effect["finish"] == days[-1], build["finish"]
+
+
 with tempfile.TemporaryDirectory() as folder:
     today = datetime.datetime.now(datetime.timezone.utc).date()
     first_day = (today - datetime.date(1970, 1, 1)).days + 2
@@ -91,6 +104,7 @@ with tempfile.TemporaryDirectory() as folder:
         server.wait()
         server = start_server(f"{folder}/data")
         build = call("schedule/get", build_id=build_id)
+        record_everything(build_id, first_day)
     finally:
         server.kill()
         server.wait()
