@@ -2,7 +2,7 @@
 
 A calendar for a small building project that shows how one delay spreads through contractors' scattered free days.
 
-A homeowner invites her contractors and lists the jobs, with what has to come first and any waits. Each contractor taps the days that they're free, and accepts their own dates. When she records a delay, the app proposes new dates for the jobs that no longer fit, shows the new finish, and points out the visit that makes the biggest jump, along with the day to ask that contractor for. If a proposed day passes unaccepted, she and the contractors that it affects are mailed. NOTES.md has the rules.
+A homeowner invites her contractors and lists the jobs, with what has to come first and any waits. Each contractor taps the days that they're free, and accepts their own dates. When she records a delay, the app proposes new dates for the jobs that no longer fit, shows the new finish, and points out the visit that makes the biggest jump, along with the day to ask that contractor for. If a proposed day passes unaccepted, she and the contractors that it affects are mailed. If the work didn't go as booked, she records the days that were really worked, and the rest of the build follows from those. NOTES.md has the rules.
 
     stet run --watch    # serves it at http://127.0.0.1:8081, with no settings needed
     stet test           # add --scripts to try the built server too
@@ -16,29 +16,32 @@ The proofs are about the server, for calls that return. They take Stet's word fo
 
 ### Every save
 
-This holds for every mutation, and for any that's added later, since code outside state.stet can only write a build through `State.put_build` and `State.remove_build` (src/rules_spec.stet).
+This holds for every mutation, and for any that's added later, since code outside state.stet can only write a build through `State.put_build`, `State.put_record` and `State.remove_build` (src/rules_spec.stet).
 
-- Old dates stay reserved until the job's own contractor accepts just what was proposed, or the homeowner releases them. She can only do that by Release, which keeps the days that were worked, or by shortening the job, marking it done, deleting it or its build, or giving it away once it has no days to come. A job that's done keeps its days until it's reopened or its build is deleted.
+- Old dates stay reserved until the job's own contractor accepts just what was proposed, or the homeowner releases them. She can only do that by Release, which keeps the days that were worked, or by recording its days worked, shortening it, marking it done, deleting it or its build, or giving it away once it has no unrecorded days to come. A job that's done keeps its days until it's reopened or its build is deleted.
 - Recording a delay changes no job's reserved days, and deletes no job.
+- A job's recorded days only change when the homeowner records that job again, or gives it away or deletes it. No other save makes a job shorter than its record.
+- A record changes one job that isn't done, and has no new day after today. It reserves nothing, keeps the reserved days that are picked, and drops the other past ones. It frees those to come only if they're spare, and frees them all if the job is finished or needs no more. The job grows just enough to hold it.
 - Only the homeowner changes the plan or deletes the build. Only a contractor changes their free days. Nobody is signed up to a crew by someone else, or takes a place that isn't open.
 - No save makes a job wait for itself, leaves one without a contractor, or reserves one contractor's day for two of the build's jobs.
 
 These take for granted that no two jobs or contractors have the same id, which is checked on every save. They leave out a sample's first plan, which starts out booked. A server that refused everything would keep them too, so that a valid step works is only tested.
 
-### Edits and new days
+### Edits, records and new days
 
-- Editing a job releases none of its days but those that the call says she agreed to (src/jobs.stet). That the form shows her those days first is only tested.
+- Saving a record saves just the days and the answer that were sent, over the record that the call says she saw. The job loses just the reserved days that the call says she was shown, and no other build changes (src/records.stet). That the form shows her those, its moves and finishes, and that a finished job has those before it done, are only tested.
+- Editing a job drops none of its reserved or recorded days but those that the call says she agreed to (src/jobs.stet). That the form shows her those days first is only tested.
 - The step that writes the mail about a new day changes no build, and so nobody's reserved days (src/overnight.stet). When it runs, who is mailed and what they're told are only tested.
 
 ### The forecast
 
 For every plan that can be saved, and every date (src/forecast_spec.stet):
 
-- A booking is kept if it still fits, and only then. A booked or proposed job has just as many days as it needs.
+- A booking is kept if it still fits, and only then. A booked or proposed job has just as many days as it needs, counting all of its recorded ones, which needn't fit. One that needs no more stands on its record.
 - A job is ready on the first day after everything it depends on, waits included, that its own earliest start allows.
-- A moved job gets its contractor's earliest free days from then on, as many as its length and its overruns need. It's never given a day that a delay rules out, that wasn't offered, that another job has reserved, or that has passed, unless that was already its own.
+- A moved job gets its contractor's earliest free days from then on, as many as its length and its overruns need on top of its record. It's never proposed a day that a delay rules out, that wasn't offered or that another job has reserved. Nor is it proposed one that has passed or is recorded for that contractor, unless that was already its own.
 - A job is only waiting if one before it has no dates. It's only short of days if it isn't waiting and its contractor has too few.
-- Within a build, nobody is expected at two jobs on one day.
+- Within a build, nobody is expected at two jobs on one day, unless it's recorded for one of them.
 - The finish is the last day of any job, and is only unknown while there's a job with no dates, or no job.
 - When the jobs are put in order, none is lost, and each follows those that it waits for. That an order is found whenever there is one is only tested.
 - Deleting a job keeps the rest in order. Those that waited for it wait for what it did, and none of their other waits gets shorter.
@@ -48,7 +51,8 @@ For every plan that can be saved, and every date (src/forecast_spec.stet):
 For every plan that can be saved (src/ripple_spec.stet):
 
 - Recording a delay adds it to that job, and keeps the forecast from just before, along with which jobs it moved. When that's dropped again is only tested.
-- A job is listed just if it's off the dates that it had then, and either recording the delay moved it, or those dates no longer fit after a listed job. Each shows how much later it ends, and the delay that reached it. For a job that's waiting, that last figure is only tested.
+- A record's card is worked out as a delay's is, and the delay that reached its job is how far its last recorded day is past its old end. Which records get a card is only tested.
+- A job is listed just if it's off the dates that it had then, and either recording the delay moved it, or those of them that aren't recorded no longer fit after a listed job. Each shows how much later it ends, and the delay that reached it.
 - The finish that's charged to the delay has each listed job where it is now, and every other where it was.
 - A delay that moved nothing lists no job, has no biggest jump, and is charged with the finish from before it. That last takes for granted that no job has been added, deleted or reordered since. That those take the card down is only tested.
 - A job holds up the charged finish just if it ends last, or is what such a job waits longest for, and so on back. That trail stops at a job which ends no later than it did.
@@ -59,7 +63,7 @@ For every plan that can be saved (src/ripple_spec.stet):
 
 See src/schedule_spec.stet and src/previewing.stet.
 
-- The homeowner and the contractors who have joined get the schedule, and nobody else does. It has the forecast's status, days and first possible day for each job, its reserved days and those that a release would free, the finish, and the spread of the latest delay. The cards on the first screen, the history and the mail work out their own figures, and are only tested.
+- The homeowner and the contractors who have joined get the schedule, and nobody else does. It has the forecast's status, days and first possible day for each job, its reserved, recorded and worked days, those that a release would free, the finish, and the spread of the latest delay. The cards on the first screen, the history and the mail work out their own figures, and are only tested.
 - If a delay can be recorded, its preview isn't refused, and has the same statuses, dates and finish as recording it at that moment gives. That it has the same jumps and day to ask for is only tested.
 - In a contractor's schedule, the crew list has nobody else's address, phone number or list of free days, and there's no day to ask for. That no other reply or refusal gives those away is only tested.
 - A saved build can only be opened for its homeowner, a contractor who has joined, or an address that's invited, and its history only for the homeowner. That the address is the caller's, and how little an invitation shows, is only tested.
@@ -77,19 +81,20 @@ See src/schedule_spec.stet and src/previewing.stet.
 
 Everything else: the screens, including their warnings of what will be released, the mail, the history, the limits, most refusals, and what happens with stale screens, races, lost replies and crashes.
 
-- src/changes.tests plays random runs of steps on two builds that share a crew, and has the wrong person try them too. src/model.tests says whether each step works, what it changes, and how each delay spreads. This is what tests that a day booked at one build stops being proposed at another. The runs don't change the crew.
-- src/access.tests plays scenes with and without a secret, and compares what outsiders are sent by each query and each write. The secrets are a contractor's spare days and phone number, a build's jobs and delays, and a member's address. It tries only some of a preview's arguments, and doesn't compare timing or mail.
+- src/changes.tests plays random runs of steps on two builds that share a crew, and has the wrong person try them too. src/model.tests says whether each step works, what it changes, and how each delay or record spreads. This is what tests that a day booked at one build stops being proposed at another. The runs don't change the crew.
+- src/access.tests plays scenes with and without a secret, and compares what outsiders are sent by each query and each write. The secrets are a contractor's spare days and phone number, a build's jobs and delays, a member's address, and a contractor's booking at another build on a day that's recorded here. It tries only some of a preview's arguments, and doesn't compare timing or mail.
+- src/records.tests has worked examples of recording days, including the form, stale forms and a race. Their mail is in src/letters.tests.
 - src/overnight.tests draws runs of nights, with restarts, downtime and saves just after midnight, and compares the mail with what changed.
 - src/ripple.tests checks that the biggest jump has days to ask for whenever up to three weekdays in a row would help. It only draws chains, of jobs that take one to three days.
 - test/largest.sh runs the largest build through the built server.
 
 ## Where things are
 
-- src/ is the server. Start with plan.stet, forecast.stet and ripple.stet. What's saved is in state.stet, what a change may do is in rules.stet and consent.stet, and who may see what is in access.stet. The mail is in letters.stet and overnight.stet. The files that end in _spec say what's proved, and never run.
+- src/ is the server. Start with plan.stet, forecast.stet and ripple.stet. What's saved is in state.stet, what a change may do is in rules.stet and consent.stet, and who may see what is in access.stet. Recording days worked is in records.stet. The mail is in letters.stet and overnight.stet. The files that end in _spec say what's proved, and never run.
 - site/ is the page, which starts in site/src/app.stet. share/ has what both sides use.
 - Anyone can join. A site's staff can invite and disable accounts, and admins give roles and can demote or disable each other. Neither can see into a build.
 
-The page uses Stet's look, data table, dialogs, toasts, tooltips, comboboxes, icons, avatar and relative time. It leaves out widgets/tabs, since a build's sections are links with addresses of their own. The timeline and the calendars are drawn by hand, since they're grids of days and not rows to sort.
+The page uses Stet's look, data table, dialogs, toasts, tooltips, comboboxes, icons, avatar and relative time. It leaves out widgets/tabs, since a build's sections are links with addresses of their own. The timeline and the calendars, including the one for picking days worked, are drawn by hand, since they're grids of days and not rows to sort.
 
 ## Putting it online
 Stet's pages are experimental. Run `stet accept` after any change to the saved types, and take a backup before you deploy one, since the release before it can't read the new data.
