@@ -99,5 +99,5 @@ fn is_recorded(was: Build, now: Build, old_job: Job, job: Job, today: Day) -> Bo
     and not (is_done and recorded.is_empty())
     and job.days_needed() == max(old_job.days_needed(), recorded.size)
     and recorded.all(day => day <= today or old_job.recorded.has(day))
-    and (reserved == kept or reserved == first_needed(job, kept))
+    and ((reserved == kept and job.days_left() > 0) or reserved == first_needed(job, kept))
 }

@@ -148,7 +148,7 @@ test "a record reserves nothing, and only loses the days that it should" {
   expect may_record_as([6, 7], false, []) and may_record_as([7], true, [])
   expect not may_record_as([7], false, []) and not may_record_as([7, 8], false, [])
   expect not may_record_as([], true, []) and not may_record_as([8], false, [8, 10])
-  expect not may_record_as([7, 10], false, [])
+  expect not may_record_as([7, 10], false, []) and not may_record_as([6, 7], false, [9])
 }
 
 // Whether the user may make this edit on March 9, once these days are recorded for the framing.
