@@ -13,7 +13,9 @@ import ./plan { Delay, Job, Note }
 import ./reserving
 import ./ripple { Baseline }
 import ./ripple_spec { has_moved }
-import ./rules_spec { ids_differ, is_released, keeps_dates }
+import ./rules_spec {
+  dates_stay_reserved, has_no_new_delay, ids_differ, is_released, keeps_dates, records_stay,
+}
 import ./schedule { Schedule }
 import ./schedule_spec { shows }
 import ./state { State }
@@ -123,6 +125,12 @@ export mutation take_back(
         saved.plan.jobs.has(it)
       }
     }
+  }
+
+  prove if ids_differ(saved.plan) and ids_differ(build.plan) {
+    has_no_new_delay(saved.plan, build.plan)
+      and records_stay(saved.plan, build.plan)
+      and dates_stay_reserved(saved, build, user.id, tx.now)
   }
 
   changes.save(

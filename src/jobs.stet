@@ -6,6 +6,7 @@ import ../share/days { Day, counted, date_of, horizon, listed }
 import ./access
 import ./build { Build }
 import ./changes
+import ./forecast_spec { days_to_place }
 import ./ordering
 import ./plan { Job, Label, Link, Note, WorkDays }
 import ./reserving
@@ -199,6 +200,8 @@ fn check_details(build: Build, job: Job, details: JobDetails, today: Day) {
 }
 
 pub fn check_covers_record(job: Job) {
+  claim succeeds == (days_to_place(job) >= 0)
+
   if job.days_left() >= 0 { return }
   fail calls.invalid(
     "“{job.title}” has {counted(job.recorded.size)} recorded as worked, so it can't be shorter than that."

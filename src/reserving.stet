@@ -93,6 +93,7 @@ pub spec fn is_same_or_trimmed(was: Job, job: Job, now: Job) -> Bool {
   identical(now, job)
     or (job.id == was.id
       and days_to_work(job) < days_to_work(was)
+      and days_to_work(now) == days_to_work(job)
       and frees_spare_days(job.reserved, now)
       and identical(now, Job { ..job, reserved: now.reserved }))
 }
