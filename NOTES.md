@@ -4,9 +4,7 @@
 
 Each has the answer that the app goes by today.
 
-- **Does the limit of 30 on a record count overruns?** No. It's on the job's own days of work, as in its form, so a job with overruns can have a longer record. The alternative would leave a job that needs 35 days unable to record them.
-- **Is a record mailed if it has only accepted days, but leaves out one that counted as worked?** Yes, since taking a day away does more than confirm. The alternative is to mail only a record that has a day they didn't accept.
-- **If a day is recorded for one job and reserved for another of that contractor's, does the other keep it?** Yes, in its booking and in any move, since a recorded day may be shared. The alternative is to propose another day for it.
+- **May a contractor be shown a day and a finish that rest on another contractor's unused free days?** No, since they may not see those. The finish would often be one of those very days, as when Drywall has been released and the carpenter is still free on the 19th. The homeowner then has her line, and the contractor has no line, button or sentence in their letter, so she still has to phone. That can be common, whenever the later jobs couldn't go back to dates that they hold. The alternatives are to allow it as an exception to that rule, or to show the day and only say "sooner", which still tells them that someone has a free day in between.
 
 ## Rules that must always hold
 
@@ -32,6 +30,11 @@ Dates:
 - Neither a lapse nor a letter changes anyone's reserved days.
 - A delay that moved nothing is never shown as costing anything.
 
+The day that would help:
+
+- Showing the days offers, books and releases nothing. Only that contractor can offer them.
+- A contractor is only asked for weekdays, from today on, that they haven't offered.
+
 Days worked:
 
 - A recorded day stays until the homeowner changes the record, gives the job away or deletes it. No delay, release, acceptance or new day alters it.
@@ -53,11 +56,11 @@ Days worked:
 - A recorded day counts as worked. So does a booked day that has passed, unless a delay rules it out. While a job is waiting for one that has no dates, only its own delays do.
 - The homeowner can record the days worked on any job that isn't done, from 365 days ago through today, and say whether it's finished. The form starts with the days that count as worked, which can stay however old they are. Saving replaces any earlier record.
 - The form first shows the jobs that would move, the old and new finish, and the reserved days that the job would lose. If those days or the record change before she saves, nothing is saved.
-- A recorded day needn't have been offered, and may break a wait or a delay, or be shared with another job. It's no longer free for that contractor's other jobs in the build.
+- A recorded day needn't have been offered, and may break a wait or a delay, or be shared with another job. It's no longer free for that contractor's other jobs in the build, but one that has it reserved keeps it, in its booking and in any move.
 - A reserved day that she records stays reserved. One before today that she leaves out is dropped.
 - A finished record needs at least one day, and the jobs before it done. The job is then done on just those days, and its other reserved days are released. Reopening it keeps the record, and so does Mark as done.
 - An unfinished job counts its recorded days toward those that it needs, and only the rest are proposed, accepted or released. Its spare days are freed as when it's shortened. If it needs no more, they're all freed, and it stands on its record whatever happens before it.
-- A record of more days than a job needs raises its days of work to match, up to 30. They don't fall again if the record does. A job can't be shortened below its record, by an edit or by taking back an overrun.
+- A record of more days than a job needs raises its days of work to match, up to 30. That limit doesn't count overruns, so a job with some can have a longer record. Its days of work don't fall again if the record does. A job can't be shortened below its record, by an edit or by taking back an overrun.
 - Later jobs wait from a job's last day, recorded or planned. One that's partly recorded has no dates while the rest of it has none.
 - A delay is a late start, some lost days or extra days of work. A late start can't be in the past, but lost days can.
 - Taking a delay back, or an earlier day being offered, never pulls a booking forward. To do that, the homeowner releases it.
@@ -75,15 +78,19 @@ Days worked:
 - Only a listed job can be the biggest jump, or be marked on the timeline as moved by the delay.
 - The finish that's charged to a delay has every unlisted job on its dates from before. If the build's real finish differs, the card gives that too, and puts it down to other changes.
 - A visit's jump is how much the delay grows there: the days by which it now ends later, less the days of delay that reached it. For the biggest jump, visits that hold up the charged finish come before those that don't, and a tie goes to the job that's higher in the list. A visit doesn't hold it up if a later booking absorbs its delay.
-- The day that the app suggests asking for is a weekday, and is only shown to the homeowner, and only if it would bring the real finish forward. It's for that contractor's earlier jobs too, if the one that jumps can't move without them, and failing that for their later ones. It may be one that they've withdrawn or are booked for at another build, since leaving that out would tell her of their other work.
+- The day that the app suggests asking for is a weekday, and is only shown if it would bring the real finish forward. It's for that contractor's earlier jobs too, if the one that jumps can't move without them, and failing that for their later ones. It may be one that they've withdrawn or are booked for at another build, since leaving that out would tell her of their other work.
 - Only the earliest weekdays that would suit are tried for that. Where jobs that don't wait for each other compete for a contractor's days, a later day can help when the earliest doesn't, and then none is shown.
+- The contractor whose visit is the biggest jump gets the same days and finish as the homeowner, on their card and on My days, for as long as she does. The exception is when those would come out differently without the other contractors' unused free days, and then they get none. No other contractor gets them.
+- "Offer this day" or "Offer these days" offers just the days that were shown, all or none, as tapping them would. So it's refused if one has passed or is booked at another build. The homeowner has the button where the job is her own, and a delay's preview never has it.
+- When a delay or a record gets a card, that contractor's letter about it ends with the same sentence. It never causes a letter, and no other letter has it.
+- "Did these get finished?" has a third answer, for work that was done on other days. It opens that job's "Record days worked", and saves nothing by itself.
 - A job can be marked as done once it has begun, any days that it still needs are booked, and the jobs before it are done. It's then fixed until it's reopened, which goes in the reverse order. It can't be reopened once its contractor has left, even if they join again.
 - A job's dates have to be released before it's given to another contractor, who starts it afresh, with no record.
 - Deleting a job makes those that waited for it wait for what it did.
 - A contractor can only leave or be removed when they have no job left to do, even one that they never accepted. Only the homeowner can free their reserved days, even if she has stopped using the site. Their name stays on those that they did.
 - A homeowner who invites her own address joins her crew at once.
 - A contractor is mailed when someone else's change proposes dates to them, leaves them short of days, puts a booking in doubt, restores one or releases one. No mail goes when another contractor only nudges a proposal that's already open.
-- A contractor is mailed the record of their job, unless it only confirms days that they accepted. That goes in the same letter as any releases and moves. The history notes each record.
+- A contractor is mailed the record of their job, unless it only confirms days that they accepted. One that leaves out a day that counted as worked does more than confirm. It goes in the same letter as any releases and moves. The history notes each record.
 - When a new day changes any job's dates or status, mail goes within the hour. Each contractor gets what they would if the homeowner had moved their jobs. She's told which proposals lapsed, which bookings that unseated, and the old and new finish.
 - Each person gets one such letter for a build, even after days of downtime, or if they're both homeowner and contractor. These letters count toward no limit.
 - If a new time zone changes what day it is, that's mailed as the homeowner's own change.
