@@ -57,6 +57,11 @@ pub fn jobs_of(user: User, build: Build) -> List<Job> {
   build.plan.jobs.filter(job => build.plan.contractor(job.contractor_id)?.is_user(user.id) == true)
 }
 
+pub fn is_own_job(user: User, build: Build, job_id: Str) -> Bool {
+  build.plan.job(job_id) is some(found)
+    and build.plan.contractor(found.contractor_id)?.is_user(user.id) == true
+}
+
 // Whether the user may see how to reach this contractor, and when they're free.
 pub fn may_see_details(user: User, build: Build, contractor: Contractor) -> Bool {
   is_homeowner(user, build) or is_contractor(user, contractor)

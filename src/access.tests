@@ -49,6 +49,27 @@ test "the other contractors can't tell which spare days one has, or his number" 
   })
 }
 
+test "the day that a contractor is asked for doesn't tell them of another's spare day"
+    with scenarios {
+  set_time_limit(10m)
+  two_worlds.run(play, worlds => {
+    project = booked_project()
+    Project { id, ann, fay, eli, .. } = project
+    project.delay("Framing", :late_start(march(10)))
+    ann.send(Server.bookings.release(id, project.seen("Drywall")))
+    project.offer(fay, [19], is_free: false)
+
+    // With the secret, the homeowner is told that the 12th would make the finish the 17th.
+    (known, offering) = (project.schedule(), Server.free_days.set(id, fay.id, [march(17)], true))
+    _ = worlds.secretly(owner: ann, outsiders: [copy eli.client], () => {
+      fay.client.post_call(offering)
+    })
+
+    try_each_write(eli.client, known)
+    _ = invited("dee")
+  })
+}
+
 test "neither the admin nor someone who's only invited can tell how a build is going"
     with scenarios {
   set_time_limit(10m)

@@ -25,9 +25,8 @@ test "a delay proposes new dates, keeps the old ones, and lasts through a restar
     expect (spread.finish_was, build.finish) == (some(march(19)), some(march(26)))
     expect spread.biggest_jump?.job_id == project.job("Wiring").id
     expect spread.favor == ripple.Favor { days: [march(12)], finish: march(19) }
-
-    // The favor depends on the other contractors' free days.
-    expect project.eli.client.send(Server.schedule.get(project.id)).ripple?.favor is none
+    expect project.favor_for(project.eli) == spread.favor
+    expect project.favor_for(project.fay) is none and project.favor_for(project.cal) is none
   })
 }
 

@@ -13,6 +13,7 @@ import ./free_days
 import ./jobs { JobDates, JobDetails }
 import ./plan { Label, Link, WaitDays, WorkDays, address }
 import ./records { Effect, Record }
+import ./ripple { Favor }
 import ./schedule { JobRow, Schedule }
 
 pub fn contact(name: Label, trade: Label, email: Str? = none) -> ContractorDetails {
@@ -64,6 +65,11 @@ pub fn Project.open(self, person: TestClient, path: Str = "") -> BrowserTab {
 }
 
 pub fn Project.schedule(self) -> Schedule { @ann.send(Server.schedule.get(@id)) }
+
+// The days that this contractor is asked for.
+pub fn Project.favor_for(self, contractor: Hired) -> Favor? {
+  contractor.client.send(Server.schedule.get(@id)).ripple?.favor
+}
 
 // Finds a job by its id or its title.
 pub fn Project.job(self, name: Str) -> JobRow {

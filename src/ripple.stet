@@ -332,6 +332,30 @@ pub fn favor_to_ask(plan: Plan, job_id: Str, today: Day) -> Favor? {
   none
 }
 
+// The same, for that contractor to see. A favor can rest on the others' unused free days, and its
+// finish can be one of them. So they only get one that comes out the same without those days.
+pub fn favor_to_share(plan: Plan, job_id: Str, today: Day) -> Favor? {
+  favor = try favor_to_ask(plan, job_id, today)
+  known = as_known_to(plan, (try plan.job(job_id)).contractor_id, today)
+  if favor_to_ask(known, job_id, today) == favor { favor } else { none }
+}
+
+// Of the others' days, this keeps just those that the schedule shows to the whole crew.
+fn as_known_to(plan: Plan, contractor_id: Str, today: Day) -> Plan {
+  visits = forecast.forecast(plan, today)
+  var known = copy plan
+  for edit other in known.crew {
+    if other.id == contractor_id { continue }
+    id = copy other.id
+    other.offered.retain(day => {
+      plan.job_on(id, day) is not none
+        or visits.any(visit => visit.contractor_id == id and visit.days.has(day))
+    })
+  }
+
+  known
+}
+
 fn weekdays_from(first: Day, until: Day) -> List<Day> {
   claim every day: Day {
     result.has(day) == (first <= day < until and is_weekday(day))

@@ -193,6 +193,35 @@ test "there are days to ask for when the same contractor comes back for a later 
   expect favor_to_ask(late, "framing", march(1)) == Favor { days: [march(24)], finish: march(24) }
 }
 
+test "a favor isn't shared if its finish is another's unused free day" {
+  var late = delayed(cottage(), "framing", :late_start(march(10)))
+  favor = Favor { days: [march(12)], finish: march(19) }
+  expect favor_to_share(late, "wiring", march(1)) == favor
+
+  late.jobs[3].reserved = []
+  expect favor_to_ask(late, "wiring", march(1)) == favor
+  expect favor_to_share(late, "wiring", march(1)) is none
+}
+
+test "a favor isn't shared if it counts on another's unused day, but is if that's proposed" {
+  plan = Plan {
+    crew: [free_on("fay", [2, 22, 26]), free_on("eli", [4, 23])],
+    jobs: [
+      booked("framing", "fay", [2]),
+      booked("wiring", "eli", [], after: [("framing", 0)]),
+      booked("drywall", "fay", [], after: [("wiring", 0)]),
+    ],
+  }
+
+  // The 22nd is Fay's own day, but it takes Eli's being free on the 4th.
+  var late = delayed(plan, "framing", :late_start(march(3)))
+  expect favor_to_ask(late, "framing", march(1)) == Favor { days: [march(3)], finish: march(22) }
+  expect favor_to_share(late, "framing", march(1)) is none
+
+  late.crew[1].offered = [march(23)]
+  expect favor_to_share(late, "framing", march(1)) == Favor { days: [march(24)], finish: march(24) }
+}
+
 type InMarch = Int where 1 <= it <= 31
 type ShortWait = Int where 0 <= it <= 2
 type Length = Int where 1 <= it <= 3

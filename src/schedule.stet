@@ -59,7 +59,7 @@ pub data Ripple {
   finish: Day?,  // As the delay alone leaves it. Other changes can make the build's own differ.
   shifts: List<Shift>,
   biggest_jump: Shift?,
-  favor: Favor?,  // What to ask of whoever makes that jump. Only the homeowner gets this.
+  favor: Favor?,  // What to ask of whoever makes that jump. Only they and the homeowner get this.
 }
 
 pub data Schedule {
@@ -149,10 +149,10 @@ fn ripple_since(
     finish: forecast.finish(charged),
     shifts,
     biggest_jump,
-    favor: if access.is_homeowner(user, build) and biggest_jump is some(shift) {
-      ripple.favor_to_ask(build.plan, shift.job_id, today)
-    } else {
-      none
+    favor: match biggest_jump?.job_id {
+      some(id) if access.is_homeowner(user, build) => ripple.favor_to_ask(build.plan, id, today)
+      some(id) if access.is_own_job(user, build, id) => ripple.favor_to_share(build.plan, id, today)
+      else => none
     },
   }
 }

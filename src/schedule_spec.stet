@@ -60,11 +60,19 @@ pub spec fn shows_ripple(
     and spread.finish == finish(charged)
     and spread.shifts == ripple.shifts_since(baseline, build.plan, charged)
     and spread.biggest_jump == ripple.biggest_jump(spread.shifts)
-    and if user_id == build.homeowner_id and spread.biggest_jump is some(shift) {
-      spread.favor == ripple.favor_to_ask(build.plan, shift.job_id, today)
-    } else {
-      spread.favor is none
+    and match spread.biggest_jump {
+      some(shift) if user_id == build.homeowner_id =>
+        spread.favor == ripple.favor_to_ask(build.plan, shift.job_id, today)
+      some(shift) if is_their_job(build, shift.job_id, user_id) =>
+        spread.favor == ripple.favor_to_share(build.plan, shift.job_id, today)
+      else => spread.favor is none
     }
+}
+
+spec fn is_their_job(build: Build, job_id: Str, user_id: Str) -> Bool {
+  build.plan.jobs.first_where(it => it.id == job_id) is some(job)
+    and build.plan.crew.first_where(it => it.id == job.contractor_id) is some(contractor)
+    and contractor.standing == :joined(user_id)
 }
 
 // A contractor gets nobody else's address, phone number or list of free days.
