@@ -1,6 +1,7 @@
 import test_tabs { css }
 import server/scenarios { becomes_true, kill, start, wait }
 import ../share/days { march }
+import ../share/favor { Favor }
 import ./bookings
 import ./helpers { Project, booked_project, job_for }
 import ./main { play }
@@ -24,7 +25,7 @@ test "a delay proposes new dates, keeps the old ones, and lasts through a restar
     spread = build.ripple else never
     expect (spread.finish_was, build.finish) == (some(march(19)), some(march(26)))
     expect spread.biggest_jump?.job_id == project.job("Wiring").id
-    expect spread.favor == ripple.Favor { days: [march(12)], finish: march(19) }
+    expect spread.favor == Favor { days: [march(12)], finish: march(19) }
     expect project.favor_for(project.eli) == spread.favor
     expect project.favor_for(project.fay) is none and project.favor_for(project.cal) is none
   })

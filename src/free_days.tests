@@ -1,7 +1,11 @@
-import test_tabs { css }
+import test_tabs { BrowserTab, css }
 import server/scenarios { becomes_true, wait }
-import ../share/days { in_march, march }
-import ./helpers { Hired, Project, job_for, staffed_project }
+import ../share/days { date_of, in_march, march }
+import ./account { joined }
+import ./bookings
+import ./builds
+import ./helpers { Hired, Project, booked_project, enlist, job_for, staffed_project }
+import ./letters { mail_to, quiet_moment }
 import ./main { play }
 import ./schedule
 
@@ -85,5 +89,188 @@ test "a proposed day is marked apart from a free one" with test_tabs {
     tab = project.open(project.cal.client, "/crew/{project.cal.id}")
     expect tab.texts(css(".day.proposed[aria-description=Proposed]")) == ["4"]
     expect tab.texts(css(".day.free:not(.proposed, [aria-description])")) == ["5"]
+  })
+}
+
+// ## The day that would help
+
+const the_12th = "If you could come on Fri, Mar 12, the build would finish on Fri, Mar 19."
+
+// The wiring makes the biggest jump, to the 23rd.
+fn delayed_project() -> Project {
+  project = booked_project()
+  project.delay("Framing", :late_start(march(10)))
+  project
+}
+
+// The sentence and its button.
+fn line(tab: BrowserTab) -> List<Text> { tab.texts(css(".favor > *")) }
+
+// A contractor's line is on their card and on My days.
+fn either_screen(project: Project, contractor: Hired) -> BrowserTab {
+  project.open(contractor.client, if each(true, false) { "" } else { "/crew/{contractor.id}" })
+}
+
+test "just the contractor who makes the biggest jump is shown the day, which changes nothing"
+    with test_tabs {
+  play(() => {
+    project = delayed_project()
+    Project { ann, cal, fay, eli, .. } = project
+    before = project.schedule()
+    expect line(either_screen(project, eli)) == [the_12th, "Offer this day"]
+    for other in [cal, fay] {
+      for path in ["", "/crew/{other.id}", "/crew/{eli.id}"] {
+        expect line(project.open(other.client, path)).is_empty()
+      }
+    }
+
+    expect line(project.open(ann))
+      == ["If eli could come on Fri, Mar 12, you'd finish on Fri, Mar 19."]
+    expect line(project.open(ann, "/crew/{eli.id}")).is_empty()
+    expect project.schedule() == before
+  })
+}
+
+test "one press offers the day, which is only booked once it's accepted" with test_tabs {
+  play(() => {
+    project = delayed_project()
+    (phone, laptop) = (either_screen(project, project.eli), project.open(project.ann))
+    since = quiet_moment()
+    phone.click("Offer this day")
+    expect offered(project, project.eli) == in_march([11, 12, 23, 30])
+    expect project.outline()[2..] == ["proposed 12 holding 11", "booked 19"]
+    expect mail_to("fay", since) == ["“Drywall” stays on Fri, Mar 19 after all."]
+    expect line(phone).is_empty() and line(laptop).is_empty()
+    phone.click("Accept Wiring")
+    expect project.outline()[2..] == ["booked 12", "booked 19"]
+  })
+}
+
+test "a press that arrives after its day offers nothing, and the line moves on" with test_tabs {
+  play(() => {
+    project = delayed_project()
+    project.fay.client.send(project.accepting("Framing"))
+    wait(24h * 11)
+    since = quiet_moment()
+    wait(date_of(march(13)).start_of_day() - Clock.now() - 5s)
+    phone = either_screen(project, project.eli)
+    expect line(phone) == [the_12th, "Offer this day"]
+    phone.set_network(:offline)
+    phone.click("Offer this day")
+    wait(10s)
+    phone.set_network(:ok)
+    expect becomes_true(20s, () => phone.screen().contains("Fri, Mar 12 has already passed."))
+    wait(1h)
+    expect offered(project, project.eli) == in_march([11, 23, 30])
+    expect line(phone)[0]
+      == "If you could come on Mon, Mar 15, the build would finish on Fri, Mar 19."
+    expect since.outgoing_calls("MAIL").is_empty()
+  })
+}
+
+test "the line goes when the contractor accepts the later day, or the card is dismissed"
+    with test_tabs {
+  play(() => {
+    project = delayed_project()
+    (phone, laptop) = (either_screen(project, project.eli), project.open(project.ann))
+    expect line(phone).size == 2 and line(laptop).size == 1
+    if each(true, false) { phone.click("Accept Wiring") } else { laptop.click("Dismiss") }
+    expect becomes_true(5s, () => line(phone).is_empty() and line(laptop).is_empty())
+  })
+}
+
+test "a record's card has a day to offer too" with test_tabs {
+  play(() => {
+    project = booked_project()
+    project.offer(project.fay, [10, 11], is_free: false)
+    project.offer(project.fay, [31])
+    wait(24h * 9)
+    project.record("Framing", [8])
+    phone = either_screen(project, project.fay)
+    expect line(phone)[0]
+      == "If you could come on Wed, Mar 10, the build would finish on Fri, Mar 19."
+    expect project.favor_for(project.eli) is none
+    phone.click("Offer this day")
+    expect project.outline()[1..] == ["proposed 8 10 holding 8", "booked 11", "booked 19"]
+  })
+}
+
+// The wiring takes two days, and is proposed for the 23rd and 24th.
+fn longer_project() -> Project {
+  project = booked_project()
+  project.offer(project.eli, [10, 24])
+  project.edit_job("Wiring", job => { job.length = 2 })
+  project.eli.client.send(project.accepting("Wiring"))
+  project.delay("Framing", :late_start(march(10)))
+  expect project.outline()[2] == "proposed 23 24 holding 10 11"
+  project
+}
+
+test "one press offers several days" with test_tabs {
+  play(() => {
+    project = longer_project()
+    phone = either_screen(project, project.eli)
+    expect line(phone) == [
+      "If you could come on Mar 12 and 15, the build would finish on Fri, Mar 19.",
+      "Offer these days",
+    ]
+    phone.click("Offer these days")
+    expect project.outline()[2..] == ["proposed 12 15 holding 10 11", "booked 19"]
+  })
+}
+
+test "a press offers none of the days if one is booked at another build" with test_tabs {
+  play(() => {
+    (project, bo) = (longer_project(), joined("bo"))
+    id = bo.send(Server.builds.create("UTC", "Sauna"))
+    sauna = Project { ..project, id, ann: bo, eli: enlist(bo, id, project.eli.client, "eli") }
+    sauna.offer(sauna.eli, [15])
+    _ = sauna.book(sauna.eli, job_for(sauna.eli, "Heater"))
+    (before, phone) = (project.schedule(), either_screen(project, project.eli))
+    phone.click("Offer these days")
+    expect phone.screen().contains("You're already booked at Sauna on Mon, Mar 15.")
+    expect project.schedule() == before
+  })
+}
+
+test "nobody has a line if there's no biggest jump" with test_tabs {
+  play(() => {
+    project = booked_project()
+    project.delay("Slab", :late_start(march(3)))
+    expect line(either_screen(project, project.cal)).is_empty()
+    expect line(project.open(project.ann)).is_empty()
+    expect project.favor_for(project.fay) is none and project.favor_for(project.eli) is none
+  })
+}
+
+test "only the homeowner has the line if its finish is another contractor's unused day"
+    with test_tabs {
+  play(() => {
+    project = delayed_project()
+    project.ann.send(Server.bookings.release(project.id, project.seen("Drywall")))
+    expect line(project.open(project.ann))
+      == ["If eli could come on Fri, Mar 12, you'd finish on Fri, Mar 19."]
+    expect line(either_screen(project, project.eli)).is_empty()
+  })
+}
+
+test "the homeowner has the button for her own job, but not in a preview" with test_tabs {
+  play(() => {
+    tab = joined("ann").open_tab("/")
+    tab.click("Try a sample build")
+    build = tab.address()
+    tab.click("put off the slab")
+    tab.type("Can't start until", "2027-03-12")
+    hers = "If Sam could come on Mon, Mar 22, you'd finish on Thu, Apr 8."
+    expect line(tab) == [hers]
+    tab.click("Record and propose dates")
+    expect line(tab) == [hers, "Offer this day"]
+    tab.visit("{build}/crew/dale")
+    expect line(tab).is_empty()
+    tab.visit("{build}/crew/sam")
+    expect line(tab) == [
+      "If you could come on Mon, Mar 22, the build would finish on Thu, Apr 8.",
+      "Offer this day",
+    ]
   })
 }

@@ -3,6 +3,7 @@ import calls { Edit, ExportCall, Seen }
 import test_tabs { BrowserTab }
 import server/scenarios { TestClient }
 import ../share/days { Day, in_march, march }
+import ../share/favor { Favor }
 import ../share/setback { Setback }
 import ./account { joined }
 import ./bookings { Proposal }
@@ -13,7 +14,6 @@ import ./free_days
 import ./jobs { JobDates, JobDetails }
 import ./plan { Label, Link, WaitDays, WorkDays, address }
 import ./records { Effect, Record }
-import ./ripple { Favor }
 import ./schedule { JobRow, Schedule }
 
 pub fn contact(name: Label, trade: Label, email: Str? = none) -> ContractorDetails {

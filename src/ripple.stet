@@ -1,6 +1,7 @@
 // How far one delay has spread, found by comparing the forecast from before it with the one now.
 import server/store
 import ../share/days { Day, Days }
+import ../share/favor { Favor }
 import ../share/setback { Setback }
 import ./forecast { Visit, visit_for }
 import ./forecast_spec { days_of, offers_for }
@@ -279,9 +280,6 @@ fn add_last_links(edit found: Set<Text>, links: [Link], visit: Visit, visits: [V
     if visit.ready == Int(ended) + link.wait + 1 { found.add(link.job_id) }
   }
 }
-
-// Some days to ask a contractor for, and the finish if they agreed.
-pub data Favor { days: List<Day>, finish: Day }
 
 // Finds the first weekdays on which this job's contractor could bring the finish forward.
 pub fn favor_to_ask(plan: Plan, job_id: Str, today: Day) -> Favor? {

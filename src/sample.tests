@@ -28,6 +28,8 @@ test "a newcomer tries a delay on the sample, and accepts for a contractor"
     expect tab.is_visible("If Sam could come on Mon, Mar 22, you'd finish on Thu, Apr 8.")
     tab.click("Accept Pour the slab")
     expect tab.count(css(".move")) == 6
+    tab.click("Offer this day")
+    expect tab.texts(css(".finish dd"))[0] == "Apr 8, 2027"
   })
 }
 

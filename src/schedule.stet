@@ -1,6 +1,7 @@
 // A build as one person may see it. Each of a build's screens draws from this.
 import server/backend { Now, User }
 import ../share/days { Day }
+import ../share/favor { Favor }
 import ./access
 import ./account
 import ./build { Build }
@@ -9,7 +10,7 @@ import ./forecast { Status, Visit }
 import ./jobs { JobDates, JobDetails }
 import ./plan { Contractor, Delay, Job }
 import ./reserving
-import ./ripple { Baseline, Cause, Favor, Shift }
+import ./ripple { Baseline, Cause, Shift }
 import ./ripple_spec { are_visits_of }
 import ./rules_spec { ids_differ }
 import ./schedule_spec { hides_details, shows, shows_job, shows_ripple }

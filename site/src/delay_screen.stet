@@ -111,7 +111,7 @@ view Preview(build_id: Text, job_id: Text, setback: Setback) {
   match @preview {
     some(:shown(tried)) => {
       if tried.ripple is some(spread) {
-        <RippleCard build={tried} spread={spread}>
+        <RippleCard build={tried} spread={spread} is_preview={true}>
           <span class="badge">"Not recorded yet"</span>
         </RippleCard>
       }

@@ -4,10 +4,11 @@ import icons { Icon }
 import ../../share/days { Day, counted, listed, named }
 import ../../src/ripple { Shift }
 import ../../src/schedule { JobRow, Ripple, Schedule }
+import ./favor_line { FavorLine }
 import ./job_status { signed, title_of }
 
 // `children` is any buttons to go beside the heading.
-pub view RippleCard(build: Schedule, spread: Ripple, children: view()) {
+pub view RippleCard(build: Schedule, spread: Ripple, is_preview: Bool, children: view()) {
   <div class="card stack ripple">
     <div class="top">
       <hgroup>
@@ -24,7 +25,7 @@ pub view RippleCard(build: Schedule, spread: Ripple, children: view()) {
           <p class="outcome">{charged_text(spread.finish_was, spread.finish)}</p>
           <p>{other_changes_text(build.finish)}</p>
         }
-        <Cause build={build} spread={spread}/>
+        <Cause build={build} spread={spread} is_preview={is_preview}/>
       </div>
       if not spread.shifts.is_empty() { <Bars build={build} spread={spread}/> }
     </div>
@@ -66,7 +67,7 @@ fn move_text(was: Day, now: Day) -> Text {
   "from {named(was)} to {named(now)}, {counted((Int(now) - was).abs())} {direction}"
 }
 
-view Cause(build: Schedule, spread: Ripple) {
+view Cause(build: Schedule, spread: Ripple, is_preview: Bool) {
   live stuck = build.jobs.first_where(job => {
     job.status is :short_of_days and spread.shifts.any(shift => shift.job_id == job.id)
   })
@@ -82,11 +83,20 @@ view Cause(build: Schedule, spread: Ripple) {
         "The delay grows from {counted(shift.arrived)} to {shift.slip} here, since {reason_for(job)}."
       </p>
       if spread.favor is some(favor) {
-        <p>
-          "If {job.contractor.name} could come on {listed(favor.days)}, you'd finish on "
-          <strong>{named(favor.finish)}</strong>
-          "."
-        </p>
+        <FavorLine
+          build_id={build.id}
+          contractor_id={job.contractor.id}
+          favor={favor}
+          can_offer={job.contractor.is_me and not is_preview}
+        >
+          if build.is_mine {
+            "If {job.contractor.name} could come on {listed(favor.days)}, you'd finish on "
+            <strong>{named(favor.finish)}</strong>
+            "."
+          } else {
+            {favor.sentence()}
+          }
+        </FavorLine>
       }
     </Callout>
   } else if spread.shifts.is_empty() {

@@ -34,7 +34,7 @@ view ScheduleScreen(build_id: Text) at "/builds/{build_id}" in BuildFrame {
     <Figures build={@build}/>
     if @build.is_mine { <Overdue build={@build}/> }
     if @build.ripple is some(spread) {
-      <RippleCard build={@build} spread={spread}>
+      <RippleCard build={@build} spread={spread} is_preview={false}>
         if @build.is_mine {
           <button class="small ghost" on.click={await Server.delays.dismiss(build_id, spread.id)}>
             "Dismiss"
