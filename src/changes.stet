@@ -54,7 +54,9 @@ fn announce(
   // A new time zone can change what day it is, and when the next begins.
   overnight.watch(edit db, build, tx.now)
   (was, now) = (Outlook(saved.plan, saved.today(tx.now)), Outlook(build.plan, build.today(tx.now)))
-  letters.tell_crew(edit db, edit tx, build, was, now, recorded_id: recorded_id)
+  is_same_card = build.last_delay?.cause.id() == saved.last_delay?.cause.id()
+  new_card = if is_same_card { none } else { build.last_delay }
+  letters.tell_crew(edit db, edit tx, build, was, now, recorded_id: recorded_id, new_card: new_card)
 
   entry = Entry {
     at: tx.now,

@@ -15,6 +15,7 @@ import ./crew
 import ./mail_settings { Mailer }
 import ./news { Outlook }
 import ./plan { Contractor, Plan }
+import ./ripple { Baseline }
 import ./state { database, MailCount, State }
 import ./unmailed
 
@@ -49,6 +50,7 @@ pub fn invite(edit db: State, edit tx: Tx, build: Build, contractor: Contractor)
 
 // Tells each contractor what the change means for them, unless they made it. `now` is none if the
 // build is being deleted, and `recorded_id` is the job whose days worked the change records.
+// `new_card` is the card that it puts up, if any.
 pub fn tell_crew(
   edit db: State,
   edit tx: Tx,
@@ -56,9 +58,11 @@ pub fn tell_crew(
   was: Outlook,
   now: Outlook?,
   recorded_id: Str? = none,
+  new_card: Baseline? = none,
 ) {
   (today, by_homeowner) = (build.today(tx.now), tx.user_id == build.homeowner_id)
   after = now else Outlook(Plan {}, today)
+  favor = if new_card is some(card) { news.favor_on(card, after.plan, today) } else { none }
   for contractor in build.plan.crew {
     if contractor.standing is not :joined(_) or contractor.is_user(tx.user_id) { continue }
     releases = news.releases_for(contractor.id, was.plan, after.plan, today)
@@ -69,6 +73,7 @@ pub fn tell_crew(
     }
 
     if sentences.is_empty() { continue }
+    if favor is some((asked_id, asking)) and asked_id == contractor.id { sentences.push(asking) }
 
     // Past the limit, the homeowner is asked to phone them. A release still goes, since it may
     // leave nothing to look at. It can't be spam, as it's of days that they accepted.

@@ -36,7 +36,11 @@ test "a delay is mailed to just the contractors whose jobs move" {
       "Can you move “Framing” from Mar 8 and 9 to Mar 10 and 11?",
       "Can you move “Drywall” from Fri, Mar 19 to Fri, Mar 26?",
     ]
-    expect mail_to("eli", since) == ["Can you move “Wiring” from Thu, Mar 11 to Tue, Mar 23?"]
+    expect mail_to("eli", since) == [
+      "Can you move “Wiring” from Thu, Mar 11 to Tue, Mar 23?",
+      "If you could come on Fri, Mar 12, the build would finish on Fri, Mar 19.",
+    ]
+    expect since.outgoing_calls("MAIL").size == 2
     expect mail_to("cal", since).is_empty() and mail_to("ann", since).is_empty()
     expect since.outgoing_calls("MAIL eli@example.com")[0].body
       .contains("https://app.example/builds/{project.id}")
@@ -345,5 +349,65 @@ test "a recorded day isn't taken for a lapse when another job's proposal lapses"
     wait(48h)
     expect mail_to("ann", since)
       == ["The proposal of Tue, Mar 2 for “Path” has lapsed.", "The finish is still Fri, Mar 19."]
+  })
+}
+
+test "a record that gets a card asks for the day that would help, after its moves" {
+  play(() => {
+    project = booked_project()
+    project.offer(project.fay, [10, 11], is_free: false)
+    project.offer(project.fay, [31])
+    wait(24h * 9)
+    since = quiet_moment()
+    project.record("Framing", [8])
+    expect mail_to("fay", since) == [
+      "The homeowner recorded “Framing” as worked on Mon, Mar 8, and not finished.",
+      "Can you do “Framing” on Fri, Mar 26?",
+      "Can you move “Drywall” from Fri, Mar 19 to Wed, Mar 31?",
+      "If you could come on Wed, Mar 10, the build would finish on Fri, Mar 19.",
+    ]
+    expect mail_to("eli", since) == ["Can you move “Wiring” from Thu, Mar 11 to Tue, Mar 30?"]
+    expect since.outgoing_calls("MAIL").size == 2
+  })
+}
+
+test "a delay with no biggest jump only asks for the move" {
+  play(() => {
+    project = booked_project()
+    since = quiet_moment()
+    project.delay("Slab", :late_start(march(3)))
+    expect mail_to("cal", since) == ["Can you move “Slab” from Tue, Mar 2 to Wed, Mar 3?"]
+  })
+}
+
+test "a letter doesn't name a finish that's another contractor's unused day" {
+  play(() => {
+    project = booked_project()
+    project.ann.send(Server.bookings.release(project.id, project.seen("Drywall")))
+    since = quiet_moment()
+    project.delay("Framing", :late_start(march(10)))
+    expect project.schedule().ripple?.favor?.finish == march(19)
+    expect mail_to("eli", since) == ["Can you move “Wiring” from Thu, Mar 11 to Tue, Mar 23?"]
+  })
+}
+
+type LaterNews = released | recorded | lapsed
+
+test "no later letter asks for the day, though the card still does" {
+  play(() => {
+    project = booked_project()
+    project.offer(project.eli, [1, 2])
+    _ = project.add_job(job_for(project.eli, "Meter"))
+    project.delay("Framing", :late_start(march(10)))
+    since = quiet_moment()
+    match each(LaterNews.all) {
+      :released => project.ann.send(Server.bookings.release(project.id, project.seen("Wiring")))
+      :recorded => project.record("Meter", [0])
+      :lapsed => wait(24h)
+    }
+
+    lines = mail_to("eli", since)
+    expect not lines.is_empty() and not lines.any(line => line.starts_with("If you could"))
+    expect project.favor_for(project.eli)?.days == [march(12)]
   })
 }

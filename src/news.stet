@@ -3,6 +3,7 @@ import ../share/days { Day, listed, named }
 import ./forecast { Visit, visit_for }
 import ./plan { Job, Plan }
 import ./reserving
+import ./ripple { Baseline }
 
 // A plan with its forecast.
 pub data Outlook { plan: Plan, visits: List<Visit> }
@@ -64,6 +65,15 @@ fn sentence_for(job: Job, before: Visit?, visit: Visit) -> Text? {
       "“{job.title}” stays on {listed(visit.days)} after all."
     else => none
   }
+}
+
+// Gives the id of the contractor who makes this card's biggest jump, and the sentence that asks
+// them for the days that would help.
+pub fn favor_on(card: Baseline, plan: Plan, today: Day) -> (Text, Text)? {
+  charged = ripple.charged_visits(card, plan, forecast.forecast(plan, today))
+  jump = try ripple.biggest_jump(ripple.shifts_since(card, plan, charged))
+  favor = try ripple.favor_to_share(plan, jump.job_id, today)
+  ((try plan.job(jump.job_id)).contractor_id, favor.sentence())
 }
 
 // What the homeowner is told when only the day has changed: the proposals that have lapsed, the
