@@ -293,6 +293,19 @@ test "the homeowner is asked about a job whose day has passed, and not before" w
   })
 }
 
+test "the answer that it was on other days opens the job's record, and saves nothing"
+    with test_tabs {
+  play(() => {
+    project = booked_project()
+    wait(24h * 4)
+    (before, tab) = (project.schedule(), project.open(project.ann))
+    tab.click("Slab was worked on other days")
+    expect tab.is_visible("Tap each day that cal worked on “Slab”.")
+    expect tab.texts(css(".day[aria-pressed=true]")) == ["2"]
+    expect tab.is_visible("Worked on Tue, Mar 2.") and project.schedule() == before
+  })
+}
+
 test "a contractor's calendar shows the day that they're booked at another build" with test_tabs {
   play(() => {
     project = booked_project()

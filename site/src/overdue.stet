@@ -39,5 +39,12 @@ view Question(build_id: Text, job: JobRow) {
     >
       "Yes, it's done"
     </button>
+    <a
+      class="button small"
+      aria-label="{@title} was worked on other days"
+      href="/builds/{build_id}/jobs/{job.id}/worked"
+    >
+      "It was worked on other days"
+    </a>
   </li>
 }
