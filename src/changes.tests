@@ -148,12 +148,20 @@ fn run(steps: [Step]) {
     if preview is some(:refused(_)) { expect not worked }
     for i in 0..2 {
       model.check_spread(after[i], latest[i])
+      check_favors(projects[i], after[i])
       model.check_worked_days(after[i])
       check_can_be_worked(after[i], after[1 - i])
       check_reservations(before[i], after[i], job.id, step.act)
     }
 
     before = after
+  }
+}
+
+fn check_favors(project: Project, build: Schedule) {
+  if build.ripple is none { return }
+  for contractor in [project.cal, project.fay, project.eli] {
+    model.check_favor_shown(build, contractor.id, project.favor_for(contractor))
   }
 }
 

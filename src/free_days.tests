@@ -1,3 +1,4 @@
+import tasks
 import test_tabs { BrowserTab, css }
 import server/scenarios { becomes_true, wait }
 import ../share/days { date_of, in_march, march }
@@ -176,6 +177,20 @@ test "the line goes when the contractor accepts the later day, or the card is di
     expect line(phone).size == 2 and line(laptop).size == 1
     if each(true, false) { phone.click("Accept Wiring") } else { laptop.click("Dismiss") }
     expect becomes_true(5s, () => line(phone).is_empty() and line(laptop).is_empty())
+  })
+}
+
+test "a press that races with accepting the later day never books the day that it offers" {
+  play(() => {
+    project = delayed_project()
+    Project { id, eli, .. } = project
+    racers = [Server.free_days.set(id, eli.id, [march(12)], true), project.accepting("Wiring")]
+    first = each(0, 1)
+    worked = tasks.map_index(2, i => eli.client.post_call(racers[(first + i) % 2]).status() == 200)
+    expect worked[first] and offered(project, eli) == in_march([11, 12, 23, 30])
+    expect project.outline()[2]
+      == if worked[1 - first] { "booked 23" } else { "proposed 12 holding 11" }
+    expect project.favor_for(eli) is none
   })
 }
 

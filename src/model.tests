@@ -2,6 +2,7 @@
 // were shown before it. It calls none of the server's code. A contractor has one name at both
 // builds.
 import ../share/days { Day }
+import ../share/favor { Favor }
 import ../share/setback { Setback }
 import ./jobs { JobDates, JobDetails }
 import ./plan { Link }
@@ -310,6 +311,27 @@ pub fn check_spread(build: Schedule, latest: Latest?) {
     expect day >= build.today and days.weekday_name(day) is not "Sat" | "Sun"
     expect not offers_of(build, asked).has(day)
   }
+}
+
+// `shown` is what this contractor is asked for. If their visit is the biggest jump, it's what the
+// homeowner is shown, unless another's unused day could have to do with that.
+pub fn check_favor_shown(build: Schedule, contractor_id: Str, shown: Favor?) {
+  jump = build.ripple?.biggest_jump
+  if jump is none or row(build, jump?.job_id else never).contractor.id != contractor_id {
+    expect shown is none
+    return
+  }
+
+  hidden = build.crew.filter(it => it.id != contractor_id).flat_map(it => it.spare)
+  favor = shown else {
+    expect build.ripple?.favor is none or hidden.any(day => day < (build.finish else never))
+    return
+  }
+
+  expect favor == build.ripple?.favor
+  expect favor.days.has(favor.finish)
+    or build.crew.any(it => it.id == contractor_id and it.offered.has(favor.finish))
+    or build.jobs.any(job => job.days.has(favor.finish) or job.dates.reserved.has(favor.finish))
 }
 
 fn is_listed(build: Schedule, job: JobRow, delay: Latest) -> Bool {
