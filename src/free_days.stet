@@ -33,6 +33,19 @@ export mutation set(
   chosen: Days,
   is_free: Bool,
 ) {
+  // An offer is of all those days and no others, none of which has passed. It changes no job.
+  claim if succeeds and is_free {
+    (old db).saved_build(build_id) is some(was)
+      and db.saved_build(build_id) is some(now)
+      and identical(now.plan.jobs, was.plan.jobs)
+      and every day in chosen {
+        day >= was.today(tx.now) and now.plan.offered_by(contractor_id).has(day)
+      }
+      and every day in now.plan.offered_by(contractor_id) {
+        chosen.has(day) or was.plan.offered_by(contractor_id).has(day)
+      }
+  }
+
   var build = access.joined_build(db, user, build_id)
   var contractor = access.own_place(user, build, contractor_id)
   today = build.today(tx.now)
@@ -53,7 +66,12 @@ export mutation set(
   })
 
   contractor.offered = if is_free { (kept + chosen).sorted() } else { kept }
+  prove every day in contractor.offered {
+    chosen.has(day) or build.plan.offered_by(contractor_id).has(day)
+  }
+
   build.plan.put_contractor(contractor)
+  prove identical(build.plan.offered_by(contractor_id), contractor.offered)
   verb = if is_free { "offered" } else { "withdrew" }
   changes.save_free_days(user, edit db, edit tx, build, "{verb} {listed(changed)}")
 }

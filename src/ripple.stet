@@ -7,8 +7,9 @@ import ./forecast { Visit, visit_for }
 import ./forecast_spec { days_of, offers_for }
 import ./plan { Delay, Job, Link, Plan }
 import ./ripple_spec {
-  adds_offer, are_visits_of, charges, has_moved, is_charged, is_listed, is_cost_of, is_on_time,
-  is_weekday, is_what_holds_up, measures, record_of, starts_after,
+  adds_offer, are_visits_of, could_be_worked, hides_unused_days, is_on_schedule, charges, has_moved,
+  is_charged, is_listed, is_cost_of, is_on_time, is_weekday, is_what_holds_up, measures, record_of,
+  starts_after,
 }
 import ./rules_spec { are_in_order, ids_differ }
 
@@ -300,6 +301,10 @@ pub fn favor_to_ask(plan: Plan, job_id: Str, today: Day) -> Favor? {
     every day in favor.days { day >= today and is_weekday(day) }
   }
 
+  claim if result is some(favor) {
+    favor.days.has(favor.finish) or could_be_worked(plan, favor.finish)
+  }
+
   contractor_id = (try plan.job(job_id)).contractor_id
   at = try plan.jobs.find_where(job => job.id == job_id)
   visits = forecast.forecast(plan, today)
@@ -322,24 +327,66 @@ pub fn favor_to_ask(plan: Plan, job_id: Str, today: Day) -> Favor? {
     theirs = at_best[first..end].filter(visit => visit.contractor_id == contractor_id)
     wanted = askable.filter(day => day < until and theirs.any(visit => visit.days.has(day)))
     if wanted.is_empty() { continue }
-    finish = forecast.finish(forecast.forecast(with_offer(plan, contractor_id, wanted), today))
-      else continue
+    helped = with_offer(plan, contractor_id, wanted)
+    finish = forecast.finish(forecast.forecast(helped, today)) else continue
+    proof ends_on_its_own_days(plan, contractor_id, wanted, helped, today, finish)
     if finish < current { return Favor { days: wanted, finish } }
   }
 
   none
 }
 
+proof fn ends_on_its_own_days(
+  plan: Plan,
+  id: Str,
+  extra: [Day],
+  helped: Plan,
+  today: Day,
+  last: Day,
+) {
+  require adds_offer(plan, id, extra, helped)
+  require forecast.finish(forecast.forecast(helped, today)) == last
+  claim extra.has(last) or could_be_worked(plan, last)
+
+  prove could_be_worked(helped, last)
+}
+
 // The same, for that contractor to see. A favor can rest on the others' unused free days, and its
 // finish can be one of them. So they only get one that comes out the same without those days.
 pub fn favor_to_share(plan: Plan, job_id: Str, today: Day) -> Favor? {
+  claim result is none or result == favor_to_ask(plan, job_id, today)
+  claim if plan.jobs.first_where(it => it.id == job_id) is some(asked) {
+    without = favor_to_ask(as_known_to(plan, asked.contractor_id, today), job_id, today)
+    result == if without == favor_to_ask(plan, job_id, today) { without } else { none }
+  }
+
+  // The finish is a day that they're asked for or have offered, or that everyone can already see.
+  claim if result is some(favor) {
+    plan.jobs.first_where(it => it.id == job_id) is some(asked)
+      and (favor.days.has(favor.finish)
+        or offers_for(plan, asked).has(favor.finish)
+        or is_on_schedule(plan, forecast.forecast(plan, today), favor.finish))
+  }
+
   favor = try favor_to_ask(plan, job_id, today)
-  known = as_known_to(plan, (try plan.job(job_id)).contractor_id, today)
-  if favor_to_ask(known, job_id, today) == favor { favor } else { none }
+  asked = try plan.job(job_id)
+  known = as_known_to(plan, asked.contractor_id, today)
+  if favor_to_ask(known, job_id, today) != favor { return none }
+  proof has_only_known_days(plan, forecast.forecast(plan, today), asked, known, favor.finish)
+  favor
+}
+
+proof fn has_only_known_days(plan: Plan, visits: [Visit], asked: Job, known: Plan, day: Day) {
+  require hides_unused_days(plan, visits, asked.contractor_id, known)
+  claim if could_be_worked(known, day) {
+    offers_for(plan, asked).has(day) or is_on_schedule(plan, visits, day)
+  }
 }
 
 // Of the others' days, this keeps just those that the schedule shows to the whole crew.
 fn as_known_to(plan: Plan, contractor_id: Str, today: Day) -> Plan {
+  claim hides_unused_days(plan, forecast.forecast(plan, today), contractor_id, result)
+
   visits = forecast.forecast(plan, today)
   var known = copy plan
   for edit other in known.crew {

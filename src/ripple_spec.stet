@@ -3,7 +3,7 @@
 import ../share/days { Day }
 import ../share/setback { Setback }
 import ./forecast { Visit }
-import ./forecast_spec { days_of }
+import ./forecast_spec { days_of, offers_for }
 import ./plan { Contractor, Job, Link, Plan }
 import ./ripple { Baseline, Shift }
 
@@ -145,6 +145,32 @@ pub spec fn adds_offer(was: Plan, contractor_id: Str, extra: [Day], now: Plan) -
         == (it.offered.has(day) or (it.id == contractor_id and extra.has(day)))
     }
   }
+}
+
+// The plan is the same, except that each other contractor has only the days that their jobs have.
+pub spec fn hides_unused_days(was: Plan, visits: [Visit], contractor_id: Str, now: Plan) -> Bool {
+  identical(now.jobs, was.jobs) and now.crew.size == was.crew.size and every i, it in was.crew {
+    now.crew[i] == Contractor { ..it, offered: now.crew[i].offered } and every day: Day {
+      now.crew[i].offered.has(day)
+        == (it.offered.has(day)
+          and (it.id == contractor_id
+            or any job in was.jobs { job.contractor_id == it.id and job.reserved.has(day) }
+            or any visit in visits { visit.contractor_id == it.id and visit.days.has(day) }))
+    }
+  }
+}
+
+// The day is reserved or recorded for some job, or its contractor has offered it.
+pub spec fn could_be_worked(plan: Plan, day: Day) -> Bool {
+  any job in plan.jobs {
+    job.reserved.has(day) or job.recorded.has(day) or offers_for(plan, job).has(day)
+  }
+}
+
+// Some job has the day, whether it's reserved, recorded or proposed.
+pub spec fn is_on_schedule(plan: Plan, visits: [Visit], day: Day) -> Bool {
+  any job in plan.jobs { job.reserved.has(day) or job.recorded.has(day) }
+    or any visit in visits { visit.days.has(day) }
 }
 
 // Day 0 was a Thursday.
