@@ -4,7 +4,7 @@
 
 Each has the answer that the app goes by today.
 
-- **May a contractor be shown a day and a finish that rest on another contractor's unused free days?** No, since they may not see those. The finish would often be one of those very days, as when Drywall has been released and the carpenter is still free on the 19th. The homeowner then has her line, and the contractor has no line, button or sentence in their letter, so she still has to phone. That can be common, whenever the later jobs couldn't go back to dates that they hold. The alternatives are to allow it as an exception to that rule, or to show the day and only say "sooner", which still tells them that someone has a free day in between.
+- **May a contractor be shown a day and a finish that rest on another contractor's unused free days?** No, since they may not see those. The finish would often be one of those very days, as when Drywall has been released and the carpenter is still free on the 19th. The homeowner then has her line, and the contractor has no line, button or sentence in their letter, so she still has to phone. That can be common, whenever the later jobs couldn't go back to dates that they hold. A contractor who worked the line out by hand could tell from its absence that someone has an unused day. The alternatives are to allow it as an exception to that rule, or to show the day and only say "sooner", which still tells them that someone has a free day in between.
 
 ## Rules that must always hold
 

@@ -2,7 +2,7 @@
 
 A calendar for a small building project that shows how one delay spreads through contractors' scattered free days.
 
-A homeowner invites her contractors and lists the jobs, with what has to come first and any waits. Each contractor taps the days that they're free, and accepts their own dates. When she records a delay, the app proposes new dates for the jobs that no longer fit, shows the new finish, and points out the visit that makes the biggest jump, along with the day to ask that contractor for. If a proposed day passes unaccepted, she and the contractors that it affects are mailed. If the work didn't go as booked, she records the days that were really worked, and the rest of the build follows from those. NOTES.md has the rules.
+A homeowner invites her contractors and lists the jobs, with what has to come first and any waits. Each contractor taps the days that they're free, and accepts their own dates. When she records a delay, the app proposes new dates for the jobs that no longer fit, shows the new finish, and points out the visit that makes the biggest jump, along with the day to ask that contractor for. They're shown that day too, unless it rests on the others' unused free days, and can offer it with one press. If a proposed day passes unaccepted, she and the contractors that it affects are mailed. If the work didn't go as booked, she records the days that were really worked, and the rest of the build follows from those. NOTES.md has the rules.
 
     stet run --watch    # serves it at http://127.0.0.1:8081, with no settings needed
     stet test           # add --scripts to try the built server too
@@ -27,10 +27,11 @@ This holds for every mutation, and for any that's added later, since code outsid
 
 These take for granted that no two jobs or contractors have the same id, which is checked on every save. They leave out a sample's first plan, which starts out booked. A server that refused everything would keep them too, so that a valid step works is only tested.
 
-### Edits, records and new days
+### Edits, records, offers and new days
 
 - Saving a record saves just the days and the answer that were sent, over the record that the call says she saw. The job loses just the reserved days that the call says she was shown, and no other build changes (src/records.stet). That the form shows her those, its moves and finishes, and that a finished job has those before it done, are only tested.
 - Editing a job drops none of its reserved or recorded days but those that the call says she agreed to (src/jobs.stet). That the form shows her those days first is only tested.
+- Offering days offers all of those that were sent and no others, none of which has passed, and changes no job (src/free_days.stet). That the button sends just the days that were shown is only tested.
 - The step that writes the mail about a new day changes no build, and so nobody's reserved days (src/overnight.stet). When it runs, who is mailed and what they're told are only tested.
 
 ### The forecast
@@ -65,7 +66,8 @@ See src/schedule_spec.stet and src/previewing.stet.
 
 - The homeowner and the contractors who have joined get the schedule, and nobody else does. It has the forecast's status, days and first possible day for each job, its reserved, recorded and worked days, those that a release would free, the finish, and the spread of the latest delay. The cards on the first screen, the history and the mail work out their own figures, and are only tested.
 - If a delay can be recorded, its preview isn't refused, and has the same statuses, dates and finish as recording it at that moment gives. That it has the same jumps and day to ask for is only tested.
-- In a contractor's schedule, the crew list has nobody else's address, phone number or list of free days, and there's no day to ask for. That no other reply or refusal gives those away is only tested.
+- In a contractor's schedule, the crew list has nobody else's address, phone number or list of free days. That no other reply or refusal gives those away is only tested.
+- Of the contractors, only the one whose visit is the biggest jump gets the days to ask for. They get the homeowner's days and finish if those come out the same without the others' unused free days, and otherwise none. That finish is one of their own days or is already on the schedule (src/ripple.stet). Which letter has the sentence is only tested.
 - A saved build can only be opened for its homeowner, a contractor who has joined, or an address that's invited, and its history only for the homeowner. That the address is the caller's, and how little an invitation shows, is only tested.
 
 ## What's checked on every save
@@ -81,12 +83,13 @@ See src/schedule_spec.stet and src/previewing.stet.
 
 Everything else: the screens, including their warnings of what will be released, the mail, the history, the limits, most refusals, and what happens with stale screens, races, lost replies and crashes.
 
-- src/changes.tests plays random runs of steps on two builds that share a crew, and has the wrong person try them too. src/model.tests says whether each step works, what it changes, and how each delay or record spreads. This is what tests that a day booked at one build stops being proposed at another. The runs don't change the crew.
-- src/access.tests plays scenes with and without a secret, and compares what outsiders are sent by each query and each write. The secrets are a contractor's spare days and phone number, a build's jobs and delays, a member's address, and a contractor's booking at another build on a day that's recorded here. It tries only some of a preview's arguments, and doesn't compare timing or mail.
+- src/changes.tests plays random runs of steps on two builds that share a crew, and has the wrong person try them too. src/model.tests says whether each step works, what it changes, how each delay or record spreads, and who is shown the days to ask for. This is what tests that a day booked at one build stops being proposed at another. The runs don't change the crew.
+- src/access.tests plays scenes with and without a secret, and compares what outsiders are sent by each query and each write. The secrets are a contractor's spare days and phone number, a spare day that would be the finish if another contractor came sooner, a build's jobs and delays, a member's address, and a contractor's booking at another build on a day that's recorded here. It tries only some of a preview's arguments, and doesn't compare timing or mail.
 - src/records.tests has worked examples of recording days, including the form, stale forms and a race. Their mail is in src/letters.tests.
+- src/free_days.tests has worked examples of the day that would help and its button, including a late press and a race. Their mail is in src/letters.tests too.
 - src/overnight.tests draws runs of nights, with restarts, downtime and saves just after midnight, and compares the mail with what changed.
 - src/ripple.tests checks that the biggest jump has days to ask for whenever up to three weekdays in a row would help. It only draws chains, of jobs that take one to three days.
-- test/largest.sh runs the largest build through the built server.
+- test/largest.sh runs the largest build through the built server, with one contractor and with 30.
 
 ## Where things are
 
