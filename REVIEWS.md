@@ -1,0 +1,45 @@
+# Reviews
+
+## 2027-01-09, at b9f7453
+
+I played scenes in the page, and called the built server with a mail relay of my own. That covered a stranger, a visitor and a contractor on the homeowner's calls, repeats, two builds racing for one day, a kill and restart, odd text in mail, the ends of the date range, the largest build, and a relay that's down or busy. I also drew 2,767 builds and took 22,136 steps on them, offering the days of every line that came up. I found no access leak, panic or slow call, and no break of SPEC.md's three rules for dates. Every line gave the finish that it promised.
+
+"The ticket's build" is `booked_project` in src/helpers.tests, on Monday, March 1, 2027: Slab on the 2nd, Framing on the 8th and 9th, Wiring on the 11th and Drywall on the 19th. Dates are in March unless they say otherwise.
+
+### Bugs, worst first
+
+**1. A contractor's newest letter can tell them to keep a date that has moved.**
+- Input: on the built server, Wiring is booked for Jan 14, and a delay has it proposed for Jan 29. The relay answers "451 try later" for five seconds, during which the homeowner takes the delay back. Once the relay is well, she records the delay again.
+- Right: the contractor's last letter asks for the move to Jan 29, since that's how things stand. A letter that has been overtaken shouldn't arrive as the latest news.
+- Seen: "Can you move “Wiring” from Thu, Jan 14 to Fri, Jan 29?" came at once. Five minutes later came "“Wiring” stays on Thu, Jan 14 after all.", with the later Date header. Nothing in it shows that it's old, so the contractor would come on the 14th.
+- The reverse happens too. In the ticket's build, with the relay down for 20 minutes, Framing can't start until the 10th. She takes that back as the relay returns. The electrician gets "stays on Thu, Mar 11 after all", and then the request to move to the 23rd and to come on the 12th.
+
+**2. The line asks for days that its job can't use, and leaves out the day that would help.**
+- Input: one concreter is free on the 2nd, 4th, 5th, 16th, 30th and 31st. Footings is booked on the 2nd. Slab takes two days, comes after it with a wait of 1, and is booked on the 4th and 5th. Footings can't start until the 8th. It's proposed for the 16th, and Slab, the biggest jump, for the 30th and 31st.
+- Right: the 8th, 10th and 11th, with a finish on the 11th. Slab can't have the 10th and 11th unless Footings has the 8th, and NOTES.md says that the days are "for that contractor's earlier jobs too, if the one that jumps can't move without them".
+- Seen: her card, My days and the letter all ask for "Mar 10 and 11", with a finish on the 30th. So she's told that asking would save one day, where it could save 20. After the press, Footings has the 10th, Slab has the 16th and 30th, and no job has the 11th. Only then does a line name the 8th.
+- Of some 10,000 drawn lines, 104 asked for a day that no job then used.
+
+**3. "Your next visit" skips days on which the contractor is due on site.**
+- Input: in the ticket's build, on the 8th, she records that Framing needs one more day. It's proposed for the 8th, 9th and 10th, and the 8th and 9th stay reserved.
+- Right: the carpenter's next visit is today, as is her "Next on site". The carpenter accepted the 8th and 9th, and is wanted then whether or not they accept the 10th.
+- Seen: the carpenter's schedule says "Your next visit: Fri, Mar 19, Drywall". Hers says "Next on site: Thu, Mar 11, Wiring".
+
+**4. Taking back an overrun can release a day after saying that accepted dates stay booked.**
+- Input: in the ticket's build, Drywall needs one more day, and the carpenter accepts the 19th and 26th. The electrician withdraws the 23rd and 30th, and Wiring can't start until the 12th, so Drywall is waiting. She presses Take back on Drywall's overrun. While the dialog is open, the electrician offers the 12th. Ten seconds later she presses "Take it back".
+- Right: she's told of the 26th first, or nothing is saved. NOTES.md says of this very step that "The page first says which days a job will lose."
+- Seen: the dialog still said "Any new dates that have been accepted stay booked." The 26th was released, she was told nothing, and the carpenter was mailed that they're no longer needed then.
+
+### For the owner to decide
+
+The first three are gaps that NOTES.md already names.
+
+- **A contractor often doesn't get your line.** On the drawn builds, it was withheld for 6% of your lines after a first delay, and for 19% after further steps. In NOTES.md's own example, that hides little. With Drywall released and Framing put off to the 10th, the electrician has no line, lest it show the carpenter's unused 19th. But their card says "The finish moves from Fri, Mar 19", and so does that of a contractor who joins afterwards.
+- **A contractor is asked, on the page and by mail, for a day that they're booked at another build.** With the electrician booked elsewhere on the 12th, the press is refused and the line stays on the 12th. Offering the 15th gives the same finish, and neither of you is told so.
+- **A contractor can't leave while you've given them a job, or free a day that they've accepted.** If a homeowner goes quiet, those days stay blocked at their other builds.
+- **The line often asks for more days than it needs to.** After a first delay, a third of the lines had a day that could be left out with the same finish. A contractor who can't make that day may take it that they can't help.
+- **A job that's given away keeps the old contractor's delays.** Wiring loses the 11th to the 25th because the electrician is ill. Given to someone whose only free days then are the 11th and 12th, it has no dates until you take that delay back. The electrician, who was asked for the 30th, isn't told that the job has gone.
+- **Releasing a day that has passed sends no mail,** though NOTES.md says that the contractor is mailed each time. On the 10th, I shortened Framing to one day, and the carpenter wasn't told that the 9th was dropped.
+- **A letter is dropped if the relay is down for three days,** even one about a release. The contractor isn't added to your list of those who weren't mailed.
+
+NOTES.md also says that no line may be shown where a contractor's jobs compete for days. I tried every single weekday on 855 drawn cards that had a biggest jump and no line, and none would have helped.
