@@ -12,33 +12,40 @@ Create an account, with the code that `stet run` prints in place of mailing it. 
 
 ## What's proved
 
-The proofs are about the server, for calls that return. They take Stet's word for its store and for who is signed in. Working out today's date in a build's time zone is only tested, and so is all that the page draws.
+The proofs are about the server, for calls that return. They take Stet's word for its store and for who is signed in. Working out today's date in a build's time zone is only tested, and so is all that the page draws and all that the mail says. REVIEWS.md lists the known bugs.
 
 ### Every save
 
 This holds for every mutation, and for any that's added later, since code outside state.stet can only write a build through `State.put_build`, `State.put_record` and `State.remove_build` (src/rules_spec.stet).
 
-- Old dates stay reserved until the job's own contractor accepts just what was proposed, or the homeowner releases them. She can only do that by Release, which keeps the days that were worked, or by recording its days worked, shortening it, marking it done, deleting it or its build, or giving it away once it has no unrecorded days to come. A job that's done keeps its days until it's reopened or its build is deleted.
+- Old dates stay reserved until the job's own contractor accepts just what's proposed, or the homeowner releases them. That the proposal is still the one that the contractor saw is only tested.
+- She can only release a job's dates by Release, which keeps the days that were worked, or by recording its days worked, shortening it, marking it done, deleting it or its build, or giving it away once it has no unrecorded days to come.
+- A job that's done keeps its days until it's reopened or its build is deleted.
 - Recording a delay changes no job's reserved days, and deletes no job.
 - A job's recorded days only change when the homeowner records that job again, or gives it away or deletes it. No other save makes a job shorter than its record.
-- A record changes one job that isn't done, and has no new day after today. It reserves nothing, keeps the reserved days that are picked, and drops the other past ones. It frees those to come only if they're spare, and frees them all if the job is finished or needs no more. The job grows just enough to hold it.
+- A record of days worked changes just one job, which isn't yet done. It adds no day after today, and makes the job no longer than it has to be.
+- A record reserves nothing. The job keeps the reserved days that she picks, and loses its other past ones. Of its days to come, it only loses those that it no longer needs, and loses them all if it's finished or needs no more.
 - Only the homeowner changes the plan or deletes the build. Only a contractor changes their free days. Nobody is signed up to a crew by someone else, or takes a place that isn't open.
-- No save makes a job wait for itself, leaves one without a contractor, or reserves one contractor's day for two of the build's jobs.
+- No save makes a job wait for itself, or reserves one contractor's day for two of the build's jobs.
+- Each job names a contractor. That they can't leave or be removed while it's unfinished is only tested.
 
 These take for granted that no two jobs or contractors have the same id, which is checked on every save. They leave out a sample's first plan, which starts out booked. A server that refused everything would keep them too, so that a valid step works is only tested.
 
 ### Edits, records, offers and new days
 
-- Saving a record saves just the days and the answer that were sent, over the record that the call says she saw. The job loses just the reserved days that the call says she was shown, and no other build changes (src/records.stet). That the form shows her those, its moves and finishes, and that a finished job has those before it done, are only tested.
-- Editing a job drops none of its reserved or recorded days but those that the call says she agreed to (src/jobs.stet). That the form shows her those days first is only tested.
-- Offering days offers all of those that were sent and no others, none of which has passed, and changes no job (src/free_days.stet). That the button sends just the days that were shown is only tested.
-- The step that writes the mail about a new day changes no build, and so nobody's reserved days (src/overnight.stet). When it runs, who is mailed and what they're told are only tested.
+- Saving a record saves just the days that she picked and whether it's finished, and only replaces the record that she saw. The job loses just the reserved days that she was shown, and no other build changes (src/records.stet). The moves and finishes in its form are only tested, as is that the jobs before a finished one are done.
+- Editing a job drops no reserved or recorded day that she didn't agree to (src/jobs.stet).
+- An offer adds all the days that were sent and no others, and changes no job. None of them has passed (src/free_days.stet). That the days offered earlier stay, and that withdrawing removes the right ones, are only tested.
+- Writing the mail about a new day changes no build, and so nobody's reserved days (src/overnight.stet). When that happens and who is mailed are only tested.
+
+These take the page's word for what someone saw or picked. For her other ways of releasing dates, no proof says that she was shown the days first, and taking back an overrun can release one that she wasn't.
 
 ### The forecast
 
 For every plan that can be saved, and every date (src/forecast_spec.stet):
 
-- A booking is kept if it still fits, and only then. A booked or proposed job has just as many days as it needs, counting all of its recorded ones, which needn't fit. One that needs no more stands on its record.
+- A job stays booked if its booking still fits, and only then.
+- A booked or proposed job has just as many days as it needs. Its recorded days count toward those, and needn't fit. If they're enough, nothing moves it.
 - A job is ready on the first day after everything it depends on, waits included, that its own earliest start allows.
 - A moved job gets its contractor's earliest free days from then on, as many as its length and its overruns need on top of its record. It's never proposed a day that a delay rules out, that wasn't offered or that another job has reserved. Nor is it proposed one that has passed or is recorded for that contractor, unless that was already its own.
 - A job is only waiting if one before it has no dates. It's only short of days if it isn't waiting and its contractor has too few.
@@ -49,26 +56,26 @@ For every plan that can be saved, and every date (src/forecast_spec.stet):
 
 ### A delay's spread
 
-For every plan that can be saved (src/ripple_spec.stet):
+A delay's card lists the jobs that it moved, and charges it with a finish that leaves out other changes. For every plan that can be saved (src/ripple_spec.stet):
 
 - Recording a delay adds it to that job, and keeps the forecast from just before, along with which jobs it moved. When that's dropped again is only tested.
-- A record's card is worked out as a delay's is, and the delay that reached its job is how far its last recorded day is past its old end. Which records get a card is only tested.
-- A job is listed just if it's off the dates that it had then, and either recording the delay moved it, or those of them that aren't recorded no longer fit after a listed job. Each shows how much later it ends, and the delay that reached it.
+- A record's card is worked out as a delay's is, and the delay that reached its job is how far its last recorded day is past its old end. Which records get a card, and that it compares with the dates from just before, are only tested.
+- The card lists just the jobs that are off their old dates because of the delay. That means that recording it moved them, or that their old days, apart from recorded ones, no longer fit after a listed job. Each shows how much later it ends, and the delay that reached it.
 - The finish that's charged to the delay has each listed job where it is now, and every other where it was.
-- A delay that moved nothing lists no job, has no biggest jump, and is charged with the finish from before it. That last takes for granted that no job has been added, deleted or reordered since. That those take the card down is only tested.
-- A job holds up the charged finish just if it ends last, or is what such a job waits longest for, and so on back. That trail stops at a job which ends no later than it did.
+- A delay that moved nothing lists no job, has no biggest jump, and is charged with the finish from before it. The last part relies on the card coming down when a job is added, deleted or reordered, which is only tested.
+- The jobs that hold up the charged finish are those that end last, those that they wait longest for, and so on back. That trail stops at a job which ends no later than it did.
 - The visit that's pointed out has the biggest jump. One that holds up the finish comes first, and a tie goes to the higher in the list.
-- The days to ask a contractor for are weekdays, from today on, that they haven't offered. With them the build would really finish on the day that's shown, which is sooner. The contractor may not be free then. That they're the first such days, and that they're found at all, is only tested.
+- The days to ask a contractor for are weekdays, from today on, that they haven't offered. If they offer them and everyone accepts, the build finishes on the day that's shown, which is sooner. That any are found is only tested. They aren't always the days that would help most, some may not be needed, and the contractor may not be free then.
 
 ### What people are sent
 
 See src/schedule_spec.stet and src/previewing.stet.
 
-- The homeowner and the contractors who have joined get the schedule, and nobody else does. It has the forecast's status, days and first possible day for each job, its reserved, recorded and worked days, those that a release would free, the finish, and the spread of the latest delay. The cards on the first screen, the history and the mail work out their own figures, and are only tested.
+- The homeowner and the contractors who have joined get the schedule, and nobody else does. It has the forecast's finish and the latest delay's spread. For each job, it has the status, the dates, the day that it's ready, the reserved, recorded and worked days, and those that a release would free. The next visit, the cards on the first screen and the history work out their own figures, and are only tested.
 - If a delay can be recorded, its preview isn't refused, and has the same statuses, dates and finish as recording it at that moment gives. That it has the same jumps and day to ask for is only tested.
-- In a contractor's schedule, the crew list has nobody else's address, phone number or list of free days. That no other reply or refusal gives those away is only tested.
-- Of the contractors, only the one whose visit is the biggest jump gets the days to ask for. They get the homeowner's days and finish if those come out the same without the others' unused free days, and otherwise none. That finish is one of their own days or is already on the schedule (src/ripple.stet). Which letter has the sentence is only tested.
-- A saved build can only be opened for its homeowner, a contractor who has joined, or an address that's invited, and its history only for the homeowner. That the address is the caller's, and how little an invitation shows, is only tested.
+- In a contractor's schedule, the crew list has nobody else's address, phone number or list of free days. That nothing else gives those away is only tested, and a delay's card can show a day that was proposed to someone before and is now unused.
+- Of the contractors, only the one whose visit is the biggest jump has the days to ask for in their schedule. They get the homeowner's days and finish, or none if those would differ without the others' unused free days. That finish is a day that they've offered or are asked for, or is already on the schedule (src/ripple.stet). Whose letter has those days is only tested.
+- Apart from the server's own checks and its mail about a new day, a saved build can only be opened for its homeowner, a contractor who has joined, or an address that's invited, and its history only for the homeowner. That the address is the caller's, and how little an invitation shows, is only tested.
 
 ## What's checked on every save
 
