@@ -1,9 +1,9 @@
-import test_tabs { css }
+import test_tabs { BrowserTab, css }
 import server/scenarios { becomes_true, kill, start, wait }
-import ../share/days { march }
+import ../share/days { date_of, march }
 import ../share/favor { Favor }
 import ./bookings
-import ./helpers { Project, booked_project, job_for }
+import ./helpers { Project, booked_project, job_for, staffed_project }
 import ./main { play }
 
 with scenarios
@@ -298,5 +298,67 @@ test "a job of two days that makes the biggest jump has a day to ask for" with t
     expect tab.is_visible("The finish moves from Fri, Mar 19 to Wed, Mar 31, 12 days later.")
     expect tab.is_visible("Biggest jump: Framing")
     expect tab.is_visible("If fay could come on Wed, Mar 10, you'd finish on Fri, Mar 19.")
+  })
+}
+
+// ## The form stays on its job
+
+const why = "Why? The crew will see this (optional)"
+
+// Each delay that has been recorded, as in "Slab needs 1 more day: Rain".
+fn recorded_delays(project: Project) -> List<Text> {
+  project.schedule().jobs.flat_map(job => {
+    job.delays.map(delay => "{delay.setback.sentence(job.details.title)}: {delay.reason}")
+  })
+}
+
+// She enters the 10th and a reason, for whichever job the form opens on.
+fn filled_form(project: Project) -> BrowserTab {
+  tab = project.open(project.ann)
+  tab.click("Record a delay")
+  tab.type("Can't start until", "2027-03-10")
+  tab.type(why, "Rain")
+  tab
+}
+
+test "the form stays on its job when one that's higher in the list gets dates" with test_tabs {
+  play(() => {
+    project = staffed_project()
+    project.offer(project.cal, [2, 3, 4, 10])
+    _ = project.add_job(job_for(project.eli, "Meter"))
+    _ = project.book(project.cal, job_for(project.cal, "Slab"))
+    tab = filled_form(project)
+    project.offer(project.eli, [5, 23])
+    wait(10s)
+    tab.click("Record and propose dates")
+    expect recorded_delays(project) == ["Slab can't start until Wed, Mar 10: Rain"]
+    expect project.outline() == ["proposed 5", "proposed 10 holding 2"]
+  })
+}
+
+test "the form stays on its job when midnight passes" with test_tabs {
+  play(() => {
+    project = booked_project()
+    wait(date_of(march(3)).start_of_day() - Clock.now() - 5m)
+    tab = filled_form(project)
+    wait(10m)
+    tab.click("Record and propose dates")
+    expect recorded_delays(project) == ["Slab can't start until Wed, Mar 10: Rain"]
+  })
+}
+
+test "the form saves nothing once its job is done or deleted, and says why" with test_tabs {
+  play(() => {
+    project = booked_project()
+    wait(24h)
+    (tab, is_done) = (filled_form(project), each(true, false))
+    if is_done { project.mark_done("Slab") } else { project.delete_job("Slab") }
+    wait(10s)
+    tab.click("Record and propose dates")
+    expect recorded_delays(project).is_empty()
+    expect tab.screen().contains(
+      if is_done { "“Slab” has been marked as done." } else { "That job has been deleted." }
+    )
+    expect tab.value("Can't start until") == "2027-03-10" and tab.value(why) == "Rain"
   })
 }
