@@ -5,6 +5,8 @@ import ../share/favor { Favor }
 import ./bookings
 import ./helpers { Project, booked_project, job_for, staffed_project }
 import ./main { play }
+import ./model { Few, Soon }
+import ./free_days
 
 with scenarios
 
@@ -360,5 +362,79 @@ test "the form saves nothing once its job is done or deleted, and says why" with
       if is_done { "“Slab” has been marked as done." } else { "That job has been deleted." }
     )
     expect tab.value("Can't start until") == "2027-03-10" and tab.value(why) == "Rain"
+  })
+}
+
+type InCottage = Int where 0 <= it <= 3
+type Meanwhile = offer(Soon) | withdraw(Soon) | accept | release | finish | delete | let_pass(Few)
+
+fn let_happen(project: Project, which: InCottage, event: Meanwhile) {
+  build = project.schedule()
+  if build.jobs.is_empty() { return }
+  job = build.jobs[which % build.jobs.size]
+  title = job.details.title
+  hired =
+    [project.cal, project.fay, project.eli].first_where(it => it.id == job.contractor.id) else never
+  match event {
+    :offer(offset) | :withdraw(offset) => hired.client.send(
+      Server.free_days.set(project.id, hired.id, [build.today + offset], event is :offer(_))
+    )
+    :accept => hired.client.send(project.accepting(title))
+    :release => project.ann.send(Server.bookings.release(project.id, project.seen(title)))
+    :finish => project.record(title, [1], is_finished: true)
+    :delete => project.delete_job(title)
+    :let_pass(count) => wait(24h * count)
+  }
+}
+
+// Enters one of the three kinds of delay, and returns it.
+fn enter(tab: BrowserTab, kind: Few) -> Setback {
+  tab.type(why, "Rain")
+  match kind {
+    1 => {
+      tab.type("What has happened?", "late_start")
+      tab.type("Can't start until", "2027-03-25")
+      :late_start(march(25))
+    }
+    2 => {
+      tab.type("What has happened?", "lost_days")
+      tab.type("First day lost", "2027-03-04")
+      tab.type("Last day lost", "2027-03-12")
+      :lost_days(march(4), march(12))
+    }
+    else => {
+      tab.type("What has happened?", "overrun")
+      tab.type("Extra days of work", "4")
+      :overrun(4)
+    }
+  }
+}
+
+test "whatever happens while the form is open, it records what she entered on its job, or nothing" (
+  chosen: InCottage?,
+  kind: Few,
+  events: [(InCottage, Meanwhile); 5],
+) with test_tabs {
+  set_time_limit(5m)
+  play(() => {
+    project = booked_project()
+    tab = project.open(project.ann, "/delay")
+    meant = project.schedule().jobs[chosen else 0]
+    if chosen is not none { tab.type("Which job is delayed?", meant.id) }
+    entered = enter(tab, kind)
+    for (which, event) in events {
+      let_happen(project, which, event) catch refusal { expect refusal.kind is :invalid }
+    }
+
+    // If the job's own dates have changed, the first press is stopped so that she looks again.
+    wait(1m)
+    tab.click("Record and propose dates")
+    if tab.is_visible("Record and propose dates") { tab.click("Record and propose dates") }
+    match project.schedule().jobs.first_where(job => job.id == meant.id)?.status {
+      none => expect recorded_delays(project).is_empty() and tab.screen().contains("been deleted")
+      some(:done) => expect recorded_delays(project).is_empty()
+        and tab.screen().contains("“{meant.details.title}” has been marked as done.")
+      else => expect recorded_delays(project) == ["{entered.sentence(meant.details.title)}: Rain"]
+    }
   })
 }
