@@ -19,6 +19,7 @@ Who may see and do what:
 
 Dates:
 
+- A delay is only recorded on the job that the homeowner entered it for, as she entered it.
 - A delay never moves a booking that still fits.
 - A moved job takes its contractor's earliest free days after everything it depends on, waits included.
 - Old dates stay reserved until that contractor accepts new ones or the homeowner releases them. Recording a delay is never a release.
@@ -63,6 +64,7 @@ Days worked:
 - A record of more days than a job needs raises its days of work to match, up to 30. That limit doesn't count overruns, so a job with some can have a longer record. Its days of work don't fall again if the record does. A job can't be shortened below its record, by an edit or by taking back an overrun.
 - Later jobs wait from a job's last day, recorded or planned. One that's partly recorded has no dates while the rest of it has none.
 - A delay is a late start, some lost days or extra days of work. A late start can't be in the past, but lost days can.
+- The delay form stays on the job that it opened on or that she chose, with all that she entered. If that job is done or deleted meanwhile, it saves nothing and says why. Choosing another job starts the form afresh.
 - Taking a delay back, or an earlier day being offered, never pulls a booking forward. To do that, the homeowner releases it.
 - The homeowner releases dates by her Release button, and also by deleting a job or its build, shortening a booked job (as by taking back an overrun), marking one as done early, or recording its days worked. The page first says which days a job will lose. The contractor is mailed each time.
 - An edit that would release days names them and asks first, even if they're the worked or recorded days of a job that's being given away. If it would by then release different days, nothing is saved. An edit that releases nothing asks nothing.

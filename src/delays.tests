@@ -365,6 +365,31 @@ test "the form saves nothing once its job is done or deleted, and says why" with
   })
 }
 
+test "a reload keeps the form on its job too" with test_tabs {
+  play(() => {
+    project = booked_project()
+    wait(24h)
+    (tab, is_done) = (filled_form(project), each(true, false))
+    if is_done { project.mark_done("Slab") } else { wait(24h) }
+    tab.reload()
+    expect tab.value("Which job is delayed?") == project.job("Slab").id
+    expect tab.is_visible("“Slab” has been marked as done.") == is_done
+  })
+}
+
+test "from the screen of a job that's done, the form opens on the next job" with test_tabs {
+  play(() => {
+    project = booked_project()
+    wait(24h)
+    project.mark_done("Slab")
+    tab = project.open(project.ann, "/jobs/{project.job("Slab").id}")
+    tab.click("Record a delay")
+    expect tab.value("Which job is delayed?") == project.job("Framing").id
+    tab.back()
+    expect tab.is_visible("Reopen")
+  })
+}
+
 type InCottage = Int where 0 <= it <= 3
 type Meanwhile = offer(Soon) | withdraw(Soon) | accept | release | finish | delete | let_pass(Few)
 

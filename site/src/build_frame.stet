@@ -26,7 +26,8 @@ pub view BuildFrame(build_id: Text, children: view()) at "/builds/{build_id}" in
       if not @build.is_mine { <p>"For {@build.homeowner}"</p> }
     </hgroup>
     if @build.is_mine and @section != "delay" and @build.jobs.any(job => job.status is not :done) {
-      job = if @section == "jobs" { router.segments().get(3) else "" } else { "" }
+      on_screen = if @section == "jobs" { router.segments().get(3) else "" } else { "" }
+      job = @build.jobs.first_where(it => it.id == on_screen and it.status is not :done)?.id else ""
       <a class="button" class.primary={@section == ""} href="/builds/{build_id}/delay?job={job}">
         <Icon name={icons.cloud_rain}/>"Record a delay"
       </a>

@@ -5,10 +5,11 @@ import time
 import ../../share/days { Day, date_of }
 import ../../share/setback { ExtraDays, Setback }
 import ../../src/delays
+import ../../src/jobs { JobDates }
 import ../../src/plan { Note }
 import ../../src/schedule { JobRow, Schedule }
 import ./build_frame { BuildFrame }
-import ./job_status { dates_text }
+import ./job_status { dates_text, title_of }
 import ./layout { Field }
 import ./ripple_card { RippleCard }
 import ./timeline { Timeline }
@@ -22,44 +23,62 @@ table Kind   | label: Str {
 view DelayScreen(build_id: Text, edit job: Text = "") at "/builds/{build_id}/delay" in BuildFrame {
   live build = await Server.schedule.get(build_id)
   live open_jobs = @build.jobs.filter(it => it.status is not :done)
-  live next = @open_jobs.first_where(it => it.days.any(day => day >= @build.today))
-  live chosen = @open_jobs.first_where(it => it.id == @job) else (@next else @open_jobs.first())
+
+  // The job that it opens on goes in the address, which only her own choice then changes.
+  task open_on_next_job {
+    run while @job.is_empty() and not @open_jobs.is_empty()
+
+    next = @open_jobs.first_where(it => it.days.any(day => day >= @build.today))
+    @job = (next else @open_jobs[0]).id
+  }
 
   if not @build.is_mine {
     <p class="empty">"Only {@build.homeowner} can record a delay."</p>
-  } else if @chosen is some(row) {
-    <DelayForm key={row.id} build={@build} job={row}>
+  } else if not @job.is_empty() {
+    <DelayForm key={@job} build={@build} job_id={@job}>
       <label>
         "Which job is delayed?"
-        <select value={row.id} on.change={@job = value}>
+        <select value={@job} on.change={@job = value}>
+          if not @open_jobs.any(it => it.id == @job) {
+            <option value={@job}>{title_of(@build, @job)}</option>
+          }
           for it in @open_jobs {
             <option value={it.id}>"{it.details.title} ({dates_text(it)})"</option>
           }
         </select>
       </label>
     </DelayForm>
-  } else {
+  } else if @open_jobs.is_empty() {
     <p class="empty">"There's no job left to delay."</p>
   }
 }
 
-// `children` is the field that chooses the job.
-view DelayForm(build: Schedule, job: JobRow, children: view()) {
-  var kind: Kind = if job.days.any(day => day < build.today) { :lost_days } else { :late_start }
-  var earliest: time.Date? = date_of(max(next_day(job, build.today) + 1, build.today))
-  var first: time.Date? = date_of(next_day(job, build.today))
-  var last: time.Date? = date_of(next_day(job, build.today))
+// `children` is the field that chooses the job. The form stays up if that's done or deleted.
+view DelayForm(build: Schedule, job_id: Text, children: view()) {
+  live job = build.jobs.first_where(it => it.id == job_id)
+  live has_begun = @job?.days.any(day => day < build.today) == true
+  live start = @job.map(it => next_day(it, build.today)) else build.today
+  var kind: Kind = if @has_begun { :lost_days } else { :late_start }
+  var earliest: time.Date? = date_of(max(@start + 1, build.today))
+  var first: time.Date? = date_of(@start)
+  var last: time.Date? = date_of(@start)
   var extra: ExtraDays? = 1
   live setback = setback_of(@kind, @earliest, @first, @last, @extra)
-  live decision = calls.deciding_on(job.dates)
+
+  // A deleted job has no dates left to decide on, and `record` sends nothing for it.
+  live decision = calls.deciding_on(
+    @job?.dates else JobDates { job_id, title: "", reserved: [], recorded: [] }
+  )
 
   fn record(reason: Note) {
+    row = @job else fail calls.invalid("That job has been deleted.")
+    if row.status is :done { fail calls.invalid("“{row.details.title}” has been marked as done.") }
     entered = @setback else fail calls.invalid("Say how long the delay is.")
     await Server.delays.record(build.id, @decision.seen, entered, reason)
     router.push("/builds/{build.id}")
   }
 
-  <form class="card" on.submit={await record(form)}>
+  <form class="card" key={job_id} on.submit={await record(form)}>
     <h2>"Record a delay"</h2>
     <div class="fields">
       children()
@@ -101,7 +120,7 @@ view DelayForm(build: Schedule, job: JobRow, children: view()) {
     </div>
   </form>
   if @setback is some(entered) {
-    <Preview build_id={build.id} job_id={job.id} setback={entered}/>
+    <Preview build_id={build.id} job_id={job_id} setback={entered}/>
   }
 }
 
