@@ -1,15 +1,24 @@
-import server/scenarios { Behavior, kill, set_peer, set_peer_behavior, start, wait }
+import server/scenarios {
+  Behavior, PeerResponse, kill, power_loss, set_peer, set_peer_behavior, start, wait,
+}
 import ../share/days { march }
 import ./delays
 import ./helpers { Project, booked_project }
-import ./letters { mail_to, quiet_moment }
+import ./letters { delete_build, mail_to, quiet_moment }
 import ./main { play }
+import ./bookings
 
 with scenarios
 
 fn take_back(project: Project, title: Str) {
   delay_id = project.job(title).delays[0].id
   project.ann.send(Server.delays.take_back(project.id, project.seen(title), delay_id))
+}
+
+// The relay says to try this address later, and takes any other.
+fn defer_mail_to(name: Str) {
+  behavior = Behavior { response: :status(451), path: "{name}@example.com" }
+  set_peer_behavior("smtp", behavior, optional: true)
 }
 
 const move_wiring: List<Text> = [
@@ -51,12 +60,92 @@ test "a letter that's failing holds up nobody else's" {
   play(() => {
     project = booked_project()
     since = quiet_moment()
-    set_peer_behavior("smtp", Behavior { response: :status(451), path: "eli@example.com" })
+    defer_mail_to("eli")
     project.delay("Framing", :late_start(march(10)))
     take_back(project, "Framing")
     expect mail_to("fay", since) == carpenters_news and mail_to("eli", since).is_empty()
-    set_peer_behavior("smtp", Behavior { response: :ok, path: "eli@example.com" })
+    set_peer("smtp", :ok)
     wait(15m)
     expect mail_to("eli", since) == move_wiring + wiring_stays
   })
+}
+
+type Person = ann | cal | fay | eli
+type Which = Int where 0 <= it <= 3
+type Start = Int where 4 <= it <= 12
+type Relay = up | down | hanging | deferring(Person)
+type Deed = delay(Which, Start) | take_back(Which) | release(Which) | offer_wiring(Start) | restart
+
+table Pause | time: Duration {
+  brief     | 1s
+  short     | 3m
+  long      | 50m
+}
+
+data Turn { relay: Relay, deed: Deed, pause: Pause }
+
+fn set_relay(relay: Relay) {
+  response: PeerResponse = match relay {
+    :down => :down
+    :hanging => :stall
+    :up | :deferring(_) => :ok
+  }
+
+  set_peer("smtp", response, optional: true)
+  if relay is :deferring(person) { defer_mail_to(person.name) }
+}
+
+fn carry_out(project: Project, deed: Deed) {
+  jobs = project.schedule().jobs
+  match deed {
+    :delay(which, day) => project.delay(jobs[which].id, :late_start(march(day)))
+    :take_back(which) => if not jobs[which].delays.is_empty() { take_back(project, jobs[which].id) }
+    :release(which) => if not jobs[which].releasable.is_empty() {
+      project.ann.send(Server.bookings.release(project.id, project.seen(jobs[which].id)))
+    }
+    :offer_wiring(day) => project.offer(project.eli, [day + 8])
+    :restart => {
+      power_loss()
+      start([])
+    }
+  }
+}
+
+// What each person is mailed. The slab's proposal lapses an hour in, and the build is deleted at
+// the end. A letter that comes twice running counts once, since a restart can repeat one.
+fn mail_after(turns: [Turn]) -> List<List<Text>> {
+  var inboxes = List<List<Text>>()
+  play(() => {
+    project = booked_project()
+    project.delay("Slab", :late_start(march(3)))
+    wait(62h + 30s)
+    since = quiet_moment()
+    for turn in turns {
+      set_relay(turn.relay)
+      carry_out(project, turn.deed)
+      wait(turn.pause.time)
+    }
+
+    set_relay(:up)
+    delete_build(project)
+    wait(2h)
+    for person in Person.all {
+      var inbox = List<Text>()
+      for mail in since.outgoing_calls("MAIL {person.name}@example.com") {
+        text = mail.body.cut_text("https://").0
+        if inbox.last() != text { inbox.push(text) }
+      }
+
+      inboxes.push(inbox)
+    }
+  })
+
+  inboxes
+}
+
+test "whatever the relay does, each person gets the same letters in the same order" (
+  turns: [Turn; 10],
+) {
+  set_time_limit(5m)
+  expect mail_after(turns) == mail_after(turns.map(turn => Turn { ..turn, relay: :up }))
 }
