@@ -28,6 +28,7 @@ Dates:
 - No job is proposed or booked for a new day that has already passed.
 - No job waits for itself, directly or through others.
 - No real booking is unseated overnight without its contractor and the homeowner being told, once.
+- No letter about a build is sent ahead of an earlier one to the same person that's still to go.
 - Neither a lapse nor a letter changes anyone's reserved days.
 - A delay that moved nothing is never shown as costing anything.
 
@@ -96,6 +97,7 @@ Days worked:
 - When a new day changes any job's dates or status, mail goes within the hour. Each contractor gets what they would if the homeowner had moved their jobs. She's told which proposals lapsed, which bookings that unseated, and the old and new finish.
 - Each person gets one such letter for a build, even after days of downtime, or if they're both homeowner and contractor. These letters count toward no limit.
 - If a new time zone changes what day it is, that's mailed as the homeowner's own change.
+- A letter that's failing only holds up that person's later ones about that build, which begin with the invitation and end with its deletion. It's given up if the relay refuses it for good, or after three days of tries, and the next then gets its own three days.
 - One person's changes send at most 100 letters a day. After that, invitations are refused, and only a release is still mailed.
 - A change past that limit is saved, and the homeowner is told at once which contractors weren't mailed, even if the change was a contractor's. Their names stay on each of the build's screens until she says that she has told them.
 - A sample build starts out booked, sends no mail, and has no effect on anyone's real days.

@@ -1,38 +1,27 @@
 // The mail about builds: an invitation, and any news of the dates. A letter is saved in the change
-// that causes it, and sent afterwards.
+// that causes it, and outbox.stet sends it afterwards.
 import calls
 import email { Email }
-import error
 import json { Json }
-import smtp
 import time
 import server/backend { Tx }
-import server/jobs
-import server/mail
 import ./account
 import ./build { Build }
 import ./crew
-import ./mail_settings { Mailer }
 import ./news { Outlook }
+import ./outbox
 import ./plan { Contractor, Plan }
 import ./ripple { Baseline }
-import ./state { database, MailCount, State }
+import ./state { MailCount, State }
 import ./unmailed
 
 // Anyone can join and invite any address, so this keeps the site from being used for spam.
 const max_per_day = 100
 
-// `build_id` is the build to link to, or none for the first screen.
-data Letter { to: Email, subject: Text, text: Text, build_id: Text? }
+// `build_id` is the build to link to, or none for the first screen. outbox.stet fills in `line`.
+pub data Letter { to: Email, subject: Text, text: Text, build_id: Text?, line: Text = "" }
 
-Letter is Json { is_saved = true }
-
-data Letters {}
-
-Letters is jobs.Queue {
-  name = "letters"
-  Value = Letter
-}
+pub Letter is Json { is_saved = true }
 
 pub fn invite(edit db: State, edit tx: Tx, build: Build, contractor: Contractor) {
   if is_at_limit(db, tx) {
@@ -40,7 +29,7 @@ pub fn invite(edit db: State, edit tx: Tx, build: Build, contractor: Contractor)
   }
 
   homeowner = account.name_of(db, build.homeowner_id)
-  post(edit db, edit tx, Letter {
+  post(edit db, edit tx, build, Letter {
     to: contractor.email,
     subject: "You're invited to a build",
     text: "{homeowner} has invited you to {build.name} ({contractor.trade}). To offer your free days, sign in or create an account with this address.",
@@ -82,7 +71,7 @@ pub fn tell_crew(
       continue
     }
 
-    post(edit db, edit tx, Letter {
+    post(edit db, edit tx, build, Letter {
       to: contractor.email,
       subject: subject_for(build),
       text: sentences.join("\n"),
@@ -93,7 +82,7 @@ pub fn tell_crew(
 
 // Tells the homeowner and her crew what a new day has changed. Nobody caused these letters, so they
 // count toward no limit.
-pub fn tell_of_lapses(edit tx: Tx, build: Build, was: Outlook, now: Outlook) {
+pub fn tell_of_lapses(edit db: State, edit tx: Tx, build: Build, was: Outlook, now: Outlook) {
   if was.visits == now.visits { return }
   var for_homeowner = news.lapses(was, now, build.today(tx.now))
   for contractor in build.plan.crew {
@@ -101,16 +90,16 @@ pub fn tell_of_lapses(edit tx: Tx, build: Build, was: Outlook, now: Outlook) {
     if contractor.is_user(build.homeowner_id) {
       for_homeowner += sentences
     } else if contractor.standing is :joined(_) and not sentences.is_empty() {
-      post_uncounted(edit tx, build, contractor.email, sentences)
+      post_uncounted(edit db, edit tx, build, contractor.email, sentences)
     }
   }
 
   if crew.address_of(tx.members.get(build.homeowner_id)) is some(address) {
-    post_uncounted(edit tx, build, address, for_homeowner)
+    post_uncounted(edit db, edit tx, build, address, for_homeowner)
   }
 }
 
-fn post_uncounted(edit tx: Tx, build: Build, to: Email, sentences: [Text]) {
+fn post_uncounted(edit db: State, edit tx: Tx, build: Build, to: Email, sentences: [Text]) {
   letter = Letter {
     to,
     subject: subject_for(build),
@@ -118,7 +107,7 @@ fn post_uncounted(edit tx: Tx, build: Build, to: Email, sentences: [Text]) {
     build_id: build.id,
   }
 
-  Letters {}.add(edit tx, build.homeowner_id, letter)
+  outbox.add(edit db, edit tx, build.id, letter)
 }
 
 fn subject_for(build: Build) -> Text { "Your dates at {build.name.words().list().join(" ")}" }
@@ -132,29 +121,8 @@ fn mail_today(db: State, tx: Tx) -> MailCount {
   MailCount { day, sent: 0 }
 }
 
-fn post(edit db: State, edit tx: Tx, letter: Letter) {
+fn post(edit db: State, edit tx: Tx, build: Build, letter: Letter) {
   (sender, count) = (copy tx.user_id, mail_today(db, tx))
   db.mail_counts.put(sender, MailCount { ..count, sent: count.sent + 1 })
-  Letters {}.add(edit tx, sender, letter)
-}
-
-// Runs until the server stops. account_mail logs what's wrong with the settings.
-pub fn send_all() {
-  mailer = mail_settings.mailer() catch _ { return }
-  site_url = mail_settings.site_url() catch _ { return }
-  Letters {}.run_calls(database, :one_peer, job => send(mailer, site_url, job))
-}
-
-fn send(mailer: Mailer, site_url: Href, job: jobs.Job<Letter>) {
-  letter = job.value
-  address = smtp.Address.parse("{letter.to}") else fail jobs.give_up(error.other("bad address"))
-  link: Href = if letter.build_id is some(id) { "{site_url}/builds/{id}" } else { site_url }
-  message = smtp.Mail {
-    sender: smtp.Mailbox { name: "Trade Calendar", address: mailer.sender },
-    to: [smtp.Mailbox { name: "", address }],
-    subject: letter.subject,
-    text: "{letter.text}\n\n{link}\n",
-  }
-
-  jobs.require_sent(mail.try_send_smtp(mailer.relay, job.idempotency_key, message))
+  outbox.add(edit db, edit tx, build.id, letter)
 }

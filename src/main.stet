@@ -14,6 +14,7 @@ import server/private_rows
 import server/rules
 import server/saved_state
 import ./access
+import ./outbox
 import ./overnight
 import ./people
 import ./previewing
@@ -45,6 +46,7 @@ fn main() {
     // After a deploy, a returning visitor then downloads only what has changed in the scripts.
     earlier_pages.remember(edit page, database.upload_folder().path)
     people.add_first_admin()
+    database.change(rules.no_caller(), (db, tx) => outbox.line_up_older_letters(edit db, edit tx))
     database.change(rules.no_caller(), (db, tx) => overnight.watch_older_builds(edit db, tx.now))
 
     // Up to four cores serve requests. They share what's provided above, and each has its own

@@ -1,12 +1,18 @@
+import server/saved_state
 import server/scenarios {
-  Behavior, PeerResponse, kill, power_loss, set_peer, set_peer_behavior, start, wait,
+  Behavior, PeerResponse, becomes_true, checkpoint, kill, power_loss, set_peer, set_peer_behavior,
+  start, wait,
 }
 import ../share/days { march }
 import ./delays
-import ./helpers { Project, booked_project }
+import ./helpers { Project, booked_project, contact }
 import ./letters { delete_build, mail_to, quiet_moment }
 import ./main { play }
+import ./plan { address }
+import ./state { empty_state }
 import ./bookings
+import ./builds
+import ./crew
 
 with scenarios
 
@@ -16,8 +22,8 @@ fn take_back(project: Project, title: Str) {
 }
 
 // The relay says to try this address later, and takes any other.
-fn defer_mail_to(name: Str) {
-  behavior = Behavior { response: :status(451), path: "{name}@example.com" }
+fn defer_mail_to(name: Str, code: Int = 451) {
+  behavior = Behavior { response: :status(code), path: "{name}@example.com" }
   set_peer_behavior("smtp", behavior, optional: true)
 }
 
@@ -60,14 +66,67 @@ test "a letter that's failing holds up nobody else's" {
   play(() => {
     project = booked_project()
     since = quiet_moment()
-    defer_mail_to("eli")
+    defer_mail_to("eli", code: each(421, 451, 530))
     project.delay("Framing", :late_start(march(10)))
+    wait(5s)
     take_back(project, "Framing")
+    expect becomes_true(1s, () => since.outgoing_calls("MAIL fay@example.com").size == 2)
     expect mail_to("fay", since) == carpenters_news and mail_to("eli", since).is_empty()
     set_peer("smtp", :ok)
     wait(15m)
     expect mail_to("eli", since) == move_wiring + wiring_stays
   })
+}
+
+test "a letter that's failing doesn't hold up that person's letters about another build" {
+  play(() => {
+    project = booked_project()
+    since = quiet_moment()
+    defer_mail_to("eli")
+    project.delay("Framing", :late_start(march(10)))
+    expect mail_to("eli", since).is_empty()
+    set_peer("smtp", :ok)
+    shed = project.ann.send(Server.builds.create("UTC", "Shed"))
+    _ = project.ann.send(Server.crew.invite(shed, contact("eli", "Electrician")))
+    expect mail_to("eli", since) is [only] and only.starts_with("ann has invited you to Shed")
+  })
+}
+
+test "a letter that's given up holds up none" {
+  play(() => {
+    project = booked_project()
+    since = quiet_moment()
+    failure = each(PeerResponse.status(550), :down, :stall)
+    set_peer("smtp", :down)
+    project.delay("Framing", :late_start(march(10)))
+    take_back(project, "Framing")
+    set_peer("smtp", failure)
+    if failure is :status(_) {
+      expect becomes_true(1m, () => since.was_logged("gave up"))
+    } else {
+      wait(73h)
+    }
+
+    mended = checkpoint()  // A relay that hangs has taken each try, without saying so.
+    set_peer("smtp", :ok)
+    wait(15m)
+    expect mail_to("eli", mended) == wiring_stays
+  })
+}
+
+test "letters that an earlier release left unsent go first in their line" {
+  var db = empty_state()
+  for name in ["ann", "fay"] { db.names.put(name, name) }
+  var tx = saved_state.fake_tx("", Clock.now())
+  letter = Letter { to: address("eli@example.com"), subject: "Cottage", text: "1", build_id: "b" }
+  Letters {}.add(edit tx, "ann", letter)
+  Letters {}.add(edit tx, "fay", Letter { ..letter, text: "2", build_id: none })
+  line_up_older_letters(edit db, edit tx)
+  add(edit db, edit tx, "b", Letter { ..letter, text: "3" })
+  name = "b eli@example.com"
+  expect Letters {}.first_for(tx, name)?.value.text == "1"
+  expect ["ann", "fay", name].map(owner => Letters {}.count_for(tx, owner)) == [0, 0, 1]
+  expect db.lines.get(name)?.waiting.map(it => it.text) == some(["2", "3"])
 }
 
 type Person = ann | cal | fay | eli

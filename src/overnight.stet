@@ -30,7 +30,8 @@ pub fn catch_up(edit db: State, edit tx: Tx, saved: Build) {
   (told_on, today) =
     (saved.today(db.watches.get(saved.id)?.told_at else tx.now), saved.today(tx.now))
   if told_on < today {
-    letters.tell_of_lapses(edit tx, saved, Outlook(saved.plan, told_on), Outlook(saved.plan, today))
+    (was, now) = (Outlook(saved.plan, told_on), Outlook(saved.plan, today))
+    letters.tell_of_lapses(edit db, edit tx, saved, was, now)
   }
 
   watch(edit db, saved, tx.now)

@@ -10,7 +10,7 @@ import ./delays
 import ./free_days
 import ./history
 import ./jobs
-import ./letters
+import ./outbox
 import ./overnight
 import ./people
 import ./records
@@ -44,7 +44,8 @@ pub fn add(edit router: backend.Router) {
   backend.add_sign_out(edit router, database)
   router.background(() => account_mail.send_codes(database))
   router.background(() => account_mail.send_links(database))
-  router.background(() => letters.send_all())
+  router.background(() => outbox.send_all())
+  router.background(() => outbox.watch_lines())
   router.background(() => overnight.keep_watch())
 }
 

@@ -7,6 +7,7 @@ import server/saved_state
 import server/store
 import ./build { Build, Entry }
 import ./consent
+import ./outbox { Line, LineIndexes }
 import ./plan { Plan }
 import ./roles { Role }
 import ./rules
@@ -47,6 +48,9 @@ pub type State {
 
   // By build id, the ids of the contractors whose news was held back by the limit on mail.
   pub unmailed: store.Table<Text, List<Text>> = store.Table(),
+
+  // By build and address, the letters that are waiting for an earlier one to go.
+  pub lines: store.Table<Text, Line, store.InMemory, LineIndexes> = store.Table(),
 }
 
 pub State is store.Tables
@@ -130,7 +134,7 @@ pub State is saved_state.Stored {
   // nothing is saved. To add a rule, copy one of these, and test it in state.tests.
   fn rules(before: State, after: State, edit tx: saved_state.Tx) {
     // A new table won't compile until it's listed here. Give it a rule, or write `name: _`.
-    State { names, builds, history, mail_counts: _, watches: _, unmailed: _ } = after
+    State { names, builds, history, mail_counts: _, watches: _, unmailed: _, lines: _ } = after
 
     only_own_name = names.all_changes(before.names, (member_id, _, _) => member_id == tx.user_id)
     tx.guard_rule(

@@ -9,6 +9,8 @@ import ./sample
 // Saves a build without `put_build`, whose callers are proved not to break the rules.
 fn State.force(edit self, build: Build) { @builds.put(build.id, Private(build.id, build)) }
 
+pub fn empty_state() -> State { State {} }
+
 fn anns_build() -> Build {
   var plan = cottage()
   plan.crew[2].standing = :invited

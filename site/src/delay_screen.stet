@@ -28,8 +28,8 @@ view DelayScreen(build_id: Text, edit job: Text = "") at "/builds/{build_id}/del
   task open_on_next_job {
     run while @job.is_empty() and not @open_jobs.is_empty()
 
-    next = @open_jobs.first_where(it => it.days.any(day => day >= @build.today))
-    @job = (next else @open_jobs[0]).id
+    next = @open_jobs.find_where(it => it.days.any(day => day >= @build.today))
+    @job = @open_jobs[next else 0].id
   }
 
   if not @build.is_mine {
