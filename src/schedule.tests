@@ -1,8 +1,8 @@
 import test_tabs { BrowserTab, css }
-import server/scenarios { wait }
+import server/scenarios { TestClient, wait }
 import ../share/days { march }
 import ./bookings
-import ./helpers { booked_project }
+import ./helpers { Project, booked_project }
 import ./main { play }
 
 with scenarios, test_tabs
@@ -101,5 +101,46 @@ test "the table gives each job's dates, and how it stands today" {
     expect tab.texts(css("td .badge")) == ["Finished?", "Under way", "Booked", "Move proposed"]
     expect tab.texts(css("tbody tr:last-child td"))[..5]
       == ["Drywall", "fay", "2", "Wiring", "Mar 19 and 26"]
+  })
+}
+
+// ## The next visit
+
+fn next_visit(project: Project, person: TestClient) -> List<Text> {
+  project.open(person).texts(css(".next dd"))
+}
+
+test "a contractor is due today on a job that needs more days, whether or not they have them" {
+  play(() => {
+    project = booked_project()
+    wait(24h * 7)
+    (extra, framing, electricians) = each(
+      (1, "proposed 8 9 10 holding 8 9", "Thu, Mar 11"),
+      (5, "short_of_days holding 8 9", "None booked"),
+    )
+
+    project.delay("Framing", :overrun(extra))
+    expect project.outline()[1] == framing
+    expect next_visit(project, project.fay.client) == ["Today", "Framing, fay"]
+    expect next_visit(project, project.ann) == ["Today", "Framing, fay"]
+    expect next_visit(project, project.eli.client)[0] == electricians
+  })
+}
+
+test "the next visit is a reserved day that a move keeps, and not one that's only proposed" {
+  play(() => {
+    project = booked_project()
+    (start, next) = each((9, "Tue, Mar 9"), (10, "None booked"))
+    project.delay("Framing", :late_start(march(start)))
+    expect next_visit(project, project.fay.client)[0] == next
+  })
+}
+
+test "the next visit is a reserved day that still suits a job that's short of days" {
+  play(() => {
+    project = booked_project()
+    project.offer(project.fay, [10, 11, 26, 29], is_free: false)
+    project.delay("Framing", :late_start(march(9)))
+    expect next_visit(project, project.fay.client) == ["Tue, Mar 9", "Framing, fay"]
   })
 }
