@@ -66,13 +66,15 @@ view DelayForm(build: Schedule, job_id: Text, children: view()) {
   live setback = setback_of(@kind, @earliest, @first, @last, @extra)
 
   // A deleted job has no dates left to decide on, and `record` sends nothing for it.
-  live decision = calls.deciding_on(
-    @job?.dates else JobDates { job_id, title: "", reserved: [], recorded: [] }
-  )
+  live decision =
+    calls.deciding_on(@job?.dates else JobDates { job_id, title: "", reserved: [], recorded: [] })
 
   fn record(reason: Note) {
     row = @job else fail calls.invalid("That job has been deleted.")
-    if row.status is :done { fail calls.invalid("“{row.details.title}” has been marked as done.") }
+    if row.status is :done {
+      fail calls.invalid("“{row.details.title}” has been marked as done.")
+    }
+
     entered = @setback else fail calls.invalid("Say how long the delay is.")
     await Server.delays.record(build.id, @decision.seen, entered, reason)
     router.push("/builds/{build.id}")
