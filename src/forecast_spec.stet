@@ -179,6 +179,19 @@ pub spec fn was_worked(job: Job, visit: Visit, today: Day, day: Day) -> Bool {
       and if visit.ready is some(ready) { day >= ready })
 }
 
+// The contractor is expected on site. A job that's short of days still wants those that it has
+// reserved, as long as they suit it, and a recorded day always does.
+pub spec fn is_due(job: Job, visit: Visit, day: Day) -> Bool {
+  match visit.status {
+    :booked => visit.days.has(day)
+    :proposed => job.reserved.has(day) and visit.days.has(day)
+    :short_of_days => job.reserved.has(day)
+      and (job.recorded.has(day)
+        or (escapes_delays(job, day) and if visit.ready is some(ready) { day >= ready }))
+    :waiting | :done => false
+  }
+}
+
 // No two jobs have the same id, or the same contractor on the same reserved day.
 pub spec fn has_no_clash(plan: Plan) -> Bool {
   every i, a in plan.jobs {

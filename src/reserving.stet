@@ -1,7 +1,9 @@
 // How a job's reserved days change: its contractor accepts new ones, or the homeowner lets some go.
 import ../share/days { Day, Days }
 import ./forecast { Visit, visit_for }
-import ./forecast_spec { booking_of, days_to_place, days_to_work, has_no_clash, was_worked }
+import ./forecast_spec {
+  booking_of, days_to_place, days_to_work, has_no_clash, is_due, is_in_order, was_worked,
+}
 import ./plan { Job, Plan }
 import ./rules_spec { can_be_done, frees_spare_days, ids_differ, reserves_proposal }
 
@@ -43,6 +45,27 @@ pub fn worked_days(job: Job, visit: Visit, today: Day) -> Days {
 
   ready = visit.ready else forecast.always
   job.with_record(job.booking().filter(day => day < today and forecast.suits(job, ready, day)))
+}
+
+// The days that the job's contractor is expected on site.
+pub fn due_days(job: Job, visit: Visit) -> Days {
+  claim every day: Day { result.has(day) == is_due(job, visit, day) }
+
+  if visit.status is :booked { visit.days } else { [] }
+}
+
+// Unless it's recorded as worked, nobody is expected on a day that they haven't accepted, that a
+// delay rules out, or that comes before the job can start.
+pub proof fn nobody_comes_in_vain(plan: Plan, today: Day) {
+  claim if forecast.forecast(plan, today) returns visits {
+    every i, job in plan.jobs {
+      every day: Day {
+        if is_due(job, visits[i], day) and not job.recorded.has(day) {
+          job.reserved.has(day) and is_in_order(job, visits[..i], day)
+        }
+      }
+    }
+  }
 }
 
 // The reserved days that a release would free.

@@ -45,6 +45,7 @@ pub data JobRow {
   planned: List<Day>,  // Those of its days that aren't recorded.
   booking: List<Day>,  // Those of its reserved days that aren't recorded.
   worked: List<Day>,
+  due: List<Day>,  // The days that its contractor is expected on site.
   days_needed: Int,
   days_to_come: Int,  // Those that it needs, less those that have been worked.
   releasable: List<Day>,
@@ -177,6 +178,7 @@ fn job_row(job: Job, visit: Visit, members: [CrewMember], today: Day) -> JobRow 
     planned: job.unrecorded(visit.days),
     booking: job.booking(),
     worked,
+    due: reserving.due_days(job, visit),
     days_needed: job.days_needed(),
     days_to_come: job.days_needed() - worked.size,
     releasable: reserving.releasable_days(job, visit, today),

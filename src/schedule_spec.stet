@@ -3,7 +3,7 @@
 import ../share/days { Day }
 import ./build { Build }
 import ./forecast { Visit, finish, forecast }
-import ./forecast_spec { booking_of, days_to_work, first_day_of_all, was_worked }
+import ./forecast_spec { booking_of, days_to_work, first_day_of_all, is_due, was_worked }
 import ./plan { Job }
 import ./ripple { Baseline }
 import ./schedule { JobRow, Ripple, Schedule }
@@ -36,6 +36,7 @@ pub spec fn shows_job(job: Job, visit: Visit, today: Day, row: JobRow) -> Bool {
     and row.planned == visit.days.filter(day => not job.recorded.has(day))
     and row.booking == booking_of(job)
     and every day: Day { row.worked.has(day) == was_worked(job, visit, today, day) }
+    and every day: Day { row.due.has(day) == is_due(job, visit, day) }
     and row.days_needed == days_to_work(job)
     and row.delays == job.delays
     and row.ready

@@ -119,8 +119,8 @@ fn against_target(finish: Day, target: Day) -> Text {
 // A contractor is shown their own next visit.
 view NextVisit(build: Schedule) {
   live coming = build.jobs
-    .filter(job => job.status is :booked and (build.is_mine or job.contractor.is_me))
-    .flat_map(job => job.days.filter(day => day >= build.today).map(day => (day, job)))
+    .filter(job => build.is_mine or job.contractor.is_me)
+    .flat_map(job => job.due.filter(day => day >= build.today).map(day => (day, job)))
 
   <div class="next">
     <dt>
