@@ -54,6 +54,7 @@ Days worked:
 - If two moved jobs want the same day, the one that's higher in the list gets it.
 - A moved job may reuse its own reserved days, but not another job's, even if that one is moving too.
 - If a contractor has too few free days, that job has no dates, and the finish is unknown until they offer more. The jobs after it keep their reservations and wait.
+- "Your next visit" and "Next on site" count a booked job's days, a reserved day that its job's proposal keeps, and one that still suits a job that's short of days, as a recorded one always does. A waiting job's days don't count, nor does a day that's only proposed.
 - A proposal reserves nothing. It follows the calendar, so it changes if its first day passes or an earlier day is offered.
 - A recorded day counts as worked. So does a booked day that has passed, unless a delay rules it out. While a job is waiting for one that has no dates, only its own delays do.
 - The homeowner can record the days worked on any job that isn't done, from 365 days ago through today, and say whether it's finished. The form starts with the days that count as worked, which can stay however old they are. Saving replaces any earlier record.

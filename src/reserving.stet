@@ -51,7 +51,15 @@ pub fn worked_days(job: Job, visit: Visit, today: Day) -> Days {
 pub fn due_days(job: Job, visit: Visit) -> Days {
   claim every day: Day { result.has(day) == is_due(job, visit, day) }
 
-  if visit.status is :booked { visit.days } else { [] }
+  match visit.status {
+    :booked => visit.days
+    :proposed => job.reserved.filter(day => visit.days.has(day))
+    :short_of_days => {
+      ready = visit.ready else forecast.always
+      job.reserved.filter(day => job.recorded.has(day) or forecast.suits(job, ready, day))
+    }
+    :waiting | :done => []
+  }
 }
 
 // Unless it's recorded as worked, nobody is expected on a day that they haven't accepted, that a
