@@ -411,3 +411,61 @@ test "no later letter asks for the day, though the card still does" {
     expect project.favor_for(project.eli)?.days == [march(12)]
   })
 }
+
+// ## Running out of days
+
+test "a contractor who runs out of days is told that their booking is off, and it stays reserved" {
+  play(() => {
+    project = booked_project()
+    project.offer(project.eli, [23, 30], is_free: false)
+    since = quiet_moment()
+    project.delay("Framing", :late_start(march(10)))
+    expect mail_to("eli", since)
+      == ["“Wiring” can no longer stay on Thu, Mar 11, and needs more free days from you."]
+    expect project.outline()[2] == "short_of_days holding 11"
+    expect since.outgoing_calls("MAIL").size == 2
+  })
+}
+
+test "they're only told of the days that no longer suit the job" {
+  play(() => {
+    project = booked_project()
+    project.offer(project.fay, [10, 11, 26, 29], is_free: false)
+    since = quiet_moment()
+    project.delay("Framing", :late_start(march(9)))
+    expect mail_to("fay", since)[0]
+      == "“Framing” can no longer stay on Mon, Mar 8, and needs more free days from you."
+  })
+}
+
+test "they're just asked for more days if all their reserved ones still suit" {
+  play(() => {
+    project = booked_project()
+    wait(24h * 7)
+    since = quiet_moment()
+    project.delay("Framing", :overrun(5))
+    expect mail_to("fay", since) == [
+      "“Framing” needs more free days from you.",
+      "“Drywall” may have to move, since a job before it has no dates.",
+    ]
+  })
+}
+
+test "today is named, but not a day that has passed or is recorded as worked" {
+  play(() => {
+    project = booked_project()
+    project.offer(project.fay, [10, 11, 26, 29], is_free: false)
+    wait(24h * 8)
+    is_recorded = each(false, true)
+    if is_recorded { project.record("Framing", [8, 9]) }
+    since = quiet_moment()
+    project.delay("Framing", :lost_days(march(8), march(9)))
+    if is_recorded { project.delay("Framing", :overrun(1)) }
+    expect mail_to("fay", since)[0]
+      == if is_recorded {
+        "“Framing” needs more free days from you."
+      } else {
+        "“Framing” can no longer stay on Tue, Mar 9, and needs more free days from you."
+      }
+  })
+}

@@ -28,7 +28,7 @@ fn expect_news_of_the_fifth(since: Checkpoint) {
   expect mail_to("eli", since) == ["Can you move “Wiring” from Thu, Mar 11 to Tue, Mar 30?"]
   expect mail_to("fay", since) == [
     "Can you move “Framing” from Mar 8 and 9 to Mar 26 and 29?",
-    "“Drywall” needs more free days from you.",
+    "“Drywall” can no longer stay on Fri, Mar 19, and needs more free days from you.",
   ]
   expect mail_to("ann", since).has("The finish was Fri, Mar 19, and is now unknown.")
 }
