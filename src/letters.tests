@@ -7,6 +7,7 @@ import ./builds
 import ./crew { ContractorDetails }
 import ./helpers { Project, booked_project, contact, job_for }
 import ./main { play }
+import ./model { Few, Soon }
 import ./delays
 
 with scenarios
@@ -467,5 +468,53 @@ test "today is named, but not a day that has passed or is recorded as worked" {
       } else {
         "“Framing” can no longer stay on Tue, Mar 9, and needs more free days from you."
       }
+  })
+}
+
+type InCottage = Int where 0 <= it <= 3
+type Mishap = start_late(Soon) | lose(Soon) | overrun(Few)
+
+test "whatever unseats a booking, its contractor's letter says so" (
+  is_withdrawn: [Bool; 9],
+  days_gone: Soon,
+  mishaps: [(InCottage, Mishap); 4],
+) {
+  set_time_limit(3m)
+  play(() => {
+    project = booked_project()
+    Project { cal, fay, eli, .. } = project
+    spare = [
+      (cal, 3),
+      (cal, 4),
+      (cal, 10),
+      (fay, 10),
+      (fay, 11),
+      (fay, 26),
+      (fay, 29),
+      (eli, 23),
+      (eli, 30),
+    ]
+
+    for i, (contractor, day) in spare {
+      if is_withdrawn[i] { project.offer(contractor, [day], is_free: false) }
+    }
+
+    wait(24h * days_gone.abs())
+    for (which, mishap) in mishaps {
+      (before, since) = (project.schedule(), quiet_moment())
+      today = before.today
+      project.delay(before.jobs[which].id, match mishap {
+        :start_late(offset) => :late_start(today + offset.abs())
+        :lose(offset) => :lost_days(today + offset, today + offset + 2)
+        :overrun(extra) => :overrun(extra)
+      })
+
+      for i, now in project.schedule().jobs {
+        expect now.dates == before.jobs[i].dates
+        if model.warning_for(before.jobs[i], now, today) is some(warning) {
+          expect mail_to(now.contractor.name, since).has(warning)
+        }
+      }
+    }
   })
 }

@@ -199,6 +199,24 @@ fn suits(job: JobRow, day: Day) -> Bool {
   })
 }
 
+// What the contractor's letter has to say of a job that has just lost its booking or run out of
+// days, so that they don't come on a day that's off.
+pub fn warning_for(was: JobRow, now: JobRow, today: Day) -> Text? {
+  title = now.details.title
+  off = now.booking.filter(day => day >= today and not suits(now, day))
+  match now.status {
+    _ if now.status == was.status => none
+    :short_of_days if off.is_empty() => "“{title}” needs more free days from you."
+    :short_of_days =>
+      "“{title}” can no longer stay on {days.listed(off)}, and needs more free days from you."
+    _ if now.booking.is_empty() => none
+    :proposed =>
+      "Can you move “{title}” from {days.listed(now.booking)} to {days.listed(now.planned)}?"
+    :waiting => "“{title}” may have to move, since a job before it has no dates."
+    :booked | :done => none
+  }
+}
+
 // What she's shown before a record is saved has to be what it then does.
 pub fn check_effect(before: Schedule, after: Schedule, job: JobRow, effect: Effect) {
   kept = row(after, job.id).dates.reserved

@@ -5,6 +5,7 @@ import ./builds
 import ./helpers { Hired, Project, booked_project, contact, job_for, staffed_project }
 import ./letters { delete_build, mail_to, quiet_moment }
 import ./main { play }
+import ./model
 import ./crew
 
 with scenarios
@@ -143,6 +144,10 @@ test "whatever changes overnight, its contractor and the homeowner are told once
         if now.status == was.status and now.days == was.days { continue }
         for name in [Text("ann"), now.contractor.name] { told.add(name) }
         expect mail_to(now.contractor.name, since).any(line => line.contains(now.details.title))
+        if model.warning_for(was, now, project.schedule().today) is some(warning) {
+          expect mail_to(now.contractor.name, since).has(warning)
+        }
+
         if was.status is :booked {
           expect mail_to("ann", since).any(line => line.contains(now.details.title))
         }
