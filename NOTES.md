@@ -94,6 +94,7 @@ Days worked:
 - A contractor can only leave or be removed when they have no job left to do, even one that they never accepted. Only the homeowner can free their reserved days, even if she has stopped using the site. Their name stays on those that they did.
 - A homeowner who invites her own address joins her crew at once.
 - A contractor is mailed when someone else's change proposes dates to them, leaves them short of days, puts a booking in doubt, restores one or releases one. No mail goes when another contractor only nudges a proposal that's already open.
+- A letter about running out of days, overnight too, names the job's reserved days from today on that no longer suit it. They stay reserved.
 - A contractor is mailed the record of their job, unless it only confirms days that they accepted. One that leaves out a day that counted as worked does more than confirm. It goes in the same letter as any releases and moves. The history notes each record.
 - When a new day changes any job's dates or status, mail goes within the hour. Each contractor gets what they would if the homeowner had moved their jobs. She's told which proposals lapsed, which bookings that unseated, and the old and new finish.
 - Each person gets one such letter for a build, even after days of downtime, or if they're both homeowner and contractor. These letters count toward no limit.

@@ -55,7 +55,7 @@ pub fn tell_crew(
   for contractor in build.plan.crew {
     if contractor.standing is not :joined(_) or contractor.is_user(tx.user_id) { continue }
     releases = news.releases_for(contractor.id, was.plan, after.plan, today)
-    var sentences = releases + news.moves_for(contractor.id, was, after, by_homeowner)
+    var sentences = releases + news.moves_for(contractor.id, was, after, today, by_homeowner)
     if recorded_id is some(job_id)
         and news.record_for(contractor.id, job_id, was, after.plan, today) is some(record) {
       sentences.insert(0, record)
@@ -84,9 +84,10 @@ pub fn tell_crew(
 // count toward no limit.
 pub fn tell_of_lapses(edit db: State, edit tx: Tx, build: Build, was: Outlook, now: Outlook) {
   if was.visits == now.visits { return }
-  var for_homeowner = news.lapses(was, now, build.today(tx.now))
+  today = build.today(tx.now)
+  var for_homeowner = news.lapses(was, now, today)
   for contractor in build.plan.crew {
-    sentences = news.moves_for(contractor.id, was, now, true)
+    sentences = news.moves_for(contractor.id, was, now, today, true)
     if contractor.is_user(build.homeowner_id) {
       for_homeowner += sentences
     } else if contractor.standing is :joined(_) and not sentences.is_empty() {

@@ -44,27 +44,41 @@ pub fn record_deed(job: Job) -> Text {
 
 // Gives a sentence for each job whose outlook has changed. Another contractor's every tap can nudge
 // a proposal, so one that's already open is only told of again if the homeowner moved it.
-pub fn moves_for(id: Str, was: Outlook, now: Outlook, by_homeowner: Bool) -> List<Text> {
+pub fn moves_for(
+  id: Str,
+  was: Outlook,
+  now: Outlook,
+  today: Day,
+  by_homeowner: Bool,
+) -> List<Text> {
   now.plan.jobs.filter(job => job.contractor_id == id).filter_map(job => {
     before = was.visits.first_where(it => it.job_id == job.id and it.contractor_id == id)
     visit = try visit_for(now.visits, job.id)
     is_news = before?.status != visit.status or (by_homeowner and before?.days != visit.days)
-    if is_news { sentence_for(job, before, visit) } else { none }
+    if is_news { sentence_for(job, before, visit, today) } else { none }
   })
 }
 
-fn sentence_for(job: Job, before: Visit?, visit: Visit) -> Text? {
+fn sentence_for(job: Job, before: Visit?, visit: Visit, today: Day) -> Text? {
   (booking, planned) = (job.booking(), job.unrecorded(visit.days))
   match visit.status {
     :proposed if booking.is_empty() => "Can you do “{job.title}” on {listed(planned)}?"
     :proposed => "Can you move “{job.title}” from {listed(booking)} to {listed(planned)}?"
-    :short_of_days => "“{job.title}” needs more free days from you."
+    :short_of_days => shortage_for(job, visit, today)
     :waiting if not booking.is_empty() =>
       "“{job.title}” may have to move, since a job before it has no dates."
     :booked if before?.status is some(:proposed | :short_of_days | :waiting) =>
       "“{job.title}” stays on {listed(visit.days)} after all."
     else => none
   }
+}
+
+// It names the reserved days that no longer suit the job, so that they don't come then.
+fn shortage_for(job: Job, visit: Visit, today: Day) -> Text {
+  due = reserving.due_days(job, visit)
+  off = job.reserved.filter(day => day >= today and not due.has(day))
+  if off.is_empty() { return "“{job.title}” needs more free days from you." }
+  "“{job.title}” can no longer stay on {listed(off)}, and needs more free days from you."
 }
 
 // Gives the id of the contractor who makes this card's biggest jump, and the sentence that asks
