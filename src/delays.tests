@@ -463,3 +463,34 @@ test "whatever happens while the form is open, it records what she entered on it
     }
   })
 }
+
+// ## Why the delay grows
+
+// What the card says of its biggest jump, to the homeowner and to each contractor.
+fn jump_on_each_card(project: Project) -> List<List<Text>> {
+  Project { ann, cal, fay, eli, .. } = project
+  [ann, cal.client, fay.client, eli.client].map(person => {
+    tab = project.open(person)
+    said = tab.texts(css(".callout p"))
+    tab.close()
+    said
+  })
+}
+
+test "once the later day is accepted, no card calls it the earliest" with test_tabs {
+  play(() => {
+    project = booked_project()
+    project.delay("Framing", :late_start(march(10)))
+    grows = "The delay grows from 2 days to 12 here, since"
+    for said in jump_on_each_card(project) {
+      expect said[0] == "{grows} the earliest that eli can do it is Tue, Mar 23."
+    }
+
+    project.eli.client.send(project.accepting("Wiring"))
+    accepted: List<Text> = ["{grows} eli has accepted Tue, Mar 23."]
+    expect jump_on_each_card(project) == List.filled(4, accepted)
+    project.offer(project.eli, [12])
+    expect jump_on_each_card(project) == List.filled(4, accepted)
+    expect project.outline()[2] == "booked 23"
+  })
+}
