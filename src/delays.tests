@@ -494,3 +494,28 @@ test "once the later day is accepted, no card calls it the earliest" with test_t
     expect project.outline()[2] == "booked 23"
   })
 }
+
+test "whatever follows a delay, each card gives a true reason for its biggest jump" (
+  late: InCottage,
+  is_accepted: Bool,
+  events: [(InCottage, Meanwhile); 4],
+) with test_tabs {
+  set_time_limit(5m)
+  play(() => {
+    project = booked_project()
+    delayed = project.schedule().jobs[late]
+    project.delay(delayed.id, :late_start(delayed.days[0] + 2))
+    jumping = project.schedule().ripple?.biggest_jump?.job_id else return
+    at = project.schedule().jobs.find_where(job => job.id == jumping) else never
+    if is_accepted { let_happen(project, at, :accept) }
+    for (which, event) in events {
+      let_happen(project, which, event) catch refusal { expect refusal.kind is :invalid }
+      build = project.schedule()
+      if build.jobs.any(job => job.status is :short_of_days) { continue }
+      job = model.row(build, build.ripple?.biggest_jump?.job_id else continue)
+      for said in jump_on_each_card(project) {
+        expect said[0].ends_with(", since {model.reason_for_jump(build, job)}.")
+      }
+    }
+  })
+}

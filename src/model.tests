@@ -352,6 +352,17 @@ pub fn check_favor_shown(build: Schedule, contractor_id: Str, shown: Favor?) {
     or build.jobs.any(job => job.days.has(favor.finish) or job.dates.reserved.has(favor.finish))
 }
 
+// A day is only called the earliest if the contractor has no spare one before it that would do.
+pub fn reason_for_jump(build: Schedule, job: JobRow) -> Text {
+  name = job.contractor.name
+  last = job.planned.last() else return "it was worked on {days.listed(job.dates.recorded)}"
+  if job.planned == job.booking { return "{name} has accepted {days.listed(job.booking)}" }
+  spare = build.crew.first_where(it => it.name == name)?.spare else never
+  expect not spare.any(day => day < last and suits(job, day))
+  what = if job.dates.recorded.is_empty() { "it" } else { "the rest" }
+  "the earliest that {name} can do {what} is {days.listed(job.planned)}"
+}
+
 fn is_listed(build: Schedule, job: JobRow, delay: Latest) -> Bool {
   was = row(delay.was, job.id).days
   if was.is_empty() or was == job.days { return false }
