@@ -82,6 +82,7 @@ Days worked:
 - Only a listed job can be the biggest jump, or be marked on the timeline as moved by the delay.
 - The finish that's charged to a delay has every unlisted job on its dates from before. If the build's real finish differs, the card gives that too, and puts it down to other changes.
 - A visit's jump is how much the delay grows there: the days by which it now ends later, less the days of delay that reached it. For the biggest jump, visits that hold up the charged finish come before those that don't, and a tie goes to the job that's higher in the list. A visit doesn't hold it up if a later booking absorbs its delay.
+- The card only calls the biggest jump's dates "the earliest" while they're proposed. After that it says that the contractor has accepted them, whatever else has been offered. A job that stands on its record has the days that it was worked.
 - The day that the app suggests asking for is a weekday, and is only shown if it would bring the real finish forward. It's for that contractor's earlier jobs too, if the one that jumps can't move without them, and failing that for their later ones. It may be one that they've withdrawn or are booked for at another build, since leaving that out would tell her of their other work.
 - Only the earliest weekdays that would suit are tried for that. Where jobs that don't wait for each other compete for a contractor's days, a later day can help when the earliest doesn't, and then none is shown.
 - The contractor whose visit is the biggest jump gets the same days and finish as the homeowner, on their card and on My days, for as long as she does. The exception is when those would come out differently without the other contractors' unused free days, and then they get none. No other contractor gets them.

@@ -108,6 +108,10 @@ view Cause(build: Schedule, spread: Ripple, is_preview: Bool) {
 
 fn reason_for(job: JobRow) -> Text {
   if job.planned.is_empty() { return "it was worked on {listed(job.days)}" }
+  if job.status is :booked | :done {
+    return "{job.contractor.name} has accepted {listed(job.planned)}"
+  }
+
   what = if job.dates.recorded.is_empty() { "it" } else { "the rest" }
   "the earliest that {job.contractor.name} can do {what} is {listed(job.planned)}"
 }
