@@ -1,5 +1,5 @@
 import test_tabs { BrowserTab, css }
-import server/scenarios { becomes_true, kill, start, wait }
+import server/scenarios { becomes_true, kill, move_clock, start, wait }
 import ../share/days { date_of, march }
 import ../share/favor { Favor }
 import ./bookings
@@ -408,7 +408,7 @@ fn let_happen(project: Project, which: InCottage, event: Meanwhile) {
     :release => project.ann.send(Server.bookings.release(project.id, project.seen(title)))
     :finish => project.record(title, [1], is_finished: true)
     :delete => project.delete_job(title)
-    :let_pass(count) => wait(24h * count)
+    :let_pass(count) => move_clock(24h * count)  // An open tab would poll all through a wait.
   }
 }
 
@@ -466,15 +466,17 @@ test "whatever happens while the form is open, it records what she entered on it
 
 // ## Why the delay grows
 
-// What the card says of its biggest jump, to the homeowner and to each contractor.
-fn jump_on_each_card(project: Project) -> List<List<Text>> {
+// What the card says of its biggest jump, to the homeowner or to one of the three contractors.
+fn jump_on_card(project: Project, reader: InCottage) -> List<Text> {
   Project { ann, cal, fay, eli, .. } = project
-  [ann, cal.client, fay.client, eli.client].map(person => {
-    tab = project.open(person)
-    said = tab.texts(css(".callout p"))
-    tab.close()
-    said
-  })
+  tab = project.open([ann, cal.client, fay.client, eli.client][reader])
+  said = tab.texts(css(".callout p"))
+  tab.close()
+  said
+}
+
+fn jump_on_each_card(project: Project) -> List<List<Text>> {
+  List.filled_by(4, reader => jump_on_card(project, reader))
 }
 
 test "once the later day is accepted, no card calls it the earliest" with test_tabs {
@@ -498,6 +500,7 @@ test "once the later day is accepted, no card calls it the earliest" with test_t
 test "whatever follows a delay, each card gives a true reason for its biggest jump" (
   late: InCottage,
   is_accepted: Bool,
+  reader: InCottage,
   events: [(InCottage, Meanwhile); 4],
 ) with test_tabs {
   set_time_limit(5m)
@@ -513,9 +516,8 @@ test "whatever follows a delay, each card gives a true reason for its biggest ju
       build = project.schedule()
       if build.jobs.any(job => job.status is :short_of_days) { continue }
       job = model.row(build, build.ripple?.biggest_jump?.job_id else continue)
-      for said in jump_on_each_card(project) {
-        expect said[0].ends_with(", since {model.reason_for_jump(build, job)}.")
-      }
+      expect jump_on_card(project, reader)[0]
+        .ends_with(", since {model.reason_for_jump(build, job)}.")
     }
   })
 }
