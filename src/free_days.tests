@@ -5,10 +5,11 @@ import ../share/days { date_of, in_march, march }
 import ./account { joined }
 import ./bookings
 import ./builds
-import ./helpers { Hired, Project, booked_project, enlist, job_for, staffed_project }
+import ./helpers { Hired, Project, booked_project, contact, enlist, job_for, staffed_project }
 import ./letters { mail_to, quiet_moment }
 import ./main { play }
 import ./schedule
+import ./crew
 
 with scenarios
 
@@ -287,5 +288,81 @@ test "the homeowner has the button for her own job, but not in a preview" with t
       "If you could come on Mon, Mar 22, the build would finish on Thu, Apr 8.",
       "Offer this day",
     ]
+  })
+}
+
+// ## Their line and hers
+
+const ask_yourself = "They haven't been shown this, so ask them yourself."
+const the_24th = "If you could come on Wed, Mar 24, the build would finish on Wed, Mar 24."
+
+// What her card says after the reason for the jump.
+fn advice(tab: BrowserTab) -> List<Text> { tab.texts(css(".callout p"))[1..] }
+
+test "a contractor's line stays as it was when another offers a day that no job uses"
+    with test_tabs {
+  play(() => {
+    project = booked_project()
+    Project { ann, fay, eli, .. } = project
+    project.offer(fay, [17])
+    project.delay("Framing", :late_start(march(11)))
+    expect line(project.open(fay.client)) == [the_24th, "Offer this day"]
+    expect advice(project.open(ann))
+      == ["If fay could come on Wed, Mar 24, you'd finish on Wed, Mar 24."]
+
+    before = project.outline()
+    project.offer(eli, [15])
+    expect project.outline() == before
+    phone = either_screen(project, fay)
+    expect line(phone) == [the_24th, "Offer this day"]
+    expect not phone.screen().contains(ask_yourself)
+    expect advice(project.open(ann))
+      == ["If fay could come on Fri, Mar 12, you'd finish on Fri, Mar 19.", ask_yourself]
+
+    phone.click("Offer this day")
+    expect offered(project, fay) == in_march([8, 9, 10, 11, 17, 19, 24, 26, 29])
+    expect project.schedule().finish == march(24)
+  })
+}
+
+test "their line and their letter are the same if that day is offered before the delay"
+    with test_tabs {
+  play(() => {
+    project = booked_project()
+    project.offer(project.fay, [17])
+    project.offer(project.eli, [15])
+    since = quiet_moment()
+    project.delay("Framing", :late_start(march(11)))
+    expect line(project.open(project.fay.client)) == [the_24th, "Offer this day"]
+    expect mail_to("fay", since).last() == the_24th
+  })
+}
+
+test "she's told to ask if the contractor has no line, but not in a preview" with test_tabs {
+  play(() => {
+    project = booked_project()
+    project.ann.send(Server.bookings.release(project.id, project.seen("Drywall")))
+    tab = project.open(project.ann, "/delay?job={project.job("Framing").id}")
+    tab.type("Can't start until", "2027-03-10")
+    hers = "If eli could come on Fri, Mar 12, you'd finish on Fri, Mar 19."
+    expect advice(tab) == [hers]
+    tab.click("Record and propose dates")
+    expect advice(tab) == [hers, ask_yourself]
+    expect advice(project.open(project.eli.client)).is_empty()
+  })
+}
+
+test "she isn't told to ask for her own job" with test_tabs {
+  play(() => {
+    project = booked_project()
+    Project { id, ann, .. } = project
+    herself = Hired { client: ann, id: ann.send(Server.crew.invite(id, contact("ann", "Wiring"))) }
+    project.offer(herself, [11, 23])
+    ann.send(Server.bookings.release(id, project.seen("Wiring")))
+    project.edit_job("Wiring", job => { job.contractor_id = herself.id })
+    ann.send(Server.bookings.release(id, project.seen("Drywall")))
+    project.delay("Framing", :late_start(march(10)))
+    expect advice(project.open(ann))
+      == ["If ann could come on Fri, Mar 12, you'd finish on Fri, Mar 19. Offer this day"]
   })
 }
