@@ -366,3 +366,35 @@ test "she isn't told to ask for her own job" with test_tabs {
       == ["If ann could come on Fri, Mar 12, you'd finish on Fri, Mar 19. Offer this day"]
   })
 }
+
+type Which = Int where 0 <= it <= 3
+type MidMarch = Int where 12 <= it <= 25
+
+test "whatever the others have spare, a contractor gets the line that she would without those days" (
+  offers: [MidMarch; 4],
+  released: Which,
+  by: Which,
+) {
+  set_time_limit(3m)
+  play(() => {
+    project = booked_project()
+    crew = [project.cal, project.fay, project.eli, project.fay]  // for each job
+    for i, day in offers { project.offer(crew[i], [day]) }
+    jobs = project.schedule().jobs
+    project.ann.send(Server.bookings.release(project.id, project.seen(jobs[released].id)))
+    (delayed, since) = (jobs[each(1, 2)], quiet_moment())
+    project.delay(delayed.id, :late_start(delayed.days[0] + by + 2))
+    build = project.schedule()
+    at = build.jobs.find_where(job => job.id == build.ripple?.biggest_jump?.job_id) else return
+    shown = project.favor_for(crew[at])
+    mailed = mail_to(build.jobs[at].contractor.name, since).filter(it => it.starts_with("If you"))
+    expect mailed.first() == shown?.sentence()
+
+    for i, other in crew[..3] {
+      if other.id == crew[at].id { continue }
+      other.client.send(Server.free_days.set(project.id, other.id, build.crew[i].spare, false))
+    }
+
+    expect project.favor_for(crew[at]) == shown and project.schedule().ripple?.favor == shown
+  })
+}

@@ -9,7 +9,7 @@ import ./plan { Delay, Job, Link, Plan }
 import ./ripple_spec {
   adds_offer, are_visits_of, could_be_worked, hides_unused_days, is_on_schedule, charges, has_moved,
   is_charged, is_listed, is_cost_of, is_on_time, is_weekday, is_what_holds_up, measures, record_of,
-  starts_after,
+  starts_after, differ_only_in_unused_days,
 }
 import ./rules_spec { are_in_order, ids_differ }
 
@@ -374,6 +374,27 @@ pub fn favor_to_share(plan: Plan, job_id: Str, today: Day) -> Favor? {
   if favor_to_ask(known, job_id, today) != favor { return none }
   proof has_only_known_days(plan, forecast.forecast(plan, today), asked, known, favor.finish)
   favor
+}
+
+// If two builds have the same schedule, the others' unused days can't change what a contractor is
+// asked for, or whether they're asked at all.
+pub proof fn unused_days_change_no_line(a: Plan, b: Plan, asked: Job, today: Day) {
+  require a.jobs.first_where(it => it.id == asked.id) == asked
+  require identical(forecast.forecast(a, today), forecast.forecast(b, today))
+  require differ_only_in_unused_days(a, b, forecast.forecast(a, today), asked.contractor_id)
+  claim if favor_to_share(a, asked.id, today) returns one
+      and favor_to_share(b, asked.id, today) returns other {
+    one == other
+  }
+
+  if as_known_to(a, asked.contractor_id, today) returns one
+      and as_known_to(b, asked.contractor_id, today) returns other {
+    prove every i in 0..one.crew.size { one.crew[i].offered == other.crew[i].offered } by {
+      same_members_sorted(one.crew[i].offered, other.crew[i].offered, (x, y) => x < y)
+    }
+
+    prove identical(one, other)
+  }
 }
 
 proof fn has_only_known_days(plan: Plan, visits: [Visit], asked: Job, known: Plan, day: Day) {

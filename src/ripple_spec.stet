@@ -152,12 +152,30 @@ pub spec fn hides_unused_days(was: Plan, visits: [Visit], contractor_id: Str, no
   identical(now.jobs, was.jobs) and now.crew.size == was.crew.size and every i, it in was.crew {
     now.crew[i] == Contractor { ..it, offered: now.crew[i].offered } and every day: Day {
       now.crew[i].offered.has(day)
-        == (it.offered.has(day)
-          and (it.id == contractor_id
-            or any job in was.jobs { job.contractor_id == it.id and job.reserved.has(day) }
-            or any visit in visits { visit.contractor_id == it.id and visit.days.has(day) }))
+        == (it.offered.has(day) and (it.id == contractor_id or is_used(was, visits, it.id, day)))
     }
   }
+}
+
+// The plans are the same, apart from the other contractors' days that no job has.
+pub spec fn differ_only_in_unused_days(
+  a: Plan,
+  b: Plan,
+  visits: [Visit],
+  contractor_id: Str,
+) -> Bool {
+  identical(a.jobs, b.jobs) and a.crew.size == b.crew.size and every i, it in a.crew {
+    b.crew[i] == Contractor { ..it, offered: b.crew[i].offered } and every day: Day {
+      if it.id == contractor_id or is_used(a, visits, it.id, day) {
+        b.crew[i].offered.has(day) == it.offered.has(day)
+      }
+    }
+  }
+}
+
+spec fn is_used(plan: Plan, visits: [Visit], contractor_id: Str, day: Day) -> Bool {
+  any job in plan.jobs { job.contractor_id == contractor_id and job.reserved.has(day) }
+    or any visit in visits { visit.contractor_id == contractor_id and visit.days.has(day) }
 }
 
 // The day is reserved or recorded for some job, or its contractor has offered it.
