@@ -4,7 +4,7 @@
 
 Each has the answer that the app goes by today.
 
-- **May a contractor be shown a day and a finish that rest on another contractor's unused free days?** No, since they may not see those. The finish would often be one of those very days, as when Drywall has been released and the carpenter is still free on the 19th. The homeowner then has her line, and the contractor has no line, button or sentence in their letter, so she still has to phone. That can be common, whenever the later jobs couldn't go back to dates that they hold. A contractor who worked the line out by hand could tell from its absence that someone has an unused day. The alternatives are to allow it as an exception to that rule, or to show the day and only say "sooner", which still tells them that someone has a free day in between.
+- **Should a contractor be mailed when a job that's already short of days loses more of its reserved ones?** No, since the ticket says that no extra letter goes. If Framing needs five more days and then can't start until the 10th, the carpenter's only letter says that it needs more free days, and not that the 8th and 9th are off. Their next visit does leave those out.
 
 ## Rules that must always hold
 
@@ -36,6 +36,7 @@ The day that would help:
 
 - Showing the days offers, books and releases nothing. Only that contractor can offer them.
 - A contractor is only asked for weekdays, from today on, that they haven't offered.
+- Nothing that a contractor is shown or mailed about it depends on another's unused free days.
 
 Days worked:
 
@@ -85,9 +86,9 @@ Days worked:
 - The card only calls the biggest jump's dates "the earliest" while they're proposed. After that it says that the contractor has accepted them, whatever else has been offered. A job that stands on its record has the days that it was worked.
 - The day that the app suggests asking for is a weekday, and is only shown if it would bring the real finish forward. It's for that contractor's earlier jobs too, if the one that jumps can't move without them, and failing that for their later ones. It may be one that they've withdrawn or are booked for at another build, since leaving that out would tell her of their other work.
 - Only the earliest weekdays that would suit are tried for that. Where jobs that don't wait for each other compete for a contractor's days, a later day can help when the earliest doesn't, and then none is shown.
-- The contractor whose visit is the biggest jump gets the same days and finish as the homeowner, on their card and on My days, for as long as she does. The exception is when those would come out differently without the other contractors' unused free days, and then they get none. No other contractor gets them.
+- The contractor whose visit is the biggest jump has a line of their own, on their card and on My days. It's worked out as the homeowner's is, but without the other contractors' unused free days, and they get it even where hers differs or she has none. No other contractor gets one. For her own job, she has her own line.
 - "Offer this day" or "Offer these days" offers just the days that were shown, all or none, as tapping them would. So it's refused if one has passed or is booked at another build. The homeowner has the button where the job is her own, and a delay's preview never has it.
-- When a delay or a record gets a card, that contractor's letter about it ends with the same sentence. It never causes a letter, and no other letter has it.
+- When a delay or a record gets a card, that contractor's letter about it ends with their line. It never causes a letter, and no other letter has it.
 - "Did these get finished?" has a third answer, for work that was done on other days. It opens that job's "Record days worked", and saves nothing by itself.
 - A job can be marked as done once it has begun, any days that it still needs are booked, and the jobs before it are done. It's then fixed until it's reopened, which goes in the reverse order. It can't be reopened once its contractor has left, even if they join again.
 - A job's dates have to be released before it's given to another contractor, who starts it afresh, with no record.

@@ -322,8 +322,11 @@ pub fn check_spread(build: Schedule, latest: Latest?) {
     .sorted_by(it => (not it.holds_up_finish, it.arrived - it.slip))
   expect spread.biggest_jump == ranked.first()
 
-  favor = spread.favor else return
-  asked = row(build, spread.biggest_jump?.job_id else never).contractor.name
+  if spread.favor is some(favor) { check_can_be_asked(build, favor) }
+}
+
+fn check_can_be_asked(build: Schedule, favor: Favor) {
+  asked = row(build, build.ripple?.biggest_jump?.job_id else never).contractor.name
   expect not favor.days.is_empty() and build.finish is some(finish) and favor.finish < finish
   for day in favor.days {
     expect day >= build.today and days.weekday_name(day) is not "Sat" | "Sun"
@@ -341,12 +344,10 @@ pub fn check_favor_shown(build: Schedule, contractor_id: Str, shown: Favor?) {
   }
 
   hidden = build.crew.filter(it => it.id != contractor_id).flat_map(it => it.spare)
-  favor = shown else {
-    expect build.ripple?.favor is none or hidden.any(day => day < (build.finish else never))
-    return
-  }
-
-  expect favor == build.ripple?.favor
+  could_differ = build.finish is some(finish) and hidden.any(day => day < finish)
+  if not could_differ { expect shown == build.ripple?.favor }
+  favor = shown else return
+  check_can_be_asked(build, favor)
   expect favor.days.has(favor.finish)
     or build.crew.any(it => it.id == contractor_id and it.offered.has(favor.finish))
     or build.jobs.any(job => job.days.has(favor.finish) or job.dates.reserved.has(favor.finish))

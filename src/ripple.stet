@@ -351,13 +351,18 @@ proof fn ends_on_its_own_days(
   prove could_be_worked(helped, last)
 }
 
-// The same, for that contractor to see. A favor can rest on the others' unused free days, and its
-// finish can be one of them. So they only get one that comes out the same without those days.
+// The same, for that contractor to see. It's worked out without the others' unused free days, which
+// they may not know of. So it can differ from the homeowner's, and from what then happens.
 pub fn favor_to_share(plan: Plan, job_id: Str, today: Day) -> Favor? {
-  claim result is none or result == favor_to_ask(plan, job_id, today)
-  claim if plan.jobs.first_where(it => it.id == job_id) is some(asked) {
-    without = favor_to_ask(as_known_to(plan, asked.contractor_id, today), job_id, today)
-    result == if without == favor_to_ask(plan, job_id, today) { without } else { none }
+  claim result == match plan.jobs.first_where(it => it.id == job_id) {
+    some(asked) => favor_to_ask(as_known_to(plan, asked.contractor_id, today), job_id, today)
+    none => none
+  }
+
+  claim if result is some(favor) {
+    plan.jobs.first_where(it => it.id == job_id) is some(asked) and every day in favor.days {
+      day >= today and is_weekday(day) and not offers_for(plan, asked).has(day)
+    }
   }
 
   // The finish is a day that they're asked for or have offered, or that everyone can already see.
@@ -368,10 +373,9 @@ pub fn favor_to_share(plan: Plan, job_id: Str, today: Day) -> Favor? {
         or is_on_schedule(plan, forecast.forecast(plan, today), favor.finish))
   }
 
-  favor = try favor_to_ask(plan, job_id, today)
   asked = try plan.job(job_id)
   known = as_known_to(plan, asked.contractor_id, today)
-  if favor_to_ask(known, job_id, today) != favor { return none }
+  favor = try favor_to_ask(known, job_id, today)
   proof has_only_known_days(plan, forecast.forecast(plan, today), asked, known, favor.finish)
   favor
 }

@@ -203,7 +203,7 @@ test "a favor isn't shared if its finish is another's unused free day" {
   expect favor_to_share(late, "wiring", march(1)) is none
 }
 
-test "a favor isn't shared if it counts on another's unused day, but is if that's proposed" {
+test "a contractor's favor doesn't count on another's unused day, but does on a proposed one" {
   plan = Plan {
     crew: [free_on("fay", [2, 22, 26]), free_on("eli", [4, 23])],
     jobs: [
@@ -216,10 +216,11 @@ test "a favor isn't shared if it counts on another's unused day, but is if that'
   // The 22nd is Fay's own day, but it takes Eli's being free on the 4th.
   var late = delayed(plan, "framing", :late_start(march(3)))
   expect favor_to_ask(late, "framing", march(1)) == Favor { days: [march(3)], finish: march(22) }
-  expect favor_to_share(late, "framing", march(1)) is none
+  theirs = Favor { days: [march(24)], finish: march(24) }
+  expect favor_to_share(late, "framing", march(1)) == theirs
 
   late.crew[1].offered = [march(23)]
-  expect favor_to_share(late, "framing", march(1)) == Favor { days: [march(24)], finish: march(24) }
+  expect favor_to_share(late, "framing", march(1)) == theirs
 }
 
 type InMarch = Int where 1 <= it <= 31
