@@ -87,6 +87,7 @@ Days worked:
 - The day that the app suggests asking for is a weekday, and is only shown if it would bring the real finish forward. It's for that contractor's earlier jobs too, if the one that jumps can't move without them, and failing that for their later ones. It may be one that they've withdrawn or are booked for at another build, since leaving that out would tell her of their other work.
 - Only the earliest weekdays that would suit are tried for that. Where jobs that don't wait for each other compete for a contractor's days, a later day can help when the earliest doesn't, and then none is shown.
 - The contractor whose visit is the biggest jump has a line of their own, on their card and on My days. It's worked out as the homeowner's is, but without the other contractors' unused free days, and they get it even where hers differs or she has none. No other contractor gets one. For her own job, she has her own line.
+- If that contractor has no line, or one with other days, her line is followed by "They haven't been shown this, so ask them yourself." It isn't if only the finish differs, in a preview, or for her own job.
 - "Offer this day" or "Offer these days" offers just the days that were shown, all or none, as tapping them would. So it's refused if one has passed or is booked at another build. The homeowner has the button where the job is her own, and a delay's preview never has it.
 - When a delay or a record gets a card, that contractor's letter about it ends with their line. It never causes a letter, and no other letter has it.
 - "Did these get finished?" has a third answer, for work that was done on other days. It opens that job's "Record days worked", and saves nothing by itself.

@@ -8,6 +8,7 @@ import ./builds
 import ./helpers { Hired, Project, booked_project, contact, enlist, job_for, staffed_project }
 import ./letters { mail_to, quiet_moment }
 import ./main { play }
+import ./model
 import ./schedule
 import ./crew
 
@@ -352,6 +353,22 @@ test "she's told to ask if the contractor has no line, but not in a preview" wit
   })
 }
 
+test "she isn't told to ask if they're shown the same days with another finish" with test_tabs {
+  play(() => {
+    project = booked_project()
+    project.offer(project.fay, [22])
+    project.delay("Drywall", :overrun(1))
+    project.delay("Framing", :late_start(march(10)))
+    expect advice(project.open(project.ann))
+      == ["If eli could come on Fri, Mar 12, you'd finish on Mon, Mar 22."]
+    phone = project.open(project.eli.client)
+    expect line(phone)[0]
+      == "If you could come on Fri, Mar 12, the build would finish on Fri, Mar 26."
+    phone.click("Offer this day")
+    expect project.schedule().finish == march(22)
+  })
+}
+
 test "she isn't told to ask for her own job" with test_tabs {
   play(() => {
     project = booked_project()
@@ -389,6 +406,7 @@ test "whatever the others have spare, a contractor gets the line that she would 
     shown = project.favor_for(crew[at])
     mailed = mail_to(build.jobs[at].contractor.name, since).filter(it => it.starts_with("If you"))
     expect mailed.first() == shown?.sentence()
+    model.check_favor_shown(build, crew[at].id, shown)
 
     for i, other in crew[..3] {
       if other.id == crew[at].id { continue }

@@ -343,9 +343,11 @@ pub fn check_favor_shown(build: Schedule, contractor_id: Str, shown: Favor?) {
     return
   }
 
+  hers = build.ripple?.favor
+  expect build.ripple?.must_ask == (hers is not none and shown?.days != hers?.days)
   hidden = build.crew.filter(it => it.id != contractor_id).flat_map(it => it.spare)
   could_differ = build.finish is some(finish) and hidden.any(day => day < finish)
-  if not could_differ { expect shown == build.ripple?.favor }
+  if not could_differ { expect shown == hers }
   favor = shown else return
   check_can_be_asked(build, favor)
   expect favor.days.has(favor.finish)

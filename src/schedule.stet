@@ -61,7 +61,9 @@ pub data Ripple {
   finish: Day?,  // As the delay alone leaves it. Other changes can make the build's own differ.
   shifts: List<Shift>,
   biggest_jump: Shift?,
-  favor: Favor?,  // What to ask of whoever makes that jump. Only they and the homeowner get this.
+  favor: Favor?,  // What to ask of whoever makes that jump. Only they and the homeowner get one.
+  // The homeowner has to ask for those days, since the contractor isn't shown them.
+  must_ask: Bool,
 }
 
 pub data Schedule {
@@ -143,6 +145,16 @@ fn ripple_since(
 
   shifts = ripple.shifts_since(baseline, build.plan, charged)
   biggest_jump = ripple.biggest_jump(shifts)
+  favor = match biggest_jump?.job_id {
+    some(id) if access.is_homeowner(user, build) => ripple.favor_to_ask(build.plan, id, today)
+    some(id) if access.is_own_job(user, build, id) => ripple.favor_to_share(build.plan, id, today)
+    else => none
+  }
+
+  must_ask = favor is some(hers)
+    and biggest_jump is some(shift)
+    and not access.is_own_job(user, build, shift.job_id)
+    and ripple.favor_to_share(build.plan, shift.job_id, today)?.days != hers.days
   Ripple {
     id: baseline.cause.id(),
     job_id: baseline.job_id,
@@ -151,11 +163,8 @@ fn ripple_since(
     finish: forecast.finish(charged),
     shifts,
     biggest_jump,
-    favor: match biggest_jump?.job_id {
-      some(id) if access.is_homeowner(user, build) => ripple.favor_to_ask(build.plan, id, today)
-      some(id) if access.is_own_job(user, build, id) => ripple.favor_to_share(build.plan, id, today)
-      else => none
-    },
+    favor,
+    must_ask,
   }
 }
 

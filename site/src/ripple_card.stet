@@ -98,6 +98,9 @@ view Cause(build: Schedule, spread: Ripple, is_preview: Bool) {
           }
         </FavorLine>
       }
+      if spread.must_ask and not is_preview {
+        <p>"They haven't been shown this, so ask them yourself."</p>
+      }
     </Callout>
   } else if spread.shifts.is_empty() {
     <p class="muted">"No job has to move."</p>
