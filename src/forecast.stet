@@ -2,6 +2,7 @@
 // booking if that still fits, and otherwise is offered its contractor's earliest free days. Its
 // recorded days are facts, so only the rest are placed.
 part forecast_labels
+part forecast_offers
 
 import ../share/days { Day, Days }
 import ./forecast_spec {
@@ -10,6 +11,7 @@ import ./forecast_spec {
   offers_for, says_when_ready, takes_earliest,
 }
 import ./plan { Job, Plan }
+import ./ripple_spec { hides_unused_days }
 
 pub type Status =
   | done

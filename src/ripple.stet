@@ -365,6 +365,11 @@ pub fn favor_to_share(plan: Plan, job_id: Str, today: Day) -> Favor? {
     }
   }
 
+  // It's sooner than the finish on their schedule.
+  claim if result is some(favor) {
+    forecast.finish(forecast.forecast(plan, today)) is some(current) and favor.finish < current
+  }
+
   // The finish is a day that they're asked for or have offered, or that everyone can already see.
   claim if result is some(favor) {
     plan.jobs.first_where(it => it.id == job_id) is some(asked)
@@ -376,6 +381,7 @@ pub fn favor_to_share(plan: Plan, job_id: Str, today: Day) -> Favor? {
   asked = try plan.job(job_id)
   known = as_known_to(plan, asked.contractor_id, today)
   favor = try favor_to_ask(known, job_id, today)
+  proof forecast.unused_days_are_ignored(plan, known, asked.contractor_id, today)
   proof has_only_known_days(plan, forecast.forecast(plan, today), asked, known, favor.finish)
   favor
 }
