@@ -83,8 +83,4 @@ proof fn keeps_first(days: [Day], allowed: [Day], count: Int) {
 
   spec kept = days.filter(day => allowed.has(day))
   claim kept.size >= count and kept[..count] == days[..count]
-
-  prove days[..count].filter(day => allowed.has(day)) == days[..count]
-  prove kept
-    == days[..count].filter(day => allowed.has(day)) + days[count..].filter(day => allowed.has(day))
 }

@@ -381,6 +381,9 @@ pub fn favor_to_share(plan: Plan, job_id: Str, today: Day) -> Favor? {
   asked = try plan.job(job_id)
   known = as_known_to(plan, asked.contractor_id, today)
   favor = try favor_to_ask(known, job_id, today)
+
+  // Their own days are all still there.
+  prove every day in offers_for(plan, asked) { offers_for(known, asked).has(day) }
   proof forecast.unused_days_are_ignored(plan, known, asked.contractor_id, today)
   proof has_only_known_days(plan, forecast.forecast(plan, today), asked, known, favor.finish)
   favor

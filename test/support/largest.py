@@ -139,8 +139,11 @@ def ask_for_days(first_day, log):
 
     seen = call("schedule/get", build_id=build_id)["jobs"][0]["dates"]
     setback = {"late_start": first_day + 7}
+    tried = call("delays/preview", build_id=build_id, job_id=seen["job_id"], setback=setback)
     call("delays/record", build_id=build_id, seen=seen, setback=setback, reason="")
-    favor = call("schedule/get", build_id=build_id)["ripple"]["favor"]
+    spread = call("schedule/get", build_id=build_id)["ripple"]
+    favor = spread["favor"]
+    assert favor == tried["shown"]["ripple"]["favor"] and not spread["must_ask"], spread
     shown = [call("schedule/get", it, build_id=build_id)["ripple"].get("favor") for it, _ in crew]
     assert shown == [None] * (CREW - 1) + [favor] and len(favor["days"]) == LENGTH, shown
     call("free_days/set", crew[-1][0], **offer, chosen=favor["days"])
