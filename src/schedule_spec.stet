@@ -68,14 +68,13 @@ pub spec fn shows_ripple(
         spread.favor == ripple.favor_to_share(build.plan, shift.job_id, today)
       else => spread.favor is none
     }
-    and spread.must_ask == match (spread.biggest_jump, spread.favor) {
-      (some(shift), some(hers)) if user_id == build.homeowner_id => not is_their_job(
-        build, shift.job_id, user_id,
-      )
+    and spread.must_ask
+      == (user_id == build.homeowner_id
+        and spread.biggest_jump is some(shift)
+        and spread.favor is some(hers)
+        and not is_their_job(build, shift.job_id, user_id)
         and not (ripple.favor_to_share(build.plan, shift.job_id, today) is some(theirs)
-          and theirs.days == hers.days)
-      else => false
-    }
+          and theirs.days == hers.days))
 }
 
 spec fn is_their_job(build: Build, job_id: Str, user_id: Str) -> Bool {
