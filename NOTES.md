@@ -67,7 +67,7 @@ Days worked:
 - A record of more days than a job needs raises its days of work to match, up to 30. That limit doesn't count overruns, so a job with some can have a longer record. Its days of work don't fall again if the record does. A job can't be shortened below its record, by an edit or by taking back an overrun.
 - Later jobs wait from a job's last day, recorded or planned. One that's partly recorded has no dates while the rest of it has none.
 - A delay is a late start, some lost days or extra days of work. A late start can't be in the past, but lost days can.
-- The delay form stays on the job that it opened on or that she chose, with all that she entered. If that job is done or deleted meanwhile, it saves nothing and says why. Choosing another job starts the form afresh.
+- The delay form stays on the job that it opened on or that she chose, with all that she entered. If that job is done or deleted meanwhile, it saves nothing and says why, as it does after a reload or a link to such a job. Choosing another job starts the form afresh.
 - Taking a delay back, or an earlier day being offered, never pulls a booking forward. To do that, the homeowner releases it.
 - The homeowner releases dates by her Release button, and also by deleting a job or its build, shortening a booked job (as by taking back an overrun), marking one as done early, or recording its days worked. The page first says which days a job will lose. The contractor is mailed each time.
 - An edit that would release days names them and asks first, even if they're the worked or recorded days of a job that's being given away. If it would by then release different days, nothing is saved. An edit that releases nothing asks nothing.
@@ -84,7 +84,7 @@ Days worked:
 - The finish that's charged to a delay has every unlisted job on its dates from before. If the build's real finish differs, the card gives that too, and puts it down to other changes.
 - A visit's jump is how much the delay grows there: the days by which it now ends later, less the days of delay that reached it. For the biggest jump, visits that hold up the charged finish come before those that don't, and a tie goes to the job that's higher in the list. A visit doesn't hold it up if a later booking absorbs its delay.
 - The card only calls the biggest jump's dates "the earliest" while they're proposed. After that it says that the contractor has accepted them, whatever else has been offered. A job that stands on its record has the days that it was worked.
-- The day that the app suggests asking for is a weekday, and is only shown if it would bring the real finish forward. It's for that contractor's earlier jobs too, if the one that jumps can't move without them, and failing that for their later ones. It may be one that they've withdrawn or are booked for at another build, since leaving that out would tell her of their other work.
+- The day that the homeowner is told to ask for is a weekday, and is only shown if it would bring the real finish forward. It's for that contractor's earlier jobs too, if the one that jumps can't move without them, and failing that for their later ones. It may be one that they've withdrawn or are booked for at another build, since leaving that out would tell her of their other work.
 - Only the earliest weekdays that would suit are tried for that. Where jobs that don't wait for each other compete for a contractor's days, a later day can help when the earliest doesn't, and then none is shown.
 - The contractor whose visit is the biggest jump has a line of their own, on their card and on My days. It's worked out as the homeowner's is, but without the other contractors' unused free days, and they get it even where hers differs or she has none. No other contractor gets one. For her own job, she has her own line.
 - If that contractor has no line, or one with other days, her line is followed by "They haven't been shown this, so ask them yourself." It isn't if only the finish differs, in a preview, or for her own job.
@@ -102,7 +102,7 @@ Days worked:
 - When a new day changes any job's dates or status, mail goes within the hour. Each contractor gets what they would if the homeowner had moved their jobs. She's told which proposals lapsed, which bookings that unseated, and the old and new finish.
 - Each person gets one such letter for a build, even after days of downtime, or if they're both homeowner and contractor. These letters count toward no limit.
 - If a new time zone changes what day it is, that's mailed as the homeowner's own change.
-- A letter that's failing only holds up that person's later ones about that build, which begin with the invitation and end with its deletion. It's given up if the relay refuses it for good, or after three days of tries, and the next then gets its own three days.
+- A letter that's failing only holds up that person's later ones about that build. The invitation and the letter about deleting it count among those. A letter is given up if the relay refuses it for good, or after three days of tries, and the next then gets its own three days.
 - One person's changes send at most 100 letters a day. After that, invitations are refused, and only a release is still mailed.
 - A change past that limit is saved, and the homeowner is told at once which contractors weren't mailed, even if the change was a contractor's. Their names stay on each of the build's screens until she says that she has told them.
 - A sample build starts out booked, sends no mail, and has no effect on anyone's real days.

@@ -2,7 +2,7 @@
 
 A calendar for a small building project that shows how one delay spreads through contractors' scattered free days.
 
-A homeowner invites her contractors and lists the jobs, with what has to come first and any waits. Each contractor taps the days that they're free, and accepts their own dates. When she records a delay, the app proposes new dates for the jobs that no longer fit, shows the new finish, and points out the visit that makes the biggest jump, along with the day to ask that contractor for. They're shown that day too, unless it rests on the others' unused free days, and can offer it with one press. If a proposed day passes unaccepted, she and the contractors that it affects are mailed. If the work didn't go as booked, she records the days that were really worked, and the rest of the build follows from those. NOTES.md has the rules.
+A homeowner invites her contractors and lists the jobs, with what has to come first and any waits. Each contractor taps the days that they're free, and accepts their own dates. When she records a delay, the app proposes new dates for the jobs that no longer fit, shows the new finish, and points out the visit that makes the biggest jump, along with the day to ask that contractor for. They get a line of their own, and can offer its day with one press. Theirs is worked out without the others' unused free days, so it can name other days than hers, and the real finish may differ from the one that they were shown. If a proposed day passes unaccepted, she and the contractors that it affects are mailed. If the work didn't go as booked, she records the days that were really worked, and the rest of the build follows from those. NOTES.md has the rules.
 
     stet run --watch    # serves it at http://127.0.0.1:8081, with no settings needed
     stet test           # add --scripts to try the built server too
@@ -65,16 +65,19 @@ A delay's card lists the jobs that it moved, and charges it with a finish that l
 - A delay that moved nothing lists no job, has no biggest jump, and is charged with the finish from before it. The last part relies on the card coming down when a job is added, deleted or reordered, which is only tested.
 - The jobs that hold up the charged finish are those that end last, those that they wait longest for, and so on back. That trail stops at a job which ends no later than it did.
 - The visit that's pointed out has the biggest jump. One that holds up the finish comes first, and a tie goes to the higher in the list.
-- The days to ask a contractor for are weekdays, from today on, that they haven't offered. If they offer them and everyone accepts, the build finishes on the day that's shown, which is sooner. That any are found is only tested. They aren't always the days that would help most, some may not be needed, and the contractor may not be free then.
+- The days that the homeowner is told to ask a contractor for are weekdays, from today on, that they haven't offered. If they offer them and everyone accepts, the build finishes on the day that's shown, which is sooner. That any are found is only tested. They aren't always the days that would help most, some may not be needed, and the contractor may not be free then.
 
 ### What people are sent
 
 See src/schedule_spec.stet and src/previewing.stet.
 
-- The homeowner and the contractors who have joined get the schedule, and nobody else does. It has the forecast's finish and the latest delay's spread. For each job, it has the status, the dates, the day that it's ready, the reserved, recorded and worked days, and those that a release would free. The next visit, the cards on the first screen and the history work out their own figures, and are only tested.
+- The homeowner and the contractors who have joined get the schedule, and nobody else does. It has the forecast's finish and the latest delay's spread. For each job, it has the status, the dates, the day that it's ready, the reserved, recorded and worked days, those that a release would free, and those on which its contractor is due on site. The cards on the first screen and the history work out their own figures, and are only tested.
+- A contractor is due on a booked job's days, and on a reserved day that its job's proposal keeps or that still suits a job that's short of days. Unless it's recorded as worked, nobody is due on a day that they haven't accepted, that a delay rules out, or that comes before the job can start (src/reserving.stet). Picking the next visit from those days is only tested.
 - If a delay can be recorded, its preview isn't refused, and has the same statuses, dates and finish as recording it at that moment gives. That it has the same jumps and day to ask for is only tested.
 - In a contractor's schedule, the crew list has nobody else's address, phone number or list of free days. That nothing else gives those away is only tested, and a delay's card can show a day that was proposed to someone before and is now unused.
-- Of the contractors, only the one whose visit is the biggest jump has the days to ask for in their schedule. They get the homeowner's days and finish, or none if those would differ without the others' unused free days. That finish is a day that they've offered or are asked for, or is already on the schedule (src/ripple.stet). Whose letter has those days is only tested.
+- Of the contractors, only the one whose visit is the biggest jump has the days to ask for in their schedule. Those are worked out as the homeowner's are, but without the others' unused free days. While the jobs and their dates stay the same, no change to those unused days changes the line for that job, or whether there is one (src/ripple.stet). That it doesn't change which job is the biggest jump is only tested, as is whose letter has the line.
+- A contractor is only asked for weekdays, from today on, that they haven't offered. The finish that they're shown is sooner than the schedule's, and is a day that they've offered or are asked for, or is already on the schedule. It isn't promised, since the others' unused days can make the real one differ.
+- The homeowner's schedule says that she has to ask just when she has a line, the job isn't her own, and its contractor has no line or one with other days. A contractor's never says so. That a preview leaves this out is only tested.
 - Apart from the server's own checks and its mail about a new day, a saved build can only be opened for its homeowner, a contractor who has joined, or an address that's invited, and its history only for the homeowner. That the address is the caller's, and how little an invitation shows, is only tested.
 
 ## What's checked on every save
@@ -88,19 +91,22 @@ See src/schedule_spec.stet and src/previewing.stet.
 
 ## What's only tested
 
-Everything else: the screens, including their warnings of what will be released, the mail, the history, the limits, most refusals, and what happens with stale screens, races, lost replies and crashes.
+Everything else: the screens, including their warnings of what will be released, the mail and its order, the history, the limits, most refusals, and what happens with stale screens, races, lost replies and crashes.
 
 - src/changes.tests plays random runs of steps on two builds that share a crew, and has the wrong person try them too. src/model.tests says whether each step works, what it changes, how each delay or record spreads, and who is shown the days to ask for. This is what tests that a day booked at one build stops being proposed at another. The runs don't change the crew.
 - src/access.tests plays scenes with and without a secret, and compares what outsiders are sent by each query and each write. The secrets are a contractor's spare days and phone number, a spare day that would be the finish if another contractor came sooner, a build's jobs and delays, a member's address, and a contractor's booking at another build on a day that's recorded here. It tries only some of a preview's arguments, and doesn't compare timing or mail.
+- src/delays.tests draws what can happen while the delay form is open, and checks that a press records what she entered on its job, or nothing. It also draws what follows a delay, and checks the reason that the card gives for the biggest jump.
+- src/outbox.tests plays drawn runs twice, once with a relay that fails, and checks that each person gets the same letters in the same order. Both have restarts. It has examples of a letter that's failing or given up.
+- src/letters.tests draws delays, and checks that the letter about a booking that no longer fits says so.
 - src/records.tests has worked examples of recording days, including the form, stale forms and a race. Their mail is in src/letters.tests.
-- src/free_days.tests has worked examples of the day that would help and its button, including a late press and a race. Their mail is in src/letters.tests too.
+- src/free_days.tests has worked examples of the day that would help and its button, including a late press and a race. Their mail is in src/letters.tests too. It also draws spare days, and checks that a contractor's line and letter have what the homeowner is shown once the others withdraw theirs.
 - src/overnight.tests draws runs of nights, with restarts, downtime and saves just after midnight, and compares the mail with what changed.
 - src/ripple.tests checks that the biggest jump has days to ask for whenever up to three weekdays in a row would help. It only draws chains, of jobs that take one to three days.
 - test/largest.sh runs the largest build through the built server, with one contractor and with 30.
 
 ## Where things are
 
-- src/ is the server. Start with plan.stet, forecast.stet and ripple.stet. What's saved is in state.stet, what a change may do is in rules.stet and consent.stet, and who may see what is in access.stet. Recording days worked is in records.stet. The mail is in letters.stet and overnight.stet. The files that end in _spec say what's proved, and never run.
+- src/ is the server. Start with plan.stet, forecast.stet and ripple.stet. What's saved is in state.stet, what a change may do is in rules.stet and consent.stet, and who may see what is in access.stet. Recording days worked is in records.stet. The mail is written in letters.stet and overnight.stet, and outbox.stet sends it in order. The files that end in _spec say what's proved, and never run.
 - site/ is the page, which starts in site/src/app.stet. share/ has what both sides use.
 - Anyone can join. A site's staff can invite and disable accounts, and admins give roles and can demote or disable each other. Neither can see into a build.
 
@@ -114,4 +120,4 @@ For a hosting service, run `stet release --verify --target x86_64-linux-gnu` and
 - STET_BEHIND_PROXY=https says that a proxy in front of it handles TLS. With no proxy, as on a local network, set it to `none`. Passwords and cookies then travel unencrypted.
 - DATA is the folder that it saves in, which has to be on a disk that lasts. After the first start, set DATA_THERE=1, so that it won't start empty if that disk is missing. Back it up with `out/backup --from FOLDER --to NEW_FOLDER`, and never with cp.
 - ADMIN_EMAIL and ADMIN_PASSWORD add an admin. Use an address that's yours, since its mail can reset the password. If no admin can sign in, a new address adds another.
-- SMTP is the mail relay's HOST:PORT, and SMTP_LOGIN is user:password@HOST if it needs a login. MAIL_FROM is the sender's address, and SITE_URL is where a mail's links lead. If the server is killed just as the relay takes a letter, that one can be sent again, so give it 30 seconds to stop.
+- SMTP is the mail relay's HOST:PORT, and SMTP_LOGIN is user:password@HOST if it needs a login. MAIL_FROM is the sender's address, and SITE_URL is where a mail's links lead. If the server is killed just as the relay takes a letter, that one can be sent again, so give it 30 seconds to stop. If a release from before letters were kept in order left some unsent, they go first. An invitation among those isn't held to that order, nor is the letter about a build that was renamed and then deleted.

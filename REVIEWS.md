@@ -1,5 +1,7 @@
 # Reviews
 
+Bugs 2, 4, 7 and 8 are still open. Bugs 1, 3, 5 and 6 have been fixed, and a contractor who runs out of days is now told that their booking is off. A contractor's line is now worked out apart from the homeowner's, and she's told when they haven't been shown hers. The reviews below are as they were written.
+
 ## 2027-01-09, at b9f7453
 
 I played scenes in the page, and called the built server with a mail relay of my own. That covered a stranger, a visitor and a contractor on the homeowner's calls, repeats, two builds racing for one day, a kill and restart, odd text in mail, the ends of the date range, the largest build, and a relay that's down or busy. I also drew 2,767 builds and took 22,136 steps on them, offering the days of every line that came up. I found no access leak, panic or slow call, and no break of SPEC.md's three rules for dates. Every line gave the finish that it promised.
