@@ -1,9 +1,11 @@
+import calls { Edit }
 import test_tabs { BrowserTab, css }
 import server/scenarios { becomes_true, kill, move_clock, start, wait }
 import ../share/days { date_of, march }
 import ../share/favor { Favor }
 import ./bookings
-import ./helpers { Project, booked_project, job_for, staffed_project }
+import ./crew { ContractorDetails }
+import ./helpers { Project, booked_project, contact, job_for, staffed_project }
 import ./main { play }
 import ./model { Few, Soon }
 import ./free_days
@@ -303,6 +305,48 @@ test "a job of two days that makes the biggest jump has a day to ask for" with t
   })
 }
 
+test "a delay can bring the finish forward, and its old day stays reserved" with test_tabs {
+  play(() => {
+    project = booked_project()
+    project.offer(project.fay, [12, 13])
+    project.delay("Drywall", :overrun(1))
+    expect project.outline()[3] == "proposed 12 13 holding 19"
+    expect project.open(project.ann).texts(css(".outcome"))
+      == ["The finish moves from Fri, Mar 19 to Sat, Mar 13, 6 days sooner."]
+  })
+}
+
+test "the card says when the finish isn't known, or wasn't before the delay" with test_tabs {
+  play(() => {
+    project = booked_project()
+    project.delay("Wiring", :late_start(march(31)))
+    expect project.open(project.ann).texts(css(".outcome"))
+      == ["The finish isn't known until more days are offered."]
+
+    project.delay("Slab", :late_start(march(3)))
+    project.offer(project.eli, [31])
+    project.offer(project.fay, [32])
+    expect project.open(project.ann).texts(css(".ripple .stack > p"))[..2]
+      == ["The finish wasn't known before the delay.", "Other changes make it Thu, Apr 1."]
+  })
+}
+
+test "only the homeowner's card has a link to call the contractor" with test_tabs {
+  play(() => {
+    project = booked_project()
+    Project { id, ann, fay, eli, .. } = project
+    details = contact("eli", "Electrician")
+    with_phone = ContractorDetails { ..details, phone: "555 0101" }
+    _ = ann.send(Server.crew.update(id, eli.id, Edit.of(details, with_phone)))
+    project.delay("Framing", :late_start(march(10)))
+    expect project.open(ann).texts(css(".callout a[href^='tel:']")) == ["Call eli on 555 0101"]
+    for contractor in [fay, eli] {
+      tab = project.open(contractor.client)
+      expect tab.is_visible("Biggest jump: Wiring") and tab.count(css(".ripple a")) == 0
+    }
+  })
+}
+
 // ## The form stays on its job
 
 const why = "Why? The crew will see this (optional)"
@@ -387,6 +431,39 @@ test "from the screen of a job that's done, the form opens on the next job" with
     expect tab.value("Which job is delayed?") == project.job("Framing").id
     tab.back()
     expect tab.is_visible("Reopen")
+  })
+}
+
+test "choosing another job starts the form afresh" with test_tabs {
+  play(() => {
+    project = booked_project()
+    tab = filled_form(project)
+    expect tab.value("Which job is delayed?") == project.job("Slab").id
+    tab.type("Which job is delayed?", project.job("Wiring").id)
+    expect tab.value("Can't start until") == "2027-03-12" and tab.value(why) == ""
+  })
+}
+
+test "an old link to a deleted job's form says so, and saves nothing" with test_tabs {
+  play(() => {
+    project = booked_project()
+    drywall = project.job("Drywall").id
+    project.delete_job("Drywall")
+    tab = project.open(project.ann, "/delay?job={drywall}")
+    expect tab.value("Which job is delayed?") == drywall
+    expect tab.texts(css("option[value='{drywall}']")) == ["A deleted job"]
+    expect tab.is_visible("That job has been deleted.")
+    tab.click("Record and propose dates")
+    expect recorded_delays(project).is_empty()
+  })
+}
+
+test "a contractor who opens the form is told who can record a delay" with test_tabs {
+  play(() => {
+    project = booked_project()
+    tab = project.open(project.fay.client, "/delay")
+    expect tab.is_visible("Only ann can record a delay.")
+    expect not tab.is_visible("Record and propose dates")
   })
 }
 

@@ -157,6 +157,20 @@ test "an edit that would release a day names it, and waits for her answer" with 
   })
 }
 
+test "an edit that only releases a day that has passed asks first, but isn't mailed"
+    with test_tabs {
+  play(() => {
+    project = booked_project()
+    wait(24h * 9)
+    (since, tab) = (quiet_moment(), cutting_framing(project))
+    tab.click("Save")
+    expect tab.is_visible("Release Tue, Mar 9?")
+    tab.click("Release and save")
+    wait(1m)
+    expect project.outline()[1] == "booked 8" and since.outgoing_calls("MAIL").is_empty()
+  })
+}
+
 test "an edit asks about a day that was accepted while its form was open" with test_tabs {
   play(() => {
     project = booked_project()

@@ -62,6 +62,19 @@ test "a contractor hears when another's days free them or strand them, but not o
   })
 }
 
+test "nobody is mailed when a contractor's days only nudge another's open proposal" {
+  play(() => {
+    project = booked_project()
+    project.delay("Framing", :late_start(march(10)))
+    since = quiet_moment()
+    project.offer(project.fay, [11], is_free: false)
+    expect project.outline()[1..]
+      == ["proposed 10 26 holding 8 9", "proposed 30 holding 11", "short_of_days holding 19"]
+    wait(1m)
+    expect since.outgoing_calls("MAIL").is_empty()
+  })
+}
+
 test "a contractor is told of released dates, even if the whole build is deleted" {
   play(() => {
     project = booked_project()
@@ -449,6 +462,21 @@ test "they're just asked for more days if all their reserved ones still suit" {
       "“Framing” needs more free days from you.",
       "“Drywall” may have to move, since a job before it has no dates.",
     ]
+  })
+}
+
+test "a job that's already short of days gets no further letter when its days are ruled out"
+    with test_tabs {
+  play(() => {
+    project = booked_project()
+    wait(24h * 7)
+    project.delay("Framing", :overrun(5))
+    since = quiet_moment()
+    project.delay("Framing", :late_start(march(10)))
+    wait(1m)
+    expect since.outgoing_calls("MAIL").is_empty()
+    expect project.outline()[1] == "short_of_days holding 8 9"
+    expect project.open(project.fay.client).texts(css(".next dd")) == ["None booked"]
   })
 }
 

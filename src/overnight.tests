@@ -90,6 +90,24 @@ test "after days of downtime, each person gets one letter about how things stand
   })
 }
 
+test "a lapse that leaves its job short of days tells her of each booking that's in doubt" {
+  play(() => {
+    project = booked_project()
+    project.offer(project.cal, [4, 10], is_free: false)
+    project.delay("Slab", :late_start(march(3)))
+    since = quiet_moment()
+    wait(63h)  // The 4th has just begun.
+    expect mail_to("cal", since) == ["“Slab” needs more free days from you."]
+    expect mail_to("ann", since) == [
+      "The proposal of Wed, Mar 3 for “Slab” has lapsed.",
+      "“Framing” may have to move from Mar 8 and 9.",
+      "“Wiring” may have to move from Thu, Mar 11.",
+      "“Drywall” may have to move from Fri, Mar 19.",
+      "The finish was Fri, Mar 19, and is now unknown.",
+    ]
+  })
+}
+
 type Which = Int where 0 <= it <= 3
 type Start = Int where 1 <= it <= 12
 type Nights = Int where 1 <= it <= 4
