@@ -56,7 +56,7 @@ test "the day that a contractor is asked for doesn't tell them of another's spar
     project = booked_project()
     Project { id, ann, fay, eli, .. } = project
     project.delay("Framing", :late_start(march(10)))
-    ann.send(Server.bookings.release(id, project.seen("Drywall")))
+    project.release("Drywall")
     project.offer(fay, [19], is_free: false)
 
     // With the secret, the homeowner is told that the 12th would make the finish the 17th.
@@ -268,11 +268,11 @@ fn set_up_build(name: Str, id: Text, homeowner: TestClient, worker_client: TestC
   slab_id = project.book(worker, job_for(worker, slab, after: [(dig_id, 1)]))
   _ = project.book(worker, job_for(worker, path, after: [(dig_id, 0), (slab_id, 0)]))
   project.edit_job(path, job => { job.not_before = date_of(march(2)) })
-  homeowner.send(Server.bookings.mark_done(id, project.seen(dig)))
+  project.mark_done(dig)
   project.delay(slab, :overrun(1))
-  homeowner.send(Server.delays.take_back(id, project.seen(slab), project.job(slab).delays[0].id))
+  project.take_back(slab)
   project.delay(slab, :late_start(march(4)), reason: "Rain at {name}")
-  homeowner.send(Server.bookings.release(id, project.seen(path)))
+  project.release(path)
   gate_id = project.add_job(job_for(worker, "Gate {name}"))
   project.record(gate_id, [0, 1])
   homeowner.send(Server.jobs.delete(id, project.seen(gate_id)))

@@ -7,7 +7,6 @@ import ./helpers { Project, booked_project, enlist, job_for, staffed_project }
 import ./letters { mail_to, quiet_moment }
 import ./main { play }
 import ./builds
-import ./delays
 import ./free_days
 
 with scenarios
@@ -41,12 +40,11 @@ test "only the homeowner releases dates, and that leaves the proposal open" {
   play(() => {
     project = booked_project()
     put_off_wiring(project)
-    releasing = Server.bookings.release(project.id, project.seen("Wiring"))
+    releasing = project.releasing("Wiring")
     expect project.eli.client.send(releasing) fails e and e.kind is :forbidden
     project.ann.send(releasing)
     expect project.outline()[2] == "proposed 23"
-    expect project.ann.send(Server.bookings.release(project.id, project.seen("Wiring"))) fails e
-      and e.message == "“Wiring” has no dates to release."
+    expect project.release("Wiring") fails e and e.message == "“Wiring” has no dates to release."
   })
 }
 
@@ -54,7 +52,7 @@ test "a release keeps the days that have been worked" {
   play(() => {
     project = booked_project()
     wait(24h * 8)
-    project.ann.send(Server.bookings.release(project.id, project.seen("Framing")))
+    project.release("Framing")
     expect project.outline()[1] == "proposed 8 9 holding 8"
   })
 }
@@ -74,8 +72,7 @@ test "if an acceptance and a release cross, the accepted dates are never lost" {
   play(() => {
     project = booked_project()
     put_off_wiring(project)
-    (accepting, releasing) =
-      (project.accepting("Wiring"), Server.bookings.release(project.id, project.seen("Wiring")))
+    (accepting, releasing) = (project.accepting("Wiring"), project.releasing("Wiring"))
     simulate(only: [], () => {
       _ = tasks.map_index(2, i => {
         if i == 0 {
@@ -141,7 +138,7 @@ test "a booked job isn't given away until it's released, and a shorter one frees
       and e.message == "Release fay's dates before you give this job to someone else."
     project.edit_job("Framing", job => { job.length = 1 })
     expect project.job("Framing").dates.reserved == in_march([8])
-    project.ann.send(Server.bookings.release(project.id, project.seen("Framing")))
+    project.release("Framing")
     project.edit_job("Framing", job => { job.contractor_id = project.cal.id })
     expect project.outline()[1] == "proposed 10"
   })
@@ -158,13 +155,10 @@ test "an edit or a take-back that doesn't shorten a job frees none of its days" 
     project.edit_job("Slab", job => { job.not_before = none })
     expect project.outline()[1] == "proposed 8 holding 8 9"
 
-    framing = project.job("Framing")
     if each(true, false) {
       project.edit_job("Framing", job => { job.note = "Use the side gate." })
     } else {
-      project.ann.send(
-        Server.delays.take_back(project.id, project.seen("Framing"), framing.delays[0].id)
-      )
+      project.take_back("Framing")
     }
 
     expect project.outline()[1] == "proposed 8 holding 8 9"
@@ -186,21 +180,14 @@ test "a booking that's left with a spare day is proposed again, and keeps it unt
   })
 }
 
-fn mark_as_done(project: Project, title: Str) {
-  project.ann.send(Server.bookings.mark_done(project.id, project.seen(title)))
-}
-
 test "jobs are marked as done in order, once they've begun, and reopened in reverse" {
   play(() => {
     project = booked_project()
-    expect mark_as_done(project, "Slab") fails e
-      and e.message.contains("once its booking has begun")
+    expect project.mark_done("Slab") fails e and e.message.contains("once its booking has begun")
     wait(24h * 7)
-    expect project.cal.client.send(
-      Server.bookings.mark_done(project.id, project.seen("Slab"))
-    ) fails e and e.kind is :forbidden
-    expect mark_as_done(project, "Framing") fails e and e.message == "Mark “Slab” as done first."
-    for title in ["Slab", "Framing"] { mark_as_done(project, title) }
+    expect project.cal.client.send(project.marking_done("Slab")) fails e and e.kind is :forbidden
+    expect project.mark_done("Framing") fails e and e.message == "Mark “Slab” as done first."
+    for title in ["Slab", "Framing"] { project.mark_done(title) }
     expect project.outline() == ["done 2", "done 8", "booked 11", "booked 19"]
     expect project.edit_job("Slab", job => { job.length = 2 }) fails e
       and e.message.contains("as done")
@@ -271,7 +258,7 @@ test "the homeowner releases an old date, and marks a job as done early" with te
     tab.click("Release")
     expect tab.texts(css(".when"))[0] == "Tue, Mar 23"
 
-    mark_as_done(project, "Slab")
+    project.mark_done("Slab")
     tab.visit("/builds/{project.id}/jobs/{project.job("Framing").id}")
     tab.click("Mark as done")
     expect tab.is_visible("This releases Tue, Mar 9.")
@@ -331,7 +318,7 @@ fn each_overrun_framing() -> Project {
     :stranded => project.delay("Slab", :late_start(march(20)))
     :begun => {
       wait(24h * 8)
-      mark_as_done(project, "Slab")
+      project.mark_done("Slab")
     }
   }
 

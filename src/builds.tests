@@ -79,11 +79,9 @@ test "only the homeowner sets up or deletes a build, and its zone has to exist" 
     project = booked_project()
     (cal, saved) = (project.cal.client, project.ann.send(Server.builds.settings(project.id)))
     updating = Server.builds.update(project.id, Edit.of(saved, Settings { ..saved, zone: "Mars" }))
-    deleting =
-      Server.builds.delete(project.id, Seen.of(project.schedule().jobs.map(job => job.dates)))
     expect cal.send(Server.builds.settings(project.id)) fails e and e.kind is :forbidden
     expect cal.send(updating) fails e and e.kind is :forbidden
-    expect cal.send(deleting) fails e and e.kind is :forbidden
+    expect cal.send(project.deleting_build()) fails e and e.kind is :forbidden
     expect project.ann.send(updating) fails e and e.message.contains("time zone")
   })
 }

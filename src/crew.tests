@@ -94,7 +94,7 @@ test "someone who has left or been removed can't let themselves back in" {
     wait(24h)
 
     // A finished job keeps his place in the saved crew.
-    project.ann.send(Server.bookings.mark_done(id, project.seen("Slab")))
+    project.mark_done("Slab")
     if each(true, false) {
       cal.client.send(Server.crew.leave(id, cal.id))
     } else {
@@ -167,7 +167,7 @@ test "a contractor can leave once their work is done, and keeps their name on it
     expect project.cal.client.send(leaving) fails e
       and e.message.starts_with("“Slab” is still yours.")
     scenarios.wait(48h)
-    project.ann.send(Server.bookings.mark_done(project.id, project.seen("Slab")))
+    project.mark_done("Slab")
     expect project.fay.client.send(leaving) fails e and e.kind is :forbidden
 
     phone = project.open(project.cal.client, "/crew")

@@ -3,7 +3,6 @@ import test_tabs { BrowserTab, css }
 import server/scenarios { becomes_true, kill, move_clock, start, wait }
 import ../share/days { date_of, march }
 import ../share/favor { Favor }
-import ./bookings
 import ./crew { ContractorDetails }
 import ./helpers { Project, booked_project, contact, job_for, staffed_project }
 import ./main { play }
@@ -59,17 +58,12 @@ test "a preview shows what recording would, and saves nothing" {
   })
 }
 
-fn taking_back(project: Project, title: Str) -> calls.ExportCall<()> {
-  job = project.job(title)
-  Server.delays.take_back(project.id, project.seen(title), job.delays[0].id)
-}
-
 test "taking a delay back restores the bookings that haven't been moved yet" {
   play(() => {
     project = booked_project()
     project.delay("Framing", :late_start(march(10)))
     project.fay.client.send(project.accepting("Drywall"))
-    undo = taking_back(project, "Framing")
+    undo = project.taking_back("Framing")
     project.ann.send(undo)
     expect project.outline() == ["booked 2", "booked 8 9", "booked 11", "booked 26"]
     expect project.schedule().ripple is none
@@ -82,7 +76,7 @@ test "taking back an overrun frees the extra day" {
     project = booked_project()
     project.delay("Framing", :overrun(1))
     project.fay.client.send(project.accepting("Framing"))
-    project.ann.send(taking_back(project, "Framing"))
+    project.take_back("Framing")
     expect project.outline()[1] == "booked 8 9"
   })
 }
@@ -126,7 +120,7 @@ test "a contractor can't try, record, dismiss or take back a delay" {
     for call in [
       Server.delays.record(project.id, project.seen("Slab"), :overrun(1), ""),
       Server.delays.dismiss(project.id, slab.delays[0].id),
-      taking_back(project, "Slab"),
+      project.taking_back("Slab"),
     ] {
       expect cal.send(call) fails e and e.kind is :forbidden
     }
@@ -241,7 +235,7 @@ test "the card leaves out a job that moved for another reason, and gives both fi
     with test_tabs {
   play(() => {
     project = booked_project()
-    project.ann.send(Server.bookings.release(project.id, project.seen("Drywall")))
+    project.release("Drywall")
     project.delay("Slab", :late_start(march(3)))
     project.offer(project.fay, [19], is_free: false)
     tab = project.open(project.ann)
@@ -482,7 +476,7 @@ fn let_happen(project: Project, which: InCottage, event: Meanwhile) {
       Server.free_days.set(project.id, hired.id, [build.today + offset], event is :offer(_))
     )
     :accept => hired.client.send(project.accepting(title))
-    :release => project.ann.send(Server.bookings.release(project.id, project.seen(title)))
+    :release => project.release(title)
     :finish => project.record(title, [1], is_finished: true)
     :delete => project.delete_job(title)
     :let_pass(count) => move_clock(24h * count)  // An open tab would poll all through a wait.

@@ -3,7 +3,6 @@ import test_tabs { BrowserTab, css }
 import server/scenarios { becomes_true, wait }
 import ../share/days { date_of, in_march, march }
 import ./account { joined }
-import ./bookings
 import ./builds
 import ./helpers { Hired, Project, booked_project, contact, enlist, job_for, staffed_project }
 import ./letters { mail_to, quiet_moment }
@@ -264,7 +263,7 @@ test "only the homeowner has the line if its finish is another contractor's unus
     with test_tabs {
   play(() => {
     project = delayed_project()
-    project.ann.send(Server.bookings.release(project.id, project.seen("Drywall")))
+    project.release("Drywall")
     expect line(project.open(project.ann))
       == ["If eli could come on Fri, Mar 12, you'd finish on Fri, Mar 19."]
     expect line(either_screen(project, project.eli)).is_empty()
@@ -342,7 +341,7 @@ test "their line and their letter are the same if that day is offered before the
 test "she's told to ask if the contractor has no line, but not in a preview" with test_tabs {
   play(() => {
     project = booked_project()
-    project.ann.send(Server.bookings.release(project.id, project.seen("Drywall")))
+    project.release("Drywall")
     tab = project.open(project.ann, "/delay?job={project.job("Framing").id}")
     tab.type("Can't start until", "2027-03-10")
     hers = "If eli could come on Fri, Mar 12, you'd finish on Fri, Mar 19."
@@ -375,9 +374,9 @@ test "she isn't told to ask for her own job" with test_tabs {
     Project { id, ann, .. } = project
     herself = Hired { client: ann, id: ann.send(Server.crew.invite(id, contact("ann", "Wiring"))) }
     project.offer(herself, [11, 23])
-    ann.send(Server.bookings.release(id, project.seen("Wiring")))
+    project.release("Wiring")
     project.edit_job("Wiring", job => { job.contractor_id = herself.id })
-    ann.send(Server.bookings.release(id, project.seen("Drywall")))
+    project.release("Drywall")
     project.delay("Framing", :late_start(march(10)))
     expect advice(project.open(ann))
       == ["If ann could come on Fri, Mar 12, you'd finish on Fri, Mar 19. Offer this day"]
@@ -398,7 +397,7 @@ test "whatever the others have spare, a contractor gets the line that she would 
     crew = [project.cal, project.fay, project.eli, project.fay]  // for each job
     for i, day in offers { project.offer(crew[i], [day]) }
     jobs = project.schedule().jobs
-    project.ann.send(Server.bookings.release(project.id, project.seen(jobs[released].id)))
+    project.release(jobs[released].id)
     (delayed, since) = (jobs[each(1, 2)], quiet_moment())
     project.delay(delayed.id, :late_start(delayed.days[0] + by + 2))
     build = project.schedule()

@@ -1,4 +1,5 @@
-// What the scenes share. A scene starts on Monday, March 1, 2027.
+// What the scenes share. A scene starts on Monday, March 1, 2027. A method such as `release` takes
+// a step as Ann, and one such as `releasing` gives the call, to be sent later or by someone else.
 import calls { Edit, ExportCall, Seen }
 import test_tabs { BrowserTab }
 import server/scenarios { TestClient }
@@ -94,6 +95,12 @@ pub fn Project.move_to(self, zone: Str) {
   _ = @ann.send(Server.builds.update(@id, Edit.of(saved, Settings { ..saved, zone })))
 }
 
+pub fn Project.deleting_build(self) -> ExportCall<()> {
+  Server.builds.delete(@id, Seen.of(@schedule().jobs.map(job => job.dates)))
+}
+
+pub fn Project.delete_build(self) { @ann.send(@deleting_build()) }
+
 pub fn Project.delete_job(self, title: Str) { @ann.send(Server.jobs.delete(@id, @seen(title))) }
 
 pub fn Project.offer(self, contractor: Hired, days: [Int], is_free: Bool = true) {
@@ -106,9 +113,24 @@ pub fn Project.delay(self, title: Str, setback: Setback, reason: Str = "") {
   @ann.send(Server.delays.record(@id, @seen(title), setback, reason))
 }
 
-pub fn Project.mark_done(self, title: Str) {
-  @ann.send(Server.bookings.mark_done(@id, @seen(title)))
+// The call that takes back the job's first delay.
+pub fn Project.taking_back(self, title: Str) -> ExportCall<()> {
+  Server.delays.take_back(@id, @seen(title), @job(title).delays[0].id)
 }
+
+pub fn Project.take_back(self, title: Str) { @ann.send(@taking_back(title)) }
+
+pub fn Project.releasing(self, title: Str) -> ExportCall<()> {
+  Server.bookings.release(@id, @seen(title))
+}
+
+pub fn Project.release(self, title: Str) { @ann.send(@releasing(title)) }
+
+pub fn Project.marking_done(self, title: Str) -> ExportCall<()> {
+  Server.bookings.mark_done(@id, @seen(title))
+}
+
+pub fn Project.mark_done(self, title: Str) { @ann.send(@marking_done(title)) }
 
 // What Ann is shown before she records these days in March.
 pub fn Project.effect_of(self, title: Str, days: [Int], is_finished: Bool = false) -> Effect {

@@ -1,7 +1,6 @@
 import test_tabs { css }
 import server/scenarios
 import ../share/days { in_march, listed, march }
-import ./bookings
 import ./helpers { booked_project, job_for, staffed_project }
 import ./main { play }
 
@@ -13,7 +12,7 @@ test "the history says who did what, and how the finish moved" with test_tabs {
     project.delay("Framing", :late_start(march(10)), reason: "No lumber")
     project.offer(project.eli, [40])  // This moves nothing, so it's left out.
     project.offer(project.eli, [15])
-    project.ann.send(Server.bookings.release(project.id, project.seen("Framing")))
+    project.release("Framing")
     project.eli.client.send(project.accepting("Wiring"))
 
     tab = project.open(project.ann)

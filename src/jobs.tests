@@ -55,7 +55,7 @@ test "a contractor isn't removed while they have a job to do" {
     slab = project.add_job(job_for(project.cal, "Slab"))
     expect project.ann.send(Server.crew.remove(project.id, project.cal.id)) fails e
       and e.message == "Give “Slab” to someone else first, or delete it."
-    project.ann.send(Server.jobs.delete(project.id, Seen.of(project.job(slab).dates)))
+    project.delete_job(slab)
     project.ann.send(Server.crew.remove(project.id, project.cal.id))
   })
 }

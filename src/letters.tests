@@ -2,13 +2,11 @@ import calls { Edit, Seen }
 import test_tabs { css }
 import server/scenarios { Checkpoint, checkpoint, wait }
 import ../share/days { march }
-import ./bookings
 import ./builds
 import ./crew { ContractorDetails }
 import ./helpers { Project, booked_project, contact, job_for }
 import ./main { play }
 import ./model { Few, Soon }
-import ./delays
 
 with scenarios
 
@@ -79,10 +77,10 @@ test "a contractor is told of released dates, even if the whole build is deleted
   play(() => {
     project = booked_project()
     since = quiet_moment()
-    project.ann.send(Server.bookings.release(project.id, project.seen("Slab")))
+    project.release("Slab")
     expect mail_to("cal", since)
       == ["You're no longer needed on Tue, Mar 2 for “Slab”.", "Can you do “Slab” on Tue, Mar 2?"]
-    delete_build(project)
+    project.delete_build()
     expect mail_to("eli", since) == ["You're no longer needed on Thu, Mar 11 for “Wiring”."]
   })
 }
@@ -112,17 +110,12 @@ fn use_up_mail(project: Project) {
   }
 }
 
-pub fn delete_build(project: Project) {
-  dates = project.schedule().jobs.map(job => job.dates)
-  project.ann.send(Server.builds.delete(project.id, Seen.of(dates)))
-}
-
 test "a contractor hears that a build is gone, however much mail its homeowner has sent" {
   play(() => {
     project = booked_project()
     use_up_mail(project)
     since = quiet_moment()
-    delete_build(project)
+    project.delete_build()
     expect mail_to("eli", since) == ["You're no longer needed on Thu, Mar 11 for “Wiring”."]
   })
 }
@@ -143,19 +136,17 @@ test "every kind of release is mailed, below the limit or past it" {
     project.delay("Framing", :overrun(1))
     project.fay.client.send(project.accepting("Framing"))
     wait(24h * 8)
-    project.ann.send(Server.bookings.mark_done(project.id, project.seen("Slab")))
+    project.mark_done("Slab")
     if each(false, true) { use_up_mail(project) }
 
-    (id, ann, since) = (project.id, project.ann, quiet_moment())
-    (was, seen) = (project.job("Framing"), project.seen("Framing"))
-    release = each(Release.all)
+    (since, release) = (quiet_moment(), each(Release.all))
     match release {
-      :button => ann.send(Server.bookings.release(id, seen))
+      :button => project.release("Framing")
       :job_deleted => project.delete_job("Framing")
-      :build_deleted => delete_build(project)
+      :build_deleted => project.delete_build()
       :shortened => project.edit_job("Framing", job => { job.length = 1 })
-      :overrun_taken_back => ann.send(Server.delays.take_back(id, seen, was.delays[0].id))
-      :done_early => ann.send(Server.bookings.mark_done(id, seen))
+      :overrun_taken_back => project.take_back("Framing")
+      :done_early => project.mark_done("Framing")
       :recorded => project.record("Framing", [8, 9], is_finished: true)
     }
 
@@ -208,16 +199,14 @@ table Change     | concerns: Str {
 }
 
 fn make(project: Project, change: Change) {
-  Project { id, ann, cal, fay, .. } = project
+  Project { cal, fay, .. } = project
   match change {
     :delayed => project.delay("Slab", :late_start(march(10)))
-    :taken_back => ann.send(
-      Server.delays.take_back(id, project.seen("Framing"), project.job("Framing").delays[0].id)
-    )
+    :taken_back => project.take_back("Framing")
     :added => { _ = project.add_job(job_for(cal, "Path")) }
     :edited => project.edit_job("Wiring", job => { job.length = 2 })
     :deleted => project.delete_job("Framing")
-    :released => ann.send(Server.bookings.release(id, project.seen("Slab")))
+    :released => project.release("Slab")
     :recorded => project.record("Meter", [0])
     :new_zone => project.move_to("Asia/Tokyo")
     :days_withdrawn => project.offer(fay, [10, 11, 26], is_free: false)
@@ -397,7 +386,7 @@ test "a delay with no biggest jump only asks for the move" {
 test "a letter doesn't name a finish that's another contractor's unused day" {
   play(() => {
     project = booked_project()
-    project.ann.send(Server.bookings.release(project.id, project.seen("Drywall")))
+    project.release("Drywall")
     since = quiet_moment()
     project.delay("Framing", :late_start(march(10)))
     expect project.schedule().ripple?.favor?.finish == march(19)
@@ -415,7 +404,7 @@ test "no later letter asks for the day, though the card still does" {
     project.delay("Framing", :late_start(march(10)))
     since = quiet_moment()
     match each(LaterNews.all) {
-      :released => project.ann.send(Server.bookings.release(project.id, project.seen("Wiring")))
+      :released => project.release("Wiring")
       :recorded => project.record("Meter", [0])
       :lapsed => wait(24h)
     }

@@ -4,22 +4,15 @@ import server/scenarios {
   start, wait,
 }
 import ../share/days { march }
-import ./delays
 import ./helpers { Project, booked_project, contact }
-import ./letters { delete_build, mail_to, quiet_moment }
+import ./letters { mail_to, quiet_moment }
 import ./main { play }
 import ./plan { address }
 import ./state { empty_state }
-import ./bookings
 import ./builds
 import ./crew
 
 with scenarios
-
-fn take_back(project: Project, title: Str) {
-  delay_id = project.job(title).delays[0].id
-  project.ann.send(Server.delays.take_back(project.id, project.seen(title), delay_id))
-}
 
 // The relay says to try this address later, and takes any other.
 fn defer_mail_to(name: Str, code: Int = 451) {
@@ -55,7 +48,7 @@ test "a letter that the relay held up still comes before the one that takes it b
 
     wait(10m)
     set_peer("smtp", :ok)
-    take_back(project, "Framing")
+    project.take_back("Framing")
     wait(15m)
     expect mail_to("eli", since) == move_wiring + wiring_stays
     expect mail_to("fay", since) == carpenters_news
@@ -69,7 +62,7 @@ test "a letter that's failing holds up nobody else's" {
     defer_mail_to("eli", code: each(421, 451, 530))
     project.delay("Framing", :late_start(march(10)))
     wait(5s)
-    take_back(project, "Framing")
+    project.take_back("Framing")
     expect becomes_true(1s, () => since.outgoing_calls("MAIL fay@example.com").size == 2)
     expect mail_to("fay", since) == carpenters_news and mail_to("eli", since).is_empty()
     set_peer("smtp", :ok)
@@ -99,7 +92,7 @@ test "a letter that's given up holds up none" {
     failure = each(PeerResponse.status(550), :down, :stall)
     set_peer("smtp", :down)
     project.delay("Framing", :late_start(march(10)))
-    take_back(project, "Framing")
+    project.take_back("Framing")
     set_peer("smtp", failure)
     if failure is :status(_) {
       expect becomes_true(1m, () => since.was_logged("gave up"))
@@ -158,10 +151,8 @@ fn carry_out(project: Project, deed: Deed) {
   jobs = project.schedule().jobs
   match deed {
     :delay(which, day) => project.delay(jobs[which].id, :late_start(march(day)))
-    :take_back(which) => if not jobs[which].delays.is_empty() { take_back(project, jobs[which].id) }
-    :release(which) => if not jobs[which].releasable.is_empty() {
-      project.ann.send(Server.bookings.release(project.id, project.seen(jobs[which].id)))
-    }
+    :take_back(which) => if not jobs[which].delays.is_empty() { project.take_back(jobs[which].id) }
+    :release(which) => if not jobs[which].releasable.is_empty() { project.release(jobs[which].id) }
     :offer_wiring(day) => project.offer(project.eli, [day + 8])
     :restart => {
       power_loss()
@@ -186,7 +177,7 @@ fn mail_after(turns: [Turn]) -> List<List<Text>> {
     }
 
     set_relay(:up)
-    delete_build(project)
+    project.delete_build()
     wait(2h)
     for person in Person.all {
       var inbox = List<Text>()

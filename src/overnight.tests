@@ -3,7 +3,7 @@ import server/scenarios { Checkpoint, kill, move_clock, power_loss, start, wait 
 import ../share/days { march }
 import ./builds
 import ./helpers { Hired, Project, booked_project, contact, job_for, staffed_project }
-import ./letters { delete_build, mail_to, quiet_moment }
+import ./letters { mail_to, quiet_moment }
 import ./main { play }
 import ./model
 import ./crew
@@ -264,7 +264,7 @@ test "the letters outlast a crash while the mail relay is down" {
 test "neither a sample nor a deleted build sends mail overnight" {
   play(() => {
     project = late_slab()
-    delete_build(project)
+    project.delete_build()
     sample = Project { ..project, id: project.ann.send(Server.builds.create_sample("UTC")) }
     sample.delay("Pour the slab", :late_start(march(12)))
     since = quiet_moment()

@@ -5,7 +5,6 @@ import ../share/days { in_march, march }
 import ./account { joined, signed_in }
 import ./bookings
 import ./builds
-import ./delays
 import ./helpers { Project, booked_project, enlist, job_for }
 import ./history
 import ./jobs { JobDetails }
@@ -211,7 +210,7 @@ test "a record outlasts a delay, a release, an acceptance and a restart" {
     project.delay("Framing", :lost_days(march(8), march(9)))
     framing = project.job("Framing")
     expect framing.planned == [march(10)] and framing.releasable == [march(9)]
-    project.ann.send(Server.bookings.release(project.id, project.seen("Framing")))
+    project.release("Framing")
     expect project.outline()[1] == "proposed 8 10 holding 8"
     project.fay.client.send(project.accepting("Framing"))
     kill()
@@ -261,10 +260,7 @@ test "an overrun can't be taken back once its days are recorded" {
     project.delay("Slab", :overrun(1))
     wait(48h)
     project.record("Slab", [2, 3])
-    delay_id = project.job("Slab").delays[0].id
-    expect project.ann.send(
-      Server.delays.take_back(project.id, project.seen("Slab"), delay_id)
-    ) fails e and e.message.contains("can't be shorter")
+    expect project.take_back("Slab") fails e and e.message.contains("can't be shorter")
   })
 }
 
@@ -501,7 +497,7 @@ test "a contractor is only shown the rest of a job to accept or turn down" with 
 test "she's told of the record before she gives its job away or deletes it" with test_tabs {
   play(() => {
     project = half_framed()
-    project.ann.send(Server.bookings.release(project.id, project.seen("Framing")))
+    project.release("Framing")
     tab = project.open(project.ann, "/jobs/{project.job("Framing").id}")
     if each(true, false) {
       tab.click("Delete job")

@@ -1,7 +1,6 @@
 import test_tabs { BrowserTab, css }
 import server/scenarios { TestClient, wait }
 import ../share/days { march }
-import ./bookings
 import ./helpers { Project, booked_project }
 import ./main { play }
 
@@ -52,7 +51,7 @@ test "the timeline says which jobs have no dates, and which were done long ago" 
     project = booked_project()
     project.delay("Wiring", :late_start(march(31)))
     wait(24h * 21)
-    project.ann.send(Server.bookings.mark_done(project.id, project.seen("Slab")))
+    project.mark_done("Slab")
     tab = project.open(project.ann)
     expect tab.texts(css(".remark")) == ["Done on Mar 2", "Needs free days", "Waiting"]
     expect tab.texts(css(".dates .today")) == ["M 22"]
