@@ -2,11 +2,10 @@ import tasks
 import test_tabs { css }
 import server/scenarios { becomes_true, kill, start, wait }
 import ../share/days { in_march, march }
-import ./account { joined }
-import ./helpers { Project, booked_project, enlist, job_for, staffed_project }
-import ./letters { mail_to, quiet_moment }
+import ./helpers {
+  Project, booked_project, enlist, job_for, mail_to, quiet_moment, staffed_project,
+}
 import ./main { play }
-import ./builds
 import ./free_days
 
 with scenarios
@@ -100,18 +99,10 @@ test "an acceptance that's sent again after a crash does no harm" {
   })
 }
 
-// Bo's build, which Cal has also joined. He stands where Ann does in the helpers.
-fn second_project(first: Project) -> Project {
-  bo = joined("bo")
-  id = bo.send(Server.builds.create("UTC", "Sauna"))
-  cal = enlist(bo, id, first.cal.client, "cal")
-  Project { ..first, id, ann: bo, cal }
-}
-
 test "of two builds that want the same day at once, just one gets it" {
   play(() => {
     cottage = staffed_project()
-    projects = [second_project(cottage), cottage]
+    projects = [cottage.start_sauna(), cottage]
     for project in projects {
       _ = project.add_job(job_for(project.cal, "Slab"))
       project.offer(project.cal, [2, 9])
@@ -296,7 +287,7 @@ test "the answer that it was on other days opens the job's record, and saves not
 test "a contractor's calendar shows the day that they're booked at another build" with test_tabs {
   play(() => {
     project = booked_project()
-    sauna = second_project(project)
+    sauna = project.start_sauna()
     phone = sauna.open(sauna.cal.client, "/crew/{sauna.cal.id}")
     expect phone.texts(css(".day.elsewhere")) == ["2"]
     expect sauna.open(sauna.ann, "/crew/{sauna.cal.id}").count(css(".elsewhere")) == 0

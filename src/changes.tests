@@ -6,7 +6,6 @@ import server/scenarios { TestClient, wait }
 import ../share/days { Day }
 import ./account { joined, signed_in }
 import ./bookings { Proposal }
-import ./builds
 import ./delays
 import ./free_days
 import ./helpers { Project, booked_project, enlist, job_for }
@@ -190,12 +189,9 @@ fn unlabeled(build: Schedule) -> Schedule {
 
 // Bo's sauna has the cottage's crew, who have offered it their spare days. Nothing is booked yet.
 fn two_projects() -> List<Project> {
-  (cottage, bo) = (booked_project(), joined("bo"))
-  id = bo.send(Server.builds.create("UTC", "Sauna"))
-  cal = enlist(bo, id, cottage.cal.client, "cal")
-  fay = enlist(bo, id, cottage.fay.client, "fay")
-  eli = enlist(bo, id, cottage.eli.client, "eli")
-  sauna = Project { id, ann: bo, cal, fay, eli }
+  cottage = booked_project()
+  sauna = cottage.start_sauna()
+  Project { cal, fay, eli, .. } = sauna
   sauna.offer(cal, [3, 4, 10])
   sauna.offer(fay, [10, 11, 26, 29])
   sauna.offer(eli, [23, 30])

@@ -3,9 +3,9 @@ import test_tabs { BrowserTab, css }
 import server/scenarios { becomes_true, wait }
 import ../share/days { date_of, in_march, march }
 import ./account { joined }
-import ./builds
-import ./helpers { Hired, Project, booked_project, contact, enlist, job_for, staffed_project }
-import ./letters { mail_to, quiet_moment }
+import ./helpers {
+  Hired, Project, booked_project, contact, enlist, job_for, mail_to, quiet_moment, staffed_project,
+}
 import ./main { play }
 import ./model
 import ./schedule
@@ -237,9 +237,8 @@ test "one press offers several days" with test_tabs {
 
 test "a press offers none of the days if one is booked at another build" with test_tabs {
   play(() => {
-    (project, bo) = (longer_project(), joined("bo"))
-    id = bo.send(Server.builds.create("UTC", "Sauna"))
-    sauna = Project { ..project, id, ann: bo, eli: enlist(bo, id, project.eli.client, "eli") }
+    project = longer_project()
+    sauna = project.start_sauna()
     sauna.offer(sauna.eli, [15])
     _ = sauna.book(sauna.eli, job_for(sauna.eli, "Heater"))
     (before, phone) = (project.schedule(), either_screen(project, project.eli))

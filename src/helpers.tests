@@ -2,7 +2,7 @@
 // a step as Ann, and one such as `releasing` gives the call, to be sent later or by someone else.
 import calls { Edit, ExportCall, Seen }
 import test_tabs { BrowserTab }
-import server/scenarios { TestClient }
+import server/scenarios { Checkpoint, TestClient, checkpoint, wait }
 import ../share/days { Day, in_march, march }
 import ../share/favor { Favor }
 import ../share/setback { Setback }
@@ -197,4 +197,30 @@ pub fn Project.book(self, contractor: Hired, details: JobDetails) -> Text {
   id = @add_job(details)
   contractor.client.send(@accepting(details.title))
   id
+}
+
+// Bo's sauna, which has the same crew and no jobs yet. He stands where Ann does in these helpers.
+pub fn Project.start_sauna(self) -> Project {
+  bo = joined("bo")
+  id = bo.send(Server.builds.create("UTC", "Sauna"))
+  (cal, fay) = (enlist(bo, id, @cal.client, "cal"), enlist(bo, id, @fay.client, "fay"))
+  Project { id, ann: bo, cal, fay, eli: enlist(bo, id, @eli.client, "eli") }
+}
+
+// ## Mail
+
+// A checkpoint from after any earlier mail has gone.
+pub fn quiet_moment() -> Checkpoint {
+  wait(1m)
+  checkpoint()
+}
+
+// The lines of each mail that they've been sent, without the links.
+pub fn mail_to(name: Str, since: Checkpoint) -> List<Text> {
+  wait(1m)
+  since.outgoing_calls("MAIL {name}@example.com").flat_map(call => {
+    call.body.lines()
+      .filter(line => not line.is_blank() and not line.starts_with("https://"))
+      .map(line => Text(line))
+  })
 }

@@ -1,8 +1,7 @@
 import test_tabs { BrowserTab, css }
 import server/scenarios { wait }
 import ../share/days { march }
-import ./helpers { Project, booked_project, job_for, staffed_project }
-import ./letters { mail_to, quiet_moment }
+import ./helpers { Project, booked_project, job_for, mail_to, quiet_moment, staffed_project }
 import ./main { play }
 import ./crew
 

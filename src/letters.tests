@@ -4,27 +4,11 @@ import server/scenarios { Checkpoint, checkpoint, wait }
 import ../share/days { march }
 import ./builds
 import ./crew { ContractorDetails }
-import ./helpers { Project, booked_project, contact, job_for }
+import ./helpers { Project, booked_project, contact, job_for, mail_to, quiet_moment }
 import ./main { play }
 import ./model { Few, Soon }
 
 with scenarios
-
-// A checkpoint from after any earlier mail has gone.
-pub fn quiet_moment() -> Checkpoint {
-  wait(1m)
-  checkpoint()
-}
-
-// The lines of each mail that they've been sent, without the links.
-pub fn mail_to(name: Str, since: Checkpoint) -> List<Text> {
-  wait(1m)
-  since.outgoing_calls("MAIL {name}@example.com").flat_map(call => {
-    call.body.lines()
-      .filter(line => not line.is_blank() and not line.starts_with("https://"))
-      .map(line => Text(line))
-  })
-}
 
 test "a delay is mailed to just the contractors whose jobs move" {
   play(() => {

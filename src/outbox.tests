@@ -4,8 +4,7 @@ import server/scenarios {
   start, wait,
 }
 import ../share/days { march }
-import ./helpers { Project, booked_project, contact }
-import ./letters { mail_to, quiet_moment }
+import ./helpers { Project, booked_project, contact, mail_to, quiet_moment }
 import ./main { play }
 import ./plan { address }
 import ./state { empty_state }

@@ -2,8 +2,9 @@ import tasks
 import server/scenarios { Checkpoint, kill, move_clock, power_loss, start, wait }
 import ../share/days { march }
 import ./builds
-import ./helpers { Hired, Project, booked_project, contact, job_for, staffed_project }
-import ./letters { mail_to, quiet_moment }
+import ./helpers {
+  Hired, Project, booked_project, contact, job_for, mail_to, quiet_moment, staffed_project,
+}
 import ./main { play }
 import ./model
 import ./crew

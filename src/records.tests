@@ -4,7 +4,6 @@ import server/scenarios { kill, move_clock, start, wait }
 import ../share/days { in_march, march }
 import ./account { joined, signed_in }
 import ./bookings
-import ./builds
 import ./helpers { Project, booked_project, enlist, job_for }
 import ./history
 import ./jobs { JobDetails }
@@ -171,19 +170,17 @@ test "a recorded day is no longer free for that contractor's other jobs here" {
 }
 
 // Ann's build, and Bo's, where March 5 is proposed to her concreter.
-fn with_sauna() -> (Project, Project) {
-  (project, bo) = (booked_project(), joined("bo"))
-  id = bo.send(Server.builds.create("UTC", "Sauna"))
-  cal = enlist(bo, id, project.cal.client, "cal")
-  sauna = Project { id, ann: bo, cal, fay: cal, eli: cal }
-  sauna.offer(cal, [5])
-  _ = sauna.add_job(job_for(cal, "Base"))
+fn competing_for_the_5th() -> (Project, Project) {
+  project = booked_project()
+  sauna = project.start_sauna()
+  sauna.offer(sauna.cal, [5])
+  _ = sauna.add_job(job_for(sauna.cal, "Base"))
   (project, sauna)
 }
 
 test "neither a record nor accepting the rest of its job touches another build" {
   play(() => {
-    (project, sauna) = with_sauna()
+    (project, sauna) = competing_for_the_5th()
     Project { id, ann: bo, cal, .. } = sauna
     if each(true, false) { cal.client.send(sauna.accepting("Base")) }
     wait(24h * 4)
@@ -530,7 +527,7 @@ test "taking back an overrun names the days that a record leaves spare" with tes
 fn screens_of_late_slab(is_booked_elsewhere: Bool) -> List<Text> {
   var screens = List<Text>()
   play(() => {
-    (project, sauna) = with_sauna()
+    (project, sauna) = competing_for_the_5th()
     if is_booked_elsewhere { sauna.cal.client.send(sauna.accepting("Base")) }
     wait(24h * 4)
     tab = open_form(project, "Slab")
