@@ -2,9 +2,7 @@ import tasks
 import test_tabs { css }
 import server/scenarios { becomes_true, kill, start, wait }
 import ../share/days { in_march, march }
-import ./helpers {
-  Project, booked_project, enlist, job_for, mail_to, quiet_moment, staffed_project,
-}
+import ./helpers { Project, booked_project, job_for, mail_to, quiet_moment, staffed_project }
 import ./main { play }
 import ./free_days
 

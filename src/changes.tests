@@ -4,11 +4,11 @@
 import calls { Edit, Seen }
 import server/scenarios { TestClient, wait }
 import ../share/days { Day }
-import ./account { joined, signed_in }
+import ./account { signed_in }
 import ./bookings { Proposal }
 import ./delays
 import ./free_days
-import ./helpers { Project, booked_project, enlist, job_for }
+import ./helpers { Project, booked_project, job_for }
 import ./jobs { JobDetails }
 import ./main { play }
 import ./model {

@@ -67,6 +67,10 @@ pub fn Project.open(self, person: TestClient, path: Str = "") -> BrowserTab {
 
 pub fn Project.schedule(self) -> Schedule { @ann.send(Server.schedule.get(@id)) }
 
+pub fn Project.offered_by(self, contractor: Hired) -> List<Day> {
+  @schedule().crew.first_where(member => member.id == contractor.id)?.offered else []
+}
+
 // The days that this contractor is asked for.
 pub fn Project.favor_for(self, contractor: Hired) -> Favor? {
   contractor.client.send(Server.schedule.get(@id)).ripple?.favor

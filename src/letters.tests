@@ -1,6 +1,6 @@
 import calls { Edit, Seen }
 import test_tabs { css }
-import server/scenarios { Checkpoint, checkpoint, wait }
+import server/scenarios { wait }
 import ../share/days { march }
 import ./builds
 import ./crew { ContractorDetails }

@@ -2,9 +2,9 @@ import tasks
 import test_tabs { BrowserTab, css }
 import server/scenarios { kill, move_clock, start, wait }
 import ../share/days { in_march, march }
-import ./account { joined, signed_in }
+import ./account { signed_in }
 import ./bookings
-import ./helpers { Project, booked_project, enlist, job_for }
+import ./helpers { Project, booked_project, job_for }
 import ./history
 import ./jobs { JobDetails }
 import ./main { play }
