@@ -1,27 +1,19 @@
 // Two builds share a crew, and everyone does things to them in any order. Each step is tried by the
 // wrong person first. It then has to work or be refused just as model.tests says, and what the
 // homeowners are shown has to keep the brief's promises.
-import calls { Edit, Seen }
-import server/scenarios { TestClient, wait }
-import ../share/days { Day }
+import server/scenarios { wait }
 import ./account { signed_in }
-import ./bookings { Proposal }
+import ./acts { actor_for, job_at, perform }
 import ./delays
-import ./free_days
-import ./helpers { Project, booked_project, job_for }
-import ./jobs { JobDetails }
+import ./helpers { InCottage, Person, Project, booked_project, job_for }
 import ./main { play }
-import ./model {
-  Act, Few, Latest, Picks, Soon, Which, details_after, favor_days, offers_of, setback_of,
-}
-import ./plan { Link }
-import ./records { Record }
+import ./model { Act, Latest, Picks, Position, Soon, offers_of, setback_of }
 import ./schedule { JobRow, Schedule }
 
 type Site = cottage | sauna
-type Person = ann | bo | cal | fay | eli
+type Meddler = ann | bo | cal | fay | eli
 
-data Step { site: Site, job: Which, act: Act, meddler: Person }
+data Step { site: Site, job: Position, act: Act, meddler: Meddler }
 
 test "no run of steps breaks a promise" (steps: [Step; 40]) with scenarios {
   set_time_limit(5m)
@@ -44,10 +36,8 @@ test "the finish is as promised once a contractor offers the day that was asked 
   ]))
 }
 
-type InCottage = Int where 0 <= it <= 3
-
 // These keep a delay's card up, where most runs soon take it down.
-type Aftermath = release | accept | offer(Soon) | withdraw(Soon) | let_pass(Few)
+type Aftermath = Act where it is :release | :accept | :offer(_) | :withdraw(_) | :let_pass(_)
 
 test "whatever happens after a delay, its card has just what it caused" (
   late: InCottage,
@@ -55,21 +45,8 @@ test "whatever happens after a delay, its card has just what it caused" (
   later: [(InCottage, Aftermath); 16],
 ) with scenarios {
   set_time_limit(5m)
-  var acts: List<(Which, Act)> = [(2, :release), (late, :lose(lost))]
-  for (job, what) in later {
-    acts.push(
-      (
-        job,
-        match what {
-          :release => :release
-          :accept => :accept
-          :offer(offset) => :offer(offset)
-          :withdraw(offset) => :withdraw(offset)
-          :let_pass(count) => :let_pass(count)
-        },
-      )
-    )
-  }
+  var acts: List<(Position, Act)> = [(2, :release), (late, :lose(lost))]
+  for (job, act) in later { acts.push((job, act)) }
 
   // Unless it has been accepted by then, the wiring's proposal lapses.
   for _ in 0..4 { acts.push((0, :let_pass(3))) }
@@ -77,36 +54,19 @@ test "whatever happens after a delay, its card has just what it caused" (
 }
 
 // These are the steps that a record has most to do with.
-type OnSite =
-  | record(Picks)
-  | accept
-  | release
-  | lose(Soon)
-  | overrun(Few)
-  | take_back
-  | resize(Few)
-  | mark_done
-  | reopen
+type OnSite = Act
+  where it is :record(_) | :accept | :release | :lose(_) | :overrun(_) | :take_back | :resize(_)
+    or it is :mark_done | :reopen
+
+type UpToFive = Int where 0 <= it <= 5
 
 test "whatever happens on site, a record stays and counts" (
-  start: Which,
+  waits: UpToFive,
   days: [(InCottage, Picks, InCottage, OnSite); 10],
 ) with scenarios {
   set_time_limit(5m)
-  var acts: List<(Which, Act)> = List.filled(start, (Which(0), Act.let_pass(2)))
-  for (recorded, picks, job, what) in days {
-    act: Act = match what {
-      :record(again) => :record(again)
-      :accept => :accept
-      :release => :release
-      :lose(offset) => :lose(offset)
-      :overrun(extra) => :overrun(extra)
-      :take_back => :take_back
-      :resize(length) => :resize(length)
-      :mark_done => :mark_done
-      :reopen => :reopen
-    }
-
+  var acts: List<(Position, Act)> = List.filled(waits, (Position(0), Act.let_pass(2)))
+  for (recorded, picks, job, act) in days {
     acts.extend([(recorded, :record(picks)), (job, act), (0, :let_pass(1))])
   }
 
@@ -169,7 +129,7 @@ fn job_of(build: Schedule, step: Step) -> JobRow {
     return model.row(build, shift.job_id)
   }
 
-  copy build.jobs[step.job % build.jobs.size]
+  job_at(build, step.job)
 }
 
 // A preview's delay has no id or reason yet.
@@ -210,36 +170,27 @@ fn sign_in_again(edit projects: List<Project>) {
   }
 }
 
-fn client_of(projects: [Project], person: Person) -> TestClient {
-  match person {
-    :ann => projects[0].ann
-    :bo => projects[1].ann
-    :cal => projects[0].cal.client
-    :fay => projects[0].fay.client
-    :eli => projects[0].eli.client
+// Where the meddler stands at this build. It's none for the other build's homeowner.
+fn person_at(site: Site, meddler: Meddler) -> Person? {
+  match (site, meddler) {
+    (:cottage, :ann) | (:sauna, :bo) => :ann
+    (_, :ann | :bo) => none
+    else => Person.from_name(meddler.name)
   }
 }
 
 // Returns whether it worked. `title` is for a job that it adds.
 fn take_step(projects: [Project], before: [Schedule], job: JobRow, step: Step, title: Str) -> Bool {
   (build, other) = (before[Int(step.site)], before[1 - Int(step.site)])
-  (homeowner, stranger) = if step.site is :cottage {
-    (Person.ann, Person.bo)
-  } else {
-    (Person.bo, Person.ann)
-  }
+  (project, actor) = (projects[Int(step.site)], actor_for(job, step.act))
+  meddler = person_at(step.site, step.meddler)
+  if meddler != actor {
+    client = meddler.map(person => project.client_of(person)) else projects[1 - Int(step.site)].ann
 
-  actor = if step.act is :offer(_) | :withdraw(_) | :accept | :grant_favor {
-    Person.from_name(job.contractor.name) else never
-  } else {
-    homeowner
-  }
-
-  if step.meddler != actor {
     // Anyone in the build may be told that a job is done, before they're told that it isn't theirs.
     is_told_done = step.act is :accept and job.status is :done
-    expect perform(client_of(projects, step.meddler), build, job, step.act, title) fails e
-      and if step.meddler == stranger {
+    expect perform(client, build, job, step.act, title: title) fails e
+      and if meddler is none {
         e.kind is :not_found
       } else if is_told_done {
         e.kind is :invalid
@@ -249,59 +200,13 @@ fn take_step(projects: [Project], before: [Schedule], job: JobRow, step: Step, t
   }
 
   is_allowed = model.is_allowed(build, other, job, step.act)
-  perform(client_of(projects, actor), build, job, step.act, title) catch refusal {
+  perform(project.client_of(actor), build, job, step.act, title: title) catch refusal {
     expect not is_allowed and refusal.kind is :invalid | :not_found
     return false
   }
 
   expect is_allowed
   true
-}
-
-fn perform(client: TestClient, build: Schedule, job: JobRow, act: Act, title: Str) {
-  (id, today, seen) = (build.id, build.today, Seen.of(job.dates))
-  match act {
-    :offer(offset) | :withdraw(offset) =>
-      client.send(Server.free_days.set(id, job.contractor.id, [today + offset], act is :offer(_)))
-    :accept => {
-      proposal = Proposal { job_id: job.id, title: job.details.title, days: job.planned }
-      client.send(Server.bookings.accept(id, Seen.of(proposal)))
-    }
-    :release => client.send(Server.bookings.release(id, seen))
-    :start_late(_) | :lose(_) | :overrun(_) =>
-      client.send(Server.delays.record(id, seen, setback_of(act, today) else never, "Rain"))
-    :take_back => client.send(Server.delays.take_back(id, seen, job.delays.first()?.id else ""))
-    :record(picks) => {
-      record = Record { days: model.picked_days(job, picks, today), is_finished: picks.is_finished }
-      trial = client.send(Server.records.preview(id, job.id, record)) catch _ { :refused("") }
-      lost: List<Day> = if trial is :shown(effect) { effect.lost } else { [] }
-      client.send(
-        Server.records.save(id, job.id, Seen.of(job.dates.recorded), Seen.of(lost), record)
-      )
-      :shown(effect) = trial else panic("its preview was refused")
-      model.check_effect(build, client.send(Server.schedule.get(id)), job, effect)
-    }
-    :mark_done => client.send(Server.bookings.mark_done(id, seen))
-    :reopen => client.send(Server.bookings.reopen(id, job.id))
-    :resize(_) | :follow(_) | :reassign(_) | :annotate => {
-      details = details_after(build, job, act)
-      shown = client.send(Server.jobs.released_by(id, job.id, details)) catch _ { [] }
-      _ = client.send(Server.jobs.update(id, job.id, Seen.of(shown), Edit.of(job.details, details)))
-      now = model.row(client.send(Server.schedule.get(id)), job.id).dates
-      kept = now.reserved + now.recorded
-      expect shown == (job.dates.recorded + job.booking).filter(day => not kept.has(day))
-    }
-    :add(worker) => {
-      links = [Link { job_id: job.id }]
-      details = JobDetails { title, contractor_id: build.crew[worker % 3].id, links }
-      _ = client.send(Server.jobs.add(id, details))
-    }
-    :delete => client.send(Server.jobs.delete(id, seen))
-    :dismiss => client.send(Server.delays.dismiss(id, build.ripple?.id else ""))
-    :grant_favor =>
-      client.send(Server.free_days.set(id, job.contractor.id, favor_days(build), true))
-    :let_pass(_) => never
-  }
 }
 
 // Apart from its recorded days, each job follows what it waits for, and its contractor is free for

@@ -4,9 +4,10 @@ import server/scenarios { becomes_true, kill, move_clock, start, wait }
 import ../share/days { date_of, march }
 import ../share/favor { Favor }
 import ./crew { ContractorDetails }
-import ./helpers { Project, booked_project, contact, job_for, staffed_project }
+import ./acts { job_at, take_act }
+import ./helpers { InCottage, Person, Project, booked_project, contact, job_for, staffed_project }
 import ./main { play }
-import ./model { Few, Soon }
+import ./model { Act, Few }
 import ./free_days
 
 with scenarios
@@ -461,25 +462,17 @@ test "a contractor who opens the form is told who can record a delay" with test_
   })
 }
 
-type InCottage = Int where 0 <= it <= 3
-type Meanwhile = offer(Soon) | withdraw(Soon) | accept | release | finish | delete | let_pass(Few)
+type Meanwhile = Act
+  where it is :offer(_) | :withdraw(_) | :accept | :release | :mark_done | :delete | :let_pass(_)
 
-fn let_happen(project: Project, which: InCottage, event: Meanwhile) {
+fn let_happen(project: Project, position: InCottage, act: Meanwhile) {
   build = project.schedule()
   if build.jobs.is_empty() { return }
-  job = build.jobs[which % build.jobs.size]
-  title = job.details.title
-  hired =
-    [project.cal, project.fay, project.eli].first_where(it => it.id == job.contractor.id) else never
-  match event {
-    :offer(offset) | :withdraw(offset) => hired.client.send(
-      Server.free_days.set(project.id, hired.id, [build.today + offset], event is :offer(_))
-    )
-    :accept => hired.client.send(project.accepting(title))
-    :release => project.release(title)
-    :finish => project.record(title, [1], is_finished: true)
-    :delete => project.delete_job(title)
+  match act {
+    // Few of the jobs have begun, so it takes a record to get one done.
+    :mark_done => project.record(job_at(build, position).id, [1], is_finished: true)
     :let_pass(count) => move_clock(24h * count)  // An open tab would poll all through a wait.
+    else => take_act(project, position, act)
   }
 }
 
@@ -518,8 +511,8 @@ test "whatever happens while the form is open, it records what she entered on it
     meant = project.schedule().jobs[chosen else 0]
     if chosen is not none { tab.type("Which job is delayed?", meant.id) }
     entered = enter(tab, kind)
-    for (which, event) in events {
-      let_happen(project, which, event) catch refusal { expect refusal.kind is :invalid }
+    for (position, event) in events {
+      let_happen(project, position, event) catch refusal { expect refusal.kind is :invalid }
     }
 
     // If the job's own dates have changed, the first press is stopped so that she looks again.
@@ -538,16 +531,15 @@ test "whatever happens while the form is open, it records what she entered on it
 // ## Why the delay grows
 
 // What the card says of its biggest jump, to the homeowner or to one of the three contractors.
-fn jump_on_card(project: Project, reader: InCottage) -> List<Text> {
-  Project { ann, cal, fay, eli, .. } = project
-  tab = project.open([ann, cal.client, fay.client, eli.client][reader])
+fn jump_on_card(project: Project, reader: Person) -> List<Text> {
+  tab = project.open(project.client_of(reader))
   said = tab.texts(css(".callout p"))
   tab.close()
   said
 }
 
 fn jump_on_each_card(project: Project) -> List<List<Text>> {
-  List.filled_by(4, reader => jump_on_card(project, reader))
+  Person.all.map(reader => jump_on_card(project, reader))
 }
 
 test "once the later day is accepted, no card calls it the earliest" with test_tabs {
@@ -571,7 +563,7 @@ test "once the later day is accepted, no card calls it the earliest" with test_t
 test "whatever follows a delay, each card gives a true reason for its biggest jump" (
   late: InCottage,
   is_accepted: Bool,
-  reader: InCottage,
+  reader: Person,
   events: [(InCottage, Meanwhile); 4],
 ) with test_tabs {
   set_time_limit(5m)
@@ -582,8 +574,8 @@ test "whatever follows a delay, each card gives a true reason for its biggest ju
     jumping = project.schedule().ripple?.biggest_jump?.job_id else return
     at = project.schedule().jobs.find_where(job => job.id == jumping) else never
     if is_accepted { let_happen(project, at, :accept) }
-    for (which, event) in events {
-      let_happen(project, which, event) catch refusal { expect refusal.kind is :invalid }
+    for (position, event) in events {
+      let_happen(project, position, event) catch refusal { expect refusal.kind is :invalid }
       build = project.schedule()
       if build.jobs.any(job => job.status is :short_of_days) { continue }
       job = model.row(build, build.ripple?.biggest_jump?.job_id else continue)

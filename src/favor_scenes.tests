@@ -4,7 +4,9 @@ import test_tabs { BrowserTab, css }
 import server/scenarios { becomes_true, wait }
 import ../share/days { date_of, in_march, march }
 import ./account { joined }
-import ./helpers { Hired, Project, booked_project, contact, job_for, mail_to, quiet_moment }
+import ./helpers {
+  Hired, InCottage, Project, booked_project, contact, job_for, mail_to, quiet_moment,
+}
 import ./main { play }
 import ./model
 import ./crew
@@ -298,13 +300,13 @@ test "she isn't told to ask for her own job" with test_tabs {
   })
 }
 
-type Which = Int where 0 <= it <= 3
+type DaysLate = Int where 2 <= it <= 5
 type MidMarch = Int where 12 <= it <= 25
 
 test "whatever the others have spare, a contractor gets the favor that she would without those days" (
   offers: [MidMarch; 4],
-  released: Which,
-  by: Which,
+  released: InCottage,
+  late: DaysLate,
 ) {
   set_time_limit(3m)
   play(() => {
@@ -314,7 +316,7 @@ test "whatever the others have spare, a contractor gets the favor that she would
     jobs = project.schedule().jobs
     project.release(jobs[released].id)
     (delayed, since) = (jobs[each(1, 2)], quiet_moment())
-    project.delay(delayed.id, :late_start(delayed.days[0] + by + 2))
+    project.delay(delayed.id, :late_start(delayed.days[0] + late))
     build = project.schedule()
     at = build.jobs.find_where(job => job.id == build.ripple?.biggest_jump?.job_id) else return
     shown = project.favor_for(crew[at])

@@ -44,6 +44,17 @@ pub fn enlist(
 // Ann's build, and its crew.
 pub data Project { id: Text, ann: TestClient, cal: Hired, fay: Hired, eli: Hired }
 
+pub type Person = ann | cal | fay | eli
+
+pub fn Project.client_of(self, person: Person) -> TestClient {
+  match person {
+    :ann => @ann
+    :cal => @cal.client
+    :fay => @fay.client
+    :eli => @eli.client
+  }
+}
+
 pub fn staffed_project(zone: Str = "UTC") -> Project {
   ann = joined("ann")
   id = ann.send(Server.builds.create(zone, "Cottage"))
@@ -196,6 +207,9 @@ pub fn booked_project() -> Project {
   _ = project.book(fay, job_for(fay, "Drywall", after: [(wiring, 0)]))
   project
 }
+
+// The position of one of `booked_project`'s jobs.
+pub type InCottage = Int where 0 <= it <= 3
 
 pub fn Project.book(self, contractor: Hired, details: JobDetails) -> Text {
   id = @add_job(details)

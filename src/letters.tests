@@ -4,9 +4,10 @@ import server/scenarios { wait }
 import ../share/days { march }
 import ./builds
 import ./crew { ContractorDetails }
-import ./helpers { Project, booked_project, contact, job_for, mail_to, quiet_moment }
+import ./acts { take_act }
+import ./helpers { InCottage, Project, booked_project, contact, job_for, mail_to, quiet_moment }
 import ./main { play }
-import ./model { Few, Soon }
+import ./model { Act, Soon }
 
 with scenarios
 
@@ -472,13 +473,12 @@ test "today is named, but not a day that has passed or is recorded as worked" {
   })
 }
 
-type InCottage = Int where 0 <= it <= 3
-type Mishap = start_late(Soon) | lose(Soon) | overrun(Few)
+type Mishap = Act where it is :start_late(0..=12) | :lose(_) | :overrun(_)
 
 test "whatever unseats a booking, its contractor's letter says so" (
   is_withdrawn: [Bool; 9],
   days_gone: Soon,
-  mishaps: [(InCottage, Mishap); 4],
+  mishaps: [(InCottage, Mishap); 5],
 ) {
   set_time_limit(3m)
   play(() => {
@@ -501,18 +501,12 @@ test "whatever unseats a booking, its contractor's letter says so" (
     }
 
     wait(24h * days_gone.abs())
-    for (which, mishap) in mishaps {
+    for (position, mishap) in mishaps {
       (before, since) = (project.schedule(), quiet_moment())
-      today = before.today
-      project.delay(before.jobs[which].id, match mishap {
-        :start_late(offset) => :late_start(today + offset.abs())
-        :lose(offset) => :lost_days(today + offset, today + offset + 2)
-        :overrun(extra) => :overrun(extra)
-      })
-
+      take_act(project, position, mishap)
       for i, now in project.schedule().jobs {
         expect now.dates == before.jobs[i].dates
-        if model.warning_for(before.jobs[i], now, today) is some(warning) {
+        if model.warning_for(before.jobs[i], now, before.today) is some(warning) {
           expect mail_to(now.contractor.name, since).has(warning)
         }
       }

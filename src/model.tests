@@ -12,7 +12,7 @@ import ./schedule { JobRow, Schedule }
 
 pub type Soon = Int where -2 <= it <= 12  // days from today
 pub type Few = Int where 1 <= it <= 3
-pub type Which = Int where 0 <= it <= 5
+pub type Position = Int where 0 <= it <= 5  // in the jobs or the crew, going round if they're fewer
 
 pub type Lately = Int where -4 <= it <= 1  // days from today
 pub type UpToTwo = Int where 0 <= it <= 2
@@ -20,6 +20,8 @@ pub type UpToTwo = Int where 0 <= it <= 2
 // She keeps the first few of the days that her form starts with, and picks some of these others.
 pub data Picks { keeps: UpToTwo, others: [Lately; 2], adds: UpToTwo, is_finished: Bool }
 
+// A step that's taken on a job. acts.tests plays it, and a test that wants only some kinds draws
+// them with a `where`.
 pub type Act =
   | accept
   | offer(Soon)
@@ -33,10 +35,10 @@ pub type Act =
   | mark_done
   | reopen
   | resize(Few)
-  | follow(Which)
-  | reassign(Which)
+  | follow(Position)
+  | reassign(Position)
   | annotate
-  | add(Which)  // a job for this contractor, after the step's
+  | add(Position)  // a job for this contractor, after the step's
   | delete
   | dismiss
   | grant_favor  // Its contractor offers the days that the homeowner is told to ask for.

@@ -4,8 +4,10 @@ import server/scenarios {
   start, wait,
 }
 import ../share/days { march }
-import ./helpers { Project, booked_project, contact, mail_to, quiet_moment }
+import ./acts { job_at, take_act }
+import ./helpers { InCottage, Person, Project, booked_project, contact, mail_to, quiet_moment }
 import ./main { play }
+import ./model { Act }
 import ./plan { address }
 import ./state { empty_state }
 import ./builds
@@ -121,11 +123,12 @@ test "letters that an earlier release left unsent go first in their line" {
   expect db.lines.get(name)?.waiting.map(it => it.text) == some(["2", "3"])
 }
 
-type Person = ann | cal | fay | eli
-type Which = Int where 0 <= it <= 3
-type Start = Int where 4 <= it <= 12
 type Relay = up | down | hanging | deferring(Person)
-type Deed = delay(Which, Start) | take_back(Which) | release(Which) | offer_wiring(Start) | restart
+type Mailed = Act where it is :start_late(_) | :take_back | :release
+
+// What follows the act. An offer is of a day that can bring the wiring forward from the 23rd.
+type Sequel = nothing | offer_wiring(MidMarch) | restart
+type MidMarch = Int where 12 <= it <= 20
 
 table Pause | time: Duration {
   brief     | 1s
@@ -133,7 +136,7 @@ table Pause | time: Duration {
   long      | 50m
 }
 
-data Turn { relay: Relay, deed: Deed, pause: Pause }
+data Turn { relay: Relay, job: InCottage, act: Mailed, sequel: Sequel, pause: Pause }
 
 fn set_relay(relay: Relay) {
   response: PeerResponse = match relay {
@@ -146,18 +149,24 @@ fn set_relay(relay: Relay) {
   if relay is :deferring(person) { defer_mail_to(person.name) }
 }
 
-fn carry_out(project: Project, deed: Deed) {
-  jobs = project.schedule().jobs
-  match deed {
-    :delay(which, day) => project.delay(jobs[which].id, :late_start(march(day)))
-    :take_back(which) => if not jobs[which].delays.is_empty() { project.take_back(jobs[which].id) }
-    :release(which) => if not jobs[which].releasable.is_empty() { project.release(jobs[which].id) }
-    :offer_wiring(day) => project.offer(project.eli, [day + 8])
+// The act is left out if it would be refused, as when its job has nothing to take back.
+fn take_turn(project: Project, turn: Turn) {
+  set_relay(turn.relay)
+  build = project.schedule()
+  if model.is_allowed(build, build, job_at(build, turn.job), turn.act) {
+    take_act(project, turn.job, turn.act)
+  }
+
+  match turn.sequel {
+    :nothing => {}
+    :offer_wiring(day) => project.offer(project.eli, [day])
     :restart => {
       power_loss()
       start([])
     }
   }
+
+  wait(turn.pause.time)
 }
 
 // What each person is mailed. The slab's proposal lapses an hour in, and the build is deleted at
@@ -169,11 +178,7 @@ fn mail_after(turns: [Turn]) -> List<List<Text>> {
     project.delay("Slab", :late_start(march(3)))
     wait(62h + 30s)
     since = quiet_moment()
-    for turn in turns {
-      set_relay(turn.relay)
-      carry_out(project, turn.deed)
-      wait(turn.pause.time)
-    }
+    for turn in turns { take_turn(project, turn) }
 
     set_relay(:up)
     project.delete_build()

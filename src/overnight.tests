@@ -3,7 +3,8 @@ import server/scenarios { Checkpoint, kill, move_clock, power_loss, start, wait 
 import ../share/days { march }
 import ./builds
 import ./helpers {
-  Hired, Project, booked_project, contact, job_for, mail_to, quiet_moment, staffed_project,
+  Hired, InCottage, Project, booked_project, contact, job_for, mail_to, quiet_moment,
+  staffed_project,
 }
 import ./main { play }
 import ./model
@@ -109,7 +110,6 @@ test "a lapse that leaves its job short of days tells her of each booking that's
   })
 }
 
-type Which = Int where 0 <= it <= 3
 type Start = Int where 1 <= it <= 12
 type Nights = Int where 1 <= it <= 4
 
@@ -142,14 +142,14 @@ fn let_pass(project: Project, night: Night) {
 }
 
 test "whatever changes overnight, its contractor and the homeowner are told once" (
-  delays: [(Which, Start); 2],
+  delays: [(InCottage, Start); 2],
   nights: [Night; 6],
 ) {
   set_time_limit(3m)
   play(() => {
     project = late_slab()
-    for (which, day) in delays {
-      project.delay(project.schedule().jobs[which].id, :late_start(march(day)))
+    for (position, day) in delays {
+      project.delay(project.schedule().jobs[position].id, :late_start(march(day)))
     }
 
     for night in nights {
