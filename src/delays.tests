@@ -8,7 +8,6 @@ import ./acts { job_at, take_act }
 import ./helpers { InCottage, Person, Project, booked_project, contact, job_for, staffed_project }
 import ./main { play }
 import ./model { Act, Few }
-import ./free_days
 
 with scenarios
 

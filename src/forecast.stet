@@ -5,13 +5,13 @@ part forecast_labels
 part forecast_offers
 
 import ../share/days { Day, Days }
+import ./favors_spec { hides_unused_days }
 import ./forecast_spec {
   are_twins, could_take, fits, days_to_place, days_to_work, differ_only_in_labels,
   has_dates_if_it_can, has_no_clash, is_available, is_held_up, is_ready_day, keeps_what_fits,
   offers_for, says_when_ready, takes_earliest,
 }
 import ./plan { Job, Plan }
-import ./ripple_spec { hides_unused_days }
 
 pub type Status =
   | done

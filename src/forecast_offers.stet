@@ -1,4 +1,4 @@
-// Lemmas for the line that ripple.stet gives a contractor.
+// Lemmas for the favor that favors.stet gives a contractor.
 part of forecast
 
 // Taking away free days that no job has moves no job.

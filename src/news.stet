@@ -1,5 +1,6 @@
 // What people should be told after a change to a plan, or a new day.
 import ../share/days { Day, listed, named }
+import ./favors
 import ./forecast { Visit, visit_for }
 import ./plan { Job, Plan }
 import ./reserving
@@ -86,7 +87,7 @@ fn shortage_for(job: Job, visit: Visit, today: Day) -> Text {
 pub fn favor_on(card: Baseline, plan: Plan, today: Day) -> (Text, Text)? {
   charged = ripple.charged_visits(card, plan, forecast.forecast(plan, today))
   jump = try ripple.biggest_jump(ripple.shifts_since(card, plan, charged))
-  favor = try ripple.favor_to_share(plan, jump.job_id, today)
+  favor = try favors.for_contractor(plan, jump.job_id, today)
   ((try plan.job(jump.job_id)).contractor_id, favor.sentence())
 }
 

@@ -1,15 +1,13 @@
 // How far one delay has spread, found by comparing the forecast from before it with the one now.
 import server/store
 import ../share/days { Day, Days }
-import ../share/favor { Favor }
 import ../share/setback { Setback }
 import ./forecast { Visit, visit_for }
-import ./forecast_spec { days_of, offers_for }
+import ./forecast_spec { days_of }
 import ./plan { Delay, Job, Link, Plan }
 import ./ripple_spec {
-  adds_offer, are_visits_of, could_be_worked, hides_unused_days, is_on_schedule, charges, has_moved,
-  is_charged, is_listed, is_cost_of, is_on_time, is_weekday, is_what_holds_up, measures, record_of,
-  starts_after, differ_only_in_unused_days,
+  are_visits_of, charges, has_moved, is_charged, is_listed, is_cost_of, is_on_time,
+  is_what_holds_up, measures, record_of, starts_after,
 }
 import ./rules_spec { are_in_order, ids_differ }
 
@@ -280,183 +278,4 @@ fn add_last_links(edit found: Set<Text>, links: [Link], visit: Visit, visits: [V
     ended = visit_for(visits, link.job_id)?.days.last() else continue
     if visit.ready == Int(ended) + link.wait + 1 { found.add(link.job_id) }
   }
-}
-
-// Finds the first weekdays on which this job's contractor could bring the finish forward.
-pub fn favor_to_ask(plan: Plan, job_id: Str, today: Day) -> Favor? {
-  // If the job's contractor offers those days, the build does finish then, and that's sooner.
-  claim if result is some(favor) {
-    plan.jobs.first_where(it => it.id == job_id) is some(asked)
-      and forecast.finish(
-        forecast.forecast(with_offer(plan, asked.contractor_id, favor.days), today)
-      ) == favor.finish
-      and every day in favor.days { not offers_for(plan, asked).has(day) }
-  }
-
-  claim if result is some(favor) {
-    forecast.finish(forecast.forecast(plan, today)) is some(current) and favor.finish < current
-  }
-
-  claim if result is some(favor) {
-    every day in favor.days { day >= today and is_weekday(day) }
-  }
-
-  claim if result is some(favor) {
-    favor.days.has(favor.finish) or could_be_worked(plan, favor.finish)
-  }
-
-  contractor_id = (try plan.job(job_id)).contractor_id
-  at = try plan.jobs.find_where(job => job.id == job_id)
-  visits = forecast.forecast(plan, today)
-  current = try forecast.finish(visits)
-  offered = plan.offered_by(contractor_id)
-  ends = try visits[at].days.last()
-  askable = weekdays_from(today, current)
-    .filter(day => not offered.has(day) and not plan.is_recorded(contractor_id, day))
-  at_best = forecast.forecast(with_offer(plan, contractor_id, askable), today)
-
-  // Its own days may be no use unless the contractor's earlier jobs get theirs too. Failing that,
-  // it may be their later jobs that need days, or all of them.
-  (next, all) = (at + 1, at_best.size)
-  for (first, end, until) in [
-    (at, next, ends),
-    (0, next, ends),
-    (next, all, current),
-    (0, all, current),
-  ] {
-    theirs = at_best[first..end].filter(visit => visit.contractor_id == contractor_id)
-    wanted = askable.filter(day => day < until and theirs.any(visit => visit.days.has(day)))
-    if wanted.is_empty() { continue }
-    helped = with_offer(plan, contractor_id, wanted)
-    finish = forecast.finish(forecast.forecast(helped, today)) else continue
-    proof ends_on_its_own_days(plan, contractor_id, wanted, helped, today, finish)
-    if finish < current { return Favor { days: wanted, finish } }
-  }
-
-  none
-}
-
-proof fn ends_on_its_own_days(
-  plan: Plan,
-  id: Str,
-  extra: [Day],
-  helped: Plan,
-  today: Day,
-  last: Day,
-) {
-  require adds_offer(plan, id, extra, helped)
-  require forecast.finish(forecast.forecast(helped, today)) == last
-  claim extra.has(last) or could_be_worked(plan, last)
-
-  prove could_be_worked(helped, last)
-}
-
-// The same, for that contractor to see. It's worked out without the others' unused free days, which
-// they may not know of. So it can differ from the homeowner's, and from what then happens.
-pub fn favor_to_share(plan: Plan, job_id: Str, today: Day) -> Favor? {
-  claim result == match plan.jobs.first_where(it => it.id == job_id) {
-    some(asked) => favor_to_ask(as_known_to(plan, asked.contractor_id, today), job_id, today)
-    none => none
-  }
-
-  claim if result is some(favor) {
-    plan.jobs.first_where(it => it.id == job_id) is some(asked) and every day in favor.days {
-      day >= today and is_weekday(day) and not offers_for(plan, asked).has(day)
-    }
-  }
-
-  // It's sooner than the finish on their schedule.
-  claim if result is some(favor) {
-    forecast.finish(forecast.forecast(plan, today)) is some(current) and favor.finish < current
-  }
-
-  // The finish is a day that they're asked for or have offered, or that everyone can already see.
-  claim if result is some(favor) {
-    plan.jobs.first_where(it => it.id == job_id) is some(asked)
-      and (favor.days.has(favor.finish)
-        or offers_for(plan, asked).has(favor.finish)
-        or is_on_schedule(plan, forecast.forecast(plan, today), favor.finish))
-  }
-
-  asked = try plan.job(job_id)
-  known = as_known_to(plan, asked.contractor_id, today)
-  favor = try favor_to_ask(known, job_id, today)
-
-  // Their own days are all still there.
-  prove every day in offers_for(plan, asked) { offers_for(known, asked).has(day) }
-  proof forecast.unused_days_are_ignored(plan, known, asked.contractor_id, today)
-  proof has_only_known_days(plan, forecast.forecast(plan, today), asked, known, favor.finish)
-  favor
-}
-
-// If two builds have the same schedule, the others' unused days can't change what a contractor is
-// asked for, or whether they're asked at all.
-pub proof fn unused_days_change_no_line(a: Plan, b: Plan, asked: Job, today: Day) {
-  require a.jobs.first_where(it => it.id == asked.id) == asked
-  require identical(forecast.forecast(a, today), forecast.forecast(b, today))
-  require differ_only_in_unused_days(a, b, forecast.forecast(a, today), asked.contractor_id)
-  claim if favor_to_share(a, asked.id, today) returns one
-      and favor_to_share(b, asked.id, today) returns other {
-    one == other
-  }
-
-  if as_known_to(a, asked.contractor_id, today) returns one
-      and as_known_to(b, asked.contractor_id, today) returns other {
-    prove every i in 0..one.crew.size { one.crew[i].offered == other.crew[i].offered } by {
-      same_members_sorted(one.crew[i].offered, other.crew[i].offered, (x, y) => x < y)
-    }
-
-    prove identical(one, other)
-  }
-}
-
-proof fn has_only_known_days(plan: Plan, visits: [Visit], asked: Job, known: Plan, day: Day) {
-  require hides_unused_days(plan, visits, asked.contractor_id, known)
-  claim if could_be_worked(known, day) {
-    offers_for(plan, asked).has(day) or is_on_schedule(plan, visits, day)
-  }
-}
-
-// Of the others' days, this keeps just those that the schedule shows to the whole crew.
-fn as_known_to(plan: Plan, contractor_id: Str, today: Day) -> Plan {
-  claim hides_unused_days(plan, forecast.forecast(plan, today), contractor_id, result)
-
-  visits = forecast.forecast(plan, today)
-  var known = copy plan
-  for edit other in known.crew {
-    if other.id == contractor_id { continue }
-    id = copy other.id
-    other.offered.retain(day => {
-      plan.job_on(id, day) is not none
-        or visits.any(visit => visit.contractor_id == id and visit.days.has(day))
-    })
-  }
-
-  known
-}
-
-fn weekdays_from(first: Day, until: Day) -> List<Day> {
-  claim every day: Day {
-    result.has(day) == (first <= day < until and is_weekday(day))
-  }
-
-  var found = List<Day>()
-  for day in first..until {
-    if days.date_of(day).weekday() <= 5 { found.push(day) }
-  }
-
-  found
-}
-
-fn with_offer(plan: Plan, contractor_id: Str, extra: [Day]) -> Plan {
-  claim adds_offer(plan, contractor_id, extra, result)
-
-  var changed = copy plan
-  for edit contractor in changed.crew {
-    if contractor.id != contractor_id { continue }
-    contractor.offered =
-      (contractor.offered + extra.filter(day => not contractor.offered.has(day))).sorted()
-  }
-
-  changed
 }

@@ -6,6 +6,7 @@ import ./access
 import ./account
 import ./build { Build }
 import ./crew { ContractorDetails }
+import ./favors
 import ./forecast { Status, Visit }
 import ./jobs { JobDates, JobDetails }
 import ./plan { Contractor, Delay, Job }
@@ -146,15 +147,15 @@ fn ripple_since(
   shifts = ripple.shifts_since(baseline, build.plan, charged)
   biggest_jump = ripple.biggest_jump(shifts)
   favor = match biggest_jump?.job_id {
-    some(id) if access.is_homeowner(user, build) => ripple.favor_to_ask(build.plan, id, today)
-    some(id) if access.is_own_job(user, build, id) => ripple.favor_to_share(build.plan, id, today)
+    some(id) if access.is_homeowner(user, build) => favors.for_homeowner(build.plan, id, today)
+    some(id) if access.is_own_job(user, build, id) => favors.for_contractor(build.plan, id, today)
     else => none
   }
 
   must_ask = favor is some(hers)
     and biggest_jump is some(shift)
     and not access.is_own_job(user, build, shift.job_id)
-    and ripple.favor_to_share(build.plan, shift.job_id, today)?.days != hers.days
+    and favors.for_contractor(build.plan, shift.job_id, today)?.days != hers.days
   Ripple {
     id: baseline.cause.id(),
     job_id: baseline.job_id,

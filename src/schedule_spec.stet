@@ -2,6 +2,7 @@
 // it calls have claims of their own, so this carries those through to the reply.
 import ../share/days { Day }
 import ./build { Build }
+import ./favors
 import ./forecast { Visit, finish, forecast }
 import ./forecast_spec { booking_of, days_to_work, first_day_of_all, is_due, was_worked }
 import ./plan { Job }
@@ -63,9 +64,9 @@ pub spec fn shows_ripple(
     and spread.biggest_jump == ripple.biggest_jump(spread.shifts)
     and match spread.biggest_jump {
       some(shift) if user_id == build.homeowner_id =>
-        spread.favor == ripple.favor_to_ask(build.plan, shift.job_id, today)
+        spread.favor == favors.for_homeowner(build.plan, shift.job_id, today)
       some(shift) if is_their_job(build, shift.job_id, user_id) =>
-        spread.favor == ripple.favor_to_share(build.plan, shift.job_id, today)
+        spread.favor == favors.for_contractor(build.plan, shift.job_id, today)
       else => spread.favor is none
     }
     and spread.must_ask
@@ -73,7 +74,7 @@ pub spec fn shows_ripple(
         and spread.biggest_jump is some(shift)
         and spread.favor is some(hers)
         and not is_their_job(build, shift.job_id, user_id)
-        and not (ripple.favor_to_share(build.plan, shift.job_id, today) is some(theirs)
+        and not (favors.for_contractor(build.plan, shift.job_id, today) is some(theirs)
           and theirs.days == hers.days))
 }
 
