@@ -11,6 +11,11 @@ import ./forecast { Visit }
 import ./forecast_spec { offers_for }
 import ./plan { Job, Plan }
 
+// Which of a contractor's jobs to ask for days for, in the order that they're tried. The job's own
+// days may be no use unless their earlier jobs get theirs too. Failing that, it may be their later
+// jobs that need days, or all of them.
+type Scope = the_job | up_to_the_job | after_the_job | all_jobs
+
 // Finds the first weekdays on which this job's contractor could bring the finish forward. It goes
 // by everyone's free days, so only the homeowner may be shown it.
 pub fn for_homeowner(plan: Plan, job_id: Str, today: Day) -> Favor? {
@@ -36,31 +41,30 @@ pub fn for_homeowner(plan: Plan, job_id: Str, today: Day) -> Favor? {
   }
 
   contractor_id = (try plan.job(job_id)).contractor_id
-  at = try plan.jobs.find_where(job => job.id == job_id)
+  position = try plan.jobs.find_where(job => job.id == job_id)
   visits = forecast.forecast(plan, today)
-  current = try forecast.finish(visits)
+  (build_end, job_end) = (try forecast.finish(visits), try visits[position].days.last())
   offered = plan.offered_by(contractor_id)
-  ends = try visits[at].days.last()
-  askable = weekdays_from(today, current)
+  askable = weekdays_from(today, build_end)
     .filter(day => not offered.has(day) and not plan.is_recorded(contractor_id, day))
-  at_best = forecast.forecast(with_offer(plan, contractor_id, askable), today)
 
-  // Its own days may be no use unless the contractor's earlier jobs get theirs too. Failing that,
-  // it may be their later jobs that need days, or all of them.
-  (next, all) = (at + 1, at_best.size)
-  for (first, end, until) in [
-    (at, next, ends),
-    (0, next, ends),
-    (next, all, current),
-    (0, all, current),
-  ] {
-    theirs = at_best[first..end].filter(visit => visit.contractor_id == contractor_id)
-    wanted = askable.filter(day => day < until and theirs.any(visit => visit.days.has(day)))
+  // Where each job would go if the contractor could come on any of those days.
+  at_best = forecast.forecast(with_offer(plan, contractor_id, askable), today)
+  for scope in Scope.all {
+    (in_scope, deadline) = match scope {
+      :the_job => (at_best[position..position + 1], job_end)
+      :up_to_the_job => (at_best[..position + 1], job_end)
+      :after_the_job => (at_best[position + 1..], build_end)
+      :all_jobs => (at_best[..], build_end)
+    }
+
+    theirs = in_scope.filter(visit => visit.contractor_id == contractor_id)
+    wanted = askable.filter(day => day < deadline and theirs.any(visit => visit.days.has(day)))
     if wanted.is_empty() { continue }
     helped = with_offer(plan, contractor_id, wanted)
     finish = forecast.finish(forecast.forecast(helped, today)) else continue
     proof ends_on_its_own_days(plan, contractor_id, wanted, helped, today, finish)
-    if finish < current { return Favor { days: wanted, finish } }
+    if finish < build_end { return Favor { days: wanted, finish } }
   }
 
   none

@@ -85,8 +85,7 @@ fn shortage_for(job: Job, visit: Visit, today: Day) -> Text {
 // Gives the id of the contractor who makes this card's biggest jump, and the sentence that asks
 // them for the days that would help.
 pub fn favor_on(card: Baseline, plan: Plan, today: Day) -> (Text, Text)? {
-  charged = ripple.charged_visits(card, plan, forecast.forecast(plan, today))
-  jump = try ripple.biggest_jump(ripple.shifts_since(card, plan, charged))
+  jump = try ripple.spread_since(card, plan, forecast.forecast(plan, today)).biggest_jump
   favor = try favors.for_contractor(plan, jump.job_id, today)
   ((try plan.job(jump.job_id)).contractor_id, favor.sentence())
 }

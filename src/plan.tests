@@ -1,7 +1,7 @@
 // Plans for the tests of the rules. A job's id is its title, and a contractor's is their name.
 import ../share/days { in_march, march }
 import ./forecast
-import ./ripple { Baseline, Shift, charged_visits, shifts_since }
+import ./ripple { Baseline, Shift, spread_since }
 
 pub fn address(text: Str) -> Email { Email.read(text) else panic("that isn't an address") }
 
@@ -59,9 +59,5 @@ pub fn shifts_after(plan: Plan, job_id: Str, setback: Setback, today: Int = 1) -
   late = delayed(plan, job_id, setback)
   (before, after) = (forecast.forecast(plan, march(1)), forecast.forecast(late, march(1)))
   baseline = Baseline(job_id, :delay(Delay { id: "", setback }), before, after)
-  shifts_since(
-    baseline,
-    late,
-    charged_visits(baseline, late, forecast.forecast(late, march(today))),
-  )
+  spread_since(baseline, late, forecast.forecast(late, march(today))).shifts
 }

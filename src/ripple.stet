@@ -78,6 +78,29 @@ fn differs_from(before: [Visit], now: Visit) -> Bool {
   visit_for(before, now.job_id) is some(was) and not was.days.is_empty() and was.days != now.days
 }
 
+// `finish` is as the delay alone leaves it.
+pub data Spread { finish: Day?, shifts: List<Shift>, biggest_jump: Shift? }
+
+// How far the delay has spread, given the plan's forecast as it is now.
+pub fn spread_since(baseline: Baseline, plan: Plan, visits: [Visit]) -> Spread {
+  proved require are_visits_of(plan, visits)
+  claim result.finish == forecast.finish(charged_visits(baseline, plan, visits))
+  claim result.shifts == shifts_since(baseline, plan, charged_visits(baseline, plan, visits))
+  claim result.biggest_jump == biggest_jump(result.shifts)
+  claim if baseline.moved.is_empty() { result.shifts.is_empty() }
+  claim if baseline.moved.is_empty() and are_visits_of(plan, baseline.visits) and ids_differ(plan) {
+    result.finish == forecast.finish(baseline.visits)
+  }
+
+  charged = charged_visits(baseline, plan, visits)
+  prove if baseline.moved.is_empty() and are_visits_of(plan, baseline.visits) and ids_differ(plan) {
+    every i, visit in charged { visit == baseline.visits[i] }
+  }
+
+  shifts = shifts_since(baseline, plan, charged)
+  Spread { finish: forecast.finish(charged), biggest_jump: biggest_jump(shifts), shifts }
+}
+
 // The forecast that the delay has to answer for. A job that it has reached is where it is now, and
 // any other is where it was before.
 pub fn charged_visits(baseline: Baseline, plan: Plan, visits: [Visit]) -> List<Visit> {

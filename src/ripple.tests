@@ -117,8 +117,8 @@ test "a job isn't pushed by a delay that only its recorded days don't fit after"
 
   var released = copy late
   released.jobs[1].reserved = []
-  charged = charged_visits(baseline, released, forecast.forecast(released, march(1)))
-  expect outline(shifts_since(baseline, released, charged)) == ["slab 1 to 1"]
+  spread = spread_since(baseline, released, forecast.forecast(released, march(1)))
+  expect outline(spread.shifts) == ["slab 1 to 1"]
 }
 
 test "a delay that an earlier release saved has moved its own job if it hit that job's days" {

@@ -11,7 +11,7 @@ import ./forecast { Status, Visit }
 import ./jobs { JobDates, JobDetails }
 import ./plan { Contractor, Delay, Job }
 import ./reserving
-import ./ripple { Baseline, Cause, Shift }
+import ./ripple { Baseline, Cause, Shift, Spread }
 import ./ripple_spec { are_visits_of }
 import ./rules_spec { ids_differ }
 import ./schedule_spec { hides_details, shows, shows_job, shows_ripple }
@@ -137,15 +137,7 @@ fn ripple_since(
     result.finish == result.finish_was
   }
 
-  charged = ripple.charged_visits(baseline, build.plan, visits)
-  prove if baseline.moved.is_empty()
-      and are_visits_of(build.plan, baseline.visits)
-      and ids_differ(build.plan) {
-    every i, visit in charged { visit == baseline.visits[i] }
-  }
-
-  shifts = ripple.shifts_since(baseline, build.plan, charged)
-  biggest_jump = ripple.biggest_jump(shifts)
+  Spread { finish, shifts, biggest_jump } = ripple.spread_since(baseline, build.plan, visits)
   favor = match biggest_jump?.job_id {
     some(id) if access.is_homeowner(user, build) => favors.for_homeowner(build.plan, id, today)
     some(id) if access.is_own_job(user, build, id) => favors.for_contractor(build.plan, id, today)
@@ -161,7 +153,7 @@ fn ripple_since(
     job_id: baseline.job_id,
     cause: baseline.cause,
     finish_was: forecast.finish(baseline.visits),
-    finish: forecast.finish(charged),
+    finish,
     shifts,
     biggest_jump,
     favor,
