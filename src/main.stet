@@ -11,7 +11,6 @@ import server/config
 import server/earlier_pages
 import server/http
 import server/private_rows
-import server/rules
 import server/saved_state
 import ./access
 import ./outbox
@@ -20,6 +19,7 @@ import ./people
 import ./previewing
 import ./routes
 import ./state { database }
+import ./upgrades
 
 // Only these can look inside a saved build.
 claim never uses private_rows.read_as except [
@@ -33,8 +33,8 @@ claim never uses private_rows.read_as except [
 ]
 
 // These two don't ask who the user is, so no query or mutation may call them.
-claim never uses access.watched_build except [overnight.start_day, overnight.watch_older_builds]
-claim never uses access.last_changed except [overnight.watch_older_builds]
+claim never uses access.watched_build except [overnight.start_day, upgrades.watch_older_builds]
+claim never uses access.last_changed except [upgrades.watch_older_builds]
 
 fn main() {
   system.private_file_modes()  // so that this machine's other users can't read what it saves
@@ -46,8 +46,7 @@ fn main() {
     // After a deploy, a returning visitor then downloads only what has changed in the scripts.
     earlier_pages.remember(edit page, database.upload_folder().path)
     people.add_first_admin()
-    database.change(rules.no_caller(), (db, tx) => outbox.line_up_older_letters(edit db, edit tx))
-    database.change(rules.no_caller(), (db, tx) => overnight.watch_older_builds(edit db, tx.now))
+    upgrades.run()
 
     // Up to four cores serve requests. They share what's provided above, and each has its own
     // copy of anything that's created inside this call (stet doc SERVICE.cores).

@@ -24,10 +24,10 @@ pub LineIndexes is store.Indexes<Text, Line> {
   fn add_keys(edit self, _name: Text, line: Line) { @due.add(line.due) }
 }
 
-// A job's owner is its line's name.
-data Letters {}
+// A job's owner is its line's name. Outside this file, only upgrades.stet should use the queue.
+pub data Letters {}
 
-Letters is jobs.Queue {
+pub Letters is jobs.Queue {
   name = "letters"
   Value = Letter
 }
@@ -92,26 +92,4 @@ fn send(mailer: Mailer, site_url: Href, job: jobs.Job<Letter>) {
   }
 
   jobs.require_sent(mail.try_send_smtp(mailer.relay, job.idempotency_key, message))
-}
-
-// Earlier releases queued each letter under whoever caused it. This puts any that are still to go
-// in their lines. One about a deleted build names no build, so its subject has to tell.
-pub fn line_up_older_letters(edit db: State, edit tx: Tx) {
-  var older = List<jobs.Job<Letter>>()
-  for sender in db.names.all().keys() {
-    // allow(mass-assignment): only this server writes the jobs
-    while Letters {}.first_for(tx, sender) is some(job) {
-      Letters {}.cancel(edit tx, job)
-      older.push(job)
-    }
-  }
-
-  unsent = older.sorted_by(job => job.added_at).map(job => job.value)
-  for letter in unsent {
-    linked = unsent.first_where(it => {
-      it.to == letter.to and it.subject == letter.subject and it.build_id is not none
-    })
-
-    add(edit db, edit tx, letter.build_id else (linked?.build_id else ""), letter)
-  }
 }

@@ -1,4 +1,3 @@
-import server/saved_state
 import server/scenarios {
   Behavior, PeerResponse, becomes_true, checkpoint, kill, power_loss, set_peer, set_peer_behavior,
   start, wait,
@@ -8,8 +7,6 @@ import ./acts { job_at, take_act }
 import ./helpers { InCottage, Person, Project, booked_project, contact, mail_to, quiet_moment }
 import ./main { play }
 import ./model { Act }
-import ./plan { address }
-import ./state { empty_state }
 import ./builds
 import ./crew
 
@@ -106,21 +103,6 @@ test "a letter that's given up holds up none" {
     wait(15m)
     expect mail_to("eli", mended) == wiring_stays
   })
-}
-
-test "letters that an earlier release left unsent go first in their line" {
-  var db = empty_state()
-  for name in ["ann", "fay"] { db.names.put(name, name) }
-  var tx = saved_state.fake_tx("", Clock.now())
-  letter = Letter { to: address("eli@example.com"), subject: "Cottage", text: "1", build_id: "b" }
-  Letters {}.add(edit tx, "ann", letter)
-  Letters {}.add(edit tx, "fay", Letter { ..letter, text: "2", build_id: none })
-  line_up_older_letters(edit db, edit tx)
-  add(edit db, edit tx, "b", Letter { ..letter, text: "3" })
-  name = "b eli@example.com"
-  expect Letters {}.first_for(tx, name)?.value.text == "1"
-  expect ["ann", "fay", name].map(owner => Letters {}.count_for(tx, owner)) == [0, 0, 1]
-  expect db.lines.get(name)?.waiting.map(it => it.text) == some(["2", "3"])
 }
 
 type Relay = up | down | hanging | deferring(Person)

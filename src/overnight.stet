@@ -42,13 +42,3 @@ pub fn watch(edit db: State, build: Build, told_at: Moment) {
   if build.is_sample { return }
   db.watches.put(build.id, Watch { told_at, due: build.end_of_day(told_at) })
 }
-
-// Earlier releases kept no watches. They last told a crew its dates when they last added to its
-// history.
-pub fn watch_older_builds(edit db: State, now: Moment) {
-  for id in db.builds.all().keys() {
-    if db.watches.has(id) { continue }
-    (build, told_at) = (access.watched_build(db, id), access.last_changed(db, id) else now)
-    watch(edit db, build, told_at)
-  }
-}

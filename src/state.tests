@@ -2,14 +2,11 @@
 // would notice if a rule were weakened or removed. The same works for a rule that you add.
 
 import ../share/days { date_of, in_march, march }
-import ./overnight
 import ./plan { Contractor, Delay, Job, Link, Standing, address, booked, cottage, free_on }
 import ./sample
 
 // Saves a build without `put_build`, whose callers are proved not to break the rules.
 fn State.force(edit self, build: Build) { @builds.put(build.id, Private(build.id, build)) }
-
-pub fn empty_state() -> State { State {} }
 
 fn anns_build() -> Build {
   var plan = cottage()
@@ -18,11 +15,16 @@ fn anns_build() -> Build {
   Build { id: "1", homeowner_id: "ann", name: "Cottage", zone: "UTC", plan }
 }
 
+pub fn state_with_anns_build() -> State {
+  var state = State {}
+  state.force(anns_build())
+  state
+}
+
 // Returns whether the rules let `user_id` make this edit, starting from a State that has Ann's
 // build.
 fn is_allowed(user_id: Str, role: Int = 0, today: Int = 1, make_edit: fn(edit State)) -> Bool {
-  var before = State {}
-  before.force(anns_build())
+  var before = state_with_anns_build()
   before.history.put(("1", "a"), entry("Ann started the build"))
   var after = copy before
   var tx = saved_state.fake_tx(user_id, date_of(march(today)).start_of_day(), role)
@@ -251,26 +253,7 @@ test "the history isn't rewritten" {
 }
 
 test "each booked day is in the index that keeps builds from sharing one" {
-  var saved = State {}
-  saved.force(anns_build())
+  saved = state_with_anns_build()
   expect saved.builds.find(it => it.booked, ("cal", march(2))) is some(("1", _))
   expect saved.builds.find(it => it.booked, ("cal", march(3))) is none
-}
-
-test "a build that an earlier release saved is watched from its last change" {
-  var saved = State {}
-  saved.force(anns_build())
-  [first, second, third, ninth] =
-    [1, 2, 3, 9].map(day => date_of(march(day)).start_of_day()) else never
-  for (id, at) in [("a", first), ("b", second + 5h)] {
-    saved.history.put(("1", id), Private("1", Entry {
-      at,
-      text: "",
-      finish_was: none,
-      finish: none,
-    }))
-  }
-
-  overnight.watch_older_builds(edit saved, ninth)
-  expect saved.watches.get("1") == Watch { told_at: second + 5h, due: third }
 }
