@@ -6,7 +6,7 @@ import ./account
 import ./build { Build, Entry }
 import ./forecast { finish, forecast }
 import ./letters
-import ./news { Outlook }
+import ./news { Change, Origin, Outlook }
 import ./overnight
 import ./rules_spec { may_record, may_save }
 import ./state { State }
@@ -21,7 +21,8 @@ pub fn save(user: User, edit db: State, edit tx: Tx, build: Build, deed: Str) {
 
   saved = access.visible_build(db, user, build.id) else build
   db.put_build(user, tx, build)
-  announce(user, edit db, edit tx, saved, build, deed)
+  origin: Origin = if access.is_homeowner(user, build) { :homeowner } else { :contractor }
+  announce(user, edit db, edit tx, origin, saved, build, deed)
 }
 
 // Saves the homeowner's record of the days that this job was worked.
@@ -34,7 +35,7 @@ pub fn save_record(user: User, edit db: State, edit tx: Tx, build: Build, job_id
 
   saved = access.own_build(db, user, build.id)
   db.put_record(user, tx, build, job_id)
-  announce(user, edit db, edit tx, saved, build, deed, recorded_id: job_id)
+  announce(user, edit db, edit tx, :record(job_id), saved, build, deed)
 }
 
 // Writes the mail and the history for a change from `saved` to `build`.
@@ -42,10 +43,10 @@ fn announce(
   user: User,
   edit db: State,
   edit tx: Tx,
+  origin: Origin,
   saved: Build,
   build: Build,
   deed: Str,
-  recorded_id: Str? = none,
 ) {
   claim identical(db.builds, old db.builds)
 
@@ -53,16 +54,18 @@ fn announce(
 
   // A new time zone can change what day it is, and when the next begins.
   overnight.watch(edit db, build, tx.now)
-  (was, now) = (Outlook(saved.plan, saved.today(tx.now)), Outlook(build.plan, build.today(tx.now)))
-  is_same_card = build.last_delay?.cause.id() == saved.last_delay?.cause.id()
-  new_card = if is_same_card { none } else { build.last_delay }
-  letters.tell_crew(edit db, edit tx, build, was, now, recorded_id: recorded_id, new_card: new_card)
+  change = Change {
+    origin,
+    was: Outlook(saved, saved.today(tx.now)),
+    now: Outlook(build, build.today(tx.now)),
+  }
 
+  letters.tell_of_save(edit db, edit tx, change)
   entry = Entry {
     at: tx.now,
     text: "{account.name_of(db, user.id)} {deed}",
-    finish_was: finish(was.visits),
-    finish: finish(now.visits),
+    finish_was: finish(change.was.visits),
+    finish: finish(change.now.visits),
   }
 
   db.history.insert((build.id, tx.new_id()), Private(build.id, entry))
@@ -90,7 +93,7 @@ pub fn save_free_days(user: User, edit db: State, edit tx: Tx, build: Build, dee
 pub fn delete(user: User, edit db: State, edit tx: Tx, build: Build) {
   proved require db.saved_build(build.id)?.homeowner_id == user.id
 
-  letters.tell_crew(edit db, edit tx, build, Outlook(build.plan, build.today(tx.now)), none)
+  letters.tell_of_deletion(edit db, edit tx, build)
   db.remove_build(user, build.id)
   db.watches.remove(build.id)
   db.unmailed.remove(build.id)

@@ -5,13 +5,13 @@ import email { Email }
 import json { Json }
 import time
 import server/backend { Tx }
+import ../share/days { Day }
 import ./account
 import ./build { Build }
 import ./crew
 import ./news { Outlook }
 import ./outbox
 import ./plan { Contractor, Plan }
-import ./ripple { Baseline }
 import ./state { MailCount, State }
 import ./unmailed
 
@@ -29,7 +29,7 @@ pub fn invite(edit db: State, edit tx: Tx, build: Build, contractor: Contractor)
   }
 
   homeowner = account.name_of(db, build.homeowner_id)
-  post(edit db, edit tx, build, Letter {
+  post(edit db, edit tx, build.id, Letter {
     to: contractor.email,
     subject: "You're invited to a build",
     text: "{homeowner} has invited you to {build.name} ({contractor.trade}). To offer your free days, sign in or create an account with this address.",
@@ -37,81 +37,74 @@ pub fn invite(edit db: State, edit tx: Tx, build: Build, contractor: Contractor)
   })
 }
 
-// Tells each contractor what the change means for them, unless they made it. `now` is none if the
-// build is being deleted, and `recorded_id` is the job whose days worked the change records.
-// `new_card` is the card that it puts up, if any.
-pub fn tell_crew(
-  edit db: State,
-  edit tx: Tx,
-  build: Build,
-  was: Outlook,
-  now: Outlook?,
-  recorded_id: Str? = none,
-  new_card: Baseline? = none,
-) {
-  (today, by_homeowner) = (build.today(tx.now), tx.user_id == build.homeowner_id)
-  after = now else Outlook(Plan {}, today)
-  favor = if new_card is some(card) { news.favor_on(card, after.plan, today) } else { none }
+// Tells each contractor what a save means for them.
+pub fn tell_of_save(edit db: State, edit tx: Tx, change: news.Change) {
+  (build, favor) = (change.now.build, change.new_favor())
   for contractor in build.plan.crew {
-    if contractor.standing is not :joined(_) or contractor.is_user(tx.user_id) { continue }
-    releases = news.releases_for(contractor.id, was.plan, after.plan, today)
-    var sentences = releases + news.moves_for(contractor.id, was, after, today, by_homeowner)
-    if recorded_id is some(job_id)
-        and news.record_for(contractor.id, job_id, was, after.plan, today) is some(record) {
-      sentences.insert(0, record)
-    }
-
+    if not is_told(contractor, tx) { continue }
+    releases = news.releases_for(contractor.id, change.was.build.plan, build.plan, change.now.today)
+    var sentences = releases + change.moves_for(contractor.id)
+    if change.record_for(contractor.id) is some(record) { sentences.insert(0, record) }
     if sentences.is_empty() { continue }
-    if favor is some((asked_id, asking)) and asked_id == contractor.id { sentences.push(asking) }
+    if favor is some((asked_id, asked)) and asked_id == contractor.id {
+      sentences.push(asked.sentence())
+    }
 
     // Past the limit, the homeowner is asked to phone them. A release still goes, since it may
     // leave nothing to look at. It can't be spam, as it's of days that they accepted.
     if releases.is_empty() and is_at_limit(db, tx) {
       unmailed.add(edit db, build, contractor.id)
-      continue
+    } else {
+      post(edit db, edit tx, build.id, about_dates(build, contractor.email, sentences))
     }
+  }
+}
 
-    post(edit db, edit tx, build, Letter {
-      to: contractor.email,
-      subject: subject_for(build),
-      text: sentences.join("\n"),
-      build_id: if now is none { none } else { build.id },
-    })
+// Deleting a build releases all of its days, so these go past the limit too.
+pub fn tell_of_deletion(edit db: State, edit tx: Tx, build: Build) {
+  today = build.today(tx.now)
+  for contractor in build.plan.crew {
+    releases = news.releases_for(contractor.id, build.plan, Plan {}, today)
+    if releases.is_empty() or not is_told(contractor, tx) { continue }
+    letter = about_dates(build, contractor.email, releases)
+    post(edit db, edit tx, build.id, Letter { ..letter, build_id: none })
   }
 }
 
 // Tells the homeowner and her crew what a new day has changed. Nobody caused these letters, so they
-// count toward no limit.
-pub fn tell_of_lapses(edit db: State, edit tx: Tx, build: Build, was: Outlook, now: Outlook) {
-  if was.visits == now.visits { return }
-  today = build.today(tx.now)
-  var for_homeowner = news.lapses(was, now, today)
+// go straight to the outbox, and count toward no limit.
+pub fn tell_of_lapses(edit db: State, edit tx: Tx, build: Build, told_on: Day, today: Day) {
+  change = news.Change {
+    origin: :new_day,
+    was: Outlook(build, told_on),
+    now: Outlook(build, today),
+  }
+
+  if change.was.visits == change.now.visits { return }
+  var for_homeowner = change.lapses()
   for contractor in build.plan.crew {
-    sentences = news.moves_for(contractor.id, was, now, today, true)
+    sentences = change.moves_for(contractor.id)
     if contractor.is_user(build.homeowner_id) {
       for_homeowner += sentences
     } else if contractor.standing is :joined(_) and not sentences.is_empty() {
-      post_uncounted(edit db, edit tx, build, contractor.email, sentences)
+      outbox.add(edit db, edit tx, build.id, about_dates(build, contractor.email, sentences))
     }
   }
 
   if crew.address_of(tx.members.get(build.homeowner_id)) is some(address) {
-    post_uncounted(edit db, edit tx, build, address, for_homeowner)
+    outbox.add(edit db, edit tx, build.id, about_dates(build, address, for_homeowner))
   }
 }
 
-fn post_uncounted(edit db: State, edit tx: Tx, build: Build, to: Email, sentences: [Text]) {
-  letter = Letter {
-    to,
-    subject: subject_for(build),
-    text: sentences.join("\n"),
-    build_id: build.id,
-  }
-
-  outbox.add(edit db, edit tx, build.id, letter)
+// Nobody is told of their own change.
+fn is_told(contractor: Contractor, tx: Tx) -> Bool {
+  contractor.standing is :joined(_) and not contractor.is_user(tx.user_id)
 }
 
-fn subject_for(build: Build) -> Text { "Your dates at {build.name.words().list().join(" ")}" }
+fn about_dates(build: Build, to: Email, sentences: [Text]) -> Letter {
+  subject = "Your dates at {build.name.words().list().join(" ")}"
+  Letter { to, subject, text: sentences.join("\n"), build_id: build.id }
+}
 
 fn is_at_limit(db: State, tx: Tx) -> Bool { mail_today(db, tx).sent >= max_per_day }
 
@@ -122,8 +115,9 @@ fn mail_today(db: State, tx: Tx) -> MailCount {
   MailCount { day, sent: 0 }
 }
 
-fn post(edit db: State, edit tx: Tx, build: Build, letter: Letter) {
+// Adds a letter to the outbox, and counts it toward the user's limit.
+fn post(edit db: State, edit tx: Tx, build_id: Str, letter: Letter) {
   (sender, count) = (copy tx.user_id, mail_today(db, tx))
   db.mail_counts.put(sender, MailCount { ..count, sent: count.sent + 1 })
-  outbox.add(edit db, edit tx, build.id, letter)
+  outbox.add(edit db, edit tx, build_id, letter)
 }

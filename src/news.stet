@@ -1,17 +1,30 @@
 // What people should be told after a change to a plan, or a new day.
 import ../share/days { Day, listed, named }
+import ../share/favor { Favor }
+import ./build { Build }
 import ./favors
 import ./forecast { Visit, visit_for }
 import ./plan { Job, Plan }
 import ./reserving
-import ./ripple { Baseline }
+import ./ripple
+import ./ripple_spec { are_visits_of }
 
-// A plan with its forecast.
-pub data Outlook { plan: Plan, visits: List<Visit> }
-
-pub fn Outlook.new(plan: Plan, today: Day) -> Outlook {
-  Outlook { plan, visits: forecast.forecast(plan, today) }
+// A build on one day, with its forecast.
+pub type Outlook {
+  pub readonly build: Build,
+  pub readonly today: Day,
+  pub readonly visits: List<Visit>,
 }
+  claim are_visits_of(@build.plan, @visits)
+
+pub fn Outlook.new(build: Build, today: Day) -> Outlook {
+  Outlook { build, today, visits: forecast.forecast(build.plan, today) }
+}
+
+// Where a change came from. A record is the homeowner's, of the days that this job was worked.
+pub type Origin = homeowner | record(job_id: Text) | contractor | new_day
+
+pub data Change { origin: Origin, was: Outlook, now: Outlook }
 
 // Gives a sentence for each of the contractor's jobs that has let go of days still to come.
 pub fn releases_for(id: Str, was: Plan, now: Plan, today: Day) -> List<Text> {
@@ -28,9 +41,10 @@ pub fn releases_for(id: Str, was: Plan, now: Plan, today: Day) -> List<Text> {
 
 // Gives a sentence about the job that was just recorded, if it's this contractor's. There's none if
 // the record only confirms days that they accepted, and so takes away none that counted as worked.
-pub fn record_for(id: Str, job_id: Str, was: Outlook, now: Plan, today: Day) -> Text? {
-  (before, job) = (try was.plan.job(job_id), try now.job(job_id))
-  worked = reserving.worked_days(before, try visit_for(was.visits, job_id), today)
+pub fn Change.record_for(self, id: Str) -> Text? {
+  :record(job_id) = @origin else return none
+  (before, job) = (try @was.build.plan.job(job_id), try @now.build.plan.job(job_id))
+  worked = reserving.worked_days(before, try visit_for(@was.visits, job_id), @now.today)
   only_confirms =
     job.recorded.all(day => before.reserved.has(day)) and worked.all(day => job.recorded.has(day))
   if job.contractor_id != id or only_confirms { none } else { "The homeowner {record_deed(job)}." }
@@ -44,19 +58,14 @@ pub fn record_deed(job: Job) -> Text {
 }
 
 // Gives a sentence for each job whose outlook has changed. Another contractor's every tap can nudge
-// a proposal, so one that's already open is only told of again if the homeowner moved it.
-pub fn moves_for(
-  id: Str,
-  was: Outlook,
-  now: Outlook,
-  today: Day,
-  by_homeowner: Bool,
-) -> List<Text> {
-  now.plan.jobs.filter(job => job.contractor_id == id).filter_map(job => {
-    before = was.visits.first_where(it => it.job_id == job.id and it.contractor_id == id)
-    visit = try visit_for(now.visits, job.id)
-    is_news = before?.status != visit.status or (by_homeowner and before?.days != visit.days)
-    if is_news { sentence_for(job, before, visit, today) } else { none }
+// a proposal, so one that's already open isn't told of again for that.
+pub fn Change.moves_for(self, id: Str) -> List<Text> {
+  @now.build.plan.jobs.filter(job => job.contractor_id == id).filter_map(job => {
+    before = @was.visits.first_where(it => it.job_id == job.id and it.contractor_id == id)
+    visit = try visit_for(@now.visits, job.id)
+    is_news =
+      before?.status != visit.status or (@origin is not :contractor and before?.days != visit.days)
+    if is_news { sentence_for(job, before, visit, @now.today) } else { none }
   })
 }
 
@@ -82,21 +91,25 @@ fn shortage_for(job: Job, visit: Visit, today: Day) -> Text {
   "“{job.title}” can no longer stay on {listed(off)}, and needs more free days from you."
 }
 
-// Gives the id of the contractor who makes this card's biggest jump, and the sentence that asks
-// them for the days that would help.
-pub fn favor_on(card: Baseline, plan: Plan, today: Day) -> (Text, Text)? {
-  jump = try ripple.spread_since(card, plan, forecast.forecast(plan, today)).biggest_jump
-  favor = try favors.for_contractor(plan, jump.job_id, today)
-  ((try plan.job(jump.job_id)).contractor_id, favor.sentence())
+// If the change has put up a card, gives the id of the contractor who makes its biggest jump, and
+// the favor that they're asked.
+pub fn Change.new_favor(self) -> (Text, Favor)? {
+  Outlook { build, today, visits } = @now
+  baseline = try build.last_delay
+  if baseline.cause.id() == @was.build.last_delay?.cause.id() { return none }
+  jump = try ripple.spread_since(baseline, build.plan, visits).biggest_jump
+  asked = try build.plan.job(jump.job_id)
+  (asked.contractor_id, try favors.for_contractor(build.plan, asked.id, today))
 }
 
 // What the homeowner is told when only the day has changed: the proposals that have lapsed, the
 // bookings that they've unseated, and the finish.
-pub fn lapses(was: Outlook, now: Outlook, today: Day) -> List<Text> {
+pub fn Change.lapses(self) -> List<Text> {
+  Change { was, now, .. } = self
   var sentences = List<Text>()
-  for i, job in was.plan.jobs {
+  for i, job in was.build.plan.jobs {
     (status, planned) = (was.visits[i].status, job.unrecorded(was.visits[i].days))
-    if planned.any(day => day < today and not job.reserved.has(day)) {
+    if planned.any(day => day < now.today and not job.reserved.has(day)) {
       sentences.push("The proposal of {listed(planned)} for “{job.title}” has lapsed.")
     } else if status is :booked and now.visits[i].status is not :booked {
       sentences.push(

@@ -5,7 +5,6 @@ import server/jobs
 import ./access
 import ./build { Build }
 import ./letters
-import ./news { Outlook }
 import ./state { database, State, Watch }
 
 // Runs until the server stops.
@@ -30,8 +29,7 @@ pub fn catch_up(edit db: State, edit tx: Tx, saved: Build) {
   (told_on, today) =
     (saved.today(db.watches.get(saved.id)?.told_at else tx.now), saved.today(tx.now))
   if told_on < today {
-    (was, now) = (Outlook(saved.plan, told_on), Outlook(saved.plan, today))
-    letters.tell_of_lapses(edit db, edit tx, saved, was, now)
+    letters.tell_of_lapses(edit db, edit tx, saved, told_on, today)
   }
 
   watch(edit db, saved, tx.now)
