@@ -154,7 +154,7 @@ test "an edit or a take-back that doesn't shorten a job frees none of its days" 
   })
 }
 
-test "a booking that's left with a spare day is proposed again, and keeps it until that's accepted" {
+test "a booking that's left with a surplus day is proposed again, and keeps it until that's accepted" {
   play(() => {
     project = booked_project()
     project.edit_job("Slab", job => { job.not_before = days.date_of(march(10)) })

@@ -112,7 +112,7 @@ export mutation take_back(
   delay = restored.delays.remove(at)
   jobs.check_covers_record(restored)
   build.plan.put_job(restored)
-  reserving.free_spare_days(edit build.plan, job, build.today(tx.now))
+  reserving.free_surplus_days(edit build.plan, job, build.today(tx.now))
   build.last_delay = none
   prove if ids_differ(saved.plan) and ids_differ(build.plan) {
     every it in build.plan.jobs {

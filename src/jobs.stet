@@ -70,7 +70,7 @@ export query released_by(
   build = access.own_build(db, user, build_id)
   job = access.open_job(build, id)
   tried = edited(build, job, details, now) catch _ { return [] }
-  days_dropped(job, tried)
+  days_to_confirm(job, tried)
 }
 
 // `shown` is the days that she has agreed to release.
@@ -94,7 +94,7 @@ export mutation update(
   job = access.open_job(saved, id)
   details = change.over(details_of(job))
   build = edited(saved, job, details, tx.now)
-  released = days_dropped(job, build)
+  released = days_to_confirm(job, build)
   if not released.is_empty() {
     shown.check_unchanged(
       released,
@@ -137,7 +137,7 @@ fn edited(saved: Build, was: Job, details: JobDetails, now: Moment) -> Build {
   prove every it in unordered.jobs { build.plan.jobs.has(it) }
   prove every it in build.plan.jobs { unordered.jobs.has(it) }
 
-  reserving.free_spare_days(edit build.plan, job, today)
+  reserving.free_surplus_days(edit build.plan, job, today)
   prove if ids_differ(saved.plan) and ids_differ(build.plan) {
     every it in build.plan.jobs {
       if it.id == was.id {
@@ -152,12 +152,15 @@ fn edited(saved: Build, was: Job, details: JobDetails, now: Moment) -> Build {
   build
 }
 
-fn days_dropped(was: Job, build: Build) -> List<Day> {
-  now = build.plan.job(was.id) else panic("an edit keeps its job")
-  was.with_record(was.booking()).filter(day => {
-    (was.reserved.has(day) and not now.reserved.has(day))
-      or (was.recorded.has(day) and not now.recorded.has(day))
-  })
+// The days that she's asked about. An edit only changes a record by giving its job away, and the
+// job then loses all of its days.
+fn days_to_confirm(was: Job, build: Build) -> List<Day> {
+  keeps_record = build.plan.job(was.id)?.recorded == was.recorded
+  if keeps_record {
+    reserving.released_days(was, build.plan)
+  } else {
+    was.with_record(was.booking())
+  }
 }
 
 export mutation delete(

@@ -29,8 +29,7 @@ pub data Change { origin: Origin, was: Outlook, now: Outlook }
 // Gives a sentence for each of the contractor's jobs that has let go of days still to come.
 pub fn releases_for(id: Str, was: Plan, now: Plan, today: Day) -> List<Text> {
   was.jobs.filter(job => job.contractor_id == id).filter_map(job => {
-    kept: List<Day> = now.job(job.id)?.reserved else []
-    freed = job.reserved.filter(day => day >= today and not kept.has(day))
+    freed = reserving.released_days(job, now).filter(day => day >= today)
     if freed.is_empty() {
       none
     } else {

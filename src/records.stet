@@ -46,7 +46,7 @@ export query preview(
     if move.was != move.now { moves.push(move) }
   }
 
-  lost = days_lost(job, access.job(tried, job_id))
+  lost = reserving.released_days(job, tried.plan)
   :shown(Effect { moves, finish_was: finish(before), finish: finish(after), lost })
 }
 
@@ -87,7 +87,7 @@ export mutation save(
   today = saved.today(tx.now)
   var build = with_record(saved, was, record, today)
   job = access.job(build, job_id)
-  lost = days_lost(was, job)
+  lost = reserving.released_days(was, build.plan)
   loss = if lost.is_empty() { "none of its days" } else { listed(lost) }
   shown.check_unchanged(
     lost,
@@ -129,7 +129,7 @@ fn with_record(saved: Build, was: Job, record: Record, today: Day) -> Build {
     was.reserved.filter(day => job.recorded.has(day) or (day >= today and not job.is_done)),
   )
   build.plan.put_job(job)
-  trimmed = reserving.without_spare_days(build.plan, job, today)
+  trimmed = reserving.without_surplus_days(build.plan, job, today)
   prove days_to_work(trimmed) == days_to_work(job)
   prove is_recorded(was, trimmed, today)
   build.plan.put_job(trimmed)
@@ -154,8 +154,4 @@ fn check_record(build: Build, job: Job, record: Record, today: Day) {
   if not record.is_finished { return }
   if record.days.is_empty() { fail calls.invalid("A finished job needs at least one day.") }
   bookings.check_can_finish(build, job)
-}
-
-fn days_lost(was: Job, now: Job) -> List<Day> {
-  was.reserved.filter(day => not now.reserved.has(day))
 }

@@ -11,7 +11,7 @@ import ./main { play }
 
 with scenarios
 
-test "a record counts toward its job, frees the spare days, and can stand by itself" {
+test "a record counts toward its job, frees the surplus days, and can stand by itself" {
   play(() => {
     project = booked_project()
     wait(24h * 6)
@@ -60,7 +60,7 @@ test "a finished job is done on just its record, and the history says so" {
   })
 }
 
-test "a booking with spare days keeps them all if one doesn't suit, unless none is needed" {
+test "a booking with surplus days keeps them all if one doesn't suit, unless none is needed" {
   play(() => {
     project = booked_project()
     project.delay("Framing", :lost_days(march(9), march(9)))
@@ -511,7 +511,7 @@ test "she's told of the record before she gives its job away or deletes it" with
   })
 }
 
-test "taking back an overrun names the days that a record leaves spare" with test_tabs {
+test "taking back an overrun names the days that a record leaves surplus" with test_tabs {
   play(() => {
     project = half_framed()
     project.fay.client.send(project.accepting("Framing"))

@@ -1,11 +1,12 @@
 // How a job's reserved days change: its contractor accepts new ones, or the homeowner lets some go.
 import ../share/days { Day, Days }
+import ../share/surplus { surplus_days }
 import ./forecast { Visit, visit_for }
 import ./forecast_spec {
   booking_of, days_to_place, days_to_work, has_no_clash, is_due, is_in_order, was_worked,
 }
 import ./plan { Job, Plan }
-import ./rules_spec { can_be_done, frees_spare_days, ids_differ, reserves_proposal }
+import ./rules_spec { can_be_done, frees_surplus_days, ids_differ, reserves_proposal }
 
 pub fn visit_of(plan: Plan, job: Job, today: Day) -> Visit {
   claim result.job_id == job.id and forecast.forecast(plan, today).has(result)
@@ -87,9 +88,16 @@ pub fn releasable_days(job: Job, visit: Visit, today: Day) -> Days {
   job.reserved.filter(day => not job.is_done and not worked.has(day))
 }
 
-// When the homeowner makes a job shorter, it frees its spare days. `was` is the job before her
+// The days that the job had reserved, and doesn't have in this plan. That's all of them if it's
+// gone.
+pub fn released_days(was: Job, now: Plan) -> Days {
+  kept = now.job(was.id) else return was.reserved
+  was.reserved.filter(day => not kept.reserved.has(day))
+}
+
+// When the homeowner makes a job shorter, it frees its surplus days. `was` is the job before her
 // change.
-pub fn free_spare_days(edit plan: Plan, was: Job, today: Day) {
+pub fn free_surplus_days(edit plan: Plan, was: Job, today: Day) {
   claim identical(plan.crew, old plan.crew) and plan.jobs.size == (old plan.jobs).size
   claim every i, job in old plan.jobs { plan.jobs[i].id == job.id }
   claim if ids_differ(old plan) and can_be_done(old plan) { can_be_done(plan) }
@@ -99,25 +107,21 @@ pub fn free_spare_days(edit plan: Plan, was: Job, today: Day) {
   }
 
   job = copy (plan.job(was.id) else return)
-  if job.days_needed() < was.days_needed() { plan.put_job(without_spare_days(plan, job, today)) }
+  if job.days_needed() < was.days_needed() { plan.put_job(without_surplus_days(plan, job, today)) }
 }
 
-// A booking with more days than its job has left keeps the first and frees the rest, if they all
-// suit it or if it needs none.
-pub fn without_spare_days(plan: Plan, job: Job, today: Day) -> Job {
+pub fn without_surplus_days(plan: Plan, job: Job, today: Day) -> Job {
   claim identical(result, Job { ..job, reserved: result.reserved })
-  claim identical(result, job) or frees_spare_days(job.reserved, result)
+  claim identical(result, job) or frees_surplus_days(job.reserved, result)
   claim if days_to_place(job) == 0 { booking_of(result).size == 0 }
 
-  (booking, left) = (job.booking(), job.days_left())
-  if booking.size <= left { return job }
-  if left > 0 {
-    ready = visit_of(plan, job, today).ready else return job
-    if not booking.all(day => forecast.suits(job, ready, day)) { return job }
-  }
+  booking = job.booking()
+  surplus = surplus_days(booking, job.days_left(), () => {
+    visit_of(plan, job, today).ready is some(ready)
+      and booking.all(day => forecast.suits(job, ready, day))
+  })
 
-  kept = booking[..left]
-  Job { ..job, reserved: job.reserved.filter(day => job.recorded.has(day) or kept.has(day)) }
+  Job { ..job, reserved: job.reserved.filter(day => not surplus.has(day)) }
 }
 
 pub spec fn is_same_or_trimmed(was: Job, job: Job, now: Job) -> Bool {
@@ -125,6 +129,6 @@ pub spec fn is_same_or_trimmed(was: Job, job: Job, now: Job) -> Bool {
     or (job.id == was.id
       and days_to_work(job) < days_to_work(was)
       and days_to_work(now) == days_to_work(job)
-      and frees_spare_days(job.reserved, now)
+      and frees_surplus_days(job.reserved, now)
       and identical(now, Job { ..job, reserved: now.reserved }))
 }

@@ -171,7 +171,7 @@ pub spec fn is_released(was: Build, now: Build, old_job: Job, job: Job, today: D
         == (old_job.reserved.has(day) and (day <= today or old_job.recorded.has(day)))
     }
   } else if days_to_work(job) < days_to_work(old_job) {
-    frees_spare_days(old_job.reserved, job)
+    frees_surplus_days(old_job.reserved, job)
   } else {
     job == Job { ..old_job, reserved: job.reserved }
       and every other in was.plan.jobs { other.id == job.id or now.plan.jobs.has(other) }
@@ -186,7 +186,7 @@ pub spec fn is_released(was: Build, now: Build, old_job: Job, job: Job, today: D
 
 // Of the days that it held, the job keeps those that are recorded, and just the first of the others
 // that it needs.
-pub spec fn frees_spare_days(held: [Day], job: Job) -> Bool {
+pub spec fn frees_surplus_days(held: [Day], job: Job) -> Bool {
   others = held.filter(day => not job.recorded.has(day))
   0 <= days_to_place(job) <= others.size and every day: Day {
     job.reserved.has(day)
@@ -232,7 +232,7 @@ pub spec fn may_record(was: Build, now: Build, job_id: Str, today: Day) -> Bool 
 }
 
 // The job reserves nothing new, and keeps the reserved days that are picked. It loses the others if
-// they've passed or it's finished, and otherwise only if they're spare.
+// they've passed or it's finished, and otherwise only if they're surplus.
 pub spec fn is_recorded(old_job: Job, job: Job, today: Day) -> Bool {
   kept = old_job.reserved.filter(day => job.recorded.has(day) or (day >= today and not job.is_done))
   not old_job.is_done
@@ -251,5 +251,5 @@ pub spec fn is_recorded(old_job: Job, job: Job, today: Day) -> Bool {
     }
     and (if job.is_done { job.recorded.size > 0 })
     and (if job.is_done or days_to_place(job) == 0 { booking_of(job).size == 0 })
-    and (job.reserved == kept or frees_spare_days(kept, job))
+    and (job.reserved == kept or frees_surplus_days(kept, job))
 }

@@ -3,6 +3,7 @@ import calls
 import router
 import widgets/dialog
 import ../../share/days { Day, counted, listed, named }
+import ../../share/surplus { surplus_days }
 import ../../src/bookings
 import ../../src/delays
 import ../../src/jobs
@@ -125,7 +126,7 @@ view Delays(build: Schedule, job: JobRow) {
   live decision = calls.deciding_on(job.dates)
 
   fn take_back(delay: Delay) {
-    freed = freed_without(job, delay)
+    freed = released_by_taking_back(job, delay)
     detail = if freed.is_empty() {
       "Any new dates that have been accepted stay booked."
     } else {
@@ -157,13 +158,12 @@ view Delays(build: Schedule, job: JobRow) {
   </ul>
 }
 
-// Taking back an overrun shortens the job, which frees its last days if its booking then fits, and
-// all of them if its record is then enough.
-fn freed_without(job: JobRow, delay: Delay) -> List<Day> {
+// Taking back an overrun shortens the job.
+fn released_by_taking_back(job: JobRow, delay: Delay) -> List<Day> {
   :overrun(extra) = delay.setback else return []
-  (held, left) = (job.booking, job.days_needed - extra - job.dates.recorded.size)
-  if left < 0 { return [] }  // That will be refused.
-  if left == 0 { return held }
-  if job.status is :waiting or held.any(day => first_open_day(job, day) != day) { return [] }
-  held[min(left, held.size)..]
+  needed = job.days_needed - extra - job.dates.recorded.size
+  if needed < 0 { return [] }  // That will be refused.
+  surplus_days(job.booking, needed, () => {
+    job.status is not :waiting and job.booking.all(day => first_open_day(job, day) == day)
+  })
 }
