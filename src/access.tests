@@ -65,7 +65,7 @@ test "the day that a contractor is asked for doesn't tell them of another's spar
       fay.client.post_call(offering)
     })
 
-    // He has to look first, since accepting the 23rd takes the line away.
+    // He has to look first, since accepting the 23rd takes the favor away.
     _ = eli.client.post_call(Server.schedule.get(id))
     try_each_write(eli.client, known)
     _ = invited("dee")

@@ -2,6 +2,7 @@
 import email { Email }
 import time
 import tzdata
+import server/store
 import ../share/days { Day, date_of }
 import ./plan { Contractor, Label, Plan }
 import ./ripple { Baseline }
@@ -16,12 +17,16 @@ pub data Build {
   is_sample: Bool = false,
   plan: Plan = Plan {},
 
-  // The latest delay, or record that set its job back. It's kept until it's dismissed, or the jobs
-  // change so that it no longer compares.
-  last_delay: Baseline? = none,
+  // What the card compares with: the latest delay, or record that set its job back, and the dates
+  // from before it. It's kept until it's dismissed, or the jobs change so that it no longer
+  // compares.
+  baseline: Baseline? = none,
 }
 
-// A line in a build's history, with the finish before and after what it tells of.
+// The saved name is from before a record could have a card.
+pub Build is store.Row { baseline as "last_delay" }
+
+// An entry in a build's history, with the finish before and after what it tells of.
 pub data Entry { at: Moment, text: Text, finish_was: Day?, finish: Day? }
 
 pub fn Build.has_member(self, user_id: Str) -> Bool {

@@ -1,4 +1,4 @@
-// Saves a build, adds a line to its history and tells its crew.
+// Saves a build, adds an entry to its history and tells its crew.
 import server/backend { Tx, User }
 import server/private_rows { Private }
 import ./access

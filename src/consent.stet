@@ -91,7 +91,7 @@ fn first_needed(job: Job, days: Days) -> Days {
 // finished, it also keeps those to come, or as many as it needs.
 fn is_recorded(was: Build, now: Build, old_job: Job, job: Job, today: Day) -> Bool {
   Job { length, reserved, recorded, is_done, .. } = job
-  var changed = Build { ..was, last_delay: now.last_delay }
+  var changed = Build { ..was, baseline: now.baseline }
   changed.plan.put_job(Job { ..old_job, length, reserved, recorded, is_done })
   kept = old_job.reserved.filter(day => recorded.has(day) or (day >= today and not is_done))
   now == changed

@@ -69,7 +69,7 @@ export mutation record(
   claim if succeeds {
     (old db).saved_build(build_id) is some(was)
       and db.saved_build(build_id) is some(now)
-      and now.last_delay?.cause is some(:delay(delay))
+      and now.baseline?.cause is some(:delay(delay))
       and delay.setback == setback
       and delay.reason == reason
       and was.homeowner_id == user.id
@@ -113,7 +113,7 @@ export mutation take_back(
   jobs.check_covers_record(restored)
   build.plan.put_job(restored)
   reserving.free_surplus_days(edit build.plan, job, build.today(tx.now))
-  build.last_delay = none
+  build.baseline = none
   prove if ids_differ(saved.plan) and ids_differ(build.plan) {
     every it in build.plan.jobs {
       if it.id == job.id {
@@ -142,11 +142,12 @@ export mutation take_back(
   )
 }
 
-// Stops showing how a delay or a record spread. That itself stays.
+// Takes the card down. Its delay or record stays. `delay_id` is the card's `Ripple.id`, so it may
+// be a record's. It keeps that name since pages send it by name.
 export mutation dismiss(user: User, edit db: State, edit tx: Tx, build_id: Text, delay_id: Text) {
   var build = access.own_build(db, user, build_id)
-  if build.last_delay?.cause.id() != delay_id { return }
-  build.last_delay = none
+  if build.baseline?.cause.id() != delay_id { return }
+  build.baseline = none
   db.put_build(user, tx, build)
 }
 
@@ -157,7 +158,7 @@ pub fn with_delay(build: Build, job: Job, delay: Delay, today: Day) -> Build {
   late.delays.push(delay)
   changed.plan.put_job(late)
   (before, after) = (forecast.forecast(build.plan, today), forecast.forecast(changed.plan, today))
-  changed.last_delay = Baseline(job.id, :delay(delay), before, after)
+  changed.baseline = Baseline(job.id, :delay(delay), before, after)
   changed
 }
 
@@ -175,8 +176,8 @@ pub spec fn can_be_delayed(build: Build, job_id: Str, setback: Setback, today: D
 // The job has one more delay. The forecast from just before is kept, with the jobs that have moved
 // since, and nothing else has changed.
 pub spec fn adds_delay(was: Build, job_id: Str, delay: Delay, today: Day, now: Build) -> Bool {
-  now == Build { ..was, plan: now.plan, last_delay: now.last_delay }
-    and now.last_delay is some(baseline)
+  now == Build { ..was, plan: now.plan, baseline: now.baseline }
+    and now.baseline is some(baseline)
     and baseline.job_id == job_id
     and baseline.cause == :delay(delay)
     and baseline.visits == forecast.forecast(was.plan, today)

@@ -176,7 +176,7 @@ test "nobody has a favor if there's no biggest jump" with test_tabs {
   })
 }
 
-test "only the homeowner has the favor if its finish is another contractor's unused day"
+test "only the homeowner has the favor if its finish is another contractor's spare day"
     with test_tabs {
   play(() => {
     project = delayed_project()

@@ -4,7 +4,7 @@ part favors_lemmas
 import ../share/days { Day }
 import ../share/favor { Favor }
 import ./favors_spec {
-  adds_offer, could_be_worked, differ_only_in_unused_days, hides_unused_days, is_on_schedule,
+  adds_offer, could_be_worked, differ_only_in_spare_days, hides_spare_days, is_on_schedule,
   is_weekday,
 }
 import ./forecast { Visit }
@@ -46,7 +46,7 @@ pub fn for_homeowner(plan: Plan, job_id: Str, today: Day) -> Favor? {
   (build_end, job_end) = (try forecast.finish(visits), try visits[position].days.last())
   offered = plan.offered_by(contractor_id)
   askable = weekdays_from(today, build_end)
-    .filter(day => not offered.has(day) and not plan.is_recorded(contractor_id, day))
+    .filter(day => not offered.has(day) and not plan.has_record_of(contractor_id, day))
 
   // Where each job would go if the contractor could come on any of those days.
   at_best = forecast.forecast(with_offer(plan, contractor_id, askable), today)
@@ -70,7 +70,7 @@ pub fn for_homeowner(plan: Plan, job_id: Str, today: Day) -> Favor? {
   none
 }
 
-// The same, for that contractor to see. It's worked out without the others' unused free days, which
+// The same, for that contractor to see. It's worked out without the others' spare days, which
 // they may not know of. So it can differ from the homeowner's, and from what then happens.
 pub fn for_contractor(plan: Plan, job_id: Str, today: Day) -> Favor? {
   claim result == match plan.jobs.first_where(it => it.id == job_id) {
@@ -103,14 +103,14 @@ pub fn for_contractor(plan: Plan, job_id: Str, today: Day) -> Favor? {
 
   // Their own days are all still there.
   prove every day in offers_for(plan, asked) { offers_for(known, asked).has(day) }
-  proof forecast.unused_days_are_ignored(plan, known, asked.contractor_id, today)
+  proof forecast.spare_days_are_ignored(plan, known, asked.contractor_id, today)
   proof has_only_known_days(plan, forecast.forecast(plan, today), asked, known, favor.finish)
   favor
 }
 
 // Of the others' days, this keeps just those that the schedule shows to the whole crew.
 fn as_known_to(plan: Plan, contractor_id: Str, today: Day) -> Plan {
-  claim hides_unused_days(plan, forecast.forecast(plan, today), contractor_id, result)
+  claim hides_spare_days(plan, forecast.forecast(plan, today), contractor_id, result)
 
   visits = forecast.forecast(plan, today)
   var known = copy plan

@@ -47,7 +47,7 @@ test "there are days to ask for when the same contractor comes back for a later 
   expect for_homeowner(late, "framing", march(1)) == Favor { days: [march(24)], finish: march(24) }
 }
 
-test "a favor isn't shared if its finish is another's unused free day" {
+test "a favor isn't shared if its finish is another's spare day" {
   var late = delayed(cottage(), "framing", :late_start(march(10)))
   favor = Favor { days: [march(12)], finish: march(19) }
   expect for_contractor(late, "wiring", march(1)) == favor
@@ -57,7 +57,7 @@ test "a favor isn't shared if its finish is another's unused free day" {
   expect for_contractor(late, "wiring", march(1)) is none
 }
 
-test "a contractor's favor doesn't count on another's unused day, but does on a proposed one" {
+test "a contractor's favor doesn't count on another's spare day, but does on a proposed one" {
   plan = Plan {
     crew: [free_on("fay", [2, 22, 26]), free_on("eli", [4, 23])],
     jobs: [

@@ -1,12 +1,12 @@
 // What follows from the claims in favors.stet, and the lemmas that they need.
 part of favors
 
-// If two builds have the same schedule, the others' unused days can't change what a contractor is
+// If two builds have the same schedule, the others' spare days can't change what a contractor is
 // asked for, or whether they're asked at all.
-pub proof fn unused_days_change_no_favor(a: Plan, b: Plan, asked: Job, today: Day) {
+pub proof fn spare_days_change_no_favor(a: Plan, b: Plan, asked: Job, today: Day) {
   require a.jobs.first_where(it => it.id == asked.id) == asked
   require identical(forecast.forecast(a, today), forecast.forecast(b, today))
-  require differ_only_in_unused_days(a, b, forecast.forecast(a, today), asked.contractor_id)
+  require differ_only_in_spare_days(a, b, forecast.forecast(a, today), asked.contractor_id)
   claim if for_contractor(a, asked.id, today) returns one
       and for_contractor(b, asked.id, today) returns other {
     one == other
@@ -23,7 +23,7 @@ pub proof fn unused_days_change_no_favor(a: Plan, b: Plan, asked: Job, today: Da
 }
 
 proof fn has_only_known_days(plan: Plan, visits: [Visit], asked: Job, known: Plan, day: Day) {
-  require hides_unused_days(plan, visits, asked.contractor_id, known)
+  require hides_spare_days(plan, visits, asked.contractor_id, known)
   claim if could_be_worked(known, day) {
     offers_for(plan, asked).has(day) or is_on_schedule(plan, visits, day)
   }

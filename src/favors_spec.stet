@@ -16,7 +16,7 @@ pub spec fn adds_offer(was: Plan, contractor_id: Str, extra: [Day], now: Plan) -
 }
 
 // The plan is the same, except that each other contractor has only the days that their jobs have.
-pub spec fn hides_unused_days(was: Plan, visits: [Visit], contractor_id: Str, now: Plan) -> Bool {
+pub spec fn hides_spare_days(was: Plan, visits: [Visit], contractor_id: Str, now: Plan) -> Bool {
   identical(now.jobs, was.jobs) and now.crew.size == was.crew.size and every i, it in was.crew {
     now.crew[i] == Contractor { ..it, offered: now.crew[i].offered } and every day: Day {
       now.crew[i].offered.has(day)
@@ -25,8 +25,8 @@ pub spec fn hides_unused_days(was: Plan, visits: [Visit], contractor_id: Str, no
   }
 }
 
-// The plans are the same, apart from the other contractors' days that no job has.
-pub spec fn differ_only_in_unused_days(
+// The plans are the same, apart from the other contractors' spare days, which no job has.
+pub spec fn differ_only_in_spare_days(
   a: Plan,
   b: Plan,
   visits: [Visit],

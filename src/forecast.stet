@@ -5,7 +5,7 @@ part forecast_labels
 part forecast_offers
 
 import ../share/days { Day, Days }
-import ./favors_spec { hides_unused_days }
+import ./favors_spec { hides_spare_days }
 import ./forecast_spec {
   are_twins, could_take, fits, days_to_place, days_to_work, differ_only_in_labels,
   has_dates_if_it_can, has_no_clash, is_available, is_held_up, is_ready_day, keeps_what_fits,
@@ -188,5 +188,5 @@ fn is_free(plan: Plan, job: Job, earlier: [Visit], today: Day, day: Day) -> Bool
   if is_reserved or job.recorded.has(day) { return false }
   if job.reserved.has(day) { return true }
   is_taken = earlier.any(visit => visit.contractor_id == job.contractor_id and visit.days.has(day))
-  day >= today and not is_taken and not plan.is_recorded(job.contractor_id, day)
+  day >= today and not is_taken and not plan.has_record_of(job.contractor_id, day)
 }

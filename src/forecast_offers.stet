@@ -2,8 +2,8 @@
 part of forecast
 
 // Taking away free days that no job has moves no job.
-pub proof fn unused_days_are_ignored(full: Plan, known: Plan, contractor_id: Str, today: Day) {
-  require hides_unused_days(full, forecast(full, today), contractor_id, known)
+pub proof fn spare_days_are_ignored(full: Plan, known: Plan, contractor_id: Str, today: Day) {
+  require hides_spare_days(full, forecast(full, today), contractor_id, known)
   claim if forecast(full, today) returns one and forecast(known, today) returns other {
     identical(one, other)
   }
@@ -22,7 +22,7 @@ proof fn stay_up_to(
   other: [Visit],
   count: Int,
 ) {
-  require hides_unused_days(full, one, contractor_id, known) and 0 <= count <= full.jobs.size
+  require hides_spare_days(full, one, contractor_id, known) and 0 <= count <= full.jobs.size
   require one.size == full.jobs.size and other.size == known.jobs.size
   require every i, job in full.jobs { identical(one[i], place(full, job, one[..i], today)) }
   require every i, job in known.jobs { identical(other[i], place(known, job, other[..i], today)) }

@@ -62,7 +62,7 @@ test "withdrawing days that were never offered doesn't fill the history with the
 
 type InMarch = Int where 3 <= it <= 12
 
-test "a line about free days names just those that changed" (
+test "an entry about free days names just those that changed" (
   before: List<InMarch>,
   picked: List<InMarch>,
   is_free: Bool,
@@ -71,7 +71,7 @@ test "a line about free days names just those that changed" (
     project = staffed_project()
     _ = project.add_job(job_for(project.cal, "Slab"))
 
-    // The slab moves as March 2 comes or goes, so there's always a line.
+    // The slab moves as March 2 comes or goes, so there's always an entry.
     offered = List
       .filled_by(12, i => i + 1)
       .filter(day => before.any(it => it == day) or (day == 2 and not is_free))

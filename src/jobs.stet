@@ -52,7 +52,7 @@ export mutation add(
   blank = Job { id: tx.new_id(), title: details.title, contractor_id: details.contractor_id }
   check_details(build, blank, details, build.today(tx.now))
   build.plan.jobs.push(with_details(blank, details))
-  build.last_delay = none
+  build.baseline = none
   changes.save(user, edit db, edit tx, build, "added “{details.title}”")
   blank.id
 }
@@ -116,7 +116,7 @@ fn edited(saved: Build, was: Job, details: JobDetails, now: Moment) -> Build {
   today = build.today(now)
   check_details(build, job, details, today)
   if JobDetails { ..details, title: job.title, note: job.note } != details_of(job) {
-    build.last_delay = none
+    build.baseline = none
   }
 
   if details.contractor_id != job.contractor_id {
@@ -174,7 +174,7 @@ export mutation delete(
   job = access.open_job(build, seen.value.job_id)
   seen.check_unchanged(dates_of(job))
   build.plan.jobs = ordering.without(build.plan.jobs, job)
-  build.last_delay = none
+  build.baseline = none
   changes.save(user, edit db, edit tx, build, "deleted “{job.title}”")
 }
 

@@ -368,7 +368,7 @@ test "a delay with no biggest jump only asks for the move" {
   })
 }
 
-test "a letter doesn't name a finish that's another contractor's unused day" {
+test "a letter doesn't name a finish that's another contractor's spare day" {
   play(() => {
     project = booked_project()
     project.release("Drywall")

@@ -337,7 +337,7 @@ fn check_can_be_asked(build: Schedule, favor: Favor) {
 }
 
 // `shown` is what this contractor is asked for. If their visit is the biggest jump, it's what the
-// homeowner is shown, unless another's unused day could have to do with that.
+// homeowner is shown, unless another's spare day could have to do with that.
 pub fn check_favor_shown(build: Schedule, contractor_id: Str, shown: Favor?) {
   jump = build.ripple?.biggest_jump
   if jump is none or row(build, jump?.job_id else never).contractor.id != contractor_id {

@@ -94,8 +94,8 @@ fn shortage_for(job: Job, visit: Visit, today: Day) -> Text {
 // the favor that they're asked.
 pub fn Change.new_favor(self) -> (Text, Favor)? {
   Outlook { build, today, visits } = @now
-  baseline = try build.last_delay
-  if baseline.cause.id() == @was.build.last_delay?.cause.id() { return none }
+  baseline = try build.baseline
+  if baseline.cause.id() == @was.build.baseline?.cause.id() { return none }
   jump = try ripple.spread_since(baseline, build.plan, visits).biggest_jump
   asked = try build.plan.job(jump.job_id)
   (asked.contractor_id, try favors.for_contractor(build.plan, asked.id, today))

@@ -60,7 +60,7 @@ pub fn Plan.job_on(self, contractor_id: Str, day: Day) -> read Job? {
 }
 
 // Whether the contractor is recorded as having worked that day, on any of these jobs.
-pub fn Plan.is_recorded(self, contractor_id: Str, day: Day) -> Bool {
+pub fn Plan.has_record_of(self, contractor_id: Str, day: Day) -> Bool {
   @jobs.any(job => job.recorded.has(day) and job.contractor_id == contractor_id)
 }
 

@@ -43,7 +43,7 @@ pub fn preview_is_what_recording_does(
   // The rest only names the two plans, which differ in nothing but the delay's id and reason.
   after = access.visible_build(db, user, build_id) else return proof_only(false)
   job = before.plan.job(job_id) else return proof_only(false)
-  some(:delay(delay)) = after.last_delay?.cause else return proof_only(false)
+  some(:delay(delay)) = after.baseline?.cause else return proof_only(false)
   prove delay.setback == setback and adds_delay(before, job_id, delay, today, after)
   prove identical(after.zone, before.zone)
   if after.today(now) != today { return proof_only(false) }

@@ -96,7 +96,7 @@ export mutation save(
 
   (before, after) = (forecast(saved.plan, today), forecast(build.plan, today))
   if ripple.is_set_back(job_id, before, after) {
-    build.last_delay = Baseline(job_id, :record(tx.new_id()), before, after)
+    build.baseline = Baseline(job_id, :record(tx.new_id()), before, after)
   }
 
   changes.save_record(user, edit db, edit tx, build, job_id, news.record_deed(job))

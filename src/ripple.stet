@@ -166,7 +166,7 @@ fn shift_of(baseline: Baseline, recorded: Days, now: Visit, holds_up_finish: Boo
     now: now.days,
     arrived: if now.job_id == baseline.job_id {
       match baseline.cause {
-        :delay(delay) => days_lost(delay.setback, was.days.filter(day => not recorded.has(day)))
+        :delay(delay) => cost_of(delay.setback, was.days.filter(day => not recorded.has(day)))
         :record(_) => max(0, Int(recorded.last() else ended) - ended)
       }
     } else if (was.ready, now.ready) is (some(could), some(can)) {
@@ -208,7 +208,7 @@ pub fn biggest_jump(shifts: [Shift]) -> Shift? {
 }
 
 // What the setback would cost a job whose contractor could come on any day.
-fn days_lost(setback: Setback, planned: Days) -> Int {
+fn cost_of(setback: Setback, planned: Days) -> Int {
   claim is_cost_of(setback, planned, result)
 
   first_lost = planned.first_where(day => setback.rules_out(day))

@@ -216,7 +216,7 @@ pub spec fn records_stay(was: Plan, now: Plan) -> Bool {
 // Recording changes one job that isn't done, and the card, and nothing else.
 pub spec fn may_record(was: Build, now: Build, job_id: Str, today: Day) -> Bool {
   if ids_differ(was.plan) {
-    now == Build { ..was, plan: now.plan, last_delay: now.last_delay }
+    now == Build { ..was, plan: now.plan, baseline: now.baseline }
       and now.plan.crew == was.plan.crew
       and now.plan.jobs.size == was.plan.jobs.size
       and every i, old_job in was.plan.jobs {

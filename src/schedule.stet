@@ -53,9 +53,9 @@ pub data JobRow {
   delays: List<Delay>,
 }
 
-// What has come of the latest delay, or of a record that set its job back.
+// What the card shows: the spread of the latest delay, or of a record that set its job back.
 pub data Ripple {
-  id: Text,
+  id: Text,  // Its cause's.
   job_id: Text,
   cause: Cause,
   finish_was: Day?,
@@ -115,7 +115,7 @@ pub fn describe(db: State, user: User, build: Build, now: Moment) -> Schedule {
     target: build.target,
     crew: members,
     jobs: List.filled_by(visits.size, i => job_row(build.plan.jobs[i], visits[i], members, today)),
-    ripple: build.last_delay.map(baseline => ripple_since(baseline, user, build, visits, today)),
+    ripple: build.baseline.map(baseline => ripple_since(baseline, user, build, visits, today)),
   }
 }
 
@@ -226,6 +226,6 @@ fn spare_days(build: Build, contractor: Contractor, visits: [Visit], today: Day)
     day >= today
       and not planned.has(day)
       and build.plan.job_on(contractor.id, day) is none
-      and not build.plan.is_recorded(contractor.id, day)
+      and not build.plan.has_record_of(contractor.id, day)
   })
 }

@@ -10,7 +10,7 @@ import ./ripple { Baseline }
 import ./schedule { JobRow, Ripple, Schedule }
 
 pub spec fn shows(build: Build, user_id: Str, today: Day, shown: Schedule) -> Bool {
-  shows_dates(build, today, shown) and match (build.last_delay, shown.ripple) {
+  shows_dates(build, today, shown) and match (build.baseline, shown.ripple) {
     (some(baseline), some(spread)) => shows_ripple(build, user_id, today, baseline, spread)
     (none, none) => true
     else => false

@@ -3,7 +3,7 @@ import ../../share/days { Day, date_of, named }
 import ../../src/free_days { OtherBooking }
 import ../../src/schedule { CrewMember, Schedule }
 import ./build_frame { BuildFrame }
-import ./favor_line { FavorLine, favor_for }
+import ./favor_row { FavorRow, favor_for }
 import ./month { Month, MonthButtons, month_start }
 import ./open_moves { OpenMoves }
 
@@ -14,9 +14,9 @@ view DaysScreen(build_id: Text, id: Text) at "/builds/{build_id}/crew/{id}" in B
   if @build.crew.first_where(it => it.id == id and it.details is not none) is some(member) {
     if member.is_me and favor_for(@build, id) is some(favor) {
       <div class="card">
-        <FavorLine build_id={build_id} contractor_id={id} favor={favor} can_offer={true}>
+        <FavorRow build_id={build_id} contractor_id={id} favor={favor} can_offer={true}>
           {favor.sentence()}
-        </FavorLine>
+        </FavorRow>
       </div>
     }
     <OpenMoves

@@ -8,7 +8,7 @@ import ./build_frame { BuildFrame }
 import ./job_form { AddJobDialog }
 import ./job_status { StageBadge, Who, dates_text, links_text, stage_of }
 
-data Line {
+data TableRow {
   id: Text,
   title: Text,
   contractor: Text,
@@ -18,7 +18,7 @@ data Line {
   stage: Text,
 }
 
-Line is fields.Fields
+TableRow is fields.Fields
 
 const columns = [
   column("title", "Job"),
@@ -57,26 +57,26 @@ view JobsScreen(build_id: Text) at "/builds/{build_id}/jobs" in BuildFrame {
 }
 
 view JobTable(build: Schedule) {
-  live lines = build.jobs.map(job => line_for(build, job))
+  live rows = build.jobs.map(job => row_for(build, job))
   var query = data_table.Query { page_size: 100 }  // A build's jobs all fit on one page.
-  live table = data_table.table(@lines, line => line.id, columns, @query, on.query: @query = value)
+  live table = data_table.table(@rows, row => row.id, columns, @query, on.query: @query = value)
 
   <data_table.Table table={@table} label="Jobs" empty="There are no jobs yet.">
-    view cell(line, field) {
-      job = build.jobs.first_where(it => it.id == line.id) else return
+    view cell(row, field) {
+      job = build.jobs.first_where(it => it.id == row.id) else return
       match field {
-        "title" => <a class="row-link" href="/builds/{build.id}/jobs/{job.id}">{line.title}</a>
+        "title" => <a class="row-link" href="/builds/{build.id}/jobs/{job.id}">{row.title}</a>
         "contractor" => <Who job={job}/>
         "starts" => "{dates_text(job)}"
         "stage" => <StageBadge job={job} today={build.today}/>
-        else => "{@table.cell_text(line, field)}"
+        else => "{@table.cell_text(row, field)}"
       }
     }
   </data_table.Table>
 }
 
-fn line_for(build: Schedule, job: JobRow) -> Line {
-  Line {
+fn row_for(build: Schedule, job: JobRow) -> TableRow {
+  TableRow {
     id: job.id,
     title: job.details.title,
     contractor: job.contractor.name,

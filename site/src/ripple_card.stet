@@ -4,7 +4,7 @@ import icons { Icon }
 import ../../share/days { Day, counted, listed, named }
 import ../../src/ripple { Shift }
 import ../../src/schedule { JobRow, Ripple, Schedule }
-import ./favor_line { FavorLine }
+import ./favor_row { FavorRow }
 import ./job_status { signed, title_of }
 
 // `children` is any buttons to go beside the heading.
@@ -83,7 +83,7 @@ view Cause(build: Schedule, spread: Ripple, is_preview: Bool) {
         "The delay grows from {counted(shift.arrived)} to {shift.slip} here, since {reason_for(job)}."
       </p>
       if spread.favor is some(favor) {
-        <FavorLine
+        <FavorRow
           build_id={build.id}
           contractor_id={job.contractor.id}
           favor={favor}
@@ -96,7 +96,7 @@ view Cause(build: Schedule, spread: Ripple, is_preview: Bool) {
           } else {
             {favor.sentence()}
           }
-        </FavorLine>
+        </FavorRow>
       }
       if spread.must_ask and not is_preview {
         <p>"They haven't been shown this, so ask them yourself."</p>

@@ -13,7 +13,7 @@ pub fn favor_for(build: Schedule, contractor_id: Str) -> Favor? {
 }
 
 // `children` is the sentence. There's no button unless the user may offer the days.
-pub view FavorLine(
+pub view FavorRow(
   build_id: Text,
   contractor_id: Text,
   favor: Favor,
