@@ -4,6 +4,7 @@ import calls
 import email { Email }
 import server/backend { User }
 import server/private_rows
+import ../share/refusals { job_is_deleted, job_is_done }
 import ./build { Build, Entry }
 import ./plan { Contractor, Job }
 import ./state { State }
@@ -98,14 +99,12 @@ pub fn own_place(user: User, build: Build, contractor_id: Str) -> Contractor {
 }
 
 pub fn job(build: Build, id: Str) -> Job {
-  build.plan.job(id) else fail calls.not_found("That job has been deleted.")
+  build.plan.job(id) else fail calls.not_found(job_is_deleted)
 }
 
 pub fn open_job(build: Build, id: Str) -> Job {
   found = job(build, id)
-  if found.is_done {
-    fail calls.invalid("“{found.title}” has been marked as done.")
-  }
+  if found.is_done { fail calls.invalid(job_is_done(found.title)) }
 
   found
 }

@@ -1,6 +1,7 @@
 // What people should be told after a change to a plan, or a new day.
-import ../share/days { Day, listed, named }
+import ../share/days { Day, listed }
 import ../share/favor { Favor }
+import ../share/finish { finish_sentence }
 import ./build { Build }
 import ./favors
 import ./forecast { Visit, visit_for }
@@ -121,14 +122,5 @@ pub fn Change.lapses(self) -> List<Text> {
     }
   }
 
-  sentences + [finish_sentence(forecast.finish(was.visits), forecast.finish(now.visits))]
-}
-
-fn finish_sentence(was: Day?, now: Day?) -> Text {
-  (before, after) = (was.map(named) else "unknown", now.map(named) else "unknown")
-  if was == now {
-    "The finish is still {after}."
-  } else {
-    "The finish was {before}, and is now {after}."
-  }
+  sentences + [finish_sentence(forecast.finish(was.visits), forecast.finish(now.visits), :past)]
 }

@@ -2,6 +2,7 @@
 import icons { Icon }
 import router
 import ../../src/schedule
+import ./job_status { find_job }
 import ./layout { Shell }
 import ./unmailed_notice { UnmailedNotice }
 
@@ -27,7 +28,8 @@ pub view BuildFrame(build_id: Text, children: view()) at "/builds/{build_id}" in
     </hgroup>
     if @build.is_mine and @section != "delay" and @build.jobs.any(job => job.status is not :done) {
       on_screen = if @section == "jobs" { router.segments().get(3) else "" } else { "" }
-      job = @build.jobs.first_where(it => it.id == on_screen and it.status is not :done)?.id else ""
+      is_delayable = find_job(@build, on_screen) is some(it) and it.status is not :done
+      job = if is_delayable { on_screen } else { "" }
       <a class="button" class.primary={@section == ""} href="/builds/{build_id}/delay?job={job}">
         <Icon name={icons.cloud_rain}/>"Record a delay"
       </a>

@@ -3,13 +3,14 @@ import calls
 import router
 import time
 import ../../share/days { Day, date_of }
+import ../../share/refusals { job_is_deleted, job_is_done }
 import ../../share/setback { ExtraDays, Setback }
 import ../../src/delays
 import ../../src/jobs { JobDates }
 import ../../src/plan { Note }
 import ../../src/schedule { JobRow, Schedule }
 import ./build_frame { BuildFrame }
-import ./job_status { dates_text, title_of }
+import ./job_status { dates_text, find_job, title_of }
 import ./layout { Field }
 import ./ripple_card { RippleCard }
 import ./timeline { Timeline }
@@ -53,9 +54,13 @@ view DelayScreen(build_id: Text, edit job: Text = "") at "/builds/{build_id}/del
   }
 }
 
+// `deciding_on` needs dates for as long as its view is up, and a deleted job has none. Drawing
+// another view then would lose what she has typed.
+const never_sent = JobDates { job_id: "", title: "", reserved: [], recorded: [] }
+
 // `children` is the field that chooses the job. The form stays up if that's done or deleted.
 view DelayForm(build: Schedule, job_id: Text, children: view()) {
-  live job = build.jobs.first_where(it => it.id == job_id)
+  live job = find_job(build, job_id)
   live has_begun = @job?.days.any(day => day < build.today) == true
   live start = @job.map(it => next_day(it, build.today)) else build.today
   var kind: Kind = if @has_begun { :lost_days } else { :late_start }
@@ -65,15 +70,13 @@ view DelayForm(build: Schedule, job_id: Text, children: view()) {
   var extra: ExtraDays? = 1
   live setback = setback_of(@kind, @earliest, @first, @last, @extra)
 
-  // A deleted job has no dates left to decide on, and `record` sends nothing for it.
-  live decision =
-    calls.deciding_on(@job?.dates else JobDates { job_id, title: "", reserved: [], recorded: [] })
+  live decision = calls.deciding_on(@job?.dates else never_sent)
 
   fn record(reason: Note) {
-    row = @job else fail calls.invalid("That job has been deleted.")
-    if row.status is :done {
-      fail calls.invalid("“{row.details.title}” has been marked as done.")
-    }
+    // The server would refuse these too, but it wouldn't be asked. Deleting or finishing the job
+    // can change its dates, so `decision` would stop the press first, and not say why.
+    row = @job else fail calls.invalid(job_is_deleted)
+    if row.status is :done { fail calls.invalid(job_is_done(row.details.title)) }
 
     entered = @setback else fail calls.invalid("Say how long the delay is.")
     await Server.delays.record(build.id, @decision.seen, entered, reason)

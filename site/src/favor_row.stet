@@ -4,11 +4,12 @@ import ../../share/days { listed }
 import ../../share/favor { Favor }
 import ../../src/free_days
 import ../../src/schedule { Schedule }
+import ./job_status { find_job }
 
 // The days that this contractor is asked for, if their visit is the biggest jump.
 pub fn favor_for(build: Schedule, contractor_id: Str) -> Favor? {
   spread = try build.ripple
-  job = try build.jobs.first_where(it => it.id == spread.biggest_jump?.job_id)
+  job = try find_job(build, try spread.biggest_jump?.job_id)
   if job.contractor.id == contractor_id { spread.favor } else { none }
 }
 

@@ -3,6 +3,7 @@ import calls
 import router
 import widgets/dialog
 import ../../share/days { Day, counted, listed, named }
+import ../../share/refusals { job_is_deleted }
 import ../../share/surplus { surplus_days }
 import ../../src/bookings
 import ../../src/delays
@@ -11,16 +12,18 @@ import ../../src/plan { Delay }
 import ../../src/schedule { JobRow, Schedule }
 import ./build_frame { BuildFrame }
 import ./job_form { EditJobDialog }
-import ./job_status { StageBadge, Who, dates_text, first_open_day, links_text, record_warning }
+import ./job_status {
+  StageBadge, Who, dates_text, find_job, first_open_day, links_text, record_warning,
+}
 import ./open_moves { OpenMoves, ReleaseButton, is_open }
 
 view JobScreen(build_id: Text, id: Text) at "/builds/{build_id}/jobs/{id}" in BuildFrame {
   live build = await Server.schedule.get(build_id)
 
-  if @build.jobs.first_where(job => job.id == id) is some(job) {
+  if find_job(@build, id) is some(job) {
     <JobPanel build={@build} job={job}/>
   } else {
-    <p class="empty">"That job has been deleted."</p>
+    <p class="empty">{job_is_deleted}</p>
   }
 }
 

@@ -51,8 +51,15 @@ pub fn first_open_day(job: JobRow, from: Day) -> Day {
   day
 }
 
+// It's none if the job has been deleted.
+pub fn find_job(build: Schedule, id: Str) -> read JobRow? {
+  from build
+
+  build.jobs.first_where(job => job.id == id)
+}
+
 pub fn title_of(build: Schedule, job_id: Str) -> Text {
-  build.jobs.first_where(job => job.id == job_id)?.details.title else "A deleted job"
+  find_job(build, job_id)?.details.title else "A deleted job"
 }
 
 // As in "Pour the slab + 7 days, Permit".

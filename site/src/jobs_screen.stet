@@ -6,7 +6,7 @@ import ../../share/days { date_of }
 import ../../src/schedule { JobRow, Schedule }
 import ./build_frame { BuildFrame }
 import ./job_form { AddJobDialog }
-import ./job_status { StageBadge, Who, dates_text, links_text, stage_of }
+import ./job_status { StageBadge, Who, dates_text, find_job, links_text, stage_of }
 
 data TableRow {
   id: Text,
@@ -63,7 +63,7 @@ view JobTable(build: Schedule) {
 
   <data_table.Table table={@table} label="Jobs" empty="There are no jobs yet.">
     view cell(row, field) {
-      job = build.jobs.first_where(it => it.id == row.id) else return
+      job = find_job(build, row.id) else return
       match field {
         "title" => <a class="row-link" href="/builds/{build.id}/jobs/{job.id}">{row.title}</a>
         "contractor" => <Who job={job}/>

@@ -3,22 +3,23 @@
 import calls { Seen }
 import router
 import ../../share/days { Day, Days, counted, date_of, horizon, listed, named }
+import ../../share/finish { finish_sentence }
+import ../../share/refusals { job_is_deleted, job_is_done }
 import ../../src/records { Effect, Record }
 import ../../src/schedule { JobRow, Schedule }
 import ./build_frame { BuildFrame }
+import ./job_status { find_job }
 import ./month { Month, MonthButtons, month_start }
 
 view RecordScreen(build_id: Text, id: Text) at "/builds/{build_id}/jobs/{id}/worked" in BuildFrame {
   live build = await Server.schedule.get(build_id)
 
-  match @build.jobs.first_where(job => job.id == id) {
-    none => <p class="empty">"That job has been deleted."</p>
+  match find_job(@build, id) {
+    none => <p class="empty">{job_is_deleted}</p>
     some(_) if not @build.is_mine => <p class="empty">
       "Only {@build.homeowner} can record the days that were worked."
     </p>
-    some(job) if job.status is :done => <p class="empty">
-      "“{job.details.title}” has been marked as done."
-    </p>
+    some(job) if job.status is :done => <p class="empty">{job_is_done(job.details.title)}</p>
     some(job) => <RecordForm key={job.id} build={@build} job={job}/>
   }
 }
@@ -132,7 +133,7 @@ view Outcome(title: Str, effect: Effect, on.save: Seen<List<Day>>, on.cancel) {
     } else {
       <p class="alert warning">"{title} loses its reservation for {listed(effect.lost)}."</p>
     }
-    <p>{finish_text(effect.finish_was, effect.finish)}</p>
+    <p>{finish_sentence(effect.finish_was, effect.finish, :to_come)}</p>
     if effect.moves.is_empty() {
       <p>"No job moves."</p>
     } else {
@@ -151,13 +152,4 @@ view Outcome(title: Str, effect: Effect, on.save: Seen<List<Day>>, on.cancel) {
 
 fn days_text(dates: [Day]) -> Text {
   if dates.is_empty() { "no dates" } else { listed(dates) }
-}
-
-fn finish_text(was: Day?, now: Day?) -> Text {
-  (before, after) = (was.map(named) else "unknown", now.map(named) else "unknown")
-  if was == now {
-    "The finish stays {after}."
-  } else {
-    "The finish is {before}, and becomes {after}."
-  }
 }

@@ -5,7 +5,7 @@ import ../../share/days { Day, counted, listed, named }
 import ../../src/ripple { Shift }
 import ../../src/schedule { JobRow, Ripple, Schedule }
 import ./favor_row { FavorRow }
-import ./job_status { signed, title_of }
+import ./job_status { find_job, signed, title_of }
 
 // `children` is any buttons to go beside the heading.
 pub view RippleCard(build: Schedule, spread: Ripple, is_preview: Bool, children: view()) {
@@ -20,7 +20,7 @@ pub view RippleCard(build: Schedule, spread: Ripple, is_preview: Bool, children:
     <div class="parts">
       <div class="stack">
         if spread.finish == build.finish {
-          <p class="outcome">{finish_text(spread.finish_was, build.finish)}</p>
+          <p class="outcome">{outcome_text(spread.finish_was, build.finish)}</p>
         } else {
           <p class="outcome">{charged_text(spread.finish_was, spread.finish)}</p>
           <p>{other_changes_text(build.finish)}</p>
@@ -35,14 +35,14 @@ pub view RippleCard(build: Schedule, spread: Ripple, is_preview: Bool, children:
 fn heading_for(build: Schedule, spread: Ripple) -> Text {
   title = title_of(build, spread.job_id)
   if spread.cause is :delay(delay) { return delay.setback.sentence(title) }
-  match build.jobs.first_where(job => job.id == spread.job_id) {
+  match find_job(build, spread.job_id) {
     some(job) if not job.dates.recorded.is_empty() =>
       "{title} was worked on {listed(job.dates.recorded)}"
     else => "{title} wasn't worked on as planned"
   }
 }
 
-fn finish_text(was: Day?, now: Day?) -> Text {
+fn outcome_text(was: Day?, now: Day?) -> Text {
   day = now else return "The finish isn't known until more days are offered."
   before = was else return "The finish is now {named(day)}."
   if day == before { return "The finish holds at {named(day)}." }
@@ -76,8 +76,7 @@ view Cause(build: Schedule, spread: Ripple, is_preview: Bool) {
     <Callout build={build} job={job} heading="It stops at {job.details.title}">
       <p>"{job.contractor.name} has too few free days left, and needs to offer more."</p>
     </Callout>
-  } else if spread.biggest_jump is some(shift)
-      and build.jobs.first_where(it => it.id == shift.job_id) is some(job) {
+  } else if spread.biggest_jump is some(shift) and find_job(build, shift.job_id) is some(job) {
     <Callout build={build} job={job} heading="Biggest jump: {job.details.title}">
       <p>
         "The delay grows from {counted(shift.arrived)} to {shift.slip} here, since {reason_for(job)}."
