@@ -1,118 +1,93 @@
 # Backyard Build Trade Calendar
 
-A calendar for a small building project that shows how one delay spreads through contractors' scattered free days.
+This is a calendar for a small building project, whose contractors each have only a few free days. The homeowner lists the jobs and what has to come first, and each contractor offers days and accepts their own dates. When she records a delay, the app proposes new dates, shows the new finish, and points out the visit where the delay grows most.
 
-A homeowner invites her contractors and lists the jobs, with what has to come first and any waits. Each contractor taps the days that they're free, and accepts their own dates. When she records a delay, the app proposes new dates for the jobs that no longer fit, shows the new finish, and points out the visit that makes the biggest jump, along with the day to ask that contractor for. They get a line of their own, and can offer its day with one press. Theirs is worked out without the others' unused free days, so it can name other days than hers, and the real finish may differ from the one that they were shown. If a proposed day passes unaccepted, she and the contractors that it affects are mailed. If the work didn't go as booked, she records the days that were really worked, and the rest of the build follows from those. NOTES.md has the rules.
+## Try one delay
 
-    stet run --watch    # serves it at http://127.0.0.1:8081, with no settings needed
-    stet test           # add --scripts to try the built server too
-    stet prove
+You need Stet, and Node 22.15 or later. The sample's dates count from next Monday, so these steps work on any day.
 
-Create an account, with the code that `stet run` prints in place of mailing it. Then press **Try a sample build**, where you play everyone. It needs Node 22.15 or later, and a few tests need Chromium.
+1. Run `stet run --watch`, and open http://127.0.0.1:8081.
+2. Press **Create an account**, enter an email address, a name and a password, and press **Join**. Your code is printed in the terminal in place of being mailed. Enter it, and press **Join** again.
+3. Press **Try a sample build**. In it you play the homeowner and every contractor.
+4. Follow the link **put off the slab**. The slab is booked for a Wednesday, and the form already says that it can't start until Thursday. Press **Record and propose dates**.
+5. A card now says that the finish is 18 days later. Its biggest jump is “Run the wiring”, where the delay grows from 2 days to 13, since Sam has no sooner day free.
+6. Under **Waiting for the crew**, press **Accept** beside “Pour the slab”. It's now booked for Friday, and its Wednesday is free again. The other six jobs keep their old dates reserved until their moves are accepted too.
+
+## The words
+
+- A **card** shows how far the latest delay has spread. The code calls that a ripple, and measures it from a baseline of the dates before the delay.
+- A **favor** is the days that would bring the finish forward, if the contractor who makes the biggest jump could come then.
+- A **record** is the homeowner's note of the days on which a job was really worked. One that sets its job back gets a card too.
+- To **release** a reserved day is to let its contractor off it.
+- A **spare** day is a free one that no job has. A **surplus** day is a reserved one that its job no longer needs.
+
+NOTES.md has the rules.
 
 ## What's proved
 
-The proofs are about the server, for calls that return. They take Stet's word for its store and for who is signed in. Working out today's date in a build's time zone is only tested, and so is all that the page draws and all that the mail says. REVIEWS.md lists the known bugs.
+`stet prove` proves these of the server, for calls that return. It trusts Stet's store and its sign-in, and takes for granted that ids differ. A sample's first plan is left out, since it starts out booked.
 
-### Every save
+- Old dates stay reserved until their contractor accepts just what's proposed, or the homeowner releases them. Recording a delay releases nothing. That the proposal is still the one that they saw is only tested.
+- A booking that still fits stays. A moved job gets its contractor's earliest free days after everything that it depends on, waits included.
+- No save makes a job wait for itself, or reserves a contractor's day for two jobs of one build.
+- Only the homeowner edits the jobs or deletes the build, and only a contractor changes their free days.
+- A record stays until she replaces it, or gives its job away or deletes it. Saving one reserves nothing, and changes no other build.
+- Saving a record or editing a job releases no day beyond those that the page says she was shown. For her other ways of releasing, that's only tested.
+- The card lists just the jobs that are off their old dates because of the delay. It points out the biggest jump, putting first the visits that hold up the finish. When a card goes up for a record, or comes down, is only tested.
+- A favor asks only for weekdays, from today on, that haven't been offered. The homeowner is shown the finish that those days would give, and it's sooner. That a favor is found at all is only tested.
+- While the jobs and their dates stay the same, the others' spare days can't change the favor that a contractor is asked for a job.
+- Only the homeowner and the contractors who have joined get the schedule. A contractor's crew list has nobody else's address, phone number or free days. That nothing else gives those away is only tested.
+- A delay's preview has the same dates and finish as recording it at that moment would give.
 
-This holds for every mutation, and for any that's added later, since code outside state.stet can only write a build through `State.put_build`, `State.put_record` and `State.remove_build` (src/rules_spec.stet).
-
-- Old dates stay reserved until the job's own contractor accepts just what's proposed, or the homeowner releases them. That the proposal is still the one that the contractor saw is only tested.
-- She can only release a job's dates by Release, which keeps the days that were worked, or by recording its days worked, shortening it, marking it done, deleting it or its build, or giving it away once it has no unrecorded days to come.
-- A job that's done keeps its days until it's reopened or its build is deleted.
-- Recording a delay changes no job's reserved days, and deletes no job.
-- A job's recorded days only change when the homeowner records that job again, or gives it away or deletes it. No other save makes a job shorter than its record.
-- A record of days worked changes just one job, which isn't yet done. It adds no day after today, and makes the job no longer than it has to be.
-- A record reserves nothing. The job keeps the reserved days that she picks, and loses its other past ones. Of its days to come, it only loses those that it no longer needs, and loses them all if it's finished or needs no more.
-- Only the homeowner changes the plan or deletes the build. Only a contractor changes their free days. Nobody is signed up to a crew by someone else, or takes a place that isn't open.
-- No save makes a job wait for itself, or reserves one contractor's day for two of the build's jobs.
-- Each job names a contractor. That they can't leave or be removed while it's unfinished is only tested.
-
-These take for granted that no two jobs or contractors have the same id, which is checked on every save. They leave out a sample's first plan, which starts out booked. A server that refused everything would keep them too, so that a valid step works is only tested.
-
-### Edits, records, offers and new days
-
-- Saving a record saves just the days that she picked and whether it's finished, and only replaces the record that she saw. The job loses just the reserved days that she was shown, and no other build changes (src/records.stet). The moves and finishes in its form are only tested, as is that the jobs before a finished one are done.
-- Editing a job drops no reserved or recorded day that she didn't agree to (src/jobs.stet).
-- An offer adds all the days that were sent and no others, and changes no job. None of them has passed (src/free_days.stet). That the days offered earlier stay, and that withdrawing removes the right ones, are only tested.
-- Writing the mail about a new day changes no build, and so nobody's reserved days (src/overnight.stet). When that happens and who is mailed are only tested.
-
-These take the page's word for what someone saw or picked. For her other ways of releasing dates, no proof says that she was shown the days first, and taking back an overrun can release one that she wasn't.
-
-### The forecast
-
-For every plan that can be saved, and every date (src/forecast_spec.stet):
-
-- A job stays booked if its booking still fits, and only then.
-- A booked or proposed job has just as many days as it needs. Its recorded days count toward those, and needn't fit. If they're enough, nothing moves it.
-- A job is ready on the first day after everything it depends on, waits included, that its own earliest start allows.
-- A moved job gets its contractor's earliest free days from then on, as many as its length and its overruns need on top of its record. It's never proposed a day that a delay rules out, that wasn't offered or that another job has reserved. Nor is it proposed one that has passed or is recorded for that contractor, unless that was already its own.
-- A job is only waiting if one before it has no dates. It's only short of days if it isn't waiting and its contractor has too few.
-- Within a build, nobody is expected at two jobs on one day, unless it's recorded for one of them.
-- The finish is the last day of any job, and is only unknown while there's a job with no dates, or no job.
-- When the jobs are put in order, none is lost, and each follows those that it waits for. That an order is found whenever there is one is only tested.
-- Deleting a job keeps the rest in order. Those that waited for it wait for what it did, and none of their other waits gets shorter.
-
-### A delay's spread
-
-A delay's card lists the jobs that it moved, and charges it with a finish that leaves out other changes. For every plan that can be saved (src/ripple_spec.stet):
-
-- Recording a delay adds it to that job, and keeps the forecast from just before, along with which jobs it moved. When that's dropped again is only tested.
-- A record's card is worked out as a delay's is, and the delay that reached its job is how far its last recorded day is past its old end. Which records get a card, and that it compares with the dates from just before, are only tested.
-- The card lists just the jobs that are off their old dates because of the delay. That means that recording it moved them, or that their old days, apart from recorded ones, no longer fit after a listed job. Each shows how much later it ends, and the delay that reached it.
-- The finish that's charged to the delay has each listed job where it is now, and every other where it was.
-- A delay that moved nothing lists no job, has no biggest jump, and is charged with the finish from before it. The last part relies on the card coming down when a job is added, deleted or reordered, which is only tested.
-- The jobs that hold up the charged finish are those that end last, those that they wait longest for, and so on back. That trail stops at a job which ends no later than it did.
-- The visit that's pointed out has the biggest jump. One that holds up the finish comes first, and a tie goes to the higher in the list.
-- The days that the homeowner is told to ask a contractor for are weekdays, from today on, that they haven't offered. If they offer them and everyone accepts, the build finishes on the day that's shown, which is sooner. That any are found is only tested. They aren't always the days that would help most, some may not be needed, and the contractor may not be free then.
-
-### What people are sent
-
-See src/schedule_spec.stet and src/previewing.stet.
-
-- The homeowner and the contractors who have joined get the schedule, and nobody else does. It has the forecast's finish and the latest delay's spread. For each job, it has the status, the dates, the day that it's ready, the reserved, recorded and worked days, those that a release would free, and those on which its contractor is due on site. The cards on the first screen and the history work out their own figures, and are only tested.
-- A contractor is due on a booked job's days, and on a reserved day that its job's proposal keeps or that still suits a job that's short of days. Unless it's recorded as worked, nobody is due on a day that they haven't accepted, that a delay rules out, or that comes before the job can start (src/reserving.stet). Picking the next visit from those days is only tested.
-- If a delay can be recorded, its preview isn't refused, and has the same statuses, dates and finish as recording it at that moment gives. That it has the same jumps and day to ask for is only tested.
-- In a contractor's schedule, the crew list has nobody else's address, phone number or list of free days. That nothing else gives those away is only tested, and a delay's card can show a day that was proposed to someone before and is now unused.
-- Of the contractors, only the one whose visit is the biggest jump has the days to ask for in their schedule. Those are worked out as the homeowner's are, but without the others' unused free days. While the jobs and their dates stay the same, no change to those unused days changes the line for that job, or whether there is one (src/ripple.stet). That it doesn't change which job is the biggest jump is only tested, as is whose letter has the line.
-- A contractor is only asked for weekdays, from today on, that they haven't offered. The finish that they're shown is sooner than the schedule's, and is a day that they've offered or are asked for, or is already on the schedule. It isn't promised, since the others' unused days can make the real one differ.
-- The homeowner's schedule says that she has to ask just when she has a line, the job isn't her own, and its contractor has no line or one with other days. A contractor's never says so. That a preview leaves this out is only tested.
-- Apart from the server's own checks and its mail about a new day, a saved build can only be opened for its homeowner, a contractor who has joined, or an address that's invited, and its history only for the homeowner. That the address is the caller's, and how little an invitation shows, is only tested.
-
-## What's checked on every save
-
-`State.rules` and `State.invariants` check the rules under "Every save" again as the server runs, and a change that breaks one saves nothing. These are checked there too, and aren't proved:
-
-- Each reserved day is one that its contractor has offered.
-- Nobody is booked at two builds on one day, which a unique index sees to. It leaves out the finished jobs of a crew that they've left.
-- No two jobs or contractors have the same id, and nobody else has a part in a sample.
-- The history isn't rewritten, and only staff can set someone else's name.
+A few rules aren't proved, but are checked on every save: ids differ, each reserved day was offered, nobody is booked at two builds on one day, and the history isn't rewritten.
 
 ## What's only tested
 
-Everything else: the screens, including their warnings of what will be released, the mail and its order, the history, the limits, most refusals, and what happens with stale screens, races, lost replies and crashes.
+Everything else is only tested. That includes the screens, the mail and its order, the history, the size limits, today's date in a build's time zone, and that a valid step isn't refused. The tests play scenes with stale screens, races, lost replies and crashes, and compare random runs of steps with a model.
 
-- src/changes.tests plays random runs of steps on two builds that share a crew, and has the wrong person try them too. src/model.tests says whether each step works, what it changes, how each delay or record spreads, and who is shown the days to ask for. This is what tests that a day booked at one build stops being proposed at another. The runs don't change the crew.
-- src/access.tests plays scenes with and without a secret, and compares what outsiders are sent by each query and each write. The secrets are a contractor's spare days and phone number, a spare day that would be the finish if another contractor came sooner, a build's jobs and delays, a member's address, and a contractor's booking at another build on a day that's recorded here. It tries only some of a preview's arguments, and doesn't compare timing or mail.
-- src/delays.tests draws what can happen while the delay form is open, and checks that a press records what she entered on its job, or nothing. It also draws what follows a delay, and checks the reason that the card gives for the biggest jump.
-- src/outbox.tests plays drawn runs twice, once with a relay that fails, and checks that each person gets the same letters in the same order. Both have restarts. It has examples of a letter that's failing or given up.
-- src/letters.tests draws delays, and checks that the letter about a booking that no longer fits says so.
-- src/records.tests has worked examples of recording days, including the form, stale forms and a race. Their mail is in src/letters.tests.
-- src/free_days.tests has worked examples of the day that would help and its button, including a late press and a race. Their mail is in src/letters.tests too. It also draws spare days, and checks that a contractor's line and letter have what the homeowner is shown once the others withdraw theirs.
-- src/overnight.tests draws runs of nights, with restarts, downtime and saves just after midnight, and compares the mail with what changed.
-- src/ripple.tests checks that the biggest jump has days to ask for whenever up to three weekdays in a row would help. It only draws chains, of jobs that take one to three days.
-- test/largest.sh runs the largest build through the built server, with one contractor and with 30.
+Run them with `stet test`. A few need Chromium. Add `--scripts` to put the largest build through the built server too.
+
+## Known limits
+
+Bugs:
+
+- A favor can ask for days that its job can't use, and leave out the earlier job's day that would help.
+- Taking back an overrun can release a day that she wasn't shown, if other dates change while she's being asked.
+- A homeowner with an accent in her address gets no mail when a proposal lapses overnight, and such an address can't be invited.
+- The arrow keys can't step through the delay form's jobs, since the list loses the focus.
+- Today's marker on a phone's timeline can lack its number.
+
+Favors and the card:
+
+- A favor isn't always the best one, and may ask for more days than are needed, or for one that's been withdrawn or is booked at another build. Only the earliest weekdays that suit are tried, so there may be none where a contractor's jobs compete for days.
+- A contractor's favor leaves out the others' spare days. So it can be missing or differ from the homeowner's, and the real finish may differ from the one that it names.
+- The card can show a contractor a day that was proposed to another and is now spare.
+- If a delay is reported late, the days gone by are blamed on its contractor, which can hide the favor that would help.
+
+Dates:
+
+- “Finish, if all accept” can be later than what accepting gives, since that frees old days.
+- An overrun on an early job moves later work that has been done, unless that's recorded or marked as done.
+- A job that's given away keeps its old delays, and its old contractor isn't told that it has gone.
+- A contractor can't leave while they have a job, or free a day that they've accepted. If the homeowner goes quiet, those days stay blocked at their other builds.
+
+Mail:
+
+- A job that's already short of days gets no further letter when a delay rules out its reserved days, so its contractor could still come.
+- Accepting a day at one build can unseat a booking at another, with no letter to anyone.
+- A letter is dropped if the relay is down for three days, even one about a release, and the homeowner isn't told.
+- A letter can be sent twice if the server is killed, and an upgrade can send a few out of order, as the last section says.
 
 ## Where things are
 
-- src/ is the server. Start with plan.stet, forecast.stet and ripple.stet. What's saved is in state.stet, what a change may do is in rules.stet and consent.stet, and who may see what is in access.stet. Recording days worked is in records.stet. The mail is written in letters.stet and overnight.stet, and outbox.stet sends it in order. The files that end in _spec say what's proved, and never run.
-- site/ is the page, which starts in site/src/app.stet. share/ has what both sides use.
-- Anyone can join. A site's staff can invite and disable accounts, and admins give roles and can demote or disable each other. Neither can see into a build.
+The server is in src/, the page is in site/, and share/ has what both use. Start with plan.stet, forecast.stet, ripple.stet and favors.stet. What's saved is in state.stet, and who may see it is in access.stet. The mail is worded in news.stet, addressed in letters.stet and sent by outbox.stet. The files that end in _spec say what's proved, and never run.
 
-The page uses Stet's look, data table, dialogs, toasts, tooltips, comboboxes, icons, avatar and relative time. It leaves out widgets/tabs, since a build's sections are links with addresses of their own. The timeline and the calendars, including the one for picking days worked, are drawn by hand, since they're grids of days and not rows to sort.
+The page uses Stet's own parts, with two exceptions. It leaves out widgets/tabs, since a build's sections are links with addresses of their own. The timeline and the calendars are drawn by hand, since they're grids of days and not rows to sort.
+
+Anyone can join. The site's staff can invite and disable accounts, and its admins give roles and can demote or disable each other. Neither can see into a build.
 
 ## Putting it online
+
 Stet's pages are experimental. Run `stet accept` after any change to the saved types, and take a backup before you deploy one, since the release before it can't read the new data.
 
 For a hosting service, run `stet release --verify --target x86_64-linux-gnu` and then `stet deploy docker`, which adds a Dockerfile and out/backup. Ship everything in out/, and give it these settings. `stet doc DEPLOY BACKUPS` has the rest.

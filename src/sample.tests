@@ -1,7 +1,7 @@
-import test_tabs { css }
-import server/scenarios
+import test_tabs { css, open_tab }
+import server/scenarios { wait }
 import ../share/days { march }
-import ./account { joined }
+import ./account { join_by_form, joined }
 import ./builds
 import ./crew
 import ./forecast
@@ -30,6 +30,29 @@ test "a newcomer tries a delay on the sample, and accepts for a contractor"
     expect tab.count(css(".move")) == 6
     tab.click("Offer this day")
     expect tab.texts(css(".finish dd"))[0] == "Apr 8, 2027"
+  })
+}
+
+test "README.md's walk through one delay runs as it says, on any day of the week"
+    with scenarios, test_tabs {
+  play(() => {
+    wait(24h * each(0..7))
+    tab = open_tab("/")
+    join_by_form(tab, "ann")
+    tab.click("Try a sample build")
+    tab.click("put off the slab")
+    tab.click("Record and propose dates")
+    expect tab.is_visible("Pour the slab can't start until Thu, Mar 11")
+    expect tab.has_text(css(".outcome"), "18 days later")
+    expect tab.is_visible("Biggest jump: Run the wiring")
+    expect tab.has_text(css(".callout"), "The delay grows from 2 days to 13 here")
+    expect tab.is_visible("Waiting for the crew")
+    expect tab.texts(css(".when"))[0] == "Wed, Mar 10 to Fri, Mar 12"
+
+    tab.click("Accept Pour the slab")
+    expect tab.count(css(".move")) == 6
+    expect tab.count(css("[aria-label='Fri, Mar 12: Booked']")) == 1
+    expect tab.count(css("[aria-label^='Wed, Mar 10']")) == 0
   })
 }
 
