@@ -100,7 +100,7 @@ test "an acceptance that's sent again after a crash does no harm" {
 test "of two builds that want the same day at once, just one gets it" {
   play(() => {
     cottage = staffed_project()
-    projects = [cottage.start_sauna(), cottage]
+    projects = [cottage.start_sauna([:cal]), cottage]
     for project in projects {
       _ = project.add_job(job_for(project.cal, "Slab"))
       project.offer(project.cal, [2, 9])
@@ -285,7 +285,7 @@ test "the answer that it was on other days opens the job's record, and saves not
 test "a contractor's calendar shows the day that they're booked at another build" with test_tabs {
   play(() => {
     project = booked_project()
-    sauna = project.start_sauna()
+    sauna = project.start_sauna([:cal])
     phone = sauna.open(sauna.cal.client, "/crew/{sauna.cal.id}")
     expect phone.texts(css(".day.elsewhere")) == ["2"]
     expect sauna.open(sauna.ann, "/crew/{sauna.cal.id}").count(css(".elsewhere")) == 0

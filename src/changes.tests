@@ -150,7 +150,7 @@ fn unlabeled(build: Schedule) -> Schedule {
 // Bo's sauna has the cottage's crew, who have offered it their spare days. Nothing is booked yet.
 fn two_projects() -> List<Project> {
   cottage = booked_project()
-  sauna = cottage.start_sauna()
+  sauna = cottage.start_sauna([:cal, :fay, :eli])
   Project { cal, fay, eli, .. } = sauna
   sauna.offer(cal, [3, 4, 10])
   sauna.offer(fay, [10, 11, 26, 29])

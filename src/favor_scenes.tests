@@ -156,7 +156,7 @@ test "one press offers several days" with test_tabs {
 test "a press offers none of the days if one is booked at another build" with test_tabs {
   play(() => {
     project = longer_project()
-    sauna = project.start_sauna()
+    sauna = project.start_sauna([:eli])
     sauna.offer(sauna.eli, [15])
     _ = sauna.book(sauna.eli, job_for(sauna.eli, "Heater"))
     (before, phone) = (project.schedule(), either_screen(project, project.eli))

@@ -217,12 +217,14 @@ pub fn Project.book(self, contractor: Hired, details: JobDetails) -> Text {
   id
 }
 
-// Bo's sauna, which has the same crew and no jobs yet. He stands where Ann does in these helpers.
-pub fn Project.start_sauna(self) -> Project {
+// Bo's sauna, which these of the crew join too. He stands where Ann does in these helpers.
+pub fn Project.start_sauna(self, joining: [Person]) -> Project {
   bo = joined("bo")
-  id = bo.send(Server.builds.create("UTC", "Sauna"))
-  (cal, fay) = (enlist(bo, id, @cal.client, "cal"), enlist(bo, id, @fay.client, "fay"))
-  Project { id, ann: bo, cal, fay, eli: enlist(bo, id, @eli.client, "eli") }
+  var sauna = Project { ..self, id: bo.send(Server.builds.create("UTC", "Sauna")), ann: bo }
+  if joining.has(:cal) { sauna.cal = enlist(bo, sauna.id, @cal.client, "cal") }
+  if joining.has(:fay) { sauna.fay = enlist(bo, sauna.id, @fay.client, "fay") }
+  if joining.has(:eli) { sauna.eli = enlist(bo, sauna.id, @eli.client, "eli") }
+  sauna
 }
 
 // ## Mail

@@ -172,7 +172,7 @@ test "a recorded day is no longer free for that contractor's other jobs here" {
 // Ann's build, and Bo's, where March 5 is proposed to her concreter.
 fn competing_for_the_5th() -> (Project, Project) {
   project = booked_project()
-  sauna = project.start_sauna()
+  sauna = project.start_sauna([:cal])
   sauna.offer(sauna.cal, [5])
   _ = sauna.add_job(job_for(sauna.cal, "Base"))
   (project, sauna)
