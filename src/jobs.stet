@@ -155,6 +155,11 @@ fn edited(saved: Build, was: Job, details: JobDetails, now: Moment) -> Build {
 // The days that she's asked about. An edit only changes a record by giving its job away, and the
 // job then loses all of its days.
 fn days_to_confirm(was: Job, build: Build) -> List<Day> {
+  claim if build.plan.job(was.id) is some(now) {
+    every day in was.reserved { result.has(day) or now.reserved.has(day) }
+      and every day in was.recorded { result.has(day) or now.recorded.has(day) }
+  }
+
   keeps_record = build.plan.job(was.id)?.recorded == was.recorded
   if keeps_record {
     reserving.released_days(was, build.plan)
